@@ -1,0 +1,39 @@
+// The plain version that the tests compare with. It takes a word apart by division, and works on
+// one exact number at a time. It uses none of the package's code, not even Format's columns.
+import ./format { Format }
+
+pub data Shape { count: Int, lowest: i128, highest: i128 }
+
+pub table shape(format: Format) -> Shape {
+  :u8x8  => Shape { count: 8, lowest: 0, highest: 255 }
+  :i8x8  => Shape { count: 8, lowest: -128, highest: 127 }
+  :u16x4 => Shape { count: 4, lowest: 0, highest: 65_535 }
+  :i16x4 => Shape { count: 4, lowest: -32_768, highest: 32_767 }
+  :u32x2 => Shape { count: 2, lowest: 0, highest: 4_294_967_295 }
+  :i32x2 => Shape { count: 2, lowest: -2_147_483_648, highest: 2_147_483_647 }
+}
+
+pub fn Shape.modulus(self) -> i128 { @highest - @lowest + 1 }
+
+pub fn Shape.split(self, word: u64) -> List<i128> {
+  var numbers = List<i128>(), rest = i128(word)
+  for _ in 0..@count {
+    digit = rest % @modulus()
+    numbers.push(if digit > @highest { digit - @modulus() } else { digit })
+    rest /= @modulus()
+  }
+
+  numbers
+}
+
+// A number that doesn't fit its lane wraps around.
+pub fn Shape.join(self, numbers: [i128]) -> u64 {
+  require numbers.size == @count
+
+  var word: i128 = 0
+  for number in reverse numbers {
+    word = word * @modulus() + (number % @modulus() + @modulus()) % @modulus()
+  }
+
+  u64(word)
+}
