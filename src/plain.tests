@@ -37,3 +37,22 @@ pub fn Shape.join(self, numbers: [i128]) -> u64 {
 
   u64(word)
 }
+
+// A number that doesn't fit its lane is clamped. The Bool says whether any was.
+pub fn Shape.join_clamped(self, numbers: [i128]) -> (u64, Bool) {
+  clamped = numbers.map(number => max(@lowest, min(number, @highest)))
+  (@join(clamped), clamped != numbers)
+}
+
+pub fn Shape.combine(self, a: u64, b: u64, exact: fn(i128, i128) -> i128) -> List<i128> {
+  (left, right) = (@split(a), @split(b))
+  List.filled_by(@count, i => exact(left[i], right[i]))
+}
+
+pub fn wrapping(format: Format, a: u64, b: u64, exact: fn(i128, i128) -> i128) -> u64 {
+  shape(format).join(shape(format).combine(a, b, exact))
+}
+
+pub fn clamping(format: Format, a: u64, b: u64, exact: fn(i128, i128) -> i128) -> (u64, Bool) {
+  shape(format).join_clamped(shape(format).combine(a, b, exact))
+}

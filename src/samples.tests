@@ -1,6 +1,7 @@
 // Inputs for the tests. Wide lanes would almost never land on an edge by chance.
 import random { Rng }
 import ./format { Format }
+import ./masks { Saturated }
 import ./plain
 
 // Each lane is at or beside a place where something overflows, or else is random.
@@ -22,3 +23,6 @@ pub fn each_pair(visit: fn(Format, u64, u64)) {
     }
   }
 }
+
+// Puts a result in the form that the plain version returns.
+pub fn parts(result: Saturated) -> (u64, Bool) { (result.word, result.was_clamped) }
