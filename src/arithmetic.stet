@@ -43,3 +43,12 @@ internal inline fn subtract_saturating(format: Format, a: u64, b: u64) -> Satura
     masks.saturate(format, difference, borrows, 0)
   }
 }
+
+// Halves are rounded up. It works out (a | b) - (a ^ b) / 2, which can't overflow or borrow.
+// Flipping the sign bits maps signed lanes onto unsigned ones, in the same order.
+internal inline fn average(format: Format, a: u64, b: u64) -> u64 {
+  claim format.holds(result, i => (format.lane(a, i) + format.lane(b, i) + 1) >> 1) by bits
+
+  bias = format.sign_bits()
+  (((a ^ bias) | (b ^ bias)) -% (((a ^ b) >> 1) & ~format.top_bits)) ^ bias
+}

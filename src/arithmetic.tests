@@ -28,3 +28,11 @@ test "sums and differences agree with the plain version" {
     expect parts(subtract_saturating(format, a, b)) == plain.clamping(format, a, b, (x, y) => x - y)
   })
 }
+
+test "an average rounds up, and doesn't overflow" {
+  expect average(:u8x8, 0xff_01, 0xff_02) == 0xff_02
+  expect average(:i8x8, 0x80_ff, 0x7f_fe) == 0x00_ff
+  samples.each_pair((format, a, b) => {
+    expect average(format, a, b) == plain.average(format, a, b)
+  })
+}

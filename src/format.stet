@@ -45,6 +45,11 @@ pub fn Format.unpack(self, word: u64) -> List<Int> {
   numbers
 }
 
+// The top bit of every lane if the lanes are signed, and otherwise no bits.
+internal inline fn Format.sign_bits(self) -> u64 {
+  if @is_signed { @top_bits } else { 0 }
+}
+
 internal inline fn Format.first_lane_mask(self) -> u64 { (u64(1) << @bits) - 1 }
 
 fn Format.first_lane(self, word: u64) -> Int {

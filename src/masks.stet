@@ -17,6 +17,12 @@ internal inline fn fill(format: Format, tops: u64) -> u64 {
   (tops <<% 1) -% (tops >> (format.bits - 1))
 }
 
+// Sets the top bit of each lane that isn't zero. Any lower bit that's set carries into it.
+internal inline fn nonzero_lanes(format: Format, word: u64) -> u64 {
+  tops = format.top_bits
+  (((word & ~tops) +% ~tops) | word) & tops
+}
+
 // Has the lowest signed number in each lane where signs is negative, and the highest in the others.
 internal inline fn signed_limits(format: Format, signs: u64) -> u64 {
   ~format.top_bits +% ((signs & format.top_bits) >> (format.bits - 1))

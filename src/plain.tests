@@ -56,3 +56,15 @@ pub fn wrapping(format: Format, a: u64, b: u64, exact: fn(i128, i128) -> i128) -
 pub fn clamping(format: Format, a: u64, b: u64, exact: fn(i128, i128) -> i128) -> (u64, Bool) {
   shape(format).join_clamped(shape(format).combine(a, b, exact))
 }
+
+pub fn divide_down(number: i128, divisor: i128) -> i128 {
+  number / divisor - (if number % divisor < 0 { 1 } else { 0 })
+}
+
+pub fn average(format: Format, a: u64, b: u64) -> u64 {
+  wrapping(format, a, b, (x, y) => divide_down(x + y + 1, 2))
+}
+
+pub fn compare(format: Format, a: u64, b: u64, is_true: fn(i128, i128) -> Bool) -> u64 {
+  wrapping(format, a, b, (x, y) => if is_true(x, y) { -1 } else { 0 })
+}
