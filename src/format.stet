@@ -45,6 +45,9 @@ pub fn Format.unpack(self, word: u64) -> List<Int> {
   numbers
 }
 
+// The lowest bit of every lane.
+internal inline fn Format.low_bits(self) -> u64 { @top_bits.rotate_left(1) }
+
 // The top bit of every lane if the lanes are signed, and otherwise no bits.
 internal inline fn Format.sign_bits(self) -> u64 {
   if @is_signed { @top_bits } else { 0 }

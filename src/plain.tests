@@ -68,3 +68,11 @@ pub fn average(format: Format, a: u64, b: u64) -> u64 {
 pub fn compare(format: Format, a: u64, b: u64, is_true: fn(i128, i128) -> Bool) -> u64 {
   wrapping(format, a, b, (x, y) => if is_true(x, y) { -1 } else { 0 })
 }
+
+pub fn shifted_left(format: Format, word: u64, count: Int) -> List<i128> {
+  shape(format).split(word).map(number => number * (i128(1) << count))
+}
+
+pub fn shift_right(format: Format, word: u64, count: Int) -> u64 {
+  wrapping(format, word, 0, (x, _) => divide_down(x, i128(1) << count))
+}
