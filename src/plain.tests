@@ -1,6 +1,7 @@
 // The plain version that the tests compare with. It takes a word apart by division, and works on
 // one exact number at a time. It uses none of the package's code, not even Format's columns.
 import ./format { Format }
+import ./rearrange { Half }
 
 pub data Shape { count: Int, lowest: i128, highest: i128 }
 
@@ -75,4 +76,22 @@ pub fn shifted_left(format: Format, word: u64, count: Int) -> List<i128> {
 
 pub fn shift_right(format: Format, word: u64, count: Int) -> u64 {
   wrapping(format, word, 0, (x, _) => divide_down(x, i128(1) << count))
+}
+
+fn half_of(numbers: [i128], half: Half) -> List<i128> {
+  if half == :low { numbers[..numbers.size / 2] } else { numbers[numbers.size / 2..] }
+}
+
+pub fn interleave(format: Format, half: Half, a: u64, b: u64) -> u64 {
+  lanes = shape(format)
+  (left, right) = (half_of(lanes.split(a), half), half_of(lanes.split(b), half))
+  var numbers = List<i128>()
+  for i in 0..left.size { numbers.extend([left[i], right[i]]) }
+  lanes.join(numbers)
+}
+
+pub fn shuffle(format: Format, word: u64, indexes: u64) -> u64 {
+  lanes = shape(format)
+  numbers = lanes.split(word)
+  lanes.join(lanes.split(indexes).map(index => numbers[Int(index).floor_mod(lanes.count)]))
 }
