@@ -68,6 +68,11 @@ internal spec fn Format.lane(self, word: u64, i: Int) -> Int {
   if 0 <= i < @count { @wrapped(Int((word >> (i * @bits)) & 0xffff_ffff)) } else { 0 }
 }
 
+// The number that takes up lanes 2 * i and 2 * i + 1, or 0 if there are no such lanes.
+internal spec fn Format.wide_lane(self, word: u64, i: Int) -> Int {
+  (@lane(word, 2 * i + 1) << @bits) + (@lane(word, 2 * i) & ((1 << @bits) - 1))
+}
+
 spec fn Format.lowest(self) -> Int {
   if @is_signed { -(1 << (@bits - 1)) } else { 0 }
 }
@@ -85,4 +90,9 @@ internal spec fn Format.clamped(self, n: Int) -> Int { max(@lowest(), min(n, @hi
 // Whether each lane i of the word holds expected(i).
 internal spec fn Format.holds(self, word: u64, expected: fn(Int) -> Int) -> Bool {
   every i in 0..8 { i >= @count or @lane(word, i) == expected(i) }
+}
+
+// Whether each wide lane i of the word holds expected(i).
+internal spec fn Format.holds_wide(self, word: u64, expected: fn(Int) -> Int) -> Bool {
+  every i in 0..4 { 2 * i >= @count or @wide_lane(word, i) == expected(i) }
 }

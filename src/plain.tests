@@ -2,6 +2,7 @@
 // one exact number at a time. It uses none of the package's code, not even Format's columns.
 import ./format { Format }
 import ./rearrange { Half }
+import ./resize { Narrowing }
 
 pub data Shape { count: Int, lowest: i128, highest: i128 }
 
@@ -94,4 +95,37 @@ pub fn shuffle(format: Format, word: u64, indexes: u64) -> u64 {
   lanes = shape(format)
   numbers = lanes.split(word)
   lanes.join(lanes.split(indexes).map(index => numbers[Int(index).floor_mod(lanes.count)]))
+}
+
+// The shape whose lanes are twice as wide.
+pub fn Shape.wide(self) -> Shape {
+  modulus = @modulus() * @modulus()
+  lowest = if @lowest < 0 { -modulus / 2 } else { 0 }
+  Shape { count: @count / 2, lowest, highest: lowest + modulus - 1 }
+}
+
+pub fn widen(format: Format, half: Half, word: u64) -> u64 {
+  shape(format).wide().join(half_of(shape(format).split(word), half))
+}
+
+table shapes(narrowing: Narrowing) -> (Shape, Shape) {
+  :u16_to_u8  => (shape(:u16x4), shape(:u8x8))
+  :i16_to_i8  => (shape(:i16x4), shape(:i8x8))
+  :i16_to_u8  => (shape(:i16x4), shape(:u8x8))
+  :u32_to_u16 => (shape(:u32x2), shape(:u16x4))
+  :i32_to_i16 => (shape(:i32x2), shape(:i16x4))
+  :i32_to_u16 => (shape(:i32x2), shape(:u16x4))
+  :u64_to_u32 => (shape(:u32x2).wide(), shape(:u32x2))
+  :i64_to_i32 => (shape(:i32x2).wide(), shape(:i32x2))
+  :i64_to_u32 => (shape(:i32x2).wide(), shape(:u32x2))
+}
+
+pub fn narrow(narrowing: Narrowing, a: u64, b: u64) -> u64 {
+  (from, to) = shapes(narrowing)
+  to.join(from.split(a) + from.split(b))
+}
+
+pub fn narrow_saturating(narrowing: Narrowing, a: u64, b: u64) -> (u64, Bool) {
+  (from, to) = shapes(narrowing)
+  to.join_clamped(from.split(a) + from.split(b))
 }

@@ -1,0 +1,101 @@
+// Widens lanes to twice their size, and narrows them again. A format here always names the narrow
+// lanes. A wide lane takes up two of those, so for u32x2 and i32x2 it's the whole word.
+import ./format { Format }
+import ./masks { Saturated }
+import ./rearrange { Half }
+
+// A narrowing reads the wide lanes of the format `from`, and makes lanes of the format `to`.
+pub table Narrowing | from: Format | to: Format {
+  u16_to_u8         | :u8x8        | :u8x8
+  i16_to_i8         | :i8x8        | :i8x8
+  i16_to_u8         | :i8x8        | :u8x8
+  u32_to_u16        | :u16x4       | :u16x4
+  i32_to_i16        | :i16x4       | :i16x4
+  i32_to_u16        | :i16x4       | :u16x4
+  u64_to_u32        | :u32x2       | :u32x2
+  i64_to_i32        | :i32x2       | :i32x2
+  i64_to_u32        | :i32x2       | :u32x2
+}
+
+internal inline fn widen(format: Format, half: Half, word: u64) -> u64 {
+  claim format.holds_wide(result, i => format.lane(word, half.start(format) + i)) by bits
+
+  lows = rearrange.spread(format, half.of(word))
+  lows | (masks.fill(format, lows & format.sign_bits()) <<% format.bits)
+}
+
+// Keeps the low half of each wide lane of a, and then of b.
+internal inline fn narrow(narrowing: Narrowing, a: u64, b: u64) -> u64 {
+  claim narrowing.to.holds(result, i => narrowing.to.wrapped(narrowing.source(a, b, i))) by bits
+
+  unzip(narrowing.to, zip_low_halves(narrowing.to, a, b))
+}
+
+// The low halves of both words go in one word and their high halves in another, so all the lanes
+// are clamped at once.
+internal inline fn narrow_saturating(narrowing: Narrowing, a: u64, b: u64) -> Saturated {
+  claim result.is_clamp_of(narrowing.to, i => narrowing.source(a, b, i))
+
+  format = narrowing.to
+  lows = zip_low_halves(format, a, b)
+  highs = zip_low_halves(format, a >> format.bits, b >> format.bits)
+  zipped = clamp_halves(narrowing, lows, highs)
+  prove every i in 0..8 {
+    i >= format.count
+      or narrowing.source(a, b, i) == joined(narrowing.from, lows, highs, zipped_lane(format, i))
+  } by bits
+
+  Saturated { ..zipped, word: unzip(format, zipped.word) }
+}
+
+// A wide lane fits if its high half is what widening its low half would give.
+inline fn clamp_halves(narrowing: Narrowing, lows: u64, highs: u64) -> Saturated {
+  claim result.is_clamp_of(narrowing.to, i => joined(narrowing.from, lows, highs, i)) by bits
+
+  format = narrowing.to
+  overflows = masks.nonzero_lanes(format, highs ^ masks.fill(format, lows & format.sign_bits()))
+  limits = if format.is_signed {
+    masks.signed_limits(format, highs)
+  } else {
+    ~masks.fill(format, highs & narrowing.from.sign_bits())
+  }
+
+  masks.saturate(format, lows, overflows, limits)
+}
+
+// Alternates the low halves of a's wide lanes with those of b's.
+inline fn zip_low_halves(format: Format, a: u64, b: u64) -> u64 {
+  masks.select(rearrange.spread(format, 0xffff_ffff), a, b <<% format.bits)
+}
+
+// Moves the even lanes to the low half of the word, and the odd ones to the high half.
+inline fn unzip(format: Format, zipped: u64) -> u64 {
+  claim format.holds(result, i => format.lane(zipped, zipped_lane(format, i))) by bits
+
+  var word = zipped
+  if format.bits == 8 { word = swap_bits(word, 0x0000_ff00_0000_ff00, 8) }
+  if format.bits <= 16 { word = swap_bits(word, 0x0000_0000_ffff_0000, 16) }
+  word
+}
+
+// Swaps the bits under the mask with those that are some distance above them.
+inline fn swap_bits(word: u64, mask: u64, distance: Int) -> u64 {
+  differences = (word ^ (word >> distance)) & mask
+  word ^ differences ^ (differences <<% distance)
+}
+
+// The wide lane that becomes lane i.
+internal spec fn Narrowing.source(self, a: u64, b: u64, i: Int) -> Int {
+  per_word = @from.count / 2
+  if i < per_word { @from.wide_lane(a, i) } else { @from.wide_lane(b, i - per_word) }
+}
+
+// The wide number whose halves are lane i of lows and of highs.
+spec fn joined(format: Format, lows: u64, highs: u64, i: Int) -> Int {
+  (format.lane(highs, i) << format.bits) + (format.lane(lows, i) & ((1 << format.bits) - 1))
+}
+
+// The lane that unzip moves to lane i.
+spec fn zipped_lane(format: Format, i: Int) -> Int {
+  if 2 * i < format.count { 2 * i } else { 2 * i + 1 - format.count }
+}
