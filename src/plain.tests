@@ -129,3 +129,7 @@ pub fn narrow_saturating(narrowing: Narrowing, a: u64, b: u64) -> (u64, Bool) {
   (from, to) = shapes(narrowing)
   to.join_clamped(from.split(a) + from.split(b))
 }
+
+pub fn multiply_widening(format: Format, half: Half, a: u64, b: u64) -> u64 {
+  shape(format).wide().join(half_of(shape(format).combine(a, b, (x, y) => x * y), half))
+}

@@ -1,0 +1,128 @@
+// Multiplies lanes. The products are twice as wide as the lanes, so a word holds half of them.
+import ./arithmetic
+import ./format { Format }
+import ./masks
+import ./rearrange { Half }
+
+// Multiplies the lanes in one half of a by those in the same half of b. Nothing can overflow.
+internal inline fn widening(format: Format, half: Half, a: u64, b: u64) -> u64 {
+  spec start = half.start(format)
+  claim format.holds_wide(result, i => format.lane(a, start + i) * format.lane(b, start + i))
+
+  prove every i in 0..4 {
+    2 * i >= format.count
+      or (format.lane(half.of(a), i) == format.lane(a, start + i)
+        and format.lane(half.of(b), i) == format.lane(b, start + i))
+  } by bits
+
+  products(format, half.of(a), half.of(b))
+}
+
+inline fn products(format: Format, x: u32, y: u32) -> u64 {
+  claim has_products(format, result, x, y)
+
+  match format {
+    :u8x8 => unsigned_bytes(x, y)
+    :i8x8 => signed_bytes(x, y)
+    :u16x4 => unsigned_pair(x, y)
+    :i16x4 => signed_pair(x, y)
+    :u32x2 => u64(x) * u64(y)
+    :i32x2 => signed_single(x, y)
+  }
+}
+
+inline fn unsigned_bytes(x: u32, y: u32) -> u64 {
+  claim has_products(:u8x8, result, x, y)
+
+  spread_y = rearrange.spread(:u8x8, y)
+  even_products(x, spread_y) | (even_products(x >> 8, spread_y >> 16) <<% 16)
+}
+
+// Gets two products from one multiplication, and returns them 32 bits apart. Bytes 0 and 2 of x,
+// times bytes 0 and 4 of y, make four products of 16 bits that don't overlap. The middle two pair
+// the wrong bytes, and are dropped.
+inline fn even_products(x: u32, y: u64) -> u64 {
+  claim result
+    == Int(x & 0xff) * Int(y & 0xff) + ((Int((x >> 16) & 0xff) * Int((y >> 32) & 0xff)) << 32)
+
+  products = u64(x & 0x00ff_00ff) * (y & 0x0000_00ff_0000_00ff)
+  (products & 0xffff) | ((products >> 48) << 32)
+}
+
+inline fn signed_bytes(x: u32, y: u32) -> u64 {
+  claim has_products(:i8x8, result, x, y)
+
+  prove every i in 0..4 {
+    Format.i8x8.lane(x, i) * Format.i8x8.lane(y, i)
+      == Format.i16x4.wrapped(byte(x, i) * byte(y, i) - 256 * excess(byte(x, i), byte(y, i)))
+  } by {
+    excess_is_exact(u8(byte(x, i)), u8(byte(y, i)))
+  }
+
+  subtract_from_high_bytes(unsigned_bytes(x, y), excess_bytes(x, y))
+}
+
+// In an unsigned product, a negative byte counts as 256 too much. That adds the other byte to the
+// product's high byte.
+inline fn excess_bytes(x: u32, y: u32) -> u32 {
+  claim every i in 0..4 { byte(result, i) == excess(byte(x, i), byte(y, i)) } by bits
+
+  u32.wrap(arithmetic.add(:u8x8, u64(y) & negative_bytes(x), u64(x) & negative_bytes(y)))
+}
+
+inline fn subtract_from_high_bytes(word: u64, bytes: u32) -> u64 {
+  claim Format.i8x8.holds_wide(result, i => {
+    Format.i16x4.wrapped(Format.u8x8.wide_lane(word, i) - 256 * byte(bytes, i))
+  }) by bits
+
+  arithmetic.subtract(:u8x8, word, rearrange.spread(:u8x8, bytes) <<% 8)
+}
+
+inline fn negative_bytes(word: u64) -> u64 { masks.fill(:i8x8, word & Format.i8x8.top_bits) }
+
+// A word has no room for the unwanted products of 16-bit lanes, so each takes a multiplication.
+inline fn unsigned_pair(x: u32, y: u32) -> u64 {
+  claim has_products(:u16x4, result, x, y)
+
+  join((x & 0xffff) * (y & 0xffff), (x >> 16) * (y >> 16))
+}
+
+inline fn signed_pair(x: u32, y: u32) -> u64 {
+  claim has_products(:i16x4, result, x, y)
+
+  prove Format.i16x4.lane(x, 0) == i16.wrap(x) and Format.i16x4.lane(x, 1) == i16.wrap(x >> 16)
+  prove Format.i16x4.lane(y, 0) == i16.wrap(y) and Format.i16x4.lane(y, 1) == i16.wrap(y >> 16)
+  join_signed(i32(i16.wrap(x)) * i32(i16.wrap(y)), i32(i16.wrap(x >> 16)) * i32(i16.wrap(y >> 16)))
+}
+
+inline fn signed_single(x: u32, y: u32) -> u64 {
+  claim has_products(:i32x2, result, x, y)
+
+  prove Format.i32x2.lane(x, 0) == i32.wrap(x) and Format.i32x2.lane(y, 0) == i32.wrap(y)
+  product = Int(i32.wrap(x)) * Int(i32.wrap(y))
+  prove Format.i32x2.wide_lane(u64.wrap(product), 0) == product by bits
+  u64.wrap(product)
+}
+
+inline fn join(low: u32, high: u32) -> u64 { u64(low) | (u64(high) << 32) }
+
+inline fn join_signed(low: i32, high: i32) -> u64 {
+  claim Format.i16x4.wide_lane(result, 0) == low and Format.i16x4.wide_lane(result, 1) == high
+
+  join(u32.wrap(low), u32.wrap(high))
+}
+
+spec fn has_products(format: Format, word: u64, x: u32, y: u32) -> Bool {
+  format.holds_wide(word, i => format.lane(x, i) * format.lane(y, i))
+}
+
+spec fn byte(word: u32, i: Int) -> Int { Format.u8x8.lane(word, i) }
+
+spec fn excess(x: Int, y: Int) -> Int {
+  ((if x >= 128 { y } else { 0 }) + (if y >= 128 { x } else { 0 })) & 0xff
+}
+
+proof fn excess_is_exact(x: u8, y: u8) {
+  claim Format.i8x8.wrapped(x) * Format.i8x8.wrapped(y)
+    == Format.i16x4.wrapped(x * y - 256 * excess(x, y)) by bits
+}

@@ -1,0 +1,30 @@
+import ./plain
+import ./samples
+
+test "the largest products fit their wide lanes" {
+  ones = u64.max_value()
+  expect widening(:u8x8, :low, ones, ones) == 0xfe01_fe01_fe01_fe01
+  expect widening(:u16x4, :high, ones, ones) == 0xfffe_0001_fffe_0001
+  expect widening(:u32x2, :low, ones, ones) == 0xffff_fffe_0000_0001
+  expect widening(:i8x8, :low, 0x80_80_ff_7f, 0x80_7f_ff_7f) == 0x4000_c080_0001_3f01
+  expect widening(:i32x2, :low, 0x8000_0000, 0x8000_0000) == 0x4000_0000_0000_0000
+}
+
+test "every pair of bytes is multiplied exactly, in every lane" {
+  format = each(Format.u8x8, Format.i8x8)
+  for x in 0..256 {
+    for y in 0..256 {
+      // The xors give each lane its pairs in a different order, so that neighbors differ.
+      (a, b) = ((u64(x) * 0x0101_0101) ^ 0x35_ff_80_00, (u64(y) * 0x0101_0101) ^ 0xc9_5a_ff_00)
+      expect widening(format, :low, a, b) == plain.multiply_widening(format, :low, a, b)
+    }
+  }
+}
+
+test "products agree with the plain version" {
+  samples.each_pair((format, a, b) => {
+    for half in Half.all {
+      expect widening(format, half, a, b) == plain.multiply_widening(format, half, a, b)
+    }
+  })
+}
