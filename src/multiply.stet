@@ -1,8 +1,9 @@
 // Multiplies lanes. The products are twice as wide as the lanes, so a word holds half of them.
 import ./arithmetic
 import ./format { Format }
-import ./masks
+import ./masks { Saturated }
 import ./rearrange { Half }
+import ./resize
 
 // Multiplies the lanes in one half of a by those in the same half of b. Nothing can overflow.
 internal inline fn widening(format: Format, half: Half, a: u64, b: u64) -> u64 {
@@ -16,6 +17,20 @@ internal inline fn widening(format: Format, half: Half, a: u64, b: u64) -> u64 {
   } by bits
 
   products(format, half.of(a), half.of(b))
+}
+
+// Keeps the low half of each product.
+internal inline fn wrapping(format: Format, a: u64, b: u64) -> u64 {
+  claim format.holds(result, i => format.wrapped(format.lane(a, i) * format.lane(b, i)))
+
+  resize.narrow(resize.back_to(format), widening(format, :low, a, b), widening(format, :high, a, b))
+}
+
+internal inline fn saturating(format: Format, a: u64, b: u64) -> Saturated {
+  claim result.is_clamp_of(format, i => format.lane(a, i) * format.lane(b, i))
+
+  (low, high) = (widening(format, :low, a, b), widening(format, :high, a, b))
+  resize.narrow_saturating(resize.back_to(format), low, high)
 }
 
 inline fn products(format: Format, x: u32, y: u32) -> u64 {

@@ -1,5 +1,5 @@
 import ./plain
-import ./samples
+import ./samples { parts }
 
 test "the largest products fit their wide lanes" {
   ones = u64.max_value()
@@ -8,6 +8,12 @@ test "the largest products fit their wide lanes" {
   expect widening(:u32x2, :low, ones, ones) == 0xffff_fffe_0000_0001
   expect widening(:i8x8, :low, 0x80_80_ff_7f, 0x80_7f_ff_7f) == 0x4000_c080_0001_3f01
   expect widening(:i32x2, :low, 0x8000_0000, 0x8000_0000) == 0x4000_0000_0000_0000
+}
+
+test "a product that keeps its lane's width wraps or clamps" {
+  expect wrapping(:u8x8, 16, 17) == 16
+  expect parts(saturating(:u8x8, 16, 17)) == (255, true)
+  expect parts(saturating(:u8x8, 15, 17)) == (255, false)
 }
 
 test "every pair of bytes is multiplied exactly, in every lane" {
@@ -23,6 +29,8 @@ test "every pair of bytes is multiplied exactly, in every lane" {
 
 test "products agree with the plain version" {
   samples.each_pair((format, a, b) => {
+    expect wrapping(format, a, b) == plain.wrapping(format, a, b, (x, y) => x * y)
+    expect parts(saturating(format, a, b)) == plain.clamping(format, a, b, (x, y) => x * y)
     for half in Half.all {
       expect widening(format, half, a, b) == plain.multiply_widening(format, half, a, b)
     }

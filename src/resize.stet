@@ -17,6 +17,16 @@ pub table Narrowing | from: Format | to: Format {
   i64_to_u32        | :i32x2       | :u32x2
 }
 
+// The narrowing that undoes a widening of the format.
+internal table back_to(format: Format) -> Narrowing {
+  :u8x8  => :u16_to_u8
+  :i8x8  => :i16_to_i8
+  :u16x4 => :u32_to_u16
+  :i16x4 => :i32_to_i16
+  :u32x2 => :u64_to_u32
+  :i32x2 => :i64_to_i32
+}
+
 internal inline fn widen(format: Format, half: Half, word: u64) -> u64 {
   claim format.holds_wide(result, i => format.lane(word, half.start(format) + i)) by bits
 
