@@ -5,7 +5,28 @@ pub module
 // An emulated program's mistakes are reported as failures, and mustn't crash its host.
 must only panic explicitly
 
+import ./src/builder
+import ./src/core
 import ./src/format
+import ./src/instruction
+import ./src/rearrange
+import ./src/resize
+import ./src/shift
 
+// Lanes
 pub type Format = format.Format
 pub type PackError = format.PackError
+
+// Building a program
+pub type Builder = builder.Builder
+pub type Program = builder.Program
+pub type Register = instruction.Register
+pub type Overflow = builder.Overflow
+pub type Half = rearrange.Half
+pub type Narrowing = resize.Narrowing
+pub type ShiftCount = shift.ShiftCount
+
+// Running it
+pub type Core = core.Core
+pub type Flags = core.Flags
+pub type Report = core.Report

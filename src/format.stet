@@ -96,3 +96,8 @@ internal spec fn Format.holds(self, word: u64, expected: fn(Int) -> Int) -> Bool
 internal spec fn Format.holds_wide(self, word: u64, expected: fn(Int) -> Int) -> Bool {
   every i in 0..4 { 2 * i >= @count or @wide_lane(word, i) == expected(i) }
 }
+
+// Whether exact(i) is outside a lane's range for some lane i.
+internal spec fn Format.overflows(self, exact: fn(Int) -> Int) -> Bool {
+  any i in 0..8 { i < @count and not @lowest() <= exact(i) <= @highest() }
+}

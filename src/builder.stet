@@ -1,0 +1,202 @@
+// Builds a program by calls, each of which adds one instruction. The register that an instruction
+// writes comes before those that it reads, and may be one of them.
+import ./format { Format }
+import ./instruction { Instruction, Operation, Register }
+import ./rearrange { Half }
+import ./resize { Narrowing }
+import ./shift { ShiftCount }
+
+// What happens to a result that doesn't fit its lane. It either keeps its low bits, or is clamped
+// to the nearest number that fits, which sets the saturation flag.
+pub type Overflow = wrap | saturate
+
+// A finished program, which can be run any number of times, on any core.
+pub type Program { internal instructions: List<Instruction> }
+
+pub type Builder { instructions: List<Instruction> = [] }
+
+pub fn Builder.new() -> Builder { Builder {} }
+
+pub fn Builder.build(self) -> Program { Program { instructions: @instructions } }
+
+fn Builder.emit(
+  edit self,
+  operation: Operation,
+  target: Register = :r0,
+  a: Register = :r0,
+  b: Register = :r0,
+) {
+  @instructions.push(Instruction {
+    operation,
+    target,
+    a,
+    b,
+    cycles: instruction.cycles_of(operation),
+  })
+}
+
+// Puts a constant in a register. Format.pack makes one from the numbers for its lanes.
+pub fn Builder.set(edit self, target: Register, word: u64) { @emit(:set(word), target) }
+
+// Nothing else clears the saturation flag.
+pub fn Builder.clear_saturation(edit self) { @emit(:clear_saturation) }
+
+// Packed instructions
+
+pub fn Builder.add(
+  edit self,
+  format: Format,
+  target: Register,
+  a: Register,
+  b: Register,
+  overflow: Overflow = :wrap,
+) {
+  match overflow {
+    :wrap => @emit(:add(format), target, a, b)
+    :saturate => @emit(:add_saturating(format), target, a, b)
+  }
+}
+
+// Takes each lane of b from that lane of a.
+pub fn Builder.subtract(
+  edit self,
+  format: Format,
+  target: Register,
+  a: Register,
+  b: Register,
+  overflow: Overflow = :wrap,
+) {
+  match overflow {
+    :wrap => @emit(:subtract(format), target, a, b)
+    :saturate => @emit(:subtract_saturating(format), target, a, b)
+  }
+}
+
+// Rounds a half up.
+pub fn Builder.average(edit self, format: Format, target: Register, a: Register, b: Register) {
+  @emit(:average(format), target, a, b)
+}
+
+pub fn Builder.minimum(edit self, format: Format, target: Register, a: Register, b: Register) {
+  @emit(:minimum(format), target, a, b)
+}
+
+pub fn Builder.maximum(edit self, format: Format, target: Register, a: Register, b: Register) {
+  @emit(:maximum(format), target, a, b)
+}
+
+// Fills each lane with ones where a equals b, and with zeros elsewhere.
+pub fn Builder.compare_equal(
+  edit self,
+  format: Format,
+  target: Register,
+  a: Register,
+  b: Register,
+) {
+  @emit(:compare_equal(format), target, a, b)
+}
+
+// Fills each lane with ones where a is less than b, and with zeros elsewhere.
+pub fn Builder.compare_less(edit self, format: Format, target: Register, a: Register, b: Register) {
+  @emit(:compare_less(format), target, a, b)
+}
+
+pub fn Builder.shift_left(
+  edit self,
+  format: Format,
+  target: Register,
+  a: Register,
+  count: ShiftCount,
+  overflow: Overflow = :wrap,
+) {
+  match overflow {
+    :wrap => @emit(:shift_left(format, count), target, a)
+    :saturate => @emit(:shift_left_saturating(format, count), target, a)
+  }
+}
+
+// Rounds down, so a signed lane keeps its sign.
+pub fn Builder.shift_right(
+  edit self,
+  format: Format,
+  target: Register,
+  a: Register,
+  count: ShiftCount,
+) {
+  @emit(:shift_right(format, count), target, a)
+}
+
+// The products are as wide as the lanes.
+pub fn Builder.multiply(
+  edit self,
+  format: Format,
+  target: Register,
+  a: Register,
+  b: Register,
+  overflow: Overflow = :wrap,
+) {
+  match overflow {
+    :wrap => @emit(:multiply(format), target, a, b)
+    :saturate => @emit(:multiply_saturating(format), target, a, b)
+  }
+}
+
+// Multiplies the lanes in one half of a and of b, and gives exact products that are twice as wide.
+pub fn Builder.multiply_widening(
+  edit self,
+  format: Format,
+  target: Register,
+  a: Register,
+  b: Register,
+  half: Half,
+) {
+  @emit(:multiply_widening(format, half), target, a, b)
+}
+
+// Puts the numbers from one half of a in lanes that are twice as wide.
+pub fn Builder.widen(edit self, format: Format, target: Register, a: Register, half: Half) {
+  @emit(:widen(format, half), target, a)
+}
+
+// Puts the numbers from a, and then those from b, in lanes that are half as wide.
+pub fn Builder.narrow(
+  edit self,
+  narrowing: Narrowing,
+  target: Register,
+  a: Register,
+  b: Register,
+  overflow: Overflow = :wrap,
+) {
+  match overflow {
+    :wrap => @emit(:narrow(narrowing), target, a, b)
+    :saturate => @emit(:narrow_saturating(narrowing), target, a, b)
+  }
+}
+
+// Alternates the lanes in one half of a with those in the same half of b, starting with a.
+pub fn Builder.interleave(
+  edit self,
+  format: Format,
+  target: Register,
+  a: Register,
+  b: Register,
+  half: Half,
+) {
+  @emit(:interleave(format, half), target, a, b)
+}
+
+// Each lane of indexes picks a lane of a, modulo the number of lanes.
+pub fn Builder.shuffle(
+  edit self,
+  format: Format,
+  target: Register,
+  a: Register,
+  indexes: Register,
+) {
+  @emit(:shuffle(format), target, a, indexes)
+}
+
+// Copies lane 0 of a to every lane.
+pub fn Builder.broadcast(edit self, format: Format, target: Register, a: Register) {
+  @emit(:broadcast(format), target, a)
+}

@@ -1,0 +1,111 @@
+// The processor's state, and the loop that runs a program on it.
+import ./arithmetic
+import ./builder { Program }
+import ./compare
+import ./instruction { Instruction, Operation, Register }
+import ./masks { Saturated }
+import ./multiply
+import ./rearrange
+import ./resize
+import ./shift
+
+// saturated says that a lane has been clamped since the last clear_saturation.
+pub data Flags { saturated: Bool = false }
+
+// What one run cost, and the flags that it left.
+pub data Report { cycles: Int, instructions: Int, flags: Flags }
+
+// A core keeps all of its state from one run to the next.
+pub type Core { registers: [u64; 16] = [0; 16], pub readonly flags: Flags = Flags {} }
+
+// The registers start at zero, and the flags start clear.
+pub fn Core.new() -> Core {
+  claim not result.flags.saturated
+
+  Core {}
+}
+
+pub inline fn Core.get(self, register: Register) -> u64 { @registers[Int(register)] }
+
+// Use this to pass arguments to a program.
+pub inline fn Core.set(edit self, register: Register, word: u64) {
+  @registers[Int(register)] = word
+}
+
+// Runs a program from its first instruction.
+pub fn Core.run(edit self, program: Program) -> Report {
+  claim if old @flags.saturated and not can_clear_saturation(program) { @flags.saturated }
+
+  var cycles = 0
+  for instruction in program.instructions {
+    @execute(instruction)
+    cycles += instruction.cycles
+  }
+
+  Report { cycles, instructions: program.instructions.size, flags: @flags }
+}
+
+inline fn Core.execute(edit self, instruction: Instruction) {
+  claim @flags.saturated
+    == (instruction.operation is not :clear_saturation
+      and (old @flags.saturated
+        or has_to_clamp(
+          instruction.operation,
+          (old self).get(instruction.a),
+          (old self).get(instruction.b),
+        )))
+
+  (a, b) = (@get(instruction.a), @get(instruction.b))
+  word = match instruction.operation {
+    :set(constant) => constant
+    :clear_saturation => {
+      @flags.saturated = false
+      return
+    }
+    :add(format) => arithmetic.add(format, a, b)
+    :add_saturating(format) => @flags.record(arithmetic.add_saturating(format, a, b))
+    :subtract(format) => arithmetic.subtract(format, a, b)
+    :subtract_saturating(format) => @flags.record(arithmetic.subtract_saturating(format, a, b))
+    :average(format) => arithmetic.average(format, a, b)
+    :minimum(format) => compare.minimum(format, a, b)
+    :maximum(format) => compare.maximum(format, a, b)
+    :compare_equal(format) => compare.equal(format, a, b)
+    :compare_less(format) => compare.less(format, a, b)
+    :shift_left(format, count) => shift.left(format, a, count)
+    :shift_left_saturating(format, count) => @flags.record(shift.left_saturating(format, a, count))
+    :shift_right(format, count) => shift.right(format, a, count)
+    :multiply(format) => multiply.wrapping(format, a, b)
+    :multiply_saturating(format) => @flags.record(multiply.saturating(format, a, b))
+    :multiply_widening(format, half) => multiply.widening(format, half, a, b)
+    :widen(format, half) => resize.widen(format, half, a)
+    :narrow(narrowing) => resize.narrow(narrowing, a, b)
+    :narrow_saturating(narrowing) => @flags.record(resize.narrow_saturating(narrowing, a, b))
+    :interleave(format, half) => rearrange.interleave(format, half, a, b)
+    :shuffle(format) => rearrange.shuffle(format, a, b)
+    :broadcast(format) => rearrange.broadcast(format, a)
+  }
+
+  @set(instruction.target, word)
+}
+
+// Sets the saturation flag if a lane was clamped, and returns the word.
+inline fn Flags.record(edit self, outcome: Saturated) -> u64 {
+  @saturated |= outcome.was_clamped
+  outcome.word
+}
+
+// Whether the operation saturates, and the exact result for some lane doesn't fit.
+spec fn has_to_clamp(operation: Operation, a: u64, b: u64) -> Bool {
+  match operation {
+    :add_saturating(format) => format.overflows(i => format.lane(a, i) + format.lane(b, i))
+    :subtract_saturating(format) => format.overflows(i => format.lane(a, i) - format.lane(b, i))
+    :multiply_saturating(format) => format.overflows(i => format.lane(a, i) * format.lane(b, i))
+    :shift_left_saturating(format, count) => format.overflows(i => format.lane(a, i) << count)
+    :narrow_saturating(narrowing) => narrowing.to.overflows(i => narrowing.source(a, b, i))
+    else => false
+  }
+}
+
+spec fn can_clear_saturation(program: Program) -> Bool {
+  any instruction in program.instructions { instruction.operation is :clear_saturation }
+}

@@ -1,0 +1,64 @@
+// The instruction set, in the form that the core runs. Builder's methods say what each one does.
+import ./format { Format }
+import ./rearrange { Half }
+import ./resize { Narrowing }
+import ./shift { ShiftCount }
+
+pub type Register =
+  | r0
+  | r1
+  | r2
+  | r3
+  | r4
+  | r5
+  | r6
+  | r7
+  | r8
+  | r9
+  | r10
+  | r11
+  | r12
+  | r13
+  | r14
+  | r15
+
+internal type Operation =
+  | set(u64)
+  | clear_saturation
+  | add(Format)
+  | add_saturating(Format)
+  | subtract(Format)
+  | subtract_saturating(Format)
+  | average(Format)
+  | minimum(Format)
+  | maximum(Format)
+  | compare_equal(Format)
+  | compare_less(Format)
+  | shift_left(Format, ShiftCount)
+  | shift_left_saturating(Format, ShiftCount)
+  | shift_right(Format, ShiftCount)
+  | multiply(Format)
+  | multiply_saturating(Format)
+  | multiply_widening(Format, Half)
+  | widen(Format, Half)
+  | narrow(Narrowing)
+  | narrow_saturating(Narrowing)
+  | interleave(Format, Half)
+  | shuffle(Format)
+  | broadcast(Format)
+
+internal table cycles_of(operation: Operation) -> u8 {
+  :multiply(_) or :multiply_saturating(_) or :multiply_widening(_, _) => 3
+  :shuffle(_) => 2
+  else        => 1
+}
+
+// An operation ignores the registers that it doesn't need. The cycles are stored so that the core
+// doesn't have to look them up.
+internal data Instruction {
+  operation: Operation,
+  target: Register,
+  a: Register,
+  b: Register,
+  cycles: u8,
+}
