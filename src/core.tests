@@ -1,0 +1,150 @@
+// Runs generated programs on the core and on a plain model of it, and compares all that they leave.
+import random
+import ./builder { Builder, Overflow }
+import ./format { Format }
+import ./plain
+import ./rearrange { Half }
+import ./resize { Narrowing }
+import ./samples
+import ./shift { ShiftCount }
+
+// One case for each of Builder's instructions.
+type Call =
+  | set(u64)
+  | clear_saturation
+  | add(Format, Overflow)
+  | subtract(Format, Overflow)
+  | multiply(Format, Overflow)
+  | average(Format)
+  | minimum(Format)
+  | maximum(Format)
+  | compare_equal(Format)
+  | compare_less(Format)
+  | shift_left(Format, ShiftCount, Overflow)
+  | shift_right(Format, ShiftCount)
+  | multiply_widening(Format, Half)
+  | widen(Format, Half)
+  | narrow(Narrowing, Overflow)
+  | interleave(Format, Half)
+  | shuffle(Format)
+  | broadcast(Format)
+
+data Line { call: Call, target: Register, a: Register, b: Register }
+
+fn program_of(lines: [Line]) -> Program {
+  var code = Builder.new()
+  for line in lines {
+    Line { call, target, a, b } = line
+    match call {
+      :set(word) => code.set(target, word)
+      :clear_saturation => code.clear_saturation()
+      :add(format, overflow) => code.add(format, target, a, b, overflow)
+      :subtract(format, overflow) => code.subtract(format, target, a, b, overflow)
+      :multiply(format, overflow) => code.multiply(format, target, a, b, overflow)
+      :average(format) => code.average(format, target, a, b)
+      :minimum(format) => code.minimum(format, target, a, b)
+      :maximum(format) => code.maximum(format, target, a, b)
+      :compare_equal(format) => code.compare_equal(format, target, a, b)
+      :compare_less(format) => code.compare_less(format, target, a, b)
+      :shift_left(format, count, overflow) => code.shift_left(format, target, a, count, overflow)
+      :shift_right(format, count) => code.shift_right(format, target, a, count)
+      :multiply_widening(format, half) => code.multiply_widening(format, target, a, b, half)
+      :widen(format, half) => code.widen(format, target, a, half)
+      :narrow(narrowing, overflow) => code.narrow(narrowing, target, a, b, overflow)
+      :interleave(format, half) => code.interleave(format, target, a, b, half)
+      :shuffle(format) => code.shuffle(format, target, a, b)
+      :broadcast(format) => code.broadcast(format, target, a)
+    }
+  }
+
+  code.build()
+}
+
+data Model { registers: Map<Register, u64>, flags: Flags = Flags {} }
+
+fn Model.run(edit self, lines: [Line]) -> Report {
+  for line in lines { @step(line) }
+  Report { cycles: lines.sum(line => cost_of(line.call)), instructions: lines.size, flags: @flags }
+}
+
+table cost_of(call: Call) -> Int {
+  :multiply(_, _) or :multiply_widening(_, _) => 3
+  :shuffle(_)                                 => 2
+  else                                        => 1
+}
+
+fn Model.step(edit self, line: Line) {
+  (a, b) = (@registers[line.a], @registers[line.b])
+  word = match line.call {
+    :set(constant) => constant
+    :clear_saturation => {
+      @flags.saturated = false
+      return
+    }
+    :add(format, overflow) => @combine(format, overflow, a, b, (x, y) => x + y)
+    :subtract(format, overflow) => @combine(format, overflow, a, b, (x, y) => x - y)
+    :multiply(format, overflow) => @combine(format, overflow, a, b, (x, y) => x * y)
+    :average(format) => plain.average(format, a, b)
+    :minimum(format) => plain.wrapping(format, a, b, (x, y) => min(x, y))
+    :maximum(format) => plain.wrapping(format, a, b, (x, y) => max(x, y))
+    :compare_equal(format) => plain.compare(format, a, b, (x, y) => x == y)
+    :compare_less(format) => plain.compare(format, a, b, (x, y) => x < y)
+    :shift_left(format, count, overflow) => @combine(format, overflow, a, b, (x, _) => x << count)
+    :shift_right(format, count) => plain.shift_right(format, a, count)
+    :multiply_widening(format, half) => plain.multiply_widening(format, half, a, b)
+    :widen(format, half) => plain.widen(format, half, a)
+    :narrow(narrowing, :wrap) => plain.narrow(narrowing, a, b)
+    :narrow(narrowing, :saturate) => @note_clamping(plain.narrow_saturating(narrowing, a, b))
+    :interleave(format, half) => plain.interleave(format, half, a, b)
+    :shuffle(format) => plain.shuffle(format, a, b)
+    :broadcast(format) => plain.shuffle(format, a, 0)
+  }
+
+  @registers[line.target] = word
+}
+
+fn Model.combine(
+  edit self,
+  format: Format,
+  overflow: Overflow,
+  a: u64,
+  b: u64,
+  exact: fn(i128, i128) -> i128,
+) -> u64 {
+  match overflow {
+    :wrap => plain.wrapping(format, a, b, exact)
+    :saturate => @note_clamping(plain.clamping(format, a, b, exact))
+  }
+}
+
+fn Model.note_clamping(edit self, outcome: (u64, Bool)) -> u64 {
+  (word, was_clamped) = outcome
+  if was_clamped { @flags.saturated = true }
+  word
+}
+
+// Runs the programs one after another, starting from a state that the seed chooses.
+fn expect_same_as_model(programs: [List<Line>], seed: u64) {
+  var rng = random.new(seed)
+  var core = Core.new(), model = Model { registers: Map() }
+  for register in Register.all {
+    word = samples.edgy_word(Format.all[rng.below(6)], edit rng)
+    core.set(register, word)
+    model.registers[register] = word
+  }
+
+  for lines in programs {
+    expect core.run(program_of(lines)) == model.run(lines)
+    expect core.flags == model.flags
+    for register, word in model.registers { expect core.get(register) == word }
+  }
+}
+
+// Here no later instruction can hide a wrong result or a wrong flag.
+test "each instruction agrees with the model" (lines: List<Line>, seed: u64) {
+  expect_same_as_model(lines.map(line => List.filled(1, line)), seed)
+}
+
+test "whole programs agree with the model" (programs: List<List<Line>>, seed: u64) {
+  expect_same_as_model(programs, seed)
+}
