@@ -39,3 +39,17 @@ test "the saturation flag is set by a clamp, and outlasts its run until it's cle
   expect cpu.run(add).flags.saturated
   expect not cpu.run(program_of((edit code) => code.clear_saturation())).flags.saturated
 }
+
+test "a comparison's mask replaces the pixels of a key color" {
+  var cpu = Core.new()
+  cpu.set(:r0, Format.u32x2.pack([0x00ff00, 0x00ff01]))
+  cpu.set(:r1, Format.u32x2.pack([0x111111, 0x222222]))
+  _ = cpu.run(program_of((edit code) => {
+    code.set(:r2, 0x00ff00)
+    code.broadcast(:u32x2, :r2, :r2)
+    code.compare_equal(:u32x2, :r2, :r0, :r2)
+    code.select_bits(:r0, :r2, :r1, :r0)
+  }))
+
+  expect Format.u32x2.unpack(cpu.get(:r0)) == [0x111111, 0x00ff01]
+}

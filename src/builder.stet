@@ -200,3 +200,61 @@ pub fn Builder.shuffle(
 pub fn Builder.broadcast(edit self, format: Format, target: Register, a: Register) {
   @emit(:broadcast(format), target, a)
 }
+
+// Whole-word instructions, for masks, addresses, counters and 64-bit products. They wrap around,
+// and leave the flags alone.
+
+pub fn Builder.move(edit self, target: Register, a: Register) { @or_bits(target, a, a) }
+
+pub fn Builder.and_bits(edit self, target: Register, a: Register, b: Register) {
+  @emit(:and_bits, target, a, b)
+}
+
+pub fn Builder.or_bits(edit self, target: Register, a: Register, b: Register) {
+  @emit(:or_bits, target, a, b)
+}
+
+pub fn Builder.xor_bits(edit self, target: Register, a: Register, b: Register) {
+  @emit(:xor_bits, target, a, b)
+}
+
+// Takes the bits of a where the mask has ones, and those of b elsewhere. With a mask from a
+// comparison, that chooses whole lanes.
+pub fn Builder.select_bits(edit self, target: Register, mask: Register, a: Register, b: Register) {
+  @emit(:select_bits(mask), target, a, b)
+}
+
+pub fn Builder.add_constant(edit self, target: Register, a: Register, amount: Int) {
+  @emit(:add_constant(amount), target, a)
+}
+
+pub fn Builder.add_words(edit self, target: Register, a: Register, b: Register) {
+  @emit(:add_words, target, a, b)
+}
+
+pub fn Builder.subtract_words(edit self, target: Register, a: Register, b: Register) {
+  @emit(:subtract_words, target, a, b)
+}
+
+pub fn Builder.multiply_words(edit self, target: Register, a: Register, b: Register) {
+  @emit(:multiply_words, target, a, b)
+}
+
+pub fn Builder.shift_word_left(edit self, target: Register, a: Register, count: ShiftCount) {
+  @emit(:shift_word_left(count), target, a)
+}
+
+// Shifts in zeros.
+pub fn Builder.shift_word_right(edit self, target: Register, a: Register, count: ShiftCount) {
+  @emit(:shift_word_right(count), target, a)
+}
+
+// Shifts in copies of the sign bit.
+pub fn Builder.shift_word_right_signed(
+  edit self,
+  target: Register,
+  a: Register,
+  count: ShiftCount,
+) {
+  @emit(:shift_word_right_signed(count), target, a)
+}

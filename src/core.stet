@@ -83,6 +83,17 @@ inline fn Core.execute(edit self, instruction: Instruction) {
     :interleave(format, half) => rearrange.interleave(format, half, a, b)
     :shuffle(format) => rearrange.shuffle(format, a, b)
     :broadcast(format) => rearrange.broadcast(format, a)
+    :and_bits => a & b
+    :or_bits => a | b
+    :xor_bits => a ^ b
+    :select_bits(mask) => masks.select(@get(mask), a, b)
+    :add_constant(amount) => a +% u64.wrap(amount)
+    :add_words => a +% b
+    :subtract_words => a -% b
+    :multiply_words => a *% b
+    :shift_word_left(count) => a <<% count
+    :shift_word_right(count) => a >> count
+    :shift_word_right_signed(count) => u64.wrap(Int.wrap(a) >> count)
   }
 
   @set(instruction.target, word)

@@ -28,6 +28,18 @@ type Call =
   | interleave(Format, Half)
   | shuffle(Format)
   | broadcast(Format)
+  | move
+  | and_bits
+  | or_bits
+  | xor_bits
+  | select_bits(Register)
+  | add_constant(Int)
+  | add_words
+  | subtract_words
+  | multiply_words
+  | shift_word_left(ShiftCount)
+  | shift_word_right(ShiftCount)
+  | shift_word_right_signed(ShiftCount)
 
 data Line { call: Call, target: Register, a: Register, b: Register }
 
@@ -54,6 +66,18 @@ fn program_of(lines: [Line]) -> Program {
       :interleave(format, half) => code.interleave(format, target, a, b, half)
       :shuffle(format) => code.shuffle(format, target, a, b)
       :broadcast(format) => code.broadcast(format, target, a)
+      :move => code.move(target, a)
+      :and_bits => code.and_bits(target, a, b)
+      :or_bits => code.or_bits(target, a, b)
+      :xor_bits => code.xor_bits(target, a, b)
+      :select_bits(mask) => code.select_bits(target, mask, a, b)
+      :add_constant(amount) => code.add_constant(target, a, amount)
+      :add_words => code.add_words(target, a, b)
+      :subtract_words => code.subtract_words(target, a, b)
+      :multiply_words => code.multiply_words(target, a, b)
+      :shift_word_left(count) => code.shift_word_left(target, a, count)
+      :shift_word_right(count) => code.shift_word_right(target, a, count)
+      :shift_word_right_signed(count) => code.shift_word_right_signed(target, a, count)
     }
   }
 
@@ -68,9 +92,9 @@ fn Model.run(edit self, lines: [Line]) -> Report {
 }
 
 table cost_of(call: Call) -> Int {
-  :multiply(_, _) or :multiply_widening(_, _) => 3
-  :shuffle(_)                                 => 2
-  else                                        => 1
+  :multiply(_, _) or :multiply_widening(_, _) or :multiply_words => 3
+  :shuffle(_) => 2
+  else        => 1
 }
 
 fn Model.step(edit self, line: Line) {
@@ -98,6 +122,18 @@ fn Model.step(edit self, line: Line) {
     :interleave(format, half) => plain.interleave(format, half, a, b)
     :shuffle(format) => plain.shuffle(format, a, b)
     :broadcast(format) => plain.shuffle(format, a, 0)
+    :move => a
+    :and_bits => a & b
+    :or_bits => a | b
+    :xor_bits => a ^ b
+    :select_bits(mask) => (a & @registers[mask]) | (b & ~@registers[mask])
+    :add_constant(amount) => u64.wrap(signed(a) + i128(amount))
+    :add_words => u64.wrap(signed(a) + signed(b))
+    :subtract_words => u64.wrap(signed(a) - signed(b))
+    :multiply_words => u64.wrap(signed(a) * signed(b))
+    :shift_word_left(count) => u64.wrap(signed(a) * (i128(1) << count))
+    :shift_word_right(count) => a / (u64(1) << count)
+    :shift_word_right_signed(count) => u64.wrap(plain.divide_down(signed(a), i128(1) << count))
   }
 
   @registers[line.target] = word
@@ -121,6 +157,10 @@ fn Model.note_clamping(edit self, outcome: (u64, Bool)) -> u64 {
   (word, was_clamped) = outcome
   if was_clamped { @flags.saturated = true }
   word
+}
+
+fn signed(word: u64) -> i128 {
+  if word < 1 << 63 { i128(word) } else { i128(word) - (1 << 64) }
 }
 
 // Runs the programs one after another, starting from a state that the seed chooses.

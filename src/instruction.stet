@@ -46,9 +46,20 @@ internal type Operation =
   | interleave(Format, Half)
   | shuffle(Format)
   | broadcast(Format)
+  | and_bits
+  | or_bits
+  | xor_bits
+  | select_bits(Register)
+  | add_constant(Int)
+  | add_words
+  | subtract_words
+  | multiply_words
+  | shift_word_left(ShiftCount)
+  | shift_word_right(ShiftCount)
+  | shift_word_right_signed(ShiftCount)
 
 internal table cycles_of(operation: Operation) -> u8 {
-  :multiply(_) or :multiply_saturating(_) or :multiply_widening(_, _) => 3
+  :multiply(_) or :multiply_saturating(_) or :multiply_widening(_, _) or :multiply_words => 3
   :shuffle(_) => 2
   else        => 1
 }
