@@ -9,6 +9,7 @@ import ./src/builder
 import ./src/core
 import ./src/format
 import ./src/instruction
+import ./src/memory
 import ./src/rearrange
 import ./src/resize
 import ./src/shift
@@ -25,8 +26,11 @@ pub type Overflow = builder.Overflow
 pub type Half = rearrange.Half
 pub type Narrowing = resize.Narrowing
 pub type ShiftCount = shift.ShiftCount
+pub type Access = memory.Access
 
 // Running it
 pub type Core = core.Core
 pub type Flags = core.Flags
 pub type Report = core.Report
+pub type Fault = core.Fault
+pub type FaultReason = core.FaultReason

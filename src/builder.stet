@@ -2,6 +2,7 @@
 // writes comes before those that it reads, and may be one of them.
 import ./format { Format }
 import ./instruction { Instruction, Operation, Register }
+import ./memory { Access }
 import ./rearrange { Half }
 import ./resize { Narrowing }
 import ./shift { ShiftCount }
@@ -257,4 +258,28 @@ pub fn Builder.shift_word_right_signed(
   count: ShiftCount,
 ) {
   @emit(:shift_word_right_signed(count), target, a)
+}
+
+// Memory instructions. The address is the base register plus the offset, modulo 2^64.
+
+// A load of under eight bytes sets the rest of the register to zero.
+pub fn Builder.load(
+  edit self,
+  target: Register,
+  base: Register,
+  offset: Int = 0,
+  access: Access = :bytes8,
+) {
+  @emit(:load(access, offset), target, base)
+}
+
+// A store of under eight bytes writes the register's lowest ones.
+pub fn Builder.store(
+  edit self,
+  source: Register,
+  base: Register,
+  offset: Int = 0,
+  access: Access = :bytes8,
+) {
+  @emit(:store(access, offset), a: base, b: source)
 }

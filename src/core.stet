@@ -4,6 +4,7 @@ import ./builder { Program }
 import ./compare
 import ./instruction { Instruction, Operation, Register }
 import ./masks { Saturated }
+import ./memory
 import ./multiply
 import ./rearrange
 import ./resize
@@ -15,14 +16,34 @@ pub data Flags { saturated: Bool = false }
 // What one run cost, and the flags that it left.
 pub data Report { cycles: Int, instructions: Int, flags: Flags }
 
-// A core keeps all of its state from one run to the next.
-pub type Core { registers: [u64; 16] = [0; 16], pub readonly flags: Flags = Flags {} }
+// Why a run stopped early. The instruction at this position, counting from 0, had no effect, and
+// the report covers those that ran before it.
+pub data Fault { reason: FaultReason, position: Int, report: Report }
+
+pub type FaultReason = bad_address(u64)
+
+Fault is Shown {
+  fn text(self) -> Text {
+    match @reason {
+      :bad_address(address) =>
+        "instruction {@position} reaches outside memory, at address {address}"
+    }
+  }
+}
+
+// A core keeps all of its state from one run to the next. Between runs, its owner may change the
+// memory and the registers, but not the flags.
+pub type Core {
+  pub memory: List<u8>,
+  registers: [u64; 16] = [0; 16],
+  pub readonly flags: Flags = Flags {},
+}
 
 // The registers start at zero, and the flags start clear.
-pub fn Core.new() -> Core {
+pub fn Core.new(take memory: List<u8> = []) -> Core {
   claim not result.flags.saturated
 
-  Core {}
+  Core { memory }
 }
 
 pub inline fn Core.get(self, register: Register) -> u64 { @registers[Int(register)] }
@@ -33,19 +54,27 @@ pub inline fn Core.set(edit self, register: Register, word: u64) {
 }
 
 // Runs a program from its first instruction.
-pub fn Core.run(edit self, program: Program) -> Report {
+pub fn Core.run(edit self, program: Program) -> Report fails Fault {
   claim if old @flags.saturated and not can_clear_saturation(program) { @flags.saturated }
 
   var cycles = 0
-  for instruction in program.instructions {
-    @execute(instruction)
+  for position, instruction in program.instructions {
+    @execute(instruction) catch reason {
+      fail Fault {
+        reason,
+        position,
+        report: Report { cycles, instructions: position, flags: @flags },
+      }
+    }
+
     cycles += instruction.cycles
   }
 
   Report { cycles, instructions: program.instructions.size, flags: @flags }
 }
 
-inline fn Core.execute(edit self, instruction: Instruction) {
+inline fn Core.execute(edit self, instruction: Instruction) fails FaultReason {
+  claim if fails { identical(self, old self) }
   claim @flags.saturated
     == (instruction.operation is not :clear_saturation
       and (old @flags.saturated
@@ -94,6 +123,15 @@ inline fn Core.execute(edit self, instruction: Instruction) {
     :shift_word_left(count) => a <<% count
     :shift_word_right(count) => a >> count
     :shift_word_right_signed(count) => u64.wrap(Int.wrap(a) >> count)
+    :load(access, offset) => {
+      address = a +% u64.wrap(offset)
+      memory.load(@memory, access, address) else fail :bad_address(address)
+    }
+    :store(access, offset) => {
+      address = a +% u64.wrap(offset)
+      if not memory.store(edit @memory, access, address, b) { fail :bad_address(address) }
+      return
+    }
   }
 
   @set(instruction.target, word)

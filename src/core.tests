@@ -2,6 +2,7 @@
 import random
 import ./builder { Builder, Overflow }
 import ./format { Format }
+import ./memory { Access }
 import ./plain
 import ./rearrange { Half }
 import ./resize { Narrowing }
@@ -40,6 +41,8 @@ type Call =
   | shift_word_left(ShiftCount)
   | shift_word_right(ShiftCount)
   | shift_word_right_signed(ShiftCount)
+  | load(Access, Int)
+  | store(Access, Int)
 
 data Line { call: Call, target: Register, a: Register, b: Register }
 
@@ -78,23 +81,34 @@ fn program_of(lines: [Line]) -> Program {
       :shift_word_left(count) => code.shift_word_left(target, a, count)
       :shift_word_right(count) => code.shift_word_right(target, a, count)
       :shift_word_right_signed(count) => code.shift_word_right_signed(target, a, count)
+      :load(access, offset) => code.load(target, a, offset, access)
+      :store(access, offset) => code.store(b, a, offset, access)
     }
   }
 
   code.build()
 }
 
-data Model { registers: Map<Register, u64>, flags: Flags = Flags {} }
+data Model { memory: List<u8>, registers: Map<Register, u64>, flags: Flags = Flags {} }
 
-fn Model.run(edit self, lines: [Line]) -> Report {
-  for line in lines { @step(line) }
-  Report { cycles: lines.sum(line => cost_of(line.call)), instructions: lines.size, flags: @flags }
+type Ending = finished(Report) | faulted(Fault)
+
+fn Model.run(edit self, lines: [Line]) -> Ending {
+  var report = Report { cycles: 0, instructions: 0, flags: @flags }
+  for position, line in lines {
+    @step(line) catch reason { return :faulted(Fault { reason, position, report }) }
+    report.cycles += cost_of(line.call)
+    report.instructions += 1
+    report.flags = @flags
+  }
+
+  :finished(report)
 }
 
 table cost_of(call: Call) -> Int {
   :multiply(_, _) or :multiply_widening(_, _) or :multiply_words => 3
-  :shuffle(_) => 2
-  else        => 1
+  :shuffle(_) or :load(_, _) or :store(_, _) => 2
+  else                                       => 1
 }
 
 fn Model.step(edit self, line: Line) {
@@ -134,9 +148,31 @@ fn Model.step(edit self, line: Line) {
     :shift_word_left(count) => u64.wrap(signed(a) * (i128(1) << count))
     :shift_word_right(count) => a / (u64(1) << count)
     :shift_word_right_signed(count) => u64.wrap(plain.divide_down(signed(a), i128(1) << count))
+    :load(access, offset) => {
+      var loaded: u64 = 0
+      for at in reverse @addresses(access, a, offset) { loaded = loaded * 256 + u64(@memory[at]) }
+      loaded
+    }
+    :store(access, offset) => {
+      for i, at in @addresses(access, a, offset) { @memory[at] = u8.wrap(b >> (8 * i)) }
+      return
+    }
   }
 
   @registers[line.target] = word
+}
+
+fn Model.addresses(self, access: Access, base: u64, offset: Int) -> List<Int> {
+  size = match access {
+    :bytes1 => 1
+    :bytes2 => 2
+    :bytes4 => 4
+    :bytes8 => 8
+  }
+
+  start = u64.wrap(i128(base) + i128(offset))
+  if i128(start) + i128(size) > i128(@memory.size) { fail FaultReason.bad_address(start) }
+  List.filled_by(size, i => Int(start) + i)
 }
 
 fn Model.combine(
@@ -166,16 +202,21 @@ fn signed(word: u64) -> i128 {
 // Runs the programs one after another, starting from a state that the seed chooses.
 fn expect_same_as_model(programs: [List<Line>], seed: u64) {
   var rng = random.new(seed)
-  var core = Core.new(), model = Model { registers: Map() }
+  bytes = rng.bytes(64)
+  var core = Core.new(bytes), model = Model { memory: bytes, registers: Map() }
   for register in Register.all {
-    word = samples.edgy_word(Format.all[rng.below(6)], edit rng)
+    format = Format.all[rng.below(6)]
+    is_address = rng.chance(0.4)
+    word = if is_address { u64(rng.below(70)) } else { samples.edgy_word(format, edit rng) }
     core.set(register, word)
     model.registers[register] = word
   }
 
   for lines in programs {
-    expect core.run(program_of(lines)) == model.run(lines)
-    expect core.flags == model.flags
+    program = program_of(lines)
+    ending = (Ending.finished(core.run(program))) catch fault { :faulted(fault) }
+    expect ending == model.run(lines)
+    expect core.flags == model.flags and core.memory == model.memory
     for register, word in model.registers { expect core.get(register) == word }
   }
 }

@@ -1,5 +1,6 @@
 // The instruction set, in the form that the core runs. Builder's methods say what each one does.
 import ./format { Format }
+import ./memory { Access }
 import ./rearrange { Half }
 import ./resize { Narrowing }
 import ./shift { ShiftCount }
@@ -57,11 +58,13 @@ internal type Operation =
   | shift_word_left(ShiftCount)
   | shift_word_right(ShiftCount)
   | shift_word_right_signed(ShiftCount)
+  | load(Access, Int)
+  | store(Access, Int)
 
 internal table cycles_of(operation: Operation) -> u8 {
   :multiply(_) or :multiply_saturating(_) or :multiply_widening(_, _) or :multiply_words => 3
-  :shuffle(_) => 2
-  else        => 1
+  :shuffle(_) or :load(_, _) or :store(_, _) => 2
+  else                                       => 1
 }
 
 // An operation ignores the registers that it doesn't need. The cycles are stored so that the core

@@ -1,0 +1,45 @@
+// Reads and writes little-endian numbers in the core's memory, at any alignment.
+
+// How much a load or a store moves.
+pub table Access | size: Size {
+  bytes1         | 1
+  bytes2         | 2
+  bytes4         | 4
+  bytes8         | 8
+}
+
+// Returns none if any of the bytes is outside memory.
+internal inline fn load(bytes: [u8], access: Access, address: u64) -> u64? {
+  claim (result is not none) == (address + access.size <= bytes.size)
+
+  at = try locate(bytes.size, access, address)
+  match access {
+    :bytes1 => u64(bytes[at])
+    :bytes2 => u64(bytes.load_le16(at))
+    :bytes4 => u64(bytes.load_le32(at))
+    :bytes8 => bytes.load_le64(at)
+  }
+}
+
+// Returns false, and writes nothing, if any of the bytes is outside memory.
+internal inline fn store(edit bytes: [u8], access: Access, address: u64, word: u64) -> Bool {
+  claim result == (address + access.size <= bytes.size)
+  claim every i in 0..bytes.size {
+    (result and address <= i < address + access.size) or bytes[i] == (old bytes)[i]
+  }
+
+  at = locate(bytes.size, access, address) else return false
+  match access {
+    :bytes1 => bytes[at] = u8.wrap(word)
+    :bytes2 => bytes.store_le16(at, u16.wrap(word))
+    :bytes4 => bytes.store_le32(at, u32.wrap(word))
+    :bytes8 => bytes.store_le64(at, word)
+  }
+
+  true
+}
+
+inline fn locate(memory_size: Size, access: Access, address: u64) -> Int? {
+  at = try Int.of(address)
+  if at <= memory_size - access.size { at } else { none }
+}
