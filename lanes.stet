@@ -27,6 +27,8 @@ pub type Half = rearrange.Half
 pub type Narrowing = resize.Narrowing
 pub type ShiftCount = shift.ShiftCount
 pub type Access = memory.Access
+pub type Condition = instruction.Condition
+pub type BuildError = builder.BuildError
 
 // Running it
 pub type Core = core.Core

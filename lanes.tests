@@ -90,3 +90,67 @@ test "an access may end at the last byte, but not after it" {
   cpu.set(:r0, u64(16 - access.size))
   expect cpu.run(program).cycles == 2
 }
+
+test "a jump follows the latest comparison" {
+  (a, b) = (each(-1, 0, 1), each(-1, 0, 1))
+  cases = [
+    (Condition.equal, a == b),
+    (Condition.not_equal, a != b),
+    (Condition.less, a < b),
+    (Condition.at_most, a <= b),
+    (Condition.greater, a > b),
+    (Condition.at_least, a >= b),
+  ]
+
+  for (condition, is_taken) in cases {
+    var cpu = Core.new()
+    cpu.set(:r0, u64.wrap(a))
+    cpu.set(:r1, u64.wrap(b))
+    _ = cpu.run(program_of((edit code) => {
+      code.compare_words(:r0, :r1)
+      code.jump_if(condition, "end")
+      code.set(:r2, 1)
+      code.label("end")
+    }))
+
+    expect (cpu.get(:r2) == 0) == is_taken
+  }
+}
+
+test "a loop can run until a lane clips, and a limit stops it on the exact cycle" {
+  program = program_of((edit code) => {
+    code.set(:r0, 1)
+    code.label("double")
+    code.add(:i16x4, :r0, :r0, :r0, :saturate)
+    code.jump_if(:not_saturated, "double")
+  })
+
+  var cpu = Core.new()
+  flags = Flags { saturated: true }
+  expect cpu.run(program, max_cycles: 31) == Report { cycles: 31, instructions: 31, flags }
+  expect cpu.get(:r0) == 32_767
+
+  cpu = Core.new()
+  expect cpu.run(program, max_cycles: 30) fails Fault {
+    reason: :out_of_cycles,
+    position: 2,
+    report: Report { cycles: 30, .. },
+  }
+}
+
+test "an instruction that the limit can't pay for isn't started" {
+  var cpu = Core.new([9])
+  store = program_of((edit code) => code.store(:r0, :r0, 0, :bytes1))
+  expect cpu.run(store, max_cycles: 1) fails Fault { reason: :out_of_cycles, position: 0, .. }
+  expect cpu.memory == [9]
+}
+
+test "a label has to be placed exactly once" {
+  var code = Builder.new()
+  code.jump("end")
+  expect code.build() fails :unknown_label("end")
+  code.label("end")
+  _ = code.build()
+  code.label("end")
+  expect code.build() fails :duplicate_label("end")
+}

@@ -1,7 +1,7 @@
 // Builds a program by calls, each of which adds one instruction. The register that an instruction
 // writes comes before those that it reads, and may be one of them.
 import ./format { Format }
-import ./instruction { Instruction, Operation, Register }
+import ./instruction { Condition, Instruction, Operation, Register }
 import ./memory { Access }
 import ./rearrange { Half }
 import ./resize { Narrowing }
@@ -14,11 +14,48 @@ pub type Overflow = wrap | saturate
 // A finished program, which can be run any number of times, on any core.
 pub type Program { internal instructions: List<Instruction> }
 
-pub type Builder { instructions: List<Instruction> = [] }
+pub type BuildError = unknown_label(Text) | duplicate_label(Text)
+
+BuildError is Shown {
+  fn text(self) -> Text {
+    match self {
+      :unknown_label(name) => "a jump goes to the label {name}, which isn't in the program"
+      :duplicate_label(name) => "the label {name} is in the program more than once"
+    }
+  }
+}
+
+data Label { name: Text, position: Size }
+data Jump { position: Size, condition: Condition, label: Text }
+
+// A jump's destination isn't filled in until the program is built, as its label may come later.
+pub type Builder {
+  instructions: List<Instruction> = [],
+  labels: List<Label> = [],
+  jumps: List<Jump> = [],
+}
+  claim every jump in @jumps { jump.position < @instructions.size }
 
 pub fn Builder.new() -> Builder { Builder {} }
 
-pub fn Builder.build(self) -> Program { Program { instructions: @instructions } }
+pub fn Builder.build(self) -> Program fails BuildError {
+  var positions = Map<Text, Size>()
+  for label in @labels {
+    if positions.has(label.name) { fail :duplicate_label(label.name) }
+    positions[label.name] = label.position
+  }
+
+  var instructions = @instructions
+  for jump in @jumps {
+    destination = positions.get(jump.label) else fail :unknown_label(jump.label)
+    instructions[jump.position].operation = :jump(jump.condition, destination)
+  }
+
+  Program { instructions }
+}
+
+// The position that the next instruction will have, as a Fault would report it.
+pub fn Builder.position(self) -> Size { @instructions.size }
 
 fn Builder.emit(
   edit self,
@@ -282,4 +319,22 @@ pub fn Builder.store(
   access: Access = :bytes8,
 ) {
   @emit(:store(access, offset), a: base, b: source)
+}
+
+// Jumps. A program ends when it passes its last instruction, or jumps to a label after that one.
+
+// Sets the equal and less flags by comparing a with b, as signed 64-bit numbers.
+pub fn Builder.compare_words(edit self, a: Register, b: Register) {
+  @emit(:compare_words, a: a, b: b)
+}
+
+// Names the position of the next instruction. A label isn't an instruction, and costs nothing.
+pub fn Builder.label(edit self, name: Str) { @labels.push(Label { name, position: @position() }) }
+
+pub fn Builder.jump(edit self, label: Str) { @jump_if(:always, label) }
+
+pub fn Builder.jump_if(edit self, condition: Condition, label: Str) {
+  position = @position()
+  @emit(:jump(condition, position))
+  @jumps.push(Jump { position, condition, label })
 }

@@ -2,7 +2,7 @@
 import ./arithmetic
 import ./builder { Program }
 import ./compare
-import ./instruction { Instruction, Operation, Register }
+import ./instruction { Condition, Instruction, Operation, Register }
 import ./masks { Saturated }
 import ./memory
 import ./multiply
@@ -10,8 +10,9 @@ import ./rearrange
 import ./resize
 import ./shift
 
-// saturated says that a lane has been clamped since the last clear_saturation.
-pub data Flags { saturated: Bool = false }
+// saturated says that a lane has been clamped since the last clear_saturation. The others are the
+// result of the latest compare_words.
+pub data Flags { saturated: Bool = false, equal: Bool = false, less: Bool = false }
 
 // What one run cost, and the flags that it left.
 pub data Report { cycles: Int, instructions: Int, flags: Flags }
@@ -20,13 +21,14 @@ pub data Report { cycles: Int, instructions: Int, flags: Flags }
 // the report covers those that ran before it.
 pub data Fault { reason: FaultReason, position: Int, report: Report }
 
-pub type FaultReason = bad_address(u64)
+pub type FaultReason = bad_address(u64) | out_of_cycles
 
 Fault is Shown {
   fn text(self) -> Text {
     match @reason {
       :bad_address(address) =>
         "instruction {@position} reaches outside memory, at address {address}"
+      :out_of_cycles => "the cycle limit was reached at instruction {@position}"
     }
   }
 }
@@ -53,27 +55,33 @@ pub inline fn Core.set(edit self, register: Register, word: u64) {
   @registers[Int(register)] = word
 }
 
-// Runs a program from its first instruction.
-pub fn Core.run(edit self, program: Program) -> Report fails Fault {
+// Runs a program from its first instruction. Give max_cycles for one that might never end. It then
+// stops before the first instruction that would take this run past that many cycles.
+pub fn Core.run(edit self, program: Program, max_cycles: Size? = none) -> Report fails Fault {
   claim if old @flags.saturated and not can_clear_saturation(program) { @flags.saturated }
+  claim if succeeds and max_cycles is some(most) { result.cycles <= most }
 
-  var cycles = 0
-  for position, instruction in program.instructions {
-    @execute(instruction) catch reason {
-      fail Fault {
-        reason,
-        position,
-        report: Report { cycles, instructions: position, flags: @flags },
-      }
+  limit: Int = max_cycles else Int.max_value()
+  var position: Size = 0, cycles_left = limit, instructions = 0
+  while position < program.instructions.size {
+    instruction = program.instructions[position]
+    position = {
+      if instruction.cycles > cycles_left { fail FaultReason.out_of_cycles }
+      @execute(instruction, position + 1)
+    } catch reason {
+      report = Report { cycles: limit - cycles_left, instructions, flags: @flags }
+      fail Fault { reason, position, report }
     }
 
-    cycles += instruction.cycles
+    cycles_left -= instruction.cycles
+    instructions += 1
   }
 
-  Report { cycles, instructions: program.instructions.size, flags: @flags }
+  Report { cycles: limit - cycles_left, instructions, flags: @flags }
 }
 
-inline fn Core.execute(edit self, instruction: Instruction) fails FaultReason {
+// Returns the position to go on from, which is next unless a jump is taken.
+inline fn Core.execute(edit self, instruction: Instruction, next: Size) -> Size fails FaultReason {
   claim if fails { identical(self, old self) }
   claim @flags.saturated
     == (instruction.operation is not :clear_saturation
@@ -89,7 +97,7 @@ inline fn Core.execute(edit self, instruction: Instruction) fails FaultReason {
     :set(constant) => constant
     :clear_saturation => {
       @flags.saturated = false
-      return
+      return next
     }
     :add(format) => arithmetic.add(format, a, b)
     :add_saturating(format) => @flags.record(arithmetic.add_saturating(format, a, b))
@@ -130,11 +138,31 @@ inline fn Core.execute(edit self, instruction: Instruction) fails FaultReason {
     :store(access, offset) => {
       address = a +% u64.wrap(offset)
       if not memory.store(edit @memory, access, address, b) { fail :bad_address(address) }
-      return
+      return next
     }
+    :compare_words => {
+      (@flags.equal, @flags.less) = (a == b, Int.wrap(a) < Int.wrap(b))
+      return next
+    }
+    :jump(condition, destination) => return if @flags.meet(condition) { destination } else { next }
   }
 
   @set(instruction.target, word)
+  next
+}
+
+inline fn Flags.meet(self, condition: Condition) -> Bool {
+  match condition {
+    :always => true
+    :equal => @equal
+    :not_equal => not @equal
+    :less => @less
+    :at_most => @less or @equal
+    :greater => not @less and not @equal
+    :at_least => not @less
+    :saturated => @saturated
+    :not_saturated => not @saturated
+  }
 }
 
 // Sets the saturation flag if a lane was clamped, and returns the word.

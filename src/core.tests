@@ -43,12 +43,18 @@ type Call =
   | shift_word_right_signed(ShiftCount)
   | load(Access, Int)
   | store(Access, Int)
+  | compare_words
+  | jump_if(Condition, u8)
 
 data Line { call: Call, target: Register, a: Register, b: Register }
 
+// A jump's number picks any line, or the end of the program.
+fn destination_of(pick: u8, lines: [Line]) -> Int { Int(pick) % (lines.size + 1) }
+
 fn program_of(lines: [Line]) -> Program {
   var code = Builder.new()
-  for line in lines {
+  for position, line in lines {
+    code.label("line {position}")
     Line { call, target, a, b } = line
     match call {
       :set(word) => code.set(target, word)
@@ -83,9 +89,12 @@ fn program_of(lines: [Line]) -> Program {
       :shift_word_right_signed(count) => code.shift_word_right_signed(target, a, count)
       :load(access, offset) => code.load(target, a, offset, access)
       :store(access, offset) => code.store(b, a, offset, access)
+      :compare_words => code.compare_words(a, b)
+      :jump_if(condition, pick) => code.jump_if(condition, "line {destination_of(pick, lines)}")
     }
   }
 
+  code.label("line {lines.size}")
   code.build()
 }
 
@@ -93,13 +102,22 @@ data Model { memory: List<u8>, registers: Map<Register, u64>, flags: Flags = Fla
 
 type Ending = finished(Report) | faulted(Fault)
 
-fn Model.run(edit self, lines: [Line]) -> Ending {
+fn Model.run(edit self, lines: [Line], max_cycles: Int) -> Ending {
   var report = Report { cycles: 0, instructions: 0, flags: @flags }
-  for position, line in lines {
+  var position = 0
+  while lines.get(position) is some(line) {
+    if report.cycles + cost_of(line.call) > max_cycles {
+      return :faulted(Fault { reason: :out_of_cycles, position, report })
+    }
+
     @step(line) catch reason { return :faulted(Fault { reason, position, report }) }
     report.cycles += cost_of(line.call)
     report.instructions += 1
     report.flags = @flags
+    position = match line.call {
+      :jump_if(condition, pick) if @true_conditions().has(condition) => destination_of(pick, lines)
+      else => position + 1
+    }
   }
 
   :finished(report)
@@ -157,9 +175,28 @@ fn Model.step(edit self, line: Line) {
       for i, at in @addresses(access, a, offset) { @memory[at] = u8.wrap(b >> (8 * i)) }
       return
     }
+    :compare_words => {
+      @flags = Flags { ..@flags, equal: a == b, less: signed(a) < signed(b) }
+      return
+    }
+    :jump_if(_, _) => return
   }
 
   @registers[line.target] = word
+}
+
+fn Model.true_conditions(self) -> List<Condition> {
+  var conditions: List<Condition> = if @flags.equal {
+    [:equal, :at_most, :at_least]
+  } else if @flags.less {
+    [:not_equal, :less, :at_most]
+  } else {
+    [:not_equal, :greater, :at_least]
+  }
+
+  conditions.push(:always)
+  conditions.push(if @flags.saturated { :saturated } else { :not_saturated })
+  conditions
 }
 
 fn Model.addresses(self, access: Access, base: u64, offset: Int) -> List<Int> {
@@ -214,8 +251,9 @@ fn expect_same_as_model(programs: [List<Line>], seed: u64) {
 
   for lines in programs {
     program = program_of(lines)
-    ending = (Ending.finished(core.run(program))) catch fault { :faulted(fault) }
-    expect ending == model.run(lines)
+    max_cycles = if rng.chance(0.2) { rng.below(10) } else { 200 }
+    ending = (Ending.finished(core.run(program, max_cycles))) catch fault { :faulted(fault) }
+    expect ending == model.run(lines, max_cycles)
     expect core.flags == model.flags and core.memory == model.memory
     for register, word in model.registers { expect core.get(register) == word }
   }

@@ -23,6 +23,18 @@ pub type Register =
   | r14
   | r15
 
+// When a jump is taken. Those from equal to at_least test the latest compare_words.
+pub type Condition =
+  | always
+  | equal
+  | not_equal
+  | less
+  | at_most
+  | greater
+  | at_least
+  | saturated
+  | not_saturated
+
 internal type Operation =
   | set(u64)
   | clear_saturation
@@ -60,6 +72,8 @@ internal type Operation =
   | shift_word_right_signed(ShiftCount)
   | load(Access, Int)
   | store(Access, Int)
+  | compare_words
+  | jump(Condition, Size)
 
 internal table cycles_of(operation: Operation) -> u8 {
   :multiply(_) or :multiply_saturating(_) or :multiply_widening(_, _) or :multiply_words => 3
