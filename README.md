@@ -1,2 +1,2 @@
 # Eight Lanes in a Register
-A Stet package, `lanes`, that emulates a processor whose 64-bit registers hold eight, four or two small numbers.
+A Stet package, `eightlanes`, that emulates a processor whose 64-bit registers hold eight, four or two small numbers.
