@@ -1,0 +1,94 @@
+// Three routines to start from. Each changes memory in place, from the address in the register
+// `cursor` up to the one in `end`.
+import eightlanes { Access, Builder, Core, Half, Program, Register }
+
+pub const cursor = Register.r0
+pub const end = Register.r1
+
+const last_start = Register.r2
+const items = Register.r3
+const low = Register.r4
+const high = Register.r5
+
+// Adds an amount to every 8-bit pixel, stopping at white.
+pub fn brighten(amount: u8) -> Program {
+  amounts = Register.r6
+  var code = Builder.new()
+  code.set(amounts, amount)
+  code.broadcast(:u8x8, amounts, amounts)
+  loop_over_items(edit code, :bytes1, (edit body, _) => {
+    body.add(:u8x8, items, items, amounts, :saturate)
+  })
+
+  code.build()
+}
+
+// Blends every 8-bit pixel with the one that's distance bytes after it. The weight of that other
+// pixel is in 256ths.
+pub fn crossfade(distance: Int, weight: u8) -> Program {
+  (weights, others, step) = (Register.r6, Register.r7, Register.r8)
+  var code = Builder.new()
+  code.set(weights, weight)
+  code.broadcast(:u8x8, weights, weights)
+  loop_over_items(edit code, :bytes1, (edit body, access) => {
+    body.load(others, cursor, distance, access)
+
+    // This is (256 * pixel - weight * pixel + weight * other) / 256, in 16-bit lanes.
+    for (sum, half) in [(low, Half.low), (high, Half.high)] {
+      body.widen(:u8x8, sum, items, half)
+      body.shift_left(:u16x4, sum, sum, 8)
+      body.multiply_widening(:u8x8, step, items, weights, half)
+      body.subtract(:u16x4, sum, sum, step)
+      body.multiply_widening(:u8x8, step, others, weights, half)
+      body.add(:u16x4, sum, sum, step)
+      body.shift_right(:u16x4, sum, sum, 8)
+    }
+
+    body.narrow(:u16_to_u8, items, low, high)
+  })
+
+  code.build()
+}
+
+// Multiplies every 16-bit sample by a gain, in 256ths. The saturation flag says if any clipped.
+pub fn amplify(gain: i16) -> Program {
+  gains = Register.r6
+  var code = Builder.new()
+  code.clear_saturation()
+  code.set(gains, u64.wrap(gain))
+  code.broadcast(:i16x4, gains, gains)
+  loop_over_items(edit code, :bytes2, (edit body, _) => {
+    body.multiply_widening(:i16x4, low, items, gains, :low)
+    body.multiply_widening(:i16x4, high, items, gains, :high)
+    body.shift_right(:i32x2, low, low, 8)
+    body.shift_right(:i32x2, high, high, 8)
+    body.narrow(:i32_to_i16, items, low, high, :saturate)
+  })
+
+  code.build()
+}
+
+// Writes a loop that takes a word at a time, and a second one for the items that are left over.
+// change writes the instructions that work on the register `items`.
+fn loop_over_items(edit code: Builder, item: Access, change: fn(edit Builder, Access)) {
+  for (name, access) in [("words", Access.bytes8), ("leftovers", item)] {
+    code.add_constant(last_start, end, -access.size)
+    code.jump("test {name}")
+    code.label(name)
+    code.load(items, cursor, 0, access)
+    change(edit code, access)
+    code.store(items, cursor, 0, access)
+    code.add_constant(cursor, cursor, access.size)
+    code.label("test {name}")
+    code.compare_words(cursor, last_start)
+    code.jump_if(:at_most, name)
+  }
+}
+
+// Makes a core that's ready to run a routine on the first size bytes of the memory.
+pub fn core_for(take memory: List<u8>, size: Size) -> Core {
+  var core = Core.new(memory)
+  core.set(cursor, 0)
+  core.set(end, u64(size))
+  core
+}
