@@ -3,7 +3,7 @@
 pub module
 
 // An emulated program's mistakes are reported as failures, and mustn't crash its host.
-must only panic explicitly
+must not panic
 
 import ./src/builder
 import ./src/core

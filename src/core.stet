@@ -60,10 +60,14 @@ pub inline fn Core.set(edit self, register: Register, word: u64) {
 pub fn Core.run(edit self, program: Program, max_cycles: Size? = none) -> Report fails Fault {
   claim if old @flags.saturated and not can_clear_saturation(program) { @flags.saturated }
   claim if succeeds and max_cycles is some(most) { result.cycles <= most }
+  claim terminates
 
   limit: Int = max_cycles else Int.max_value()
   var position: Size = 0, cycles_left = limit, instructions = 0
   while position < program.instructions.size {
+    invariant 0 <= instructions <= limit - cycles_left <= limit
+    decreases cycles_left
+
     instruction = program.instructions[position]
     position = {
       if instruction.cycles > cycles_left { fail FaultReason.out_of_cycles }

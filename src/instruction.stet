@@ -75,7 +75,10 @@ internal type Operation =
   | compare_words
   | jump(Condition, Size)
 
-internal table cycles_of(operation: Operation) -> u8 {
+// Nothing is free, so a cycle limit stops any loop.
+internal type Cost = u8 where it >= 1
+
+internal table cycles_of(operation: Operation) -> Cost {
   :multiply(_) or :multiply_saturating(_) or :multiply_widening(_, _) or :multiply_words => 3
   :shuffle(_) or :load(_, _) or :store(_, _) => 2
   else                                       => 1
@@ -88,5 +91,5 @@ internal data Instruction {
   target: Register,
   a: Register,
   b: Register,
-  cycles: u8,
+  cycles: Cost,
 }

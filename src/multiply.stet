@@ -1,4 +1,4 @@
-// Multiplies lanes. The products are twice as wide as the lanes, so a word holds half of them.
+// Multiplies lanes. Exact products are twice as wide as the lanes, so a word holds half of them.
 import ./arithmetic
 import ./format { Format }
 import ./masks { Saturated }
