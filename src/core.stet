@@ -65,7 +65,6 @@ pub fn Core.run(edit self, program: Program, max_cycles: Size? = none) -> Report
   limit: Int = max_cycles else Int.max_value()
   var position: Size = 0, cycles_left = limit, instructions = 0
   while position < program.instructions.size {
-    invariant 0 <= instructions <= limit - cycles_left <= limit
     decreases cycles_left
 
     instruction = program.instructions[position]

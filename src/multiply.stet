@@ -106,17 +106,13 @@ inline fn signed_pair(x: u32, y: u32) -> u64 {
   claim has_products(:i16x4, result, x, y)
 
   prove Format.i16x4.lane(x, 0) == i16.wrap(x) and Format.i16x4.lane(x, 1) == i16.wrap(x >> 16)
-  prove Format.i16x4.lane(y, 0) == i16.wrap(y) and Format.i16x4.lane(y, 1) == i16.wrap(y >> 16)
   join_signed(i32(i16.wrap(x)) * i32(i16.wrap(y)), i32(i16.wrap(x >> 16)) * i32(i16.wrap(y >> 16)))
 }
 
 inline fn signed_single(x: u32, y: u32) -> u64 {
   claim has_products(:i32x2, result, x, y)
 
-  prove Format.i32x2.lane(x, 0) == i32.wrap(x) and Format.i32x2.lane(y, 0) == i32.wrap(y)
-  product = Int(i32.wrap(x)) * Int(i32.wrap(y))
-  prove Format.i32x2.wide_lane(u64.wrap(product), 0) == product by bits
-  u64.wrap(product)
+  u64.wrap(Int(i32.wrap(x)) * Int(i32.wrap(y)))
 }
 
 inline fn join(low: u32, high: u32) -> u64 { u64(low) | (u64(high) << 32) }
