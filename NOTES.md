@@ -11,3 +11,15 @@
 4. The saturation flag stays set until my program clears it.
 5. A load or a store outside memory stops my program with a fault. It changes nothing, and never crashes the host.
 6. The cycle count is exactly the cost of the instructions that ran, and never passes the limit that I gave.
+
+## Other rules
+- A result that lands exactly on a lane's limit wasn't clamped. A result that wraps never sets the flag.
+- A saturating instruction works on every lane, so a lane that the program isn't using can set the flag.
+- A load of under eight bytes sets the rest of the register to zero, and such a store writes the register's lowest bytes.
+- An address is a register plus an offset, modulo 2^64.
+- A shift by a lane's width or more shifts everything out. The count isn't reduced modulo the width.
+- A shuffle takes each index modulo the number of lanes, so -1 picks the last.
+- Widening a format of two lanes gives one 64-bit number, which a narrowing such as `:i64_to_i32` takes back.
+- A jump costs the same whether or not it's taken, and a label costs nothing.
+- A fault doesn't undo the instructions before it, and the next run starts again at the first instruction.
+- If an instruction would both pass the cycle limit and reach outside memory, the fault is the limit's.

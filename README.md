@@ -1,2 +1,88 @@
 # Eight Lanes in a Register
-A Stet package, `eightlanes`, that emulates a processor whose 64-bit registers hold eight, four or two small numbers.
+`eightlanes` is a Stet package that emulates an invented processor for pixel and sound routines. Each of its sixteen 64-bit registers can hold eight, four or two small numbers, called lanes, and one instruction works on all of them. You build a program by calls, run it, and get back memory, flags and a cycle count. The core uses masked word arithmetic, and no instruction loops over lanes.
+
+## Start here
+Add the package to your project with `stet add PATH/TO/THIS/FOLDER local/eightlanes`. This program brightens eight pixels with one addition:
+
+```stet
+import local/eightlanes { Builder, Core }
+
+fn main() {
+  var code = Builder.new()
+  code.set(:r1, 100)
+  code.broadcast(:u8x8, :r1, :r1)  // Each of r1's eight lanes is now 100.
+  code.load(:r2, :r0)  // Registers start at 0, so r0 is the first address.
+  code.add(:u8x8, :r2, :r2, :r1, :saturate)
+  code.store(:r2, :r0)
+
+  var core = Core.new([0, 50, 100, 150, 155, 156, 200, 255])
+  report = core.run(code.build(), max_cycles: 1000)
+  Console.print("{core.memory}")
+  Console.print("{report.cycles} cycles, saturated: {report.flags.saturated}")
+}
+```
+```text
+[100, 150, 200, 250, 255, 255, 255, 255]
+7 cycles, saturated: true
+```
+
+demo/routines.stet has whole routines to copy, with loops: brighten, crossfade and amplify. To see them work, and then to time them:
+
+    stet build demo/main.stet -o tmp/demo && tmp/demo
+    stet build bench/main.stet -o tmp/bench && tmp/bench
+
+On a shared 2.1 GHz Xeon, an instruction takes 3 to 5 ns. A 4K RGBA frame is brightened in about 0.1 s and crossfaded in 0.4 s, and three minutes of stereo sound are amplified in 0.2 s.
+
+## Instructions
+Each is a method of `Builder`, and src/builder.stet has their signatures. The format comes first, then the register that's written, and then those that are read.
+
+A format says how this one instruction splits its registers, and whether the lanes are signed: `:u8x8`, `:i8x8`, `:u16x4`, `:i16x4`, `:u32x2` or `:i32x2`. Lane 0 is in the lowest bits, and comes first in memory. `Format.i16x4.pack([1, -2, 3, -4])` makes a word, and `unpack` takes one apart.
+
+Results wrap around within their lanes. If you pass `:saturate` to an instruction that's marked †, they're clamped instead.
+
+| Packed | What it does | Cycles |
+|-|-|-|
+| `add`†, `subtract`†, `minimum`, `maximum` | Combines each lane with the same lane of another register | 1 |
+| `average` | The same, with halves rounded up | 1 |
+| `compare_equal`, `compare_less` | Fills a lane with ones if it's true, and zeros if not | 1 |
+| `shift_left`†, `shift_right` | Multiplies or divides by a power of two, rounding down | 1 |
+| `multiply`† | Gives products as wide as the lanes | 3 |
+| `multiply_widening` | Gives exact products, twice as wide, of the `:low` or `:high` half of the lanes | 3 |
+| `widen` | Doubles the width of the `:low` or `:high` half of the lanes | 1 |
+| `narrow`† | Packs two registers into one. Its format is a pair, such as `:i32_to_i16`, `:u16_to_u8` or `:i16_to_u8` | 1 |
+| `interleave` | Alternates the `:low` or `:high` lanes of two registers | 1 |
+| `shuffle` | Picks lanes by the indexes in another register | 2 |
+| `broadcast` | Copies lane 0 to every lane | 1 |
+
+| Others | What it does | Cycles |
+|-|-|-|
+| `set`, `move` | Puts a constant or another register in a register | 1 |
+| `and_bits`, `or_bits`, `xor_bits`, `select_bits` | Combines masks, and chooses by one | 1 |
+| `add_constant`, `add_words`, `subtract_words` | Works on all 64 bits, and wraps around | 1 |
+| `multiply_words` | The same | 3 |
+| `shift_word_left`, `shift_word_right`, `shift_word_right_signed` | Shifts all 64 bits | 1 |
+| `load`, `store` | Moves 1, 2, 4 or 8 little-endian bytes, at a register plus an offset, with any alignment | 2 |
+| `compare_words` | Sets the `equal` and `less` flags from two signed words | 1 |
+| `jump`, `jump_if` | Goes to a `label`, on a condition such as `:less`, `:not_equal` or `:saturated` | 1 |
+| `clear_saturation` | Clears the `saturated` flag, which any clamped lane sets | 1 |
+
+`build` fails with a `BuildError` if a label is missing or repeated.
+
+## Running a program
+`core.run(program)` starts at the first instruction, and ends after the last. Its `Report` has that run's cycles, its count of instructions and the flags. Use `core.memory`, `core.get` and `core.set` to pass data in and out. Memory, registers and flags carry over to the next run.
+
+A run fails with a `Fault` if it reaches outside memory, or would pass `max_cycles`. The fault gives the instruction's position, and a report on those that ran before it. Without `max_cycles`, an endless loop isn't stopped.
+
+## What's proved
+These hold for every format and every value in the registers.
+- The word arithmetic for each packed instruction gives exactly what working each lane separately would give.
+- A carry or a borrow never crosses into a neighboring lane.
+- An instruction sets the saturation flag exactly when it saturates and some lane's exact result doesn't fit. Only `clear_saturation` clears it, so it's still set after a program that has none, even one that faults.
+- A memory access is refused exactly when one of its bytes is outside memory, and a store changes no other bytes. An instruction that faults changes nothing.
+- A run that finishes reports no more cycles than its limit.
+- No program can make the core panic.
+
+## What's only tested
+The wiring around that arithmetic is tested by running generated programs on the core and on a plain model. That covers which operation and registers each call of the builder ends up using, which formats each narrowing's name stands for, the whole-word instructions, the addresses and values of loads and stores, labels and jumps, the exact cycle counts, and where a limit stops a run. `pack`, `unpack` and the demo's routines are only tested too, the routines at full size.
+
+A shift count has to be from 0 to 63. That's checked where you call the builder, at run time if the compiler can't prove it.
