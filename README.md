@@ -17,7 +17,7 @@ fn main() {
 
   var core = Core.new([0, 50, 100, 150, 155, 156, 200, 255])
   report = core.run(code.build(), max_cycles: 1000)
-  Console.print("{core.memory}")
+  Console.print("{core.memory.map(pixel => Int(pixel))}")
   Console.print("{report.cycles} cycles, saturated: {report.flags.saturated}")
 }
 ```
