@@ -1,29 +1,68 @@
-// Times the demo's routines on a 4K RGBA frame and on three minutes of stereo sound.
-import eightlanes { Program }
+// Times routines on ten 4K RGBA frames and on three minutes of stereo sound. To time just some of
+// them, pass their names.
+import eightlanes { Core, Fault, Program }
 import random
 import ../demo/routines
+import ./jobs { Job }
 
 const frame_bytes = 3840 * 2160 * 4
 const sound_bytes = 180 * 48_000 * 4
-const rounds = 9
+const rounds = 6
 
 fn main() {
-  var rng = random.new(1)
-  time("brighten", routines.brighten(40), rng.bytes(frame_bytes), frame_bytes)
-  time("crossfade", routines.crossfade(frame_bytes, 77), rng.bytes(2 * frame_bytes), frame_bytes)
-  time("amplify", routines.amplify(400), rng.bytes(sound_bytes), sound_bytes)
+  for job in jobs.for_pictures(frame_bytes) { time_whole(job, 10) }
+  for job in jobs.for_sounds(sound_bytes) { time_whole(job, 1) }
+  time_blocks("blocks of 64", routines.amplify(400), 64)
+  time_blocks("blocks of 4", routines.amplify(400), 4)
 }
 
-// Prints the best of several rounds, since other programs can only slow one down.
-fn time(name: Str, program: Program, memory: [u8], size: Size) {
-  var seconds = F64.infinity(), instructions = 0
-  for _ in 0..rounds {
-    var core = routines.core_for(memory, size)
+fn time_whole(job: Job, input_count: Size) {
+  if not is_wanted(job.name) { return }
+
+  var rng = random.new(1)
+  var cores = List<Core>()
+  for _ in 0..input_count { cores.push(Core.new(rng.bytes(job.memory_size))) }
+  time(job.name, max_cycles => {
+    var instructions = 0
+    for edit core in cores {
+      core.set(routines.cursor, 0)
+      core.set(routines.end, u64(job.size))
+      instructions += core.run(job.program, max_cycles).instructions
+    }
+
+    "{instructions} instructions"
+  })
+}
+
+// Makes one short run for each block of samples.
+fn time_blocks(name: Str, program: Program, samples: Size) {
+  if not is_wanted(name) { return }
+
+  var rng = random.new(1)
+  var core = Core.new(rng.bytes(sound_bytes))
+  time(name, max_cycles => {
+    var clipped = 0
+    for block in 0..sound_bytes / (2 * samples) {
+      core.set(routines.cursor, u64(2 * samples * block))
+      core.set(routines.end, u64(2 * samples * (block + 1)))
+      clipped += Int(core.run(program, max_cycles).flags.saturated)
+    }
+
+    "{clipped} blocks clipped"
+  })
+}
+
+fn is_wanted(name: Str) -> Bool { Env.args().is_empty() or Env.args().any(arg => arg == name) }
+
+// Prints the best of several rounds, since other programs can only slow one down. Every second
+// round has a cycle limit.
+fn time(name: Str, work: fn(Size?) -> Text fails Fault) {
+  var seconds = F64.infinity(), summary = ""
+  for round in 0..rounds {
     start = Clock.monotonic()
-    instructions = core.run(program).instructions
+    summary = work(if round % 2 == 0 { none } else { 1 << 40 })
     seconds = min(seconds, (Clock.monotonic() - start).float_seconds())
   }
 
-  (ms, ns_each) = (seconds * 1e3, seconds * 1e9 / F64(instructions))
-  Console.print("{name}: {ms.to_fixed(0)} ms, {ns_each.to_fixed(2)} ns an instruction")
+  Console.print("{name.pad_end(14)}{(seconds * 1e3).to_fixed(1).pad_start(8)} ms  {summary}")
 }
