@@ -1,0 +1,93 @@
+// Numbers that change by the same amount in each pass of a loop, as addresses and counters do.
+// They tell in advance how long a loop will go on, and which bytes it will touch.
+import ./memory { Access }
+
+// These bounds keep the sums below from overflowing. They don't limit programs: a longer loop is
+// taken in several stretches, and one with larger numbers is run an instruction at a time.
+internal const max_passes = 1 << 30
+
+internal type Passes = Int where 0 <= it <= max_passes
+type Start = Int where -(1 << 60) <= it <= 1 << 60
+internal type Stride = Int where -(1 << 30) <= it <= 1 << 30
+
+internal data Progression { start: Start = 0, stride: Stride = 0 }
+
+// Reads both words as signed numbers.
+internal inline fn Progression.of(start: u64, stride: u64) -> Progression? {
+  Progression { start: try Start.of(Int.wrap(start)), stride: try Stride.of(Int.wrap(stride)) }
+}
+
+internal inline fn Progression.at(self, pass: Passes) -> Int { @start + @stride * pass }
+
+// A set of the ways in which one number can compare with another.
+internal data Orders { less: Bool, equal: Bool, greater: Bool }
+
+// Returns the number of passes before the first in which left and right aren't in an allowed order.
+internal inline fn passes_while(left: Progression, right: Progression, allowed: Orders) -> Passes {
+  (gap, step) = (right.start - left.start, left.stride - right.stride)
+  if not (if gap > 0 { allowed.less } else if gap == 0 { allowed.equal } else { allowed.greater }) {
+    return 0
+  }
+
+  (distance, speed) = if step < 0 { (-gap, -step) } else { (gap, step) }
+  if speed <= 0 or distance < 0 { return max_passes }
+
+  may_cross = if step < 0 { allowed.less } else { allowed.greater }
+  if distance % speed == 0 and not allowed.equal { return min(distance / speed, max_passes) }
+  if may_cross { max_passes } else { min(distance / speed + 1, max_passes) }
+}
+
+// The bytes that one load or store touches, pass after pass.
+internal data Stream {
+  addresses: Progression = Progression {},
+  access: Access = :bytes1,
+  is_store: Bool = false,
+}
+
+// The addresses from low up to, but not including, high.
+internal data Span { low: Int, high: Int }
+
+internal inline fn Span.overlaps(self, other: Span) -> Bool {
+  @low < other.high and other.low < @high
+}
+
+// Covers every byte that's touched in the first count passes, and always the first pass's.
+internal inline fn Stream.span(self, count: Passes) -> Span {
+  (first, last) = (@addresses.start, @addresses.at(max(count - 1, 0)))
+  Span { low: min(first, last), high: max(first, last) + @access.size }
+}
+
+// Returns how many of count passes come before the first that reaches outside memory.
+internal inline fn Stream.passes_inside(self, memory_size: Size, count: Passes) -> Passes {
+  span = @span(count)
+  if 0 <= span.low and span.high <= memory_size { return count }
+
+  highest = Progression { start: memory_size - @access.size }
+  at_most = Orders { less: true, equal: true, greater: false }
+  from_below = passes_while(Progression {}, @addresses, at_most)
+  min(count, min(from_below, passes_while(@addresses, highest, at_most)))
+}
+
+// A batch does an instruction for all of its passes before it starts on the next. So `earlier`, in
+// one pass, overtakes `later` in the passes before it. This says whether that's sure to be
+// harmless, if count passes are run in batches of up to width.
+internal inline fn can_overtake(
+  earlier: Stream,
+  later: Stream,
+  count: Passes,
+  width: Passes,
+) -> Bool {
+  if not earlier.is_store and not later.is_store { return true }
+
+  stride = earlier.addresses.stride
+  if stride != later.addresses.stride { return not earlier.span(count).overlaps(later.span(count)) }
+
+  (nearest, farthest) =
+    (earlier.addresses.at(1), earlier.addresses.at(max(min(count, width) - 1, 0)))
+  overtaking = Span {
+    low: min(nearest, farthest),
+    high: max(nearest, farthest) + earlier.access.size,
+  }
+
+  not overtaking.overlaps(later.span(1))
+}
