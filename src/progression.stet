@@ -22,13 +22,15 @@ internal inline fn Progression.at(self, pass: Passes) -> Int { @start + @stride 
 // A set of the ways in which one number can compare with another.
 internal data Orders { less: Bool, equal: Bool, greater: Bool }
 
+internal inline fn Orders.has(self, left: Int, right: Int) -> Bool {
+  if left < right { @less } else if left == right { @equal } else { @greater }
+}
+
 // Returns the number of passes before the first in which left and right aren't in an allowed order.
 internal inline fn passes_while(left: Progression, right: Progression, allowed: Orders) -> Passes {
-  (gap, step) = (right.start - left.start, left.stride - right.stride)
-  if not (if gap > 0 { allowed.less } else if gap == 0 { allowed.equal } else { allowed.greater }) {
-    return 0
-  }
+  if not allowed.has(left.start, right.start) { return 0 }
 
+  (gap, step) = (right.start - left.start, left.stride - right.stride)
   (distance, speed) = if step < 0 { (-gap, -step) } else { (gap, step) }
   if speed <= 0 or distance < 0 { return max_passes }
 

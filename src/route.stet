@@ -1,0 +1,99 @@
+// Finds a program's loops, and guesses which way a pass of each will go at every jump. The guesses
+// are tested whenever they're used, so a wrong one only costs time.
+import ./formula { Formula }
+import ./instruction { Condition, Instruction }
+import ./progression { Orders }
+
+// A route goes round its inner loops as often as a pass would. If that makes it longer than this,
+// those loops are long enough to be taken on their own.
+internal const max_hops = 512
+
+internal data Hop { position: Size, instruction: Instruction, jumps: Bool }
+
+// One pass of a loop. Its last hop is a jump, which leads to the first hop or else to the exit.
+internal data Route { hops: List<Hop>, exit: Size }
+
+// The orders of the latest compare_words in which a jump is taken, if that's all it depends on.
+internal table orders_of(condition: Condition) -> Orders? {
+  :always                      => Orders { less: true, equal: true, greater: true }
+  :equal                       => Orders { less: false, equal: true, greater: false }
+  :not_equal                   => Orders { less: true, equal: false, greater: true }
+  :less                        => Orders { less: true, equal: false, greater: false }
+  :at_most                     => Orders { less: true, equal: true, greater: false }
+  :greater                     => Orders { less: false, equal: false, greater: true }
+  :at_least                    => Orders { less: false, equal: true, greater: true }
+  :saturated or :not_saturated => none
+}
+
+// Visits the routes for each loop, best first. The registers are a guess at the program's inputs.
+internal inline fn each_loop(
+  instructions: [Instruction],
+  registers: [u64; 16],
+  visit: fn([Route]),
+) {
+  var guess = Guess { registers }
+  for position, instruction in instructions {
+    if instruction.operation is :jump(_, top) and top <= position {
+      if walk(instructions, top, position, guess) is some(hops) {
+        visit(routes_of(hops, top, position))
+      }
+    }
+
+    guess.follow(instruction)
+  }
+}
+
+// A loop that tests at its top is best cut after that test, since its last pass is then a whole
+// one.
+fn routes_of(hops: [Hop], top: Size, bottom: Size) -> List<Route> {
+  whole = Route { hops, exit: bottom + 1 }
+  for i in reverse 0..hops.size {
+    hop = hops[i]
+    :jump(condition, destination) = hop.instruction.operation else continue
+    if condition == :always { continue }
+    if hop.position == bottom { break }
+    if not top <= destination <= bottom {
+      var cut = Route { hops, exit: destination }
+      cut.hops.rotate_left(i + 1)
+      return [cut, whole]
+    }
+  }
+
+  [whole]
+}
+
+// Goes from the top of a loop to the jump at its bottom, without leaving it.
+fn walk(instructions: [Instruction], top: Size, bottom: Size, start: Guess) -> List<Hop>? {
+  var hops = List<Hop>(), guess = start, position = top
+  for _ in 0..max_hops {
+    instruction = try instructions.get(position)
+    guess.follow(instruction)
+    var next = position + 1, jumps = false
+    if instruction.operation is :jump(condition, destination) {
+      is_likely = (try orders_of(condition)).has(guess.compared.0, guess.compared.1)
+      jumps = position == bottom or (is_likely and top < destination <= bottom)
+      if jumps { next = destination } else if condition == :always { return none }
+    }
+
+    hops.push(Hop { position, instruction, jumps })
+    if position == bottom { return hops }
+    position = next
+  }
+
+  none
+}
+
+// Follows the counters and addresses. Every other result is taken to be 0.
+data Guess { registers: [u64; 16], compared: (Int, Int) = (0, 0) }
+
+fn Guess.follow(edit self, instruction: Instruction) {
+  (a, b) = (@registers[Int(instruction.a)], @registers[Int(instruction.b)])
+  match instruction.operation {
+    :compare_words => @compared = (Int.wrap(a), Int.wrap(b))
+    :store(_, _) | :jump(_, _) | :clear_saturation => {}
+    else => {
+      word = Formula.of_operation(instruction.operation, Formula.of_word(a), Formula.of_word(b))
+      @registers[Int(instruction.target)] = word?.value(@registers) else 0
+    }
+  }
+}
