@@ -84,6 +84,16 @@ internal table cycles_of(operation: Operation) -> Cost {
   else                                       => 1
 }
 
+internal fn reads_b(operation: Operation) -> Bool {
+  match operation {
+    :set(_) | :clear_saturation | :add_constant(_) | :load(_, _) | :jump(_, _) => false
+    :shift_left(_, _) | :shift_left_saturating(_, _) | :shift_right(_, _) => false
+    :shift_word_left(_) | :shift_word_right(_) | :shift_word_right_signed(_) => false
+    :widen(_, _) | :broadcast(_) => false
+    else => true
+  }
+}
+
 // An operation ignores the registers that it doesn't need. The cycles are stored so that the core
 // doesn't have to look them up.
 internal data Instruction {

@@ -26,6 +26,10 @@ internal inline fn Orders.has(self, left: Int, right: Int) -> Bool {
   if left < right { @less } else if left == right { @equal } else { @greater }
 }
 
+internal fn Orders.others(self) -> Orders {
+  Orders { less: not @less, equal: not @equal, greater: not @greater }
+}
+
 // Returns the number of passes before the first in which left and right aren't in an allowed order.
 internal inline fn passes_while(left: Progression, right: Progression, allowed: Orders) -> Passes {
   if not allowed.has(left.start, right.start) { return 0 }

@@ -1,0 +1,188 @@
+// Follows one pass of a loop without knowing the registers, and records what it would compute.
+import ./formula { Formula }
+import ./instruction { Condition, Operation, Register }
+import ./memory { Access }
+import ./progression { Orders, Progression }
+import ./route { Hop, Route }
+
+// A word that changes by the same stride in each pass. Its formulas are in terms of the registers
+// before the first.
+internal data Series { start: Formula, stride: Formula }
+
+internal inline fn Series.progression(self, registers: [u64; 16]) -> Progression? {
+  Progression.of(@start.value(registers), @stride.value(registers))
+}
+
+// A pass keeps to its route only if the two words are in an allowed order.
+internal data Test { left: Series, right: Series, allowed: Orders }
+
+// A load or a store.
+internal data Transfer { address: Series, access: Access, is_store: Bool }
+
+internal const max_transfers = 128
+
+internal type TransferNumber = u8 where it < max_transfers
+
+internal type Work =
+  | compute(Operation)
+  | load(TransferNumber)
+  | store(TransferNumber)
+  | ramp  // Its first input, plus the pass's number times its second.
+  | given(Formula)
+  | carried(Register)  // What the pass before left in the register.
+
+// Its inputs are the positions of earlier nodes. A fixed node has the same word in every pass.
+internal data Node { work: Work, inputs: List<Size> = [], is_fixed: Bool = false }
+
+internal type Value = series(Series) | node(Size)
+
+// There's a value for each register, and the last test is that of the route's last jump.
+internal data Trace {
+  nodes: List<Node> = [],
+  transfers: List<Transfer> = [],
+  tests: List<Test> = [],
+  values: [Value; 16] = [:node(0); 16],
+  compared: (Value, Value)? = none,
+}
+
+// Returns none if an address or a jump depends on data, or the pass clears the saturation flag.
+internal fn Trace.of(route: Route) -> Trace? {
+  // The first look only serves to find the strides, so it can take them all to be zero.
+  first_look = try follow(route, [Formula.of_word(0); 16])
+  follow(route, strides_of(first_look))
+}
+
+// A register has a stride if a pass adds to it only what no pass changes.
+fn strides_of(trace: Trace) -> [Formula?; 16] {
+  var changes: [Formula?; 16] = [none; 16], unchanged: [Formula?; 16] = [none; 16]
+  for register in Register.all {
+    :series(last) = trace.values[Int(register)] else continue
+    change = last.start.minus(Formula.of_register(register))
+    if change.is_zero() { unchanged[Int(register)] = change }
+    changes[Int(register)] = change
+  }
+
+  for edit change in changes {
+    if change?.stride(unchanged) is none { change = none }
+  }
+
+  changes
+}
+
+fn follow(route: Route, strides: [Formula?; 16]) -> Trace? {
+  var trace = Trace {}
+  for register in Register.all {
+    value: Value = if strides[Int(register)] is some(stride) {
+      :series(Series { start: Formula.of_register(register), stride })
+    } else {
+      :node(trace.add(Node { work: :carried(register) }))
+    }
+
+    trace.values[Int(register)] = value
+  }
+
+  for i, hop in route.hops {
+    trace.follow(hop, strides, is_last: i == route.hops.size - 1) catch _ { return none }
+  }
+
+  trace
+}
+
+type Untraceable {}
+
+fn Trace.follow(edit self, hop: Hop, strides: [Formula?; 16], is_last: Bool) {
+  operation = hop.instruction.operation
+  (a, b) = (copy @values[Int(hop.instruction.a)], copy @values[Int(hop.instruction.b)])
+  value: Value = match operation {
+    :clear_saturation => fail Untraceable {}
+    :compare_words => {
+      @compared = (a, b)
+      return
+    }
+    :jump(condition, _) => {
+      if condition != :always or is_last {
+        @tests.push(@test_of(condition, hop.jumps) else fail Untraceable {})
+      }
+
+      return
+    }
+    :load(access, offset) => {
+      address = offset_by(a, offset)
+      is_fixed = address.stride.is_zero()
+      number = @add_transfer(Transfer { address, access, is_store: false })
+      :node(@add(Node { work: :load(number), is_fixed }))
+    }
+    :store(access, offset) => {
+      number = @add_transfer(Transfer { address: offset_by(a, offset), access, is_store: true })
+      source = @node_of(b)
+      _ = @add(Node { work: :store(number), inputs: [source] })
+      return
+    }
+    :set(word) => constant(word)
+    :xor_bits | :subtract_words | :subtract(_) if a == b => constant(0)
+    :and_bits | :or_bits if a == b => a
+    :select_bits(mask) => @compute(operation, [a, b, copy @values[Int(mask)]])
+    else => {
+      inputs: List<Value> = if instruction.reads_b(operation) { [a, b] } else { [a] }
+      series_of(operation, inputs, strides) else @compute(operation, inputs)
+    }
+  }
+
+  @values[Int(hop.instruction.target)] = value
+}
+
+fn constant(word: u64) -> Value {
+  :series(Series { start: Formula.of_word(word), stride: Formula.of_word(0) })
+}
+
+fn offset_by(base: Value, offset: Int) -> Series {
+  :series(series) = base else fail Untraceable {}
+  Series { ..series, start: series.start.plus(Formula.of_word(u64.wrap(offset))) }
+}
+
+fn series_of(operation: Operation, inputs: [Value], strides: [Formula?; 16]) -> Value? {
+  :series(a) = (try inputs.first()) else return none
+  :series(b) = (try inputs.last()) else return none
+  start = try Formula.of_operation(operation, a.start, b.start)
+  :series(Series { stride: try start.stride(strides), start })
+}
+
+fn Trace.test_of(self, condition: Condition, jumps: Bool) -> Test? {
+  (:series(left), :series(right)) = (try @compared) else return none
+  orders = try route.orders_of(condition)
+  Test { left, right, allowed: if jumps { orders } else { orders.others() } }
+}
+
+fn Trace.add_transfer(edit self, take transfer: Transfer) -> TransferNumber {
+  number = TransferNumber.of(@transfers.size) else fail Untraceable {}
+  @transfers.push(transfer)
+  number
+}
+
+fn Trace.compute(edit self, operation: Operation, values: [Value]) -> Value {
+  var inputs = List<Size>()
+  for value in values { inputs.push(@node_of(value)) }
+  is_fixed = inputs.all(input => @nodes.get(input)?.is_fixed == true)
+  :node(@add(Node { work: :compute(operation), inputs, is_fixed }))
+}
+
+fn Trace.node_of(edit self, value: Value) -> Size {
+  match value {
+    :node(position) => position
+    :series(series) => {
+      start = @add(Node { work: :given(series.start), is_fixed: true })
+      if series.stride.is_zero() { return start }
+
+      stride = @add(Node { work: :given(series.stride), is_fixed: true })
+      @add(Node { work: :ramp, inputs: [start, stride] })
+    }
+  }
+}
+
+// Returns the node's position. Work that the pass has already done isn't added again.
+fn Trace.add(edit self, take node: Node) -> Size {
+  if @nodes.find(node) is some(position) { return position }
+
+  @nodes.push(node)
+  @nodes.size - 1
+}
