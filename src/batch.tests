@@ -1,0 +1,24 @@
+import ./progression { Progression }
+
+test "a batch loads, computes and stores, at any stride" {
+  stride = each(8, 9, -8)
+  amount = each(u8(1), 200)
+  var streams = [Stream {}; max_transfers], words = rows.empty()
+  addresses = Progression { start: if stride < 0 { 184 } else { 0 }, stride }
+  streams[0] = Stream { addresses, access: :bytes8 }
+  rows.set_group(edit words, 0, 0, [u64(amount) * 0x0101_0101_0101_0101; group_size])
+  on = Operands { target: 8, a: Row.varying(8), b: Row { place: 0 } }
+  steps = [
+    Step { action: :load(0), on },
+    Step { action: :compute(:add_saturating(:u8x8)), on },
+    Step { action: :store(0), on },
+  ]
+
+  var bytes = List.filled_by(24 * stride.abs(), i => u8(i))
+  expect run(steps, streams, edit words, edit bytes, 0, 24, 16) == (amount == 200)
+  for i, byte in bytes {
+    expect byte == if i % stride.abs() == 8 { i } else { min(i + amount, 255) }
+  }
+
+  expect run(steps, streams, edit words, edit bytes, 0, 32, 16) fails OutsideMemory { .. }
+}
