@@ -10,6 +10,7 @@ import ./src/core
 import ./src/format
 import ./src/instruction
 import ./src/memory
+import ./src/program
 import ./src/rearrange
 import ./src/resize
 import ./src/shift
@@ -20,7 +21,7 @@ pub type PackError = format.PackError
 
 // Building a program
 pub type Builder = builder.Builder
-pub type Program = builder.Program
+pub type Program = program.Program
 pub type Register = instruction.Register
 pub type Overflow = builder.Overflow
 pub type Half = rearrange.Half

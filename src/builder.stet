@@ -3,6 +3,7 @@
 import ./format { Format }
 import ./instruction { Condition, Instruction, Operation, Register }
 import ./memory { Access }
+import ./program { Program }
 import ./rearrange { Half }
 import ./resize { Narrowing }
 import ./shift { ShiftCount }
@@ -10,9 +11,6 @@ import ./shift { ShiftCount }
 // What happens to a result that doesn't fit its lane. It either keeps its low bits, or is clamped
 // to the nearest number that fits, which sets the saturation flag.
 pub type Overflow = wrap | saturate
-
-// A finished program, which can be run any number of times, on any core.
-pub type Program { internal instructions: List<Instruction> }
 
 pub type BuildError = unknown_label(Text) | duplicate_label(Text)
 
@@ -51,7 +49,7 @@ pub fn Builder.build(self) -> Program fails BuildError {
     instructions[jump.position].operation = :jump(jump.condition, destination)
   }
 
-  Program { instructions }
+  Program.planned(instructions, [0; 16])
 }
 
 // The position that the next instruction will have, as a Fault would report it.

@@ -1,14 +1,18 @@
 // The processor's state, and the loop that runs a program on it.
 import ./arithmetic
-import ./builder { Program }
 import ./compare
 import ./instruction { Condition, Instruction, Operation, Register }
 import ./masks { Saturated }
 import ./memory
 import ./multiply
+import ./plan { Plan }
+import ./program { Program }
+import ./progression { Passes }
 import ./rearrange
 import ./resize
+import ./rows { group_size }
 import ./shift
+import ./stretch { Workspace }
 
 // saturated says that a lane has been clamped since the last clear_saturation. The others are the
 // result of the latest compare_words.
@@ -39,6 +43,7 @@ pub type Core {
   pub memory: List<u8>,
   registers: [u64; 16] = [0; 16],
   pub readonly flags: Flags = Flags {},
+  workspace: Workspace? = none,
 }
 
 // The registers start at zero, and the flags start clear.
@@ -64,11 +69,29 @@ pub fn Core.run(edit self, program: Program, max_cycles: Size? = none) -> Report
 
   limit: Int = max_cycles else Int.max_value()
   var position: Size = 0, cycles_left = limit, instructions = 0
+  var pause = Pause {}
   while position < program.instructions.size {
     decreases cycles_left
 
     instruction = program.instructions[position]
     position = {
+      if instruction.plan is some(number)
+          and (position != pause.position or cycles_left <= pause.until_cycles_left)
+          and program.plans.get(number) is some(plan) {
+        match @run_stretch(plan, cycles_left) {
+          :ran(passes, next) => {
+            cycles_left -= passes * plan.cost.cycles
+            instructions += passes * plan.cost.instructions
+            position = next
+            continue
+          }
+          :wait(passes) => pause = Pause {
+            position,
+            until_cycles_left: cycles_left - passes * plan.cost.cycles,
+          }
+        }
+      }
+
       if instruction.cycles > cycles_left { fail FaultReason.out_of_cycles }
       @execute(instruction, position + 1)
     } catch reason {
@@ -81,6 +104,46 @@ pub fn Core.run(edit self, program: Program, max_cycles: Size? = none) -> Report
   }
 
   Report { cycles: limit - cycles_left, instructions, flags: @flags }
+}
+
+// A plan that couldn't be used isn't tried again for a while, as each try takes time.
+data Pause { position: Int = -1, until_cycles_left: Int = 0 }
+
+const longest_pause = 64
+
+// Either some passes were run, and led to a position, or it's no use trying for some passes.
+type Attempt = ran(Passes, Size) | wait(Passes)
+
+simd fn Core.run_stretch(edit self, plan: Plan, cycles_left: Int) -> Attempt fails FaultReason {
+  require cycles_left >= 0
+  claim if old @flags.saturated { @flags.saturated }
+  claim if succeeds and result is :ran(passes, _) {
+    passes > 0 and passes * plan.cost.cycles <= cycles_left
+  }
+
+  forecast = stretch.forecast(plan, @registers) else return :wait(longest_pause)
+  if forecast.whole < group_size { return :wait(forecast.whole) }
+
+  can_pay = forecast.whole * plan.cost.cycles <= cycles_left
+  affordable = if can_pay { forecast.whole } else { cycles_left / plan.cost.cycles }
+  if @workspace is none { @workspace = Workspace.new() }
+  edit workspace = @workspace else never
+  count = workspace.prepare(plan, @registers, @memory.size, affordable)
+  if count == 0 { return :wait(min(forecast.whole, longest_pause)) }
+
+  // The addresses have been tested, so only a bug could make this fail.
+  was_clamped = workspace.run(plan, edit @registers, edit @memory, count) catch outside {
+    fail :bad_address(u64.wrap(outside.address))
+  }
+
+  (left, right) = (forecast.left.at(count - 1), forecast.right.at(count - 1))
+  @flags = Flags {
+    saturated: @flags.saturated or was_clamped,
+    equal: left == right,
+    less: left < right,
+  }
+
+  :ran(count, if count > forecast.repeating { plan.exit } else { plan.start })
 }
 
 // Returns the position to go on from, which is next unless a jump is taken.

@@ -1,7 +1,8 @@
 // Runs generated programs on the core and on a plain model of it, and compares all that they leave.
-import random
+import random { Rng }
 import ./builder { Builder, Overflow }
 import ./format { Format }
+import ./loops { Sample }
 import ./memory { Access }
 import ./plain
 import ./rearrange { Half }
@@ -252,8 +253,7 @@ fn expect_same_as_model(programs: [List<Line>], seed: u64) {
   for lines in programs {
     program = program_of(lines)
     max_cycles = if rng.chance(0.2) { rng.below(10) } else { 200 }
-    ending = (Ending.finished(core.run(program, max_cycles))) catch fault { :faulted(fault) }
-    expect ending == model.run(lines, max_cycles)
+    expect core.ending(program, max_cycles) == model.run(lines, max_cycles)
     expect core.flags == model.flags and core.memory == model.memory
     for register, word in model.registers { expect core.get(register) == word }
   }
@@ -266,4 +266,57 @@ test "each instruction agrees with the model" (lines: List<Line>, seed: u64) {
 
 test "whole programs agree with the model" (programs: List<List<Line>>, seed: u64) {
   expect_same_as_model(programs, seed)
+}
+
+fn Core.of_sample(sample: Sample) -> Core {
+  Core { memory: sample.memory, registers: sample.registers }
+}
+
+fn Core.ending(edit self, program: Program, max_cycles: Size) -> Ending {
+  (Ending.finished(@run(program, max_cycles))) catch fault { :faulted(fault) }
+}
+
+// A program with no plans is run an instruction at a time, which the tests above compare with the
+// model. The second run starts from whatever the first one left.
+fn expect_same_as_unplanned(sample: Sample, edit rng: Rng) {
+  guess = if rng.chance(0.5) { sample.registers } else { [0; 16] }
+  (planned, unplanned) =
+    (Program.planned(sample.code, guess), Program { instructions: sample.code })
+  var fast = Core.of_sample(sample), slow = Core.of_sample(sample)
+  for max_cycles in [if rng.chance(0.3) { rng.below(1500) } else { 20_000 }, 400] {
+    expect fast.ending(planned, max_cycles) == slow.ending(unplanned, max_cycles)
+    expect fast.registers == slow.registers and fast.flags == slow.flags
+    expect fast.memory == slow.memory
+  }
+}
+
+test "each operation gives the same words in a batch" {
+  var rng = random.new(each(u64(1), 2))
+  for operation in loops.operations(edit rng) {
+    for fixed in [none, some(loops.any_word(edit rng))] {
+      sample = loops.around(operation, fixed, edit rng)
+      expect is_batched(sample)
+      expect_same_as_unplanned(sample, edit rng)
+    }
+  }
+}
+
+test "batches change nothing that a loop leaves" (seed: u64) {
+  var rng = random.new(seed)
+  for _ in 0..10 { expect_same_as_unplanned(loops.any_loop(edit rng), edit rng) }
+}
+
+test "many of the generated loops do run in batches" {
+  var rng = random.new(1), batched = 0
+  for _ in 0..300 { batched += Int(is_batched(loops.any_loop(edit rng))) }
+  expect batched > 40
+}
+
+fn is_batched(sample: Sample) -> Bool {
+  var core = Core.of_sample(sample)
+  for plan in Program.planned(sample.code, sample.registers).plans {
+    if core.run_stretch(plan, 20_000) is :ran(_, _) { return true }
+  }
+
+  false
 }

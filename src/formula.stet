@@ -33,7 +33,7 @@ internal fn Formula.of_operation(operation: Operation, a: Formula, b: Formula) -
 
 internal fn Formula.is_zero(self) -> Bool { @constant == 0 and @terms.is_empty() }
 
-internal fn Formula.plus(self, other: Formula, times: u64 = 1) -> Formula {
+internal fn Formula.plus(take self, other: Formula, times: u64 = 1) -> Formula {
   constant = @constant +% other.constant *% times
   if other.terms.is_empty() { return Formula { constant, terms: @terms } }
 

@@ -95,11 +95,12 @@ internal fn reads_b(operation: Operation) -> Bool {
 }
 
 // An operation ignores the registers that it doesn't need. The cycles are stored so that the core
-// doesn't have to look them up.
+// doesn't have to look them up. An instruction that starts a planned loop has that plan's number.
 internal data Instruction {
   operation: Operation,
   target: Register,
   a: Register,
   b: Register,
   cycles: Cost,
+  plan: u32? = none,
 }

@@ -13,6 +13,10 @@ internal inline fn Series.progression(self, registers: [u64; 16]) -> Progression
   Progression.of(@start.value(registers), @stride.value(registers))
 }
 
+internal inline fn Series.at(self, registers: [u64; 16], pass: Size) -> u64 {
+  @start.value(registers) +% @stride.value(registers) *% u64(pass)
+}
+
 // A pass keeps to its route only if the two words are in an allowed order.
 internal data Test { left: Series, right: Series, allowed: Orders }
 
@@ -51,6 +55,15 @@ internal fn Trace.of(route: Route) -> Trace? {
   first_look = try follow(route, [Formula.of_word(0); 16])
   follow(route, strides_of(first_look))
 }
+
+// Returns the position of the last node that reads this one, or its own if none does. A word that's
+// left in a register is needed after them all.
+internal fn Trace.last_use(self, position: Size) -> Size {
+  if @values.has(:node(position)) { return @nodes.size }
+  @nodes.find_last_where(node => node.inputs.has(position)) else position
+}
+
+internal fn Trace.is_needed(self, position: Size) -> Bool { @last_use(position) > position }
 
 // A register has a stride if a pass adds to it only what no pass changes.
 fn strides_of(trace: Trace) -> [Formula?; 16] {

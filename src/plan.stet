@@ -1,0 +1,142 @@
+// Turns the trace of a loop's pass into steps on rows.
+import ./batch { Action, Step }
+import ./formula { Formula }
+import ./instruction { Register }
+import ./route { Route, max_hops }
+import ./rows { Operands, Place, Row, Width, group_size }
+import ./trace { Series, Test, Trace, Transfer }
+
+// A word that's the same in every pass, and is worked out from the registers.
+internal data Given { place: Place, formula: Formula }
+
+// These say what a pass leaves in a register.
+internal data Counter { register: Register, series: Series }
+internal data Output { register: Register, row: Row }
+
+internal data PassCost { instructions: Int, cycles: Int }
+  where 1 <= instructions <= cycles <= 255 * max_hops
+
+// The setup steps work out the fixed values, once. The others are run for each batch of up to width
+// passes. A pass that fails the last test is still a whole one, and leaves by the exit.
+internal data Plan {
+  start: Size,
+  exit: Size,
+  cost: PassCost,
+  tests: List<Test>,
+  last_test: Test,
+  transfers: List<Transfer>,
+  width: Width,
+  givens: List<Given> = [],
+  setup: List<Step> = [],
+  steps: List<Step> = [],
+  counters: List<Counter> = [],
+  outputs: List<Output> = [],
+} where width >= 2 * group_size
+
+// Returns none if the passes can't be run side by side.
+internal fn Plan.of(route: Route) -> Plan? {
+  trace = try Trace.of(route)
+  layout = try Layout.of(trace)
+  var tests = trace.tests
+  last_test = try tests.pop()
+  var plan = Plan {
+    start: try route.hops.first()?.position,
+    exit: route.exit,
+    cost: try cost_of(route),
+    tests,
+    last_test,
+    transfers: trace.transfers,
+    width: layout.width,
+  }
+
+  for position, node in trace.nodes {
+    on = try layout.operands(position, node.inputs)
+    action: Action = match node.work {
+      :compute(operation) => :compute(operation)
+      :load(number) => :load(number)
+      :store(number) => :store(number)
+      :ramp => :ramp
+      :given(formula) => {
+        plan.givens.push(Given { place: on.target, formula })
+        continue
+      }
+      :carried(_) => if trace.is_needed(position) { return none } else { continue }
+    }
+
+    edit steps = if node.is_fixed { plan.setup } else { plan.steps }
+    steps.push(Step { action, on })
+  }
+
+  for register in Register.all {
+    match trace.values[Int(register)] {
+      :series(series) if series.start == Formula.of_register(register) => {}
+      :series(series) => plan.counters.push(Counter { register, series })
+      :node(position) => plan.outputs.push(Output { register, row: try layout.rows.get(position) })
+    }
+  }
+
+  plan
+}
+
+fn cost_of(route: Route) -> PassCost? {
+  var cycles = 0
+  for hop in route.hops { cycles = try cycles.checked_add(hop.instruction.cycles) }
+  instructions = route.hops.size
+  if 1 <= instructions <= cycles <= 255 * max_hops {
+    PassCost { instructions, cycles }
+  } else {
+    none
+  }
+}
+
+// There's a row for each node.
+data Layout { rows: List<Row>, width: Width } where width >= 2 * group_size
+
+// The fixed values come first. The space that's left is cut into slots, as wide as they can be.
+fn Layout.of(trace: Trace) -> Layout? {
+  fixed_size = group_size * trace.nodes.count(node => node.is_fixed)
+  (slots, slot_count) = slots_of(trace)
+  fitting = (rows.capacity - fixed_size) / max(slot_count, 1) / group_size * group_size
+  width = min(fitting, rows.max_width)
+  if width < 2 * group_size { return none }
+
+  var placed = List<Row>(), next_fixed: Place = 0
+  for slot in slots {
+    if slot is some(number) {
+      placed.push(Row.varying(try Place.of(fixed_size + width * Int(try Place.of(number)))))
+    } else {
+      placed.push(Row { place: next_fixed })
+      next_fixed = try Place.of(Int(next_fixed) + group_size)
+    }
+  }
+
+  Layout { rows: placed, width }
+}
+
+fn Layout.operands(self, position: Size, inputs: [Size]) -> Operands? {
+  var sources = [Row {}; 3]
+  for i, edit row in sources {
+    if inputs.get(i) is some(input) { row = try @rows.get(input) }
+  }
+
+  Operands { target: try @rows.get(position)?.place, a: sources[0], b: sources[1], c: sources[2] }
+}
+
+// Gives a slot to each node that isn't fixed. A slot is used again once its value has been read for
+// the last time.
+fn slots_of(trace: Trace) -> (List<Size?>, Size) {
+  var slots = List<Size?>(), busy_until = List<Size>()
+  for position, node in trace.nodes {
+    if node.is_fixed {
+      slots.push(none)
+    } else if busy_until.find_where(end => end <= position) is some(free) {
+      slots.push(free)
+      busy_until[free] = trace.last_use(position)
+    } else {
+      slots.push(busy_until.size)
+      busy_until.push(trace.last_use(position))
+    }
+  }
+
+  (slots, busy_until.size)
+}

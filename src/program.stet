@@ -1,0 +1,26 @@
+// A finished program, with a plan for each loop whose passes can be run side by side.
+import ./instruction { Instruction }
+import ./plan { Plan }
+import ./route
+
+// A finished program, which can be run any number of times, on any core.
+pub type Program { internal instructions: List<Instruction>, internal plans: List<Plan> = [] }
+
+// The registers are a guess at the program's inputs, which only affects its speed.
+internal fn Program.planned(instructions: [Instruction], registers: [u64; 16]) -> Program {
+  var marked = instructions.map(instruction => Instruction { ..instruction, plan: none })
+  var plans = List<Plan>()
+  route.each_loop(instructions, registers, routes => {
+    for route in routes {
+      plan = Plan.of(route) else continue
+      if edit marked.get(plan.start) is some(first) and first.plan is none {
+        first.plan = u32.of(plans.size)
+        plans.push(plan)
+      }
+
+      break
+    }
+  })
+
+  Program { instructions: marked, plans }
+}
