@@ -2,7 +2,8 @@
 import ./instruction { Operation }
 import ./memory { Access }
 import ./progression { Passes, Stream, Stride }
-import ./rows { Group, Operands, Place, Row, Rows, Width, group_size }
+import ./rows { Group, Operands, Place, Row, RowStart, Rows, Width, group_size }
+import ./total
 import ./trace { TransferNumber, max_transfers }
 
 internal type Action = compute(Operation) | ramp | load(TransferNumber) | store(TransferNumber)
@@ -39,9 +40,40 @@ internal simd fn run(
     }
   }
 
-  var any_clamp: u64 = 0
-  for k in 0..group_size { any_clamp |= clamps[k] }
-  any_clamp != 0
+  has_clamp(clamps)
+}
+
+// Merges a total's row into its first word, and returns whether any lane was clamped.
+internal simd fn merge(
+  operation: Operation,
+  edit words: Rows,
+  place: RowStart,
+  width: Width,
+) -> Bool {
+  neutral = total.neutral_word(operation, words[place])
+  var clamps: Group = [0; group_size], left = width
+  while left > 1 {
+    decreases left
+
+    // The last words are merged into the first. A step takes at least a group, so once only one
+    // is left, it's followed by neutral words.
+    if left == group_size {
+      rows.set_group(edit words, place, group_size, [neutral; group_size])
+    }
+
+    moved = if left >= 2 * group_size { (left / 2).round_down(group_size) } else { left / 2 }
+    left -= moved
+    on = Operands { target: place, a: Row.varying(place), b: Row.varying(place + u16(left)) }
+    rows.compute(edit words, operation, on, moved, edit clamps)
+  }
+
+  has_clamp(clamps)
+}
+
+inline fn has_clamp(clamps: Group) -> Bool {
+  var bits: u64 = 0
+  for k in 0..group_size { bits |= clamps[k] }
+  bits != 0
 }
 
 inline fn load(

@@ -309,7 +309,7 @@ test "batches change nothing that a loop leaves" (seed: u64) {
 test "many of the generated loops do run in batches" {
   var rng = random.new(1), batched = 0
   for _ in 0..300 { batched += Int(is_batched(loops.any_loop(edit rng))) }
-  expect batched > 40
+  expect batched > 60
 }
 
 fn is_batched(sample: Sample) -> Bool {

@@ -1,9 +1,10 @@
 // Turns the trace of a loop's pass into steps on rows.
 import ./batch { Action, Step }
 import ./formula { Formula }
-import ./instruction { Register }
+import ./instruction { Operation, Register }
 import ./route { Route, max_hops }
-import ./rows { Operands, Place, Row, Width, group_size }
+import ./rows { Operands, Place, Row, RowStart, Width, group_size }
+import ./total { Total }
 import ./trace { Series, Test, Trace, Transfer }
 
 // A word that's the same in every pass, and is worked out from the registers.
@@ -12,6 +13,7 @@ internal data Given { place: Place, formula: Formula }
 // These say what a pass leaves in a register.
 internal data Counter { register: Register, series: Series }
 internal data Output { register: Register, row: Row }
+internal data TotalRow { register: Register, merge: Operation, place: RowStart }
 
 internal data PassCost { instructions: Int, cycles: Int }
   where 1 <= instructions <= cycles <= 255 * max_hops
@@ -31,12 +33,14 @@ internal data Plan {
   steps: List<Step> = [],
   counters: List<Counter> = [],
   outputs: List<Output> = [],
+  totals: List<TotalRow> = [],
 } where width >= 2 * group_size
 
 // Returns none if the passes can't be run side by side.
 internal fn Plan.of(route: Route) -> Plan? {
   trace = try Trace.of(route)
-  layout = try Layout.of(trace)
+  totals = try total.totals_of(trace)
+  layout = try Layout.of(trace, totals)
   var tests = trace.tests
   last_test = try tests.pop()
   var plan = Plan {
@@ -60,7 +64,7 @@ internal fn Plan.of(route: Route) -> Plan? {
         plan.givens.push(Given { place: on.target, formula })
         continue
       }
-      :carried(_) => if trace.is_needed(position) { return none } else { continue }
+      :carried(_) => continue
     }
 
     edit steps = if node.is_fixed { plan.setup } else { plan.steps }
@@ -71,7 +75,18 @@ internal fn Plan.of(route: Route) -> Plan? {
     match trace.values[Int(register)] {
       :series(series) if series.start == Formula.of_register(register) => {}
       :series(series) => plan.counters.push(Counter { register, series })
-      :node(position) => plan.outputs.push(Output { register, row: try layout.rows.get(position) })
+      :node(position) => {
+        row = try layout.rows.get(position)
+        if totals.first_where(kept => kept.register == register) is some(kept) {
+          plan.totals.push(TotalRow {
+            register,
+            merge: kept.merge,
+            place: try RowStart.of(row.place),
+          })
+        } else {
+          plan.outputs.push(Output { register, row })
+        }
+      }
     }
   }
 
@@ -93,9 +108,9 @@ fn cost_of(route: Route) -> PassCost? {
 data Layout { rows: List<Row>, width: Width } where width >= 2 * group_size
 
 // The fixed values come first. The space that's left is cut into slots, as wide as they can be.
-fn Layout.of(trace: Trace) -> Layout? {
+fn Layout.of(trace: Trace, totals: [Total]) -> Layout? {
   fixed_size = group_size * trace.nodes.count(node => node.is_fixed)
-  (slots, slot_count) = slots_of(trace)
+  (slots, slot_count) = slots_of(trace, totals)
   fitting = (rows.capacity - fixed_size) / max(slot_count, 1) / group_size * group_size
   width = min(fitting, rows.max_width)
   if width < 2 * group_size { return none }
@@ -122,13 +137,15 @@ fn Layout.operands(self, position: Size, inputs: [Size]) -> Operands? {
   Operands { target: try @rows.get(position)?.place, a: sources[0], b: sources[1], c: sources[2] }
 }
 
-// Gives a slot to each node that isn't fixed. A slot is used again once its value has been read for
-// the last time.
-fn slots_of(trace: Trace) -> (List<Size?>, Size) {
-  var slots = List<Size?>(), busy_until = List<Size>()
+// Gives a slot to each node that isn't fixed. Each total keeps one to itself. Any other slot is
+// used again once its value has been read for the last time.
+fn slots_of(trace: Trace, totals: [Total]) -> (List<Size?>, Size) {
+  var slots = List<Size?>(), busy_until = List<Size>.filled(totals.size, trace.nodes.size)
   for position, node in trace.nodes {
     if node.is_fixed {
       slots.push(none)
+    } else if totals.find_where(kept => kept.nodes.has(position)) is some(own) {
+      slots.push(own)
     } else if busy_until.find_where(end => end <= position) is some(free) {
       slots.push(free)
       busy_until[free] = trace.last_use(position)

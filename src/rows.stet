@@ -21,10 +21,17 @@ internal const capacity = 2048
 
 // A number of passes. It's always a whole number of groups.
 internal type Width = Int where 0 <= it <= max_width
-internal type Place = u16 where it <= capacity
-internal type Rows = [u64; capacity + max_width + group_size]
 
-internal inline fn empty() -> Rows { [0; capacity + max_width + group_size] }
+// Where a row starts, and where any of its words is.
+internal type RowStart = u16 where it <= capacity
+internal type Place = u16 where it <= capacity + max_width
+
+// The padding lets a group be read at any place and pass, with no test.
+const padded_size = capacity + 2 * max_width + group_size
+
+internal type Rows = [u64; padded_size]
+
+internal inline fn empty() -> Rows { [0; padded_size] }
 
 // A pass's number is masked before it's added to the place. So a value that's the same in every
 // pass has a mask of 0, and takes up only one group.
@@ -46,6 +53,10 @@ internal inline fn group_at(rows: Rows, row: Row, pass: Width) -> Group {
 
 internal inline fn set_group(edit rows: Rows, place: Place, pass: Width, words: Group) {
   for k in 0..group_size { rows[Int(place) + pass + k] = words[k] }
+}
+
+internal inline fn fill(edit rows: Rows, place: Place, width: Width, word: u64) {
+  for pass in 0..width by group_size { set_group(edit rows, place, pass, [word; group_size]) }
 }
 
 // If a lane is clamped, some word of clamps becomes nonzero.

@@ -5,6 +5,7 @@ import ./batch { OutsideMemory, Streams }
 import ./plan { Plan }
 import ./progression { Passes, Progression, Stream, max_passes }
 import ./rows { Rows, group_size }
+import ./total
 import ./trace { Test, max_transfers }
 
 // A core keeps this between runs, since making one would take longer than a short run does.
@@ -87,7 +88,14 @@ internal simd fn Workspace.run(
 
   edit words = @words.value
   for given in plan.givens {
-    rows.set_group(edit words, given.place, 0, [given.formula.value(registers); group_size])
+    rows.fill(edit words, given.place, group_size, given.formula.value(registers))
+  }
+
+  width = min(plan.width, count)
+  for kept in plan.totals {
+    first = registers[Int(kept.register)]
+    rows.fill(edit words, kept.place, width, total.neutral_word(kept.merge, first))
+    words[kept.place] = first
   }
 
   var was_clamped = not plan.setup.is_empty()
@@ -109,6 +117,11 @@ internal simd fn Workspace.run(
 
   for output in plan.outputs {
     registers[Int(output.register)] = words[output.row.index((count - 1) % plan.width)]
+  }
+
+  for kept in plan.totals {
+    was_clamped |= batch.merge(kept.merge, edit words, kept.place, width)
+    registers[Int(kept.register)] = words[kept.place]
   }
 
   was_clamped
