@@ -7,7 +7,6 @@ import ./jobs { Job }
 
 const frame_bytes = 3840 * 2160 * 4
 const sound_bytes = 180 * 48_000 * 4
-const rounds = 6
 
 fn main() {
   for job in jobs.for_pictures(frame_bytes) { time_whole(job, 10) }
@@ -54,14 +53,16 @@ fn time_blocks(name: Str, program: Program, samples: Size) {
 
 fn is_wanted(name: Str) -> Bool { Env.args().is_empty() or Env.args().any(arg => arg == name) }
 
-// Prints the best of several rounds, since other programs can only slow one down. Every second
+// Prints the best of a second's rounds, since other programs can only slow one down. Every other
 // round has a cycle limit.
 fn time(name: Str, work: fn(Size?) -> Text fails Fault) {
-  var seconds = F64.infinity(), summary = ""
-  for round in 0..rounds {
+  var seconds = F64.infinity(), summary = "", round = 0
+  deadline = Clock.monotonic() + 1s
+  while round < 2 or Clock.monotonic() < deadline {
     start = Clock.monotonic()
     summary = work(if round % 2 == 0 { none } else { 1 << 40 })
     seconds = min(seconds, (Clock.monotonic() - start).float_seconds())
+    round += 1
   }
 
   Console.print("{name.pad_end(14)}{(seconds * 1e3).to_fixed(1).pad_start(8)} ms  {summary}")

@@ -5,6 +5,7 @@ import ./progression { Passes, Stream, Stride }
 import ./rows { Group, Operands, Place, Row, RowStart, Rows, Width, group_size }
 import ./total
 import ./trace { TransferNumber, max_transfers }
+import ./window { Surroundings }
 
 internal type Action = compute(Operation) | ramp | load(TransferNumber) | store(TransferNumber)
 
@@ -20,7 +21,8 @@ internal simd fn run(
   steps: [Step],
   streams: Streams,
   edit words: Rows,
-  edit bytes: [u8],
+  edit own: [u8],
+  around: Surroundings,
   first: Passes,
   end: Passes,
   max_width: Width,
@@ -34,8 +36,9 @@ internal simd fn run(
       match step.action {
         :compute(operation) => rows.compute(edit words, operation, step.on, width, edit clamps)
         :ramp => rows.ramp(edit words, step.on, pass, width)
-        :load(number) => load(edit words, step.on.target, bytes, streams[number], pass, width)
-        :store(number) => store(words, step.on.a, edit bytes, streams[number], pass, width)
+        :load(number) => load(edit words, step.on.target, own, around, streams[number], pass, width)
+        :store(number) =>
+          store(words, step.on.a, edit own, around.own_start, streams[number], pass, width)
       }
     }
   }
@@ -79,17 +82,19 @@ inline fn has_clamp(clamps: Group) -> Bool {
 inline fn load(
   edit words: Rows,
   target: Place,
-  bytes: [u8],
+  own: [u8],
+  around: Surroundings,
   stream: Stream,
   first: Passes,
   width: Width,
 ) {
   (address, stride) = (stream.addresses.at(first), stream.addresses.stride)
-  if stream.access == :bytes8 and stride == 8 and 0 <= address <= bytes.size - 8 * width {
+  bytes = around.bytes_from(own, address)
+  if stream.access == :bytes8 and stride == 8 and 8 * width <= bytes.size {
     for number in 0..width / group_size {
       pass = number * group_size
       var group: Group = [0; group_size]
-      for k in 0..group_size { group[k] = bytes.load_le64(address + 8 * (pass + k)) }
+      for k in 0..group_size { group[k] = bytes.load_le64(8 * (pass + k)) }
       rows.set_group(edit words, target, pass, group)
     }
 
@@ -97,35 +102,41 @@ inline fn load(
   }
 
   for pass in 0..width {
-    at = address + stride * pass
-    words[Int(target) + pass] = memory.load(bytes, stream.access, u64.wrap(at))
-      else fail OutsideMemory { address: at }
+    at = Size.of(address + stride * pass) else fail OutsideMemory { address }
+    words[Int(target) + pass] = around.load(own, stream.access, at)
+      else fail OutsideMemory { address }
   }
 }
 
 inline fn store(
   words: Rows,
   source: Row,
-  edit bytes: [u8],
+  edit own: [u8],
+  own_start: Size,
   stream: Stream,
   first: Passes,
   width: Width,
 ) {
   (address, stride) = (stream.addresses.at(first), stream.addresses.stride)
-  if stream.access == :bytes8 and stride == 8 and 0 <= address <= bytes.size - 8 * width {
+  offset = address - own_start
+  if stream.access == :bytes8 and stride == 8 and 0 <= offset <= own.size - 8 * width {
     for number in 0..width / group_size {
       pass = number * group_size
       group = rows.group_at(words, source, pass)
-      for k in 0..group_size { bytes.store_le64(address + 8 * (pass + k), group[k]) }
+      for k in 0..group_size { own.store_le64(offset + 8 * (pass + k), group[k]) }
     }
 
     return
   }
 
   for pass in 0..width {
-    at = address + stride * pass
-    if not memory.store(edit bytes, stream.access, u64.wrap(at), words[source.index(pass)]) {
-      fail OutsideMemory { address: at }
+    if not memory.store(
+      edit own,
+      stream.access,
+      u64.wrap(offset + stride * pass),
+      words[source.index(pass)],
+    ) {
+      fail OutsideMemory { address }
     }
   }
 }

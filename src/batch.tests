@@ -15,10 +15,19 @@ test "a batch loads, computes and stores, at any stride" {
   ]
 
   var bytes = List.filled_by(24 * stride.abs(), i => u8(i))
-  expect run(steps, streams, edit words, edit bytes, 0, 24, 16) == (amount == 200)
+  expect run(steps, streams, edit words, edit bytes, Surroundings {}, 0, 24, 16) == (amount == 200)
   for i, byte in bytes {
     expect byte == if i % stride.abs() == 8 { i } else { min(i + amount, 255) }
   }
 
-  expect run(steps, streams, edit words, edit bytes, 0, 32, 16) fails OutsideMemory { .. }
+  expect run(
+    steps,
+    streams,
+    edit words,
+    edit bytes,
+    Surroundings {},
+    0,
+    32,
+    16,
+  ) fails OutsideMemory { .. }
 }

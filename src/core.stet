@@ -128,17 +128,18 @@ simd fn Core.run_stretch(edit self, plan: Plan, cycles_left: Int) -> Attempt fai
   affordable = if can_pay { forecast.whole } else { cycles_left / plan.cost.cycles }
   if @workspace is none { @workspace = Workspace.new() }
   edit workspace = @workspace else never
-  count = workspace.prepare(plan, @registers, @memory.size, affordable)
-  if count == 0 { return :wait(min(forecast.whole, longest_pause)) }
+  allowed = workspace.prepare(plan, @registers, @memory.size, affordable)
+  if allowed == 0 { return :wait(min(forecast.whole, longest_pause)) }
 
   // The addresses have been tested, so only a bug could make this fail.
-  was_clamped = workspace.run(plan, edit @registers, edit @memory, count) catch outside {
+  outcome = workspace.run(plan, edit @registers, edit @memory, allowed) catch outside {
     fail :bad_address(u64.wrap(outside.address))
   }
 
+  count = outcome.passes
   (left, right) = (forecast.left.at(count - 1), forecast.right.at(count - 1))
   @flags = Flags {
-    saturated: @flags.saturated or was_clamped,
+    saturated: @flags.saturated or outcome.was_clamped,
     equal: left == right,
     less: left < right,
   }

@@ -280,8 +280,13 @@ fn Core.ending(edit self, program: Program, max_cycles: Size) -> Ending {
 // model. The second run starts from whatever the first one left.
 fn expect_same_as_unplanned(sample: Sample, edit rng: Rng) {
   guess = if rng.chance(0.5) { sample.registers } else { [0; 16] }
-  (planned, unplanned) =
-    (Program.planned(sample.code, guess), Program { instructions: sample.code })
+  var planned = Program.planned(sample.code, guess)
+  if rng.chance(0.5) {
+    // Even a short loop is then split into parts, as if for threads.
+    for edit plan in planned.plans { plan.shortest_part = group_size }
+  }
+
+  unplanned = Program { instructions: sample.code }
   var fast = Core.of_sample(sample), slow = Core.of_sample(sample)
   for max_cycles in [if rng.chance(0.3) { rng.below(1500) } else { 20_000 }, 400] {
     expect fast.ending(planned, max_cycles) == slow.ending(unplanned, max_cycles)

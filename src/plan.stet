@@ -2,6 +2,7 @@
 import ./batch { Action, Step }
 import ./formula { Formula }
 import ./instruction { Operation, Register }
+import ./progression { Passes }
 import ./route { Route, max_hops }
 import ./rows { Operands, Place, Row, RowStart, Width, group_size }
 import ./total { Total }
@@ -18,6 +19,11 @@ internal data TotalRow { register: Register, merge: Operation, place: RowStart }
 internal data PassCost { instructions: Int, cycles: Int }
   where 1 <= instructions <= cycles <= 255 * max_hops
 
+// It's only worth giving a thread a part of a loop that has about this many instructions.
+const part_instructions = 1 << 17
+
+internal type PartSize = Passes where it >= group_size
+
 // The setup steps work out the fixed values, once. The others are run for each batch of up to width
 // passes. A pass that fails the last test is still a whole one, and leaves by the exit.
 internal data Plan {
@@ -28,6 +34,7 @@ internal data Plan {
   last_test: Test,
   transfers: List<Transfer>,
   width: Width,
+  shortest_part: PartSize,
   givens: List<Given> = [],
   setup: List<Step> = [],
   steps: List<Step> = [],
@@ -43,14 +50,16 @@ internal fn Plan.of(route: Route) -> Plan? {
   layout = try Layout.of(trace, totals)
   var tests = trace.tests
   last_test = try tests.pop()
+  cost = try cost_of(route)
   var plan = Plan {
     start: try route.hops.first()?.position,
     exit: route.exit,
-    cost: try cost_of(route),
+    cost,
     tests,
     last_test,
     transfers: trace.transfers,
     width: layout.width,
+    shortest_part: max(part_instructions / cost.instructions, group_size),
   }
 
   for position, node in trace.nodes {

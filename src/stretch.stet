@@ -5,8 +5,9 @@ import ./batch { OutsideMemory, Streams }
 import ./plan { Plan }
 import ./progression { Passes, Progression, Stream, max_passes }
 import ./rows { Rows, group_size }
-import ./total
+import ./split { Split, fewest_parts, run_part }
 import ./trace { Test, max_transfers }
+import ./window { Surroundings }
 
 // A core keeps this between runs, since making one would take longer than a short run does.
 internal type Workspace { words: Box<Rows>, streams: Box<Streams> }
@@ -76,53 +77,50 @@ inline fn are_independent(streams: [Stream], count: Passes, width: Passes) -> Bo
   true
 }
 
-// Runs the passes that prepare allowed, and returns whether any lane was clamped.
-internal simd fn Workspace.run(
+// What some passes did.
+internal data Outcome { passes: Passes, was_clamped: Bool }
+
+// Runs some or all of the passes that prepare allowed.
+internal inline fn Workspace.run(
   edit self,
   plan: Plan,
   edit registers: [u64; 16],
   edit memory: [u8],
-  count: Passes,
-) -> Bool fails OutsideMemory {
-  require count > 0
+  allowed: Passes,
+) -> Outcome fails OutsideMemory {
+  require allowed > 0
+  claim if succeeds { 0 < result.passes <= allowed }
 
   edit words = @words.value
   for given in plan.givens {
     rows.fill(edit words, given.place, group_size, given.formula.value(registers))
   }
 
-  width = min(plan.width, count)
-  for kept in plan.totals {
-    first = registers[Int(kept.register)]
-    rows.fill(edit words, kept.place, width, total.neutral_word(kept.merge, first))
-    words[kept.place] = first
-  }
-
+  streams = @streams.value
+  (before, alone) = (registers, Surroundings {})
+  var passes = allowed
   var was_clamped = not plan.setup.is_empty()
-    and batch.run(plan.setup, @streams.value, edit words, edit memory, 0, group_size, group_size)
-  was_clamped |= batch.run(
-    plan.steps,
-    @streams.value,
-    edit words,
-    edit memory,
-    0,
-    count,
-    plan.width,
-  )
+    and batch.run(plan.setup, streams, edit words, edit memory, alone, 0, group_size, group_size)
+  if allowed >= fewest_parts * plan.shortest_part
+      and Split.of(plan, streams, allowed, memory.size) is some(split) {
+    passes = split.passes
+    was_clamped |= split.run(plan, streams, edit words, edit registers, edit memory)
+  } else {
+    was_clamped |= run_part(
+      plan,
+      streams,
+      edit words,
+      edit registers,
+      edit memory,
+      alone,
+      0,
+      passes,
+    )
+  }
 
-  before = registers
   for counter in plan.counters {
-    registers[Int(counter.register)] = counter.series.at(before, count - 1)
+    registers[Int(counter.register)] = counter.series.at(before, passes - 1)
   }
 
-  for output in plan.outputs {
-    registers[Int(output.register)] = words[output.row.index((count - 1) % plan.width)]
-  }
-
-  for kept in plan.totals {
-    was_clamped |= batch.merge(kept.merge, edit words, kept.place, width)
-    registers[Int(kept.register)] = words[kept.place]
-  }
-
-  was_clamped
+  Outcome { passes, was_clamped }
 }

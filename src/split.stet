@@ -1,0 +1,180 @@
+// Splits a long stretch of a loop into parts, and runs those on several threads.
+import parallel
+import ./batch { OutsideMemory, Streams }
+import ./plan { PartSize, Plan }
+import ./progression { Passes }
+import ./rows { Rows, group_size }
+import ./total
+import ./window { Surroundings, Window }
+
+// Runs the passes from first up to end. It updates each register but the counters, and returns
+// whether any lane was clamped.
+internal inline fn run_part(
+  plan: Plan,
+  streams: Streams,
+  edit words: Rows,
+  edit registers: [u64; 16],
+  edit own: [u8],
+  around: Surroundings,
+  first: Passes,
+  end: Passes,
+) -> Bool fails OutsideMemory {
+  if end <= first { return false }
+
+  width = min(plan.width, end - first)
+  for kept in plan.totals {
+    so_far = registers[Int(kept.register)]
+    rows.fill(edit words, kept.place, width, total.neutral_word(kept.merge, so_far))
+    words[kept.place] = so_far
+  }
+
+  var was_clamped = batch.run(plan.steps, streams, edit words, edit own, around, first, end, width)
+  for output in plan.outputs {
+    registers[Int(output.register)] = words[output.row.index((end - first - 1) % width)]
+  }
+
+  for kept in plan.totals {
+    was_clamped |= batch.merge(kept.merge, edit words, kept.place, width)
+    registers[Int(kept.register)] = words[kept.place]
+  }
+
+  was_clamped
+}
+
+// More parts than threads keep them all busy to the end.
+internal const fewest_parts = 4
+const most_parts = 128
+
+// How a stretch is shared among threads.
+internal data Split { passes: Passes, part_size: PartSize, window: Window }
+
+// If the whole stretch has no window, the first half of it may.
+internal fn Split.of(plan: Plan, streams: Streams, allowed: Passes, memory_size: Size) -> Split? {
+  claim if result is some(split) {
+    0 < split.passes <= allowed and split.window.end <= memory_size
+  }
+
+  var passes = allowed
+  while passes >= fewest_parts * plan.shortest_part {
+    invariant passes <= allowed
+    decreases passes
+
+    part_size =
+      try PartSize.of(max(plan.shortest_part, passes.ceil_div(most_parts)).round_up(group_size))
+    if Window.of(streams.first_items(plan.transfers.size), passes, memory_size) is some(window)
+        and window.overhang <= part_size * window.stride / 4 {
+      return Split { passes, part_size, window }
+    }
+
+    passes = (passes / 2).round_down(group_size)
+  }
+
+  none
+}
+
+data Part { registers: [u64; 16], seam: List<u8>, was_clamped: Bool = false }
+
+internal fn Split.run(
+  self,
+  plan: Plan,
+  streams: Streams,
+  edit words: Rows,
+  edit registers: [u64; 16],
+  edit memory: [u8],
+) -> Bool fails OutsideMemory {
+  require @window.end <= memory.size
+
+  // Only the first part starts from the totals so far.
+  var parts = List<Part>()
+  for number in 0..@passes.ceil_div(@part_size) {
+    seam = memory[@start_of(number + 1)..@window.end].first_items(@window.overhang)
+    parts.push(Part { registers, seam })
+    for kept in plan.totals {
+      edit so_far = registers[Int(kept.register)]
+      so_far = total.neutral_word(kept.merge, so_far)
+    }
+  }
+
+  (start, end) = (@window.start, @window.end)
+  @run_parts(
+    plan,
+    streams,
+    words,
+    edit parts,
+    memory[..start],
+    edit memory[start..end],
+    memory[end..],
+  )
+  if parts.last() is some(last) { registers = last.registers }
+
+  var was_clamped = parts.any(part => part.was_clamped)
+  for kept in plan.totals {
+    register = Int(kept.register)
+    neutral = total.neutral_word(kept.merge, registers[register])
+    for number in 0..most_parts {
+      words[number] = parts.get(number)?.registers[register] else neutral
+    }
+
+    was_clamped |= batch.merge(kept.merge, edit words, 0, most_parts)
+    registers[register] = words[0]
+  }
+
+  was_clamped
+}
+
+fn Split.run_parts(
+  self,
+  plan: Plan,
+  streams: Streams,
+  words: Rows,
+  edit parts: [Part],
+  below: [u8],
+  edit inside: [u8],
+  above: [u8],
+) fails OutsideMemory {
+  outside = Surroundings { below, above, above_start: @window.end }
+  part_bytes = min(@part_size * @window.stride, inside.size)
+  parallel.each_index(parts.size, number => {
+    if number <= inside.size {
+      @run_numbered(
+        plan,
+        streams,
+        words,
+        number,
+        edit parts[number],
+        edit inside.chunk_up_to(number, part_bytes),
+        outside,
+      )
+    } else {
+      // A loop with no stores has an empty window.
+      var nothing = List<u8>()
+      @run_numbered(plan, streams, words, number, edit parts[number], edit nothing, outside)
+    }
+  })
+}
+
+simd fn Split.run_numbered(
+  self,
+  plan: Plan,
+  streams: Streams,
+  shared_words: Rows,
+  number: Size,
+  edit part: Part,
+  edit own: [u8],
+  outside: Surroundings,
+) fails OutsideMemory {
+  var words = copy shared_words
+  around = Surroundings { ..outside, own_start: @start_of(number), seam: part.seam }
+  (first, end) = (@first_pass_of(number), @first_pass_of(number + 1))
+  part.was_clamped =
+    run_part(plan, streams, edit words, edit part.registers, edit own, around, first, end)
+}
+
+inline fn Split.first_pass_of(self, number: Int) -> Passes {
+  if 0 <= number < most_parts { min(number * @part_size, @passes) } else { @passes }
+}
+
+// The address of a part's first byte.
+inline fn Split.start_of(self, number: Int) -> Size {
+  min(@window.start + @first_pass_of(number) * @window.stride, @window.end)
+}

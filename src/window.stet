@@ -1,0 +1,77 @@
+// Divides memory among the threads that run one loop. The bytes that the loop writes make up a
+// window, and each thread edits its own part of that.
+import ./memory { Access }
+import ./progression { Passes, Span, Stream, Stride }
+
+type ForwardStride = Stride where it >= 0
+
+// Pass n stores only to the stride bytes at start + n * stride. It loads only from those, from the
+// overhang that follows them, and from outside the window.
+internal data Window { start: Size, end: Size, stride: ForwardStride, overhang: Size }
+  where start <= end
+
+// Returns none if the first count passes don't keep to any window. One with no stores is empty.
+internal fn Window.of(streams: [Stream], count: Passes, memory_size: Size) -> Window? {
+  claim if result is some(window) { window.end <= memory_size }
+
+  store = streams.first_where(stream => stream.is_store)
+    else return Window { start: 0, end: 0, stride: 0, overhang: 0 }
+
+  stride = store.addresses.stride
+  if stride <= 0 { return none }
+
+  var lowest = store.addresses.start
+  for stream in streams {
+    if stream.span(count).overlaps(store.span(count)) {
+      lowest = min(lowest, stream.addresses.start)
+    }
+  }
+
+  start = try Size.of(lowest)
+  end = min(start + count * stride, memory_size)
+  var overhang: Size = 0
+  for stream in streams {
+    if not stream.is_store and not stream.span(count).overlaps(Span { low: start, high: end }) {
+      continue
+    }
+
+    beyond = max(stream.span(1).high - start - stride, 0)
+    if stream.addresses.stride != stride or stream.addresses.start < start { return none }
+    if stream.is_store and beyond > 0 { return none }
+    overhang = max(overhang, try Size.of(beyond))
+  }
+
+  if start <= end { Window { start, end, stride, overhang } } else { none }
+}
+
+// What a thread can read, besides its own part. The seam is a copy of the bytes that follow that
+// part, made before another thread could change them.
+internal data Surroundings {
+  own_start: Size = 0,
+  seam: [u8] = [],
+  below: [u8] = [],
+  above: [u8] = [],
+  above_start: Size = 0,
+}
+
+// Returns the bytes from the address on, as far as they're in one piece.
+internal inline fn Surroundings.bytes_from(self, own: [u8], address: Int) -> [u8] {
+  at = Size.of(address) else return []
+  offset = at - @own_start
+  if 0 <= offset < own.size { return own[offset..] }
+  if at < @below.size { return @below[at..] }
+  if 0 <= at - @above_start < @above.size { return @above[at - @above_start..] }
+  if 0 <= offset - own.size < @seam.size { @seam[offset - own.size..] } else { [] }
+}
+
+// Loads a number whose bytes may be in different pieces.
+internal fn Surroundings.load(self, own: [u8], access: Access, address: Size) -> u64? {
+  if memory.load(@bytes_from(own, address), access, 0) is some(word) { return word }
+
+  var word: u64 = 0
+  for i in reverse 0..access.size {
+    word = (word <<% 8) | u64(try @bytes_from(own, address + i).first())
+  }
+
+  word
+}
