@@ -1,20 +1,23 @@
 // Runs a loop's passes in batches. Each step is done for all the passes of a batch before the next.
 import ./instruction { Operation }
-import ./memory { Access }
-import ./progression { Passes, Stream, Stride }
-import ./rows { Group, Operands, Place, Row, RowStart, Rows, Width, group_size }
+import ./progression { Passes, Stream }
+import ./rows { Group, Operands, Row, RowStart, Rows, Width, group_size }
 import ./total
 import ./trace { TransferNumber, max_transfers }
+import ./transfer { OutsideMemory }
 import ./window { Surroundings }
 
-internal type Action = compute(Operation) | ramp | load(TransferNumber) | store(TransferNumber)
+internal type Action =
+  | compute(Operation)
+  | ramp
+  | load(TransferNumber)
+  | store(TransferNumber)
+  | store_pair(TransferNumber)
 
 internal data Step { action: Action, on: Operands }
 
 // There's a stream for each of the loop's loads and stores.
 internal type Streams = [Stream; max_transfers]
-
-internal data OutsideMemory { address: Int }
 
 // Runs the passes from first up to end, and returns whether any lane was clamped.
 internal simd fn run(
@@ -36,9 +39,19 @@ internal simd fn run(
       match step.action {
         :compute(operation) => rows.compute(edit words, operation, step.on, width, edit clamps)
         :ramp => rows.ramp(edit words, step.on, pass, width)
-        :load(number) => load(edit words, step.on.target, own, around, streams[number], pass, width)
+        :load(number) =>
+          transfer.load(edit words, step.on.target, own, around, streams[number], pass, width)
         :store(number) =>
-          store(words, step.on.a, edit own, around.own_start, streams[number], pass, width)
+          transfer.store(words, step.on.a, edit own, around.own_start, streams[number], pass, width)
+        :store_pair(number) => transfer.store_pairs(
+          words,
+          step.on,
+          edit own,
+          around.own_start,
+          streams[number],
+          pass,
+          width,
+        )
       }
     }
   }
@@ -77,66 +90,4 @@ inline fn has_clamp(clamps: Group) -> Bool {
   var bits: u64 = 0
   for k in 0..group_size { bits |= clamps[k] }
   bits != 0
-}
-
-inline fn load(
-  edit words: Rows,
-  target: Place,
-  own: [u8],
-  around: Surroundings,
-  stream: Stream,
-  first: Passes,
-  width: Width,
-) {
-  (address, stride) = (stream.addresses.at(first), stream.addresses.stride)
-  bytes = around.bytes_from(own, address)
-  if stream.access == :bytes8 and stride == 8 and 8 * width <= bytes.size {
-    for number in 0..width / group_size {
-      pass = number * group_size
-      var group: Group = [0; group_size]
-      for k in 0..group_size { group[k] = bytes.load_le64(8 * (pass + k)) }
-      rows.set_group(edit words, target, pass, group)
-    }
-
-    return
-  }
-
-  for pass in 0..width {
-    at = Size.of(address + stride * pass) else fail OutsideMemory { address }
-    words[Int(target) + pass] = around.load(own, stream.access, at)
-      else fail OutsideMemory { address }
-  }
-}
-
-inline fn store(
-  words: Rows,
-  source: Row,
-  edit own: [u8],
-  own_start: Size,
-  stream: Stream,
-  first: Passes,
-  width: Width,
-) {
-  (address, stride) = (stream.addresses.at(first), stream.addresses.stride)
-  offset = address - own_start
-  if stream.access == :bytes8 and stride == 8 and 0 <= offset <= own.size - 8 * width {
-    for number in 0..width / group_size {
-      pass = number * group_size
-      group = rows.group_at(words, source, pass)
-      for k in 0..group_size { own.store_le64(offset + 8 * (pass + k), group[k]) }
-    }
-
-    return
-  }
-
-  for pass in 0..width {
-    if not memory.store(
-      edit own,
-      stream.access,
-      u64.wrap(offset + stride * pass),
-      words[source.index(pass)],
-    ) {
-      fail OutsideMemory { address }
-    }
-  }
 }

@@ -12,7 +12,12 @@ pub table Access | size: Size {
 internal inline fn load(bytes: [u8], access: Access, address: u64) -> u64? {
   claim (result is not none) == (address + access.size <= bytes.size)
 
-  at = try locate(bytes.size, access, address)
+  load_at(bytes, access, try locate(bytes.size, access, address))
+}
+
+internal inline fn load_at(bytes: [u8], access: Access, at: Int) -> u64 {
+  require 0 <= at <= bytes.size - access.size
+
   match access {
     :bytes1 => u64(bytes[at])
     :bytes2 => u64(bytes.load_le16(at))
@@ -29,14 +34,19 @@ internal inline fn store(edit bytes: [u8], access: Access, address: u64, word: u
   }
 
   at = locate(bytes.size, access, address) else return false
+  store_at(edit bytes, access, at, word)
+  true
+}
+
+internal inline fn store_at(edit bytes: [u8], access: Access, at: Int, word: u64) {
+  require 0 <= at <= bytes.size - access.size
+
   match access {
     :bytes1 => bytes[at] = u8.wrap(word)
     :bytes2 => bytes.store_le16(at, u16.wrap(word))
     :bytes4 => bytes.store_le32(at, u32.wrap(word))
     :bytes8 => bytes.store_le64(at, word)
   }
-
-  true
 }
 
 inline fn locate(memory_size: Size, access: Access, address: u64) -> Int? {

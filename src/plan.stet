@@ -68,12 +68,13 @@ internal fn Plan.of(route: Route) -> Plan? {
       :compute(operation) => :compute(operation)
       :load(number) => :load(number)
       :store(number) => :store(number)
+      :store_pair(number) => :store_pair(number)
       :ramp => :ramp
       :given(formula) => {
         plan.givens.push(Given { place: on.target, formula })
         continue
       }
-      :carried(_) => continue
+      :carried(_) | :nothing => continue
     }
 
     edit steps = if node.is_fixed { plan.setup } else { plan.steps }

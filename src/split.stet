@@ -1,10 +1,11 @@
 // Splits a long stretch of a loop into parts, and runs those on several threads.
 import parallel
-import ./batch { OutsideMemory, Streams }
+import ./batch { Streams }
 import ./plan { PartSize, Plan }
 import ./progression { Passes }
 import ./rows { Rows, group_size }
 import ./total
+import ./transfer { OutsideMemory }
 import ./window { Surroundings, Window }
 
 // Runs the passes from first up to end. It updates each register but the counters, and returns

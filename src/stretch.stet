@@ -1,12 +1,13 @@
 // Runs a stretch of a planned loop. That's as many passes as are known in advance to keep to their
 // route, stay inside memory and the cycle limit, and not depend on each other. The core does the
 // rest an instruction at a time, so it's always the one to meet a fault.
-import ./batch { OutsideMemory, Streams }
+import ./batch { Streams }
 import ./plan { Plan }
 import ./progression { Passes, Progression, Stream, max_passes }
 import ./rows { Rows, group_size }
 import ./split { Split, fewest_parts, run_part }
 import ./trace { Test, max_transfers }
+import ./transfer { OutsideMemory }
 import ./window { Surroundings }
 
 // A core keeps this between runs, since making one would take longer than a short run does.

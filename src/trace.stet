@@ -31,6 +31,8 @@ internal type Work =
   | compute(Operation)
   | load(TransferNumber)
   | store(TransferNumber)
+  | store_pair(TransferNumber)  // That store and the next, which between them leave no gaps.
+  | nothing
   | ramp  // Its first input, plus the pass's number times its second.
   | given(Formula)
   | carried(Register)  // What the pass before left in the register.
@@ -126,9 +128,7 @@ fn Trace.follow(edit self, hop: Hop, strides: [Formula?; 16], is_last: Bool) {
       :node(@add(Node { work: :load(number), is_fixed }))
     }
     :store(access, offset) => {
-      number = @add_transfer(Transfer { address: offset_by(a, offset), access, is_store: true })
-      source = @node_of(b)
-      _ = @add(Node { work: :store(number), inputs: [source] })
+      @store(Transfer { address: offset_by(a, offset), access, is_store: true }, b)
       return
     }
     :set(word) => constant(word)
@@ -164,6 +164,27 @@ fn Trace.test_of(self, condition: Condition, jumps: Bool) -> Test? {
   (:series(left), :series(right)) = (try @compared) else return none
   orders = try route.orders_of(condition)
   Test { left, right, allowed: if jumps { orders } else { orders.others() } }
+}
+
+fn Trace.store(edit self, transfer: Transfer, value: Value) {
+  source = @node_of(value)
+  ends_pair = @transfers.last() is some(previous) and are_pair(previous, transfer)
+  number = @add_transfer(transfer)
+  var node = Node { work: :store(number), inputs: [source] }
+  if ends_pair
+      and number > 0
+      and edit @nodes.first_where(other => other.work == :store(number - 1)) is some(first) {
+    node = Node { work: :store_pair(number - 1), inputs: first.inputs + [source] }
+    first = Node { work: :nothing }
+  }
+
+  @nodes.push(node)
+}
+
+fn are_pair(first: Transfer, second: Transfer) -> Bool {
+  [first, second].all(
+    transfer => transfer.access == :bytes8 and transfer.address.stride == Formula.of_word(16)
+  ) and second.address.start.minus(first.address.start) == Formula.of_word(8)
 }
 
 fn Trace.add_transfer(edit self, take transfer: Transfer) -> TransferNumber {

@@ -65,12 +65,13 @@ internal inline fn Surroundings.bytes_from(self, own: [u8], address: Int) -> [u8
 }
 
 // Loads a number whose bytes may be in different pieces.
-internal fn Surroundings.load(self, own: [u8], access: Access, address: Size) -> u64? {
-  if memory.load(@bytes_from(own, address), access, 0) is some(word) { return word }
+internal fn Surroundings.load(self, own: [u8], access: Access, address: Int) -> u64? {
+  at = try Size.of(address)
+  if memory.load(@bytes_from(own, at), access, 0) is some(word) { return word }
 
   var word: u64 = 0
   for i in reverse 0..access.size {
-    word = (word <<% 8) | u64(try @bytes_from(own, address + i).first())
+    word = (word <<% 8) | u64(try @bytes_from(own, at + i).first())
   }
 
   word

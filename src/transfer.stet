@@ -1,0 +1,182 @@
+// Moves words between memory and rows, for a batch of passes that starts at the one called first.
+import hint
+import ./memory { Access }
+import ./progression { Passes, Stream }
+import ./rows { Group, Operands, Place, Row, Rows, Width, group_size }
+import ./window { Surroundings }
+
+internal data OutsideMemory { address: Int }
+
+type ShortStride = Int where 1 <= it <= 32
+
+internal inline fn load(
+  edit words: Rows,
+  target: Place,
+  own: [u8],
+  around: Surroundings,
+  stream: Stream,
+  first: Passes,
+  width: Width,
+) {
+  bytes = around.bytes_from(own, stream.addresses.at(first))
+
+  // Each of the common shapes gets vector code of its own.
+  is_done = match (stream.access, stream.addresses.stride) {
+    (:bytes8, 8) => load_groups(edit words, target, bytes, width, :bytes8, 8)
+    (:bytes8, 4) => load_groups(edit words, target, bytes, width, :bytes8, 4)
+    (:bytes8, 2) => load_groups(edit words, target, bytes, width, :bytes8, 2)
+    (:bytes8, 16) => load_groups(edit words, target, bytes, width, :bytes8, 16)
+    (:bytes8, 32) => load_groups(edit words, target, bytes, width, :bytes8, 32)
+    (:bytes4, 4) => load_groups(edit words, target, bytes, width, :bytes4, 4)
+    (:bytes2, 4) => load_groups(edit words, target, bytes, width, :bytes2, 4)
+    (:bytes2, 2) => load_groups(edit words, target, bytes, width, :bytes2, 2)
+    (:bytes1, 1) => load_groups(edit words, target, bytes, width, :bytes1, 1)
+    else => false
+  }
+
+  if not is_done {
+    load_singly(edit words, target, own, around, stream, first, width)
+  }
+}
+
+// Returns false, and does nothing, if there are too few bytes.
+inline fn load_groups(
+  edit words: Rows,
+  target: Place,
+  bytes: [u8],
+  width: Width,
+  access: Access,
+  stride: ShortStride,
+) -> Bool {
+  groups = width / group_size
+  if stride * (groups * group_size - 1) + access.size > bytes.size { return false }
+
+  for number in 0..groups {
+    pass = number * group_size
+    var group: Group = [0; group_size]
+    for k in 0..group_size {
+      group[k] = memory.load_at(bytes, access, stride * (pass + k))
+    }
+
+    rows.set_group(edit words, target, pass, group)
+  }
+
+  true
+}
+
+fn load_singly(
+  edit words: Rows,
+  target: Place,
+  own: [u8],
+  around: Surroundings,
+  stream: Stream,
+  first: Passes,
+  width: Width,
+) {
+  hint.no_inline()
+  lowest = min(
+    stream.addresses.at(first),
+    stream.addresses.at(first) + stream.addresses.stride * (width - 1),
+  )
+  bytes = around.bytes_from(own, lowest)
+  for pass in 0..width {
+    address = stream.addresses.at(first) + stream.addresses.stride * pass
+    word = memory.load(bytes, stream.access, u64.wrap(address - lowest))
+      else around.load(own, stream.access, address)
+    words[Int(target) + pass] = word else fail OutsideMemory { address }
+  }
+}
+
+internal inline fn store(
+  words: Rows,
+  source: Row,
+  edit own: [u8],
+  own_start: Size,
+  stream: Stream,
+  first: Passes,
+  width: Width,
+) {
+  offset = stream.addresses.at(first) - own_start
+  is_done = stream.addresses.stride == stream.access.size and match stream.access {
+    :bytes8 => store_groups(words, source, edit own, offset, width, :bytes8)
+    :bytes4 => store_groups(words, source, edit own, offset, width, :bytes4)
+    :bytes2 => store_groups(words, source, edit own, offset, width, :bytes2)
+    :bytes1 => store_groups(words, source, edit own, offset, width, :bytes1)
+  }
+
+  if not is_done {
+    store_singly(words, source, edit own, own_start, stream, first, width)
+  }
+}
+
+// Returns false, and does nothing, if there are too few bytes.
+inline fn store_groups(
+  words: Rows,
+  source: Row,
+  edit bytes: [u8],
+  offset: Int,
+  width: Width,
+  access: Access,
+) -> Bool {
+  groups = width / group_size
+  if not 0 <= offset <= bytes.size - access.size * groups * group_size { return false }
+
+  for number in 0..groups {
+    pass = number * group_size
+    group = rows.group_at(words, source, pass)
+    for k in 0..group_size {
+      memory.store_at(edit bytes, access, offset + access.size * (pass + k), group[k])
+    }
+  }
+
+  true
+}
+
+fn store_singly(
+  words: Rows,
+  source: Row,
+  edit own: [u8],
+  own_start: Size,
+  stream: Stream,
+  first: Passes,
+  width: Width,
+) {
+  hint.no_inline()
+  for pass in 0..width {
+    address = stream.addresses.at(first) + stream.addresses.stride * pass
+    if not memory.store(
+      edit own,
+      stream.access,
+      u64.wrap(address - own_start),
+      words[source.index(pass)],
+    ) {
+      fail OutsideMemory { address }
+    }
+  }
+}
+
+// Stores the words of two rows by turns, with no gaps. The stream is that of the first.
+internal inline fn store_pairs(
+  words: Rows,
+  on: Operands,
+  edit own: [u8],
+  own_start: Size,
+  stream: Stream,
+  first: Passes,
+  width: Width,
+) {
+  address = stream.addresses.at(first)
+  (offset, groups) = (address - own_start, width / group_size)
+  if not 0 <= offset <= own.size - 16 * groups * group_size { fail OutsideMemory { address } }
+
+  for number in 0..groups {
+    pass = number * group_size
+    (firsts, seconds) = (rows.group_at(words, on.a, pass), rows.group_at(words, on.b, pass))
+    var both = [u64(0); 2 * group_size]
+    for k in 0..2 * group_size {
+      both[k] = if k % 2 == 0 { firsts[k / 2] } else { seconds[k / 2] }
+    }
+
+    for k in 0..2 * group_size { own.store_le64(offset + 16 * pass + 8 * k, both[k]) }
+  }
+}
