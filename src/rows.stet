@@ -16,7 +16,7 @@ internal const group_size = 8
 internal type Group = [u64; group_size]
 
 // Rows are long enough to make starting a step cheap, and together fit the processor's first cache.
-internal const max_width = 256
+internal const max_width = 128
 internal const capacity = 2048
 
 // A number of passes. It's always a whole number of groups.

@@ -7,6 +7,10 @@ import ./window { Surroundings }
 
 internal data OutsideMemory { address: Int }
 
+// Memory is asked for a batch or two ahead, so that it arrives while this one is being computed.
+const line_size = 64
+const prefetch_distance = 2048
+
 type ShortStride = Int where 1 <= it <= 32
 
 internal inline fn load(
@@ -53,6 +57,10 @@ inline fn load_groups(
 
   for number in 0..groups {
     pass = number * group_size
+    for line in 0..stride * group_size by line_size {
+      bytes.prefetch(stride * pass + line + prefetch_distance)
+    }
+
     var group: Group = [0; group_size]
     for k in 0..group_size {
       group[k] = memory.load_at(bytes, access, stride * (pass + k))
@@ -123,6 +131,7 @@ inline fn store_groups(
 
   for number in 0..groups {
     pass = number * group_size
+    bytes.prefetch(offset + access.size * pass + prefetch_distance)
     group = rows.group_at(words, source, pass)
     for k in 0..group_size {
       memory.store_at(edit bytes, access, offset + access.size * (pass + k), group[k])
@@ -171,6 +180,7 @@ internal inline fn store_pairs(
 
   for number in 0..groups {
     pass = number * group_size
+    for line in [0, line_size] { own.prefetch(offset + 16 * pass + line + prefetch_distance) }
     (firsts, seconds) = (rows.group_at(words, on.a, pass), rows.group_at(words, on.b, pass))
     var both = [u64(0); 2 * group_size]
     for k in 0..2 * group_size {
