@@ -33,6 +33,25 @@ internal inline fn saturating(format: Format, a: u64, b: u64) -> Saturated {
   resize.narrow_saturating(resize.back_to(format), low, high)
 }
 
+// The same as wrapping, when every lane of b has the same number. One multiplication then does all
+// the even lanes, whose products have the odd ones to spill into, and another does the rest.
+internal inline fn wrapping_uniformly(format: Format, a: u64, b: u64) -> u64 {
+  tested claim if rearrange.is_uniform(format, b) { result == wrapping(format, a, b) }
+
+  (evens, factor) = (rearrange.spread(format, 0xffff_ffff), b & format.first_lane_mask())
+  masks.select(evens, (a & evens) *% factor, (a & ~evens) *% factor)
+}
+
+// Multiplies the four bytes in one half of a by the same factor, with one multiplication.
+internal inline fn widening_bytes_by(half: Half, a: u64, factor: u8) -> u64 {
+  tested claim Format.u8x8.holds_wide(
+    result,
+    i => Format.u8x8.lane(a, half.start(:u8x8) + i) * factor,
+  )
+
+  rearrange.spread(:u8x8, half.of(a)) *% u64(factor)
+}
+
 inline fn products(format: Format, x: u32, y: u32) -> u64 {
   claim has_products(format, result, x, y)
 
@@ -96,31 +115,23 @@ inline fn subtract_from_high_bytes(word: u64, bytes: u32) -> u64 {
 inline fn negative_bytes(word: u64) -> u64 { masks.fill(:i8x8, word & Format.i8x8.top_bits) }
 
 // A word has no room for the unwanted products of 16-bit lanes, so each takes a multiplication.
+// Lanes that are in the top of 32 bits have their product in the top of the word.
 inline fn unsigned_pair(x: u32, y: u32) -> u64 {
-  claim has_products(:u16x4, result, x, y)
+  tested claim has_products(:u16x4, result, x, y)
 
-  join((x & 0xffff) * (y & 0xffff), (x >> 16) * (y >> 16))
+  (u64(x & 0xffff) * u64(y & 0xffff)) | (u64(x & 0xffff_0000) * u64(y & 0xffff_0000))
 }
 
 inline fn signed_pair(x: u32, y: u32) -> u64 {
-  claim has_products(:i16x4, result, x, y)
+  tested claim has_products(:i16x4, result, x, y)
 
-  prove Format.i16x4.lane(x, 0) == i16.wrap(x) and Format.i16x4.lane(x, 1) == i16.wrap(x >> 16)
-  join_signed(i32(i16.wrap(x)) * i32(i16.wrap(y)), i32(i16.wrap(x >> 16)) * i32(i16.wrap(y >> 16)))
+  (signed_single(x <<% 16, y <<% 16) >> 32) | signed_single(x & 0xffff_0000, y & 0xffff_0000)
 }
 
 inline fn signed_single(x: u32, y: u32) -> u64 {
   claim has_products(:i32x2, result, x, y)
 
   u64.wrap(Int(i32.wrap(x)) * Int(i32.wrap(y)))
-}
-
-inline fn join(low: u32, high: u32) -> u64 { u64(low) | (u64(high) << 32) }
-
-inline fn join_signed(low: i32, high: i32) -> u64 {
-  claim Format.i16x4.wide_lane(result, 0) == low and Format.i16x4.wide_lane(result, 1) == high
-
-  join(u32.wrap(low), u32.wrap(high))
 }
 
 spec fn has_products(format: Format, word: u64, x: u32, y: u32) -> Bool {

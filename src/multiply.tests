@@ -27,6 +27,18 @@ test "every pair of bytes is multiplied exactly, in every lane" {
   }
 }
 
+test "products by one number agree with the plain version" {
+  samples.each_pair((format, a, b) => {
+    uniform = plain.shuffle(format, b, 0)
+    expect wrapping_uniformly(format, a, uniform)
+      == plain.wrapping(format, a, uniform, (x, y) => x * y)
+    for half in Half.all {
+      expect widening_bytes_by(half, a, u8.wrap(b))
+        == plain.multiply_widening(:u8x8, half, a, plain.shuffle(:u8x8, b, 0))
+    }
+  })
+}
+
 test "products agree with the plain version" {
   samples.each_pair((format, a, b) => {
     expect wrapping(format, a, b) == plain.wrapping(format, a, b, (x, y) => x * y)

@@ -30,6 +30,8 @@ internal inline fn broadcast(format: Format, word: u64) -> u64 {
   (word & format.first_lane_mask()) *% format.low_bits()
 }
 
+internal inline fn is_uniform(format: Format, word: u64) -> Bool { word == broadcast(format, word) }
+
 // Each lane of indexes picks a lane of the word, modulo the number of lanes.
 internal inline fn shuffle(format: Format, word: u64, indexes: u64) -> u64 {
   claim format.holds(

@@ -41,6 +41,10 @@ internal fn Row.varying(place: Place) -> Row { Row { place, mask: max_width - 1 
 
 internal inline fn Row.index(self, pass: Width) -> Int { Int(@place) + (pass & Int(@mask)) }
 
+inline fn Row.fixed_word(self, rows: Rows) -> u64? {
+  if @mask == 0 { rows[@place] } else { none }
+}
+
 // An operation ignores the rows that it doesn't need. Its target may be one that it reads.
 internal data Operands { target: Place, a: Row, b: Row = Row {}, c: Row = Row {} }
 
@@ -75,8 +79,11 @@ internal inline fn compute(
     :maximum(format) => each_word_as(edit rows, on, width, format, compare.maximum)
     :compare_equal(format) => each_word_as(edit rows, on, width, format, compare.equal)
     :compare_less(format) => each_word_as(edit rows, on, width, format, compare.less)
-    :multiply(format) => each_word_as(edit rows, on, width, format, multiply.wrapping)
-    :shuffle(format) => each_word_as(edit rows, on, width, format, rearrange.shuffle)
+    :multiply(format) =>
+      with_format(format, known => multiply_wrapping(edit rows, on, width, known))
+    :shuffle(format) => with_format(format, known => {
+      each_word_by(edit rows, on, width, (a, b) => rearrange.shuffle(known, a, b))
+    })
     :add_saturating(format) => with_format(format, known => {
       each_clamped(
         edit rows,
@@ -126,13 +133,7 @@ internal inline fn compute(
     :broadcast(format) =>
       each_word_as(edit rows, on, width, format, (known, a, _) => rearrange.broadcast(known, a))
     :multiply_widening(format, half) => with_half(half, part => {
-      each_word_as(
-        edit rows,
-        on,
-        width,
-        format,
-        (known, a, b) => multiply.widening(known, part, a, b),
-      )
+      with_format(format, known => multiply_widening(edit rows, on, width, known, part))
     })
     :widen(format, half) => with_half(half, part => {
       each_word_as(edit rows, on, width, format, (known, a, _) => resize.widen(known, part, a))
@@ -175,6 +176,28 @@ internal inline fn ramp(edit rows: Rows, on: Operands, first: Size, width: Width
   }
 }
 
+inline fn multiply_wrapping(edit rows: Rows, on: Operands, width: Width, format: Format) {
+  if on.b.fixed_word(rows) is some(b) and rearrange.is_uniform(format, b) {
+    each_word(edit rows, on, width, (a, _) => multiply.wrapping_uniformly(format, a, b))
+  } else {
+    each_word_by(edit rows, on, width, (a, b) => multiply.wrapping(format, a, b))
+  }
+}
+
+inline fn multiply_widening(
+  edit rows: Rows,
+  on: Operands,
+  width: Width,
+  format: Format,
+  half: Half,
+) {
+  if format == :u8x8 and on.b.fixed_word(rows) is some(b) and rearrange.is_uniform(format, b) {
+    each_word(edit rows, on, width, (a, _) => multiply.widening_bytes_by(half, a, u8.wrap(b)))
+  } else {
+    each_word_by(edit rows, on, width, (a, b) => multiply.widening(format, half, a, b))
+  }
+}
+
 inline fn select(edit rows: Rows, on: Operands, width: Width) {
   for pass in 0..width by group_size {
     (a, b, mask) =
@@ -191,6 +214,15 @@ inline fn each_word(edit rows: Rows, on: Operands, width: Width, combine: fn(u64
     var words: Group = [0; group_size]
     for k in 0..group_size { words[k] = combine(a[k], b[k]) }
     set_group(edit rows, on.target, pass, words)
+  }
+}
+
+// If b is fixed, the work that depends only on it is done once, outside the loop.
+inline fn each_word_by(edit rows: Rows, on: Operands, width: Width, combine: fn(u64, u64) -> u64) {
+  if on.b.fixed_word(rows) is some(b) {
+    each_word(edit rows, on, width, (a, _) => combine(a, b))
+  } else {
+    each_word(edit rows, on, width, combine)
   }
 }
 

@@ -196,9 +196,15 @@ fn Trace.add_transfer(edit self, take transfer: Transfer) -> TransferNumber {
 fn Trace.compute(edit self, operation: Operation, values: [Value]) -> Value {
   var inputs = List<Size>()
   for value in values { inputs.push(@node_of(value)) }
-  is_fixed = inputs.all(input => @nodes.get(input)?.is_fixed == true)
+
+  // A fixed factor is cheaper if it comes second.
+  is_product = operation is :multiply(_) | :multiply_widening(_, _)
+  if is_product and inputs.first() is some(a) and @is_fixed(a) { inputs.reverse() }
+  is_fixed = inputs.all(input => @is_fixed(input))
   :node(@add(Node { work: :compute(operation), inputs, is_fixed }))
 }
+
+fn Trace.is_fixed(self, position: Size) -> Bool { @nodes.get(position)?.is_fixed == true }
 
 fn Trace.node_of(edit self, value: Value) -> Size {
   match value {
