@@ -6,7 +6,7 @@ import ./progression { Passes }
 import ./route { Route, max_hops }
 import ./rows { Operands, Place, Row, RowStart, Width, group_size }
 import ./total { Total }
-import ./trace { Series, Test, Trace, Transfer }
+import ./trace { Series, Test, Trace, Transfer, TransferNumber, max_transfers }
 
 // A word that's the same in every pass, and is worked out from the registers.
 internal data Given { place: Place, formula: Formula }
@@ -15,6 +15,9 @@ internal data Given { place: Place, formula: Formula }
 internal data Counter { register: Register, series: Series }
 internal data Output { register: Register, row: Row }
 internal data TotalRow { register: Register, merge: Operation, place: RowStart }
+
+// Two transfers that may touch the same bytes, depending on the registers.
+internal data Hazard { earlier: TransferNumber, later: TransferNumber }
 
 internal data PassCost { instructions: Int, cycles: Int }
   where 1 <= instructions <= cycles <= 255 * max_hops
@@ -33,6 +36,7 @@ internal data Plan {
   tests: List<Test>,
   last_test: Test,
   transfers: List<Transfer>,
+  hazards: List<Hazard>,
   width: Width,
   shortest_part: PartSize,
   givens: List<Given> = [],
@@ -41,7 +45,7 @@ internal data Plan {
   counters: List<Counter> = [],
   outputs: List<Output> = [],
   totals: List<TotalRow> = [],
-} where width >= 2 * group_size
+} where width >= 2 * group_size and transfers.size <= max_transfers
 
 // Returns none if the passes can't be run side by side.
 internal fn Plan.of(route: Route) -> Plan? {
@@ -58,6 +62,7 @@ internal fn Plan.of(route: Route) -> Plan? {
     tests,
     last_test,
     transfers: trace.transfers,
+    hazards: try hazards_of(trace.transfers, layout.width),
     width: layout.width,
     shortest_part: max(part_instructions / cost.instructions, group_size),
   }
@@ -112,6 +117,31 @@ fn cost_of(route: Route) -> PassCost? {
   } else {
     none
   }
+}
+
+fn hazards_of(transfers: [Transfer], width: Width) -> List<Hazard>? {
+  var hazards = List<Hazard>()
+  for j, later in transfers {
+    for i, earlier in transfers[..j] {
+      if can_always_overtake(earlier, later, width) { continue }
+      hazards.push(Hazard { earlier: try TransferNumber.of(i), later: try TransferNumber.of(j) })
+    }
+  }
+
+  hazards
+}
+
+// If two transfers keep a constant stride and distance, any registers give the same answer.
+fn can_always_overtake(earlier: Transfer, later: Transfer, width: Width) -> Bool {
+  if not earlier.is_store and not later.is_store { return true }
+
+  (a, b) = (earlier.address, later.address)
+  a.stride.as_word() is some(stride)
+    and b.stride.as_word() == stride
+    and a.start.minus(b.start).as_word() is not none
+    and earlier.stream([0; 16]) is some(first)
+    and later.stream([0; 16]) is some(second)
+    and progression.can_overtake(first, second, width, width)
 }
 
 // There's a row for each node.

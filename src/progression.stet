@@ -1,5 +1,6 @@
 // Numbers that change by the same amount in each pass of a loop, as addresses and counters do.
 // They tell in advance how long a loop will go on, and which bytes it will touch.
+import hint
 import ./memory { Access }
 
 // These bounds keep the sums below from overflowing. They don't limit programs: a longer loop is
@@ -39,8 +40,9 @@ internal inline fn passes_while(left: Progression, right: Progression, allowed: 
   if speed <= 0 or distance < 0 { return max_passes }
 
   may_cross = if step < 0 { allowed.less } else { allowed.greater }
-  if distance % speed == 0 and not allowed.equal { return min(distance / speed, max_passes) }
-  if may_cross { max_passes } else { min(distance / speed + 1, max_passes) }
+  last = distance / speed
+  if last * speed == distance and not allowed.equal { return min(last, max_passes) }
+  if may_cross { max_passes } else { min(last + 1, max_passes) }
 }
 
 // The bytes that one load or store touches, pass after pass.
@@ -68,6 +70,7 @@ internal inline fn Stream.passes_inside(self, memory_size: Size, count: Passes) 
   span = @span(count)
   if 0 <= span.low and span.high <= memory_size { return count }
 
+  hint.cold_path()
   highest = Progression { start: memory_size - @access.size }
   at_most = Orders { less: true, equal: true, greater: false }
   from_below = passes_while(Progression {}, @addresses, at_most)

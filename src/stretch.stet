@@ -47,19 +47,18 @@ internal inline fn Workspace.prepare(
 ) -> Passes {
   claim result <= passes
 
-  edit streams = @streams.value.first_items(plan.transfers.size)
+  edit streams = @streams.value
   var count = passes
-  for number, edit stream in streams {
+  for number, transfer in plan.transfers {
     invariant count <= passes
 
-    transfer = plan.transfers[number]
-    addresses = transfer.address.progression(registers) else return 0
-    stream = Stream { addresses, access: transfer.access, is_store: transfer.is_store }
+    stream = transfer.stream(registers) else return 0
     count = stream.passes_inside(memory_size, count)
+    streams[number] = stream
   }
 
   // Streams that meet sooner or later may stay apart for a shorter stretch.
-  while count >= group_size and not are_independent(streams, count, plan.width) {
+  while count >= group_size and not are_independent(plan, streams, count) {
     invariant count <= passes
 
     count /= 2
@@ -68,14 +67,10 @@ internal inline fn Workspace.prepare(
   count - count % group_size
 }
 
-inline fn are_independent(streams: [Stream], count: Passes, width: Passes) -> Bool {
-  for number, later in streams {
-    for earlier in streams[..number] {
-      if not progression.can_overtake(earlier, later, count, width) { return false }
-    }
-  }
-
-  true
+inline fn are_independent(plan: Plan, streams: Streams, count: Passes) -> Bool {
+  plan.hazards.all(
+    pair => progression.can_overtake(streams[pair.earlier], streams[pair.later], count, plan.width)
+  )
 }
 
 // What some passes did.

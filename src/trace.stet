@@ -2,7 +2,7 @@
 import ./formula { Formula }
 import ./instruction { Condition, Operation, Register }
 import ./memory { Access }
-import ./progression { Orders, Progression }
+import ./progression { Orders, Progression, Stream }
 import ./route { Hop, Route }
 
 // A word that changes by the same stride in each pass. Its formulas are in terms of the registers
@@ -22,6 +22,10 @@ internal data Test { left: Series, right: Series, allowed: Orders }
 
 // A load or a store.
 internal data Transfer { address: Series, access: Access, is_store: Bool }
+
+internal inline fn Transfer.stream(self, registers: [u64; 16]) -> Stream? {
+  Stream { addresses: try @address.progression(registers), access: @access, is_store: @is_store }
+}
 
 internal const max_transfers = 128
 
@@ -49,7 +53,7 @@ internal data Trace {
   tests: List<Test> = [],
   values: [Value; 16] = [:node(0); 16],
   compared: (Value, Value)? = none,
-}
+} where transfers.size <= max_transfers
 
 // Returns none if an address or a jump depends on data, or the pass clears the saturation flag.
 internal fn Trace.of(route: Route) -> Trace? {
