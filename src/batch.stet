@@ -56,18 +56,21 @@ internal simd fn run(
     }
   }
 
-  has_clamp(clamps)
+  var any_clamp: u64 = 0
+  for k in 0..group_size { any_clamp |= clamps[k] }
+  any_clamp != 0
 }
 
 // Merges a total's row into its first word, and returns whether any lane was clamped.
 internal simd fn merge(
   operation: Operation,
+  streams: Streams,
   edit words: Rows,
   place: RowStart,
   width: Width,
-) -> Bool {
+) -> Bool fails OutsideMemory {
   neutral = total.neutral_word(operation, words[place])
-  var clamps: Group = [0; group_size], left = width
+  var was_clamped = false, left = width, no_memory = List<u8>()
   while left > 1 {
     decreases left
 
@@ -80,14 +83,18 @@ internal simd fn merge(
     moved = if left >= 2 * group_size { (left / 2).round_down(group_size) } else { left / 2 }
     left -= moved
     on = Operands { target: place, a: Row.varying(place), b: Row.varying(place + u16(left)) }
-    rows.compute(edit words, operation, on, moved, edit clamps)
+    (step, count) = (Step { action: :compute(operation), on }, max(moved, group_size))
+    was_clamped |= run(
+      [step],
+      streams,
+      edit words,
+      edit no_memory,
+      Surroundings {},
+      0,
+      count,
+      count,
+    )
   }
 
-  has_clamp(clamps)
-}
-
-inline fn has_clamp(clamps: Group) -> Bool {
-  var bits: u64 = 0
-  for k in 0..group_size { bits |= clamps[k] }
-  bits != 0
+  was_clamped
 }

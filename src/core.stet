@@ -62,7 +62,7 @@ pub inline fn Core.set(edit self, register: Register, word: u64) {
 
 // Runs a program from its first instruction. Give max_cycles for one that might never end. It then
 // stops before the first instruction that would take this run past that many cycles.
-pub fn Core.run(edit self, program: Program, max_cycles: Size? = none) -> Report fails Fault {
+pub simd fn Core.run(edit self, program: Program, max_cycles: Size? = none) -> Report fails Fault {
   claim if old @flags.saturated and not can_clear_saturation(program) { @flags.saturated }
   claim if succeeds and max_cycles is some(most) { result.cycles <= most }
   claim terminates

@@ -72,17 +72,17 @@ internal inline fn compute(
   edit clamps: Group,
 ) {
   match operation {
-    :add(format) => each_word_as(edit rows, on, width, format, arithmetic.add)
-    :subtract(format) => each_word_as(edit rows, on, width, format, arithmetic.subtract)
-    :average(format) => each_word_as(edit rows, on, width, format, arithmetic.average)
-    :minimum(format) => each_word_as(edit rows, on, width, format, compare.minimum)
-    :maximum(format) => each_word_as(edit rows, on, width, format, compare.maximum)
-    :compare_equal(format) => each_word_as(edit rows, on, width, format, compare.equal)
-    :compare_less(format) => each_word_as(edit rows, on, width, format, compare.less)
+    :add(format) => each_pair_as(edit rows, on, width, format, arithmetic.add)
+    :subtract(format) => each_pair_as(edit rows, on, width, format, arithmetic.subtract)
+    :average(format) => each_pair_as(edit rows, on, width, format, arithmetic.average)
+    :minimum(format) => each_pair_as(edit rows, on, width, format, compare.minimum)
+    :maximum(format) => each_pair_as(edit rows, on, width, format, compare.maximum)
+    :compare_equal(format) => each_pair_as(edit rows, on, width, format, compare.equal)
+    :compare_less(format) => each_pair_as(edit rows, on, width, format, compare.less)
     :multiply(format) =>
       with_format(format, known => multiply_wrapping(edit rows, on, width, known))
     :shuffle(format) => with_format(format, known => {
-      each_word_by(edit rows, on, width, (a, b) => rearrange.shuffle(known, a, b))
+      each_pair_hoisting(edit rows, on, width, (a, b) => rearrange.shuffle(known, a, b))
     })
     :add_saturating(format) => with_format(format, known => {
       each_clamped(
@@ -124,22 +124,22 @@ internal inline fn compute(
       )
     })
     :narrow(narrowing) => with_narrowing(narrowing, known => {
-      each_word(edit rows, on, width, (a, b) => resize.narrow(known, a, b))
+      each_pair(edit rows, on, width, (a, b) => resize.narrow(known, a, b))
     })
     :shift_left(format, count) =>
-      each_word_as(edit rows, on, width, format, (known, a, _) => shift.left(known, a, count))
+      each_word_as(edit rows, on, width, format, (known, a) => shift.left(known, a, count))
     :shift_right(format, count) =>
-      each_word_as(edit rows, on, width, format, (known, a, _) => shift.right(known, a, count))
+      each_word_as(edit rows, on, width, format, (known, a) => shift.right(known, a, count))
     :broadcast(format) =>
-      each_word_as(edit rows, on, width, format, (known, a, _) => rearrange.broadcast(known, a))
+      each_word_as(edit rows, on, width, format, (known, a) => rearrange.broadcast(known, a))
     :multiply_widening(format, half) => with_half(half, part => {
       with_format(format, known => multiply_widening(edit rows, on, width, known, part))
     })
     :widen(format, half) => with_half(half, part => {
-      each_word_as(edit rows, on, width, format, (known, a, _) => resize.widen(known, part, a))
+      each_word_as(edit rows, on, width, format, (known, a) => resize.widen(known, part, a))
     })
     :interleave(format, half) => with_half(half, part => {
-      each_word_as(
+      each_pair_as(
         edit rows,
         on,
         width,
@@ -147,19 +147,19 @@ internal inline fn compute(
         (known, a, b) => rearrange.interleave(known, part, a, b),
       )
     })
-    :set(word) => each_word(edit rows, on, width, (_, _) => word)
-    :and_bits => each_word(edit rows, on, width, (a, b) => a & b)
-    :or_bits => each_word(edit rows, on, width, (a, b) => a | b)
-    :xor_bits => each_word(edit rows, on, width, (a, b) => a ^ b)
+    :set(word) => fill(edit rows, on.target, width, word)
+    :and_bits => each_pair(edit rows, on, width, (a, b) => a & b)
+    :or_bits => each_pair(edit rows, on, width, (a, b) => a | b)
+    :xor_bits => each_pair(edit rows, on, width, (a, b) => a ^ b)
     :select_bits(_) => select(edit rows, on, width)
-    :add_constant(amount) => each_word(edit rows, on, width, (a, _) => a +% u64.wrap(amount))
-    :add_words => each_word(edit rows, on, width, (a, b) => a +% b)
-    :subtract_words => each_word(edit rows, on, width, (a, b) => a -% b)
-    :multiply_words => each_word(edit rows, on, width, (a, b) => a *% b)
-    :shift_word_left(count) => each_word(edit rows, on, width, (a, _) => a <<% count)
-    :shift_word_right(count) => each_word(edit rows, on, width, (a, _) => a >> count)
+    :add_constant(amount) => each_word(edit rows, on, width, a => a +% u64.wrap(amount))
+    :add_words => each_pair(edit rows, on, width, (a, b) => a +% b)
+    :subtract_words => each_pair(edit rows, on, width, (a, b) => a -% b)
+    :multiply_words => each_pair(edit rows, on, width, (a, b) => a *% b)
+    :shift_word_left(count) => each_word(edit rows, on, width, a => a <<% count)
+    :shift_word_right(count) => each_word(edit rows, on, width, a => a >> count)
     :shift_word_right_signed(count) =>
-      each_word(edit rows, on, width, (a, _) => u64.wrap(Int.wrap(a) >> count))
+      each_word(edit rows, on, width, a => u64.wrap(Int.wrap(a) >> count))
 
     // These compute nothing.
     :clear_saturation | :load(_, _) | :store(_, _) | :compare_words | :jump(_, _) => {}
@@ -168,7 +168,8 @@ internal inline fn compute(
 
 // Gives each pass a's word, plus its number times b's. The numbers start at first.
 internal inline fn ramp(edit rows: Rows, on: Operands, first: Size, width: Width) {
-  for pass in 0..width by group_size {
+  for number in 0..width / group_size {
+    pass = number * group_size
     (starts, strides) = (group_at(rows, on.a, pass), group_at(rows, on.b, pass))
     var words: Group = [0; group_size]
     for k in 0..group_size { words[k] = starts[k] +% strides[k] *% u64(first + pass + k) }
@@ -178,9 +179,9 @@ internal inline fn ramp(edit rows: Rows, on: Operands, first: Size, width: Width
 
 inline fn multiply_wrapping(edit rows: Rows, on: Operands, width: Width, format: Format) {
   if on.b.fixed_word(rows) is some(b) and rearrange.is_uniform(format, b) {
-    each_word(edit rows, on, width, (a, _) => multiply.wrapping_uniformly(format, a, b))
+    each_word(edit rows, on, width, a => multiply.wrapping_uniformly(format, a, b))
   } else {
-    each_word_by(edit rows, on, width, (a, b) => multiply.wrapping(format, a, b))
+    each_pair_hoisting(edit rows, on, width, (a, b) => multiply.wrapping(format, a, b))
   }
 }
 
@@ -192,14 +193,15 @@ inline fn multiply_widening(
   half: Half,
 ) {
   if format == :u8x8 and on.b.fixed_word(rows) is some(b) and rearrange.is_uniform(format, b) {
-    each_word(edit rows, on, width, (a, _) => multiply.widening_bytes_by(half, a, u8.wrap(b)))
+    each_word(edit rows, on, width, a => multiply.widening_bytes_by(half, a, u8.wrap(b)))
   } else {
-    each_word_by(edit rows, on, width, (a, b) => multiply.widening(format, half, a, b))
+    each_pair_hoisting(edit rows, on, width, (a, b) => multiply.widening(format, half, a, b))
   }
 }
 
 inline fn select(edit rows: Rows, on: Operands, width: Width) {
-  for pass in 0..width by group_size {
+  for number in 0..width / group_size {
+    pass = number * group_size
     (a, b, mask) =
       (group_at(rows, on.a, pass), group_at(rows, on.b, pass), group_at(rows, on.c, pass))
     var words: Group = [0; group_size]
@@ -208,21 +210,15 @@ inline fn select(edit rows: Rows, on: Operands, width: Width) {
   }
 }
 
-inline fn each_word(edit rows: Rows, on: Operands, width: Width, combine: fn(u64, u64) -> u64) {
-  for pass in 0..width by group_size {
-    (a, b) = (group_at(rows, on.a, pass), group_at(rows, on.b, pass))
+// This is for a result that varies only with a. It needs no mask, since if a is fixed then so is
+// the result, and that's computed for just one group.
+inline fn each_word(edit rows: Rows, on: Operands, width: Width, change: fn(u64) -> u64) {
+  for number in 0..width / group_size {
+    pass = number * group_size
     var words: Group = [0; group_size]
-    for k in 0..group_size { words[k] = combine(a[k], b[k]) }
+    for k in 0..group_size { words[k] = rows[Int(on.a.place) + pass + k] }
+    for k in 0..group_size { words[k] = change(words[k]) }
     set_group(edit rows, on.target, pass, words)
-  }
-}
-
-// If b is fixed, the work that depends only on it is done once, outside the loop.
-inline fn each_word_by(edit rows: Rows, on: Operands, width: Width, combine: fn(u64, u64) -> u64) {
-  if on.b.fixed_word(rows) is some(b) {
-    each_word(edit rows, on, width, (a, _) => combine(a, b))
-  } else {
-    each_word(edit rows, on, width, combine)
   }
 }
 
@@ -231,9 +227,43 @@ inline fn each_word_as(
   on: Operands,
   width: Width,
   format: Format,
+  change: fn(Format, u64) -> u64,
+) {
+  with_format(format, known => each_word(edit rows, on, width, a => change(known, a)))
+}
+
+inline fn each_pair(edit rows: Rows, on: Operands, width: Width, combine: fn(u64, u64) -> u64) {
+  for number in 0..width / group_size {
+    pass = number * group_size
+    (a, b) = (group_at(rows, on.a, pass), group_at(rows, on.b, pass))
+    var words: Group = [0; group_size]
+    for k in 0..group_size { words[k] = combine(a[k], b[k]) }
+    set_group(edit rows, on.target, pass, words)
+  }
+}
+
+// If b is fixed, the work that depends only on it is done once, outside the loop.
+inline fn each_pair_hoisting(
+  edit rows: Rows,
+  on: Operands,
+  width: Width,
+  combine: fn(u64, u64) -> u64,
+) {
+  if on.b.fixed_word(rows) is some(b) {
+    each_word(edit rows, on, width, a => combine(a, b))
+  } else {
+    each_pair(edit rows, on, width, combine)
+  }
+}
+
+inline fn each_pair_as(
+  edit rows: Rows,
+  on: Operands,
+  width: Width,
+  format: Format,
   combine: fn(Format, u64, u64) -> u64,
 ) {
-  with_format(format, known => each_word(edit rows, on, width, (a, b) => combine(known, a, b)))
+  with_format(format, known => each_pair(edit rows, on, width, (a, b) => combine(known, a, b)))
 }
 
 inline fn each_clamped(
@@ -243,7 +273,8 @@ inline fn each_clamped(
   edit clamps: Group,
   combine: fn(u64, u64) -> Saturated,
 ) {
-  for pass in 0..width by group_size {
+  for number in 0..width / group_size {
+    pass = number * group_size
     (a, b) = (group_at(rows, on.a, pass), group_at(rows, on.b, pass))
     var words: Group = [0; group_size]
     for k in 0..group_size {

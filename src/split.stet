@@ -35,7 +35,7 @@ internal inline fn run_part(
   }
 
   for kept in plan.totals {
-    was_clamped |= batch.merge(kept.merge, edit words, kept.place, width)
+    was_clamped |= batch.merge(kept.merge, streams, edit words, kept.place, width)
     registers[Int(kept.register)] = words[kept.place]
   }
 
@@ -116,7 +116,7 @@ internal fn Split.run(
       words[number] = parts.get(number)?.registers[register] else neutral
     }
 
-    was_clamped |= batch.merge(kept.merge, edit words, 0, most_parts)
+    was_clamped |= batch.merge(kept.merge, streams, edit words, 0, most_parts)
     registers[register] = words[0]
   }
 
