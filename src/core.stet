@@ -62,14 +62,42 @@ pub inline fn Core.set(edit self, register: Register, word: u64) {
 
 // Runs a program from its first instruction. Give max_cycles for one that might never end. It then
 // stops before the first instruction that would take this run past that many cycles.
-pub simd fn Core.run(edit self, program: Program, max_cycles: Size? = none) -> Report fails Fault {
+pub fn Core.run(edit self, program: Program, max_cycles: Size? = none) -> Report fails Fault {
   claim if old @flags.saturated and not can_clear_saturation(program) { @flags.saturated }
   claim if succeeds and max_cycles is some(most) { result.cycles <= most }
   claim terminates
 
   limit: Int = max_cycles else Int.max_value()
-  var position: Size = 0, cycles_left = limit, instructions = 0
-  var pause = Pause {}
+  var progress = @advance(program, Progress { limit, cycles_left: limit }, waits_before_replanning)
+  if progress.position < program.instructions.size {
+    // The builder had to guess the registers, which may say how often an inner loop goes round.
+    progress = @advance(Program.planned(program.instructions, @registers), progress, none)
+  }
+
+  progress.report(@flags)
+}
+
+const waits_before_replanning = 10_000
+
+// How far a run has got.
+data Progress { position: Size = 0, limit: Int, cycles_left: Int, instructions: Int = 0 }
+  where 0 <= cycles_left <= limit and 0 <= instructions <= limit - cycles_left
+
+inline fn Progress.report(self, flags: Flags) -> Report {
+  Report { cycles: @limit - @cycles_left, instructions: @instructions, flags }
+}
+
+// Goes on to the end of the program, or until its plans have been of no use max_waits times.
+simd fn Core.advance(edit self, program: Program, start: Progress, max_waits: Size?) -> Progress
+    fails Fault {
+  claim if old @flags.saturated and not can_clear_saturation(program) { @flags.saturated }
+  claim if succeeds { result.limit == start.limit }
+  claim if succeeds and max_waits is none { result.position >= program.instructions.size }
+  claim terminates
+
+  limit = start.limit
+  var position = start.position, cycles_left = start.cycles_left, instructions = start.instructions
+  var pause = Pause {}, waits_left = max_waits
   while position < program.instructions.size {
     decreases cycles_left
 
@@ -85,9 +113,9 @@ pub simd fn Core.run(edit self, program: Program, max_cycles: Size? = none) -> R
             position = next
             continue
           }
-          :wait(passes) => pause = Pause {
-            position,
-            until_cycles_left: cycles_left - passes * plan.cost.cycles,
+          :wait(passes) => {
+            if waits_left is some(left) { waits_left = Size.of(left - 1) else break }
+            pause = Pause { position, until_cycles_left: cycles_left - passes * plan.cost.cycles }
           }
         }
       }
@@ -95,7 +123,7 @@ pub simd fn Core.run(edit self, program: Program, max_cycles: Size? = none) -> R
       if instruction.cycles > cycles_left { fail FaultReason.out_of_cycles }
       @execute(instruction, position + 1)
     } catch reason {
-      report = Report { cycles: limit - cycles_left, instructions, flags: @flags }
+      report = Progress { limit, cycles_left, instructions }.report(@flags)
       fail Fault { reason, position, report }
     }
 
@@ -103,7 +131,7 @@ pub simd fn Core.run(edit self, program: Program, max_cycles: Size? = none) -> R
     instructions += 1
   }
 
-  Report { cycles: limit - cycles_left, instructions, flags: @flags }
+  Progress { position, limit, cycles_left, instructions }
 }
 
 // A plan that couldn't be used isn't tried again for a while, as each try takes time.

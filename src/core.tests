@@ -325,3 +325,25 @@ fn is_batched(sample: Sample) -> Bool {
 
   false
 }
+
+test "a long run is planned again, once it's known how long an inner loop is" {
+  var code = Builder.new()
+  code.label("outer")
+  code.set(:r3, 0)
+  code.label("inner")
+  code.add(:u16x4, :r4, :r4, :r0)
+  code.add_constant(:r3, :r3, 1)
+  code.compare_words(:r3, :r2)
+  code.jump_if(:less, "inner")
+  code.add_constant(:r0, :r0, 1)
+  code.compare_words(:r0, :r1)
+  code.jump_if(:less, "outer")
+
+  var fast = Core.new()
+  fast.set(:r1, waits_before_replanning)
+  fast.set(:r2, 3)
+  var slow = copy fast
+  expect fast.run(code.build()) == slow.run(Program { instructions: code.build().instructions })
+  expect fast.registers == slow.registers
+  expect fast.workspace is not none  // Only a batch needs one.
+}

@@ -83,17 +83,12 @@ fn walk(instructions: [Instruction], top: Size, bottom: Size, start: Guess) -> L
   none
 }
 
-// Follows the counters and addresses. Every other result is taken to be 0.
+// Follows the counters and addresses. Every other instruction is taken to change nothing.
 data Guess { registers: [u64; 16], compared: (Int, Int) = (0, 0) }
 
 fn Guess.follow(edit self, instruction: Instruction) {
   (a, b) = (@registers[Int(instruction.a)], @registers[Int(instruction.b)])
-  match instruction.operation {
-    :compare_words => @compared = (Int.wrap(a), Int.wrap(b))
-    :store(_, _) | :jump(_, _) | :clear_saturation => {}
-    else => {
-      word = Formula.of_operation(instruction.operation, Formula.of_word(a), Formula.of_word(b))
-      @registers[Int(instruction.target)] = word?.value(@registers) else 0
-    }
-  }
+  if instruction.operation is :compare_words { @compared = (Int.wrap(a), Int.wrap(b)) }
+  sum = Formula.of_operation(instruction.operation, Formula.of_word(a), Formula.of_word(b))
+  if sum?.as_word() is some(word) { @registers[Int(instruction.target)] = word }
 }
