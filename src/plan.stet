@@ -88,8 +88,14 @@ internal fn Plan.of(route: Route) -> Plan? {
 
   for register in Register.all {
     match trace.values[Int(register)] {
-      :series(series) if series.start == Formula.of_register(register) => {}
-      :series(series) => plan.counters.push(Counter { register, series })
+      :series(series) => {
+        change = series.start.minus(Formula.of_register(register))
+        if change.is_zero() { continue }
+
+        // A register that steps by itself is updated last, as the others are worked out from it.
+        at = if change == series.stride { plan.counters.size } else { 0 }
+        plan.counters.insert(at, Counter { register, series })
+      }
       :node(position) => {
         row = try layout.rows.get(position)
         if totals.first_where(kept => kept.register == register) is some(kept) {

@@ -30,8 +30,9 @@ internal inline fn run_part(
   }
 
   var was_clamped = batch.run(plan.steps, streams, edit words, edit own, around, first, end, width)
+  last = if end - first == width { width - 1 } else { (end - first - 1) % width }
   for output in plan.outputs {
-    registers[Int(output.register)] = words[output.row.index((end - first - 1) % width)]
+    registers[Int(output.register)] = words[output.row.index(last)]
   }
 
   for kept in plan.totals {

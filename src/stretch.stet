@@ -93,7 +93,7 @@ internal inline fn Workspace.run(
   }
 
   streams = @streams.value
-  (before, alone) = (registers, Surroundings {})
+  alone = Surroundings {}
   var passes = allowed
   var was_clamped = not plan.setup.is_empty()
     and batch.run(plan.setup, streams, edit words, edit memory, alone, 0, group_size, group_size)
@@ -115,7 +115,7 @@ internal inline fn Workspace.run(
   }
 
   for counter in plan.counters {
-    registers[Int(counter.register)] = counter.series.at(before, passes - 1)
+    registers[Int(counter.register)] = counter.series.at(registers, passes - 1)
   }
 
   Outcome { passes, was_clamped }
