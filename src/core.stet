@@ -97,14 +97,18 @@ simd fn Core.advance(edit self, program: Program, start: Progress, max_waits: Si
 
   limit = start.limit
   var position = start.position, cycles_left = start.cycles_left, instructions = start.instructions
-  var pause = Pause {}, waits_left = max_waits
+  var waits_left = max_waits
+
+  // A plan that was of no use isn't tried again until only this many cycles are left, as each try
+  // takes time. Loops that nest have numbers that are close, so they seldom share an entry.
+  var paused_until = [limit; 4]
   while position < program.instructions.size {
     decreases cycles_left
 
     instruction = program.instructions[position]
     position = {
       if instruction.plan is some(number)
-          and (position != pause.position or cycles_left <= pause.until_cycles_left)
+          and cycles_left <= paused_until[number % 4]
           and program.plans.get(number) is some(plan) {
         match @run_stretch(plan, cycles_left) {
           :ran(passes, next) => {
@@ -115,7 +119,7 @@ simd fn Core.advance(edit self, program: Program, start: Progress, max_waits: Si
           }
           :wait(passes) => {
             if waits_left is some(left) { waits_left = Size.of(left - 1) else break }
-            pause = Pause { position, until_cycles_left: cycles_left - passes * plan.cost.cycles }
+            paused_until[number % 4] = cycles_left - passes * plan.cost.cycles
           }
         }
       }
@@ -133,9 +137,6 @@ simd fn Core.advance(edit self, program: Program, start: Progress, max_waits: Si
 
   Progress { position, limit, cycles_left, instructions }
 }
-
-// A plan that couldn't be used isn't tried again for a while, as each try takes time.
-data Pause { position: Int = -1, until_cycles_left: Int = 0 }
 
 const longest_pause = 64
 

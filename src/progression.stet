@@ -40,8 +40,13 @@ internal inline fn passes_while(left: Progression, right: Progression, allowed: 
   if speed <= 0 or distance < 0 { return max_passes }
 
   may_cross = if step < 0 { allowed.less } else { allowed.greater }
-  last = if speed.is_power_of_two() { distance >> speed.trailing_zeros() } else { distance / speed }
-  if last * speed == distance and not allowed.equal { return min(last, max_passes) }
+  (last, rest) = if speed.is_power_of_two() {
+    (distance >> speed.trailing_zeros(), distance & (speed - 1))
+  } else {
+    (distance / speed, distance % speed)
+  }
+
+  if rest == 0 and not allowed.equal { return min(last, max_passes) }
   if may_cross { max_passes } else { min(last + 1, max_passes) }
 }
 

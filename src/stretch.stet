@@ -4,7 +4,7 @@
 import ./batch { Streams }
 import ./plan { Plan }
 import ./progression { Passes, Progression, Stream, max_passes }
-import ./rows { Rows, group_size }
+import ./rows { Rows, Width, group_size }
 import ./split { Split, fewest_parts, run_part }
 import ./trace { Test, max_transfers }
 import ./transfer { OutsideMemory }
@@ -57,20 +57,36 @@ internal inline fn Workspace.prepare(
     streams[number] = stream
   }
 
-  // Streams that meet sooner or later may stay apart for a shorter stretch.
-  while count >= group_size and not are_independent(plan, streams, count) {
+  for hazard in plan.hazards {
     invariant count <= passes
 
-    count /= 2
+    count = independent_passes(streams[hazard.earlier], streams[hazard.later], count, plan.width)
+    if count == 0 { break }
   }
 
   count - count % group_size
 }
 
-inline fn are_independent(plan: Plan, streams: Streams, count: Passes) -> Bool {
-  plan.hazards.all(
-    pair => progression.can_overtake(streams[pair.earlier], streams[pair.later], count, plan.width)
-  )
+// Streams that meet sooner or later may stay apart for a shorter stretch.
+inline fn independent_passes(
+  earlier: Stream,
+  later: Stream,
+  count: Passes,
+  width: Width,
+) -> Passes {
+  claim result <= count
+
+  if progression.can_overtake(earlier, later, count, width) { return count }
+
+  var safe: Passes = 0, next = group_size
+  while next < count and progression.can_overtake(earlier, later, next, width) {
+    invariant next >= group_size and safe <= count
+    decreases count - next
+
+    (safe, next) = (next, 2 * next)
+  }
+
+  safe
 }
 
 // What some passes did.

@@ -57,10 +57,7 @@ inline fn load_groups(
 
   for number in 0..groups {
     pass = number * group_size
-    for line in 0..stride * group_size by line_size {
-      bytes.prefetch(stride * pass + line + prefetch_distance)
-    }
-
+    prefetch_group(bytes, stride * pass, stride)
     var group: Group = [0; group_size]
     for k in 0..group_size {
       group[k] = memory.load_at(bytes, access, stride * (pass + k))
@@ -105,11 +102,16 @@ internal inline fn store(
   width: Width,
 ) {
   offset = stream.addresses.at(first) - own_start
-  is_done = stream.addresses.stride == stream.access.size and match stream.access {
-    :bytes8 => store_groups(words, source, edit own, offset, width, :bytes8)
-    :bytes4 => store_groups(words, source, edit own, offset, width, :bytes4)
-    :bytes2 => store_groups(words, source, edit own, offset, width, :bytes2)
-    :bytes1 => store_groups(words, source, edit own, offset, width, :bytes1)
+  is_done = match (stream.access, stream.addresses.stride) {
+    (:bytes8, 8) => store_groups(words, source, edit own, offset, width, :bytes8, 8)
+    (:bytes8, 16) => store_groups(words, source, edit own, offset, width, :bytes8, 16)
+    (:bytes8, 32) => store_groups(words, source, edit own, offset, width, :bytes8, 32)
+    (:bytes4, 4) => store_groups(words, source, edit own, offset, width, :bytes4, 4)
+    (:bytes4, 8) => store_groups(words, source, edit own, offset, width, :bytes4, 8)
+    (:bytes2, 2) => store_groups(words, source, edit own, offset, width, :bytes2, 2)
+    (:bytes2, 4) => store_groups(words, source, edit own, offset, width, :bytes2, 4)
+    (:bytes1, 1) => store_groups(words, source, edit own, offset, width, :bytes1, 1)
+    else => false
   }
 
   if not is_done {
@@ -125,16 +127,19 @@ inline fn store_groups(
   offset: Int,
   width: Width,
   access: Access,
+  stride: ShortStride,
 ) -> Bool {
   groups = width / group_size
-  if not 0 <= offset <= bytes.size - access.size * groups * group_size { return false }
+  if not 0 <= offset <= bytes.size - stride * (groups * group_size - 1) - access.size {
+    return false
+  }
 
   for number in 0..groups {
     pass = number * group_size
-    bytes.prefetch(offset + access.size * pass + prefetch_distance)
+    prefetch_group(bytes, offset + stride * pass, stride)
     group = rows.group_at(words, source, pass)
     for k in 0..group_size {
-      memory.store_at(edit bytes, access, offset + access.size * (pass + k), group[k])
+      memory.store_at(edit bytes, access, offset + stride * (pass + k), group[k])
     }
   }
 
@@ -180,7 +185,7 @@ internal inline fn store_pairs(
 
   for number in 0..groups {
     pass = number * group_size
-    for line in [0, line_size] { own.prefetch(offset + 16 * pass + line + prefetch_distance) }
+    prefetch_group(own, offset + 16 * pass, 16)
     (firsts, seconds) = (rows.group_at(words, on.a, pass), rows.group_at(words, on.b, pass))
     var both = [u64(0); 2 * group_size]
     for k in 0..2 * group_size {
@@ -189,4 +194,8 @@ internal inline fn store_pairs(
 
     for k in 0..2 * group_size { own.store_le64(offset + 16 * pass + 8 * k, both[k]) }
   }
+}
+
+inline fn prefetch_group(bytes: [u8], at: Size, stride: ShortStride) {
+  for line in 0..stride * group_size by line_size { bytes.prefetch(at + line + prefetch_distance) }
 }
