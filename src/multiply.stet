@@ -36,18 +36,58 @@ internal inline fn saturating(format: Format, a: u64, b: u64) -> Saturated {
 // The same as wrapping, when every lane of b has the same number. One multiplication then does all
 // the even lanes, whose products have the odd ones to spill into, and another does the rest.
 internal inline fn wrapping_uniformly(format: Format, a: u64, b: u64) -> u64 {
-  tested claim if rearrange.is_uniform(format, b) { result == wrapping(format, a, b) }
+  proved require rearrange.is_uniform(format, b)
+  claim format.holds(result, i => format.wrapped(format.lane(a, i) * format.lane(b, i)))
 
-  (evens, factor) = (rearrange.spread(format, 0xffff_ffff), b & format.first_lane_mask())
-  masks.select(evens, (a & evens) *% factor, (a & ~evens) *% factor)
+  match format {
+    :u8x8 | :i8x8 => {
+      word = bytes_times(a, u8.wrap(b))
+      prove every i in 0..8 { is_low_product(format, word, a, b, i) } by {
+        signs_never_matter(format, :u8x8, word, a, b, i)
+      }
+
+      word
+    }
+    :u16x4 | :i16x4 => {
+      word = quarters_times(a, u16.wrap(b))
+      prove every i in 0..4 { is_low_product(format, word, a, b, i) } by {
+        signs_never_matter(format, :u16x4, word, a, b, i)
+      }
+
+      word
+    }
+    :u32x2 | :i32x2 => wrapping(format, a, b)
+  }
+}
+
+inline fn bytes_times(a: u64, factor: u8) -> u64 {
+  claim Format.u8x8.holds(result, i => Format.u8x8.wrapped(Format.u8x8.lane(a, i) * factor)) by bits
+
+  evens: u64 = 0x00ff_00ff_00ff_00ff
+  masks.select(evens, (a & evens) *% u64(factor), (a & ~evens) *% u64(factor))
+}
+
+inline fn quarters_times(a: u64, factor: u16) -> u64 {
+  claim Format.u16x4.holds(result, i => Format.u16x4.wrapped(quarter(a, i) * factor))
+
+  evens: u64 = 0x0000_ffff_0000_ffff
+  prove a & evens == quarter(a, 0) + (quarter(a, 2) << 32) by bits
+  prove a & ~evens == (quarter(a, 1) << 16) + (quarter(a, 3) << 48) by bits
+  (even_sum, odd_sum) = ((a & evens) *% u64(factor), (a & ~evens) *% u64(factor))
+  proof products_stay_apart(
+    even_sum,
+    odd_sum,
+    u32(quarter(a, 0) * factor),
+    u32(quarter(a, 1) * factor),
+    u32(quarter(a, 2) * factor),
+    u32(quarter(a, 3) * factor),
+  )
+  masks.select(evens, even_sum, odd_sum)
 }
 
 // Multiplies the four bytes in one half of a by the same factor, with one multiplication.
 internal inline fn widening_bytes_by(half: Half, a: u64, factor: u8) -> u64 {
-  tested claim Format.u8x8.holds_wide(
-    result,
-    i => Format.u8x8.lane(a, half.start(:u8x8) + i) * factor,
-  )
+  claim Format.u8x8.holds_wide(result, i => Format.u8x8.lane(a, half.start(:u8x8) + i) * factor)
 
   rearrange.spread(:u8x8, half.of(a)) *% u64(factor)
 }
@@ -117,15 +157,35 @@ inline fn negative_bytes(word: u64) -> u64 { masks.fill(:i8x8, word & Format.i8x
 // A word has no room for the unwanted products of 16-bit lanes, so each takes a multiplication.
 // Lanes that are in the top of 32 bits have their product in the top of the word.
 inline fn unsigned_pair(x: u32, y: u32) -> u64 {
-  tested claim has_products(:u16x4, result, x, y)
+  claim has_products(:u16x4, result, x, y)
 
   (u64(x & 0xffff) * u64(y & 0xffff)) | (u64(x & 0xffff_0000) * u64(y & 0xffff_0000))
 }
 
 inline fn signed_pair(x: u32, y: u32) -> u64 {
-  tested claim has_products(:i16x4, result, x, y)
+  claim has_products(:i16x4, result, x, y)
 
-  (signed_single(x <<% 16, y <<% 16) >> 32) | signed_single(x & 0xffff_0000, y & 0xffff_0000)
+  prove Format.i16x4.lane(x, 0) == i16.wrap(x) and Format.i16x4.lane(x, 1) == i16.wrap(x >> 16)
+  prove Format.i16x4.lane(y, 0) == i16.wrap(y) and Format.i16x4.lane(y, 1) == i16.wrap(y >> 16)
+  prove i16.wrap((x <<% 16) >> 16) == i16.wrap(x)
+    and i16.wrap((y <<% 16) >> 16) == i16.wrap(y) by bits
+  join_tops(top_product(x <<% 16, y <<% 16), top_product(x, y))
+}
+
+inline fn top_product(x: u32, y: u32) -> Int {
+  claim result == (i16.wrap(x >> 16) * i16.wrap(y >> 16)) << 32
+
+  prove i32.wrap(x & 0xffff_0000) == 65_536 * i16.wrap(x >> 16) by bits
+  prove i32.wrap(y & 0xffff_0000) == 65_536 * i16.wrap(y >> 16) by bits
+  Int(i32.wrap(x & 0xffff_0000)) * Int(i32.wrap(y & 0xffff_0000))
+}
+
+inline fn join_tops(low: Int, high: Int) -> u64 {
+  proved require high % (1 << 32) == 0
+  claim Format.i16x4.wide_lane(result, 0) == low >> 32 by bits
+  claim Format.i16x4.wide_lane(result, 1) == high >> 32 by bits
+
+  (u64.wrap(low) >> 32) | u64.wrap(high)
 }
 
 inline fn signed_single(x: u32, y: u32) -> u64 {
@@ -147,4 +207,54 @@ spec fn excess(x: Int, y: Int) -> Int {
 proof fn excess_is_exact(x: u8, y: u8) {
   claim Format.i8x8.wrapped(x) * Format.i8x8.wrapped(y)
     == Format.i16x4.wrapped(x * y - 256 * excess(x, y)) by bits
+}
+
+spec fn quarter(word: u64, i: Int) -> Int { Format.u16x4.lane(word, i) }
+
+proof fn products_stay_apart(evens: u64, odds: u64, p: u32, q: u32, r: u32, s: u32) {
+  require evens == p + (r << 32), odds == ((q << 16) + (s << 48)) % (1 << 64)
+
+  spec word = masks.select(0x0000_ffff_0000_ffff, evens, odds)
+  claim quarter(word, 0) == p & 0xffff
+    and quarter(word, 1) == q & 0xffff
+    and quarter(word, 2) == r & 0xffff
+    and quarter(word, 3) == s & 0xffff
+}
+
+spec fn is_low_product(format: Format, word: u64, a: u64, b: u64, i: Int) -> Bool {
+  format.lane(word, i) == format.wrapped(format.lane(a, i) * format.lane(b, i))
+}
+
+// The low half of a product is the same whether or not its factors are read as signed.
+proof fn signs_never_matter(format: Format, unsigned: Format, word: u64, a: u64, b: u64, i: Int) {
+  require unsigned.bits == format.bits,
+    format.bits <= 16,
+    not unsigned.is_signed,
+    0 <= i < format.count
+  require is_low_product(unsigned, word, a, b, i)
+  claim is_low_product(format, word, a, b, i)
+
+  (x, y) = (unsigned.lane(a, i), unsigned.lane(b, i))
+  prove format.lane(a, i) == format.wrapped(x) by bits
+  prove format.lane(b, i) == format.wrapped(y) by bits
+  prove format.lane(word, i) == format.wrapped(unsigned.lane(word, i)) by bits
+  if format == :i8x8 { low_byte_ignores_signs(u8(x), u8(y)) }
+  if format == :i16x4 { low_quarter_ignores_signs(u16(x), u16(y)) }
+}
+
+proof fn low_byte_ignores_signs(x: u8, y: u8) {
+  claim Format.i8x8.wrapped(Format.u8x8.wrapped(x * y))
+    == Format.i8x8.wrapped(Format.i8x8.wrapped(x) * Format.i8x8.wrapped(y)) by bits
+}
+
+proof fn low_quarter_ignores_signs(x: u16, y: u16) {
+  spec signed_product = Format.i16x4.wrapped(x) * Format.i16x4.wrapped(y)
+  claim Format.i16x4.wrapped(Format.u16x4.wrapped(x * y)) == Format.i16x4.wrapped(signed_product)
+
+  prove Format.i16x4.wrapped(x) == if x < 32_768 { x } else { x - 65_536 }
+  prove Format.i16x4.wrapped(y) == if y < 32_768 { y } else { y - 65_536 }
+  prove (x * y - signed_product) % 65_536 == 0 by {
+    cases x < 32_768
+    cases y < 32_768
+  }
 }

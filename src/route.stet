@@ -35,7 +35,7 @@ internal inline fn each_loop(
   for position, instruction in instructions {
     if instruction.operation is :jump(_, top) and top <= position {
       if walk(instructions, top, position, guess) is some(hops) {
-        visit(routes_of(hops, top, position))
+        visit(routes_of(hops, top, position + 1))
       }
     }
 
@@ -45,14 +45,14 @@ internal inline fn each_loop(
 
 // A loop that tests at its top is best cut after that test, since its last pass is then a whole
 // one.
-fn routes_of(hops: [Hop], top: Size, bottom: Size) -> List<Route> {
-  whole = Route { hops, exit: bottom + 1 }
+fn routes_of(hops: [Hop], top: Size, end: Size) -> List<Route> {
+  whole = Route { hops, exit: end }
   for i in reverse 0..hops.size {
     hop = hops[i]
     :jump(condition, destination) = hop.instruction.operation else continue
     if condition == :always { continue }
-    if hop.position == bottom { break }
-    if not top <= destination <= bottom {
+    if hop.position == end - 1 { break }
+    if not top <= destination < end {
       var cut = Route { hops, exit: destination }
       cut.hops.rotate_left(i + 1)
       return [cut, whole]

@@ -137,7 +137,7 @@ fn Split.run_parts(
   outside = Surroundings { below, above, above_start: @window.end }
   part_bytes = min(@part_size * @window.stride, inside.size)
   parallel.each_index(parts.size, number => {
-    if number <= inside.size {
+    if number < most_parts and number <= inside.size and number * part_bytes < inside.size {
       @run_numbered(
         plan,
         streams,
