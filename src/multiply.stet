@@ -71,18 +71,7 @@ inline fn quarters_times(a: u64, factor: u16) -> u64 {
   claim Format.u16x4.holds(result, i => Format.u16x4.wrapped(quarter(a, i) * factor))
 
   evens: u64 = 0x0000_ffff_0000_ffff
-  prove a & evens == quarter(a, 0) + (quarter(a, 2) << 32) by bits
-  prove a & ~evens == (quarter(a, 1) << 16) + (quarter(a, 3) << 48) by bits
-  (even_sum, odd_sum) = ((a & evens) *% u64(factor), (a & ~evens) *% u64(factor))
-  proof products_stay_apart(
-    even_sum,
-    odd_sum,
-    u32(quarter(a, 0) * factor),
-    u32(quarter(a, 1) * factor),
-    u32(quarter(a, 2) * factor),
-    u32(quarter(a, 3) * factor),
-  )
-  masks.select(evens, even_sum, odd_sum)
+  masks.select(evens, (a & evens) *% u64(factor), (a & ~evens) *% u64(factor))
 }
 
 // Multiplies the four bytes in one half of a by the same factor, with one multiplication.
@@ -167,16 +156,12 @@ inline fn signed_pair(x: u32, y: u32) -> u64 {
 
   prove Format.i16x4.lane(x, 0) == i16.wrap(x) and Format.i16x4.lane(x, 1) == i16.wrap(x >> 16)
   prove Format.i16x4.lane(y, 0) == i16.wrap(y) and Format.i16x4.lane(y, 1) == i16.wrap(y >> 16)
-  prove i16.wrap((x <<% 16) >> 16) == i16.wrap(x)
-    and i16.wrap((y <<% 16) >> 16) == i16.wrap(y) by bits
   join_tops(top_product(x <<% 16, y <<% 16), top_product(x, y))
 }
 
 inline fn top_product(x: u32, y: u32) -> Int {
   claim result == (i16.wrap(x >> 16) * i16.wrap(y >> 16)) << 32
 
-  prove i32.wrap(x & 0xffff_0000) == 65_536 * i16.wrap(x >> 16) by bits
-  prove i32.wrap(y & 0xffff_0000) == 65_536 * i16.wrap(y >> 16) by bits
   Int(i32.wrap(x & 0xffff_0000)) * Int(i32.wrap(y & 0xffff_0000))
 }
 
@@ -211,16 +196,6 @@ proof fn excess_is_exact(x: u8, y: u8) {
 
 spec fn quarter(word: u64, i: Int) -> Int { Format.u16x4.lane(word, i) }
 
-proof fn products_stay_apart(evens: u64, odds: u64, p: u32, q: u32, r: u32, s: u32) {
-  require evens == p + (r << 32), odds == ((q << 16) + (s << 48)) % (1 << 64)
-
-  spec word = masks.select(0x0000_ffff_0000_ffff, evens, odds)
-  claim quarter(word, 0) == p & 0xffff
-    and quarter(word, 1) == q & 0xffff
-    and quarter(word, 2) == r & 0xffff
-    and quarter(word, 3) == s & 0xffff
-}
-
 spec fn is_low_product(format: Format, word: u64, a: u64, b: u64, i: Int) -> Bool {
   format.lane(word, i) == format.wrapped(format.lane(a, i) * format.lane(b, i))
 }
@@ -250,11 +225,4 @@ proof fn low_byte_ignores_signs(x: u8, y: u8) {
 proof fn low_quarter_ignores_signs(x: u16, y: u16) {
   spec signed_product = Format.i16x4.wrapped(x) * Format.i16x4.wrapped(y)
   claim Format.i16x4.wrapped(Format.u16x4.wrapped(x * y)) == Format.i16x4.wrapped(signed_product)
-
-  prove Format.i16x4.wrapped(x) == if x < 32_768 { x } else { x - 65_536 }
-  prove Format.i16x4.wrapped(y) == if y < 32_768 { y } else { y - 65_536 }
-  prove (x * y - signed_product) % 65_536 == 0 by {
-    cases x < 32_768
-    cases y < 32_768
-  }
 }

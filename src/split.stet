@@ -58,7 +58,6 @@ internal fn Split.of(plan: Plan, streams: Streams, allowed: Passes, memory_size:
 
   var passes = allowed
   while passes >= fewest_parts * plan.shortest_part {
-    invariant passes <= allowed
     decreases passes
 
     part_size =

@@ -58,8 +58,6 @@ internal inline fn Workspace.prepare(
   }
 
   for hazard in plan.hazards {
-    invariant count <= passes
-
     count = independent_passes(streams[hazard.earlier], streams[hazard.later], count, plan.width)
     if count == 0 { break }
   }
@@ -80,7 +78,6 @@ inline fn independent_passes(
 
   var safe: Passes = 0, next = group_size
   while next < count and progression.can_overtake(earlier, later, next, width) {
-    invariant next >= group_size and safe <= count
     decreases count - next
 
     (safe, next) = (next, 2 * next)
