@@ -5,6 +5,7 @@ import ./format { Format }
 import ./loops { Sample }
 import ./memory { Access }
 import ./plain
+import ./plan { PartSize }
 import ./rearrange { Half }
 import ./resize { Narrowing }
 import ./samples
@@ -346,4 +347,49 @@ test "a long run is planned again, once it's known how long an inner loop is" {
   expect fast.run(code.build()) == slow.run(Program { instructions: code.build().instructions })
   expect fast.registers == slow.registers
   expect fast.workspace is not none  // Only a batch needs one.
+}
+
+// Runs a loop that loads each word into r2, with its passes split into parts of some size.
+fn run_over(words: [u64], part_size: PartSize, write_body: fn(edit Builder)) -> Core {
+  var code = Builder.new(), core = Core.new()
+  for word in words { core.memory.put_le64(word) }
+  code.set(:r1, u64(core.memory.size))
+  code.label("top")
+  code.load(:r2, :r0)
+  write_body(edit code)
+  code.add_constant(:r0, :r0, 8)
+  code.compare_words(:r0, :r1)
+  code.jump_if(:less, "top")
+
+  var program = code.build()
+  for edit plan in program.plans { plan.shortest_part = part_size }
+  _ = core.run(program)
+  core
+}
+
+test "one clamp sets the flag, whichever pass it's in" {
+  (clamped_pass, part_size) = (each(0..=160), each(8, 1000))
+  words = List.filled_by(160, pass => if pass == clamped_pass { u64(128) } else { 127 })
+  core = run_over(words, part_size, (edit code) => code.add(:u8x8, :r2, :r2, :r2, :saturate))
+  expect core.workspace is not none
+  expect core.flags.saturated == (clamped_pass < words.size)
+}
+
+test "a total that's kept in parts sets the flag only if the whole of it is clamped" {
+  (start, part_size) = (each(u64(94), 95, 96), each(8, 1000))
+  var words = List.filled(160, u64(1))
+  words[each(0, 13, 159)] += start
+  core = run_over(words, part_size, (edit code) => code.add(:u8x8, :r3, :r3, :r2, :saturate))
+  expect core.workspace is not none
+  expect core.get(:r3) == min(start + 160, 255)
+  expect core.flags.saturated == (start + 160 > 255)
+}
+
+test "a copy of a running total has all of it" {
+  core = run_over(List.filled(160, u64(1)), each(8, 1000), (edit code) => {
+    code.move(:r4, :r3)
+    code.add_words(:r3, :r3, :r2)
+  })
+
+  expect core.get(:r3) == 160 and core.get(:r4) == 159
 }
