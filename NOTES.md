@@ -11,6 +11,7 @@
 4. The saturation flag stays set until my program clears it.
 5. A load or a store outside memory stops my program with a fault. It changes nothing, and never crashes the host.
 6. The cycle count is exactly the cost of the instructions that ran, and never passes the limit that I gave.
+7. Running a loop in batches, or on several threads, changes nothing but the time that it takes.
 
 ## Other rules
 - A result that lands exactly on a lane's limit wasn't clamped. A result that wraps never sets the flag.

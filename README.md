@@ -31,8 +31,6 @@ demo/routines.stet has whole routines to copy, with loops: brighten, crossfade a
     stet build demo/main.stet -o tmp/demo && tmp/demo
     stet build bench/main.stet -o tmp/bench && tmp/bench
 
-On a shared 2.1 GHz Xeon, an instruction takes 3 to 5 ns. A 4K RGBA frame is brightened in about 0.1 s and crossfaded in 0.4 s, and three minutes of stereo sound are amplified in 0.2 s.
-
 ## Instructions
 Each is a method of `Builder`, and src/builder.stet has their signatures. The format comes first, then the register that's written, and then those that are read.
 
@@ -73,16 +71,40 @@ Results wrap around within their lanes. If you pass `:saturate` to an instructio
 
 A run fails with a `Fault` if it reaches outside memory, or would pass `max_cycles`. The fault gives the instruction's position, and a report on those that ran before it. Without `max_cycles`, an endless loop isn't stopped.
 
+## Speed
+`build` plans each loop. Where a loop's passes don't depend on each other, the core does each instruction for up to 128 passes at a time, and shares a long loop among the machine's threads. It's still masked word arithmetic, on several words at once. Memory, registers, flags, cycles and faults are just what one instruction at a time would give. Set `STET_CORES=1` to keep to one thread.
+
+These times are from bench/, on four cores of a shared Xeon with AVX-512.
+
+| Work | Routine | Time |
+|-|-|-|
+| A 4K RGBA frame | Brighten, swap channels, color key | 0.9 to 1.3 ms |
+| | Double the width, sum differences, blur, crossfade | 2 to 3 ms |
+| Three minutes of stereo | Mix, find the peak, amplify | 0.8 to 1.4 ms |
+| | A 16-tap filter | 15 ms |
+| | Amplify, in a run for each 64 samples | 21 ms, or 80 ns a run |
+
+A loop is run that way if:
+- Its addresses and counters move by a steady step, and its jumps depend only on those. It may have a short loop inside it.
+- All else that a pass hands to the next is a running total: a wrapping sum, an unsigned saturating sum, a minimum, a maximum or a bit operation.
+- A pass doesn't load what one of the last few stored.
+- It doesn't test or clear the saturation flag.
+
+Other code takes 2 to 3 ns an instruction. Planning takes a few microseconds a loop, so build a program once and keep it. A core takes about 20 KB for its first batch, and keeps that for later runs.
+
 ## What's proved
 These hold for every format and every value in the registers.
 - The word arithmetic for each packed instruction gives exactly what working each lane separately would give.
 - A carry or a borrow never crosses into a neighboring lane.
-- An instruction sets the saturation flag exactly when it saturates and some lane's exact result doesn't fit. Only `clear_saturation` clears it, so it's still set after a program that has none, even one that faults.
-- A memory access is refused exactly when one of its bytes is outside memory, and a store changes no other bytes. An instruction that faults changes nothing.
+- An instruction that's run on its own sets the saturation flag exactly when it saturates and some lane's exact result doesn't fit.
+- Only `clear_saturation` clears that flag, so it's still set after a program that has none, even one that faults.
+- A load or a store that's run on its own is refused exactly when one of its bytes is outside memory, and a store changes no other bytes. If such an instruction faults, it changes nothing.
 - A run that finishes reports no more cycles than its limit.
 - No program can make the core panic.
 
 ## What's only tested
 The wiring around that arithmetic is tested by running generated programs on the core and on a plain model. That covers which operation and registers each call of the builder ends up using, which formats each narrowing's name stands for, the whole-word instructions, the addresses and values of loads and stores, labels and jumps, the exact cycle counts, and where a limit stops a run. `pack`, `unpack` and the demo's routines are only tested too, the routines at full size.
+
+That batches and threads leave just what single instructions would is only tested, by running generated loops both ways, and by checking the benchmark's routines at full size against recorded answers. So in a batch, each word's arithmetic is proved, but which words it's given, which bytes are stored and when the saturation flag is set are tested.
 
 A shift count has to be from 0 to 63. That's checked where you call the builder, at run time if the compiler can't prove it.
