@@ -1,6 +1,5 @@
 // Describes a word as a sum of multiples of registers, modulo 2^64. That's how programs make their
 // addresses and counters.
-import hint
 import ./instruction { Operation, Register }
 
 data Term { register: Register = :r0, weight: u64 = 0 }
@@ -63,14 +62,10 @@ internal fn Formula.minus(self, other: Formula) -> Formula { @plus(other, times:
 
 internal inline fn Formula.value(self, registers: [u64; 16]) -> u64 {
   sum = @constant +% @first.value(registers)
-  if @others.is_empty() { return sum }
-
-  hint.cold_path()
-  sum +% sum_of(@others, registers)
+  if @others.is_empty() { sum } else { sum +% sum_of(@others, registers) }
 }
 
 fn sum_of(terms: [Term], registers: [u64; 16]) -> u64 {
-  hint.no_inline()
   var sum: u64 = 0
   for term in terms { sum = sum +% term.value(registers) }
   sum

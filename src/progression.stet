@@ -1,6 +1,5 @@
 // Numbers that change by the same amount in each pass of a loop, as addresses and counters do.
 // They tell in advance how long a loop will go on, and which bytes it will touch.
-import hint
 import ./memory { Access }
 
 // These bounds keep the sums below from overflowing. They don't limit programs: a longer loop is
@@ -75,7 +74,6 @@ internal inline fn Stream.passes_inside(self, memory_size: Size, count: Passes) 
   span = @span(count)
   if 0 <= span.low and span.high <= memory_size { return count }
 
-  hint.cold_path()
   highest = Progression { start: memory_size - @access.size }
   at_most = Orders { less: true, equal: true, greater: false }
   from_below = passes_while(Progression {}, @addresses, at_most)

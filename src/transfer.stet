@@ -1,5 +1,4 @@
 // Moves words between memory and rows, for a batch of passes that starts at the one called first.
-import hint
 import ./memory { Access }
 import ./progression { Passes, Stream }
 import ./rows { Group, Operands, Place, Row, Rows, Width, group_size }
@@ -78,7 +77,6 @@ fn load_singly(
   first: Passes,
   width: Width,
 ) {
-  hint.no_inline()
   lowest = min(
     stream.addresses.at(first),
     stream.addresses.at(first) + stream.addresses.stride * (width - 1),
@@ -155,7 +153,6 @@ fn store_singly(
   first: Passes,
   width: Width,
 ) {
-  hint.no_inline()
   for pass in 0..width {
     address = stream.addresses.at(first) + stream.addresses.stride * pass
     if not memory.store(
