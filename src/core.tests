@@ -393,3 +393,21 @@ test "a copy of a running total has all of it" {
 
   expect core.get(:r3) == 160 and core.get(:r4) == 159
 }
+
+test "what an earlier batch left behind can't set the flag" {
+  var code = Builder.new()
+  code.clear_saturation()
+  code.set(:r3, 0)
+  code.label("top")
+  code.add(:u8x8, :r3, :r3, :r2, :saturate)
+  code.add_constant(:r1, :r1, -1)
+  code.compare_words(:r0, :r1)
+  code.jump_if(:less, "top")
+
+  var core = Core.new()
+  for (passes, term) in [(u64(160), u64(200)), (8, 1)] {
+    core.set(:r1, passes)
+    core.set(:r2, term)
+    expect core.run(code.build()).flags.saturated == (passes * term > 255)
+  }
+}
