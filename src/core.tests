@@ -273,7 +273,7 @@ fn Core.of_sample(sample: Sample) -> Core {
   Core { memory: sample.memory, registers: sample.registers }
 }
 
-fn Core.ending(edit self, program: Program, max_cycles: Size) -> Ending {
+fn Core.ending(edit self, program: Program, max_cycles: Size?) -> Ending {
   (Ending.finished(@run(program, max_cycles))) catch fault { :faulted(fault) }
 }
 
@@ -327,26 +327,75 @@ fn is_batched(sample: Sample) -> Bool {
   false
 }
 
-test "a long run is planned again, once it's known how long an inner loop is" {
+// Adds r2 to each word up to the address in r1, one at a time. The builder guesses that r2 is 0, so
+// its plan for the outer loop is of no use.
+fn nested_loop() -> Program {
   var code = Builder.new()
   code.label("outer")
+  code.load(:r4, :r0)
   code.set(:r3, 0)
   code.label("inner")
-  code.add(:u16x4, :r4, :r4, :r0)
+  code.add(:u16x4, :r4, :r4, :r5, :saturate)
   code.add_constant(:r3, :r3, 1)
   code.compare_words(:r3, :r2)
   code.jump_if(:less, "inner")
-  code.add_constant(:r0, :r0, 1)
+  code.store(:r4, :r0)
+  code.add_constant(:r0, :r0, 8)
   code.compare_words(:r0, :r1)
   code.jump_if(:less, "outer")
+  code.build()
+}
 
-  var fast = Core.new()
-  fast.set(:r1, waits_before_replanning)
-  fast.set(:r2, 3)
+// A pass of nested_loop's outer loop costs this much, if the inner one goes round three times.
+const nested_pass_cycles = 20
+
+fn core_for_nested_loop(word_count: Size) -> Core {
+  var core = Core.new()
+  for word in 0..word_count { core.memory.put_le64(u64(word)) }
+  core.set(:r1, u64(core.memory.size))
+  core.set(:r2, 3)
+  core.set(:r5, 1)
+  core
+}
+
+test "a long run is planned again, once it's known how long an inner loop is" {
+  passes = waits_before_replanning + 1000
+  whole = passes * nested_pass_cycles
+  max_cycles: Size? = each(none, whole, whole - 1, whole - 500 * nested_pass_cycles - 7)
+  word_count = each(passes, passes - 300)
+
+  var fast = core_for_nested_loop(word_count)
+  fast.set(:r1, u64(8 * passes))
   var slow = copy fast
-  expect fast.run(code.build()) == slow.run(Program { instructions: code.build().instructions })
-  expect fast.registers == slow.registers
+  ending = fast.ending(nested_loop(), max_cycles)
+  expect ending == slow.ending(Program { instructions: nested_loop().instructions }, max_cycles)
+  expect fast.registers == slow.registers and fast.memory == slow.memory
   expect fast.workspace is not none  // Only a batch needs one.
+
+  (limit, in_memory) = (max_cycles else whole, word_count * nested_pass_cycles)
+  match ending {
+    :finished(report) => expect report.cycles == whole and limit == whole and in_memory == whole
+    :faulted(fault) => {
+      expect fault.report.cycles == min(limit, in_memory)
+      expect fault.reason
+        == if limit < in_memory { :out_of_cycles } else { :bad_address(u64(8 * word_count)) }
+    }
+  }
+}
+
+test "a limit stops a run on the exact cycle, even as it's being planned again" {
+  program = nested_loop()
+  start = core_for_nested_loop(waits_before_replanning + 1000)
+  var probe = copy start
+  unlimited = Progress { limit: 1 << 40, cycles_left: 1 << 40 }
+  paused = probe.advance(program, unlimited, waits_before_replanning)
+  expect paused.position < program.instructions.size
+
+  max_cycles = paused.report(probe.flags).cycles + each(-1, 0, 1, 8 * nested_pass_cycles + 30)
+  var fast = copy start, slow = copy start
+  expect fast.ending(program, max_cycles)
+    == slow.ending(Program { instructions: program.instructions }, max_cycles)
+  expect fast.registers == slow.registers and fast.memory == slow.memory
 }
 
 // Runs a loop that loads each word into r2, with its passes split into parts of some size.
