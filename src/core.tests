@@ -312,6 +312,89 @@ test "batches change nothing that a loop leaves" (seed: u64) {
   for _ in 0..10 { expect_same_as_unplanned(loops.any_loop(edit rng), edit rng) }
 }
 
+// These are long enough to be split into parts of their real size. One that's known to stop is also
+// run with no limit.
+test "batches change nothing that a long loop leaves" (seed: u64) {
+  set_time_limit(120s)
+  var rng = random.new(seed)
+  sample = long_loop(edit rng)
+  (planned, max_cycles) = (Program.planned(sample.code, [0; 16]), 500_000 + rng.below(2_000_000))
+  var slow = Core.of_sample(sample)
+  ending = slow.ending(Program { instructions: sample.code }, max_cycles)
+  var limits: List<Size?> = [max_cycles]
+  if ending is not :faulted(Fault { reason: :out_of_cycles, .. }) { limits.push(none) }
+  for limit in limits {
+    var fast = Core.of_sample(sample)
+    expect fast.ending(planned, limit) == ending
+    expect fast.registers == slow.registers and fast.flags == slow.flags
+    expect fast.memory == slow.memory
+  }
+}
+
+fn long_loop(edit rng: Rng) -> Sample {
+  loop {
+    sample = loops.loop_of(10_000 + rng.below(50_000), edit rng)
+    if is_batched(sample) { return sample }
+  }
+}
+
+// This goes through the builder, and shares no code with the core.
+test "loops agree with the model, over thousands of cycles and bytes" (seed: u64) {
+  var rng = random.new(seed)
+  sample = loops.any_loop(edit rng)
+  lines = sample.code.map(line_of)
+  var core = Core.of_sample(sample), model = Model { memory: sample.memory, registers: Map() }
+  for register in Register.all { model.registers[register] = core.get(register) }
+  expect core.ending(program_of(lines), 20_000) == model.run(lines, 20_000)
+  expect core.flags == model.flags and core.memory == model.memory
+  for register, word in model.registers { expect core.get(register) == word }
+}
+
+fn line_of(instruction: Instruction) -> Line {
+  call: Call = match instruction.operation {
+    :set(word) => :set(word)
+    :clear_saturation => :clear_saturation
+    :add(format) => :add(format, :wrap)
+    :add_saturating(format) => :add(format, :saturate)
+    :subtract(format) => :subtract(format, :wrap)
+    :subtract_saturating(format) => :subtract(format, :saturate)
+    :average(format) => :average(format)
+    :minimum(format) => :minimum(format)
+    :maximum(format) => :maximum(format)
+    :compare_equal(format) => :compare_equal(format)
+    :compare_less(format) => :compare_less(format)
+    :shift_left(format, count) => :shift_left(format, count, :wrap)
+    :shift_left_saturating(format, count) => :shift_left(format, count, :saturate)
+    :shift_right(format, count) => :shift_right(format, count)
+    :multiply(format) => :multiply(format, :wrap)
+    :multiply_saturating(format) => :multiply(format, :saturate)
+    :multiply_widening(format, half) => :multiply_widening(format, half)
+    :widen(format, half) => :widen(format, half)
+    :narrow(narrowing) => :narrow(narrowing, :wrap)
+    :narrow_saturating(narrowing) => :narrow(narrowing, :saturate)
+    :interleave(format, half) => :interleave(format, half)
+    :shuffle(format) => :shuffle(format)
+    :broadcast(format) => :broadcast(format)
+    :and_bits => :and_bits
+    :or_bits => :or_bits
+    :xor_bits => :xor_bits
+    :select_bits(mask) => :select_bits(mask)
+    :add_constant(amount) => :add_constant(amount)
+    :add_words => :add_words
+    :subtract_words => :subtract_words
+    :multiply_words => :multiply_words
+    :shift_word_left(count) => :shift_word_left(count)
+    :shift_word_right(count) => :shift_word_right(count)
+    :shift_word_right_signed(count) => :shift_word_right_signed(count)
+    :load(access, offset) => :load(access, offset)
+    :store(access, offset) => :store(access, offset)
+    :compare_words => :compare_words
+    :jump(condition, destination) => :jump_if(condition, u8(destination))
+  }
+
+  Line { call, target: instruction.target, a: instruction.a, b: instruction.b }
+}
+
 test "many of the generated loops do run in batches" {
   var rng = random.new(1), batched = 0
   for _ in 0..300 { batched += Int(is_batched(loops.any_loop(edit rng))) }

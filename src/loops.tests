@@ -95,7 +95,11 @@ pub fn around(operation: Operation, fixed: u64?, edit rng: Rng) -> Sample {
 }
 
 pub fn any_loop(edit rng: Rng) -> Sample {
-  passes = 1 + rng.below(pick(edit rng, [20, 70, 70, 600]))
+  loop_of(1 + rng.below(pick(edit rng, [20, 70, 70, 600])), edit rng)
+}
+
+// Its counter is set up for that many passes, though it may stop sooner, or never.
+pub fn loop_of(passes: Size, edit rng: Rng) -> Sample {
   var sample = Sample { memory: rng.bytes(passes * pick(edit rng, [10, 64, 64, 64]) + 100) }
   if rng.chance(0.3) {
     // With small numbers, a saturating loop may go a long way before it clamps.
