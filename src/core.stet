@@ -3,6 +3,7 @@ import ./arithmetic
 import ./compare
 import ./instruction { Condition, Instruction, Operation, Register }
 import ./masks { Saturated }
+import ./meaning { has_to_clamp, is_computation, result_of }
 import ./memory
 import ./multiply
 import ./plan { Plan }
@@ -179,6 +180,8 @@ simd fn Core.run_stretch(edit self, plan: Plan, cycles_left: Int) -> Attempt fai
 // Returns the position to go on from, which is next unless a jump is taken.
 inline fn Core.execute(edit self, instruction: Instruction, next: Size) -> Size fails FaultReason {
   claim if fails { identical(self, old self) }
+  claim fails == (old self).reaches_outside(instruction)
+  claim if fails reason { reason == :bad_address((old self).address_of(instruction)) }
   claim @flags.saturated
     == (instruction.operation is not :clear_saturation
       and (old @flags.saturated
@@ -187,6 +190,12 @@ inline fn Core.execute(edit self, instruction: Instruction, next: Size) -> Size 
           (old self).get(instruction.a),
           (old self).get(instruction.b),
         )))
+  claim if succeeds { @has_registers_after(old self, instruction) }
+  claim if succeeds { @has_memory_after(old self, instruction) }
+  claim if succeeds { @has_comparison_after(old self, instruction) }
+  claim if succeeds {
+    result == (old @flags).position_after(instruction.operation, next)
+  }
 
   (a, b) = (@get(instruction.a), @get(instruction.b))
   word = match instruction.operation {
@@ -267,18 +276,75 @@ inline fn Flags.record(edit self, outcome: Saturated) -> u64 {
   outcome.word
 }
 
-// Whether the operation saturates, and the exact result for some lane doesn't fit.
-spec fn has_to_clamp(operation: Operation, a: u64, b: u64) -> Bool {
-  match operation {
-    :add_saturating(format) => format.overflows(i => format.lane(a, i) + format.lane(b, i))
-    :subtract_saturating(format) => format.overflows(i => format.lane(a, i) - format.lane(b, i))
-    :multiply_saturating(format) => format.overflows(i => format.lane(a, i) * format.lane(b, i))
-    :shift_left_saturating(format, count) => format.overflows(i => format.lane(a, i) << count)
-    :narrow_saturating(narrowing) => narrowing.to.overflows(i => narrowing.source(a, b, i))
-    else => false
+spec fn can_clear_saturation(program: Program) -> Bool {
+  any instruction in program.instructions { instruction.operation is :clear_saturation }
+}
+
+// The terms below say what one instruction does. In each, `was` is the core just before it.
+
+// The address of a load or a store.
+spec fn Core.address_of(self, instruction: Instruction) -> u64 {
+  match instruction.operation {
+    :load(_, offset) | :store(_, offset) => u64.wrap(@get(instruction.a) + offset)
+    else => 0
   }
 }
 
-spec fn can_clear_saturation(program: Program) -> Bool {
-  any instruction in program.instructions { instruction.operation is :clear_saturation }
+spec fn Core.reaches_outside(self, instruction: Instruction) -> Bool {
+  instruction.operation is :load(access, _) | :store(access, _)
+    and @address_of(instruction) + access.size > @memory.size
+}
+
+// Only a computation or a load changes a register, and only its target.
+spec fn Core.has_registers_after(self, was: Core, instruction: Instruction) -> Bool {
+  (operation, word) = (instruction.operation, @get(instruction.target))
+  mask = if operation is :select_bits(register) { was.get(register) } else { 0 }
+  is_right = if operation is :load(access, _) {
+    memory.is_loaded(word, was.memory, access, was.address_of(instruction))
+  } else if is_computation(operation) {
+    word == result_of(operation, was.get(instruction.a), was.get(instruction.b), mask)
+  } else {
+    word == was.get(instruction.target)
+  }
+
+  is_right and every i in 0..16 {
+    i == Int(instruction.target) or @registers[i] == was.registers[i]
+  }
+}
+
+spec fn Core.has_memory_after(self, was: Core, instruction: Instruction) -> Bool {
+  if instruction.operation is :store(access, _) {
+    memory.is_stored(
+      was.get(instruction.b),
+      was.memory,
+      @memory,
+      access,
+      was.address_of(instruction),
+    )
+  } else {
+    @memory == was.memory
+  }
+}
+
+spec fn Core.has_comparison_after(self, was: Core, instruction: Instruction) -> Bool {
+  (a, b) = (Int.wrap(was.get(instruction.a)), Int.wrap(was.get(instruction.b)))
+  if instruction.operation is :compare_words {
+    @flags.equal == (a == b) and @flags.less == (a < b)
+  } else {
+    @flags.equal == was.flags.equal and @flags.less == was.flags.less
+  }
+}
+
+spec fn Flags.position_after(self, operation: Operation, next: Int) -> Int {
+  if operation is :jump(condition, destination) and @meet(condition) { destination } else { next }
+}
+
+// This ties each condition to its name.
+pub proof fn conditions_match_their_names(a: Int, b: Int, saturated: Bool) {
+  spec flags = Flags { saturated, equal: a == b, less: a < b }
+  claim flags.meet(:always)
+  claim flags.meet(:equal) == (a == b), flags.meet(:not_equal) == (a != b)
+  claim flags.meet(:less) == (a < b), flags.meet(:at_most) == (a <= b)
+  claim flags.meet(:greater) == (a > b), flags.meet(:at_least) == (a >= b)
+  claim flags.meet(:saturated) == saturated, flags.meet(:not_saturated) == not saturated
 }

@@ -11,12 +11,14 @@ pub table Access | size: Size {
 // Returns none if any of the bytes is outside memory.
 internal inline fn load(bytes: [u8], access: Access, address: u64) -> u64? {
   claim (result is not none) == (address + access.size <= bytes.size)
+  claim if result is some(word) { is_loaded(word, bytes, access, address) }
 
   load_at(bytes, access, try locate(bytes.size, access, address))
 }
 
 internal inline fn load_at(bytes: [u8], access: Access, at: Int) -> u64 {
   require 0 <= at <= bytes.size - access.size
+  claim is_loaded(result, bytes, access, at)
 
   match access {
     :bytes1 => u64(bytes[at])
@@ -33,6 +35,8 @@ internal inline fn store(edit bytes: [u8], access: Access, address: u64, word: u
     (result and address <= i < address + access.size) or bytes[i] == (old bytes)[i]
   }
 
+  claim if result { is_stored(word, old bytes, bytes, access, address) }
+
   at = locate(bytes.size, access, address) else return false
   store_at(edit bytes, access, at, word)
   true
@@ -40,6 +44,7 @@ internal inline fn store(edit bytes: [u8], access: Access, address: u64, word: u
 
 internal inline fn store_at(edit bytes: [u8], access: Access, at: Int, word: u64) {
   require 0 <= at <= bytes.size - access.size
+  claim is_stored(word, old bytes, bytes, access, at)
 
   match access {
     :bytes1 => bytes[at] = u8.wrap(word)
@@ -52,4 +57,23 @@ internal inline fn store_at(edit bytes: [u8], access: Access, at: Int, word: u64
 inline fn locate(memory_size: Size, access: Access, address: u64) -> Int? {
   at = try Int.of(address)
   if at <= memory_size - access.size { at } else { none }
+}
+
+// Byte 0 is the word's lowest.
+internal spec fn byte_of(word: u64, i: Int) -> u8 {
+  if 0 <= i < 8 { u8.wrap(word >> (8 * i)) } else { 0 }
+}
+
+// Whether the word has the bytes at the address, and then zeros.
+internal spec fn is_loaded(word: u64, bytes: [u8], access: Access, at: Int) -> Bool {
+  0 <= at <= bytes.size - access.size and every i in 0..8 {
+    byte_of(word, i) == if i < access.size { bytes[at + i] } else { 0 }
+  }
+}
+
+// Whether the only change is that the word's lowest bytes are now at the address.
+internal spec fn is_stored(word: u64, was: [u8], now: [u8], access: Access, at: Int) -> Bool {
+  now.size == was.size and every i in 0..now.size {
+    now[i] == if at <= i < at + access.size { byte_of(word, i - at) } else { was[i] }
+  }
 }

@@ -2,6 +2,8 @@
 // it.
 import ./arithmetic
 import ./format { Format }
+import ./memory { Access }
+import ./resize { Narrowing }
 
 // No carry or borrow crosses into a lane: whatever the other lanes hold, its result is the same.
 pub proof fn neighbors_never_matter(format: Format, i: Int, a: u64, b: u64, c: u64, d: u64) {
@@ -37,4 +39,29 @@ pub proof fn formats_match_their_names(word: u64) {
   claim every i in 0..4 { Format.i16x4.lane(word, i) == i16.wrap(word >> (16 * i)) }
   claim every i in 0..2 { Format.u32x2.lane(word, i) == u32.wrap(word >> (32 * i)) }
   claim every i in 0..2 { Format.i32x2.lane(word, i) == i32.wrap(word >> (32 * i)) }
+}
+
+// The same goes for Narrowing's columns. Each reads the numbers that its name starts with, and
+// makes those that it ends with.
+pub proof fn narrowings_match_their_names(word: u64) {
+  claim narrows(:u16_to_u8, word, :u8x8, i => Format.u16x4.lane(word, i)) by bits
+  claim narrows(:i16_to_i8, word, :i8x8, i => Format.i16x4.lane(word, i)) by bits
+  claim narrows(:i16_to_u8, word, :u8x8, i => Format.i16x4.lane(word, i)) by bits
+  claim narrows(:u32_to_u16, word, :u16x4, i => Format.u32x2.lane(word, i)) by bits
+  claim narrows(:i32_to_i16, word, :i16x4, i => Format.i32x2.lane(word, i)) by bits
+  claim narrows(:i32_to_u16, word, :u16x4, i => Format.i32x2.lane(word, i)) by bits
+  claim narrows(:u64_to_u32, word, :u32x2, _ => word) by bits
+  claim narrows(:i64_to_i32, word, :i32x2, _ => Int.wrap(word)) by bits
+  claim narrows(:i64_to_u32, word, :u32x2, _ => Int.wrap(word)) by bits
+}
+
+spec fn narrows(narrowing: Narrowing, word: u64, to: Format, numbers: fn(Int) -> Int) -> Bool {
+  narrowing.to == to
+    and narrowing.from.count == to.count
+    and narrowing.from.holds_wide(word, numbers)
+}
+
+pub proof fn accesses_match_their_names() {
+  claim Access.bytes1.size == 1, Access.bytes2.size == 2
+  claim Access.bytes4.size == 4, Access.bytes8.size == 8
 }

@@ -1,0 +1,67 @@
+// What each operation computes. The claims on single instructions and on batches both use these
+// terms, so they're held to the same answers.
+import ./arithmetic
+import ./compare
+import ./instruction { Operation }
+import ./multiply
+import ./rearrange
+import ./resize
+import ./shift
+
+// Whether the operation's only job is to work out a word from the words of registers.
+internal spec fn is_computation(operation: Operation) -> Bool {
+  operation is not :clear_saturation | :load(_, _) | :store(_, _) | :compare_words | :jump(_, _)
+}
+
+// The word that a computation gives. Only select_bits reads the mask. For a packed operation, the
+// claim on the function that's named here says what's in each lane.
+internal spec fn result_of(operation: Operation, a: u64, b: u64, mask: u64) -> u64 {
+  match operation {
+    :set(word) => word
+    :add(format) => arithmetic.add(format, a, b)
+    :add_saturating(format) => arithmetic.add_saturating(format, a, b).word
+    :subtract(format) => arithmetic.subtract(format, a, b)
+    :subtract_saturating(format) => arithmetic.subtract_saturating(format, a, b).word
+    :average(format) => arithmetic.average(format, a, b)
+    :minimum(format) => compare.minimum(format, a, b)
+    :maximum(format) => compare.maximum(format, a, b)
+    :compare_equal(format) => compare.equal(format, a, b)
+    :compare_less(format) => compare.less(format, a, b)
+    :shift_left(format, count) => shift.left(format, a, count)
+    :shift_left_saturating(format, count) => shift.left_saturating(format, a, count).word
+    :shift_right(format, count) => shift.right(format, a, count)
+    :multiply(format) => multiply.wrapping(format, a, b)
+    :multiply_saturating(format) => multiply.saturating(format, a, b).word
+    :multiply_widening(format, half) => multiply.widening(format, half, a, b)
+    :widen(format, half) => resize.widen(format, half, a)
+    :narrow(narrowing) => resize.narrow(narrowing, a, b)
+    :narrow_saturating(narrowing) => resize.narrow_saturating(narrowing, a, b).word
+    :interleave(format, half) => rearrange.interleave(format, half, a, b)
+    :shuffle(format) => rearrange.shuffle(format, a, b)
+    :broadcast(format) => rearrange.broadcast(format, a)
+    :and_bits => a & b
+    :or_bits => a | b
+    :xor_bits => a ^ b
+    :select_bits(_) => (a & mask) | (b & ~mask)
+    :add_constant(amount) => u64.wrap(a + amount)
+    :add_words => u64.wrap(a + b)
+    :subtract_words => u64.wrap(Int(a) - b)
+    :multiply_words => u64.wrap(a * b)
+    :shift_word_left(count) => a <<% count
+    :shift_word_right(count) => a >> count
+    :shift_word_right_signed(count) => u64.wrap(Int.wrap(a) >> count)
+    :clear_saturation | :load(_, _) | :store(_, _) | :compare_words | :jump(_, _) => 0
+  }
+}
+
+// Whether the operation saturates, and the exact result for some lane doesn't fit.
+internal spec fn has_to_clamp(operation: Operation, a: u64, b: u64) -> Bool {
+  match operation {
+    :add_saturating(format) => format.overflows(i => format.lane(a, i) + format.lane(b, i))
+    :subtract_saturating(format) => format.overflows(i => format.lane(a, i) - format.lane(b, i))
+    :multiply_saturating(format) => format.overflows(i => format.lane(a, i) * format.lane(b, i))
+    :shift_left_saturating(format, count) => format.overflows(i => format.lane(a, i) << count)
+    :narrow_saturating(narrowing) => narrowing.to.overflows(i => narrowing.source(a, b, i))
+    else => false
+  }
+}
