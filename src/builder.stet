@@ -32,19 +32,54 @@ pub type Builder {
   labels: List<Label> = [],
   jumps: List<Jump> = [],
 }
-  claim every jump in @jumps { jump.position < @instructions.size }
+  claim every jump in @jumps {
+    @instructions.get(jump.position)?.operation is some(:jump(_, _))
+  }
+  claim every j in 0..@jumps.size {
+    every i in 0..j { @jumps[i].position < @jumps[j].position }
+  }
 
-pub fn Builder.new() -> Builder { Builder {} }
+pub fn Builder.new() -> Builder {
+  claim result.instructions.is_empty() and result.labels.is_empty()
+
+  Builder {}
+}
 
 pub fn Builder.build(self) -> Program fails BuildError {
+  claim fails == (@repeats_a_label() or any jump in @jumps { not @has_label(jump.label) })
+  claim if succeeds { @is_built_as(result.instructions) }
+
   var positions = Map<Text, Size>()
-  for label in @labels {
+  for done, label in @labels {
+    invariant every name: Text {
+      positions.has(name) == any i in 0..done { @labels[i].name == name }
+    }
+
+    invariant every i in 0..done { positions.get(@labels[i].name) == @labels[i].position }
+    invariant every j in 0..done {
+      every i in 0..j { @labels[i].name != @labels[j].name }
+    }
+
     if positions.has(label.name) { fail :duplicate_label(label.name) }
     positions[label.name] = label.position
   }
 
   var instructions = @instructions
-  for jump in @jumps {
+  for done, jump in @jumps {
+    invariant instructions.size == @instructions.size
+    invariant every i, added in @instructions {
+      if added.operation is :jump(_, _) {
+        instructions[i].cycles == 1
+      } else {
+        instructions[i] == added
+      }
+    }
+
+    invariant every i in 0..done {
+      positions.get(@jumps[i].label) is some(to)
+        and instructions[@jumps[i].position].operation == :jump(@jumps[i].condition, to)
+    }
+
     destination = positions.get(jump.label) else fail :unknown_label(jump.label)
     instructions[jump.position].operation = :jump(jump.condition, destination)
   }
@@ -62,6 +97,8 @@ fn Builder.emit(
   a: Register = :r0,
   b: Register = :r0,
 ) {
+  claim @adds(old self, operation, target, [a, b])
+
   @instructions.push(Instruction {
     operation,
     target,
@@ -72,10 +109,18 @@ fn Builder.emit(
 }
 
 // Puts a constant in a register. Format.pack makes one from the numbers for its lanes.
-pub fn Builder.set(edit self, target: Register, word: u64) { @emit(:set(word), target) }
+pub fn Builder.set(edit self, target: Register, word: u64) {
+  claim @adds(old self, :set(word), target, [])
+
+  @emit(:set(word), target)
+}
 
 // Nothing else clears the saturation flag.
-pub fn Builder.clear_saturation(edit self) { @emit(:clear_saturation) }
+pub fn Builder.clear_saturation(edit self) {
+  claim @adds(old self, :clear_saturation, none, [])
+
+  @emit(:clear_saturation)
+}
 
 // Packed instructions
 
@@ -87,6 +132,9 @@ pub fn Builder.add(
   b: Register,
   overflow: Overflow = :wrap,
 ) {
+  claim if overflow == :wrap { @adds(old self, :add(format), target, [a, b]) }
+  claim if overflow == :saturate { @adds(old self, :add_saturating(format), target, [a, b]) }
+
   match overflow {
     :wrap => @emit(:add(format), target, a, b)
     :saturate => @emit(:add_saturating(format), target, a, b)
@@ -102,6 +150,11 @@ pub fn Builder.subtract(
   b: Register,
   overflow: Overflow = :wrap,
 ) {
+  claim if overflow == :wrap { @adds(old self, :subtract(format), target, [a, b]) }
+  claim if overflow == :saturate {
+    @adds(old self, :subtract_saturating(format), target, [a, b])
+  }
+
   match overflow {
     :wrap => @emit(:subtract(format), target, a, b)
     :saturate => @emit(:subtract_saturating(format), target, a, b)
@@ -110,14 +163,20 @@ pub fn Builder.subtract(
 
 // Rounds a half up.
 pub fn Builder.average(edit self, format: Format, target: Register, a: Register, b: Register) {
+  claim @adds(old self, :average(format), target, [a, b])
+
   @emit(:average(format), target, a, b)
 }
 
 pub fn Builder.minimum(edit self, format: Format, target: Register, a: Register, b: Register) {
+  claim @adds(old self, :minimum(format), target, [a, b])
+
   @emit(:minimum(format), target, a, b)
 }
 
 pub fn Builder.maximum(edit self, format: Format, target: Register, a: Register, b: Register) {
+  claim @adds(old self, :maximum(format), target, [a, b])
+
   @emit(:maximum(format), target, a, b)
 }
 
@@ -129,11 +188,15 @@ pub fn Builder.compare_equal(
   a: Register,
   b: Register,
 ) {
+  claim @adds(old self, :compare_equal(format), target, [a, b])
+
   @emit(:compare_equal(format), target, a, b)
 }
 
 // Fills each lane with ones where a is less than b, and with zeros elsewhere.
 pub fn Builder.compare_less(edit self, format: Format, target: Register, a: Register, b: Register) {
+  claim @adds(old self, :compare_less(format), target, [a, b])
+
   @emit(:compare_less(format), target, a, b)
 }
 
@@ -145,6 +208,11 @@ pub fn Builder.shift_left(
   count: ShiftCount,
   overflow: Overflow = :wrap,
 ) {
+  claim if overflow == :wrap { @adds(old self, :shift_left(format, count), target, [a]) }
+  claim if overflow == :saturate {
+    @adds(old self, :shift_left_saturating(format, count), target, [a])
+  }
+
   match overflow {
     :wrap => @emit(:shift_left(format, count), target, a)
     :saturate => @emit(:shift_left_saturating(format, count), target, a)
@@ -159,6 +227,8 @@ pub fn Builder.shift_right(
   a: Register,
   count: ShiftCount,
 ) {
+  claim @adds(old self, :shift_right(format, count), target, [a])
+
   @emit(:shift_right(format, count), target, a)
 }
 
@@ -171,6 +241,11 @@ pub fn Builder.multiply(
   b: Register,
   overflow: Overflow = :wrap,
 ) {
+  claim if overflow == :wrap { @adds(old self, :multiply(format), target, [a, b]) }
+  claim if overflow == :saturate {
+    @adds(old self, :multiply_saturating(format), target, [a, b])
+  }
+
   match overflow {
     :wrap => @emit(:multiply(format), target, a, b)
     :saturate => @emit(:multiply_saturating(format), target, a, b)
@@ -186,11 +261,15 @@ pub fn Builder.multiply_widening(
   b: Register,
   half: Half,
 ) {
+  claim @adds(old self, :multiply_widening(format, half), target, [a, b])
+
   @emit(:multiply_widening(format, half), target, a, b)
 }
 
 // Puts the numbers from one half of a in lanes that are twice as wide.
 pub fn Builder.widen(edit self, format: Format, target: Register, a: Register, half: Half) {
+  claim @adds(old self, :widen(format, half), target, [a])
+
   @emit(:widen(format, half), target, a)
 }
 
@@ -203,6 +282,11 @@ pub fn Builder.narrow(
   b: Register,
   overflow: Overflow = :wrap,
 ) {
+  claim if overflow == :wrap { @adds(old self, :narrow(narrowing), target, [a, b]) }
+  claim if overflow == :saturate {
+    @adds(old self, :narrow_saturating(narrowing), target, [a, b])
+  }
+
   match overflow {
     :wrap => @emit(:narrow(narrowing), target, a, b)
     :saturate => @emit(:narrow_saturating(narrowing), target, a, b)
@@ -218,6 +302,8 @@ pub fn Builder.interleave(
   b: Register,
   half: Half,
 ) {
+  claim @adds(old self, :interleave(format, half), target, [a, b])
+
   @emit(:interleave(format, half), target, a, b)
 }
 
@@ -229,59 +315,87 @@ pub fn Builder.shuffle(
   a: Register,
   indexes: Register,
 ) {
+  claim @adds(old self, :shuffle(format), target, [a, indexes])
+
   @emit(:shuffle(format), target, a, indexes)
 }
 
 // Copies lane 0 of a to every lane.
 pub fn Builder.broadcast(edit self, format: Format, target: Register, a: Register) {
+  claim @adds(old self, :broadcast(format), target, [a])
+
   @emit(:broadcast(format), target, a)
 }
 
 // Whole-word instructions, for masks, addresses, counters and 64-bit products. They wrap around,
 // and leave the flags alone.
 
-pub fn Builder.move(edit self, target: Register, a: Register) { @or_bits(target, a, a) }
+pub fn Builder.move(edit self, target: Register, a: Register) {
+  claim @adds(old self, :or_bits, target, [a, a])
+
+  @or_bits(target, a, a)
+}
 
 pub fn Builder.and_bits(edit self, target: Register, a: Register, b: Register) {
+  claim @adds(old self, :and_bits, target, [a, b])
+
   @emit(:and_bits, target, a, b)
 }
 
 pub fn Builder.or_bits(edit self, target: Register, a: Register, b: Register) {
+  claim @adds(old self, :or_bits, target, [a, b])
+
   @emit(:or_bits, target, a, b)
 }
 
 pub fn Builder.xor_bits(edit self, target: Register, a: Register, b: Register) {
+  claim @adds(old self, :xor_bits, target, [a, b])
+
   @emit(:xor_bits, target, a, b)
 }
 
 // Takes the bits of a where the mask has ones, and those of b elsewhere. With a mask from a
 // comparison, that chooses whole lanes.
 pub fn Builder.select_bits(edit self, target: Register, mask: Register, a: Register, b: Register) {
+  claim @adds(old self, :select_bits(mask), target, [a, b])
+
   @emit(:select_bits(mask), target, a, b)
 }
 
 pub fn Builder.add_constant(edit self, target: Register, a: Register, amount: Int) {
+  claim @adds(old self, :add_constant(amount), target, [a])
+
   @emit(:add_constant(amount), target, a)
 }
 
 pub fn Builder.add_words(edit self, target: Register, a: Register, b: Register) {
+  claim @adds(old self, :add_words, target, [a, b])
+
   @emit(:add_words, target, a, b)
 }
 
 pub fn Builder.subtract_words(edit self, target: Register, a: Register, b: Register) {
+  claim @adds(old self, :subtract_words, target, [a, b])
+
   @emit(:subtract_words, target, a, b)
 }
 
 pub fn Builder.multiply_words(edit self, target: Register, a: Register, b: Register) {
+  claim @adds(old self, :multiply_words, target, [a, b])
+
   @emit(:multiply_words, target, a, b)
 }
 
 pub fn Builder.shift_word_left(edit self, target: Register, a: Register, count: ShiftCount) {
+  claim @adds(old self, :shift_word_left(count), target, [a])
+
   @emit(:shift_word_left(count), target, a)
 }
 
 // Shifts in zeros.
 pub fn Builder.shift_word_right(edit self, target: Register, a: Register, count: ShiftCount) {
+  claim @adds(old self, :shift_word_right(count), target, [a])
+
   @emit(:shift_word_right(count), target, a)
 }
 
@@ -292,6 +406,8 @@ pub fn Builder.shift_word_right_signed(
   a: Register,
   count: ShiftCount,
 ) {
+  claim @adds(old self, :shift_word_right_signed(count), target, [a])
+
   @emit(:shift_word_right_signed(count), target, a)
 }
 
@@ -305,6 +421,8 @@ pub fn Builder.load(
   offset: Int = 0,
   access: Access = :bytes8,
 ) {
+  claim @adds(old self, :load(access, offset), target, [base])
+
   @emit(:load(access, offset), target, base)
 }
 
@@ -316,6 +434,8 @@ pub fn Builder.store(
   offset: Int = 0,
   access: Access = :bytes8,
 ) {
+  claim @adds(old self, :store(access, offset), none, [base, source])
+
   @emit(:store(access, offset), a: base, b: source)
 }
 
@@ -323,16 +443,79 @@ pub fn Builder.store(
 
 // Sets the equal and less flags by comparing a with b, as signed 64-bit numbers.
 pub fn Builder.compare_words(edit self, a: Register, b: Register) {
+  claim @adds(old self, :compare_words, none, [a, b])
+
   @emit(:compare_words, a: a, b: b)
 }
 
 // Names the position of the next instruction. A label isn't an instruction, and costs nothing.
-pub fn Builder.label(edit self, name: Str) { @labels.push(Label { name, position: @position() }) }
+pub fn Builder.label(edit self, name: Str) {
+  claim @labels == old @labels + [Label { name, position: @instructions.size }]
+  claim @instructions == old @instructions and @jumps == old @jumps
 
-pub fn Builder.jump(edit self, label: Str) { @jump_if(:always, label) }
+  @labels.push(Label { name, position: @position() })
+}
+
+pub fn Builder.jump(edit self, label: Str) {
+  claim @adds_jump(old self, :always, label)
+
+  @jump_if(:always, label)
+}
 
 pub fn Builder.jump_if(edit self, condition: Condition, label: Str) {
+  claim @adds_jump(old self, condition, label)
+
   position = @position()
   @emit(:jump(condition, position))
   @jumps.push(Jump { position, condition, label })
+}
+
+// Whether the only change is one more instruction, with that operation, target and inputs.
+spec fn Builder.adds(
+  self,
+  was: Builder,
+  operation: Operation,
+  target: Register?,
+  inputs: [Register],
+) -> Bool {
+  @instructions.last() is some(added)
+    and @instructions == was.instructions + [added]
+    and added.operation == operation
+    and (target else added.target) == added.target
+    and inputs.is_prefix_of([added.a, added.b])
+    and @labels == was.labels
+    and @jumps == was.jumps
+}
+
+spec fn Builder.adds_jump(self, was: Builder, condition: Condition, label: Str) -> Bool {
+  position = was.position()
+  @instructions.size == position + 1
+    and was.instructions.is_prefix_of(@instructions)
+    and @labels == was.labels
+    and @jumps == was.jumps + [Jump { position, condition, label }]
+}
+
+spec fn Builder.has_label(self, name: Str) -> Bool {
+  any label in @labels { label.name == name }
+}
+
+spec fn Builder.repeats_a_label(self) -> Bool {
+  any j in 0..@labels.size {
+    any i in 0..j { @labels[i].name == @labels[j].name }
+  }
+}
+
+// Whether each jump goes to its label, and every other instruction is as it was added.
+spec fn Builder.is_built_as(self, built: [Instruction]) -> Bool {
+  built.size == @instructions.size
+    and (every i, added in @instructions {
+      added.operation is :jump(_, _) or built[i].does_the_same_as(added)
+    })
+    and every jump in @jumps {
+      every label in @labels {
+        if label.name == jump.label {
+          built[jump.position].operation == :jump(jump.condition, label.position)
+        }
+      }
+    }
 }

@@ -103,4 +103,8 @@ internal data Instruction {
   b: Register,
   cycles: Cost,
   plan: u32? = none,
+} where cycles == cycles_of(operation)
+
+internal spec fn Instruction.does_the_same_as(self, other: Instruction) -> Bool {
+  @operation == other.operation and @target == other.target and @a == other.a and @b == other.b
 }

@@ -8,6 +8,9 @@ pub type Program { internal instructions: List<Instruction>, internal plans: Lis
 
 // The registers are a guess at the program's inputs, which only affects its speed.
 internal fn Program.planned(instructions: [Instruction], registers: [u64; 16]) -> Program {
+  claim result.instructions.size == instructions.size
+  claim every i, given in instructions { result.instructions[i].does_the_same_as(given) }
+
   var marked = instructions.map(instruction => Instruction { ..instruction, plan: none })
   var plans = List<Plan>()
   route.each_loop(instructions, registers, routes => {
