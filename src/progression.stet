@@ -32,6 +32,9 @@ internal fn Orders.others(self) -> Orders {
 
 // Returns the number of passes before the first in which left and right aren't in an allowed order.
 internal inline fn passes_while(left: Progression, right: Progression, allowed: Orders) -> Passes {
+  claim every pass in 0..result { allowed.has(left.at(pass), right.at(pass)) }
+  claim result == max_passes or not allowed.has(left.at(result), right.at(result))
+
   if not allowed.has(left.start, right.start) { return 0 }
 
   (gap, step) = (right.start - left.start, left.stride - right.stride)
@@ -65,12 +68,17 @@ internal inline fn Span.overlaps(self, other: Span) -> Bool {
 
 // Covers every byte that's touched in the first count passes, and always the first pass's.
 internal inline fn Stream.span(self, count: Passes) -> Span {
+  claim every pass in 0..count { result.low <= @address(pass) <= result.high - @access.size }
+
   (first, last) = (@addresses.start, @addresses.at(max(count - 1, 0)))
   Span { low: min(first, last), high: max(first, last) + @access.size }
 }
 
 // Returns how many of count passes come before the first that reaches outside memory.
 internal inline fn Stream.passes_inside(self, memory_size: Size, count: Passes) -> Passes {
+  claim result <= count and @stays_inside(memory_size, result)
+  claim result == count or not @is_within(result, 0, memory_size)
+
   span = @span(count)
   if 0 <= span.low and span.high <= memory_size { return count }
 
@@ -89,6 +97,8 @@ internal inline fn can_overtake(
   count: Passes,
   width: Passes,
 ) -> Bool {
+  claim if result { never_clash(earlier, later, count, width) }
+
   if not earlier.is_store and not later.is_store { return true }
 
   stride = earlier.addresses.stride
@@ -102,4 +112,34 @@ internal inline fn can_overtake(
   }
 
   not overtaking.overlaps(later.span(1))
+}
+
+// The claims on loads and stores in batches are written in the terms below.
+
+internal spec fn Stream.address(self, pass: Int) -> Int {
+  @addresses.start + @addresses.stride * pass
+}
+
+// Whether all of that pass's bytes are from low up to high.
+internal spec fn Stream.is_within(self, pass: Int, low: Int, high: Int) -> Bool {
+  low <= @address(pass) <= high - @access.size
+}
+
+// Whether none of them is.
+internal spec fn Stream.avoids(self, pass: Int, low: Int, high: Int) -> Bool {
+  @address(pass) + @access.size <= low or high <= @address(pass)
+}
+
+internal spec fn Stream.stays_inside(self, memory_size: Int, count: Int) -> Bool {
+  every pass in 0..count { @is_within(pass, 0, memory_size) }
+}
+
+// Whether both only load, or else `earlier` shares no byte with what `later` touches in the passes
+// before it that a batch could hold.
+internal spec fn never_clash(earlier: Stream, later: Stream, count: Int, width: Int) -> Bool {
+  (not earlier.is_store and not later.is_store) or every pass in 0..count {
+    every overtaken in max(pass - width + 1, 0)..pass {
+      earlier.avoids(pass, later.address(overtaken), later.address(overtaken) + later.access.size)
+    }
+  }
 }

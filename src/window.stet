@@ -13,6 +13,10 @@ internal data Window { start: Size, end: Size, stride: ForwardStride, overhang: 
 // Returns none if the first count passes don't keep to any window. One with no stores is empty.
 internal fn Window.of(streams: [Stream], count: Passes, memory_size: Size) -> Window? {
   claim if result is some(window) { window.end <= memory_size }
+  claim if result is some(window) { window.end == min(window.start_of(count), memory_size) }
+  claim if result is some(window) {
+    every stream in streams { window.is_kept_by(stream, count) }
+  }
 
   store = streams.first_where(stream => stream.is_store)
     else return Window { start: 0, end: 0, stride: 0, overhang: 0 }
@@ -42,6 +46,17 @@ internal fn Window.of(streams: [Stream], count: Passes, memory_size: Size) -> Wi
   }
 
   if start <= end { Window { start, end, stride, overhang } } else { none }
+}
+
+// Where the bytes that belong to a pass start.
+internal spec fn Window.start_of(self, pass: Int) -> Int { @start + pass * @stride }
+
+internal spec fn Window.is_kept_by(self, stream: Stream, count: Int) -> Bool {
+  reach = if stream.is_store { 0 } else { @overhang }
+  every pass in 0..count {
+    stream.is_within(pass, @start_of(pass), @start_of(pass) + @stride + reach)
+      or (not stream.is_store and (@start == @end or stream.avoids(pass, @start, @end)))
+  }
 }
 
 // What a thread can read, besides its own part. The seam is a copy of the bytes that follow that
