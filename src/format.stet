@@ -101,3 +101,9 @@ internal spec fn Format.holds_wide(self, word: u64, expected: fn(Int) -> Int) ->
 internal spec fn Format.overflows(self, exact: fn(Int) -> Int) -> Bool {
   any i in 0..8 { i < @count and not @lowest() <= exact(i) <= @highest() }
 }
+
+// A word has nothing in it but its lanes.
+internal proof fn Format.lanes_decide(self, a: u64, b: u64) {
+  require @holds(a, i => @lane(b, i))
+  claim a == b by bits
+}

@@ -1,6 +1,7 @@
 // Finds the registers in which a loop keeps a running total, such as a sum or a maximum. A total's
 // terms can be taken in any order, so each word of a row can keep its own, to be merged at the end.
 import ./instruction { Operation, Register }
+import ./meaning { has_to_clamp, result_of }
 import ./trace { Trace }
 
 // The nodes hold the total at each point in a pass. The merge combines two parts of it.
@@ -53,5 +54,76 @@ fn merge_of(operation: Operation, total_is_a: Bool) -> Operation? {
     :subtract(format) if total_is_a => :add(format)
     :subtract_words if total_is_a => :add_words
     else => none
+  }
+}
+
+// The laws below say that a total may be kept in parts. Each is about both the word, and whether a
+// lane was clamped on the way to it.
+spec data Running { word: u64, was_clamped: Bool = false }
+
+spec fn joined(operation: Operation, a: Running, b: Running) -> Running {
+  Running {
+    word: result_of(operation, a.word, b.word, 0),
+    was_clamped: a.was_clamped or b.was_clamped or has_to_clamp(operation, a.word, b.word),
+  }
+}
+
+spec fn is_merge(merge: Operation) -> Bool { merge_of(merge, true) == merge }
+
+// Parts can be merged in any order.
+pub proof fn merges_commute(merge: Operation, a: Running, b: Running) {
+  require is_merge(merge)
+  claim joined(merge, a, b) == joined(merge, b, a)
+}
+
+pub proof fn merges_associate(merge: Operation, a: Running, b: Running, c: Running) {
+  require is_merge(merge)
+  claim joined(merge, joined(merge, a, b), c) == joined(merge, a, joined(merge, b, c))
+
+  if merge is :add(format) | :add_saturating(format) | :minimum(format) | :maximum(format) {
+    format.lanes_decide(
+      joined(merge, joined(merge, a, b), c).word,
+      joined(merge, a, joined(merge, b, c)).word,
+    )
+  }
+}
+
+// A part that has had no terms yet adds nothing.
+pub proof fn neutral_adds_nothing(merge: Operation, first: u64) {
+  require is_merge(merge)
+
+  spec (start, neutral) = (Running { word: first }, Running { word: neutral_word(merge, first) })
+  claim joined(merge, start, neutral) == start
+  claim joined(merge, neutral, neutral) == neutral
+}
+
+// Giving a term to one part is as good as giving it to the whole.
+pub proof fn any_part_can_take_a_term(
+  operation: Operation,
+  total_is_a: Bool,
+  merge: Operation,
+  part: Running,
+  rest: Running,
+  term: Running,
+) {
+  require merge_of(operation, total_is_a) == merge
+
+  spec whole = joined(merge, rest, part)
+  claim is_merge(merge)
+  claim if total_is_a {
+    joined(operation, whole, term) == joined(merge, rest, joined(operation, part, term))
+  } else {
+    joined(operation, term, whole) == joined(merge, rest, joined(operation, term, part))
+  }
+
+  if operation == merge {
+    merges_associate(merge, rest, part, term)
+    merges_commute(merge, term, whole)
+    merges_commute(merge, term, part)
+  } else if operation is :subtract(format) {
+    format.lanes_decide(
+      joined(operation, whole, term).word,
+      joined(merge, rest, joined(operation, part, term)).word,
+    )
   }
 }
