@@ -1,9 +1,9 @@
 // The processor's state, and the loop that runs a program on it.
 import ./arithmetic
 import ./compare
-import ./instruction { Condition, Instruction, Operation, Register }
+import ./instruction { Condition, Instruction, Operation, Register, is_computation }
 import ./masks { Saturated }
-import ./meaning { has_to_clamp, is_computation, result_of }
+import ./meaning { has_to_clamp, result_of }
 import ./memory
 import ./multiply
 import ./plan { Plan }
@@ -65,6 +65,8 @@ pub inline fn Core.set(edit self, register: Register, word: u64) {
 // stops before the first instruction that would take this run past that many cycles.
 pub fn Core.run(edit self, program: Program, max_cycles: Size? = none) -> Report fails Fault {
   claim if old @flags.saturated and not can_clear_saturation(program) { @flags.saturated }
+  claim if @flags.saturated { old @flags.saturated or a_lane_was_clamped() }
+  claim if a_lane_was_clamped() and not can_clear_saturation(program) { @flags.saturated }
   claim if succeeds and max_cycles is some(most) { result.cycles <= most }
   claim terminates
 
@@ -92,6 +94,8 @@ inline fn Progress.report(self, flags: Flags) -> Report {
 simd fn Core.advance(edit self, program: Program, start: Progress, max_waits: Size?) -> Progress
     fails Fault {
   claim if old @flags.saturated and not can_clear_saturation(program) { @flags.saturated }
+  claim if @flags.saturated { old @flags.saturated or a_lane_was_clamped() }
+  claim if a_lane_was_clamped() and not can_clear_saturation(program) { @flags.saturated }
   claim if succeeds { result.limit == start.limit }
   claim if succeeds and max_waits is none { result.position >= program.instructions.size }
   claim terminates
@@ -146,7 +150,7 @@ type Attempt = ran(Passes, Size) | wait(Passes)
 
 simd fn Core.run_stretch(edit self, plan: Plan, cycles_left: Int) -> Attempt fails FaultReason {
   require cycles_left >= 0
-  claim if old @flags.saturated { @flags.saturated }
+  claim @flags.saturated == (old @flags.saturated or a_batch_clamped())
   claim if succeeds and result is :ran(passes, _) {
     passes > 0 and passes * plan.cost.cycles <= cycles_left
   }
@@ -190,6 +194,11 @@ inline fn Core.execute(edit self, instruction: Instruction, next: Size) -> Size 
           (old self).get(instruction.a),
           (old self).get(instruction.b),
         )))
+  claim an_instruction_clamped() == has_to_clamp(
+    instruction.operation,
+    (old self).get(instruction.a),
+    (old self).get(instruction.b),
+  )
   claim if succeeds { @has_registers_after(old self, instruction) }
   claim if succeeds { @has_memory_after(old self, instruction) }
   claim if succeeds { @has_comparison_after(old self, instruction) }
@@ -274,6 +283,18 @@ inline fn Flags.meet(self, condition: Condition) -> Bool {
 inline fn Flags.record(edit self, outcome: Saturated) -> u64 {
   @saturated |= outcome.was_clamped
   outcome.word
+}
+
+// These ask about the calls that have been made so far.
+
+spec fn a_lane_was_clamped() -> Bool { an_instruction_clamped() or a_batch_clamped() }
+
+spec fn an_instruction_clamped() -> Bool {
+  any Flags.record(_, outcome) returned _ { outcome.was_clamped }
+}
+
+spec fn a_batch_clamped() -> Bool {
+  any Workspace.run returned outcome { outcome.was_clamped }
 }
 
 spec fn can_clear_saturation(program: Program) -> Bool {

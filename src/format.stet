@@ -107,3 +107,8 @@ internal proof fn Format.lanes_decide(self, a: u64, b: u64) {
   require @holds(a, i => @lane(b, i))
   claim a == b by bits
 }
+
+internal proof fn Format.wide_lanes_decide(self, a: u64, b: u64) {
+  require @holds_wide(a, i => @wide_lane(b, i))
+  claim a == b by bits
+}

@@ -84,6 +84,11 @@ internal table cycles_of(operation: Operation) -> Cost {
   else                                       => 1
 }
 
+// Whether the operation's only job is to work out a word from the words of registers.
+internal fn is_computation(operation: Operation) -> Bool {
+  operation is not :clear_saturation | :load(_, _) | :store(_, _) | :compare_words | :jump(_, _)
+}
+
 internal fn reads_b(operation: Operation) -> Bool {
   match operation {
     :set(_) | :clear_saturation | :add_constant(_) | :load(_, _) | :jump(_, _) => false

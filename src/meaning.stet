@@ -8,11 +8,6 @@ import ./rearrange
 import ./resize
 import ./shift
 
-// Whether the operation's only job is to work out a word from the words of registers.
-internal spec fn is_computation(operation: Operation) -> Bool {
-  operation is not :clear_saturation | :load(_, _) | :store(_, _) | :compare_words | :jump(_, _)
-}
-
 // The word that a computation gives. Only select_bits reads the mask. For a packed operation, the
 // claim on the function that's named here says what's in each lane.
 internal spec fn result_of(operation: Operation, a: u64, b: u64, mask: u64) -> u64 {

@@ -81,6 +81,21 @@ internal inline fn widening_bytes_by(half: Half, a: u64, factor: u8) -> u64 {
   rearrange.spread(:u8x8, half.of(a)) *% u64(factor)
 }
 
+// The two shortcuts give the very words that they stand in for.
+internal proof fn shortcuts_agree(format: Format, half: Half, a: u64, b: u64) {
+  require rearrange.is_uniform(format, b)
+  claim wrapping_uniformly(format, a, b) == wrapping(format, a, b)
+  claim if format == :u8x8 {
+    widening_bytes_by(half, a, u8.wrap(b)) == widening(format, half, a, b)
+  }
+
+  format.lanes_decide(wrapping_uniformly(format, a, b), wrapping(format, a, b))
+  if format == :u8x8 {
+    prove every i in 0..8 { Format.u8x8.lane(b, i) == u8.wrap(b) } by bits
+    format.wide_lanes_decide(widening_bytes_by(half, a, u8.wrap(b)), widening(format, half, a, b))
+  }
+}
+
 inline fn products(format: Format, x: u32, y: u32) -> u64 {
   claim has_products(format, result, x, y)
 

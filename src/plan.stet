@@ -1,11 +1,11 @@
 // Turns the trace of a loop's pass into steps on rows.
 import ./batch { Action, Step }
 import ./formula { Formula }
-import ./instruction { Operation, Register }
+import ./instruction { Register }
 import ./progression { Passes }
 import ./route { Route, max_hops }
 import ./rows { Operands, Place, Row, RowStart, Width, group_size }
-import ./total { Total }
+import ./total { Merge, Total }
 import ./trace { Series, Test, Trace, Transfer, TransferNumber, max_transfers }
 
 // A word that's the same in every pass, and is worked out from the registers.
@@ -14,7 +14,7 @@ internal data Given { place: Place, formula: Formula }
 // These say what a pass leaves in a register.
 internal data Counter { register: Register, series: Series }
 internal data Output { register: Register, row: Row }
-internal data TotalRow { register: Register, merge: Operation, place: RowStart }
+internal data TotalRow { register: Register, merge: Merge, place: RowStart }
 
 // Two transfers that may touch the same bytes, depending on the registers.
 internal data Hazard { earlier: TransferNumber, later: TransferNumber }
@@ -29,23 +29,26 @@ internal type PartSize = Passes where it >= group_size
 
 // The setup steps work out the fixed values, once. The others are run for each batch of up to width
 // passes. A pass that fails the last test is still a whole one, and leaves by the exit.
-internal data Plan {
-  start: Size,
-  exit: Size,
-  cost: PassCost,
-  tests: List<Test>,
-  last_test: Test,
-  transfers: List<Transfer>,
-  hazards: List<Hazard>,
-  width: Width,
-  shortest_part: PartSize,
-  givens: List<Given> = [],
-  setup: List<Step> = [],
-  steps: List<Step> = [],
-  counters: List<Counter> = [],
-  outputs: List<Output> = [],
-  totals: List<TotalRow> = [],
+internal type Plan {
+  internal start: Size,
+  internal exit: Size,
+  internal cost: PassCost,
+  internal tests: List<Test>,
+  internal last_test: Test,
+  internal readonly transfers: List<Transfer>,
+  internal hazards: List<Hazard>,
+  internal readonly width: Width,
+  internal shortest_part: PartSize,
+  internal givens: List<Given> = [],
+  internal readonly setup: List<Step> = [],
+  internal readonly steps: List<Step> = [],
+  internal counters: List<Counter> = [],
+  internal outputs: List<Output> = [],
+  internal totals: List<TotalRow> = [],
 } where width >= 2 * group_size and transfers.size <= max_transfers
+  claim @width % group_size == 0
+  claim every step in @setup { step.suits(group_size) }
+  claim every step in @steps { step.suits(@width) }
 
 // Returns none if the passes can't be run side by side.
 internal fn Plan.of(route: Route) -> Plan? {
@@ -82,8 +85,10 @@ internal fn Plan.of(route: Route) -> Plan? {
       :carried(_) | :nothing => continue
     }
 
-    edit steps = if node.is_fixed { plan.setup } else { plan.steps }
-    steps.push(Step { action, on })
+    // The layout isn't proved, so it's checked. A loop that failed would just be run slowly.
+    step = Step { action, on }
+    if not step.suits(if node.is_fixed { group_size } else { plan.width }) { return none }
+    if node.is_fixed { plan.setup.push(step) } else { plan.steps.push(step) }
   }
 
   for register in Register.all {
@@ -151,7 +156,8 @@ fn can_always_overtake(earlier: Transfer, later: Transfer, width: Width) -> Bool
 }
 
 // There's a row for each node.
-data Layout { rows: List<Row>, width: Width } where width >= 2 * group_size
+data Layout { rows: List<Row>, width: Width }
+  where width >= 2 * group_size and width % group_size == 0
 
 // The fixed values come first. The space that's left is cut into slots, as wide as they can be.
 fn Layout.of(trace: Trace, totals: [Total]) -> Layout? {

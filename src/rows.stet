@@ -4,8 +4,9 @@
 import ./arithmetic
 import ./compare
 import ./format { Format }
-import ./instruction { Operation }
+import ./instruction { Operation, is_computation, reads_b }
 import ./masks { Saturated }
+import ./meaning { has_to_clamp, result_of }
 import ./multiply
 import ./rearrange { Half }
 import ./resize { Narrowing }
@@ -34,21 +35,54 @@ internal type Rows = [u64; padded_size]
 internal inline fn empty() -> Rows { [0; padded_size] }
 
 // A pass's number is masked before it's added to the place. So a value that's the same in every
-// pass has a mask of 0, and takes up only one group.
-internal data Row { place: Place = 0, mask: u8 = 0 }
+// pass has a short mask, and takes up only one group.
+internal data Row { place: Place = 0, mask: u8 = group_size - 1 }
+  where mask == group_size - 1 or mask == max_width - 1
 
 internal fn Row.varying(place: Place) -> Row { Row { place, mask: max_width - 1 } }
 
 internal inline fn Row.index(self, pass: Width) -> Int { Int(@place) + (pass & Int(@mask)) }
 
+inline fn Row.varies(self) -> Bool { @mask == max_width - 1 }
+
 inline fn Row.fixed_word(self, rows: Rows) -> u64? {
-  if @mask == 0 { rows[@place] } else { none }
+  claim if result is some(word) {
+    not @varies() and every pass in 0..max_width { @word(rows, pass) == word }
+  }
+
+  if @varies() { return none }
+  var differences: u64 = 0
+  for k in 0..group_size { differences |= rows[Int(@place) + k] ^ rows[@place] }
+  if differences == 0 { rows[@place] } else { none }
+}
+
+// The target is written a group at a time. This says whether each of the row's words is read before
+// that could change it.
+internal fn Row.outlasts(self, target: Place, width: Width) -> Bool {
+  size = if @varies() { width } else { group_size }
+  width <= group_size
+    or Int(@place) + size <= target
+    or Int(target) + width <= @place
+    or (@varies() and target <= @place)
 }
 
 // An operation ignores the rows that it doesn't need. Its target may be one that it reads.
 internal data Operands { target: Place, a: Row, b: Row = Row {}, c: Row = Row {} }
 
+// A result that's the same in every pass is only computed for one group.
+internal fn Operands.suit(self, operation: Operation, width: Width) -> Bool {
+  is_select = operation is :select_bits(_)
+  @a.outlasts(@target, width)
+    and (not reads_b(operation) or @b.outlasts(@target, width))
+    and (not is_select or @c.outlasts(@target, width))
+    and (width <= group_size or @a.varies() or (reads_b(operation) and @b.varies()) or is_select)
+}
+
 internal inline fn group_at(rows: Rows, row: Row, pass: Width) -> Group {
+  claim if pass % group_size == 0 and pass < max_width {
+    every k in 0..group_size { result[k] == row.word(rows, pass + k) }
+  }
+
   at = row.index(pass)
   var words: Group = [0; group_size]
   for k in 0..group_size { words[k] = rows[at + k] }
@@ -56,21 +90,41 @@ internal inline fn group_at(rows: Rows, row: Row, pass: Width) -> Group {
 }
 
 internal inline fn set_group(edit rows: Rows, place: Place, pass: Width, words: Group) {
+  claim is_written(old rows, rows, place + pass, group_size, k => words[k])
+
   for k in 0..group_size { rows[Int(place) + pass + k] = words[k] }
 }
 
 internal inline fn fill(edit rows: Rows, place: Place, width: Width, word: u64) {
-  for pass in 0..width by group_size { set_group(edit rows, place, pass, [word; group_size]) }
+  claim if width % group_size == 0 { is_written(old rows, rows, place, width, _ => word) }
+
+  for number in 0..width / group_size {
+    invariant is_written(old rows, rows, place, number * group_size, _ => word)
+
+    set_group(edit rows, place, number * group_size, [word; group_size])
+  }
 }
 
-// If a lane is clamped, some word of clamps becomes nonzero.
+// Returns whether any lane was clamped.
 internal inline fn compute(
   edit rows: Rows,
   operation: Operation,
   on: Operands,
   width: Width,
-  edit clamps: Group,
-) {
+) -> Bool {
+  spec was = old rows
+  proved require width % group_size == 0, is_computation(operation), on.suit(operation, width)
+
+  // Each pass gets the word that a single instruction would give, and no other word changes.
+  claim is_written(was, rows, on.target, width, pass => {
+    result_of(operation, on.a.word(was, pass), on.b.word(was, pass), on.c.word(was, pass))
+  })
+
+  claim result == any pass in 0..width {
+    has_to_clamp(operation, on.a.word(was, pass), on.b.word(was, pass))
+  }
+
+  var was_clamped = false
   match operation {
     :add(format) => each_pair_as(edit rows, on, width, format, arithmetic.add)
     :subtract(format) => each_pair_as(edit rows, on, width, format, arithmetic.subtract)
@@ -85,43 +139,27 @@ internal inline fn compute(
       each_pair_hoisting(edit rows, on, width, (a, b) => rearrange.shuffle(known, a, b))
     })
     :add_saturating(format) => with_format(format, known => {
-      each_clamped(
-        edit rows,
-        on,
-        width,
-        edit clamps,
-        (a, b) => arithmetic.add_saturating(known, a, b),
-      )
+      was_clamped =
+        each_clamped(edit rows, on, width, (a, b) => arithmetic.add_saturating(known, a, b))
     })
     :subtract_saturating(format) => with_format(format, known => {
-      each_clamped(
-        edit rows,
-        on,
-        width,
-        edit clamps,
-        (a, b) => arithmetic.subtract_saturating(known, a, b),
-      )
+      was_clamped =
+        each_clamped(edit rows, on, width, (a, b) => arithmetic.subtract_saturating(known, a, b))
     })
     :multiply_saturating(format) => with_format(format, known => {
-      each_clamped(edit rows, on, width, edit clamps, (a, b) => multiply.saturating(known, a, b))
+      was_clamped = each_clamped(edit rows, on, width, (a, b) => multiply.saturating(known, a, b))
     })
     :shift_left_saturating(format, count) => with_format(format, known => {
-      each_clamped(
+      was_clamped = each_clamped(
         edit rows,
-        on,
+        Operands { ..on, b: on.a },
         width,
-        edit clamps,
         (a, _) => shift.left_saturating(known, a, count),
       )
     })
     :narrow_saturating(narrowing) => with_narrowing(narrowing, known => {
-      each_clamped(
-        edit rows,
-        on,
-        width,
-        edit clamps,
-        (a, b) => resize.narrow_saturating(known, a, b),
-      )
+      was_clamped =
+        each_clamped(edit rows, on, width, (a, b) => resize.narrow_saturating(known, a, b))
     })
     :narrow(narrowing) => with_narrowing(narrowing, known => {
       each_pair(edit rows, on, width, (a, b) => resize.narrow(known, a, b))
@@ -164,6 +202,8 @@ internal inline fn compute(
     // These compute nothing.
     :clear_saturation | :load(_, _) | :store(_, _) | :compare_words | :jump(_, _) => {}
   }
+
+  was_clamped
 }
 
 // Gives each pass a's word, plus its number times b's. The numbers start at first.
@@ -178,7 +218,16 @@ internal inline fn ramp(edit rows: Rows, on: Operands, first: Size, width: Width
 }
 
 inline fn multiply_wrapping(edit rows: Rows, on: Operands, width: Width, format: Format) {
+  proved require on.suit(:multiply(format), width)
+  claim is_combined(old rows, rows, on, width, (a, b) => multiply.wrapping(format, a, b))
+
   if on.b.fixed_word(rows) is some(b) and rearrange.is_uniform(format, b) {
+    prove every a: u64 {
+      multiply.wrapping_uniformly(format, a, b) == multiply.wrapping(format, a, b)
+    } by {
+      multiply.shortcuts_agree(format, :low, a, b)
+    }
+
     each_word(edit rows, on, width, a => multiply.wrapping_uniformly(format, a, b))
   } else {
     each_pair_hoisting(edit rows, on, width, (a, b) => multiply.wrapping(format, a, b))
@@ -192,7 +241,16 @@ inline fn multiply_widening(
   format: Format,
   half: Half,
 ) {
+  proved require on.suit(:multiply_widening(format, half), width)
+  claim is_combined(old rows, rows, on, width, (a, b) => multiply.widening(format, half, a, b))
+
   if format == :u8x8 and on.b.fixed_word(rows) is some(b) and rearrange.is_uniform(format, b) {
+    prove every a: u64 {
+      multiply.widening_bytes_by(half, a, u8.wrap(b)) == multiply.widening(format, half, a, b)
+    } by {
+      multiply.shortcuts_agree(format, half, a, b)
+    }
+
     each_word(edit rows, on, width, a => multiply.widening_bytes_by(half, a, u8.wrap(b)))
   } else {
     each_pair_hoisting(edit rows, on, width, (a, b) => multiply.widening(format, half, a, b))
@@ -200,7 +258,12 @@ inline fn multiply_widening(
 }
 
 inline fn select(edit rows: Rows, on: Operands, width: Width) {
+  proved require on.suit(:select_bits(:r0), width)
+  claim is_selected(old rows, rows, on, width)
+
   for number in 0..width / group_size {
+    invariant is_selected(old rows, rows, on, number * group_size)
+
     pass = number * group_size
     (a, b, mask) =
       (group_at(rows, on.a, pass), group_at(rows, on.b, pass), group_at(rows, on.c, pass))
@@ -213,7 +276,12 @@ inline fn select(edit rows: Rows, on: Operands, width: Width) {
 // This is for a result that varies only with a. It needs no mask, since if a is fixed then so is
 // the result, and that's computed for just one group.
 inline fn each_word(edit rows: Rows, on: Operands, width: Width, change: fn(u64) -> u64) {
+  proved require on.a.outlasts(on.target, width), width <= group_size or on.a.varies()
+  claim is_combined(old rows, rows, on, width, (a, _) => change(a))
+
   for number in 0..width / group_size {
+    invariant is_combined(old rows, rows, on, number * group_size, (a, _) => change(a))
+
     pass = number * group_size
     var words: Group = [0; group_size]
     for k in 0..group_size { words[k] = rows[Int(on.a.place) + pass + k] }
@@ -229,11 +297,19 @@ inline fn each_word_as(
   format: Format,
   change: fn(Format, u64) -> u64,
 ) {
+  proved require on.a.outlasts(on.target, width), width <= group_size or on.a.varies()
+  claim is_combined(old rows, rows, on, width, (a, _) => change(format, a))
+
   with_format(format, known => each_word(edit rows, on, width, a => change(known, a)))
 }
 
 inline fn each_pair(edit rows: Rows, on: Operands, width: Width, combine: fn(u64, u64) -> u64) {
+  proved require on.a.outlasts(on.target, width), on.b.outlasts(on.target, width)
+  claim is_combined(old rows, rows, on, width, combine)
+
   for number in 0..width / group_size {
+    invariant is_combined(old rows, rows, on, number * group_size, combine)
+
     pass = number * group_size
     (a, b) = (group_at(rows, on.a, pass), group_at(rows, on.b, pass))
     var words: Group = [0; group_size]
@@ -249,6 +325,10 @@ inline fn each_pair_hoisting(
   width: Width,
   combine: fn(u64, u64) -> u64,
 ) {
+  proved require on.a.outlasts(on.target, width), on.b.outlasts(on.target, width)
+  proved require width <= group_size or on.a.varies() or on.b.varies()
+  claim is_combined(old rows, rows, on, width, combine)
+
   if on.b.fixed_word(rows) is some(b) {
     each_word(edit rows, on, width, a => combine(a, b))
   } else {
@@ -263,6 +343,9 @@ inline fn each_pair_as(
   format: Format,
   combine: fn(Format, u64, u64) -> u64,
 ) {
+  proved require on.a.outlasts(on.target, width), on.b.outlasts(on.target, width)
+  claim is_combined(old rows, rows, on, width, (a, b) => combine(format, a, b))
+
   with_format(format, known => each_pair(edit rows, on, width, (a, b) => combine(known, a, b)))
 }
 
@@ -270,21 +353,67 @@ inline fn each_clamped(
   edit rows: Rows,
   on: Operands,
   width: Width,
-  edit clamps: Group,
   combine: fn(u64, u64) -> Saturated,
-) {
+) -> Bool {
+  proved require on.a.outlasts(on.target, width), on.b.outlasts(on.target, width)
+  claim is_combined(old rows, rows, on, width, (a, b) => combine(a, b).word)
+  claim result == any_pair(old rows, on, width, (a, b) => combine(a, b).was_clamped)
+
+  var clamps: Group = [0; group_size]
   for number in 0..width / group_size {
+    invariant is_combined(old rows, rows, on, number * group_size, (a, b) => combine(a, b).word)
+    invariant has_bits(clamps)
+      == any_pair(old rows, on, number * group_size, (a, b) => combine(a, b).was_clamped)
+
     pass = number * group_size
     (a, b) = (group_at(rows, on.a, pass), group_at(rows, on.b, pass))
-    var words: Group = [0; group_size]
-    for k in 0..group_size {
-      outcome = combine(a[k], b[k])
-      words[k] = outcome.word
-      clamps[k] |= u64(outcome.was_clamped)
+    prove every k in 0..group_size {
+      a[k] == on.a.word(old rows, pass + k) and b[k] == on.b.word(old rows, pass + k)
     }
 
-    set_group(edit rows, on.target, pass, words)
+    set_group(edit rows, on.target, pass, clamp_group(a, b, edit clamps, combine))
   }
+
+  has_bits(clamps)
+}
+
+// If a lane is clamped, some word of clamps becomes nonzero.
+inline fn clamp_group(
+  a: Group,
+  b: Group,
+  edit clamps: Group,
+  combine: fn(u64, u64) -> Saturated,
+) -> Group {
+  claim every k in 0..group_size { result[k] == combine(a[k], b[k]).word }
+  claim has_bits(clamps)
+    == (has_bits(old clamps) or any k in 0..group_size { combine(a[k], b[k]).was_clamped })
+
+  var words: Group = [0; group_size]
+  for k in 0..group_size {
+    invariant every i in 0..k { words[i] == combine(a[i], b[i]).word }
+    invariant every i in 0..group_size {
+      (clamps[i] != 0) == ((old clamps)[i] != 0 or (i < k and combine(a[i], b[i]).was_clamped))
+    }
+
+    outcome = combine(a[k], b[k])
+    words[k] = outcome.word
+    clamps[k] |= u64(outcome.was_clamped)
+  }
+
+  words
+}
+
+inline fn has_bits(words: Group) -> Bool {
+  claim result == any k in 0..group_size { words[k] != 0 }
+
+  var bits: u64 = 0
+  for k in 0..group_size {
+    invariant (bits != 0) == any i in 0..k { words[i] != 0 }
+
+    bits |= words[k]
+  }
+
+  bits != 0
 }
 
 // These three compile the body once for each case, so that its masks and shifts are constants.
@@ -315,5 +444,53 @@ inline fn with_narrowing(narrowing: Narrowing, body: fn(Narrowing)) {
     :u64_to_u32 => body(:u64_to_u32)
     :i64_to_i32 => body(:i64_to_i32)
     :i64_to_u32 => body(:i64_to_u32)
+  }
+}
+
+// The claims on rows are written in the terms below.
+
+// The word that the row has for a pass, or 0 if no batch has such a pass.
+internal spec fn Row.word(self, rows: Rows, pass: Int) -> u64 {
+  if not 0 <= pass < max_width { return 0 }
+  rows[@place + if @varies() { pass } else { pass % group_size }]
+}
+
+// Whether the only change is that the row at the place has word_for(pass), for each of count
+// passes.
+internal spec fn is_written(
+  was: Rows,
+  now: Rows,
+  place: Int,
+  count: Int,
+  word_for: fn(Int) -> u64,
+) -> Bool {
+  every at in 0..padded_size {
+    now[at] == if place <= at < place + count { word_for(at - place) } else { was[at] }
+  }
+}
+
+// These three are about the whole groups among count passes.
+
+spec fn is_combined(
+  was: Rows,
+  now: Rows,
+  on: Operands,
+  count: Int,
+  combine: fn(u64, u64) -> u64,
+) -> Bool {
+  is_written(was, now, on.target, count / group_size * group_size, pass => {
+    combine(on.a.word(was, pass), on.b.word(was, pass))
+  })
+}
+
+spec fn is_selected(was: Rows, now: Rows, on: Operands, count: Int) -> Bool {
+  is_written(was, now, on.target, count / group_size * group_size, pass => {
+    masks.select(on.c.word(was, pass), on.a.word(was, pass), on.b.word(was, pass))
+  })
+}
+
+spec fn any_pair(rows: Rows, on: Operands, count: Int, is_so: fn(u64, u64) -> Bool) -> Bool {
+  any pass in 0..count / group_size * group_size {
+    is_so(on.a.word(rows, pass), on.b.word(rows, pass))
   }
 }

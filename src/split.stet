@@ -20,6 +20,9 @@ internal inline fn run_part(
   first: Passes,
   end: Passes,
 ) -> Bool fails OutsideMemory {
+  proved require (end - first) % group_size == 0
+  claim if succeeds { result == rows.compute returned true }
+
   if end <= first { return false }
 
   width = min(plan.width, end - first)
@@ -49,9 +52,11 @@ const most_parts = 128
 
 // How a stretch is shared among threads.
 internal data Split { passes: Passes, part_size: PartSize, window: Window }
+  where passes % group_size == 0 and part_size % group_size == 0
 
 // If the whole stretch has no window, the first half of it may.
 internal fn Split.of(plan: Plan, streams: Streams, allowed: Passes, memory_size: Size) -> Split? {
+  require allowed % group_size == 0
   claim if result is some(split) {
     0 < split.passes <= allowed and split.window.end <= memory_size
   }
@@ -85,6 +90,13 @@ internal fn Split.run(
 ) -> Bool fails OutsideMemory {
   require @window.end <= memory.size
 
+  // A proof can't follow calls onto other threads, so run_parts has the claim about each part's.
+  claim if succeeds {
+    result
+      == (merge_totals returned true
+        or any Split.run_parts(parts: done) returned _ { done.any(part => part.was_clamped) })
+  }
+
   // Only the first part starts from the totals so far.
   var parts = List<Part>()
   for number in 0..@passes.ceil_div(@part_size) {
@@ -108,7 +120,21 @@ internal fn Split.run(
   )
   if parts.last() is some(last) { registers = last.registers }
 
-  var was_clamped = parts.any(part => part.was_clamped)
+  merge_totals(plan, streams, edit words, edit registers, parts)
+    | parts.any(part => part.was_clamped)
+}
+
+// Returns whether any lane was clamped.
+inline fn merge_totals(
+  plan: Plan,
+  streams: Streams,
+  edit words: Rows,
+  edit registers: [u64; 16],
+  parts: [Part],
+) -> Bool fails OutsideMemory {
+  claim if succeeds { result == rows.compute returned true }
+
+  var was_clamped = false
   for kept in plan.totals {
     register = Int(kept.register)
     neutral = total.neutral_word(kept.merge, registers[register])
@@ -136,6 +162,9 @@ fn Split.run_parts(
   outside = Surroundings { below, above, above_start: @window.end }
   part_bytes = min(@part_size * @window.stride, inside.size)
   parallel.each_index(parts.size, number => {
+    claim Split.run_numbered.calls.size == 1
+    claim if succeeds { parts[number].was_clamped == rows.compute returned true }
+
     if number < most_parts and number <= inside.size and number * part_bytes < inside.size {
       @run_numbered(
         plan,
@@ -164,6 +193,8 @@ simd fn Split.run_numbered(
   edit own: [u8],
   outside: Surroundings,
 ) fails OutsideMemory {
+  claim if succeeds { part.was_clamped == rows.compute returned true }
+
   var words = copy shared_words
   around = Surroundings { ..outside, own_start: @start_of(number), seam: part.seam }
   (first, end) = (@first_pass_of(number), @first_pass_of(number + 1))

@@ -45,7 +45,7 @@ internal inline fn Workspace.prepare(
   memory_size: Size,
   passes: Passes,
 ) -> Passes {
-  claim result <= passes
+  claim result <= passes and result % group_size == 0
 
   edit streams = @streams.value
   var count = passes
@@ -97,34 +97,23 @@ internal inline fn Workspace.run(
   edit memory: [u8],
   allowed: Passes,
 ) -> Outcome fails OutsideMemory {
-  require allowed > 0
+  require allowed > 0, allowed % group_size == 0
   claim if succeeds { 0 < result.passes <= allowed }
-
-  edit words = @words.value
-  for given in plan.givens {
-    rows.fill(edit words, given.place, group_size, given.formula.value(registers))
+  claim if succeeds {
+    result.was_clamped
+      == (set_up returned true or Split.run returned true or run_alone returned true)
   }
 
+  edit words = @words.value
   streams = @streams.value
-  alone = Surroundings {}
   var passes = allowed
-  var was_clamped = not plan.setup.is_empty()
-    and batch.run(plan.setup, streams, edit words, edit memory, alone, 0, group_size, group_size)
+  var was_clamped = set_up(plan, streams, edit words, registers, edit memory)
   if allowed >= fewest_parts * plan.shortest_part
       and Split.of(plan, streams, allowed, memory.size) is some(split) {
     passes = split.passes
     was_clamped |= split.run(plan, streams, edit words, edit registers, edit memory)
   } else {
-    was_clamped |= run_part(
-      plan,
-      streams,
-      edit words,
-      edit registers,
-      edit memory,
-      alone,
-      0,
-      passes,
-    )
+    was_clamped |= run_alone(plan, streams, edit words, edit registers, edit memory, passes)
   }
 
   for counter in plan.counters {
@@ -132,4 +121,38 @@ internal inline fn Workspace.run(
   }
 
   Outcome { passes, was_clamped }
+}
+
+// Works out the values that are the same in every pass, and returns whether any lane was clamped.
+inline fn set_up(
+  plan: Plan,
+  streams: Streams,
+  edit words: Rows,
+  registers: [u64; 16],
+  edit memory: [u8],
+) -> Bool fails OutsideMemory {
+  claim if succeeds { result == rows.compute returned true }
+
+  for given in plan.givens {
+    rows.fill(edit words, given.place, group_size, given.formula.value(registers))
+  }
+
+  alone = Surroundings {}
+  not plan.setup.is_empty()
+    and batch.run(plan.setup, streams, edit words, edit memory, alone, 0, group_size, group_size)
+}
+
+// Runs the passes on this thread, and returns whether any lane was clamped.
+inline fn run_alone(
+  plan: Plan,
+  streams: Streams,
+  edit words: Rows,
+  edit registers: [u64; 16],
+  edit memory: [u8],
+  passes: Passes,
+) -> Bool fails OutsideMemory {
+  proved require passes % group_size == 0
+  claim if succeeds { result == rows.compute returned true }
+
+  run_part(plan, streams, edit words, edit registers, edit memory, Surroundings {}, 0, passes)
 }

@@ -4,11 +4,14 @@ import ./instruction { Operation, Register }
 import ./meaning { has_to_clamp, result_of }
 import ./trace { Trace }
 
-// The nodes hold the total at each point in a pass. The merge combines two parts of it.
-internal data Total { register: Register, merge: Operation, nodes: List<Size> }
+// An operation that combines two parts of a total.
+internal type Merge = Operation where merge_of(it, true) == it
+
+// The nodes hold the total at each point in a pass.
+internal data Total { register: Register, merge: Merge, nodes: List<Size> }
 
 // A word that adds nothing to a total that started as the first one.
-internal inline fn neutral_word(merge: Operation, first: u64) -> u64 {
+internal inline fn neutral_word(merge: Merge, first: u64) -> u64 {
   if merge is :minimum(_) | :maximum(_) | :and_bits { first } else { 0 }
 }
 
@@ -27,13 +30,13 @@ internal fn totals_of(trace: Trace) -> List<Total>? {
 // Nothing but the total's next step may see it, since a part of it isn't what the program would
 // see.
 fn follow(trace: Trace, register: Register, start: Size) -> Total? {
-  var nodes: List<Size> = [start], latest = start, merge: Operation? = none
+  var nodes: List<Size> = [start], latest = start, merge: Merge? = none
   for position, node in trace.nodes {
     if not node.inputs.any(input => nodes.has(input)) { continue }
     if node.inputs.filter(input => nodes.has(input)) != [latest] { return none }
 
     :compute(operation) = node.work else return none
-    needed = try merge_of(operation, total_is_a: node.inputs.first() == latest)
+    needed = try Merge.of(try merge_of(operation, total_is_a: node.inputs.first() == latest))
     if (merge else needed) != needed { return none }
 
     (latest, merge) = (position, needed)
@@ -68,16 +71,12 @@ spec fn joined(operation: Operation, a: Running, b: Running) -> Running {
   }
 }
 
-spec fn is_merge(merge: Operation) -> Bool { merge_of(merge, true) == merge }
-
 // Parts can be merged in any order.
-pub proof fn merges_commute(merge: Operation, a: Running, b: Running) {
-  require is_merge(merge)
+pub proof fn merges_commute(merge: Merge, a: Running, b: Running) {
   claim joined(merge, a, b) == joined(merge, b, a)
 }
 
-pub proof fn merges_associate(merge: Operation, a: Running, b: Running, c: Running) {
-  require is_merge(merge)
+pub proof fn merges_associate(merge: Merge, a: Running, b: Running, c: Running) {
   claim joined(merge, joined(merge, a, b), c) == joined(merge, a, joined(merge, b, c))
 
   if merge is :add(format) | :add_saturating(format) | :minimum(format) | :maximum(format) {
@@ -89,9 +88,7 @@ pub proof fn merges_associate(merge: Operation, a: Running, b: Running, c: Runni
 }
 
 // A part that has had no terms yet adds nothing.
-pub proof fn neutral_adds_nothing(merge: Operation, first: u64) {
-  require is_merge(merge)
-
+pub proof fn neutral_adds_nothing(merge: Merge, first: u64) {
   spec (start, neutral) = (Running { word: first }, Running { word: neutral_word(merge, first) })
   claim joined(merge, start, neutral) == start
   claim joined(merge, neutral, neutral) == neutral
@@ -101,7 +98,7 @@ pub proof fn neutral_adds_nothing(merge: Operation, first: u64) {
 pub proof fn any_part_can_take_a_term(
   operation: Operation,
   total_is_a: Bool,
-  merge: Operation,
+  merge: Merge,
   part: Running,
   rest: Running,
   term: Running,
@@ -109,7 +106,6 @@ pub proof fn any_part_can_take_a_term(
   require merge_of(operation, total_is_a) == merge
 
   spec whole = joined(merge, rest, part)
-  claim is_merge(merge)
   claim if total_is_a {
     joined(operation, whole, term) == joined(merge, rest, joined(operation, part, term))
   } else {
