@@ -3,8 +3,8 @@ import ./instruction { Operation, is_computation }
 import ./progression { Passes, Stream }
 import ./rows { Operands, Row, RowStart, Rows, Width, group_size }
 import ./total { Merge }
-import ./trace { TransferNumber, max_transfers }
-import ./transfer { OutsideMemory }
+import ./trace { Transfer, TransferNumber, are_pair }
+import ./transfer
 import ./window { Surroundings }
 
 internal type Action =
@@ -18,30 +18,51 @@ internal data Step { action: Action, on: Operands }
 
 // Whether the step's rows are laid out so that it can be done for that many passes at a time.
 internal fn Step.suits(self, width: Width) -> Bool {
+  :compute(operation) = @action else return true
+  is_computation(operation) and @on.suit(operation, width)
+}
+
+// Whether the step's loads or stores are among the loop's.
+internal fn Step.is_among(self, transfers: [Transfer]) -> Bool {
   match @action {
-    :compute(operation) => is_computation(operation) and @on.suit(operation, width)
-    else => true
+    :compute(_) | :ramp => true
+    :load(number) => number < transfers.size
+    :store(number) => number < transfers.size and transfers[number].is_store
+    :store_pair(number) => transfers.get(number) is some(first)
+      and transfers.get(number + 1) is some(second)
+      and first.is_store
+      and second.is_store
+      and are_pair(first, second)
   }
 }
 
-// There's a stream for each of the loop's loads and stores.
-internal type Streams = [Stream; max_transfers]
+// The same, once the registers have given each of those a stream.
+internal spec fn Step.has_streams(self, streams: [Stream]) -> Bool {
+  match @action {
+    :compute(_) | :ramp => true
+    :load(number) => number < streams.size
+    :store(number) => number < streams.size and streams[number].is_store
+    :store_pair(number) =>
+      number + 1 < streams.size and streams[number].pairs_with(streams[number + 1])
+  }
+}
 
 // Runs the passes from first up to end, and returns whether any lane was clamped.
 internal simd fn run(
   steps: [Step],
-  streams: Streams,
+  streams: [Stream],
   edit words: Rows,
   edit own: [u8],
   around: Surroundings,
   first: Passes,
   end: Passes,
   max_width: Width,
-) -> Bool fails OutsideMemory {
+) -> Bool {
   require max_width > 0
   proved require max_width % group_size == 0, (end - first) % group_size == 0
-  proved require every step in steps { step.suits(max_width) }
-  claim if succeeds { result == rows.compute returned true }
+  proved require every step in steps { step.suits(max_width) and step.has_streams(streams) }
+  proved require every stream in streams { around.allow(own.size, stream, first, end) }
+  claim result == rows.compute returned true
 
   var was_clamped = false
   for pass in first..end by max_width {
@@ -73,15 +94,9 @@ internal simd fn run(
 }
 
 // Merges a total's row into its first word, and returns whether any lane was clamped.
-internal simd fn merge(
-  operation: Merge,
-  streams: Streams,
-  edit words: Rows,
-  place: RowStart,
-  width: Width,
-) -> Bool fails OutsideMemory {
+internal simd fn merge(operation: Merge, edit words: Rows, place: RowStart, width: Width) -> Bool {
   proved require width % group_size == 0
-  claim if succeeds { result == rows.compute returned true }
+  claim result == rows.compute returned true
 
   neutral = total.neutral_word(operation, words[place])
   var was_clamped = false, left = width, no_memory = List<u8>()
@@ -99,16 +114,7 @@ internal simd fn merge(
     left -= moved
     on = Operands { target: place, a: Row.varying(place), b: Row.varying(place + u16(left)) }
     (step, count) = (Step { action: :compute(operation), on }, max(moved, group_size))
-    was_clamped |= run(
-      [step],
-      streams,
-      edit words,
-      edit no_memory,
-      Surroundings {},
-      0,
-      count,
-      count,
-    )
+    was_clamped |= run([step], [], edit words, edit no_memory, Surroundings {}, 0, count, count)
   }
 
   was_clamped

@@ -3,9 +3,9 @@ import ./progression { Progression }
 test "a batch loads, computes and stores, at any stride" {
   stride = each(8, 9, -8)
   amount = each(u8(1), 200)
-  var streams = [Stream {}; max_transfers], words = rows.empty()
+  var words = rows.empty()
   addresses = Progression { start: if stride < 0 { 184 } else { 0 }, stride }
-  streams[0] = Stream { addresses, access: :bytes8 }
+  streams = [Stream { addresses, access: :bytes8, is_store: true }]
   rows.set_group(edit words, 0, 0, [u64(amount) * 0x0101_0101_0101_0101; group_size])
   on = Operands { target: 8, a: Row.varying(8), b: Row { place: 0 } }
   steps = [
@@ -19,15 +19,4 @@ test "a batch loads, computes and stores, at any stride" {
   for i, byte in bytes {
     expect byte == if i % stride.abs() == 8 { i } else { min(i + amount, 255) }
   }
-
-  expect run(
-    steps,
-    streams,
-    edit words,
-    edit bytes,
-    Surroundings {},
-    0,
-    32,
-    16,
-  ) fails OutsideMemory { .. }
 }

@@ -111,24 +111,24 @@ simd fn Core.advance(edit self, program: Program, start: Progress, max_waits: Si
     decreases cycles_left
 
     instruction = program.instructions[position]
-    position = {
-      if instruction.plan is some(number)
-          and cycles_left <= paused_until[number % 4]
-          and program.plans.get(number) is some(plan) {
-        match @run_stretch(plan, cycles_left) {
-          :ran(passes, next) => {
-            cycles_left -= passes * plan.cost.cycles
-            instructions += passes * plan.cost.instructions
-            position = next
-            continue
-          }
-          :wait(passes) => {
-            if waits_left is some(left) { waits_left = Size.of(left - 1) else break }
-            paused_until[number % 4] = cycles_left - passes * plan.cost.cycles
-          }
+    if instruction.plan is some(number)
+        and cycles_left <= paused_until[number % 4]
+        and program.plans.get(number) is some(plan) {
+      match @run_stretch(plan, cycles_left) {
+        :ran(passes, next) => {
+          cycles_left -= passes * plan.cost.cycles
+          instructions += passes * plan.cost.instructions
+          position = next
+          continue
+        }
+        :wait(passes) => {
+          if waits_left is some(left) { waits_left = Size.of(left - 1) else break }
+          paused_until[number % 4] = cycles_left - passes * plan.cost.cycles
         }
       }
+    }
 
+    position = {
       if instruction.cycles > cycles_left { fail FaultReason.out_of_cycles }
       @execute(instruction, position + 1)
     } catch reason {
@@ -148,12 +148,10 @@ const longest_pause = 64
 // Either some passes were run, and led to a position, or it's no use trying for some passes.
 type Attempt = ran(Passes, Size) | wait(Passes)
 
-simd fn Core.run_stretch(edit self, plan: Plan, cycles_left: Int) -> Attempt fails FaultReason {
+simd fn Core.run_stretch(edit self, plan: Plan, cycles_left: Int) -> Attempt {
   require cycles_left >= 0
   claim @flags.saturated == (old @flags.saturated or a_batch_clamped())
-  claim if succeeds and result is :ran(passes, _) {
-    passes > 0 and passes * plan.cost.cycles <= cycles_left
-  }
+  claim if result is :ran(passes, _) { passes > 0 and passes * plan.cost.cycles <= cycles_left }
 
   forecast = stretch.forecast(plan, @registers) else return :wait(longest_pause)
   if forecast.whole < group_size { return :wait(forecast.whole) }
@@ -165,11 +163,7 @@ simd fn Core.run_stretch(edit self, plan: Plan, cycles_left: Int) -> Attempt fai
   allowed = workspace.prepare(plan, @registers, @memory.size, affordable)
   if allowed == 0 { return :wait(min(forecast.whole, longest_pause)) }
 
-  // The addresses have been tested, so only a bug could make this fail.
-  outcome = workspace.run(plan, edit @registers, edit @memory, allowed) catch outside {
-    fail :bad_address(u64.wrap(outside.address))
-  }
-
+  outcome = workspace.run(plan, edit @registers, edit @memory, allowed)
   count = outcome.passes
   (left, right) = (forecast.left.at(count - 1), forecast.right.at(count - 1))
   @flags = Flags {

@@ -2,7 +2,7 @@
 import ./batch { Action, Step }
 import ./formula { Formula }
 import ./instruction { Register }
-import ./progression { Passes }
+import ./progression { Passes, Stream }
 import ./route { Route, max_hops }
 import ./rows { Operands, Place, Row, RowStart, Width, group_size }
 import ./total { Merge, Total }
@@ -47,8 +47,8 @@ internal type Plan {
   internal totals: List<TotalRow> = [],
 } where width >= 2 * group_size and transfers.size <= max_transfers
   claim @width % group_size == 0
-  claim every step in @setup { step.suits(group_size) }
-  claim every step in @steps { step.suits(@width) }
+  claim every step in @setup { step.suits(group_size) and step.is_among(@transfers) }
+  claim every step in @steps { step.suits(@width) and step.is_among(@transfers) }
 
 // Returns none if the passes can't be run side by side.
 internal fn Plan.of(route: Route) -> Plan? {
@@ -85,9 +85,10 @@ internal fn Plan.of(route: Route) -> Plan? {
       :carried(_) | :nothing => continue
     }
 
-    // The layout isn't proved, so it's checked. A loop that failed would just be run slowly.
+    // The steps aren't proved, so they're checked. A loop that failed would just be run slowly.
     step = Step { action, on }
     if not step.suits(if node.is_fixed { group_size } else { plan.width }) { return none }
+    if not step.is_among(plan.transfers) { return none }
     if node.is_fixed { plan.setup.push(step) } else { plan.steps.push(step) }
   }
 
@@ -117,6 +118,35 @@ internal fn Plan.of(route: Route) -> Plan? {
   }
 
   plan
+}
+
+// Whether the registers give the plan's loads and stores these streams.
+internal spec fn Plan.gives(self, streams: [Stream], registers: [u64; 16]) -> Bool {
+  streams.size == @transfers.size
+    and every number, transfer in @transfers { transfer.stream(registers) == streams[number] }
+}
+
+internal spec fn Plan.can_use(self, streams: [Stream]) -> Bool {
+  (every step in @setup { step.has_streams(streams) })
+    and every step in @steps { step.has_streams(streams) }
+}
+
+internal proof fn Plan.can_use_its_own(self, streams: [Stream], registers: [u64; 16]) {
+  require @gives(streams, registers)
+  claim @can_use(streams)
+
+  prove every step in @setup { step.has_streams(streams) } by {
+    finds_its_streams(self, step, streams, registers)
+  }
+
+  prove every step in @steps { step.has_streams(streams) } by {
+    finds_its_streams(self, step, streams, registers)
+  }
+}
+
+proof fn finds_its_streams(plan: Plan, step: Step, streams: [Stream], registers: [u64; 16]) {
+  require plan.gives(streams, registers), step.is_among(plan.transfers)
+  claim step.has_streams(streams)
 }
 
 fn cost_of(route: Route) -> PassCost? {

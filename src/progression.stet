@@ -76,7 +76,7 @@ internal inline fn Stream.span(self, count: Passes) -> Span {
 
 // Returns how many of count passes come before the first that reaches outside memory.
 internal inline fn Stream.passes_inside(self, memory_size: Size, count: Passes) -> Passes {
-  claim result <= count and @stays_inside(memory_size, result)
+  claim result <= count and @stays_within(0, result, 0, memory_size)
   claim result == count or not @is_within(result, 0, memory_size)
 
   span = @span(count)
@@ -130,8 +130,19 @@ internal spec fn Stream.avoids(self, pass: Int, low: Int, high: Int) -> Bool {
   @address(pass) + @access.size <= low or high <= @address(pass)
 }
 
-internal spec fn Stream.stays_inside(self, memory_size: Int, count: Int) -> Bool {
-  every pass in 0..count { @is_within(pass, 0, memory_size) }
+internal spec fn Stream.stays_within(self, first: Int, end: Int, low: Int, high: Int) -> Bool {
+  every pass in first..end { @is_within(pass, low, high) }
+}
+
+// Whether the two store words by turns, with no gaps.
+internal spec fn Stream.pairs_with(self, next: Stream) -> Bool {
+  @is_store
+    and next.is_store
+    and @access == :bytes8
+    and next.access == :bytes8
+    and @addresses.stride == 16
+    and next.addresses.stride == 16
+    and next.addresses.start == @addresses.start + 8
 }
 
 // Whether both only load, or else `earlier` shares no byte with what `later` touches in the passes

@@ -1,27 +1,27 @@
 // Splits a long stretch of a loop into parts, and runs those on several threads.
 import parallel
-import ./batch { Streams }
+import ./batch
 import ./plan { PartSize, Plan }
-import ./progression { Passes }
+import ./progression { Passes, Stream }
 import ./rows { Rows, group_size }
 import ./total
-import ./transfer { OutsideMemory }
 import ./window { Surroundings, Window }
 
 // Runs the passes from first up to end. It updates each register but the counters, and returns
 // whether any lane was clamped.
 internal inline fn run_part(
   plan: Plan,
-  streams: Streams,
+  streams: [Stream],
   edit words: Rows,
   edit registers: [u64; 16],
   edit own: [u8],
   around: Surroundings,
   first: Passes,
   end: Passes,
-) -> Bool fails OutsideMemory {
-  proved require (end - first) % group_size == 0
-  claim if succeeds { result == rows.compute returned true }
+) -> Bool {
+  proved require (end - first) % group_size == 0, plan.can_use(streams)
+  proved require every stream in streams { around.allow(own.size, stream, first, end) }
+  claim result == rows.compute returned true
 
   if end <= first { return false }
 
@@ -39,7 +39,7 @@ internal inline fn run_part(
   }
 
   for kept in plan.totals {
-    was_clamped |= batch.merge(kept.merge, streams, edit words, kept.place, width)
+    was_clamped |= batch.merge(kept.merge, edit words, kept.place, width)
     registers[Int(kept.register)] = words[kept.place]
   }
 
@@ -52,14 +52,19 @@ const most_parts = 128
 
 // How a stretch is shared among threads.
 internal data Split { passes: Passes, part_size: PartSize, window: Window }
-  where passes % group_size == 0 and part_size % group_size == 0
+  where passes % group_size == 0
+    and part_size % group_size == 0
+    and passes <= most_parts * part_size
 
 // If the whole stretch has no window, the first half of it may.
-internal fn Split.of(plan: Plan, streams: Streams, allowed: Passes, memory_size: Size) -> Split? {
+internal fn Split.of(plan: Plan, streams: [Stream], allowed: Passes, memory_size: Size) -> Split? {
   require allowed % group_size == 0
+  proved require every stream in streams { stream.stays_within(0, allowed, 0, memory_size) }
   claim if result is some(split) {
     0 < split.passes <= allowed and split.window.end <= memory_size
   }
+
+  claim if result is some(split) { split.suits(streams, memory_size) }
 
   var passes = allowed
   while passes >= fewest_parts * plan.shortest_part {
@@ -67,7 +72,7 @@ internal fn Split.of(plan: Plan, streams: Streams, allowed: Passes, memory_size:
 
     part_size =
       try PartSize.of(max(plan.shortest_part, passes.ceil_div(most_parts)).round_up(group_size))
-    if Window.of(streams.first_items(plan.transfers.size), passes, memory_size) is some(window)
+    if Window.of(streams, passes, memory_size) is some(window)
         and window.overhang <= part_size * window.stride / 4 {
       return Split { passes, part_size, window }
     }
@@ -78,28 +83,35 @@ internal fn Split.of(plan: Plan, streams: Streams, allowed: Passes, memory_size:
   none
 }
 
-data Part { registers: [u64; 16], seam: List<u8>, was_clamped: Bool = false }
+data Part {
+  registers: [u64; 16],
+  seam: List<u8>,
+  was_clamped: Bool = false,
+  has_run: ProofOnly<Bool> = proof_only(false),
+}
 
 internal fn Split.run(
   self,
   plan: Plan,
-  streams: Streams,
+  streams: [Stream],
   edit words: Rows,
   edit registers: [u64; 16],
   edit memory: [u8],
-) -> Bool fails OutsideMemory {
+) -> Bool {
   require @window.end <= memory.size
+  proved require plan.can_use(streams), @suits(streams, memory.size)
 
-  // A proof can't follow calls onto other threads, so run_parts has the claim about each part's.
-  claim if succeeds {
-    result
-      == (merge_totals returned true
-        or any Split.run_parts(parts: done) returned _ { done.any(part => part.was_clamped) })
-  }
+  // A proof can't follow calls onto other threads, so run_numbered has the claim about each part's.
+  claim result
+    == (merge_totals returned true
+      or any Split.run_parts(parts: done) returned _ { done.any(part => part.was_clamped) })
 
   // Only the first part starts from the totals so far.
   var parts = List<Part>()
   for number in 0..@passes.ceil_div(@part_size) {
+    invariant parts.size == number
+    invariant every i, part in parts { part.seam.size == @seam_size(i) }
+
     seam = memory[@start_of(number + 1)..@window.end].first_items(@window.overhang)
     parts.push(Part { registers, seam })
     for kept in plan.totals {
@@ -120,19 +132,17 @@ internal fn Split.run(
   )
   if parts.last() is some(last) { registers = last.registers }
 
-  merge_totals(plan, streams, edit words, edit registers, parts)
-    | parts.any(part => part.was_clamped)
+  merge_totals(plan, edit words, edit registers, parts) | parts.any(part => part.was_clamped)
 }
 
 // Returns whether any lane was clamped.
 inline fn merge_totals(
   plan: Plan,
-  streams: Streams,
   edit words: Rows,
   edit registers: [u64; 16],
   parts: [Part],
-) -> Bool fails OutsideMemory {
-  claim if succeeds { result == rows.compute returned true }
+) -> Bool {
+  claim result == rows.compute returned true
 
   var was_clamped = false
   for kept in plan.totals {
@@ -142,7 +152,7 @@ inline fn merge_totals(
       words[number] = parts.get(number)?.registers[register] else neutral
     }
 
-    was_clamped |= batch.merge(kept.merge, streams, edit words, 0, most_parts)
+    was_clamped |= batch.merge(kept.merge, edit words, 0, most_parts)
     registers[register] = words[0]
   }
 
@@ -152,18 +162,24 @@ inline fn merge_totals(
 fn Split.run_parts(
   self,
   plan: Plan,
-  streams: Streams,
+  streams: [Stream],
   words: Rows,
   edit parts: [Part],
   below: [u8],
   edit inside: [u8],
   above: [u8],
-) fails OutsideMemory {
+) {
+  proved require below.size == @window.start, inside.size == @window.end - @window.start
+  proved require plan.can_use(streams), @suits(streams, @window.end + above.size)
+  proved require parts.size == @passes.ceil_div(@part_size)
+  proved require every number, part in parts { part.seam.size == @seam_size(number) }
+  claim every part in parts { part.has_run }
+
   outside = Surroundings { below, above, above_start: @window.end }
   part_bytes = min(@part_size * @window.stride, inside.size)
   parallel.each_index(parts.size, number => {
-    claim Split.run_numbered.calls.size == 1
-    claim if succeeds { parts[number].was_clamped == rows.compute returned true }
+    invariant every i in 0..number { parts[i].has_run }
+    invariant every i in number..parts.size { parts[i].seam.size == @seam_size(i) }
 
     if number < most_parts and number <= inside.size and number * part_bytes < inside.size {
       @run_numbered(
@@ -186,20 +202,25 @@ fn Split.run_parts(
 simd fn Split.run_numbered(
   self,
   plan: Plan,
-  streams: Streams,
+  streams: [Stream],
   shared_words: Rows,
   number: Size,
   edit part: Part,
   edit own: [u8],
   outside: Surroundings,
-) fails OutsideMemory {
-  claim if succeeds { part.was_clamped == rows.compute returned true }
+) {
+  proved require outside.below.size == @window.start, outside.above_start == @window.end
+  proved require plan.can_use(streams), @suits(streams, @window.end + outside.above.size)
+  proved require own.size == @start_of(number + 1) - @start_of(number)
+  proved require part.seam.size == @seam_size(number)
+  claim part.has_run and part.was_clamped == rows.compute returned true
 
   var words = copy shared_words
   around = Surroundings { ..outside, own_start: @start_of(number), seam: part.seam }
   (first, end) = (@first_pass_of(number), @first_pass_of(number + 1))
   part.was_clamped =
     run_part(plan, streams, edit words, edit part.registers, edit own, around, first, end)
+  part.has_run = proof_only(true)
 }
 
 inline fn Split.first_pass_of(self, number: Int) -> Passes {
@@ -209,4 +230,17 @@ inline fn Split.first_pass_of(self, number: Int) -> Passes {
 // The address of a part's first byte.
 inline fn Split.start_of(self, number: Int) -> Size {
   min(@window.start + @first_pass_of(number) * @window.stride, @window.end)
+}
+
+// Whether every stream stays inside memory, and keeps to the window.
+internal spec fn Split.suits(self, streams: [Stream], memory_size: Int) -> Bool {
+  memory_size <= 1 << 56
+    and @window.end == min(@window.start_of(@passes), memory_size)
+    and every stream in streams {
+      stream.stays_within(0, @passes, 0, memory_size) and @window.is_kept_by(stream, @passes)
+    }
+}
+
+spec fn Split.seam_size(self, number: Int) -> Int {
+  min(@window.overhang, @window.end - @start_of(number + 1))
 }

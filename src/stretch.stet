@@ -1,17 +1,16 @@
 // Runs a stretch of a planned loop. That's as many passes as are known in advance to keep to their
 // route, stay inside memory and the cycle limit, and not depend on each other. The core does the
 // rest an instruction at a time, so it's always the one to meet a fault.
-import ./batch { Streams }
+import ./batch
 import ./plan { Plan }
-import ./progression { Passes, Progression, Stream, max_passes }
+import ./progression { Passes, Progression, Stream, max_passes, never_clash }
 import ./rows { Rows, Width, group_size }
 import ./split { Split, fewest_parts, run_part }
 import ./trace { Test, max_transfers }
-import ./transfer { OutsideMemory }
 import ./window { Surroundings }
 
 // A core keeps this between runs, since making one would take longer than a short run does.
-internal type Workspace { words: Box<Rows>, streams: Box<Streams> }
+internal type Workspace { words: Box<Rows>, streams: Box<[Stream; max_transfers]> }
 
 internal fn Workspace.new() -> Workspace {
   Workspace { words: Box.of(rows.empty()), streams: Box.of([Stream {}; max_transfers]) }
@@ -46,23 +45,55 @@ internal inline fn Workspace.prepare(
   passes: Passes,
 ) -> Passes {
   claim result <= passes and result % group_size == 0
+  claim if result > 0 { @is_ready(plan, registers, memory_size, result) }
+  claim every hazard in plan.hazards {
+    never_clash(@streams.value[hazard.earlier], @streams.value[hazard.later], result, plan.width)
+  }
 
   edit streams = @streams.value
   var count = passes
   for number, transfer in plan.transfers {
     invariant count <= passes
+    invariant every i in 0..number {
+      plan.transfers[i].stream(registers) == streams[i]
+        and streams[i].stays_within(0, count, 0, memory_size)
+    }
 
     stream = transfer.stream(registers) else return 0
     count = stream.passes_inside(memory_size, count)
     streams[number] = stream
   }
 
-  for hazard in plan.hazards {
+  spec inside = count
+  for done, hazard in plan.hazards {
+    invariant count <= inside
+    invariant every i in 0..done {
+      never_clash(
+        streams[plan.hazards[i].earlier],
+        streams[plan.hazards[i].later],
+        count,
+        plan.width,
+      )
+    }
+
     count = independent_passes(streams[hazard.earlier], streams[hazard.later], count, plan.width)
     if count == 0 { break }
   }
 
   count - count % group_size
+}
+
+// Whether the streams are the plan's, and stay inside memory for that many passes.
+internal spec fn Workspace.is_ready(
+  self,
+  plan: Plan,
+  registers: [u64; 16],
+  memory_size: Int,
+  passes: Int,
+) -> Bool {
+  streams = @streams.value[..plan.transfers.size]
+  plan.gives(streams, registers)
+    and every stream in streams { stream.stays_within(0, passes, 0, memory_size) }
 }
 
 // Streams that meet sooner or later may stay apart for a shorter stretch.
@@ -72,7 +103,7 @@ inline fn independent_passes(
   count: Passes,
   width: Width,
 ) -> Passes {
-  claim result <= count
+  claim result <= count and never_clash(earlier, later, result, width)
 
   if progression.can_overtake(earlier, later, count, width) { return count }
 
@@ -96,16 +127,16 @@ internal inline fn Workspace.run(
   edit registers: [u64; 16],
   edit memory: [u8],
   allowed: Passes,
-) -> Outcome fails OutsideMemory {
+) -> Outcome {
   require allowed > 0, allowed % group_size == 0
-  claim if succeeds { 0 < result.passes <= allowed }
-  claim if succeeds {
-    result.was_clamped
-      == (set_up returned true or Split.run returned true or run_alone returned true)
-  }
+  proved require @is_ready(plan, registers, memory.size, allowed)
+  claim 0 < result.passes <= allowed
+  claim result.was_clamped
+    == (set_up returned true or Split.run returned true or run_alone returned true)
 
   edit words = @words.value
-  streams = @streams.value
+  streams = @streams.value[..plan.transfers.size]
+  proof plan.can_use_its_own(streams, registers)
   var passes = allowed
   var was_clamped = set_up(plan, streams, edit words, registers, edit memory)
   if allowed >= fewest_parts * plan.shortest_part
@@ -126,12 +157,14 @@ internal inline fn Workspace.run(
 // Works out the values that are the same in every pass, and returns whether any lane was clamped.
 inline fn set_up(
   plan: Plan,
-  streams: Streams,
+  streams: [Stream],
   edit words: Rows,
   registers: [u64; 16],
   edit memory: [u8],
-) -> Bool fails OutsideMemory {
-  claim if succeeds { result == rows.compute returned true }
+) -> Bool {
+  proved require plan.can_use(streams)
+  proved require every stream in streams { stream.stays_within(0, group_size, 0, memory.size) }
+  claim result == rows.compute returned true
 
   for given in plan.givens {
     rows.fill(edit words, given.place, group_size, given.formula.value(registers))
@@ -145,14 +178,15 @@ inline fn set_up(
 // Runs the passes on this thread, and returns whether any lane was clamped.
 inline fn run_alone(
   plan: Plan,
-  streams: Streams,
+  streams: [Stream],
   edit words: Rows,
   edit registers: [u64; 16],
   edit memory: [u8],
   passes: Passes,
-) -> Bool fails OutsideMemory {
-  proved require passes % group_size == 0
-  claim if succeeds { result == rows.compute returned true }
+) -> Bool {
+  proved require passes % group_size == 0, plan.can_use(streams)
+  proved require every stream in streams { stream.stays_within(0, passes, 0, memory.size) }
+  claim result == rows.compute returned true
 
   run_part(plan, streams, edit words, edit registers, edit memory, Surroundings {}, 0, passes)
 }

@@ -185,10 +185,10 @@ fn Trace.store(edit self, transfer: Transfer, value: Value) {
   @nodes.push(node)
 }
 
-fn are_pair(first: Transfer, second: Transfer) -> Bool {
+internal fn are_pair(first: Transfer, second: Transfer) -> Bool {
   [first, second].all(
     transfer => transfer.access == :bytes8 and transfer.address.stride == Formula.of_word(16)
-  ) and second.address.start.minus(first.address.start) == Formula.of_word(8)
+  ) and second.address.start == first.address.start.plus(Formula.of_word(8))
 }
 
 fn Trace.add_transfer(edit self, take transfer: Transfer) -> TransferNumber {

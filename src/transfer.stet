@@ -4,8 +4,6 @@ import ./progression { Passes, Stream }
 import ./rows { Group, Operands, Place, Row, Rows, Width, group_size }
 import ./window { Surroundings }
 
-internal data OutsideMemory { address: Int }
-
 // Memory is asked for a batch or two ahead, so that it arrives while this one is being computed.
 const line_size = 64
 const prefetch_distance = 2048
@@ -21,6 +19,8 @@ internal inline fn load(
   first: Passes,
   width: Width,
 ) {
+  proved require around.allow(own.size, stream, first, first + width)
+
   bytes = around.bytes_from(own, stream.addresses.at(first))
 
   // Each of the common shapes gets vector code of its own.
@@ -77,6 +77,8 @@ fn load_singly(
   first: Passes,
   width: Width,
 ) {
+  proved require around.allow(own.size, stream, first, first + width)
+
   lowest = min(
     stream.addresses.at(first),
     stream.addresses.at(first) + stream.addresses.stride * (width - 1),
@@ -84,9 +86,10 @@ fn load_singly(
   bytes = around.bytes_from(own, lowest)
   for pass in 0..width {
     address = stream.addresses.at(first) + stream.addresses.stride * pass
+    prove address == stream.address(first + pass)
     word = memory.load(bytes, stream.access, u64.wrap(address - lowest))
       else around.load(own, stream.access, address)
-    words[Int(target) + pass] = word else fail OutsideMemory { address }
+    words[Int(target) + pass] = word else never
   }
 }
 
@@ -99,6 +102,8 @@ internal inline fn store(
   first: Passes,
   width: Width,
 ) {
+  proved require stream.stays_within(first, first + width, own_start, own_start + own.size)
+
   offset = stream.addresses.at(first) - own_start
   is_done = match (stream.access, stream.addresses.stride) {
     (:bytes8, 8) => store_groups(words, source, edit own, offset, width, :bytes8, 8)
@@ -153,16 +158,12 @@ fn store_singly(
   first: Passes,
   width: Width,
 ) {
+  proved require stream.stays_within(first, first + width, own_start, own_start + own.size)
+
   for pass in 0..width {
     address = stream.addresses.at(first) + stream.addresses.stride * pass
-    if not memory.store(
-      edit own,
-      stream.access,
-      u64.wrap(address - own_start),
-      words[source.index(pass)],
-    ) {
-      fail OutsideMemory { address }
-    }
+    prove address == stream.address(first + pass)
+    memory.store_at(edit own, stream.access, address - own_start, words[source.index(pass)])
   }
 }
 
@@ -176,10 +177,9 @@ internal inline fn store_pairs(
   first: Passes,
   width: Width,
 ) {
-  address = stream.addresses.at(first)
-  (offset, groups) = (address - own_start, width / group_size)
-  if not 0 <= offset <= own.size - 16 * groups * group_size { fail OutsideMemory { address } }
+  require 0 <= stream.addresses.at(first) - own_start <= own.size - 16 * width
 
+  (offset, groups) = (stream.addresses.at(first) - own_start, width / group_size)
   for number in 0..groups {
     pass = number * group_size
     prefetch_group(own, offset + 16 * pass, 16)

@@ -81,6 +81,8 @@ internal inline fn Surroundings.bytes_from(self, own: [u8], address: Int) -> [u8
 
 // Loads a number whose bytes may be in different pieces.
 internal fn Surroundings.load(self, own: [u8], access: Access, address: Int) -> u64? {
+  claim if @has_all(own.size, address, access.size) { result is not none }
+
   at = try Size.of(address)
   if memory.load(@bytes_from(own, at), access, 0) is some(word) { return word }
 
@@ -90,4 +92,29 @@ internal fn Surroundings.load(self, own: [u8], access: Access, address: Int) -> 
   }
 
   word
+}
+
+spec fn Surroundings.has(self, own_size: Int, address: Int) -> Bool {
+  @own_start <= address < @own_start + own_size + @seam.size
+    or 0 <= address < @below.size
+    or @above_start <= address < @above_start + @above.size
+}
+
+spec fn Surroundings.has_all(self, own_size: Int, address: Int, size: Int) -> Bool {
+  address + size <= 1 << 56 and every at in address..address + size { @has(own_size, at) }
+}
+
+// Whether, in the passes from first up to end, the stream stores only to the thread's own bytes, or
+// loads only what the thread can read.
+internal spec fn Surroundings.allow(
+  self,
+  own_size: Int,
+  stream: Stream,
+  first: Int,
+  end: Int,
+) -> Bool {
+  every pass in first..end {
+    @has_all(own_size, stream.address(pass), stream.access.size)
+      and (not stream.is_store or stream.is_within(pass, @own_start, @own_start + own_size))
+  }
 }
