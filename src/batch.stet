@@ -1,6 +1,6 @@
 // Runs a loop's passes in batches. Each step is done for all the passes of a batch before the next.
 import ./instruction { Operation, is_computation }
-import ./progression { Passes, Stream }
+import ./progression { Passes, Stream, is_spared, only_stores_differ }
 import ./rows { Operands, Row, RowStart, Rows, Width, group_size }
 import ./total { Merge }
 import ./trace { Transfer, TransferNumber, are_pair }
@@ -63,13 +63,17 @@ internal simd fn run(
   proved require every step in steps { step.suits(max_width) and step.has_streams(streams) }
   proved require every stream in streams { around.allow(own.size, stream, first, end) }
   claim result == rows.compute returned true
+  claim only_stores_differ(old own, own, around.own_start, streams, first, end)
 
   var was_clamped = false
   for pass in first..end by max_width {
     invariant (end - pass) % group_size == 0
+    invariant only_stores_differ(old own, own, around.own_start, streams, first, end)
 
     width = min(max_width, end - pass)
     for step in steps {
+      invariant only_stores_differ(old own, own, around.own_start, streams, first, end)
+
       match step.action {
         :compute(operation) => was_clamped |= rows.compute(edit words, operation, step.on, width)
         :ramp => rows.ramp(edit words, step.on, pass, width)
@@ -77,15 +81,18 @@ internal simd fn run(
           transfer.load(edit words, step.on.target, own, around, streams[number], pass, width)
         :store(number) =>
           transfer.store(words, step.on.a, edit own, around.own_start, streams[number], pass, width)
-        :store_pair(number) => transfer.store_pairs(
-          words,
-          step.on,
-          edit own,
-          around.own_start,
-          streams[number],
-          pass,
-          width,
-        )
+        :store_pair(number) => {
+          (stream, start) = (streams[number], around.own_start)
+          prove every at in 0..own.size {
+            if is_spared(streams, first, end, start + at) {
+              not stream.address(first) <= start + at < stream.address(end)
+            }
+          } by {
+            progression.pair_leaves_no_gaps(stream, streams[number + 1], first, end, start + at)
+          }
+
+          transfer.store_pairs(words, step.on, edit own, start, stream, pass, width)
+        }
       }
     }
   }

@@ -151,6 +151,12 @@ type Attempt = ran(Passes, Size) | wait(Passes)
 simd fn Core.run_stretch(edit self, plan: Plan, cycles_left: Int) -> Attempt {
   require cycles_left >= 0
   claim @flags.saturated == (old @flags.saturated or a_batch_clamped())
+  claim if result is :ran(passes, _) {
+    plan.spares_the_rest(old @registers, passes, old @memory, @memory)
+  } else {
+    @memory == old @memory and @registers == old @registers and @flags == old @flags
+  }
+
   claim if result is :ran(passes, _) { passes > 0 and passes * plan.cost.cycles <= cycles_left }
 
   forecast = stretch.forecast(plan, @registers) else return :wait(longest_pause)

@@ -126,6 +126,25 @@ internal spec fn Plan.gives(self, streams: [Stream], registers: [u64; 16]) -> Bo
     and every number, transfer in @transfers { transfer.stream(registers) == streams[number] }
 }
 
+// Whether a byte has only changed if one of the plan's stores reaches it, in that many passes from
+// those registers.
+internal spec fn Plan.spares_the_rest(
+  self,
+  registers: [u64; 16],
+  passes: Int,
+  was: [u8],
+  now: [u8],
+) -> Bool {
+  now.size == was.size and every at in 0..now.size {
+    is_missed = every transfer in @transfers {
+      transfer.stream(registers) is some(stream)
+        and (not stream.is_store or stream.misses(0, passes, at))
+    }
+
+    if is_missed { now[at] == was[at] }
+  }
+}
+
 internal spec fn Plan.can_use(self, streams: [Stream]) -> Bool {
   (every step in @setup { step.has_streams(streams) })
     and every step in @steps { step.has_streams(streams) }

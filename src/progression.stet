@@ -134,6 +134,30 @@ internal spec fn Stream.stays_within(self, first: Int, end: Int, low: Int, high:
   every pass in first..end { @is_within(pass, low, high) }
 }
 
+// Whether no pass from first up to end touches the address.
+internal spec fn Stream.misses(self, first: Int, end: Int, address: Int) -> Bool {
+  every pass in first..end { @avoids(pass, address, address + 1) }
+}
+
+// Whether a byte has only changed if one of the streams stores to it, in a pass from first up to
+// end. The bytes are those from the address `start` on.
+internal spec fn only_stores_differ(
+  was: [u8],
+  now: [u8],
+  start: Int,
+  streams: [Stream],
+  first: Int,
+  end: Int,
+) -> Bool {
+  now.size == was.size and every at in 0..now.size {
+    if is_spared(streams, first, end, start + at) { now[at] == was[at] }
+  }
+}
+
+internal spec fn is_spared(streams: [Stream], first: Int, end: Int, address: Int) -> Bool {
+  every stream in streams { not stream.is_store or stream.misses(first, end, address) }
+}
+
 // Whether the two store words by turns, with no gaps.
 internal spec fn Stream.pairs_with(self, next: Stream) -> Bool {
   @is_store
@@ -152,5 +176,26 @@ internal spec fn never_clash(earlier: Stream, later: Stream, count: Int, width: 
     every overtaken in max(pass - width + 1, 0)..pass {
       earlier.avoids(pass, later.address(overtaken), later.address(overtaken) + later.access.size)
     }
+  }
+}
+
+// A byte that both of a pair miss is outside the run of bytes that they fill.
+internal proof fn pair_leaves_no_gaps(
+  stream: Stream,
+  next: Stream,
+  first: Int,
+  end: Int,
+  address: Int,
+) {
+  require stream.pairs_with(next)
+  claim if stream.misses(first, end, address) and next.misses(first, end, address) {
+    not stream.address(first) <= address < stream.address(end)
+  }
+
+  pass = first + (address - stream.address(first)) / 16
+  prove if stream.address(first) <= address < stream.address(end) {
+    first <= pass < end
+      and not (stream.avoids(pass, address, address + 1)
+        and next.avoids(pass, address, address + 1))
   }
 }

@@ -2,7 +2,7 @@
 import parallel
 import ./batch
 import ./plan { PartSize, Plan }
-import ./progression { Passes, Stream }
+import ./progression { Passes, Stream, only_stores_differ }
 import ./rows { Rows, group_size }
 import ./total
 import ./window { Surroundings, Window }
@@ -22,6 +22,7 @@ internal inline fn run_part(
   proved require (end - first) % group_size == 0, plan.can_use(streams)
   proved require every stream in streams { around.allow(own.size, stream, first, end) }
   claim result == rows.compute returned true
+  claim only_stores_differ(old own, own, around.own_start, streams, first, end)
 
   if end <= first { return false }
 
@@ -100,6 +101,7 @@ internal fn Split.run(
 ) -> Bool {
   require @window.end <= memory.size
   proved require plan.can_use(streams), @suits(streams, memory.size)
+  claim only_stores_differ(old memory, memory, 0, streams, 0, @passes)
 
   // A proof can't follow calls onto other threads, so run_numbered has the claim about each part's.
   claim result
@@ -174,12 +176,14 @@ fn Split.run_parts(
   proved require parts.size == @passes.ceil_div(@part_size)
   proved require every number, part in parts { part.seam.size == @seam_size(number) }
   claim every part in parts { part.has_run }
+  claim only_stores_differ(old inside, inside, @window.start, streams, 0, @passes)
 
   outside = Surroundings { below, above, above_start: @window.end }
   part_bytes = min(@part_size * @window.stride, inside.size)
   parallel.each_index(parts.size, number => {
     invariant every i in 0..number { parts[i].has_run }
     invariant every i in number..parts.size { parts[i].seam.size == @seam_size(i) }
+    invariant only_stores_differ(old inside, inside, @window.start, streams, 0, @passes)
 
     if number < most_parts and number <= inside.size and number * part_bytes < inside.size {
       @run_numbered(
@@ -214,6 +218,7 @@ simd fn Split.run_numbered(
   proved require own.size == @start_of(number + 1) - @start_of(number)
   proved require part.seam.size == @seam_size(number)
   claim part.has_run and part.was_clamped == rows.compute returned true
+  claim only_stores_differ(old own, own, @start_of(number), streams, 0, @passes)
 
   var words = copy shared_words
   around = Surroundings { ..outside, own_start: @start_of(number), seam: part.seam }

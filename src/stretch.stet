@@ -3,7 +3,7 @@
 // rest an instruction at a time, so it's always the one to meet a fault.
 import ./batch
 import ./plan { Plan }
-import ./progression { Passes, Progression, Stream, max_passes, never_clash }
+import ./progression { Passes, Progression, Stream, max_passes, never_clash, only_stores_differ }
 import ./rows { Rows, Width, group_size }
 import ./split { Split, fewest_parts, run_part }
 import ./trace { Test, max_transfers }
@@ -131,6 +131,7 @@ internal inline fn Workspace.run(
   require allowed > 0, allowed % group_size == 0
   proved require @is_ready(plan, registers, memory.size, allowed)
   claim 0 < result.passes <= allowed
+  claim plan.spares_the_rest(old registers, result.passes, old memory, memory)
   claim result.was_clamped
     == (set_up returned true or Split.run returned true or run_alone returned true)
 
@@ -165,6 +166,7 @@ inline fn set_up(
   proved require plan.can_use(streams)
   proved require every stream in streams { stream.stays_within(0, group_size, 0, memory.size) }
   claim result == rows.compute returned true
+  claim only_stores_differ(old memory, memory, 0, streams, 0, group_size)
 
   for given in plan.givens {
     rows.fill(edit words, given.place, group_size, given.formula.value(registers))
@@ -187,6 +189,7 @@ inline fn run_alone(
   proved require passes % group_size == 0, plan.can_use(streams)
   proved require every stream in streams { stream.stays_within(0, passes, 0, memory.size) }
   claim result == rows.compute returned true
+  claim only_stores_differ(old memory, memory, 0, streams, 0, passes)
 
   run_part(plan, streams, edit words, edit registers, edit memory, Surroundings {}, 0, passes)
 }

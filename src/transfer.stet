@@ -1,5 +1,5 @@
 // Moves words between memory and rows, for a batch of passes that starts at the one called first.
-import ./memory { Access }
+import ./memory { Access, byte_of }
 import ./progression { Passes, Stream }
 import ./rows { Group, Operands, Place, Row, Rows, Width, group_size }
 import ./window { Surroundings }
@@ -102,7 +102,15 @@ internal inline fn store(
   first: Passes,
   width: Width,
 ) {
+  spec layout = Layout.of(stream, first, own_start)
+  proved require width % group_size == 0
   proved require stream.stays_within(first, first + width, own_start, own_start + own.size)
+  claim layout.has_stored(words, source, width, old own, own)
+  claim every at in 0..own.size {
+    if stream.misses(first, first + width, own_start + at) { own[at] == (old own)[at] }
+  } by {
+    missed_bytes_stay(stream, first, own_start, words, source, width, at, (old own)[at])
+  }
 
   offset = stream.addresses.at(first) - own_start
   is_done = match (stream.access, stream.addresses.stride) {
@@ -132,16 +140,24 @@ inline fn store_groups(
   access: Access,
   stride: ShortStride,
 ) -> Bool {
+  spec layout = Layout { offset, stride, access }
+  proved require width % group_size == 0
+  claim layout.has_stored(words, source, if result { width } else { 0 }, old bytes, bytes)
+
   groups = width / group_size
   if not 0 <= offset <= bytes.size - stride * (groups * group_size - 1) - access.size {
     return false
   }
 
   for number in 0..groups {
+    invariant layout.has_stored(words, source, number * group_size, old bytes, bytes)
+
     pass = number * group_size
     prefetch_group(bytes, offset + stride * pass, stride)
     group = rows.group_at(words, source, pass)
     for k in 0..group_size {
+      invariant layout.has_stored(words, source, pass + k, old bytes, bytes)
+
       memory.store_at(edit bytes, access, offset + stride * (pass + k), group[k])
     }
   }
@@ -158,9 +174,13 @@ fn store_singly(
   first: Passes,
   width: Width,
 ) {
+  spec layout = Layout.of(stream, first, own_start)
   proved require stream.stays_within(first, first + width, own_start, own_start + own.size)
+  claim layout.has_stored(words, source, width, old own, own)
 
   for pass in 0..width {
+    invariant layout.has_stored(words, source, pass, old own, own)
+
     address = stream.addresses.at(first) + stream.addresses.stride * pass
     prove address == stream.address(first + pass)
     memory.store_at(edit own, stream.access, address - own_start, words[source.index(pass)])
@@ -178,9 +198,13 @@ internal inline fn store_pairs(
   width: Width,
 ) {
   require 0 <= stream.addresses.at(first) - own_start <= own.size - 16 * width
+  proved require width % group_size == 0
+  claim has_stored_pairs(words, on, 2 * width, stream.address(first) - own_start, old own, own)
 
   (offset, groups) = (stream.addresses.at(first) - own_start, width / group_size)
   for number in 0..groups {
+    invariant has_stored_pairs(words, on, 2 * number * group_size, offset, old own, own)
+
     pass = number * group_size
     prefetch_group(own, offset + 16 * pass, 16)
     (firsts, seconds) = (rows.group_at(words, on.a, pass), rows.group_at(words, on.b, pass))
@@ -189,10 +213,93 @@ internal inline fn store_pairs(
       both[k] = if k % 2 == 0 { firsts[k / 2] } else { seconds[k / 2] }
     }
 
-    for k in 0..2 * group_size { own.store_le64(offset + 16 * pass + 8 * k, both[k]) }
+    prove every k in 0..2 * group_size { both[k] == paired_word(words, on, 2 * pass + k) }
+    for k in 0..2 * group_size {
+      invariant has_stored_pairs(words, on, 2 * pass + k, offset, old own, own)
+
+      memory.store_at(edit own, :bytes8, offset + 16 * pass + 8 * k, both[k])
+    }
   }
 }
 
 inline fn prefetch_group(bytes: [u8], at: Size, stride: ShortStride) {
   for line in 0..stride * group_size by line_size { bytes.prefetch(at + line + prefetch_distance) }
+}
+
+// The claims on stores are written in the terms below.
+
+// Pass n of a batch stores to the bytes at offset + stride * n.
+spec data Layout { offset: Int, stride: Int, access: Access }
+
+spec fn Layout.of(stream: Stream, first: Int, own_start: Int) -> Layout {
+  Layout {
+    offset: stream.address(first) - own_start,
+    stride: stream.addresses.stride,
+    access: stream.access,
+  }
+}
+
+// What a byte holds once each of count passes has stored its word, one after another.
+spec fn Layout.byte_after(self, words: Rows, source: Row, count: Int, at: Int, was: u8) -> u8 {
+  if count <= 0 { return was }
+  i = at - (@offset + @stride * (count - 1))
+  if 0 <= i < @access.size {
+    byte_of(source.word(words, count - 1), i)
+  } else {
+    @byte_after(words, source, count - 1, at, was)
+  }
+}
+
+spec fn Layout.has_stored(
+  self,
+  words: Rows,
+  source: Row,
+  count: Int,
+  was: [u8],
+  now: [u8],
+) -> Bool {
+  now.size == was.size
+    and every at in 0..now.size { now[at] == @byte_after(words, source, count, at, was[at]) }
+}
+
+proof fn missed_bytes_stay(
+  stream: Stream,
+  first: Int,
+  own_start: Int,
+  words: Rows,
+  source: Row,
+  count: Int,
+  at: Int,
+  was: u8,
+) {
+  claim if stream.misses(first, first + count, own_start + at) {
+    Layout.of(stream, first, own_start).byte_after(words, source, count, at, was) == was
+  }
+
+  if count > 0 {
+    missed_bytes_stay(stream, first, own_start, words, source, count - 1, at, was)
+    prove stream.address(first + count - 1)
+      == stream.address(first) + stream.addresses.stride * (count - 1)
+  }
+}
+
+// The words of rows a and b, by turns.
+spec fn paired_word(words: Rows, on: Operands, number: Int) -> u64 {
+  if number % 2 == 0 { on.a.word(words, number / 2) } else { on.b.word(words, number / 2) }
+}
+
+// Whether the only change is that the first count of those are now at the offset.
+spec fn has_stored_pairs(
+  words: Rows,
+  on: Operands,
+  count: Int,
+  offset: Int,
+  was: [u8],
+  now: [u8],
+) -> Bool {
+  now.size == was.size and every at in 0..now.size {
+    i = at - offset
+    now[at]
+      == if 0 <= i < 8 * count { byte_of(paired_word(words, on, i / 8), i % 8) } else { was[at] }
+  }
 }
