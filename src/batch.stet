@@ -18,8 +18,11 @@ internal data Step { action: Action, on: Operands }
 
 // Whether the step's rows are laid out so that it can be done for that many passes at a time.
 internal fn Step.suits(self, width: Width) -> Bool {
-  :compute(operation) = @action else return true
-  is_computation(operation) and @on.suit(operation, width)
+  match @action {
+    :compute(operation) => is_computation(operation) and @on.suit(operation, width)
+    :ramp => @on.a.outlasts(@on.target, width) and @on.b.outlasts(@on.target, width)
+    :load(_) | :store(_) | :store_pair(_) => true
+  }
 }
 
 // Whether the step's loads or stores are among the loop's.
@@ -61,6 +64,7 @@ internal simd fn run(
   require max_width > 0
   proved require max_width % group_size == 0, (end - first) % group_size == 0
   proved require every step in steps { step.suits(max_width) and step.has_streams(streams) }
+  proved require around.are_apart(own.size)
   proved require every stream in streams { around.allow(own.size, stream, first, end) }
   claim result == rows.compute returned true
   claim only_stores_differ(old own, own, around.own_start, streams, first, end)

@@ -208,7 +208,14 @@ internal inline fn compute(
 
 // Gives each pass a's word, plus its number times b's. The numbers start at first.
 internal inline fn ramp(edit rows: Rows, on: Operands, first: Size, width: Width) {
+  proved require width % group_size == 0,
+    on.a.outlasts(on.target, width),
+    on.b.outlasts(on.target, width)
+  claim is_ramp(old rows, rows, on, first, width)
+
   for number in 0..width / group_size {
+    invariant is_ramp(old rows, rows, on, first, number * group_size)
+
     pass = number * group_size
     (starts, strides) = (group_at(rows, on.a, pass), group_at(rows, on.b, pass))
     var words: Group = [0; group_size]
@@ -467,6 +474,17 @@ internal spec fn is_written(
   every at in 0..padded_size {
     now[at] == if place <= at < place + count { word_for(at - place) } else { was[at] }
   }
+}
+
+// Whether no word has changed, outside the first count of the row at the place.
+internal spec fn only_row_differs(was: Rows, now: Rows, place: Int, count: Int) -> Bool {
+  every at in 0..padded_size { place <= at < place + count or now[at] == was[at] }
+}
+
+spec fn is_ramp(was: Rows, now: Rows, on: Operands, first: Int, count: Int) -> Bool {
+  is_written(was, now, on.target, count, pass => {
+    on.a.word(was, pass) +% on.b.word(was, pass) *% u64.wrap(first + pass)
+  })
 }
 
 // These three are about the whole groups among count passes.

@@ -20,6 +20,7 @@ internal inline fn run_part(
   end: Passes,
 ) -> Bool {
   proved require (end - first) % group_size == 0, plan.can_use(streams)
+  proved require around.are_apart(own.size)
   proved require every stream in streams { around.allow(own.size, stream, first, end) }
   claim result == rows.compute returned true
   claim only_stores_differ(old own, own, around.own_start, streams, first, end)
@@ -112,7 +113,7 @@ internal fn Split.run(
   var parts = List<Part>()
   for number in 0..@passes.ceil_div(@part_size) {
     invariant parts.size == number
-    invariant every i, part in parts { part.seam.size == @seam_size(i) }
+    invariant every i, part in parts { @is_seam(part.seam, i, memory[@window.start..@window.end]) }
 
     seam = memory[@start_of(number + 1)..@window.end].first_items(@window.overhang)
     parts.push(Part { registers, seam })
@@ -174,7 +175,7 @@ fn Split.run_parts(
   proved require below.size == @window.start, inside.size == @window.end - @window.start
   proved require plan.can_use(streams), @suits(streams, @window.end + above.size)
   proved require parts.size == @passes.ceil_div(@part_size)
-  proved require every number, part in parts { part.seam.size == @seam_size(number) }
+  proved require every number, part in parts { @is_seam(part.seam, number, inside) }
   claim every part in parts { part.has_run }
   claim only_stores_differ(old inside, inside, @window.start, streams, 0, @passes)
 
@@ -248,4 +249,10 @@ internal spec fn Split.suits(self, streams: [Stream], memory_size: Int) -> Bool 
 
 spec fn Split.seam_size(self, number: Int) -> Int {
   min(@window.overhang, @window.end - @start_of(number + 1))
+}
+
+// Whether it's a copy of the bytes of the window that follow that part.
+spec fn Split.is_seam(self, seam: [u8], number: Int, inside: [u8]) -> Bool {
+  seam.size == @seam_size(number)
+    and appears_at(inside, seam, @start_of(number + 1) - @window.start)
 }

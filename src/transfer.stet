@@ -1,7 +1,7 @@
 // Moves words between memory and rows, for a batch of passes that starts at the one called first.
 import ./memory { Access, byte_of }
 import ./progression { Passes, Stream }
-import ./rows { Group, Operands, Place, Row, Rows, Width, group_size }
+import ./rows { Group, Operands, Place, Row, Rows, Width, group_size, only_row_differs }
 import ./window { Surroundings }
 
 // Memory is asked for a batch or two ahead, so that it arrives while this one is being computed.
@@ -19,7 +19,10 @@ internal inline fn load(
   first: Passes,
   width: Width,
 ) {
+  proved require width % group_size == 0, around.are_apart(own.size)
   proved require around.allow(own.size, stream, first, first + width)
+  claim only_row_differs(old words, words, target, width)
+  claim has_loaded(words, target, own, around, stream, first, width)
 
   bytes = around.bytes_from(own, stream.addresses.at(first))
 
@@ -37,6 +40,10 @@ internal inline fn load(
     else => false
   }
 
+  prove every pass in 0..width {
+    stream.address(first + pass) == stream.address(first) + stream.addresses.stride * pass
+  }
+
   if not is_done {
     load_singly(edit words, target, own, around, stream, first, width)
   }
@@ -51,14 +58,31 @@ inline fn load_groups(
   access: Access,
   stride: ShortStride,
 ) -> Bool {
+  proved require width % group_size == 0
+  claim only_row_differs(old words, words, target, width)
+  claim if result {
+    every pass in 0..width {
+      memory.is_loaded(words[target + pass], bytes, access, stride * pass)
+    }
+  }
+
   groups = width / group_size
   if stride * (groups * group_size - 1) + access.size > bytes.size { return false }
 
   for number in 0..groups {
+    invariant only_row_differs(old words, words, target, width)
+    invariant every done in 0..number * group_size {
+      memory.is_loaded(words[target + done], bytes, access, stride * done)
+    }
+
     pass = number * group_size
     prefetch_group(bytes, stride * pass, stride)
     var group: Group = [0; group_size]
     for k in 0..group_size {
+      invariant every i in 0..k {
+        memory.is_loaded(group[i], bytes, access, stride * (pass + i))
+      }
+
       group[k] = memory.load_at(bytes, access, stride * (pass + k))
     }
 
@@ -77,7 +101,9 @@ fn load_singly(
   first: Passes,
   width: Width,
 ) {
-  proved require around.allow(own.size, stream, first, first + width)
+  proved require around.are_apart(own.size), around.allow(own.size, stream, first, first + width)
+  claim only_row_differs(old words, words, target, width)
+  claim has_loaded(words, target, own, around, stream, first, width)
 
   lowest = min(
     stream.addresses.at(first),
@@ -85,6 +111,9 @@ fn load_singly(
   )
   bytes = around.bytes_from(own, lowest)
   for pass in 0..width {
+    invariant only_row_differs(old words, words, target, width)
+    invariant has_loaded(words, target, own, around, stream, first, pass)
+
     address = stream.addresses.at(first) + stream.addresses.stride * pass
     prove address == stream.address(first + pass)
     word = memory.load(bytes, stream.access, u64.wrap(address - lowest))
@@ -226,7 +255,22 @@ inline fn prefetch_group(bytes: [u8], at: Size, stride: ShortStride) {
   for line in 0..stride * group_size by line_size { bytes.prefetch(at + line + prefetch_distance) }
 }
 
-// The claims on stores are written in the terms below.
+// The claims on loads and stores are written in the terms below.
+
+// Whether each of count passes has the word at its address, in the row at the target.
+spec fn has_loaded(
+  words: Rows,
+  target: Place,
+  own: [u8],
+  around: Surroundings,
+  stream: Stream,
+  first: Int,
+  count: Width,
+) -> Bool {
+  every pass in 0..count {
+    around.hold(own, words[target + pass], stream.access, stream.address(first + pass))
+  }
+}
 
 // Pass n of a batch stores to the bytes at offset + stride * n.
 spec data Layout { offset: Int, stride: Int, access: Access }

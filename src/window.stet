@@ -1,6 +1,6 @@
 // Divides memory among the threads that run one loop. The bytes that the loop writes make up a
 // window, and each thread edits its own part of that.
-import ./memory { Access }
+import ./memory { Access, byte_of }
 import ./progression { Passes, Span, Stream, Stride }
 
 type ForwardStride = Stride where it >= 0
@@ -71,6 +71,10 @@ internal data Surroundings {
 
 // Returns the bytes from the address on, as far as they're in one piece.
 internal inline fn Surroundings.bytes_from(self, own: [u8], address: Int) -> [u8] {
+  claim if @are_apart(own.size) {
+    every i, byte in result { byte == @byte(own, address + i) }
+  }
+
   at = Size.of(address) else return []
   offset = at - @own_start
   if 0 <= offset < own.size { return own[offset..] }
@@ -82,16 +86,52 @@ internal inline fn Surroundings.bytes_from(self, own: [u8], address: Int) -> [u8
 // Loads a number whose bytes may be in different pieces.
 internal fn Surroundings.load(self, own: [u8], access: Access, address: Int) -> u64? {
   claim if @has_all(own.size, address, access.size) { result is not none }
+  claim if @are_apart(own.size) and result is some(word) { @hold(own, word, access, address) }
 
   at = try Size.of(address)
   if memory.load(@bytes_from(own, at), access, 0) is some(word) { return word }
 
   var word: u64 = 0
   for i in reverse 0..access.size {
+    invariant if @are_apart(own.size) {
+      every k in 0..8 {
+        byte_of(word, k) == if i + k < access.size { @byte(own, at + i + k) } else { 0 }
+      }
+    }
+
     word = (word <<% 8) | u64(try @bytes_from(own, at + i).first())
   }
 
   word
+}
+
+// Whether no two pieces have the same address.
+internal spec fn Surroundings.are_apart(self, own_size: Int) -> Bool {
+  @below.size <= @own_start
+    and (@above.is_empty() or @own_start + own_size + @seam.size <= @above_start)
+}
+
+// The byte at the address, or 0 if no piece has it.
+internal spec fn Surroundings.byte(self, own: [u8], address: Int) -> u8 {
+  offset = address - @own_start
+  own.get(offset)
+    else @seam.get(offset - own.size)
+    else @below.get(address)
+    else @above.get(address - @above_start)
+    else 0
+}
+
+// Whether the word has the bytes at the address, and then zeros.
+internal spec fn Surroundings.hold(
+  self,
+  own: [u8],
+  word: u64,
+  access: Access,
+  address: Int,
+) -> Bool {
+  every i in 0..8 {
+    byte_of(word, i) == if i < access.size { @byte(own, address + i) } else { 0 }
+  }
 }
 
 spec fn Surroundings.has(self, own_size: Int, address: Int) -> Bool {
