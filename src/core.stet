@@ -1,7 +1,9 @@
 // The processor's state, and the loop that runs a program on it.
 import ./arithmetic
 import ./compare
-import ./instruction { Condition, Instruction, Operation, Register, is_computation }
+import ./instruction {
+  Condition, Instruction, Operation, Register, cycles_of, is_computation, total_cycles,
+}
 import ./masks { Saturated }
 import ./meaning { has_to_clamp, result_of }
 import ./memory
@@ -45,6 +47,8 @@ pub type Core {
   registers: [u64; 16] = [0; 16],
   pub readonly flags: Flags = Flags {},
   workspace: Workspace? = none,
+  // What the latest run has done, in order. It's only here for the claims on cycles.
+  ran: ProofOnly<List<Operation>> = proof_only([]),
 }
 
 // The registers start at zero, and the flags start clear.
@@ -68,9 +72,16 @@ pub fn Core.run(edit self, program: Program, max_cycles: Size? = none) -> Report
   claim if @flags.saturated { old @flags.saturated or a_lane_was_clamped() }
   claim if a_lane_was_clamped() and not can_clear_saturation(program) { @flags.saturated }
   claim if succeeds and max_cycles is some(most) { result.cycles <= most }
+  claim if fails fault and max_cycles is some(most) { fault.report.cycles <= most }
+  claim if succeeds { @is_reported_by(result) }
+  claim if fails fault {
+    @is_stopped_by(fault, program, max_cycles else Int.max_value())
+  }
+
   claim terminates
 
   limit: Int = max_cycles else Int.max_value()
+  @ran = proof_only([])
   var progress = @advance(program, Progress { limit, cycles_left: limit }, waits_before_replanning)
   if progress.position < program.instructions.size {
     // The builder had to guess the registers, which may say how often an inner loop goes round.
@@ -93,6 +104,9 @@ inline fn Progress.report(self, flags: Flags) -> Report {
 // Goes on to the end of the program, or until its plans have been of no use max_waits times.
 simd fn Core.advance(edit self, program: Program, start: Progress, max_waits: Size?) -> Progress
     fails Fault {
+  proved require @is_reported_by(start.report(@flags))
+  claim if succeeds { @is_reported_by(result.report(@flags)) }
+  claim if fails fault { @is_stopped_by(fault, program, start.limit) }
   claim if old @flags.saturated and not can_clear_saturation(program) { @flags.saturated }
   claim if @flags.saturated { old @flags.saturated or a_lane_was_clamped() }
   claim if a_lane_was_clamped() and not can_clear_saturation(program) { @flags.saturated }
@@ -108,6 +122,7 @@ simd fn Core.advance(edit self, program: Program, start: Progress, max_waits: Si
   // takes time. Loops that nest have numbers that are close, so they seldom share an entry.
   var paused_until = [limit; 4]
   while position < program.instructions.size {
+    invariant total_cycles(@ran) == limit - cycles_left and @ran.size == instructions
     decreases cycles_left
 
     instruction = program.instructions[position]
@@ -130,7 +145,7 @@ simd fn Core.advance(edit self, program: Program, start: Progress, max_waits: Si
 
     position = {
       if instruction.cycles > cycles_left { fail FaultReason.out_of_cycles }
-      @execute(instruction, position + 1)
+      @step(instruction, position + 1)
     } catch reason {
       report = Progress { limit, cycles_left, instructions }.report(@flags)
       fail Fault { reason, position, report }
@@ -153,8 +168,12 @@ simd fn Core.run_stretch(edit self, plan: Plan, cycles_left: Int) -> Attempt {
   claim @flags.saturated == (old @flags.saturated or a_batch_clamped())
   claim if result is :ran(passes, _) {
     plan.spares_the_rest(old @registers, passes, old @memory, @memory)
+      and @ran == old @ran + repeated(plan.operations, passes)
   } else {
-    @memory == old @memory and @registers == old @registers and @flags == old @flags
+    @memory == old @memory
+      and @registers == old @registers
+      and @flags == old @flags
+      and @ran == old @ran
   }
 
   claim if result is :ran(passes, _) { passes > 0 and passes * plan.cost.cycles <= cycles_left }
@@ -171,6 +190,7 @@ simd fn Core.run_stretch(edit self, plan: Plan, cycles_left: Int) -> Attempt {
 
   outcome = workspace.run(plan, edit @registers, edit @memory, allowed)
   count = outcome.passes
+  @ran = proof_only(@ran + repeated(plan.operations, count))
   (left, right) = (forecast.left.at(count - 1), forecast.right.at(count - 1))
   @flags = Flags {
     saturated: @flags.saturated or outcome.was_clamped,
@@ -179,6 +199,14 @@ simd fn Core.run_stretch(edit self, plan: Plan, cycles_left: Int) -> Attempt {
   }
 
   :ran(count, if count > forecast.repeating { plan.exit } else { plan.start })
+}
+
+inline fn Core.step(edit self, instruction: Instruction, next: Size) -> Size fails FaultReason {
+  claim @ran == if succeeds { old @ran + [instruction.operation] } else { old @ran }
+
+  position = @execute(instruction, next)
+  @ran = proof_only(@ran + [instruction.operation])
+  position
 }
 
 // Returns the position to go on from, which is next unless a jump is taken.
@@ -283,6 +311,31 @@ inline fn Flags.meet(self, condition: Condition) -> Bool {
 inline fn Flags.record(edit self, outcome: Saturated) -> u64 {
   @saturated |= outcome.was_clamped
   outcome.word
+}
+
+// Whether the report has the exact cost of what ran, and the flags as they are now.
+spec fn Core.is_reported_by(self, report: Report) -> Bool {
+  report.cycles == total_cycles(@ran)
+    and report.instructions == @ran.size
+    and report.flags == @flags
+}
+
+// Whether the instruction at the fault's position really can't be run next, for the reason given.
+spec fn Core.is_stopped_by(self, fault: Fault, program: Program, limit: Int) -> Bool {
+  instruction = program.instructions.get(fault.position) else return false
+  is_affordable = fault.report.cycles + cycles_of(instruction.operation) <= limit
+  @is_reported_by(fault.report) and fault.report.cycles <= limit and match fault.reason {
+    :out_of_cycles => not is_affordable
+    :bad_address(address) =>
+      is_affordable and @reaches_outside(instruction) and address == @address_of(instruction)
+  }
+}
+
+spec fn repeated(operations: [Operation], count: Int) -> [Operation] {
+  claim result.size == max(count, 0) * operations.size
+  claim total_cycles(result) == max(count, 0) * total_cycles(operations)
+
+  if count <= 0 { [] } else { repeated(operations, count - 1) + operations }
 }
 
 // These ask about the calls that have been made so far.

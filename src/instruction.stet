@@ -84,6 +84,10 @@ internal table cycles_of(operation: Operation) -> Cost {
   else                                       => 1
 }
 
+internal spec fn total_cycles(operations: [Operation]) -> Int {
+  operations.sum(operation => Int(cycles_of(operation)))
+}
+
 // Whether the operation's only job is to work out a word from the words of registers.
 internal fn is_computation(operation: Operation) -> Bool {
   operation is not :clear_saturation | :load(_, _) | :store(_, _) | :compare_words | :jump(_, _)

@@ -1,7 +1,7 @@
 // Turns the trace of a loop's pass into steps on rows.
 import ./batch { Action, Step }
 import ./formula { Formula }
-import ./instruction { Register }
+import ./instruction { Operation, Register, total_cycles }
 import ./progression { Passes, Stream }
 import ./route { Route, max_hops }
 import ./rows { Operands, Place, Row, RowStart, Width, group_size }
@@ -22,6 +22,10 @@ internal data Hazard { earlier: TransferNumber, later: TransferNumber }
 internal data PassCost { instructions: Int, cycles: Int }
   where 1 <= instructions <= cycles <= 255 * max_hops
 
+spec fn PassCost.is_that_of(self, operations: [Operation]) -> Bool {
+  @instructions == operations.size and @cycles == total_cycles(operations)
+}
+
 // It's only worth giving a thread a part of a loop that has about this many instructions.
 const part_instructions = 1 << 17
 
@@ -32,7 +36,8 @@ internal type PartSize = Passes where it >= group_size
 internal type Plan {
   internal start: Size,
   internal exit: Size,
-  internal cost: PassCost,
+  internal readonly operations: ProofOnly<List<Operation>>,
+  internal readonly cost: PassCost,
   internal tests: List<Test>,
   internal last_test: Test,
   internal readonly transfers: List<Transfer>,
@@ -46,12 +51,15 @@ internal type Plan {
   internal outputs: List<Output> = [],
   internal totals: List<TotalRow> = [],
 } where width >= 2 * group_size and transfers.size <= max_transfers
+  claim @cost.is_that_of(@operations)
   claim @width % group_size == 0
   claim every step in @setup { step.suits(group_size) and step.is_among(@transfers) }
   claim every step in @steps { step.suits(@width) and step.is_among(@transfers) }
 
 // Returns none if the passes can't be run side by side.
 internal fn Plan.of(route: Route) -> Plan? {
+  claim if result is some(plan) { plan.operations == route.operations() }
+
   trace = try Trace.of(route)
   totals = try total.totals_of(trace)
   layout = try Layout.of(trace, totals)
@@ -61,6 +69,7 @@ internal fn Plan.of(route: Route) -> Plan? {
   var plan = Plan {
     start: try route.hops.first()?.position,
     exit: route.exit,
+    operations: proof_only(route.operations()),
     cost,
     tests,
     last_test,
@@ -169,8 +178,15 @@ proof fn finds_its_streams(plan: Plan, step: Step, streams: [Stream], registers:
 }
 
 fn cost_of(route: Route) -> PassCost? {
+  claim if result is some(cost) { cost.is_that_of(route.operations()) }
+
   var cycles = 0
-  for hop in route.hops { cycles = try cycles.checked_add(hop.instruction.cycles) }
+  for done, hop in route.hops {
+    invariant cycles == total_cycles(route.operations()[..done])
+
+    cycles = try cycles.checked_add(hop.instruction.cycles)
+  }
+
   instructions = route.hops.size
   if 1 <= instructions <= cycles <= 255 * max_hops {
     PassCost { instructions, cycles }

@@ -1,7 +1,7 @@
 // Finds a program's loops, and guesses which way a pass of each will go at every jump. The guesses
 // are tested whenever they're used, so a wrong one only costs time.
 import ./formula { Formula }
-import ./instruction { Condition, Instruction }
+import ./instruction { Condition, Instruction, Operation }
 import ./progression { Orders }
 
 // A route goes round its inner loops as often as a pass would. If that makes it longer than this,
@@ -12,6 +12,10 @@ internal data Hop { position: Size, instruction: Instruction, jumps: Bool }
 
 // One pass of a loop. Its last hop is a jump, which leads to the first hop or else to the exit.
 internal data Route { hops: List<Hop>, exit: Size }
+
+internal spec fn Route.operations(self) -> [Operation] {
+  @hops.map(hop => hop.instruction.operation)
+}
 
 // The orders of the latest compare_words in which a jump is taken, if that's all it depends on.
 internal table orders_of(condition: Condition) -> Orders? {
