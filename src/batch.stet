@@ -2,7 +2,7 @@
 import ./instruction { Operation, is_computation }
 import ./progression { Passes, Stream, is_spared, only_stores_differ }
 import ./rows { Operands, Row, RowStart, Rows, Width, group_size }
-import ./total { Merge }
+import ./total { Merge, Running, any_clamps, in_order }
 import ./trace { Transfer, TransferNumber, are_pair }
 import ./transfer
 import ./window { Surroundings }
@@ -69,13 +69,26 @@ internal simd fn run(
   claim result == rows.compute returned true
   claim only_stores_differ(old own, own, around.own_start, streams, first, end)
 
+  // This is all that merge needs to know of the rows.
+  claim if end - first == max_width { has_done(steps, old words, words, max_width, result) }
+
   var was_clamped = false
   for pass in first..end by max_width {
     invariant (end - pass) % group_size == 0
+    invariant if pass == first { words == old words and not was_clamped }
+    invariant if pass > first and end - first == max_width {
+      has_done(steps, old words, words, max_width, was_clamped)
+    }
+
     invariant only_stores_differ(old own, own, around.own_start, streams, first, end)
 
     width = min(max_width, end - pass)
-    for step in steps {
+    for done, step in steps {
+      invariant if pass == first and done == 0 { words == old words and not was_clamped }
+      invariant if pass == first and done == 1 {
+        has_done(steps, old words, words, width, was_clamped)
+      }
+
       invariant only_stores_differ(old own, own, around.own_start, streams, first, end)
 
       match step.action {
@@ -104,28 +117,48 @@ internal simd fn run(
   was_clamped
 }
 
+// If the only step is a computation, this says whether it's been done.
+spec fn has_done(steps: [Step], was: Rows, now: Rows, width: Int, was_clamped: Bool) -> Bool {
+  [Step { action: :compute(operation), on }] = steps else return true
+  rows.is_computed(was, now, operation, on, width)
+    and was_clamped == rows.any_pass_clamps(was, operation, on, width)
+}
+
 // Merges a total's row into its first word, and returns whether any lane was clamped.
 internal simd fn merge(operation: Merge, edit words: Rows, place: RowStart, width: Width) -> Bool {
-  proved require width % group_size == 0
+  proved require width > 0, width % group_size == 0
   claim result == rows.compute returned true
 
+  // The word and the flag are just what merging the words one at a time would give.
+  spec whole = in_order(operation, old words, place, width)
+  claim Running { word: words[place], was_clamped: result } == whole
+
   neutral = total.neutral_word(operation, words[place])
+  proof total.merges_read_two_words(operation, words[place])
   var was_clamped = false, left = width, no_memory = List<u8>()
   while left > 1 {
-    invariant left < group_size or left % group_size == 0
+    invariant left is 1 | 2 | 4 or (left > 0 and left % group_size == 0)
+    invariant in_order(operation, words, place, left).flagged(was_clamped) == whole
     decreases left
 
     // The last words are merged into the first. A step takes at least a group, so once only one
     // is left, it's followed by neutral words.
-    if left == group_size {
-      rows.set_group(edit words, place, group_size, [neutral; group_size])
+    spec before = words
+    if left <= group_size {
+      rows.set_group(edit words, place, left, [neutral; group_size])
     }
+
+    proof total.same_words_same_total(operation, before, words, place, left)
 
     moved = if left >= 2 * group_size { (left / 2).round_down(group_size) } else { left / 2 }
     left -= moved
     on = Operands { target: place, a: Row.varying(place), b: Row.varying(place + u16(left)) }
     (step, count) = (Step { action: :compute(operation), on }, max(moved, group_size))
+    spec padded = words
+    prove rows.any_pass_clamps(padded, operation, on, count)
+      == any_clamps(operation, padded, place, left, moved)
     was_clamped |= run([step], [], edit words, edit no_memory, Surroundings {}, 0, count, count)
+    proof total.folding_keeps_total(operation, padded, words, place, left, moved)
   }
 
   was_clamped

@@ -20,3 +20,16 @@ test "a batch loads, computes and stores, at any stride" {
     expect byte == if i % stride.abs() == 8 { i } else { min(i + amount, 255) }
   }
 }
+
+test "merging a total clamps only if its whole sum doesn't fit" {
+  (width, extra) = (each(8, 16, 24, 40, 128), each(u64(0), 1))
+  for largest in 0..width {
+    // What follows the row is left over from some other batch.
+    var words = rows.empty()
+    rows.fill(edit words, 8, rows.max_width, 65_535)
+    rows.fill(edit words, 8, width, 1)
+    words[8 + largest] = 65_536 - u64(width) + extra
+    expect merge(:add_saturating(:u16x4), edit words, 8, width) == (extra == 1)
+    expect words[8] == 65_535
+  }
+}

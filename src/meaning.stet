@@ -11,6 +11,8 @@ import ./shift
 // The word that a computation gives. Only select_bits reads the mask. For a packed operation, the
 // claim on the function that's named here says what's in each lane.
 internal spec fn result_of(operation: Operation, a: u64, b: u64, mask: u64) -> u64 {
+  opaque
+
   match operation {
     :set(word) => word
     :add(format) => arithmetic.add(format, a, b)
@@ -51,6 +53,17 @@ internal spec fn result_of(operation: Operation, a: u64, b: u64, mask: u64) -> u
 
 // Whether the operation saturates, and the exact result for some lane doesn't fit.
 internal spec fn has_to_clamp(operation: Operation, a: u64, b: u64) -> Bool {
+  opaque
+
+  claim result == match operation {
+    :add_saturating(format) => arithmetic.add_saturating(format, a, b).was_clamped
+    :subtract_saturating(format) => arithmetic.subtract_saturating(format, a, b).was_clamped
+    :multiply_saturating(format) => multiply.saturating(format, a, b).was_clamped
+    :shift_left_saturating(format, count) => shift.left_saturating(format, a, count).was_clamped
+    :narrow_saturating(narrowing) => resize.narrow_saturating(narrowing, a, b).was_clamped
+    else => false
+  }
+
   match operation {
     :add_saturating(format) => format.overflows(i => format.lane(a, i) + format.lane(b, i))
     :subtract_saturating(format) => format.overflows(i => format.lane(a, i) - format.lane(b, i))

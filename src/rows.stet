@@ -112,17 +112,9 @@ internal inline fn compute(
   on: Operands,
   width: Width,
 ) -> Bool {
-  spec was = old rows
   proved require width % group_size == 0, is_computation(operation), on.suit(operation, width)
-
-  // Each pass gets the word that a single instruction would give, and no other word changes.
-  claim is_written(was, rows, on.target, width, pass => {
-    result_of(operation, on.a.word(was, pass), on.b.word(was, pass), on.c.word(was, pass))
-  })
-
-  claim result == any pass in 0..width {
-    has_to_clamp(operation, on.a.word(was, pass), on.b.word(was, pass))
-  }
+  claim is_computed(old rows, rows, operation, on, width)
+  claim result == any_pass_clamps(old rows, operation, on, width)
 
   var was_clamped = false
   match operation {
@@ -473,6 +465,31 @@ internal spec fn is_written(
 ) -> Bool {
   every at in 0..padded_size {
     now[at] == if place <= at < place + count { word_for(at - place) } else { was[at] }
+  }
+}
+
+// Whether each pass has the word that a single instruction would give, and no other word has
+// changed.
+internal spec fn is_computed(
+  was: Rows,
+  now: Rows,
+  operation: Operation,
+  on: Operands,
+  width: Int,
+) -> Bool {
+  is_written(was, now, on.target, width, pass => {
+    result_of(operation, on.a.word(was, pass), on.b.word(was, pass), on.c.word(was, pass))
+  })
+}
+
+internal spec fn any_pass_clamps(
+  rows: Rows,
+  operation: Operation,
+  on: Operands,
+  width: Int,
+) -> Bool {
+  any pass in 0..width {
+    has_to_clamp(operation, on.a.word(rows, pass), on.b.word(rows, pass))
   }
 }
 
