@@ -13,6 +13,7 @@ import ./program { Program }
 import ./progression { Passes }
 import ./rearrange
 import ./resize
+import ./route
 import ./rows { group_size }
 import ./shift
 import ./stretch { Workspace }
@@ -421,4 +422,11 @@ pub proof fn conditions_match_their_names(a: Int, b: Int, saturated: Bool) {
   claim flags.meet(:less) == (a < b), flags.meet(:at_most) == (a <= b)
   claim flags.meet(:greater) == (a > b), flags.meet(:at_least) == (a >= b)
   claim flags.meet(:saturated) == saturated, flags.meet(:not_saturated) == not saturated
+}
+
+// A plan judges a jump just as the core does.
+pub proof fn plans_read_conditions_alike(condition: Condition, a: Int, b: Int, saturated: Bool) {
+  claim if route.orders_of(condition) is some(orders) {
+    orders.has(a, b) == Flags { saturated, equal: a == b, less: a < b }.meet(condition)
+  }
 }

@@ -21,8 +21,16 @@ internal fn Workspace.new() -> Workspace {
 internal data Forecast { whole: Passes, repeating: Passes, left: Progression, right: Progression }
 
 internal inline fn forecast(plan: Plan, registers: [u64; 16]) -> Forecast? {
+  claim if result is some(last) and last.whole >= group_size {
+    last.is_that_of(plan.last_test, registers)
+      and every test in plan.tests { test.is_passed(registers, last.whole) }
+  }
+
   var last = try forecast_test(plan.last_test, registers)
-  for test in plan.tests {
+  for done, test in plan.tests {
+    invariant last.is_that_of(plan.last_test, registers)
+    invariant every i in 0..done { plan.tests[i].is_passed(registers, last.whole) }
+
     if last.whole < group_size { break }
     last.whole = min(last.whole, (try forecast_test(test, registers)).repeating)
   }
@@ -31,9 +39,22 @@ internal inline fn forecast(plan: Plan, registers: [u64; 16]) -> Forecast? {
 }
 
 inline fn forecast_test(test: Test, registers: [u64; 16]) -> Forecast? {
+  claim if result is some(forecast) { forecast.is_that_of(test, registers) }
+
   (left, right) = (try test.left.progression(registers), try test.right.progression(registers))
   repeating = progression.passes_while(left, right, test.allowed)
   Forecast { whole: min(repeating + 1, max_passes), repeating, left, right }
+}
+
+// Whether the first `repeating` passes meet the test, and at most one whole pass follows them,
+// which doesn't.
+spec fn Forecast.is_that_of(self, test: Test, registers: [u64; 16]) -> Bool {
+  test.left.progression(registers) == @left
+    and test.right.progression(registers) == @right
+    and test.is_passed(registers, @repeating)
+    and (@whole <= @repeating
+      or (@whole == @repeating + 1
+        and not test.allowed.has(@left.at(@repeating), @right.at(@repeating))))
 }
 
 // Sets up the plan's streams, and returns how many of those passes can safely be run in batches.

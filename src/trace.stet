@@ -2,7 +2,7 @@
 import ./formula { Formula }
 import ./instruction { Condition, Operation, Register }
 import ./memory { Access }
-import ./progression { Orders, Progression, Stream }
+import ./progression { Orders, Passes, Progression, Stream }
 import ./route { Hop, Route }
 
 // A word that changes by the same stride in each pass. Its formulas are in terms of the registers
@@ -19,6 +19,13 @@ internal inline fn Series.at(self, registers: [u64; 16], pass: Size) -> u64 {
 
 // A pass keeps to its route only if the two words are in an allowed order.
 internal data Test { left: Series, right: Series, allowed: Orders }
+
+// Whether they are in each of the first count passes.
+internal spec fn Test.is_passed(self, registers: [u64; 16], count: Passes) -> Bool {
+  @left.progression(registers) is some(left)
+    and @right.progression(registers) is some(right)
+    and every pass in 0..count { @allowed.has(left.at(pass), right.at(pass)) }
+}
 
 // A load or a store.
 internal data Transfer { address: Series, access: Access, is_store: Bool }
