@@ -113,7 +113,13 @@ inline fn Formula.of_weights(constant: u64, weights: [u64; 16]) -> Formula {
   sum
 }
 
-internal fn Formula.minus(self, other: Formula) -> Formula { @plus(other, times: u64.wrap(-1)) }
+internal fn Formula.minus(self, other: Formula) -> Formula {
+  claim every registers: [u64; 16] {
+    result.value(registers) == @value(registers) -% other.value(registers)
+  }
+
+  @plus(other, times: u64.wrap(-1))
+}
 
 internal inline fn Formula.value(self, registers: [u64; 16]) -> u64 {
   sum = @constant +% @first.value(registers)

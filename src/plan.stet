@@ -2,7 +2,7 @@
 import ./batch { Action, Step }
 import ./formula { Formula }
 import ./instruction { Operation, Register, total_cycles }
-import ./progression { Passes, Stream }
+import ./progression { Passes, Stream, never_clash, none_clash }
 import ./route { Route, max_hops }
 import ./rows { Operands, Place, Row, RowStart, Width, group_size }
 import ./total { Merge, Total }
@@ -41,7 +41,7 @@ internal type Plan {
   internal tests: List<Test>,
   internal last_test: Test,
   internal readonly transfers: List<Transfer>,
-  internal hazards: List<Hazard>,
+  internal readonly hazards: List<Hazard>,
   internal readonly width: Width,
   internal shortest_part: PartSize,
   internal givens: List<Given> = [],
@@ -53,6 +53,7 @@ internal type Plan {
 } where width >= 2 * group_size and transfers.size <= max_transfers
   claim @cost.is_that_of(@operations)
   claim @width % group_size == 0
+  claim has_every_hazard(@hazards, @transfers, @width, @transfers.size)
   claim every step in @setup { step.suits(group_size) and step.is_among(@transfers) }
   claim every step in @steps { step.suits(@width) and step.is_among(@transfers) }
 
@@ -196,9 +197,18 @@ fn cost_of(route: Route) -> PassCost? {
 }
 
 fn hazards_of(transfers: [Transfer], width: Width) -> List<Hazard>? {
+  claim if result is some(found) { has_every_hazard(found, transfers, width, transfers.size) }
+
   var hazards = List<Hazard>()
   for j, later in transfers {
+    invariant has_every_hazard(hazards, transfers, width, j)
+
     for i, earlier in transfers[..j] {
+      invariant has_every_hazard(hazards, transfers, width, j)
+      invariant every k in 0..i {
+        is_listed(hazards, k, j) or can_always_overtake(transfers[k], later, width)
+      }
+
       if can_always_overtake(earlier, later, width) { continue }
       hazards.push(Hazard { earlier: try TransferNumber.of(i), later: try TransferNumber.of(j) })
     }
@@ -218,6 +228,78 @@ fn can_always_overtake(earlier: Transfer, later: Transfer, width: Width) -> Bool
     and earlier.stream([0; 16]) is some(first)
     and later.stream([0; 16]) is some(second)
     and progression.can_overtake(first, second, width, width)
+}
+
+// Whether every two of the first count transfers are either listed, or safe for any registers.
+spec fn has_every_hazard(
+  hazards: [Hazard],
+  transfers: [Transfer],
+  width: Width,
+  count: Int,
+) -> Bool {
+  every j in 0..min(count, transfers.size) {
+    every i in 0..j {
+      is_listed(hazards, i, j) or can_always_overtake(transfers[i], transfers[j], width)
+    }
+  }
+}
+
+spec fn is_listed(hazards: [Hazard], earlier: Int, later: Int) -> Bool {
+  any hazard in hazards { hazard.earlier == earlier and hazard.later == later }
+}
+
+// If no listed hazard clashes, nor do any two streams.
+internal proof fn Plan.hazards_suffice(self, streams: [Stream], registers: [u64; 16], count: Int) {
+  require @gives(streams, registers)
+  require every j in 0..streams.size {
+    every i in 0..j {
+      not is_listed(@hazards, i, j) or never_clash(streams[i], streams[j], count, @width)
+    }
+  }
+
+  claim none_clash(streams, count, @width)
+
+  prove every j in 0..streams.size {
+    every i in 0..j { never_clash(streams[i], streams[j], count, @width) }
+  } by {
+    if not is_listed(@hazards, i, j) {
+      any_registers_will_do(
+        @transfers[i],
+        @transfers[j],
+        streams[i],
+        streams[j],
+        registers,
+        count,
+        @width,
+      )
+    }
+  }
+}
+
+proof fn any_registers_will_do(
+  earlier: Transfer,
+  later: Transfer,
+  a: Stream,
+  b: Stream,
+  registers: [u64; 16],
+  count: Int,
+  width: Width,
+) {
+  require can_always_overtake(earlier, later, width)
+  require earlier.stream(registers) == a, later.stream(registers) == b
+  claim never_clash(a, b, count, width)
+
+  if (a.is_store or b.is_store)
+      and earlier.stream([0; 16]) is some(first)
+      and later.stream([0; 16]) is some(second) {
+    gap = earlier.address.start.minus(later.address.start)
+    prove gap.value(registers) == gap.value([0; 16])
+    prove gap.value(registers)
+      == earlier.address.start.value(registers) -% later.address.start.value(registers)
+    prove gap.value([0; 16])
+      == earlier.address.start.value([0; 16]) -% later.address.start.value([0; 16])
+    progression.only_distance_matters(first, second, a, b, count, width)
+  }
 }
 
 // There's a row for each node.

@@ -3,7 +3,9 @@
 // rest an instruction at a time, so it's always the one to meet a fault.
 import ./batch
 import ./plan { Plan }
-import ./progression { Passes, Progression, Stream, max_passes, never_clash, only_stores_differ }
+import ./progression {
+  Passes, Progression, Stream, max_passes, never_clash, none_clash, only_stores_differ,
+}
 import ./rows { Rows, Width, group_size }
 import ./split { Split, fewest_parts, run_part }
 import ./trace { Test, max_transfers }
@@ -67,9 +69,6 @@ internal inline fn Workspace.prepare(
 ) -> Passes {
   claim result <= passes and result % group_size == 0
   claim if result > 0 { @is_ready(plan, registers, memory_size, result) }
-  claim every hazard in plan.hazards {
-    never_clash(@streams.value[hazard.earlier], @streams.value[hazard.later], result, plan.width)
-  }
 
   edit streams = @streams.value
   var count = passes
@@ -101,10 +100,14 @@ internal inline fn Workspace.prepare(
     if count == 0 { break }
   }
 
+  proof if count > 0 {
+    plan.hazards_suffice(streams[..plan.transfers.size], registers, count)
+  }
+
   count - count % group_size
 }
 
-// Whether the streams are the plan's, and stay inside memory for that many passes.
+// Whether the streams are the plan's, and for that many passes stay inside memory and don't clash.
 internal spec fn Workspace.is_ready(
   self,
   plan: Plan,
@@ -114,6 +117,7 @@ internal spec fn Workspace.is_ready(
 ) -> Bool {
   streams = @streams.value[..plan.transfers.size]
   plan.gives(streams, registers)
+    and none_clash(streams, passes, plan.width)
     and every stream in streams { stream.stays_within(0, passes, 0, memory_size) }
 }
 
