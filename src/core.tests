@@ -2,7 +2,7 @@
 import random { Rng }
 import ./builder { Builder, Overflow }
 import ./format { Format }
-import ./loops { Sample }
+import ./loops { Sample, Source }
 import ./memory { Access }
 import ./plain
 import ./plan { PartSize }
@@ -307,6 +307,17 @@ test "each operation gives the same words in a batch" {
   }
 }
 
+test "each operation gives the same words in a batch, wherever its operands come from" {
+  var rng = random.new(1)
+  (a, b) = (each(Source.all), each(Source.all))
+  selections = Source.all.map(mask => Operation.select_bits(loops.register_for(mask)))
+  for operation in loops.operations(edit rng) + selections {
+    sample = loops.with_sources(operation, a, b, edit rng)
+    expect is_batched(sample)
+    expect_same_as_unplanned(sample, edit rng)
+  }
+}
+
 test "batches change nothing that a loop leaves" (seed: u64) {
   var rng = random.new(seed)
   for _ in 0..10 { expect_same_as_unplanned(loops.any_loop(edit rng), edit rng) }
@@ -524,6 +535,36 @@ test "a copy of a running total has all of it" {
   })
 
   expect core.get(:r3) == 160 and core.get(:r4) == 159
+}
+
+test "a sum that starts from a running total isn't added to it" {
+  core = run_over(List.filled(160, u64(1)), each(8, 1000), (edit code) => {
+    code.add_words(:r4, :r3, :r1)
+    code.add_words(:r3, :r3, :r2)
+    code.set(:r4, 0)
+  })
+
+  expect core.get(:r3) == 160
+}
+
+test "a total has the terms of every part, however many there are" {
+  count = each(1016, 1024, 1032, 2048)  // There are at most 128 parts.
+  words = List.filled_by(count, pass => u64(pass + 1))
+  core = run_over(words, 8, (edit code) => code.add_words(:r3, :r3, :r2))
+  expect core.workspace is not none
+  expect core.get(:r3) == count * (count + 1) / 2
+}
+
+test "a jump that always leaves a loop ends it" {
+  var code = Builder.new(), core = Core.new()
+  code.label("top")
+  code.add_constant(:r0, :r0, 1)
+  code.jump("end")
+  code.compare_words(:r0, :r1)
+  code.jump_if(:less, "top")
+  code.label("end")
+  core.set(:r1, 160)
+  expect core.run(code.build()).cycles == 2 and core.get(:r0) == 1
 }
 
 test "what an earlier batch left behind can't set the flag" {

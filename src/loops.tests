@@ -94,6 +94,27 @@ pub fn around(operation: Operation, fixed: u64?, edit rng: Rng) -> Sample {
   sample
 }
 
+// Where an operand's words come from. The planner treats each of these in its own way.
+pub type Source = loaded | other_loaded | constant | other_constant | counter
+
+// Like around, but each operand has its own source, and two may be the same register.
+pub fn with_sources(operation: Operation, a: Source, b: Source, edit rng: Rng) -> Sample {
+  var sample = around(operation, any_word(edit rng), edit rng)
+  sample.registers[Int(constants[0])] = any_word(edit rng)
+  (sample.code[2].a, sample.code[2].b) = (register_for(a), register_for(b))
+  sample
+}
+
+pub fn register_for(source: Source) -> Register {
+  match source {
+    :loaded => scratch[0]
+    :other_loaded => scratch[1]
+    :constant => constants[1]
+    :other_constant => constants[0]
+    :counter => counter
+  }
+}
+
 pub fn any_loop(edit rng: Rng) -> Sample {
   loop_of(1 + rng.below(pick(edit rng, [20, 70, 70, 600])), edit rng)
 }
