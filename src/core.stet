@@ -169,7 +169,7 @@ simd fn Core.run_stretch(edit self, plan: Plan, cycles_left: Int) -> Attempt {
   claim @flags.saturated == (old @flags.saturated or a_batch_clamped())
   claim if result is :ran(passes, _) {
     plan.spares_the_rest(old @registers, passes, old @memory, @memory)
-      and @ran == old @ran + repeated(plan.operations, passes)
+      and @ran == old @ran + repeated(plan.route.operations(), passes)
   } else {
     @memory == old @memory
       and @registers == old @registers
@@ -191,7 +191,7 @@ simd fn Core.run_stretch(edit self, plan: Plan, cycles_left: Int) -> Attempt {
 
   outcome = workspace.run(plan, edit @registers, edit @memory, allowed)
   count = outcome.passes
-  @ran = proof_only(@ran + repeated(plan.operations, count))
+  @ran = proof_only(@ran + repeated(plan.route.operations(), count))
   (left, right) = (forecast.left.at(count - 1), forecast.right.at(count - 1))
   @flags = Flags {
     saturated: @flags.saturated or outcome.was_clamped,

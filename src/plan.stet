@@ -34,9 +34,9 @@ internal type PartSize = Passes where it >= group_size
 // The setup steps work out the fixed values, once. The others are run for each batch of up to width
 // passes. A pass that fails the last test is still a whole one, and leaves by the exit.
 internal type Plan {
-  internal start: Size,
-  internal exit: Size,
-  internal readonly operations: ProofOnly<List<Operation>>,
+  internal readonly start: Size,
+  internal readonly exit: Size,
+  internal readonly route: ProofOnly<Route>,
   internal readonly cost: PassCost,
   internal tests: List<Test>,
   internal last_test: Test,
@@ -51,7 +51,8 @@ internal type Plan {
   internal outputs: List<Output> = [],
   internal totals: List<TotalRow> = [],
 } where width >= 2 * group_size and transfers.size <= max_transfers
-  claim @cost.is_that_of(@operations)
+  claim @cost.is_that_of(@route.operations())
+  claim @route.hops.first()?.position == @start and @route.exit == @exit
   claim @width % group_size == 0
   claim has_every_hazard(@hazards, @transfers, @width, @transfers.size)
   claim every step in @setup { step.suits(group_size) and step.is_among(@transfers) }
@@ -59,7 +60,7 @@ internal type Plan {
 
 // Returns none if the passes can't be run side by side.
 internal fn Plan.of(route: Route) -> Plan? {
-  claim if result is some(plan) { plan.operations == route.operations() }
+  claim if result is some(plan) { plan.route == route }
 
   trace = try Trace.of(route)
   totals = try total.totals_of(trace)
@@ -70,7 +71,7 @@ internal fn Plan.of(route: Route) -> Plan? {
   var plan = Plan {
     start: try route.hops.first()?.position,
     exit: route.exit,
-    operations: proof_only(route.operations()),
+    route: proof_only(route),
     cost,
     tests,
     last_test,

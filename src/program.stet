@@ -10,6 +10,10 @@ pub type Program { internal instructions: List<Instruction>, internal plans: Lis
 internal fn Program.planned(instructions: [Instruction], registers: [u64; 16]) -> Program {
   claim result.instructions.size == instructions.size
   claim every i, given in instructions { result.instructions[i].does_the_same_as(given) }
+  claim every plan in result.plans { plan.route.is_loop_of(instructions) }
+  claim every position, first in result.instructions {
+    if first.plan is some(number) { result.plans.get(number)?.start == position }
+  }
 
   var marked = instructions.map(instruction => Instruction { ..instruction, plan: none })
   var plans = List<Plan>()

@@ -17,6 +17,30 @@ internal spec fn Route.operations(self) -> [Operation] {
   @hops.map(hop => hop.instruction.operation)
 }
 
+// Whether each hop is the program's instruction, and leads to the next. The last leads back to the
+// first, and would go to the exit if it went the other way.
+internal spec fn Route.is_loop_of(self, instructions: [Instruction]) -> Bool {
+  is_path(@hops, instructions, @hops.first()?.position else 0)
+    and @hops.last() is some(last)
+    and Hop { ..last, jumps: not last.jumps }.next() == @exit
+}
+
+spec fn is_path(hops: [Hop], instructions: [Instruction], end: Int) -> Bool {
+  every i, hop in hops {
+    instructions.get(hop.position) == hop.instruction
+      and hop.next() == (hops.get(i + 1)?.position else end)
+      and (hop.jumps or hop.instruction.operation is not :jump(:always, _))
+  }
+}
+
+spec fn Hop.next(self) -> Int {
+  if @jumps and @instruction.operation is :jump(_, destination) {
+    destination
+  } else {
+    @position + 1
+  }
+}
+
 // The orders of the latest compare_words in which a jump is taken, if that's all it depends on.
 internal table orders_of(condition: Condition) -> Orders? {
   :always                      => Orders { less: true, equal: true, greater: true }
@@ -50,6 +74,12 @@ internal inline fn each_loop(
 // A loop that tests at its top is best cut after that test, since its last pass is then a whole
 // one.
 fn routes_of(hops: [Hop], top: Size, end: Size) -> List<Route> {
+  claim every instructions: List<Instruction> {
+    if Route { hops, exit: end }.is_loop_of(instructions) and keeps_to(hops, top, end) {
+      every route in result { route.is_loop_of(instructions) }
+    }
+  }
+
   whole = Route { hops, exit: end }
   for i in reverse 0..hops.size {
     hop = hops[i]
@@ -68,8 +98,17 @@ fn routes_of(hops: [Hop], top: Size, end: Size) -> List<Route> {
 
 // Goes from the top of a loop to the jump at its bottom, without leaving it.
 fn walk(instructions: [Instruction], top: Size, bottom: Size, start: Guess) -> List<Hop>? {
+  proved require top <= bottom,
+    instructions.get(bottom)?.operation is some(:jump(_, to)) and to == top
+  claim if result is some(hops) {
+    Route { hops, exit: bottom + 1 }.is_loop_of(instructions) and keeps_to(hops, top, bottom + 1)
+  }
+
   var hops = List<Hop>(), guess = start, position = top
   for _ in 0..max_hops {
+    invariant top <= position <= bottom and (hops.first()?.position else position) == top
+    invariant is_path(hops, instructions, position) and keeps_to(hops, top, bottom + 1)
+
     instruction = try instructions.get(position)
     guess.follow(instruction)
     var next = position + 1, jumps = false
@@ -85,6 +124,11 @@ fn walk(instructions: [Instruction], top: Size, bottom: Size, start: Guess) -> L
   }
 
   none
+}
+
+// Whether no jump that's taken leaves the loop.
+spec fn keeps_to(hops: [Hop], top: Int, end: Int) -> Bool {
+  every hop in hops { not hop.jumps or top <= hop.next() < end }
 }
 
 // Follows the counters and addresses. Every other instruction is taken to change nothing.
