@@ -92,7 +92,9 @@ internal simd fn run(
       invariant only_stores_differ(old own, own, around.own_start, streams, first, end)
 
       match step.action {
-        :compute(operation) => was_clamped |= rows.compute(edit words, operation, step.on, width)
+        :compute(operation) => if rows.compute(edit words, operation, step.on, width) {
+          was_clamped = true
+        }
         :ramp => rows.ramp(edit words, step.on, pass, width)
         :load(number) =>
           transfer.load(edit words, step.on.target, own, around, streams[number], pass, width)
@@ -120,7 +122,7 @@ internal simd fn run(
 // If the only step is a computation, this says whether it's been done.
 spec fn has_done(steps: [Step], was: Rows, now: Rows, width: Int, was_clamped: Bool) -> Bool {
   [Step { action: :compute(operation), on }] = steps else return true
-  rows.is_computed(was, now, operation, on, width)
+  (not on.b.is_intact(was) or rows.is_computed(was, now, operation, on, width))
     and was_clamped == rows.any_pass_clamps(was, operation, on, width)
 }
 

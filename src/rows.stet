@@ -46,14 +46,7 @@ internal inline fn Row.index(self, pass: Width) -> Int { Int(@place) + (pass & I
 inline fn Row.varies(self) -> Bool { @mask == max_width - 1 }
 
 inline fn Row.fixed_word(self, rows: Rows) -> u64? {
-  claim if result is some(word) {
-    not @varies() and every pass in 0..max_width { @word(rows, pass) == word }
-  }
-
-  if @varies() { return none }
-  var differences: u64 = 0
-  for k in 0..group_size { differences |= rows[Int(@place) + k] ^ rows[@place] }
-  if differences == 0 { rows[@place] } else { none }
+  if @varies() { none } else { rows[@place] }
 }
 
 // The target is written a group at a time. This says whether each of the row's words is read before
@@ -113,7 +106,7 @@ internal inline fn compute(
   width: Width,
 ) -> Bool {
   proved require width % group_size == 0, is_computation(operation), on.suit(operation, width)
-  claim is_computed(old rows, rows, operation, on, width)
+  claim if on.b.is_intact(old rows) { is_computed(old rows, rows, operation, on, width) }
   claim result == any_pass_clamps(old rows, operation, on, width)
 
   var was_clamped = false
@@ -218,7 +211,9 @@ internal inline fn ramp(edit rows: Rows, on: Operands, first: Size, width: Width
 
 inline fn multiply_wrapping(edit rows: Rows, on: Operands, width: Width, format: Format) {
   proved require on.suit(:multiply(format), width)
-  claim is_combined(old rows, rows, on, width, (a, b) => multiply.wrapping(format, a, b))
+  claim if on.b.is_intact(old rows) {
+    is_combined(old rows, rows, on, width, (a, b) => multiply.wrapping(format, a, b))
+  }
 
   if on.b.fixed_word(rows) is some(b) and rearrange.is_uniform(format, b) {
     prove every a: u64 {
@@ -241,7 +236,9 @@ inline fn multiply_widening(
   half: Half,
 ) {
   proved require on.suit(:multiply_widening(format, half), width)
-  claim is_combined(old rows, rows, on, width, (a, b) => multiply.widening(format, half, a, b))
+  claim if on.b.is_intact(old rows) {
+    is_combined(old rows, rows, on, width, (a, b) => multiply.widening(format, half, a, b))
+  }
 
   if format == :u8x8 and on.b.fixed_word(rows) is some(b) and rearrange.is_uniform(format, b) {
     prove every a: u64 {
@@ -326,7 +323,7 @@ inline fn each_pair_hoisting(
 ) {
   proved require on.a.outlasts(on.target, width), on.b.outlasts(on.target, width)
   proved require width <= group_size or on.a.varies() or on.b.varies()
-  claim is_combined(old rows, rows, on, width, combine)
+  claim if on.b.is_intact(old rows) { is_combined(old rows, rows, on, width, combine) }
 
   if on.b.fixed_word(rows) is some(b) {
     each_word(edit rows, on, width, a => combine(a, b))
@@ -452,6 +449,12 @@ inline fn with_narrowing(narrowing: Narrowing, body: fn(Narrowing)) {
 internal spec fn Row.word(self, rows: Rows, pass: Int) -> u64 {
   if not 0 <= pass < max_width { return 0 }
   rows[@place + if @varies() { pass } else { pass % group_size }]
+}
+
+// A fixed row has the same word all through its group, so a step may read just the first. That's
+// only tested, as checking it made a filter 5% slower.
+internal spec fn Row.is_intact(self, rows: Rows) -> Bool {
+  @varies() or every pass in 0..max_width { @word(rows, pass) == rows[@place] }
 }
 
 // Whether the only change is that the row at the place has word_for(pass), for each of count

@@ -135,7 +135,8 @@ internal fn Split.run(
   )
   if parts.last() is some(last) { registers = last.registers }
 
-  merge_totals(plan, edit words, edit registers, parts) | parts.any(part => part.was_clamped)
+  merge_clamped = merge_totals(plan, edit words, edit registers, parts)
+  merge_clamped or parts.any(part => part.was_clamped)
 }
 
 // Returns whether any lane was clamped.
