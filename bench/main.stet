@@ -1,6 +1,6 @@
 // Times routines on ten 4K RGBA frames and on three minutes of stereo sound. To time just some of
 // them, pass their names.
-import eightlanes { Core, Fault, Program }
+import eightlanes { Builder, Core, Fault, Program }
 import random
 import ../demo/routines
 import ./jobs { Job }
@@ -13,6 +13,7 @@ fn main() {
   for job in jobs.for_sounds(sound_bytes) { time_whole(job, 1) }
   time_blocks("blocks of 64", routines.amplify(400), 64)
   time_blocks("blocks of 4", routines.amplify(400), 4)
+  for size in [10, 25, 100, 485] { time_planning(size) }
 }
 
 fn time_whole(job: Job, input_count: Size) {
@@ -48,6 +49,27 @@ fn time_blocks(name: Str, program: Program, samples: Size) {
     }
 
     "{clipped} blocks clipped"
+  })
+}
+
+// Builds a loop of that many instructions 1000 times, so the time in ms is that of one build in us.
+fn time_planning(size: Size) {
+  if not is_wanted("planning") { return }
+
+  var code = Builder.new()
+  code.label("again")
+  code.load(:r2, routines.cursor)
+  for _ in 0..size - 5 { code.add(:u8x8, :r2, :r2, :r3) }
+  code.store(:r2, routines.cursor)
+  code.add_constant(routines.cursor, routines.cursor, 8)
+  code.compare_words(routines.cursor, routines.end)
+  code.jump_if(:less, "again")
+  time("planning {size}", _ => {
+    for _ in 0..1000 {
+      _ = code.build() catch _ { panic("its one label is there") }
+    }
+
+    "1000 builds"
   })
 }
 
