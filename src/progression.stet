@@ -1,5 +1,7 @@
 // Numbers that change by the same amount in each pass of a loop, as addresses and counters do.
 // They tell in advance how long a loop will go on, and which bytes it will touch.
+part proofs/progression
+
 import ./memory { Access }
 
 // These bounds keep the sums below from overflowing. They don't limit programs: a longer loop is
@@ -183,50 +185,5 @@ internal spec fn never_clash(earlier: Stream, later: Stream, count: Int, width: 
 internal spec fn none_clash(streams: [Stream], count: Int, width: Int) -> Bool {
   every j in 0..streams.size {
     every i in 0..j { never_clash(streams[i], streams[j], count, width) }
-  }
-}
-
-// If two streams with one stride don't clash in a batch, nor does any pair that's placed like them.
-internal proof fn only_distance_matters(
-  first: Stream,
-  second: Stream,
-  a: Stream,
-  b: Stream,
-  count: Int,
-  width: Int,
-) {
-  require never_clash(first, second, width, width), first.is_store or second.is_store
-  require a.access == first.access, b.access == second.access
-  require every stream in [second, a, b] { stream.addresses.stride == first.addresses.stride }
-  require a.addresses.start - b.addresses.start == first.addresses.start - second.addresses.start
-  claim never_clash(a, b, count, width)
-
-  prove every pass in 0..count {
-    every overtaken in max(pass - width + 1, 0)..pass {
-      a.avoids(pass, b.address(overtaken), b.address(overtaken) + b.access.size)
-    }
-  } by {
-    prove first.avoids(pass - overtaken, second.address(0), second.address(0) + second.access.size)
-  }
-}
-
-// A byte that both of a pair miss is outside the run of bytes that they fill.
-internal proof fn pair_leaves_no_gaps(
-  stream: Stream,
-  next: Stream,
-  first: Int,
-  end: Int,
-  address: Int,
-) {
-  require stream.pairs_with(next)
-  claim if stream.misses(first, end, address) and next.misses(first, end, address) {
-    not stream.address(first) <= address < stream.address(end)
-  }
-
-  pass = first + (address - stream.address(first)) / 16
-  prove if stream.address(first) <= address < stream.address(end) {
-    first <= pass < end
-      and not (stream.avoids(pass, address, address + 1)
-        and next.avoids(pass, address, address + 1))
   }
 }
