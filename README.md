@@ -90,21 +90,45 @@ A loop is run that way if:
 - A pass doesn't load what one of the last few stored.
 - It doesn't test or clear the saturation flag.
 
-Other code takes 2 to 3 ns an instruction. Planning takes a few microseconds a loop, so build a program once and keep it. A core takes about 20 KB for its first batch, and keeps that for later runs.
+Other code takes 2 to 3 ns an instruction. Planning a loop takes 5 to 20 microseconds for up to 25 instructions, about 100 for 100, and 2,000 to 3,000 for 485, as it grows with the square of a pass's length. So build a program once and keep it. A core takes about 20 KB for its first batch, and keeps that for later runs.
 
 ## What's proved
-These hold for every format and every value in the registers.
-- The word arithmetic for each packed instruction gives exactly what working each lane separately would give.
+These hold for every format, and for any values in the registers and memory.
+
+**One instruction**
+- The word arithmetic for each packed instruction gives exactly what working each lane separately would give. Each format, narrowing, access and condition means what its name says.
 - A carry or a borrow never crosses into a neighboring lane.
-- An instruction that's run on its own sets the saturation flag exactly when it saturates and some lane's exact result doesn't fit.
-- Only `clear_saturation` clears that flag, so it's still set after a program that has none, even one that faults.
-- A load or a store that's run on its own is refused exactly when one of its bytes is outside memory, and a store changes no other bytes. If such an instruction faults, it changes nothing.
-- A run that finishes reports no more cycles than its limit.
+- Each call of the builder adds one instruction, with the operation and registers that it names. `build` keeps those, and sends each jump to its label. It fails exactly when a label is missing or repeated.
+- An instruction puts its result in its target register, loads or stores the right bytes, or jumps if its condition holds. It changes no other register, byte or flag.
+- It sets the saturation flag exactly when it saturates and some lane's exact result doesn't fit.
+- A load or a store is refused exactly when one of its bytes is outside memory, and then changes nothing.
+
+**A run**
+- The saturation flag only becomes set if a lane was clamped. Only `clear_saturation` clears it. So after a program that has none, even one that faults, it's set exactly if it was already set or a lane was clamped.
+- A report, or a fault's, has exactly the cycles and the count of the instructions that ran, and never more cycles than the limit. A pass in a batch counts as the instructions on its planned route.
+- A fault is real: its instruction would pass the limit, or else reaches outside memory at the address that's reported.
 - No program can make the core panic.
 
-## What's only tested
-The wiring around that arithmetic is tested by running generated programs on the core and on a plain model. That covers which operation and registers each call of the builder ends up using, which formats each narrowing's name stands for, the whole-word instructions, the addresses and values of loads and stores, labels and jumps, the exact cycle counts, and where a limit stops a run. `pack`, `unpack` and the demo's routines are only tested too, the routines at full size.
+**Batches and threads**
 
-That batches and threads leave just what single instructions would is only tested, by running generated loops both ways, and by checking the benchmark's routines at full size against recorded answers. So in a batch, each word's arithmetic is proved, but which words it's given, which bytes are stored and when the saturation flag is set are tested.
+The planner turns a loop into steps, each of which works on rows that have a word for every pass.
+- A step gives each pass the word that a single instruction would give for that pass's operands. That assumes that a second operand which no pass changes has been filled in with one word throughout.
+- The flag is set exactly when a step, on any thread, has a lane that doesn't fit. A proof can't follow calls onto other threads, so this is proved in two halves: each part of a loop is run and reports its own clamps, and every report is used.
+- A load gives each pass the bytes at its address, and a store leaves what storing one pass at a time would. No byte changes unless one of the plan's stores reaches it in a pass that was run.
+- A batch never reaches outside memory, so it can't fault. A thread stores only to its own part of memory, and has every byte that it loads.
+- A batch never does a load or a store ahead of one from an earlier pass that shares a byte with it, unless both are loads. That's proved of the passes that are allowed, for a batch that does its loads and stores in the plan's order.
+- A route is a real way round one of the program's loops. The passes that are forecast meet the plan's tests for keeping to it.
+- A running total can be kept in parts: its terms may be taken in any order, with the same word and the same flag. Merging a row of parts gives what merging them in order would.
+
+These rest on a check that's made as each plan is built: that no step overwrites words that it still has to read, and that its loads and stores are the plan's. A loop that failed it would be run an instruction at a time.
+
+## What's only tested
+**That a plan does what its loop does.** So it's not proved as a whole that batches and threads leave just what single instructions would. That covers which steps, addresses and tests the planner draws from a loop, their order, which rows each step is given, which registers are totals, what each thread starts from, and what's left in the registers and the comparison flags. It's tested by:
+- Running generated loops both ways, for up to 60,000 passes, with a limit and without, and every operation with each kind of operand.
+- Running generated loops on the core and on a plain model, for up to 20,000 cycles.
+- Stopping a run at a limit or a fault as it's being planned again, and afterward.
+- Checking the benchmark's routines at full size against recorded answers.
+
+That a run starts at the first instruction, and goes on from where each one leads, is tested against the model, as is the table of each instruction's cycles. `pack`, `unpack` and the demo's routines are only tested too, the routines at full size.
 
 A shift count has to be from 0 to 63. That's checked where you call the builder, at run time if the compiler can't prove it.

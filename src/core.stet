@@ -202,6 +202,7 @@ simd fn Core.run_stretch(edit self, plan: Plan, cycles_left: Int) -> Attempt {
   :ran(count, if count > forecast.repeating { plan.exit } else { plan.start })
 }
 
+// Executes an instruction, and notes that it ran.
 inline fn Core.step(edit self, instruction: Instruction, next: Size) -> Size fails FaultReason {
   claim @ran == if succeeds { old @ran + [instruction.operation] } else { old @ran }
 
