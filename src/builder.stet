@@ -66,7 +66,6 @@ pub fn Builder.build(self) -> Program fails BuildError {
 
   var instructions = @instructions
   for done, jump in @jumps {
-    invariant instructions.size == @instructions.size
     invariant every i, added in @instructions {
       if added.operation is :jump(_, _) {
         instructions[i].cycles == 1

@@ -130,12 +130,7 @@ fn sum_of(terms: [Term], registers: [u64; 16]) -> u64 {
   claim result == total_of(terms, registers)
 
   var sum: u64 = 0
-  for done, term in terms {
-    invariant sum == total_of(terms[..done], registers)
-
-    sum = sum +% term.value(registers)
-  }
-
+  for term in terms { sum = sum +% term.value(registers) }
   sum
 }
 

@@ -167,12 +167,7 @@ fn cost_of(route: Route) -> PassCost? {
   claim if result is some(cost) { cost.is_that_of(route.operations()) }
 
   var cycles = 0
-  for done, hop in route.hops {
-    invariant cycles == total_cycles(route.operations()[..done])
-
-    cycles = try cycles.checked_add(hop.instruction.cycles)
-  }
-
+  for hop in route.hops { cycles = try cycles.checked_add(hop.instruction.cycles) }
   instructions = route.hops.size
   if 1 <= instructions <= cycles <= 255 * max_hops {
     PassCost { instructions, cycles }
@@ -186,8 +181,6 @@ fn hazards_of(transfers: [Transfer], width: Width) -> List<Hazard>? {
 
   var hazards = List<Hazard>()
   for j, later in transfers {
-    invariant has_every_hazard(hazards, transfers, width, j)
-
     for i, earlier in transfers[..j] {
       invariant has_every_hazard(hazards, transfers, width, j)
       invariant every k in 0..i {

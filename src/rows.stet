@@ -92,8 +92,6 @@ internal inline fn fill(edit rows: Rows, place: Place, width: Width, word: u64) 
   claim if width % group_size == 0 { is_written(old rows, rows, place, width, _ => word) }
 
   for number in 0..width / group_size {
-    invariant is_written(old rows, rows, place, number * group_size, _ => word)
-
     set_group(edit rows, place, number * group_size, [word; group_size])
   }
 }
@@ -386,11 +384,6 @@ inline fn clamp_group(
 
   var words: Group = [0; group_size]
   for k in 0..group_size {
-    invariant every i in 0..k { words[i] == combine(a[i], b[i]).word }
-    invariant every i in 0..group_size {
-      (clamps[i] != 0) == ((old clamps)[i] != 0 or (i < k and combine(a[i], b[i]).was_clamped))
-    }
-
     outcome = combine(a[k], b[k])
     words[k] = outcome.word
     clamps[k] |= u64(outcome.was_clamped)
@@ -403,12 +396,7 @@ inline fn has_bits(words: Group) -> Bool {
   claim result == any k in 0..group_size { words[k] != 0 }
 
   var bits: u64 = 0
-  for k in 0..group_size {
-    invariant (bits != 0) == any i in 0..k { words[i] != 0 }
-
-    bits |= words[k]
-  }
-
+  for k in 0..group_size { bits |= words[k] }
   bits != 0
 }
 

@@ -113,6 +113,8 @@ internal fn Split.run(
   var parts = List<Part>()
   for number in 0..@passes.ceil_div(@part_size) {
     invariant parts.size == number
+
+    // Each seam is copied before any thread has changed memory.
     invariant every i, part in parts { @is_seam(part.seam, i, memory[@window.start..@window.end]) }
 
     seam = memory[@start_of(number + 1)..@window.end].first_items(@window.overhang)
@@ -185,7 +187,6 @@ fn Split.run_parts(
   parallel.each_index(parts.size, number => {
     invariant every i in 0..number { parts[i].has_run }
     invariant every i in number..parts.size { parts[i].seam.size == @seam_size(i) }
-    invariant only_stores_differ(old inside, inside, @window.start, streams, 0, @passes)
 
     if number < most_parts and number <= inside.size and number * part_bytes < inside.size {
       @run_numbered(

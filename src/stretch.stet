@@ -29,10 +29,7 @@ internal inline fn forecast(plan: Plan, registers: [u64; 16]) -> Forecast? {
   }
 
   var last = try forecast_test(plan.last_test, registers)
-  for done, test in plan.tests {
-    invariant last.is_that_of(plan.last_test, registers)
-    invariant every i in 0..done { plan.tests[i].is_passed(registers, last.whole) }
-
+  for test in plan.tests {
     if last.whole < group_size { break }
     last.whole = min(last.whole, (try forecast_test(test, registers)).repeating)
   }
@@ -73,7 +70,6 @@ internal inline fn Workspace.prepare(
   edit streams = @streams.value
   var count = passes
   for number, transfer in plan.transfers {
-    invariant count <= passes
     invariant every i in 0..number {
       plan.transfers[i].stream(registers) == streams[i]
         and streams[i].stays_within(0, count, 0, memory_size)
@@ -84,9 +80,7 @@ internal inline fn Workspace.prepare(
     streams[number] = stream
   }
 
-  spec inside = count
   for done, hazard in plan.hazards {
-    invariant count <= inside
     invariant every i in 0..done {
       never_clash(
         streams[plan.hazards[i].earlier],

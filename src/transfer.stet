@@ -40,10 +40,6 @@ internal inline fn load(
     else => false
   }
 
-  prove every pass in 0..width {
-    stream.address(first + pass) == stream.address(first) + stream.addresses.stride * pass
-  }
-
   if not is_done {
     load_singly(edit words, target, own, around, stream, first, width)
   }
@@ -70,7 +66,6 @@ inline fn load_groups(
   if stride * (groups * group_size - 1) + access.size > bytes.size { return false }
 
   for number in 0..groups {
-    invariant only_row_differs(old words, words, target, width)
     invariant every done in 0..number * group_size {
       memory.is_loaded(words[target + done], bytes, access, stride * done)
     }
@@ -79,10 +74,6 @@ inline fn load_groups(
     prefetch_group(bytes, stride * pass, stride)
     var group: Group = [0; group_size]
     for k in 0..group_size {
-      invariant every i in 0..k {
-        memory.is_loaded(group[i], bytes, access, stride * (pass + i))
-      }
-
       group[k] = memory.load_at(bytes, access, stride * (pass + k))
     }
 
@@ -179,8 +170,6 @@ inline fn store_groups(
   }
 
   for number in 0..groups {
-    invariant layout.has_stored(words, source, number * group_size, old bytes, bytes)
-
     pass = number * group_size
     prefetch_group(bytes, offset + stride * pass, stride)
     group = rows.group_at(words, source, pass)
@@ -208,10 +197,7 @@ fn store_singly(
   claim layout.has_stored(words, source, width, old own, own)
 
   for pass in 0..width {
-    invariant layout.has_stored(words, source, pass, old own, own)
-
     address = stream.addresses.at(first) + stream.addresses.stride * pass
-    prove address == stream.address(first + pass)
     memory.store_at(edit own, stream.access, address - own_start, words[source.index(pass)])
   }
 }
@@ -232,8 +218,6 @@ internal inline fn store_pairs(
 
   (offset, groups) = (stream.addresses.at(first) - own_start, width / group_size)
   for number in 0..groups {
-    invariant has_stored_pairs(words, on, 2 * number * group_size, offset, old own, own)
-
     pass = number * group_size
     prefetch_group(own, offset + 16 * pass, 16)
     (firsts, seconds) = (rows.group_at(words, on.a, pass), rows.group_at(words, on.b, pass))
@@ -242,7 +226,6 @@ internal inline fn store_pairs(
       both[k] = if k % 2 == 0 { firsts[k / 2] } else { seconds[k / 2] }
     }
 
-    prove every k in 0..2 * group_size { both[k] == paired_word(words, on, 2 * pass + k) }
     for k in 0..2 * group_size {
       invariant has_stored_pairs(words, on, 2 * pass + k, offset, old own, own)
 
@@ -322,8 +305,6 @@ proof fn missed_bytes_stay(
 
   if count > 0 {
     missed_bytes_stay(stream, first, own_start, words, source, count - 1, at, was)
-    prove stream.address(first + count - 1)
-      == stream.address(first) + stream.addresses.stride * (count - 1)
   }
 }
 

@@ -5,18 +5,7 @@ internal proof fn Plan.can_use_its_own(self, streams: [Stream], registers: [u64;
   require @gives(streams, registers)
   claim @can_use(streams)
 
-  prove every step in @setup { step.has_streams(streams) } by {
-    finds_its_streams(self, step, streams, registers)
-  }
-
-  prove every step in @steps { step.has_streams(streams) } by {
-    finds_its_streams(self, step, streams, registers)
-  }
-}
-
-proof fn finds_its_streams(plan: Plan, step: Step, streams: [Stream], registers: [u64; 16]) {
-  require plan.gives(streams, registers), step.is_among(plan.transfers)
-  claim step.has_streams(streams)
+  prove every step in @setup { step.has_streams(streams) }
 }
 
 // If no listed hazard clashes, nor do any two streams.

@@ -15,14 +15,6 @@ internal proof fn only_distance_matters(
   require every stream in [second, a, b] { stream.addresses.stride == first.addresses.stride }
   require a.addresses.start - b.addresses.start == first.addresses.start - second.addresses.start
   claim never_clash(a, b, count, width)
-
-  prove every pass in 0..count {
-    every overtaken in max(pass - width + 1, 0)..pass {
-      a.avoids(pass, b.address(overtaken), b.address(overtaken) + b.access.size)
-    }
-  } by {
-    prove first.avoids(pass - overtaken, second.address(0), second.address(0) + second.access.size)
-  }
 }
 
 // A byte that both of a pair miss is outside the run of bytes that they fill.

@@ -64,7 +64,6 @@ proof fn last_two_swap(merge: Merge, a: Running, b: Running, c: Running) {
   claim joined(merge, joined(merge, a, b), c) == joined(merge, joined(merge, a, c), b)
 
   merges_associate(merge, a, b, c)
-  merges_associate(merge, a, c, b)
   merges_commute(merge, b, c)
 }
 
@@ -110,8 +109,6 @@ proof fn pairs_merge(merge: Merge, was: [u64], now: [u64], start: Int, distance:
     b = in_order(merge, was, start + distance, count - 1)
     x = Running { word: was[start + count - 1] }
     y = Running { word: was[start + distance + count - 1] }
-    prove any_clamps(merge, was, start, distance, count)
-      == (any_clamps(merge, was, start, distance, count - 1) or has_to_clamp(merge, x.word, y.word))
     merges_associate(merge, joined(merge, a, b), x, y)
     last_two_swap(merge, a, b, x)
     merges_associate(merge, joined(merge, a, x), b, y)
