@@ -117,13 +117,13 @@ The planner turns a loop into steps, each of which works on rows that have a wor
 - A load gives each pass the bytes at its address, and a store leaves what storing one pass at a time would. No byte changes unless one of the plan's stores reaches it in a pass that was run.
 - A batch never reaches outside memory, so it can't fault. A thread stores only to its own part of memory, and has every byte that it loads.
 - A batch never does a load or a store ahead of one from an earlier pass that shares a byte with it, unless both are loads. That's proved of the passes that are allowed, for a batch that does its loads and stores in the plan's order.
-- A route is a real way round one of the program's loops. The passes that are forecast meet the plan's tests for keeping to it.
+- A route is a real way round one of the program's loops. The passes that are run meet the plan's tests for keeping to it, and the run goes on from the loop's exit exactly if the last test says so.
 - A running total can be kept in parts: its terms may be taken in any order, with the same word and the same flag. Merging a row of parts gives what merging them in order would.
 
 These rest on a check that's made as each plan is built: that no step overwrites words that it still has to read, and that its loads and stores are the plan's. A loop that failed it would be run an instruction at a time.
 
 ## What's only tested
-**That a plan does what its loop does.** So it's not proved as a whole that batches and threads leave just what single instructions would. That covers which steps, addresses and tests the planner draws from a loop, their order, which rows each step is given, which registers are totals, what each thread starts from, and what's left in the registers and the comparison flags. It's tested by:
+**That a plan does what its loop does.** So it's not proved as a whole that batches and threads leave just what single instructions would. That covers which steps, addresses and tests the planner draws from a loop, that each batch does every step in the right order, which rows each step is given, which registers are totals, what each thread starts from, and what's left in the registers and the comparison flags. It's tested by:
 - Running generated loops both ways, for up to 60,000 passes, with a limit and without, and every operation with each kind of operand.
 - Running generated loops on the core and on a plain model, for up to 20,000 cycles.
 - Stopping a run at a limit or a fault as it's being planned again, and afterward.

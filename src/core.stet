@@ -179,6 +179,14 @@ simd fn Core.run_stretch(edit self, plan: Plan, cycles_left: Int) -> Attempt {
 
   claim if result is :ran(passes, _) { passes > 0 and passes * plan.cost.cycles <= cycles_left }
 
+  // Every pass keeps to the route, and only the last may leave by the exit.
+  claim if result is :ran(passes, next) {
+    plan.tests.all(test => test.is_passed(old @registers, passes))
+      and plan.last_test.is_passed(old @registers, max(passes - 1, 0))
+      and next
+        == if plan.last_test.is_passed(old @registers, passes) { plan.start } else { plan.exit }
+  }
+
   forecast = stretch.forecast(plan, @registers) else return :wait(longest_pause)
   if forecast.whole < group_size { return :wait(forecast.whole) }
 
