@@ -79,6 +79,12 @@ pub fn Core.run(edit self, program: Program, max_cycles: Size? = none) -> Report
     @is_stopped_by(fault, program, max_cycles else Int.max_value())
   }
 
+  // Planning is only worth a share of the run's own work, so a cycle limit bounds both.
+  claim Program.planned.calls.size <= 1
+  claim before Program.planned(_, _) {
+    last Core.advance returned paused and paused.instructions >= program.most_hops
+  }
+
   claim terminates
 
   limit: Int = max_cycles else Int.max_value()

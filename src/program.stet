@@ -4,7 +4,12 @@ import ./plan { Plan }
 import ./route
 
 // A finished program, which can be run any number of times, on any core.
-pub type Program { internal instructions: List<Instruction>, internal plans: List<Plan> = [] }
+pub type Program {
+  internal instructions: List<Instruction>,
+  internal plans: List<Plan> = [],
+  // A measure of the work that it would take to plan it again.
+  internal most_hops: i128 = 0,
+}
 
 // The registers are a guess at the program's inputs, which only affects its speed.
 internal fn Program.planned(instructions: [Instruction], registers: [u64; 16]) -> Program {
@@ -29,5 +34,5 @@ internal fn Program.planned(instructions: [Instruction], registers: [u64; 16]) -
     }
   })
 
-  Program { instructions: marked, plans }
+  Program { instructions: marked, plans, most_hops: route.most_hops(instructions) }
 }

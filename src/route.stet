@@ -71,6 +71,20 @@ internal inline fn each_loop(
   }
 }
 
+// The most hops that the best routes of all the loops can have between them, for any registers. The
+// loops that have no other in them share no instruction, and are walked straight through.
+internal fn most_hops(instructions: [Instruction]) -> i128 {
+  var outer_loops: Size = 0, latest_bottom = -1
+  for position, instruction in instructions {
+    if instruction.operation is :jump(_, top) and top <= position {
+      if top <= latest_bottom { outer_loops += 1 }
+      latest_bottom = position
+    }
+  }
+
+  i128(instructions.size) + i128(outer_loops) * max_hops
+}
+
 // A loop that tests at its top is best cut after that test, since its last pass is then a whole
 // one.
 fn routes_of(hops: [Hop], top: Size, end: Size) -> List<Route> {

@@ -39,3 +39,29 @@ test "a route goes round a short inner loop, but not a long one" {
   expect routes[0] == [1, 2, 3, 4]
   expect if count == 2 { routes[1] == [0, 1, 2, 3, 1, 2, 3, 4, 5, 6] } else { routes.size == 1 }
 }
+
+type Piece = count_down | restart | jump(Condition, u8)
+
+test "no registers make a program's routes longer than most_hops says" (
+  pieces: List<Piece>,
+  rounds: u8,
+) {
+  var code = Builder.new()
+  for number, piece in pieces {
+    code.label("{number}")
+    match piece {
+      :count_down => code.add_constant(:r0, :r0, -1)
+      :restart => code.move(:r0, :r1)
+      :jump(condition, pick) => {
+        code.compare_words(:r0, :r2)
+        code.jump_if(condition, "{Int(pick) % pieces.size}")
+      }
+    }
+  }
+
+  var registers = [u64(0); 16], hops = 0
+  (registers[0], registers[1]) = (rounds, rounds)
+  program = code.build()
+  each_loop(program.instructions, registers, routes => { hops += routes[0].hops.size })
+  expect hops <= program.most_hops
+}
