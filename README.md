@@ -90,7 +90,9 @@ A loop is run that way if:
 - A pass doesn't load what one of the last few stored.
 - It doesn't test or clear the saturation flag.
 
-Other code takes 2 to 3 ns an instruction. Planning a loop takes 5 to 20 microseconds for up to 25 instructions, about 100 for 100, and 2,000 to 3,000 for 485, as it grows with the square of a pass's length. So build a program once and keep it. A core takes about 20 KB for its first batch, and keeps that for later runs.
+Other code takes 2 to 3 ns an instruction. Planning a loop takes 5 to 20 microseconds for up to 25 instructions, about 100 for 100, and 2,000 to 3,000 for 485, as it grows with the square of a pass's length. So build a program once and keep it. If a run keeps finding its plans of no use, as when a register says how often an inner loop goes round, it plans the program once more, for that run alone. It first waits until it has lost about as much time as that takes.
+
+A core takes about 20 KB for its first batch, and keeps that for later runs.
 
 ## What's proved
 These hold for every format, and for any values in the registers and memory.
@@ -107,6 +109,7 @@ These hold for every format, and for any values in the registers and memory.
 - The saturation flag only becomes set if a lane was clamped. Only `clear_saturation` clears it. So after a program that has none, even one that faults, it's set exactly if it was already set or a lane was clamped.
 - A report, or a fault's, has exactly the cycles and the count of the instructions that ran, and never more cycles than the limit. A pass in a batch counts as the instructions on its planned route.
 - A fault is real: its instruction would pass the limit, or else reaches outside memory at the address that's reported.
+- A run plans its program again at most once, and only after it has done work in proportion to the program's size. So a cycle limit bounds that too.
 - No program can make the core panic.
 
 **Batches and threads**

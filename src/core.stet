@@ -89,7 +89,8 @@ pub fn Core.run(edit self, program: Program, max_cycles: Size? = none) -> Report
 
   limit: Int = max_cycles else Int.max_value()
   @ran = proof_only([])
-  var progress = @advance(program, Progress { limit, cycles_left: limit }, waits_before_replanning)
+  max_waits = Size.of(max(waits_before_replanning, waits_per_hop * program.most_hops))
+  var progress = @advance(program, Progress { limit, cycles_left: limit }, max_waits)
   if progress.position < program.instructions.size {
     // The builder had to guess the registers, which may say how often an inner loop goes round.
     progress = @advance(Program.planned(program.instructions, @registers), progress, none)
@@ -98,7 +99,10 @@ pub fn Core.run(edit self, program: Program, max_cycles: Size? = none) -> Report
   progress.report(@flags)
 }
 
+// Planning again covers the whole program, so a long one waits until it has lost about that much
+// time.
 const waits_before_replanning = 10_000
+const waits_per_hop = 5
 
 // How far a run has got.
 data Progress { position: Size = 0, limit: Int, cycles_left: Int, instructions: Int = 0 }
@@ -118,7 +122,10 @@ simd fn Core.advance(edit self, program: Program, start: Progress, max_waits: Si
   claim if @flags.saturated { old @flags.saturated or a_lane_was_clamped() }
   claim if a_lane_was_clamped() and not can_clear_saturation(program) { @flags.saturated }
   claim if succeeds { result.limit == start.limit }
-  claim if succeeds and max_waits is none { result.position >= program.instructions.size }
+  claim if succeeds and result.position < program.instructions.size {
+    max_waits is some(waits) and result.instructions >= start.instructions + waits
+  }
+
   claim terminates
 
   limit = start.limit
@@ -130,6 +137,12 @@ simd fn Core.advance(edit self, program: Program, start: Progress, max_waits: Si
   var paused_until = [limit; 4]
   while position < program.instructions.size {
     invariant total_cycles(@ran) == limit - cycles_left and @ran.size == instructions
+    invariant if max_waits is some(waits) {
+      waits_left is some(left) and instructions + left >= start.instructions + waits
+    } else {
+      waits_left is none
+    }
+
     decreases cycles_left
 
     instruction = program.instructions[position]

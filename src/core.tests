@@ -422,8 +422,8 @@ fn is_batched(sample: Sample) -> Bool {
 }
 
 // Adds r2 to each word up to the address in r1, one at a time. The builder guesses that r2 is 0, so
-// its plan for the outer loop is of no use.
-fn nested_loop() -> Program {
+// its plan for the outer loop is of no use. The padding is more instructions, after the loop.
+fn nested_loop(padding: Size = 0) -> Program {
   var code = Builder.new()
   code.label("outer")
   code.load(:r4, :r0)
@@ -437,6 +437,7 @@ fn nested_loop() -> Program {
   code.add_constant(:r0, :r0, 8)
   code.compare_words(:r0, :r1)
   code.jump_if(:less, "outer")
+  for _ in 0..padding { code.set(:r6, 0) }
   code.build()
 }
 
@@ -475,6 +476,14 @@ test "a long run is planned again, once it's known how long an inner loop is" {
         == if limit < in_memory { :out_of_cycles } else { :bad_address(u64(8 * word_count)) }
     }
   }
+}
+
+test "a long program is planned again too, but only in a longer run" {
+  program = nested_loop(padding: 10_000)
+  (passes, is_planned_again) = each((11_000, false), (60_000, true))
+  var core = core_for_nested_loop(passes)
+  expect core.run(program).cycles == passes * nested_pass_cycles + 10_000
+  expect (core.workspace is not none) == is_planned_again
 }
 
 test "a limit stops a run on the exact cycle, even as it's being planned again" {

@@ -1,14 +1,14 @@
 // A finished program, with a plan for each loop whose passes can be run side by side.
 import ./instruction { Instruction }
 import ./plan { Plan }
-import ./route
+import ./route { HopCount }
 
 // A finished program, which can be run any number of times, on any core.
 pub type Program {
   internal instructions: List<Instruction>,
   internal plans: List<Plan> = [],
   // A measure of the work that it would take to plan it again.
-  internal most_hops: i128 = 0,
+  internal most_hops: HopCount = 0,
 }
 
 // The registers are a guess at the program's inputs, which only affects its speed.

@@ -8,6 +8,9 @@ import ./progression { Orders }
 // those loops are long enough to be taken on their own.
 internal const max_hops = 512
 
+// There's room for that many hops at every instruction of any program.
+internal type HopCount = i128 where 0 <= it <= (max_hops + 1) << 56
+
 internal data Hop { position: Size, instruction: Instruction, jumps: Bool }
 
 // One pass of a loop. Its last hop is a jump, which leads to the first hop or else to the exit.
@@ -73,7 +76,7 @@ internal inline fn each_loop(
 
 // The most hops that the best routes of all the loops can have between them, for any registers. The
 // loops that have no other in them share no instruction, and are walked straight through.
-internal fn most_hops(instructions: [Instruction]) -> i128 {
+internal fn most_hops(instructions: [Instruction]) -> HopCount {
   var outer_loops: Size = 0, latest_bottom = -1
   for position, instruction in instructions {
     if instruction.operation is :jump(_, top) and top <= position {
