@@ -564,6 +564,23 @@ test "a total has the terms of every part, however many there are" {
   expect core.get(:r3) == count * (count + 1) / 2
 }
 
+// Such a load is done just once for all the batches, so no store may reach it, even in their first
+// pass.
+test "a load from a fixed address sees each store to it" {
+  (reached_in, stores_first) = (each(0, 1, 7, 8, 127, 128, 150, 159), each(false, true))
+  core = run_over(List.filled(160, u64(1)), each(8, 1000), (edit code) => {
+    code.add_words(:r2, :r2, :r2)
+    if stores_first { code.store(:r2, :r0) }
+    code.load(:r4, :r5, 8 * reached_in)
+    if not stores_first { code.store(:r2, :r0) }
+    code.add_words(:r3, :r3, :r4)
+  })
+
+  doubled_loads = 160 - reached_in - Int(not stores_first)
+  expect core.workspace is not none
+  expect core.get(:r3) == 160 + doubled_loads
+}
+
 test "a jump that always leaves a loop ends it" {
   var code = Builder.new(), core = Core.new()
   code.label("top")

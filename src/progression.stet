@@ -172,9 +172,14 @@ internal spec fn Stream.pairs_with(self, next: Stream) -> Bool {
 }
 
 // Whether both only load, or else `earlier` shares no byte with what `later` touches in the passes
-// before it that a batch could hold.
+// before it that a batch could hold. A load from a fixed address may be done before any pass, so
+// if `later` doesn't move, `earlier` has to miss it in the very first pass too.
 internal spec fn never_clash(earlier: Stream, later: Stream, count: Int, width: Int) -> Bool {
-  (not earlier.is_store and not later.is_store) or every pass in 0..count {
+  if not earlier.is_store and not later.is_store { return true }
+
+  start = later.address(0)
+  misses_at_first = count <= 0 or earlier.avoids(0, start, start + later.access.size)
+  (later.addresses.stride != 0 or misses_at_first) and every pass in 0..count {
     every overtaken in max(pass - width + 1, 0)..pass {
       earlier.avoids(pass, later.address(overtaken), later.address(overtaken) + later.access.size)
     }

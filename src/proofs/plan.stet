@@ -45,7 +45,7 @@ proof fn any_registers_will_do(
   count: Int,
   width: Width,
 ) {
-  require can_always_overtake(earlier, later, width)
+  require width > 0, can_always_overtake(earlier, later, width)
   require earlier.stream(registers) == a, later.stream(registers) == b
   claim never_clash(a, b, count, width)
 

@@ -10,7 +10,7 @@ internal proof fn only_distance_matters(
   count: Int,
   width: Int,
 ) {
-  require never_clash(first, second, width, width), first.is_store or second.is_store
+  require width > 0, never_clash(first, second, width, width), first.is_store or second.is_store
   require a.access == first.access, b.access == second.access
   require every stream in [second, a, b] { stream.addresses.stride == first.addresses.stride }
   require a.addresses.start - b.addresses.start == first.addresses.start - second.addresses.start
