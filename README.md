@@ -108,6 +108,7 @@ These hold for every format, and for any values in the registers and memory.
 **A run**
 - The saturation flag only becomes set if a lane was clamped. Only `clear_saturation` clears it. So after a program that has none, even one that faults, it's set exactly if it was already set or a lane was clamped.
 - A report, or a fault's, has exactly the cycles and the count of the instructions that ran, and never more cycles than the limit. A pass in a batch counts as the instructions on its planned route.
+- A run only succeeds once it has got past the last instruction.
 - A fault is real: its instruction would pass the limit, or else reaches outside memory at the address that's reported.
 - A run plans its program again at most once, and only after it has done work in proportion to the program's size. So a cycle limit bounds that too.
 - No program can make the core panic.

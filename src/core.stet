@@ -75,6 +75,10 @@ pub fn Core.run(edit self, program: Program, max_cycles: Size? = none) -> Report
   claim if succeeds and max_cycles is some(most) { result.cycles <= most }
   claim if fails fault and max_cycles is some(most) { fault.report.cycles <= most }
   claim if succeeds { @is_reported_by(result) }
+  claim if succeeds {
+    last Core.advance returned done and done.position >= program.instructions.size
+  }
+
   claim if fails fault {
     @is_stopped_by(fault, program, max_cycles else Int.max_value())
   }
