@@ -3,6 +3,9 @@
 ## Open questions
 - SPEC.md gives no instruction set and no timings. Those in README.md are invented here. Are they what the owner has in mind?
 - SPEC.md speaks of "flags", and names only saturation. Two more, `equal` and `less`, are added so that programs can loop.
+- A shift count outside 0 to 63, or a `max_cycles` outside 0 to 2^56, panics in the caller. Should a count of 64 or more shift everything out instead, as one of a lane's width does?
+- Without `max_cycles`, a program with an endless loop hangs its host. Should a limit be required, or have a default?
+- SPEC.md sets no speeds. Are the two slow cases in README.md acceptable: planning a very long loop, and a loop with many loads and stores that only gets a few passes at a time? The second can be 7 times slower than with no plan, and could be run an instruction at a time instead.
 
 ## Rules that must always hold
 1. A carry or a borrow never crosses into a neighboring lane.

@@ -69,7 +69,7 @@ Results wrap around within their lanes. If you pass `:saturate` to an instructio
 ## Running a program
 `core.run(program)` starts at the first instruction, and ends after the last. Its `Report` has that run's cycles, its count of instructions and the flags. Use `core.memory`, `core.get` and `core.set` to pass data in and out. Memory, registers and flags carry over to the next run.
 
-A run fails with a `Fault` if it reaches outside memory, or would pass `max_cycles`. The fault gives the instruction's position, and a report on those that ran before it. Without `max_cycles`, an endless loop isn't stopped.
+A run fails with a `Fault` if it reaches outside memory, or would pass `max_cycles`. The fault gives the instruction's position, and a report on those that ran before it. `max_cycles` has to be from 0 to 2^56, and any other number panics in the caller. Without it, an endless loop isn't stopped.
 
 ## Speed
 `build` plans each loop. Where a loop's passes don't depend on each other, the core does each instruction for up to 128 passes at a time, and shares a long loop among the machine's threads. It's still masked word arithmetic, on several words at once. Memory, registers, flags, cycles and faults are just what one instruction at a time would give. Set `STET_CORES=1` to keep to one thread.
@@ -84,13 +84,16 @@ These times are from bench/, on four cores of a shared Xeon with AVX-512.
 | | A 16-tap filter | 15 ms |
 | | Amplify, in a run for each 64 samples | 21 ms, or 80 ns a run |
 
-A loop is run that way if:
-- Its addresses and counters move by a steady step, and its jumps depend only on those. It may have a short loop inside it.
+A loop is usually run that way if:
+- It goes round at least 8 times, and a pass has at most 512 instructions and 128 loads and stores.
+- Its addresses and counters move by a steady step, and its jumps depend only on those. It may have a short loop inside it, each round of which counts toward those limits.
 - All else that a pass hands to the next is a running total: a wrapping sum, an unsigned saturating sum, a minimum, a maximum or a bit operation.
-- A pass doesn't load what one of the last few stored.
+- A pass doesn't load or store the bytes that one of the last few stored, as it would if it kept a scratch value at a fixed address.
 - It doesn't test or clear the saturation flag.
 
-Other code takes 2 to 3 ns an instruction. Planning a loop takes 5 to 20 microseconds for up to 25 instructions, about 100 for 100, and 2,000 to 3,000 for 485, as it grows with the square of a pass's length. So build a program once and keep it. If a run keeps finding its plans of no use, as when a register says how often an inner loop goes round, it plans the program once more, for that run alone. It first waits until it has lost about as much time as that takes.
+Other code takes 2 to 3 ns an instruction. A loop with 30 or more loads and stores, through different registers, can take 7 to 22 ns if it only gets about 8 passes at a time, since its addresses are checked against each other each time.
+
+Planning a loop takes 5 to 20 microseconds for up to 25 instructions, about 100 for 100, and 2,000 to 3,000 for 485, as it grows with the square of a pass's length. So build a program once and keep it. If a run keeps finding its plans of no use, as when a register says how often an inner loop goes round, it plans the program once more, for that run alone. It first waits until it has lost about as much time as that takes.
 
 A core takes about 20 KB for its first batch, and keeps that for later runs.
 
@@ -106,7 +109,7 @@ These hold for every format, and for any values in the registers and memory.
 - A load or a store is refused exactly when one of its bytes is outside memory, and then changes nothing.
 
 **A run**
-- The saturation flag only becomes set if a lane was clamped. Only `clear_saturation` clears it. So after a program that has none, even one that faults, it's set exactly if it was already set or a lane was clamped.
+- The saturation flag only becomes set if a lane was clamped. Only `clear_saturation` clears it. So after a program that has none, even one that faults, it's set exactly if it was already set or a lane was clamped. In a batch, that means a lane of one of the plan's steps. That those clamp just when the program's own instructions would is only tested.
 - A report, or a fault's, has exactly the cycles and the count of the instructions that ran, and never more cycles than the limit. A pass in a batch counts as the instructions on its planned route.
 - A run only succeeds once it has got past the last instruction.
 - A fault is real: its instruction would pass the limit, or else reaches outside memory at the address that's reported.
@@ -120,7 +123,7 @@ The planner turns a loop into steps, each of which works on rows that have a wor
 - The flag is set exactly when a step, on any thread, has a lane that doesn't fit. A proof can't follow calls onto other threads, so this is proved in two halves: each part of a loop is run and reports its own clamps, and every report is used.
 - A load gives each pass the bytes at its address, and a store leaves what storing one pass at a time would. No byte changes unless one of the plan's stores reaches it in a pass that was run.
 - A batch never reaches outside memory, so it can't fault. A thread stores only to its own part of memory, and has every byte that it loads.
-- A batch never does a load or a store ahead of one from an earlier pass that shares a byte with it, unless both are loads. That's proved of the passes that are allowed, for a batch that does its loads and stores in the plan's order.
+- A batch never does a load or a store ahead of one from an earlier pass that shares a byte with it, unless both are loads. That's proved of the passes that are allowed, for a batch that does its loads and stores in the plan's order, or does a load from a fixed address first.
 - A route is a real way round one of the program's loops. The passes that are run meet the plan's tests for keeping to it, and the run goes on from the loop's exit exactly if the last test says so.
 - A running total can be kept in parts: its terms may be taken in any order, with the same word and the same flag. Merging a row of parts gives what merging them in order would.
 
@@ -131,8 +134,9 @@ These rest on a check that's made as each plan is built: that no step overwrites
 - Running generated loops both ways, for up to 60,000 passes, with a limit and without, and every operation with each kind of operand.
 - Running generated loops on the core and on a plain model, for up to 20,000 cycles.
 - Stopping a run at a limit or a fault as it's being planned again, and afterward.
+- Moving a store across an address that every pass loads.
 - Checking the benchmark's routines at full size against recorded answers.
 
-That a run starts at the first instruction, and goes on from where each one leads, is tested against the model, as is the table of each instruction's cycles. `pack`, `unpack` and the demo's routines are only tested too, the routines at full size.
+That a run starts at the first instruction, and goes on from where each one leads, is tested against the model, as is the table of each instruction's cycles. How long planning takes is only measured. `pack`, `unpack` and the demo's routines are only tested too, the routines at full size.
 
-A shift count has to be from 0 to 63. That's checked where you call the builder, at run time if the compiler can't prove it.
+A shift count has to be from 0 to 63. That's checked where you call the builder, at run time if the compiler can't prove it, and any other count panics there.
