@@ -1,11 +1,7 @@
 # Notes
 
 ## Open questions
-- SPEC.md gives no instruction set and no timings. Those in README.md are invented here. Are they what the owner has in mind?
-- SPEC.md speaks of "flags", and names only saturation. Two more, `equal` and `less`, are added so that programs can loop.
-- A shift count outside 0 to 63, or a `max_cycles` outside 0 to 2^56, panics in the caller. Should a count of 64 or more shift everything out instead, as one of a lane's width does?
-- Without `max_cycles`, a program with an endless loop hangs its host. Should a limit be required, or have a default?
-- SPEC.md sets no speeds. Are the two slow cases in README.md acceptable: planning a very long loop, and a loop with many loads and stores that only gets a few passes at a time? The second can be 7 times slower than with no plan, and could be run an instruction at a time instead.
+None.
 
 ## Rules that must always hold
 1. A carry or a borrow never crosses into a neighboring lane.
@@ -15,6 +11,8 @@
 5. A load or a store outside memory stops my program with a fault. It changes nothing, and never crashes the host.
 6. The cycle count is exactly the cost of the instructions that ran, and never passes the limit that I gave.
 7. Running a loop in batches, or on several threads, changes nothing but the time that it takes.
+8. An instruction that sums across lanes or rounds works out its exact result first, and wraps or clamps once, at the end. No product, partial sum or rounding overflows on the way.
+9. A lane of a result depends only on the lanes that it's said to use, and the saturation flag is set just when such a finished result was clamped.
 
 ## Other rules
 - A result that lands exactly on a lane's limit wasn't clamped. A result that wraps never sets the flag.
@@ -22,6 +20,12 @@
 - A load of under eight bytes sets the rest of the register to zero, and such a store writes the register's lowest bytes.
 - An address is a register plus an offset, modulo 2^64.
 - A shift by a lane's width or more shifts everything out. The count isn't reduced modulo the width.
+- Rounding goes to the nearest whole number, and a half goes up: 2.5 gives 3, and -2.5 gives -2.
+- A count that rounds may be a lane's width or more, and the same arithmetic then applies: an unsigned byte of 128, shifted by 8, gives 1. A count of 0 divides by one.
+- A sum of differences, a sum of lanes and a rounding shift never set the saturation flag.
+- The total of a dot product or a sum of differences is any register, and the register that's written may be any of those that are read.
+- In a loop, a saturating total is clamped at each instruction, and the next goes on from the clamped number.
+- A loop that sums across lanes or rounds, even to keep a wrapping running total, takes no longer on the host than the same job written with the other instructions.
 - A shuffle takes each index modulo the number of lanes, so -1 picks the last.
 - Widening a format of two lanes gives one 64-bit number, which a narrowing such as `:i64_to_i32` takes back.
 - A jump costs the same whether or not it's taken, and a label costs nothing.
