@@ -44,6 +44,7 @@ Results wrap around within their lanes. If you pass `:saturate` to an instructio
 | `average` | The same, with halves rounded up | 1 |
 | `compare_equal`, `compare_less` | Fills a lane with ones if it's true, and zeros if not | 1 |
 | `shift_left`†, `shift_right` | Multiplies or divides by a power of two, rounding down | 1 |
+| `shift_right_rounding` | Divides by a power of two, and rounds to the nearest whole number | 1 |
 | `multiply`† | Gives products as wide as the lanes | 3 |
 | `multiply_widening` | Gives exact products, twice as wide, of the `:low` or `:high` half of the lanes | 3 |
 | `widen` | Doubles the width of the `:low` or `:high` half of the lanes | 1 |

@@ -154,3 +154,31 @@ test "a label has to be placed exactly once" {
   code.label("end")
   expect code.build() fails :duplicate_label("end")
 }
+
+data Outcome { word: u64, cycles: Int, saturated: Bool = false }
+
+// Runs an instruction that writes r0, on inputs that are in r1 and the registers after it.
+fn outcome_of(inputs: [u64], write: fn(edit Builder)) -> Outcome {
+  var cpu = Core.new()
+  for i, word in inputs { cpu.set(Register.all[i + 1], word) }
+  report = cpu.run(program_of(write))
+  Outcome { word: cpu.get(:r0), cycles: report.cycles, saturated: report.flags.saturated }
+}
+
+test "a rounding shift takes a half up, even by a lane's width or more" {
+  cases: List<(Format, List<Int>, ShiftCount, List<Int>)> = [
+    (:i16x4, [5, -5, 32_767, -32_768], 1, [3, -2, 16_384, -16_384]),
+    (:i16x4, [5, -5, 32_767, -32_768], 0, [5, -5, 32_767, -32_768]),
+    (:u8x8, [255, 128, 127, 0, 0, 0, 0, 0], 8, [1, 1, 0, 0, 0, 0, 0, 0]),
+    (:u8x8, [255, 128, 127, 0, 0, 0, 0, 0], 9, [0, 0, 0, 0, 0, 0, 0, 0]),
+    (:i8x8, [-128, -1, 127, 0, 0, 0, 0, 0], 8, [0, 0, 0, 0, 0, 0, 0, 0]),
+  ]
+
+  for (format, lanes, count, rounded) in cases {
+    outcome = outcome_of([format.pack(lanes)], (edit code) => {
+      code.shift_right_rounding(format, :r0, :r1, count)
+    })
+
+    expect outcome == Outcome { word: format.pack(rounded), cycles: 1 }
+  }
+}

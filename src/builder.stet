@@ -231,6 +231,19 @@ pub fn Builder.shift_right(
   @emit(:shift_right(format, count), target, a)
 }
 
+// Divides each lane by 2^count. It rounds to the nearest whole number, and a half up.
+pub fn Builder.shift_right_rounding(
+  edit self,
+  format: Format,
+  target: Register,
+  a: Register,
+  count: ShiftCount,
+) {
+  claim @adds(old self, :shift_right_rounding(format, count), target, [a])
+
+  @emit(:shift_right_rounding(format, count), target, a)
+}
+
 // The products are as wide as the lanes.
 pub fn Builder.multiply(
   edit self,

@@ -286,6 +286,7 @@ inline fn Core.execute(edit self, instruction: Instruction, next: Size) -> Size 
     :shift_left(format, count) => shift.left(format, a, count)
     :shift_left_saturating(format, count) => @flags.record(shift.left_saturating(format, a, count))
     :shift_right(format, count) => shift.right(format, a, count)
+    :shift_right_rounding(format, count) => shift.right_rounding(format, a, count)
     :multiply(format) => multiply.wrapping(format, a, b)
     :multiply_saturating(format) => @flags.record(multiply.saturating(format, a, b))
     :multiply_widening(format, half) => multiply.widening(format, half, a, b)

@@ -25,6 +25,7 @@ type Call =
   | compare_less(Format)
   | shift_left(Format, ShiftCount, Overflow)
   | shift_right(Format, ShiftCount)
+  | shift_right_rounding(Format, ShiftCount)
   | multiply_widening(Format, Half)
   | widen(Format, Half)
   | narrow(Narrowing, Overflow)
@@ -71,6 +72,7 @@ fn program_of(lines: [Line]) -> Program {
       :compare_less(format) => code.compare_less(format, target, a, b)
       :shift_left(format, count, overflow) => code.shift_left(format, target, a, count, overflow)
       :shift_right(format, count) => code.shift_right(format, target, a, count)
+      :shift_right_rounding(format, count) => code.shift_right_rounding(format, target, a, count)
       :multiply_widening(format, half) => code.multiply_widening(format, target, a, b, half)
       :widen(format, half) => code.widen(format, target, a, half)
       :narrow(narrowing, overflow) => code.narrow(narrowing, target, a, b, overflow)
@@ -149,6 +151,7 @@ fn Model.step(edit self, line: Line) {
     :compare_less(format) => plain.compare(format, a, b, (x, y) => x < y)
     :shift_left(format, count, overflow) => @combine(format, overflow, a, b, (x, _) => x << count)
     :shift_right(format, count) => plain.shift_right(format, a, count)
+    :shift_right_rounding(format, count) => plain.shift_right_rounding(format, a, count)
     :multiply_widening(format, half) => plain.multiply_widening(format, half, a, b)
     :widen(format, half) => plain.widen(format, half, a)
     :narrow(narrowing, :wrap) => plain.narrow(narrowing, a, b)
@@ -377,6 +380,7 @@ fn line_of(instruction: Instruction) -> Line {
     :shift_left(format, count) => :shift_left(format, count, :wrap)
     :shift_left_saturating(format, count) => :shift_left(format, count, :saturate)
     :shift_right(format, count) => :shift_right(format, count)
+    :shift_right_rounding(format, count) => :shift_right_rounding(format, count)
     :multiply(format) => :multiply(format, :wrap)
     :multiply_saturating(format) => :multiply(format, :saturate)
     :multiply_widening(format, half) => :multiply_widening(format, half)

@@ -50,6 +50,7 @@ internal type Operation =
   | shift_left(Format, ShiftCount)
   | shift_left_saturating(Format, ShiftCount)
   | shift_right(Format, ShiftCount)
+  | shift_right_rounding(Format, ShiftCount)
   | multiply(Format)
   | multiply_saturating(Format)
   | multiply_widening(Format, Half)
@@ -98,7 +99,7 @@ internal fn reads_b(operation: Operation) -> Bool {
     :set(_) | :clear_saturation | :add_constant(_) | :load(_, _) | :jump(_, _) => false
     :shift_left(_, _) | :shift_left_saturating(_, _) | :shift_right(_, _) => false
     :shift_word_left(_) | :shift_word_right(_) | :shift_word_right_signed(_) => false
-    :widen(_, _) | :broadcast(_) => false
+    :shift_right_rounding(_, _) | :widen(_, _) | :broadcast(_) => false
     else => true
   }
 }

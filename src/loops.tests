@@ -55,6 +55,7 @@ pub fn operations(edit rng: Rng) -> List<Operation> {
       :shift_left(format, count),
       :shift_left_saturating(format, count),
       :shift_right(format, count),
+      :shift_right_rounding(format, count),
       :multiply(format),
       :multiply_saturating(format),
       :shuffle(format),

@@ -27,6 +27,7 @@ internal spec fn result_of(operation: Operation, a: u64, b: u64, mask: u64) -> u
     :shift_left(format, count) => shift.left(format, a, count)
     :shift_left_saturating(format, count) => shift.left_saturating(format, a, count).word
     :shift_right(format, count) => shift.right(format, a, count)
+    :shift_right_rounding(format, count) => shift.right_rounding(format, a, count)
     :multiply(format) => multiply.wrapping(format, a, b)
     :multiply_saturating(format) => multiply.saturating(format, a, b).word
     :multiply_widening(format, half) => multiply.widening(format, half, a, b)

@@ -79,6 +79,17 @@ pub fn shift_right(format: Format, word: u64, count: Int) -> u64 {
   wrapping(format, word, 0, (x, _) => divide_down(x, i128(1) << count))
 }
 
+// Divides by 2^count, and goes up if at least a half is left over.
+pub fn divide_rounding(number: i128, count: Int) -> i128 {
+  divisor = i128(1) << count
+  below = divide_down(number, divisor)
+  if 2 * (number - below * divisor) >= divisor { below + 1 } else { below }
+}
+
+pub fn shift_right_rounding(format: Format, word: u64, count: Int) -> u64 {
+  wrapping(format, word, 0, (x, _) => divide_rounding(x, count))
+}
+
 fn half_of(numbers: [i128], half: Half) -> List<i128> {
   if half == :low { numbers[..numbers.size / 2] } else { numbers[numbers.size / 2..] }
 }

@@ -151,6 +151,13 @@ internal inline fn compute(
       each_word_as(edit rows, on, width, format, (known, a) => shift.left(known, a, count))
     :shift_right(format, count) =>
       each_word_as(edit rows, on, width, format, (known, a) => shift.right(known, a, count))
+    :shift_right_rounding(format, count) => each_word_as(
+      edit rows,
+      on,
+      width,
+      format,
+      (known, a) => shift.right_rounding(known, a, count),
+    )
     :broadcast(format) =>
       each_word_as(edit rows, on, width, format, (known, a) => rearrange.broadcast(known, a))
     :multiply_widening(format, half) => with_half(half, part => {

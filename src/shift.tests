@@ -21,6 +21,7 @@ test "every count agrees with the plain version" {
       expect left(format, word, count) == shape.join(exact)
       expect parts(left_saturating(format, word, count)) == shape.join_clamped(exact)
       expect right(format, word, count) == plain.shift_right(format, word, count)
+      expect right_rounding(format, word, count) == plain.shift_right_rounding(format, word, count)
     }
   })
 }
