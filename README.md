@@ -49,6 +49,7 @@ Results wrap around within their lanes. If you pass `:saturate` to an instructio
 | `multiply_widening` | Gives exact products, twice as wide, of the `:low` or `:high` half of the lanes | 3 |
 | `widen` | Doubles the width of the `:low` or `:high` half of the lanes | 1 |
 | `narrow`† | Packs two registers into one. Its format is a pair, such as `:i32_to_i16`, `:u16_to_u8` or `:i16_to_u8` | 1 |
+| `narrow_rounding`† | The same, after dividing each lane by a power of two and rounding it | 1 |
 | `interleave` | Alternates the `:low` or `:high` lanes of two registers | 1 |
 | `shuffle` | Picks lanes by the indexes in another register | 2 |
 | `broadcast` | Copies lane 0 to every lane | 1 |

@@ -182,3 +182,31 @@ test "a rounding shift takes a half up, even by a lane's width or more" {
     expect outcome == Outcome { word: format.pack(rounded), cycles: 1 }
   }
 }
+
+test "a rounding narrow wraps or clamps only after it has rounded" {
+  cases: List<(Int, Overflow, Int, Bool)> = [
+    (65_407, :wrap, 255, false),
+    (65_407, :saturate, 255, false),
+    (65_408, :wrap, 0, false),
+    (65_408, :saturate, 255, true),
+  ]
+
+  for (first, overflow, narrowed, saturated) in cases {
+    inputs = [Format.u16x4.pack([first, 128, 127, 384]), Format.u16x4.pack([256, 0, 0, 0])]
+    outcome = outcome_of(inputs, (edit code) => {
+      code.narrow_rounding(:u16_to_u8, :r0, :r1, :r2, 8, overflow)
+    })
+
+    word = Format.u8x8.pack([narrowed, 1, 0, 2, 1, 0, 0, 0])
+    expect outcome == Outcome { word, cycles: 1, saturated }
+  }
+}
+
+test "a negative number that rounds up to 0 fits an unsigned lane" {
+  (number, saturated) = each((-2, false), (-3, true))
+  outcome = outcome_of([Format.i16x4.pack([number; 4])], (edit code) => {
+    code.narrow_rounding(:i16_to_u8, :r0, :r1, :r1, 2, :saturate)
+  })
+
+  expect outcome == Outcome { word: 0, cycles: 1, saturated }
+}

@@ -305,6 +305,30 @@ pub fn Builder.narrow(
   }
 }
 
+// The same as narrow, but each number is first divided by 2^count and rounded.
+pub fn Builder.narrow_rounding(
+  edit self,
+  narrowing: Narrowing,
+  target: Register,
+  a: Register,
+  b: Register,
+  count: ShiftCount,
+  overflow: Overflow = :wrap,
+) {
+  claim if overflow == :wrap {
+    @adds(old self, :narrow_rounding(narrowing, count), target, [a, b])
+  }
+
+  claim if overflow == :saturate {
+    @adds(old self, :narrow_rounding_saturating(narrowing, count), target, [a, b])
+  }
+
+  match overflow {
+    :wrap => @emit(:narrow_rounding(narrowing, count), target, a, b)
+    :saturate => @emit(:narrow_rounding_saturating(narrowing, count), target, a, b)
+  }
+}
+
 // Alternates the lanes in one half of a with those in the same half of b, starting with a.
 pub fn Builder.interleave(
   edit self,

@@ -293,6 +293,9 @@ inline fn Core.execute(edit self, instruction: Instruction, next: Size) -> Size 
     :widen(format, half) => resize.widen(format, half, a)
     :narrow(narrowing) => resize.narrow(narrowing, a, b)
     :narrow_saturating(narrowing) => @flags.record(resize.narrow_saturating(narrowing, a, b))
+    :narrow_rounding(narrowing, count) => resize.narrow_rounding(narrowing, a, b, count)
+    :narrow_rounding_saturating(narrowing, count) =>
+      @flags.record(resize.narrow_rounding_saturating(narrowing, a, b, count))
     :interleave(format, half) => rearrange.interleave(format, half, a, b)
     :shuffle(format) => rearrange.shuffle(format, a, b)
     :broadcast(format) => rearrange.broadcast(format, a)

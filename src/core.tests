@@ -29,6 +29,7 @@ type Call =
   | multiply_widening(Format, Half)
   | widen(Format, Half)
   | narrow(Narrowing, Overflow)
+  | narrow_rounding(Narrowing, ShiftCount, Overflow)
   | interleave(Format, Half)
   | shuffle(Format)
   | broadcast(Format)
@@ -76,6 +77,8 @@ fn program_of(lines: [Line]) -> Program {
       :multiply_widening(format, half) => code.multiply_widening(format, target, a, b, half)
       :widen(format, half) => code.widen(format, target, a, half)
       :narrow(narrowing, overflow) => code.narrow(narrowing, target, a, b, overflow)
+      :narrow_rounding(narrowing, count, overflow) =>
+        code.narrow_rounding(narrowing, target, a, b, count, overflow)
       :interleave(format, half) => code.interleave(format, target, a, b, half)
       :shuffle(format) => code.shuffle(format, target, a, b)
       :broadcast(format) => code.broadcast(format, target, a)
@@ -156,6 +159,10 @@ fn Model.step(edit self, line: Line) {
     :widen(format, half) => plain.widen(format, half, a)
     :narrow(narrowing, :wrap) => plain.narrow(narrowing, a, b)
     :narrow(narrowing, :saturate) => @note_clamping(plain.narrow_saturating(narrowing, a, b))
+    :narrow_rounding(narrowing, count, overflow) => {
+      (shape, exact) = plain.narrowed(narrowing, a, b, count)
+      @fit(shape, exact, overflow)
+    }
     :interleave(format, half) => plain.interleave(format, half, a, b)
     :shuffle(format) => plain.shuffle(format, a, b)
     :broadcast(format) => plain.shuffle(format, a, 0)
@@ -228,6 +235,13 @@ fn Model.combine(
   match overflow {
     :wrap => plain.wrapping(format, a, b, exact)
     :saturate => @note_clamping(plain.clamping(format, a, b, exact))
+  }
+}
+
+fn Model.fit(edit self, shape: plain.Shape, exact: [i128], overflow: Overflow) -> u64 {
+  match overflow {
+    :wrap => shape.join(exact)
+    :saturate => @note_clamping(shape.join_clamped(exact))
   }
 }
 
@@ -387,6 +401,8 @@ fn line_of(instruction: Instruction) -> Line {
     :widen(format, half) => :widen(format, half)
     :narrow(narrowing) => :narrow(narrowing, :wrap)
     :narrow_saturating(narrowing) => :narrow(narrowing, :saturate)
+    :narrow_rounding(narrowing, count) => :narrow_rounding(narrowing, count, :wrap)
+    :narrow_rounding_saturating(narrowing, count) => :narrow_rounding(narrowing, count, :saturate)
     :interleave(format, half) => :interleave(format, half)
     :shuffle(format) => :shuffle(format)
     :broadcast(format) => :broadcast(format)

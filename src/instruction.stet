@@ -57,6 +57,8 @@ internal type Operation =
   | widen(Format, Half)
   | narrow(Narrowing)
   | narrow_saturating(Narrowing)
+  | narrow_rounding(Narrowing, ShiftCount)
+  | narrow_rounding_saturating(Narrowing, ShiftCount)
   | interleave(Format, Half)
   | shuffle(Format)
   | broadcast(Format)

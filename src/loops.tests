@@ -39,6 +39,7 @@ pub fn operations(edit rng: Rng) -> List<Operation> {
 
   for narrowing in Narrowing.all {
     all.extend([:narrow(narrowing), :narrow_saturating(narrowing)])
+    all.extend([:narrow_rounding(narrowing, count), :narrow_rounding_saturating(narrowing, count)])
   }
 
   for format in Format.all {

@@ -6,7 +6,7 @@ import ./instruction { Operation }
 import ./multiply
 import ./rearrange
 import ./resize
-import ./shift
+import ./shift { rounded }
 
 // The word that a computation gives. Only select_bits reads the mask. For a packed operation, the
 // claim on the function that's named here says what's in each lane.
@@ -34,6 +34,9 @@ internal spec fn result_of(operation: Operation, a: u64, b: u64, mask: u64) -> u
     :widen(format, half) => resize.widen(format, half, a)
     :narrow(narrowing) => resize.narrow(narrowing, a, b)
     :narrow_saturating(narrowing) => resize.narrow_saturating(narrowing, a, b).word
+    :narrow_rounding(narrowing, count) => resize.narrow_rounding(narrowing, a, b, count)
+    :narrow_rounding_saturating(narrowing, count) =>
+      resize.narrow_rounding_saturating(narrowing, a, b, count).word
     :interleave(format, half) => rearrange.interleave(format, half, a, b)
     :shuffle(format) => rearrange.shuffle(format, a, b)
     :broadcast(format) => rearrange.broadcast(format, a)
@@ -62,6 +65,8 @@ internal spec fn has_to_clamp(operation: Operation, a: u64, b: u64) -> Bool {
     :multiply_saturating(format) => multiply.saturating(format, a, b).was_clamped
     :shift_left_saturating(format, count) => shift.left_saturating(format, a, count).was_clamped
     :narrow_saturating(narrowing) => resize.narrow_saturating(narrowing, a, b).was_clamped
+    :narrow_rounding_saturating(narrowing, count) =>
+      resize.narrow_rounding_saturating(narrowing, a, b, count).was_clamped
     else => false
   }
 
@@ -71,6 +76,8 @@ internal spec fn has_to_clamp(operation: Operation, a: u64, b: u64) -> Bool {
     :multiply_saturating(format) => format.overflows(i => format.lane(a, i) * format.lane(b, i))
     :shift_left_saturating(format, count) => format.overflows(i => format.lane(a, i) << count)
     :narrow_saturating(narrowing) => narrowing.to.overflows(i => narrowing.source(a, b, i))
+    :narrow_rounding_saturating(narrowing, count) =>
+      narrowing.to.overflows(i => rounded(narrowing.source(a, b, i), count))
     else => false
   }
 }

@@ -141,6 +141,12 @@ pub fn narrow_saturating(narrowing: Narrowing, a: u64, b: u64) -> (u64, Bool) {
   to.join_clamped(from.split(a) + from.split(b))
 }
 
+// The exact numbers that a rounding narrow makes, and the shape that they have to fit.
+pub fn narrowed(narrowing: Narrowing, a: u64, b: u64, count: Int) -> (Shape, List<i128>) {
+  (from, to) = shapes(narrowing)
+  (to, (from.split(a) + from.split(b)).map(number => divide_rounding(number, count)))
+}
+
 pub fn multiply_widening(format: Format, half: Half, a: u64, b: u64) -> u64 {
   shape(format).wide().join(half_of(shape(format).combine(a, b, (x, y) => x * y), half))
 }

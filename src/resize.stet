@@ -3,6 +3,8 @@
 import ./format { Format }
 import ./masks { Saturated }
 import ./rearrange { Half }
+import ./shift { ShiftCount, rounded }
+import ./wide
 
 // A narrowing reads the wide lanes of the format `from`, and makes lanes of the format `to`.
 pub table Narrowing | from: Format | to: Format {
@@ -56,6 +58,30 @@ internal inline fn narrow_saturating(narrowing: Narrowing, a: u64, b: u64) -> Sa
   } by bits
 
   Saturated { ..zipped, word: unzip(format, zipped.word) }
+}
+
+// Each wide lane is divided by 2^count and rounded first, which can't overflow it.
+internal inline fn narrow_rounding(narrowing: Narrowing, a: u64, b: u64, count: ShiftCount) -> u64 {
+  claim narrowing.to.holds(result, i => {
+    narrowing.to.wrapped(rounded(narrowing.source(a, b, i), count))
+  })
+
+  low = wide.shift_right_rounding(narrowing.from, a, count)
+  high = wide.shift_right_rounding(narrowing.from, b, count)
+  narrow(narrowing, low, high)
+}
+
+internal inline fn narrow_rounding_saturating(
+  narrowing: Narrowing,
+  a: u64,
+  b: u64,
+  count: ShiftCount,
+) -> Saturated {
+  claim result.is_clamp_of(narrowing.to, i => rounded(narrowing.source(a, b, i), count))
+
+  low = wide.shift_right_rounding(narrowing.from, a, count)
+  high = wide.shift_right_rounding(narrowing.from, b, count)
+  narrow_saturating(narrowing, low, high)
 }
 
 // A wide lane fits if its high half is what widening its low half would give.

@@ -1,3 +1,4 @@
+import random
 import ./plain
 import ./samples { parts }
 
@@ -30,4 +31,18 @@ test "resizing agrees with the plain version" {
       expect parts(narrow_saturating(narrowing, a, b)) == plain.narrow_saturating(narrowing, a, b)
     }
   })
+}
+
+test "a rounding narrow agrees with the plain version, for every count" {
+  var rng = random.new(1)
+  narrowing = each(Narrowing.all)
+  for count in 0..64 {
+    for _ in 0..40 {
+      a = samples.edgy_wide_word(narrowing.from, count, edit rng)
+      b = samples.edgy_wide_word(narrowing.from, count, edit rng)
+      (shape, exact) = plain.narrowed(narrowing, a, b, count)
+      expect narrow_rounding(narrowing, a, b, count) == shape.join(exact)
+      expect parts(narrow_rounding_saturating(narrowing, a, b, count)) == shape.join_clamped(exact)
+    }
+  }
 }

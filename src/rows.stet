@@ -147,6 +147,14 @@ internal inline fn compute(
     :narrow(narrowing) => with_narrowing(narrowing, known => {
       each_pair(edit rows, on, width, (a, b) => resize.narrow(known, a, b))
     })
+    :narrow_rounding_saturating(narrowing, count) => with_narrowing(narrowing, known => {
+      was_clamped = each_clamped(edit rows, on, width, (a, b) => {
+        resize.narrow_rounding_saturating(known, a, b, count)
+      })
+    })
+    :narrow_rounding(narrowing, count) => with_narrowing(narrowing, known => {
+      each_pair(edit rows, on, width, (a, b) => resize.narrow_rounding(known, a, b, count))
+    })
     :shift_left(format, count) =>
       each_word_as(edit rows, on, width, format, (known, a) => shift.left(known, a, count))
     :shift_right(format, count) =>

@@ -14,6 +14,17 @@ pub fn edgy_word(format: Format, edit rng: Rng) -> u64 {
   }))
 }
 
+// Each wide lane is at or beside one of its own limits, or a tie that decides whether it fits a
+// narrow lane once it's been divided by 2^count and rounded.
+pub fn edgy_wide_word(format: Format, count: Int, edit rng: Rng) -> u64 {
+  (narrow, wide) = (plain.shape(format), plain.shape(format).wide())
+  edges = [0, narrow.lowest, narrow.highest + 1, narrow.modulus()]
+  ties = edges.map(edge => ((2 * edge - 1) << count) / 2) + [wide.lowest, wide.highest]
+  wide.join(List.filled_by(wide.count, _ => {
+    if rng.chance(0.2) { i128(rng.next()) } else { ties[rng.below(6)] + i128(rng.below(5) - 2) }
+  }))
+}
+
 // Visits many pairs of words in every format.
 pub fn each_pair(visit: fn(Format, u64, u64)) {
   var rng = random.new(1)
