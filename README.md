@@ -46,6 +46,7 @@ Results wrap around within their lanes. If you pass `:saturate` to an instructio
 | `shift_left`†, `shift_right` | Multiplies or divides by a power of two, rounding down | 1 |
 | `shift_right_rounding` | Divides by a power of two, and rounds to the nearest whole number | 1 |
 | `multiply`† | Gives products as wide as the lanes | 3 |
+| `multiply_scaled`† | The same, after dividing each exact product by a power of two and rounding it | 3 |
 | `multiply_widening` | Gives exact products, twice as wide, of the `:low` or `:high` half of the lanes | 3 |
 | `widen` | Doubles the width of the `:low` or `:high` half of the lanes | 1 |
 | `narrow`† | Packs two registers into one. Its format is a pair, such as `:i32_to_i16`, `:u16_to_u8` or `:i16_to_u8` | 1 |

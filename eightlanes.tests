@@ -210,3 +210,23 @@ test "a negative number that rounds up to 0 fits an unsigned lane" {
 
   expect outcome == Outcome { word: 0, cycles: 1, saturated }
 }
+
+test "a scaled multiply rounds each exact product" {
+  (overflow, second) = each((Overflow.wrap, -32_768), (Overflow.saturate, 32_767))
+  a = Format.i16x4.pack([16_384, -32_768, 3, -3])
+  b = Format.i16x4.pack([16_384, -32_768, 16_384, 16_384])
+  outcome =
+    outcome_of([a, b], (edit code) => { code.multiply_scaled(:i16x4, :r0, :r1, :r2, 15, overflow) })
+
+  word = Format.i16x4.pack([8192, second, 2, -1])
+  expect outcome == Outcome { word, cycles: 3, saturated: overflow == :saturate }
+}
+
+test "rounding the largest product doesn't overflow" {
+  overflow = each(Overflow.all)
+  outcome = outcome_of([Format.u32x2.pack([4_294_967_295, 1])], (edit code) => {
+    code.multiply_scaled(:u32x2, :r0, :r1, :r1, 63, overflow)
+  })
+
+  expect outcome == Outcome { word: Format.u32x2.pack([2, 0]), cycles: 3 }
+}

@@ -264,6 +264,30 @@ pub fn Builder.multiply(
   }
 }
 
+// Each exact product is divided by 2^count and rounded, in a lane of the same width.
+pub fn Builder.multiply_scaled(
+  edit self,
+  format: Format,
+  target: Register,
+  a: Register,
+  b: Register,
+  count: ShiftCount,
+  overflow: Overflow = :wrap,
+) {
+  claim if overflow == :wrap {
+    @adds(old self, :multiply_scaled(format, count), target, [a, b])
+  }
+
+  claim if overflow == :saturate {
+    @adds(old self, :multiply_scaled_saturating(format, count), target, [a, b])
+  }
+
+  match overflow {
+    :wrap => @emit(:multiply_scaled(format, count), target, a, b)
+    :saturate => @emit(:multiply_scaled_saturating(format, count), target, a, b)
+  }
+}
+
 // Multiplies the lanes in one half of a and of b, and gives exact products that are twice as wide.
 pub fn Builder.multiply_widening(
   edit self,

@@ -289,6 +289,9 @@ inline fn Core.execute(edit self, instruction: Instruction, next: Size) -> Size 
     :shift_right_rounding(format, count) => shift.right_rounding(format, a, count)
     :multiply(format) => multiply.wrapping(format, a, b)
     :multiply_saturating(format) => @flags.record(multiply.saturating(format, a, b))
+    :multiply_scaled(format, count) => multiply.scaled(format, a, b, count)
+    :multiply_scaled_saturating(format, count) =>
+      @flags.record(multiply.scaled_saturating(format, a, b, count))
     :multiply_widening(format, half) => multiply.widening(format, half, a, b)
     :widen(format, half) => resize.widen(format, half, a)
     :narrow(narrowing) => resize.narrow(narrowing, a, b)

@@ -18,6 +18,7 @@ type Call =
   | add(Format, Overflow)
   | subtract(Format, Overflow)
   | multiply(Format, Overflow)
+  | multiply_scaled(Format, ShiftCount, Overflow)
   | average(Format)
   | minimum(Format)
   | maximum(Format)
@@ -66,6 +67,8 @@ fn program_of(lines: [Line]) -> Program {
       :add(format, overflow) => code.add(format, target, a, b, overflow)
       :subtract(format, overflow) => code.subtract(format, target, a, b, overflow)
       :multiply(format, overflow) => code.multiply(format, target, a, b, overflow)
+      :multiply_scaled(format, count, overflow) =>
+        code.multiply_scaled(format, target, a, b, count, overflow)
       :average(format) => code.average(format, target, a, b)
       :minimum(format) => code.minimum(format, target, a, b)
       :maximum(format) => code.maximum(format, target, a, b)
@@ -132,6 +135,7 @@ fn Model.run(edit self, lines: [Line], max_cycles: Int) -> Ending {
 
 table cost_of(call: Call) -> Int {
   :multiply(_, _) or :multiply_widening(_, _) or :multiply_words => 3
+  :multiply_scaled(_, _, _)                  => 3
   :shuffle(_) or :load(_, _) or :store(_, _) => 2
   else                                       => 1
 }
@@ -147,6 +151,8 @@ fn Model.step(edit self, line: Line) {
     :add(format, overflow) => @combine(format, overflow, a, b, (x, y) => x + y)
     :subtract(format, overflow) => @combine(format, overflow, a, b, (x, y) => x - y)
     :multiply(format, overflow) => @combine(format, overflow, a, b, (x, y) => x * y)
+    :multiply_scaled(format, count, overflow) =>
+      @combine(format, overflow, a, b, (x, y) => plain.divide_rounding(x * y, count))
     :average(format) => plain.average(format, a, b)
     :minimum(format) => plain.wrapping(format, a, b, (x, y) => min(x, y))
     :maximum(format) => plain.wrapping(format, a, b, (x, y) => max(x, y))
@@ -397,6 +403,8 @@ fn line_of(instruction: Instruction) -> Line {
     :shift_right_rounding(format, count) => :shift_right_rounding(format, count)
     :multiply(format) => :multiply(format, :wrap)
     :multiply_saturating(format) => :multiply(format, :saturate)
+    :multiply_scaled(format, count) => :multiply_scaled(format, count, :wrap)
+    :multiply_scaled_saturating(format, count) => :multiply_scaled(format, count, :saturate)
     :multiply_widening(format, half) => :multiply_widening(format, half)
     :widen(format, half) => :widen(format, half)
     :narrow(narrowing) => :narrow(narrowing, :wrap)

@@ -53,6 +53,8 @@ internal type Operation =
   | shift_right_rounding(Format, ShiftCount)
   | multiply(Format)
   | multiply_saturating(Format)
+  | multiply_scaled(Format, ShiftCount)
+  | multiply_scaled_saturating(Format, ShiftCount)
   | multiply_widening(Format, Half)
   | widen(Format, Half)
   | narrow(Narrowing)
@@ -83,6 +85,7 @@ internal type Cost = u8 where it >= 1
 
 internal table cycles_of(operation: Operation) -> Cost {
   :multiply(_) or :multiply_saturating(_) or :multiply_widening(_, _) or :multiply_words => 3
+  :multiply_scaled(_, _) or :multiply_scaled_saturating(_, _) => 3
   :shuffle(_) or :load(_, _) or :store(_, _) => 2
   else                                       => 1
 }

@@ -59,6 +59,8 @@ pub fn operations(edit rng: Rng) -> List<Operation> {
       :shift_right_rounding(format, count),
       :multiply(format),
       :multiply_saturating(format),
+      :multiply_scaled(format, count),
+      :multiply_scaled_saturating(format, count),
       :shuffle(format),
       :broadcast(format),
     ])

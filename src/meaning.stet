@@ -30,6 +30,9 @@ internal spec fn result_of(operation: Operation, a: u64, b: u64, mask: u64) -> u
     :shift_right_rounding(format, count) => shift.right_rounding(format, a, count)
     :multiply(format) => multiply.wrapping(format, a, b)
     :multiply_saturating(format) => multiply.saturating(format, a, b).word
+    :multiply_scaled(format, count) => multiply.scaled(format, a, b, count)
+    :multiply_scaled_saturating(format, count) =>
+      multiply.scaled_saturating(format, a, b, count).word
     :multiply_widening(format, half) => multiply.widening(format, half, a, b)
     :widen(format, half) => resize.widen(format, half, a)
     :narrow(narrowing) => resize.narrow(narrowing, a, b)
@@ -63,6 +66,8 @@ internal spec fn has_to_clamp(operation: Operation, a: u64, b: u64) -> Bool {
     :add_saturating(format) => arithmetic.add_saturating(format, a, b).was_clamped
     :subtract_saturating(format) => arithmetic.subtract_saturating(format, a, b).was_clamped
     :multiply_saturating(format) => multiply.saturating(format, a, b).was_clamped
+    :multiply_scaled_saturating(format, count) =>
+      multiply.scaled_saturating(format, a, b, count).was_clamped
     :shift_left_saturating(format, count) => shift.left_saturating(format, a, count).was_clamped
     :narrow_saturating(narrowing) => resize.narrow_saturating(narrowing, a, b).was_clamped
     :narrow_rounding_saturating(narrowing, count) =>
@@ -74,6 +79,8 @@ internal spec fn has_to_clamp(operation: Operation, a: u64, b: u64) -> Bool {
     :add_saturating(format) => format.overflows(i => format.lane(a, i) + format.lane(b, i))
     :subtract_saturating(format) => format.overflows(i => format.lane(a, i) - format.lane(b, i))
     :multiply_saturating(format) => format.overflows(i => format.lane(a, i) * format.lane(b, i))
+    :multiply_scaled_saturating(format, count) =>
+      format.overflows(i => multiply.scaled_product(format, a, b, count, i))
     :shift_left_saturating(format, count) => format.overflows(i => format.lane(a, i) << count)
     :narrow_saturating(narrowing) => narrowing.to.overflows(i => narrowing.source(a, b, i))
     :narrow_rounding_saturating(narrowing, count) =>

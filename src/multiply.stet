@@ -4,6 +4,7 @@ import ./format { Format }
 import ./masks { Saturated }
 import ./rearrange { Half }
 import ./resize
+import ./shift { ShiftCount, rounded }
 
 // Multiplies the lanes in one half of a by those in the same half of b. Nothing can overflow.
 internal inline fn widening(format: Format, half: Half, a: u64, b: u64) -> u64 {
@@ -31,6 +32,26 @@ internal inline fn saturating(format: Format, a: u64, b: u64) -> Saturated {
 
   (low, high) = (widening(format, :low, a, b), widening(format, :high, a, b))
   resize.narrow_saturating(resize.back_to(format), low, high)
+}
+
+// Divides each exact product by 2^count and rounds it, and only then keeps its low half.
+internal inline fn scaled(format: Format, a: u64, b: u64, count: ShiftCount) -> u64 {
+  claim format.holds(result, i => format.wrapped(scaled_product(format, a, b, count, i)))
+
+  (low, high) = (widening(format, :low, a, b), widening(format, :high, a, b))
+  resize.narrow_rounding(resize.back_to(format), low, high, count)
+}
+
+internal inline fn scaled_saturating(
+  format: Format,
+  a: u64,
+  b: u64,
+  count: ShiftCount,
+) -> Saturated {
+  claim result.is_clamp_of(format, i => scaled_product(format, a, b, count, i))
+
+  (low, high) = (widening(format, :low, a, b), widening(format, :high, a, b))
+  resize.narrow_rounding_saturating(resize.back_to(format), low, high, count)
 }
 
 // The same as wrapping, when every lane of b has the same number. One multiplication then does all
@@ -192,6 +213,10 @@ inline fn signed_single(x: u32, y: u32) -> u64 {
   claim has_products(:i32x2, result, x, y)
 
   u64.wrap(Int(i32.wrap(x)) * Int(i32.wrap(y)))
+}
+
+internal spec fn scaled_product(format: Format, a: u64, b: u64, count: ShiftCount, i: Int) -> Int {
+  rounded(format.lane(a, i) * format.lane(b, i), count)
 }
 
 spec fn has_products(format: Format, word: u64, x: u32, y: u32) -> Bool {

@@ -118,6 +118,9 @@ internal inline fn compute(
     :compare_less(format) => each_pair_as(edit rows, on, width, format, compare.less)
     :multiply(format) =>
       with_format(format, known => multiply_wrapping(edit rows, on, width, known))
+    :multiply_scaled(format, count) => with_format(format, known => {
+      each_pair_hoisting(edit rows, on, width, (a, b) => multiply.scaled(known, a, b, count))
+    })
     :shuffle(format) => with_format(format, known => {
       each_pair_hoisting(edit rows, on, width, (a, b) => rearrange.shuffle(known, a, b))
     })
@@ -131,6 +134,10 @@ internal inline fn compute(
     })
     :multiply_saturating(format) => with_format(format, known => {
       was_clamped = each_clamped(edit rows, on, width, (a, b) => multiply.saturating(known, a, b))
+    })
+    :multiply_scaled_saturating(format, count) => with_format(format, known => {
+      was_clamped =
+        each_clamped(edit rows, on, width, (a, b) => multiply.scaled_saturating(known, a, b, count))
     })
     :shift_left_saturating(format, count) => with_format(format, known => {
       was_clamped = each_clamped(

@@ -210,6 +210,7 @@ fn Trace.compute(edit self, operation: Operation, values: [Value]) -> Value {
 
   // A fixed factor is cheaper if it comes second.
   is_product = operation is :multiply(_) | :multiply_widening(_, _)
+    or operation is :multiply_scaled(_, _) | :multiply_scaled_saturating(_, _)
   if is_product and inputs.first() is some(a) and @is_fixed(a) { inputs.reverse() }
   is_fixed = inputs.all(input => @is_fixed(input))
   :node(@add(Node { work: :compute(operation), inputs, is_fixed }))
