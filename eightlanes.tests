@@ -230,3 +230,9 @@ test "rounding the largest product doesn't overflow" {
 
   expect outcome == Outcome { word: Format.u32x2.pack([2, 0]), cycles: 3 }
 }
+
+test "a sum of lanes is one 64-bit number, with their sign" {
+  (format, sum) = each((Format.u8x8, 2040), (Format.i8x8, -8), (Format.u32x2, 8_589_934_590))
+  expect outcome_of([u64.max_value()], (edit code) => code.sum_lanes(format, :r0, :r1))
+    == Outcome { word: u64.wrap(sum), cycles: 2 }
+}

@@ -302,6 +302,13 @@ pub fn Builder.multiply_widening(
   @emit(:multiply_widening(format, half), target, a, b)
 }
 
+// Adds up the lanes of a, as one 64-bit number, which is negative if their sum is.
+pub fn Builder.sum_lanes(edit self, format: Format, target: Register, a: Register) {
+  claim @adds(old self, :sum_lanes(format), target, [a])
+
+  @emit(:sum_lanes(format), target, a)
+}
+
 // Puts the numbers from one half of a in lanes that are twice as wide.
 pub fn Builder.widen(edit self, format: Format, target: Register, a: Register, half: Half) {
   claim @adds(old self, :widen(format, half), target, [a])

@@ -17,6 +17,7 @@ import ./route
 import ./rows { group_size }
 import ./shift
 import ./stretch { Workspace }
+import ./sums
 
 // saturated says that a lane has been clamped since the last clear_saturation. The others are the
 // result of the latest compare_words.
@@ -293,6 +294,7 @@ inline fn Core.execute(edit self, instruction: Instruction, next: Size) -> Size 
     :multiply_scaled_saturating(format, count) =>
       @flags.record(multiply.scaled_saturating(format, a, b, count))
     :multiply_widening(format, half) => multiply.widening(format, half, a, b)
+    :sum_lanes(format) => u64.wrap(sums.of_lanes(format, a))
     :widen(format, half) => resize.widen(format, half, a)
     :narrow(narrowing) => resize.narrow(narrowing, a, b)
     :narrow_saturating(narrowing) => @flags.record(resize.narrow_saturating(narrowing, a, b))

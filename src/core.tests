@@ -28,6 +28,7 @@ type Call =
   | shift_right(Format, ShiftCount)
   | shift_right_rounding(Format, ShiftCount)
   | multiply_widening(Format, Half)
+  | sum_lanes(Format)
   | widen(Format, Half)
   | narrow(Narrowing, Overflow)
   | narrow_rounding(Narrowing, ShiftCount, Overflow)
@@ -78,6 +79,7 @@ fn program_of(lines: [Line]) -> Program {
       :shift_right(format, count) => code.shift_right(format, target, a, count)
       :shift_right_rounding(format, count) => code.shift_right_rounding(format, target, a, count)
       :multiply_widening(format, half) => code.multiply_widening(format, target, a, b, half)
+      :sum_lanes(format) => code.sum_lanes(format, target, a)
       :widen(format, half) => code.widen(format, target, a, half)
       :narrow(narrowing, overflow) => code.narrow(narrowing, target, a, b, overflow)
       :narrow_rounding(narrowing, count, overflow) =>
@@ -135,9 +137,9 @@ fn Model.run(edit self, lines: [Line], max_cycles: Int) -> Ending {
 
 table cost_of(call: Call) -> Int {
   :multiply(_, _) or :multiply_widening(_, _) or :multiply_words => 3
-  :multiply_scaled(_, _, _)                  => 3
-  :shuffle(_) or :load(_, _) or :store(_, _) => 2
-  else                                       => 1
+  :multiply_scaled(_, _, _) => 3
+  :sum_lanes(_) or :shuffle(_) or :load(_, _) or :store(_, _) => 2
+  else                      => 1
 }
 
 fn Model.step(edit self, line: Line) {
@@ -162,6 +164,7 @@ fn Model.step(edit self, line: Line) {
     :shift_right(format, count) => plain.shift_right(format, a, count)
     :shift_right_rounding(format, count) => plain.shift_right_rounding(format, a, count)
     :multiply_widening(format, half) => plain.multiply_widening(format, half, a, b)
+    :sum_lanes(format) => plain.sum_lanes(format, a)
     :widen(format, half) => plain.widen(format, half, a)
     :narrow(narrowing, :wrap) => plain.narrow(narrowing, a, b)
     :narrow(narrowing, :saturate) => @note_clamping(plain.narrow_saturating(narrowing, a, b))
@@ -406,6 +409,7 @@ fn line_of(instruction: Instruction) -> Line {
     :multiply_scaled(format, count) => :multiply_scaled(format, count, :wrap)
     :multiply_scaled_saturating(format, count) => :multiply_scaled(format, count, :saturate)
     :multiply_widening(format, half) => :multiply_widening(format, half)
+    :sum_lanes(format) => :sum_lanes(format)
     :widen(format, half) => :widen(format, half)
     :narrow(narrowing) => :narrow(narrowing, :wrap)
     :narrow_saturating(narrowing) => :narrow(narrowing, :saturate)

@@ -102,6 +102,14 @@ internal spec fn Format.overflows(self, exact: fn(Int) -> Int) -> Bool {
   any i in 0..8 { i < @count and not @lowest() <= exact(i) <= @highest() }
 }
 
+// The sum of term(i) for each lane i.
+internal spec fn Format.sum(self, term: fn(Int) -> Int) -> Int {
+  term(0)
+    + term(1)
+    + (if @count > 2 { term(2) + term(3) } else { 0 })
+    + (if @count > 4 { term(4) + term(5) + term(6) + term(7) } else { 0 })
+}
+
 // A word has nothing in it but its lanes.
 internal proof fn Format.lanes_decide(self, a: u64, b: u64) {
   require @holds(a, i => @lane(b, i))

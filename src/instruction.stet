@@ -56,6 +56,7 @@ internal type Operation =
   | multiply_scaled(Format, ShiftCount)
   | multiply_scaled_saturating(Format, ShiftCount)
   | multiply_widening(Format, Half)
+  | sum_lanes(Format)
   | widen(Format, Half)
   | narrow(Narrowing)
   | narrow_saturating(Narrowing)
@@ -86,8 +87,8 @@ internal type Cost = u8 where it >= 1
 internal table cycles_of(operation: Operation) -> Cost {
   :multiply(_) or :multiply_saturating(_) or :multiply_widening(_, _) or :multiply_words => 3
   :multiply_scaled(_, _) or :multiply_scaled_saturating(_, _) => 3
-  :shuffle(_) or :load(_, _) or :store(_, _) => 2
-  else                                       => 1
+  :sum_lanes(_) or :shuffle(_) or :load(_, _) or :store(_, _) => 2
+  else => 1
 }
 
 internal spec fn total_cycles(operations: [Operation]) -> Int {
@@ -104,7 +105,7 @@ internal fn reads_b(operation: Operation) -> Bool {
     :set(_) | :clear_saturation | :add_constant(_) | :load(_, _) | :jump(_, _) => false
     :shift_left(_, _) | :shift_left_saturating(_, _) | :shift_right(_, _) => false
     :shift_word_left(_) | :shift_word_right(_) | :shift_word_right_signed(_) => false
-    :shift_right_rounding(_, _) | :widen(_, _) | :broadcast(_) => false
+    :shift_right_rounding(_, _) | :sum_lanes(_) | :widen(_, _) | :broadcast(_) => false
     else => true
   }
 }

@@ -61,6 +61,7 @@ pub fn operations(edit rng: Rng) -> List<Operation> {
       :multiply_saturating(format),
       :multiply_scaled(format, count),
       :multiply_scaled_saturating(format, count),
+      :sum_lanes(format),
       :shuffle(format),
       :broadcast(format),
     ])

@@ -7,6 +7,7 @@ import ./multiply
 import ./rearrange
 import ./resize
 import ./shift { rounded }
+import ./sums
 
 // The word that a computation gives. Only select_bits reads the mask. For a packed operation, the
 // claim on the function that's named here says what's in each lane.
@@ -34,6 +35,7 @@ internal spec fn result_of(operation: Operation, a: u64, b: u64, mask: u64) -> u
     :multiply_scaled_saturating(format, count) =>
       multiply.scaled_saturating(format, a, b, count).word
     :multiply_widening(format, half) => multiply.widening(format, half, a, b)
+    :sum_lanes(format) => u64.wrap(sums.of_lanes(format, a))
     :widen(format, half) => resize.widen(format, half, a)
     :narrow(narrowing) => resize.narrow(narrowing, a, b)
     :narrow_saturating(narrowing) => resize.narrow_saturating(narrowing, a, b).word

@@ -150,3 +150,5 @@ pub fn narrowed(narrowing: Narrowing, a: u64, b: u64, count: Int) -> (Shape, Lis
 pub fn multiply_widening(format: Format, half: Half, a: u64, b: u64) -> u64 {
   shape(format).wide().join(half_of(shape(format).combine(a, b, (x, y) => x * y), half))
 }
+
+pub fn sum_lanes(format: Format, word: u64) -> u64 { u64.wrap(shape(format).split(word).sum()) }

@@ -11,6 +11,7 @@ import ./multiply
 import ./rearrange { Half }
 import ./resize { Narrowing }
 import ./shift
+import ./sums
 
 internal const group_size = 8
 
@@ -173,6 +174,8 @@ internal inline fn compute(
       format,
       (known, a) => shift.right_rounding(known, a, count),
     )
+    :sum_lanes(format) =>
+      each_word_as(edit rows, on, width, format, (known, a) => u64.wrap(sums.of_lanes(known, a)))
     :broadcast(format) =>
       each_word_as(edit rows, on, width, format, (known, a) => rearrange.broadcast(known, a))
     :multiply_widening(format, half) => with_half(half, part => {
