@@ -49,6 +49,7 @@ Results wrap around within their lanes. If you pass `:saturate` to an instructio
 | `multiply_scaled`† | The same, after dividing each exact product by a power of two and rounding it | 3 |
 | `multiply_widening` | Gives exact products, twice as wide, of the `:low` or `:high` half of the lanes | 3 |
 | `sum_lanes` | Adds up a register's lanes, as one 64-bit number | 2 |
+| `sum_differences` | Adds to a 64-bit total the absolute differences between the lanes of two registers | 2 |
 | `widen` | Doubles the width of the `:low` or `:high` half of the lanes | 1 |
 | `narrow`† | Packs two registers into one. Its format is a pair, such as `:i32_to_i16`, `:u16_to_u8` or `:i16_to_u8` | 1 |
 | `narrow_rounding`† | The same, after dividing each lane by a power of two and rounding it | 1 |

@@ -236,3 +236,45 @@ test "a sum of lanes is one 64-bit number, with their sign" {
   expect outcome_of([u64.max_value()], (edit code) => code.sum_lanes(format, :r0, :r1))
     == Outcome { word: u64.wrap(sum), cycles: 2 }
 }
+
+test "a sum of differences is added to a 64-bit total" {
+  (a, b) = ([0, 255, 10, 20, 0, 0, 0, 7], [255, 0, 20, 10, 0, 0, 0, 7])
+  cases: List<(Format, u64, [Int; 8], [Int; 8], u64)> = [
+    (:u8x8, 1000, a, b, 1530),
+    (:u8x8, u64.max_value(), a, b, 529),
+    (:i8x8, 0, [-128; 8], [127; 8], 2040),
+  ]
+
+  for (format, total, left, right, word) in cases {
+    outcome = outcome_of([total, format.pack(left), format.pack(right)], (edit code) => {
+      code.sum_differences(format, :r0, :r1, :r2, :r3)
+    })
+
+    expect outcome == Outcome { word, cycles: 2 }
+  }
+}
+
+// Writes a loop that takes r0 up to r1, a word at a time, and loads each word into r2.
+fn for_each_word(edit code: Builder, write_body: fn(edit Builder)) {
+  code.label("again")
+  code.load(:r2, :r0)
+  write_body(edit code)
+  code.add_constant(:r0, :r0, 8)
+  code.compare_words(:r0, :r1)
+  code.jump_if(:less, "again")
+}
+
+test "a loop keeps a running total of differences" {
+  rising = List.filled_by(256, i => u8(i))
+  var cpu = Core.new(rising + rising.reversed())
+  report = cpu.run(program_of((edit code) => {
+    code.set(:r1, 256)
+    for_each_word(edit code, (edit body) => {
+      body.load(:r3, :r0, 256)
+      body.sum_differences(:u8x8, :r4, :r4, :r2, :r3)
+    })
+  }))
+
+  expect cpu.get(:r4) == 32_768
+  expect report == Report { cycles: 289, instructions: 193, flags: Flags { equal: true } }
+}

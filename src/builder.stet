@@ -309,6 +309,21 @@ pub fn Builder.sum_lanes(edit self, format: Format, target: Register, a: Registe
   @emit(:sum_lanes(format), target, a)
 }
 
+// Adds to a 64-bit total the absolute difference between each lane of a and that lane of b. The
+// total wraps around.
+pub fn Builder.sum_differences(
+  edit self,
+  format: Format,
+  target: Register,
+  total: Register,
+  a: Register,
+  b: Register,
+) {
+  claim @adds(old self, :sum_differences(format, total), target, [a, b])
+
+  @emit(:sum_differences(format, total), target, a, b)
+}
+
 // Puts the numbers from one half of a in lanes that are twice as wide.
 pub fn Builder.widen(edit self, format: Format, target: Register, a: Register, half: Half) {
   claim @adds(old self, :widen(format, half), target, [a])

@@ -2,7 +2,7 @@
 import ./arithmetic
 import ./compare
 import ./instruction {
-  Condition, Instruction, Operation, Register, cycles_of, is_computation, total_cycles,
+  Condition, Instruction, Operation, Register, c_of, cycles_of, is_computation, total_cycles,
 }
 import ./masks { Saturated }
 import ./meaning { has_to_clamp, result_of }
@@ -295,6 +295,7 @@ inline fn Core.execute(edit self, instruction: Instruction, next: Size) -> Size 
       @flags.record(multiply.scaled_saturating(format, a, b, count))
     :multiply_widening(format, half) => multiply.widening(format, half, a, b)
     :sum_lanes(format) => u64.wrap(sums.of_lanes(format, a))
+    :sum_differences(format, total) => @get(total) +% u64.wrap(sums.of_differences(format, a, b))
     :widen(format, half) => resize.widen(format, half, a)
     :narrow(narrowing) => resize.narrow(narrowing, a, b)
     :narrow_saturating(narrowing) => @flags.record(resize.narrow_saturating(narrowing, a, b))
@@ -398,6 +399,11 @@ spec fn can_clear_saturation(program: Program) -> Bool {
 
 // The terms below say what one instruction does. In each, `was` is the core just before it.
 
+// The word in the operation's third register, or 0 if it has none.
+spec fn Core.c_word(self, operation: Operation) -> u64 {
+  if c_of(operation) is some(register) { @get(register) } else { 0 }
+}
+
 // The address of a load or a store.
 spec fn Core.address_of(self, instruction: Instruction) -> u64 {
   match instruction.operation {
@@ -414,11 +420,11 @@ spec fn Core.reaches_outside(self, instruction: Instruction) -> Bool {
 // Only a computation or a load changes a register, and only its target.
 spec fn Core.has_registers_after(self, was: Core, instruction: Instruction) -> Bool {
   (operation, word) = (instruction.operation, @get(instruction.target))
-  mask = if operation is :select_bits(register) { was.get(register) } else { 0 }
   is_right = if operation is :load(access, _) {
     memory.is_loaded(word, was.memory, access, was.address_of(instruction))
   } else if is_computation(operation) {
-    word == result_of(operation, was.get(instruction.a), was.get(instruction.b), mask)
+    word
+      == result_of(operation, was.get(instruction.a), was.get(instruction.b), was.c_word(operation))
   } else {
     word == was.get(instruction.target)
   }

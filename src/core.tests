@@ -29,6 +29,7 @@ type Call =
   | shift_right_rounding(Format, ShiftCount)
   | multiply_widening(Format, Half)
   | sum_lanes(Format)
+  | sum_differences(Format, Register)
   | widen(Format, Half)
   | narrow(Narrowing, Overflow)
   | narrow_rounding(Narrowing, ShiftCount, Overflow)
@@ -80,6 +81,7 @@ fn program_of(lines: [Line]) -> Program {
       :shift_right_rounding(format, count) => code.shift_right_rounding(format, target, a, count)
       :multiply_widening(format, half) => code.multiply_widening(format, target, a, b, half)
       :sum_lanes(format) => code.sum_lanes(format, target, a)
+      :sum_differences(format, total) => code.sum_differences(format, target, total, a, b)
       :widen(format, half) => code.widen(format, target, a, half)
       :narrow(narrowing, overflow) => code.narrow(narrowing, target, a, b, overflow)
       :narrow_rounding(narrowing, count, overflow) =>
@@ -137,9 +139,10 @@ fn Model.run(edit self, lines: [Line], max_cycles: Int) -> Ending {
 
 table cost_of(call: Call) -> Int {
   :multiply(_, _) or :multiply_widening(_, _) or :multiply_words => 3
-  :multiply_scaled(_, _, _) => 3
-  :sum_lanes(_) or :shuffle(_) or :load(_, _) or :store(_, _) => 2
-  else                      => 1
+  :multiply_scaled(_, _, _)                  => 3
+  :sum_lanes(_) or :sum_differences(_, _)    => 2
+  :shuffle(_) or :load(_, _) or :store(_, _) => 2
+  else                                       => 1
 }
 
 fn Model.step(edit self, line: Line) {
@@ -165,6 +168,7 @@ fn Model.step(edit self, line: Line) {
     :shift_right_rounding(format, count) => plain.shift_right_rounding(format, a, count)
     :multiply_widening(format, half) => plain.multiply_widening(format, half, a, b)
     :sum_lanes(format) => plain.sum_lanes(format, a)
+    :sum_differences(format, total) => plain.sum_differences(format, @registers[total], a, b)
     :widen(format, half) => plain.widen(format, half, a)
     :narrow(narrowing, :wrap) => plain.narrow(narrowing, a, b)
     :narrow(narrowing, :saturate) => @note_clamping(plain.narrow_saturating(narrowing, a, b))
@@ -344,6 +348,30 @@ test "each operation gives the same words in a batch, wherever its operands come
   }
 }
 
+test "a sum gives the same words in a batch, wherever its total comes from" {
+  var rng = random.new(1)
+  (a, b) = (each(Source.all), each(Source.all))
+  for total in Source.all {
+    for operation in Format.all.flat_map(
+      format => loops.sums_into(loops.register_for(total), format)
+    ) {
+      sample = loops.with_sources(operation, a, b, edit rng)
+      expect is_batched(sample)
+      expect_same_as_unplanned(sample, edit rng)
+    }
+  }
+}
+
+test "a running total of sums is kept in batches" {
+  var rng = random.new(1)
+  (a, b, format) = (each(Source.all), each(Source.all), each(Format.all))
+  for operation in loops.sums_into(:r8, format) {
+    sample = loops.totaling(operation, a, b, edit rng)
+    expect is_batched(sample)
+    expect_same_as_unplanned(sample, edit rng)
+  }
+}
+
 test "batches change nothing that a loop leaves" (seed: u64) {
   var rng = random.new(seed)
   for _ in 0..10 { expect_same_as_unplanned(loops.any_loop(edit rng), edit rng) }
@@ -410,6 +438,7 @@ fn line_of(instruction: Instruction) -> Line {
     :multiply_scaled_saturating(format, count) => :multiply_scaled(format, count, :saturate)
     :multiply_widening(format, half) => :multiply_widening(format, half)
     :sum_lanes(format) => :sum_lanes(format)
+    :sum_differences(format, total) => :sum_differences(format, total)
     :widen(format, half) => :widen(format, half)
     :narrow(narrowing) => :narrow(narrowing, :wrap)
     :narrow_saturating(narrowing) => :narrow(narrowing, :saturate)
@@ -440,8 +469,8 @@ fn line_of(instruction: Instruction) -> Line {
 
 test "many of the generated loops do run in batches" {
   var rng = random.new(1), batched = 0
-  for _ in 0..300 { batched += Int(is_batched(loops.any_loop(edit rng))) }
-  expect batched > 60
+  for _ in 0..1500 { batched += Int(is_batched(loops.any_loop(edit rng))) }
+  expect batched > 300
 }
 
 fn is_batched(sample: Sample) -> Bool {

@@ -57,6 +57,7 @@ internal type Operation =
   | multiply_scaled_saturating(Format, ShiftCount)
   | multiply_widening(Format, Half)
   | sum_lanes(Format)
+  | sum_differences(Format, Register)
   | widen(Format, Half)
   | narrow(Narrowing)
   | narrow_saturating(Narrowing)
@@ -87,8 +88,9 @@ internal type Cost = u8 where it >= 1
 internal table cycles_of(operation: Operation) -> Cost {
   :multiply(_) or :multiply_saturating(_) or :multiply_widening(_, _) or :multiply_words => 3
   :multiply_scaled(_, _) or :multiply_scaled_saturating(_, _) => 3
-  :sum_lanes(_) or :shuffle(_) or :load(_, _) or :store(_, _) => 2
-  else => 1
+  :sum_lanes(_) or :sum_differences(_, _)    => 2
+  :shuffle(_) or :load(_, _) or :store(_, _) => 2
+  else                                       => 1
 }
 
 internal spec fn total_cycles(operations: [Operation]) -> Int {
@@ -107,6 +109,15 @@ internal fn reads_b(operation: Operation) -> Bool {
     :shift_word_left(_) | :shift_word_right(_) | :shift_word_right_signed(_) => false
     :shift_right_rounding(_, _) | :sum_lanes(_) | :widen(_, _) | :broadcast(_) => false
     else => true
+  }
+}
+
+// The third register that the operation reads, if there is one. It's a mask or a total.
+internal fn c_of(operation: Operation) -> Register? {
+  match operation {
+    :select_bits(mask) => mask
+    :sum_differences(_, total) => total
+    else => none
   }
 }
 

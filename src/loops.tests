@@ -22,12 +22,13 @@ const scratch = [Register.r12, Register.r13, Register.r14, Register.r15]
 // Every operation that computes a word.
 pub fn operations(edit rng: Rng) -> List<Operation> {
   count = rng.below(pick(edit rng, [8, 33, 64]))
+  c = pick(edit rng, [scratch[0], constants[0]])
   var all: List<Operation> = [
     :set(rng.next()),
     :and_bits,
     :or_bits,
     :xor_bits,
-    :select_bits(pick(edit rng, [scratch[0], constants[0]])),
+    :select_bits(c),
     :add_constant(Int.wrap(rng.next())),
     :add_words,
     :subtract_words,
@@ -62,6 +63,7 @@ pub fn operations(edit rng: Rng) -> List<Operation> {
       :multiply_scaled(format, count),
       :multiply_scaled_saturating(format, count),
       :sum_lanes(format),
+      :sum_differences(format, c),
       :shuffle(format),
       :broadcast(format),
     ])
@@ -75,6 +77,11 @@ pub fn operations(edit rng: Rng) -> List<Operation> {
   }
 
   all
+}
+
+// The operations that add to the total that's in a third register.
+pub fn sums_into(total: Register, format: Format) -> List<Operation> {
+  [:sum_differences(format, total)]
 }
 
 // A loop that stores each result of the operation, so that nothing can hide a wrong one. Its b is
@@ -107,6 +114,15 @@ pub fn with_sources(operation: Operation, a: Source, b: Source, edit rng: Rng) -
   var sample = around(operation, any_word(edit rng), edit rng)
   sample.registers[Int(constants[0])] = any_word(edit rng)
   (sample.code[2].a, sample.code[2].b) = (register_for(a), register_for(b))
+  sample
+}
+
+// Like with_sources, but the result goes back to the operation's third register.
+pub fn totaling(operation: Operation, a: Source, b: Source, edit rng: Rng) -> Sample {
+  total = instruction.c_of(operation) else panic("it has a total")
+  var sample = with_sources(operation, a, b, edit rng)
+  sample.registers[Int(total)] = any_word(edit rng)
+  sample.code[2].target = total
   sample
 }
 
@@ -256,6 +272,13 @@ fn Sample.write_part(edit self, stride: Int, edit ready: List<Register>, edit rn
 // Some of these give another answer if their terms are taken in another order.
 fn Sample.write_total(edit self, a: Register, b: Register, edit rng: Rng) {
   (total, format) = (pick(edit rng, totals), pick(edit rng, Format.all))
+  if rng.chance(0.3) {
+    // Now and then, the total is also one of the words that its term is made from.
+    other = if rng.chance(0.1) { total } else { b }
+    @emit(pick(edit rng, sums_into(total, format)), total, a, other)
+    if rng.chance(0.5) { return }
+  }
+
   operation = pick(edit rng, [
     Operation.add(format),
     :add_saturating(format),

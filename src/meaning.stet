@@ -9,9 +9,9 @@ import ./resize
 import ./shift { rounded }
 import ./sums
 
-// The word that a computation gives. Only select_bits reads the mask. For a packed operation, the
-// claim on the function that's named here says what's in each lane.
-internal spec fn result_of(operation: Operation, a: u64, b: u64, mask: u64) -> u64 {
+// The word that a computation gives. c is the word in its third register. For a packed operation,
+// the claim on the function that's named here says what's in each lane.
+internal spec fn result_of(operation: Operation, a: u64, b: u64, c: u64) -> u64 {
   opaque
 
   match operation {
@@ -36,6 +36,7 @@ internal spec fn result_of(operation: Operation, a: u64, b: u64, mask: u64) -> u
       multiply.scaled_saturating(format, a, b, count).word
     :multiply_widening(format, half) => multiply.widening(format, half, a, b)
     :sum_lanes(format) => u64.wrap(sums.of_lanes(format, a))
+    :sum_differences(format, _) => u64.wrap(c + sums.of_differences(format, a, b))
     :widen(format, half) => resize.widen(format, half, a)
     :narrow(narrowing) => resize.narrow(narrowing, a, b)
     :narrow_saturating(narrowing) => resize.narrow_saturating(narrowing, a, b).word
@@ -48,7 +49,7 @@ internal spec fn result_of(operation: Operation, a: u64, b: u64, mask: u64) -> u
     :and_bits => a & b
     :or_bits => a | b
     :xor_bits => a ^ b
-    :select_bits(_) => (a & mask) | (b & ~mask)
+    :select_bits(_) => (a & c) | (b & ~c)
     :add_constant(amount) => u64.wrap(a + amount)
     :add_words => u64.wrap(a + b)
     :subtract_words => u64.wrap(Int(a) - b)

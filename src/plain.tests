@@ -152,3 +152,7 @@ pub fn multiply_widening(format: Format, half: Half, a: u64, b: u64) -> u64 {
 }
 
 pub fn sum_lanes(format: Format, word: u64) -> u64 { u64.wrap(shape(format).split(word).sum()) }
+
+pub fn sum_differences(format: Format, total: u64, a: u64, b: u64) -> u64 {
+  u64.wrap(i128(total) + shape(format).combine(a, b, (x, y) => max(x, y) - min(x, y)).sum())
+}

@@ -4,7 +4,7 @@
 import ./arithmetic
 import ./compare
 import ./format { Format }
-import ./instruction { Operation, is_computation, reads_b }
+import ./instruction { Operation, c_of, is_computation, reads_b }
 import ./masks { Saturated }
 import ./meaning { has_to_clamp, result_of }
 import ./multiply
@@ -65,11 +65,11 @@ internal data Operands { target: Place, a: Row, b: Row = Row {}, c: Row = Row {}
 
 // A result that's the same in every pass is only computed for one group.
 internal fn Operands.suit(self, operation: Operation, width: Width) -> Bool {
-  is_select = operation is :select_bits(_)
+  reads_c = c_of(operation) is not none
   @a.outlasts(@target, width)
     and (not reads_b(operation) or @b.outlasts(@target, width))
-    and (not is_select or @c.outlasts(@target, width))
-    and (width <= group_size or @a.varies() or (reads_b(operation) and @b.varies()) or is_select)
+    and (not reads_c or @c.outlasts(@target, width))
+    and (width <= group_size or @a.varies() or (reads_b(operation) and @b.varies()) or reads_c)
 }
 
 internal inline fn group_at(rows: Rows, row: Row, pass: Width) -> Group {
@@ -176,6 +176,11 @@ internal inline fn compute(
     )
     :sum_lanes(format) =>
       each_word_as(edit rows, on, width, format, (known, a) => u64.wrap(sums.of_lanes(known, a)))
+    :sum_differences(format, _) => with_format(format, known => {
+      each_triple(edit rows, on, width, (a, b, total) => {
+        total +% u64.wrap(sums.of_differences(known, a, b))
+      })
+    })
     :broadcast(format) =>
       each_word_as(edit rows, on, width, format, (known, a) => rearrange.broadcast(known, a))
     :multiply_widening(format, half) => with_half(half, part => {
@@ -197,7 +202,7 @@ internal inline fn compute(
     :and_bits => each_pair(edit rows, on, width, (a, b) => a & b)
     :or_bits => each_pair(edit rows, on, width, (a, b) => a | b)
     :xor_bits => each_pair(edit rows, on, width, (a, b) => a ^ b)
-    :select_bits(_) => select(edit rows, on, width)
+    :select_bits(_) => each_triple(edit rows, on, width, (a, b, mask) => masks.select(mask, a, b))
     :add_constant(amount) => each_word(edit rows, on, width, a => a +% u64.wrap(amount))
     :add_words => each_pair(edit rows, on, width, (a, b) => a +% b)
     :subtract_words => each_pair(edit rows, on, width, (a, b) => a -% b)
@@ -276,22 +281,6 @@ inline fn multiply_widening(
   }
 }
 
-inline fn select(edit rows: Rows, on: Operands, width: Width) {
-  proved require on.suit(:select_bits(:r0), width)
-  claim is_selected(old rows, rows, on, width)
-
-  for number in 0..width / group_size {
-    invariant is_selected(old rows, rows, on, number * group_size)
-
-    pass = number * group_size
-    (a, b, mask) =
-      (group_at(rows, on.a, pass), group_at(rows, on.b, pass), group_at(rows, on.c, pass))
-    var words: Group = [0; group_size]
-    for k in 0..group_size { words[k] = masks.select(mask[k], a[k], b[k]) }
-    set_group(edit rows, on.target, pass, words)
-  }
-}
-
 // This is for a result that varies only with a. It needs no mask, since if a is fixed then so is
 // the result, and that's computed for just one group.
 inline fn each_word(edit rows: Rows, on: Operands, width: Width, change: fn(u64) -> u64) {
@@ -366,6 +355,27 @@ inline fn each_pair_as(
   claim is_combined(old rows, rows, on, width, (a, b) => combine(format, a, b))
 
   with_format(format, known => each_pair(edit rows, on, width, (a, b) => combine(known, a, b)))
+}
+
+inline fn each_triple(
+  edit rows: Rows,
+  on: Operands,
+  width: Width,
+  combine: fn(u64, u64, u64) -> u64,
+) {
+  proved require on.a.outlasts(on.target, width), on.b.outlasts(on.target, width)
+  proved require on.c.outlasts(on.target, width)
+  claim are_three_combined(old rows, rows, on, width, combine)
+
+  for number in 0..width / group_size {
+    invariant are_three_combined(old rows, rows, on, number * group_size, combine)
+
+    pass = number * group_size
+    (a, b, c) = (group_at(rows, on.a, pass), group_at(rows, on.b, pass), group_at(rows, on.c, pass))
+    var words: Group = [0; group_size]
+    for k in 0..group_size { words[k] = combine(a[k], b[k], c[k]) }
+    set_group(edit rows, on.target, pass, words)
+  }
 }
 
 inline fn each_clamped(
@@ -534,9 +544,15 @@ spec fn is_combined(
   })
 }
 
-spec fn is_selected(was: Rows, now: Rows, on: Operands, count: Int) -> Bool {
+spec fn are_three_combined(
+  was: Rows,
+  now: Rows,
+  on: Operands,
+  count: Int,
+  combine: fn(u64, u64, u64) -> u64,
+) -> Bool {
   is_written(was, now, on.target, count / group_size * group_size, pass => {
-    masks.select(on.c.word(was, pass), on.a.word(was, pass), on.b.word(was, pass))
+    combine(on.a.word(was, pass), on.b.word(was, pass), on.c.word(was, pass))
   })
 }
 

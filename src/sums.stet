@@ -1,5 +1,6 @@
 // Adds up the lanes of a word. Each round adds neighbors, in lanes that are twice as wide, so no
 // partial sum can overflow.
+import ./compare
 import ./format { Format }
 
 // Signed lanes are lifted into the unsigned range, and their lifts are taken away at the end.
@@ -8,6 +9,19 @@ internal inline fn of_lanes(format: Format, word: u64) -> Int {
 
   lifts = if format.is_signed { format.count << (format.bits - 1) } else { 0 }
   of_unsigned_lanes(format, word ^ format.sign_bits()) - lifts
+}
+
+// The sum of the absolute differences between each lane of a and that lane of b.
+internal inline fn of_differences(format: Format, a: u64, b: u64) -> Int {
+  claim result == format.sum(i => (format.lane(a, i) - format.lane(b, i)).abs())
+
+  of_unsigned_lanes(format, differences(format, a, b))
+}
+
+// Inverting both lanes where a's is less reverses their order, so nothing borrows.
+inline fn differences(format: Format, a: u64, b: u64) -> u64 {
+  flips = compare.less(format, a, b) ^ format.sign_bits()
+  (a ^ flips) -% (b ^ flips)
 }
 
 inline fn of_unsigned_lanes(format: Format, word: u64) -> Int {

@@ -38,7 +38,13 @@ fn follow(trace: Trace, register: Register, start: Size) -> Total? {
     if node.inputs.filter(input => nodes.has(input)) != [latest] { return none }
 
     :compute(operation) = node.work else return none
-    needed = try Merge.of(try merge_of(operation, total_is_a: node.inputs.first() == latest))
+    needed = try Merge.of(
+      if node.inputs.get(2) == latest {
+        try merge_of_c(operation)
+      } else {
+        try merge_of(operation, total_is_a: node.inputs.first() == latest)
+      }
+    )
     if (merge else needed) != needed { return none }
 
     (latest, merge) = (position, needed)
@@ -58,6 +64,14 @@ fn merge_of(operation: Operation, total_is_a: Bool) -> Operation? {
     :add_saturating(format) if not format.is_signed => operation
     :subtract(format) if total_is_a => :add(format)
     :subtract_words if total_is_a => :add_words
+    else => none
+  }
+}
+
+// The same, for a total that's in the operation's third register.
+fn merge_of_c(operation: Operation) -> Operation? {
+  match operation {
+    :sum_differences(_, _) => :add_words
     else => none
   }
 }
@@ -123,6 +137,28 @@ pub proof fn any_part_can_take_a_term(
       joined(operation, whole, term).word,
       joined(merge, rest, joined(operation, part, term)).word,
     )
+  }
+}
+
+// So is giving it a term that an instruction works out from two other words.
+pub proof fn any_part_can_take_a_sum(
+  operation: Operation,
+  merge: Merge,
+  part: Running,
+  rest: Running,
+  a: u64,
+  b: u64,
+) {
+  require merge_of_c(operation) == merge
+  claim joined(merge, rest, part).after(operation, a, b)
+    == joined(merge, rest, part.after(operation, a, b))
+}
+
+// What the operation makes of a total that's in its third register.
+spec fn Running.after(self, operation: Operation, a: u64, b: u64) -> Running {
+  Running {
+    word: result_of(operation, a, b, @word),
+    was_clamped: @was_clamped or has_to_clamp(operation, a, b),
   }
 }
 

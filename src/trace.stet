@@ -145,9 +145,9 @@ fn Trace.follow(edit self, hop: Hop, strides: [Formula?; 16], is_last: Bool) {
     :set(word) => constant(word)
     :xor_bits | :subtract_words | :subtract(_) if a == b => constant(0)
     :and_bits | :or_bits if a == b => a
-    :select_bits(mask) => @compute(operation, [a, b, copy @values[Int(mask)]])
     else => {
-      inputs: List<Value> = if instruction.reads_b(operation) { [a, b] } else { [a] }
+      var inputs: List<Value> = if instruction.reads_b(operation) { [a, b] } else { [a] }
+      if instruction.c_of(operation) is some(c) { inputs.push(@values[Int(c)]) }
       series_of(operation, inputs, strides) else @compute(operation, inputs)
     }
   }
