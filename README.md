@@ -48,6 +48,7 @@ Results wrap around within their lanes. If you pass `:saturate` to an instructio
 | `multiply`† | Gives products as wide as the lanes | 3 |
 | `multiply_scaled`† | The same, after dividing each exact product by a power of two and rounding it | 3 |
 | `multiply_widening` | Gives exact products, twice as wide, of the `:low` or `:high` half of the lanes | 3 |
+| `dot_product`† | Adds the products of lanes 2k and 2k + 1 to lane k of a total, whose lanes are twice as wide | 3 |
 | `sum_lanes` | Adds up a register's lanes, as one 64-bit number | 2 |
 | `sum_differences` | Adds to a 64-bit total the absolute differences between the lanes of two registers | 2 |
 | `widen` | Doubles the width of the `:low` or `:high` half of the lanes | 1 |

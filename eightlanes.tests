@@ -278,3 +278,48 @@ test "a loop keeps a running total of differences" {
   expect cpu.get(:r4) == 32_768
   expect report == Report { cycles: 289, instructions: 193, flags: Flags { equal: true } }
 }
+
+fn dot_product_of(format: Format, total: u64, a: u64, b: u64, overflow: Overflow) -> Outcome {
+  outcome_of([total, a, b], (edit code) => code.dot_product(format, :r0, :r1, :r2, :r3, overflow))
+}
+
+test "a dot product adds each two products to a lane of the total" {
+  (a, b) = (Format.i16x4.pack([1, 2, 3, 4]), Format.i16x4.pack([10, 20, -30, 40]))
+  expect dot_product_of(:i16x4, Format.i32x2.pack([100, -100]), a, b, each(Overflow.all))
+    == Outcome { word: Format.i32x2.pack([150, -30]), cycles: 3 }
+}
+
+test "the largest unsigned dot products wrap or clamp" {
+  ones = u64.max_value()
+  (format, word) = each(
+    (Format.u8x8, Format.u16x4.pack([64_514; 4])),
+    (Format.u32x2, u64(18_446_744_056_529_682_434)),
+  )
+  expect dot_product_of(format, 0, ones, ones, :wrap) == Outcome { word, cycles: 3 }
+  expect dot_product_of(format, 0, ones, ones, :saturate)
+    == Outcome { word: ones, cycles: 3, saturated: true }
+}
+
+test "a dot product is clamped only if its whole sum doesn't fit" {
+  (second, sum, saturated) = each((-5, 2_147_483_643, false), (0, 2_147_483_647, true))
+  lowest = Format.i16x4.pack([-32_768; 4])
+  expect dot_product_of(:i16x4, Format.i32x2.pack([-1, second]), lowest, lowest, :saturate)
+    == Outcome { word: Format.i32x2.pack([2_147_483_647, sum]), cycles: 3, saturated }
+}
+
+test "a saturating total goes on from the clamped number" {
+  var cpu = Core.new()
+  for i in 0..800_004 {
+    cpu.memory.put_le16(u16.wrap(if i < 800_000 { 32_767 } else { -32_767 }))
+  }
+
+  cpu.set(:r1, u64(cpu.memory.size))
+  cpu.set(:r3, Format.i16x4.pack([32_767; 4]))
+  report = cpu.run(program_of((edit code) => {
+    for_each_word(edit code, (edit body) => body.dot_product(:i16x4, :r4, :r4, :r2, :r3, :saturate))
+  }))
+
+  flags = Flags { saturated: true, equal: true }
+  expect Format.i32x2.unpack(cpu.get(:r4)) == [131_069, 131_069]
+  expect report == Report { cycles: 1_600_008, instructions: 1_000_005, flags }
+}

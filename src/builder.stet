@@ -302,6 +302,28 @@ pub fn Builder.multiply_widening(
   @emit(:multiply_widening(format, half), target, a, b)
 }
 
+// The total and the result have lanes twice as wide as the format's, or are one 64-bit number. Lane
+// k is total[k] + a[2k] * b[2k] + a[2k + 1] * b[2k + 1], and only that whole sum wraps or clamps.
+pub fn Builder.dot_product(
+  edit self,
+  format: Format,
+  target: Register,
+  total: Register,
+  a: Register,
+  b: Register,
+  overflow: Overflow = :wrap,
+) {
+  claim if overflow == :wrap { @adds(old self, :dot_product(format, total), target, [a, b]) }
+  claim if overflow == :saturate {
+    @adds(old self, :dot_product_saturating(format, total), target, [a, b])
+  }
+
+  match overflow {
+    :wrap => @emit(:dot_product(format, total), target, a, b)
+    :saturate => @emit(:dot_product_saturating(format, total), target, a, b)
+  }
+}
+
 // Adds up the lanes of a, as one 64-bit number, which is negative if their sum is.
 pub fn Builder.sum_lanes(edit self, format: Format, target: Register, a: Register) {
   claim @adds(old self, :sum_lanes(format), target, [a])

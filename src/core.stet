@@ -1,6 +1,7 @@
 // The processor's state, and the loop that runs a program on it.
 import ./arithmetic
 import ./compare
+import ./dot
 import ./instruction {
   Condition, Instruction, Operation, Register, c_of, cycles_of, is_computation, total_cycles,
 }
@@ -250,17 +251,8 @@ inline fn Core.execute(edit self, instruction: Instruction, next: Size) -> Size 
   claim if fails reason { reason == :bad_address((old self).address_of(instruction)) }
   claim @flags.saturated
     == (instruction.operation is not :clear_saturation
-      and (old @flags.saturated
-        or has_to_clamp(
-          instruction.operation,
-          (old self).get(instruction.a),
-          (old self).get(instruction.b),
-        )))
-  claim an_instruction_clamped() == has_to_clamp(
-    instruction.operation,
-    (old self).get(instruction.a),
-    (old self).get(instruction.b),
-  )
+      and (old @flags.saturated or (old self).would_clamp(instruction)))
+  claim an_instruction_clamped() == (old self).would_clamp(instruction)
   claim if succeeds { @has_registers_after(old self, instruction) }
   claim if succeeds { @has_memory_after(old self, instruction) }
   claim if succeeds { @has_comparison_after(old self, instruction) }
@@ -294,6 +286,9 @@ inline fn Core.execute(edit self, instruction: Instruction, next: Size) -> Size 
     :multiply_scaled_saturating(format, count) =>
       @flags.record(multiply.scaled_saturating(format, a, b, count))
     :multiply_widening(format, half) => multiply.widening(format, half, a, b)
+    :dot_product(format, total) => dot.wrapping(format, @get(total), a, b)
+    :dot_product_saturating(format, total) =>
+      @flags.record(dot.saturating(format, @get(total), a, b))
     :sum_lanes(format) => u64.wrap(sums.of_lanes(format, a))
     :sum_differences(format, total) => @get(total) +% u64.wrap(sums.of_differences(format, a, b))
     :widen(format, half) => resize.widen(format, half, a)
@@ -402,6 +397,11 @@ spec fn can_clear_saturation(program: Program) -> Bool {
 // The word in the operation's third register, or 0 if it has none.
 spec fn Core.c_word(self, operation: Operation) -> u64 {
   if c_of(operation) is some(register) { @get(register) } else { 0 }
+}
+
+spec fn Core.would_clamp(self, instruction: Instruction) -> Bool {
+  operation = instruction.operation
+  has_to_clamp(operation, @get(instruction.a), @get(instruction.b), @c_word(operation))
 }
 
 // The address of a load or a store.

@@ -28,6 +28,7 @@ type Call =
   | shift_right(Format, ShiftCount)
   | shift_right_rounding(Format, ShiftCount)
   | multiply_widening(Format, Half)
+  | dot_product(Format, Register, Overflow)
   | sum_lanes(Format)
   | sum_differences(Format, Register)
   | widen(Format, Half)
@@ -80,6 +81,8 @@ fn program_of(lines: [Line]) -> Program {
       :shift_right(format, count) => code.shift_right(format, target, a, count)
       :shift_right_rounding(format, count) => code.shift_right_rounding(format, target, a, count)
       :multiply_widening(format, half) => code.multiply_widening(format, target, a, b, half)
+      :dot_product(format, total, overflow) =>
+        code.dot_product(format, target, total, a, b, overflow)
       :sum_lanes(format) => code.sum_lanes(format, target, a)
       :sum_differences(format, total) => code.sum_differences(format, target, total, a, b)
       :widen(format, half) => code.widen(format, target, a, half)
@@ -139,7 +142,7 @@ fn Model.run(edit self, lines: [Line], max_cycles: Int) -> Ending {
 
 table cost_of(call: Call) -> Int {
   :multiply(_, _) or :multiply_widening(_, _) or :multiply_words => 3
-  :multiply_scaled(_, _, _)                  => 3
+  :multiply_scaled(_, _, _) or :dot_product(_, _, _) => 3
   :sum_lanes(_) or :sum_differences(_, _)    => 2
   :shuffle(_) or :load(_, _) or :store(_, _) => 2
   else                                       => 1
@@ -167,6 +170,8 @@ fn Model.step(edit self, line: Line) {
     :shift_right(format, count) => plain.shift_right(format, a, count)
     :shift_right_rounding(format, count) => plain.shift_right_rounding(format, a, count)
     :multiply_widening(format, half) => plain.multiply_widening(format, half, a, b)
+    :dot_product(format, total, overflow) =>
+      @fit(plain.shape(format).wide(), plain.dot_product(format, @registers[total], a, b), overflow)
     :sum_lanes(format) => plain.sum_lanes(format, a)
     :sum_differences(format, total) => plain.sum_differences(format, @registers[total], a, b)
     :widen(format, half) => plain.widen(format, half, a)
@@ -367,7 +372,7 @@ test "a running total of sums is kept in batches" {
   (a, b, format) = (each(Source.all), each(Source.all), each(Format.all))
   for operation in loops.sums_into(:r8, format) {
     sample = loops.totaling(operation, a, b, edit rng)
-    expect is_batched(sample)
+    expect is_batched(sample) == (operation is :sum_differences(_, _))
     expect_same_as_unplanned(sample, edit rng)
   }
 }
@@ -437,6 +442,8 @@ fn line_of(instruction: Instruction) -> Line {
     :multiply_scaled(format, count) => :multiply_scaled(format, count, :wrap)
     :multiply_scaled_saturating(format, count) => :multiply_scaled(format, count, :saturate)
     :multiply_widening(format, half) => :multiply_widening(format, half)
+    :dot_product(format, total) => :dot_product(format, total, :wrap)
+    :dot_product_saturating(format, total) => :dot_product(format, total, :saturate)
     :sum_lanes(format) => :sum_lanes(format)
     :sum_differences(format, total) => :sum_differences(format, total)
     :widen(format, half) => :widen(format, half)

@@ -102,6 +102,26 @@ internal spec fn Format.overflows(self, exact: fn(Int) -> Int) -> Bool {
   any i in 0..8 { i < @count and not @lowest() <= exact(i) <= @highest() }
 }
 
+// These do for wide lanes what wrapped, clamped and overflows do for narrow ones.
+
+spec fn Format.wide_lowest(self) -> Int { @lowest() << @bits }
+
+spec fn Format.wide_highest(self) -> Int { @wide_lowest() + (1 << (2 * @bits)) - 1 }
+
+internal spec fn Format.wide_wrapped(self, n: Int) -> Int {
+  ((n - @wide_lowest()) & ((1 << (2 * @bits)) - 1)) + @wide_lowest()
+}
+
+internal spec fn Format.wide_clamped(self, n: Int) -> Int {
+  max(@wide_lowest(), min(n, @wide_highest()))
+}
+
+internal spec fn Format.overflows_wide(self, exact: fn(Int) -> Int) -> Bool {
+  any i in 0..4 {
+    2 * i < @count and not @wide_lowest() <= exact(i) <= @wide_highest()
+  }
+}
+
 // The sum of term(i) for each lane i.
 internal spec fn Format.sum(self, term: fn(Int) -> Int) -> Int {
   term(0)

@@ -56,6 +56,8 @@ internal type Operation =
   | multiply_scaled(Format, ShiftCount)
   | multiply_scaled_saturating(Format, ShiftCount)
   | multiply_widening(Format, Half)
+  | dot_product(Format, Register)
+  | dot_product_saturating(Format, Register)
   | sum_lanes(Format)
   | sum_differences(Format, Register)
   | widen(Format, Half)
@@ -88,6 +90,7 @@ internal type Cost = u8 where it >= 1
 internal table cycles_of(operation: Operation) -> Cost {
   :multiply(_) or :multiply_saturating(_) or :multiply_widening(_, _) or :multiply_words => 3
   :multiply_scaled(_, _) or :multiply_scaled_saturating(_, _) => 3
+  :dot_product(_, _) or :dot_product_saturating(_, _) => 3
   :sum_lanes(_) or :sum_differences(_, _)    => 2
   :shuffle(_) or :load(_, _) or :store(_, _) => 2
   else                                       => 1
@@ -116,6 +119,7 @@ internal fn reads_b(operation: Operation) -> Bool {
 internal fn c_of(operation: Operation) -> Register? {
   match operation {
     :select_bits(mask) => mask
+    :dot_product(_, total) | :dot_product_saturating(_, total) => total
     :sum_differences(_, total) => total
     else => none
   }

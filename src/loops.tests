@@ -62,6 +62,8 @@ pub fn operations(edit rng: Rng) -> List<Operation> {
       :multiply_saturating(format),
       :multiply_scaled(format, count),
       :multiply_scaled_saturating(format, count),
+      :dot_product(format, c),
+      :dot_product_saturating(format, c),
       :sum_lanes(format),
       :sum_differences(format, c),
       :shuffle(format),
@@ -81,7 +83,11 @@ pub fn operations(edit rng: Rng) -> List<Operation> {
 
 // The operations that add to the total that's in a third register.
 pub fn sums_into(total: Register, format: Format) -> List<Operation> {
-  [:sum_differences(format, total)]
+  [
+    :dot_product(format, total),
+    :dot_product_saturating(format, total),
+    :sum_differences(format, total),
+  ]
 }
 
 // A loop that stores each result of the operation, so that nothing can hide a wrong one. Its b is

@@ -44,3 +44,9 @@ internal spec fn Saturated.is_clamp_of(self, format: Format, exact: fn(Int) -> I
   format.holds(@word, i => format.clamped(exact(i)))
     and @was_clamped == not format.holds(@word, exact)
 }
+
+// The same, for wide lanes.
+internal spec fn Saturated.is_wide_clamp_of(self, format: Format, exact: fn(Int) -> Int) -> Bool {
+  format.holds_wide(@word, i => format.wide_clamped(exact(i)))
+    and @was_clamped == not format.holds_wide(@word, exact)
+}

@@ -2,6 +2,7 @@
 // terms, so they're held to the same answers.
 import ./arithmetic
 import ./compare
+import ./dot
 import ./instruction { Operation }
 import ./multiply
 import ./rearrange
@@ -35,6 +36,8 @@ internal spec fn result_of(operation: Operation, a: u64, b: u64, c: u64) -> u64 
     :multiply_scaled_saturating(format, count) =>
       multiply.scaled_saturating(format, a, b, count).word
     :multiply_widening(format, half) => multiply.widening(format, half, a, b)
+    :dot_product(format, _) => dot.wrapping(format, c, a, b)
+    :dot_product_saturating(format, _) => dot.saturating(format, c, a, b).word
     :sum_lanes(format) => u64.wrap(sums.of_lanes(format, a))
     :sum_differences(format, _) => u64.wrap(c + sums.of_differences(format, a, b))
     :widen(format, half) => resize.widen(format, half, a)
@@ -62,7 +65,7 @@ internal spec fn result_of(operation: Operation, a: u64, b: u64, c: u64) -> u64 
 }
 
 // Whether the operation saturates, and the exact result for some lane doesn't fit.
-internal spec fn has_to_clamp(operation: Operation, a: u64, b: u64) -> Bool {
+internal spec fn has_to_clamp(operation: Operation, a: u64, b: u64, c: u64) -> Bool {
   opaque
 
   claim result == match operation {
@@ -71,6 +74,7 @@ internal spec fn has_to_clamp(operation: Operation, a: u64, b: u64) -> Bool {
     :multiply_saturating(format) => multiply.saturating(format, a, b).was_clamped
     :multiply_scaled_saturating(format, count) =>
       multiply.scaled_saturating(format, a, b, count).was_clamped
+    :dot_product_saturating(format, _) => dot.saturating(format, c, a, b).was_clamped
     :shift_left_saturating(format, count) => shift.left_saturating(format, a, count).was_clamped
     :narrow_saturating(narrowing) => resize.narrow_saturating(narrowing, a, b).was_clamped
     :narrow_rounding_saturating(narrowing, count) =>
@@ -84,6 +88,7 @@ internal spec fn has_to_clamp(operation: Operation, a: u64, b: u64) -> Bool {
     :multiply_saturating(format) => format.overflows(i => format.lane(a, i) * format.lane(b, i))
     :multiply_scaled_saturating(format, count) =>
       format.overflows(i => multiply.scaled_product(format, a, b, count, i))
+    :dot_product_saturating(format, _) => format.overflows_wide(i => dot.exact(format, c, a, b, i))
     :shift_left_saturating(format, count) => format.overflows(i => format.lane(a, i) << count)
     :narrow_saturating(narrowing) => narrowing.to.overflows(i => narrowing.source(a, b, i))
     :narrow_rounding_saturating(narrowing, count) =>

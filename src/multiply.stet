@@ -20,6 +20,19 @@ internal inline fn widening(format: Format, half: Half, a: u64, b: u64) -> u64 {
   products(format, half.of(a), half.of(b))
 }
 
+// Multiplies the even lanes of a by those of b. Each product fills the wide lane that they're in.
+internal inline fn even_lanes(format: Format, a: u64, b: u64) -> u64 {
+  claim format.holds_wide(result, i => format.lane(a, 2 * i) * format.lane(b, 2 * i))
+
+  widening(format, :low, resize.unzip(format, a), resize.unzip(format, b))
+}
+
+internal inline fn odd_lanes(format: Format, a: u64, b: u64) -> u64 {
+  claim format.holds_wide(result, i => format.lane(a, 2 * i + 1) * format.lane(b, 2 * i + 1))
+
+  widening(format, :high, resize.unzip(format, a), resize.unzip(format, b))
+}
+
 // Keeps the low half of each product.
 internal inline fn wrapping(format: Format, a: u64, b: u64) -> u64 {
   claim format.holds(result, i => format.wrapped(format.lane(a, i) * format.lane(b, i)))

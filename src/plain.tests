@@ -156,3 +156,10 @@ pub fn sum_lanes(format: Format, word: u64) -> u64 { u64.wrap(shape(format).spli
 pub fn sum_differences(format: Format, total: u64, a: u64, b: u64) -> u64 {
   u64.wrap(i128(total) + shape(format).combine(a, b, (x, y) => max(x, y) - min(x, y)).sum())
 }
+
+// The exact number for each wide lane.
+pub fn dot_product(format: Format, total: u64, a: u64, b: u64) -> List<i128> {
+  totals = shape(format).wide().split(total)
+  products = shape(format).combine(a, b, (x, y) => x * y)
+  List.filled_by(totals.size, k => totals[k] + products[2 * k] + products[2 * k + 1])
+}

@@ -105,7 +105,7 @@ inline fn zip_low_halves(format: Format, a: u64, b: u64) -> u64 {
 }
 
 // Moves the even lanes to the low half of the word, and the odd ones to the high half.
-inline fn unzip(format: Format, zipped: u64) -> u64 {
+internal inline fn unzip(format: Format, zipped: u64) -> u64 {
   claim format.holds(result, i => format.lane(zipped, zipped_lane(format, i))) by bits
 
   var word = zipped

@@ -3,6 +3,7 @@
 // compiler turns each loop over a group of words into vector instructions.
 import ./arithmetic
 import ./compare
+import ./dot
 import ./format { Format }
 import ./instruction { Operation, c_of, is_computation, reads_b }
 import ./masks { Saturated }
@@ -174,6 +175,14 @@ internal inline fn compute(
       format,
       (known, a) => shift.right_rounding(known, a, count),
     )
+    :dot_product(format, _) => with_format(format, known => {
+      each_triple(edit rows, on, width, (a, b, total) => dot.wrapping(known, total, a, b))
+    })
+    :dot_product_saturating(format, _) => with_format(format, known => {
+      was_clamped = each_triple_clamped(edit rows, on, width, (a, b, total) => {
+        dot.saturating(known, total, a, b)
+      })
+    })
     :sum_lanes(format) =>
       each_word_as(edit rows, on, width, format, (known, a) => u64.wrap(sums.of_lanes(known, a)))
     :sum_differences(format, _) => with_format(format, known => {
@@ -386,21 +395,40 @@ inline fn each_clamped(
 ) -> Bool {
   proved require on.a.outlasts(on.target, width), on.b.outlasts(on.target, width)
   claim is_combined(old rows, rows, on, width, (a, b) => combine(a, b).word)
-  claim result == any_pair(old rows, on, width, (a, b) => combine(a, b).was_clamped)
+  claim result == any_triple(old rows, on, width, (a, b, _) => combine(a, b).was_clamped)
+
+  each_triple_clamped(edit rows, Operands { ..on, c: on.a }, width, (a, b, _) => combine(a, b))
+}
+
+inline fn each_triple_clamped(
+  edit rows: Rows,
+  on: Operands,
+  width: Width,
+  combine: fn(u64, u64, u64) -> Saturated,
+) -> Bool {
+  proved require on.a.outlasts(on.target, width), on.b.outlasts(on.target, width)
+  proved require on.c.outlasts(on.target, width)
+  claim are_three_combined(old rows, rows, on, width, (a, b, c) => combine(a, b, c).word)
+  claim result == any_triple(old rows, on, width, (a, b, c) => combine(a, b, c).was_clamped)
 
   var clamps: Group = [0; group_size]
   for number in 0..width / group_size {
-    invariant is_combined(old rows, rows, on, number * group_size, (a, b) => combine(a, b).word)
+    invariant are_three_combined(old rows, rows, on, number * group_size, (a, b, c) => {
+      combine(a, b, c).word
+    })
+
     invariant has_bits(clamps)
-      == any_pair(old rows, on, number * group_size, (a, b) => combine(a, b).was_clamped)
+      == any_triple(old rows, on, number * group_size, (a, b, c) => combine(a, b, c).was_clamped)
 
     pass = number * group_size
-    (a, b) = (group_at(rows, on.a, pass), group_at(rows, on.b, pass))
+    (a, b, c) = (group_at(rows, on.a, pass), group_at(rows, on.b, pass), group_at(rows, on.c, pass))
     prove every k in 0..group_size {
-      a[k] == on.a.word(old rows, pass + k) and b[k] == on.b.word(old rows, pass + k)
+      a[k] == on.a.word(old rows, pass + k)
+        and b[k] == on.b.word(old rows, pass + k)
+        and c[k] == on.c.word(old rows, pass + k)
     }
 
-    set_group(edit rows, on.target, pass, clamp_group(a, b, edit clamps, combine))
+    set_group(edit rows, on.target, pass, clamp_group(a, b, c, edit clamps, combine))
   }
 
   has_bits(clamps)
@@ -410,16 +438,17 @@ inline fn each_clamped(
 inline fn clamp_group(
   a: Group,
   b: Group,
+  c: Group,
   edit clamps: Group,
-  combine: fn(u64, u64) -> Saturated,
+  combine: fn(u64, u64, u64) -> Saturated,
 ) -> Group {
-  claim every k in 0..group_size { result[k] == combine(a[k], b[k]).word }
+  claim every k in 0..group_size { result[k] == combine(a[k], b[k], c[k]).word }
   claim has_bits(clamps)
-    == (has_bits(old clamps) or any k in 0..group_size { combine(a[k], b[k]).was_clamped })
+    == (has_bits(old clamps) or any k in 0..group_size { combine(a[k], b[k], c[k]).was_clamped })
 
   var words: Group = [0; group_size]
   for k in 0..group_size {
-    outcome = combine(a[k], b[k])
+    outcome = combine(a[k], b[k], c[k])
     words[k] = outcome.word
     clamps[k] |= u64(outcome.was_clamped)
   }
@@ -515,7 +544,7 @@ internal spec fn any_pass_clamps(
   width: Int,
 ) -> Bool {
   any pass in 0..width {
-    has_to_clamp(operation, on.a.word(rows, pass), on.b.word(rows, pass))
+    has_to_clamp(operation, on.a.word(rows, pass), on.b.word(rows, pass), on.c.word(rows, pass))
   }
 }
 
@@ -556,8 +585,8 @@ spec fn are_three_combined(
   })
 }
 
-spec fn any_pair(rows: Rows, on: Operands, count: Int, is_so: fn(u64, u64) -> Bool) -> Bool {
+spec fn any_triple(rows: Rows, on: Operands, count: Int, is_so: fn(u64, u64, u64) -> Bool) -> Bool {
   any pass in 0..count / group_size * group_size {
-    is_so(on.a.word(rows, pass), on.b.word(rows, pass))
+    is_so(on.a.word(rows, pass), on.b.word(rows, pass), on.c.word(rows, pass))
   }
 }

@@ -83,7 +83,7 @@ internal spec data Running { word: u64, was_clamped: Bool = false }
 spec fn joined(operation: Operation, a: Running, b: Running) -> Running {
   Running {
     word: result_of(operation, a.word, b.word, 0),
-    was_clamped: a.was_clamped or b.was_clamped or has_to_clamp(operation, a.word, b.word),
+    was_clamped: a.was_clamped or b.was_clamped or has_to_clamp(operation, a.word, b.word, 0),
   }
 }
 
@@ -158,7 +158,7 @@ pub proof fn any_part_can_take_a_sum(
 spec fn Running.after(self, operation: Operation, a: u64, b: u64) -> Running {
   Running {
     word: result_of(operation, a, b, @word),
-    was_clamped: @was_clamped or has_to_clamp(operation, a, b),
+    was_clamped: @was_clamped or has_to_clamp(operation, a, b, @word),
   }
 }
 

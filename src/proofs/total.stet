@@ -27,7 +27,7 @@ internal spec fn any_clamps(
   count: Int,
 ) -> Bool {
   any at in start..start + count {
-    has_to_clamp(merge, words.get(at) else 0, words.get(at + distance) else 0)
+    has_to_clamp(merge, words.get(at) else 0, words.get(at + distance) else 0, 0)
   }
 }
 
@@ -119,9 +119,12 @@ proof fn pairs_merge(merge: Merge, was: [u64], now: [u64], start: Int, distance:
 internal proof fn merges_read_two_words(merge: Merge, first: u64) {
   claim every a: u64 {
     every b: u64 {
-      every mask: u64 { result_of(merge, a, b, mask) == result_of(merge, a, b, 0) }
+      every c: u64 {
+        result_of(merge, a, b, c) == result_of(merge, a, b, 0)
+          and has_to_clamp(merge, a, b, c) == has_to_clamp(merge, a, b, 0)
+      }
     }
   }
 
-  claim every word: u64 { not has_to_clamp(merge, word, neutral_word(merge, first)) }
+  claim every word: u64 { not has_to_clamp(merge, word, neutral_word(merge, first), 0) }
 }
