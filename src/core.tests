@@ -367,12 +367,13 @@ test "a sum gives the same words in a batch, wherever its total comes from" {
   }
 }
 
-test "a running total of sums is kept in batches" {
+test "a running total of sums is kept in batches, unless it saturates and is signed or 64 bits" {
   var rng = random.new(1)
   (a, b, format) = (each(Source.all), each(Source.all), each(Format.all))
   for operation in loops.sums_into(:r8, format) {
     sample = loops.totaling(operation, a, b, edit rng)
-    expect is_batched(sample) == (operation is :sum_differences(_, _))
+    expect is_batched(sample)
+      == (operation is not :dot_product_saturating(_, _) or format is :u8x8 | :u16x4)
     expect_same_as_unplanned(sample, edit rng)
   }
 }
@@ -603,6 +604,46 @@ test "a total that's kept in parts sets the flag only if the whole of it is clam
   expect core.workspace is not none
   expect core.get(:r3) == min(start + 160, 255)
   expect core.flags.saturated == (start + 160 > 255)
+}
+
+test "a total of dot products sets the flag only if the whole of it is clamped" {
+  (extra, part_size) = (each(-1, 0, 1), each(8, 1000))
+  var words = List.filled(160, Format.u8x8.pack([20, 3, 0, 0, 0, 0, 0, 0]))
+  words[each(0, 13, 159)] = Format.u8x8.pack([20, 98 + extra, 0, 0, 0, 0, 0, 0])
+  core = run_over(words, part_size, (edit code) => {
+    code.set(:r4, Format.u8x8.pack([20, 1, 0, 0, 0, 0, 0, 0]))
+    code.dot_product(:u8x8, :r3, :r3, :r2, :r4, :saturate)
+    code.set(:r4, 6)
+    code.set(:r5, 1)
+    code.dot_product(:u8x8, :r3, :r3, :r4, :r5, :saturate)
+  })
+
+  exact = 160 * (20 * 20 + 3 + 6) + 95 + extra
+  expect core.workspace is not none
+  expect core.get(:r3) == min(exact, 65_535)
+  expect core.flags.saturated == (exact > 65_535)
+}
+
+test "a wrapping total may take signed and unsigned terms, from several instructions" {
+  core = run_over(List.filled(160, u64(0xff)), each(8, 1000), (edit code) => {
+    code.dot_product(:u8x8, :r3, :r3, :r2, :r2)
+    code.dot_product(:i8x8, :r3, :r3, :r2, :r2)
+    code.subtract(:i16x4, :r3, :r3, :r2)
+  })
+
+  expect core.workspace is not none
+  expect core.get(:r3) == 160 * (255 * 255 + 1 - 255) % 65_536
+}
+
+test "a total that's also a factor is worked out in order" {
+  core = run_over(List.filled(40, u64(1)), each(8, 1000), (edit code) => {
+    code.dot_product(:u32x2, :r3, :r3, :r2, :r2)
+    code.dot_product(:u32x2, :r3, :r3, :r3, :r2)
+  })
+
+  var total: u64 = 0
+  for _ in 0..40 { total = total + 1 + (total + 1) % (1 << 32) }
+  expect core.get(:r3) == total
 }
 
 test "a copy of a running total has all of it" {

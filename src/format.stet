@@ -45,6 +45,15 @@ pub fn Format.unpack(self, word: u64) -> List<Int> {
   numbers
 }
 
+// The format with the same lanes, read without a sign.
+internal fn Format.unsigned(self) -> Format {
+  match self {
+    :u8x8 | :i8x8 => :u8x8
+    :u16x4 | :i16x4 => :u16x4
+    :u32x2 | :i32x2 => :u32x2
+  }
+}
+
 // The lowest bit of every lane.
 internal inline fn Format.low_bits(self) -> u64 { @top_bits.rotate_left(1) }
 

@@ -5,6 +5,7 @@ part proofs/total
 import ./instruction { Operation, Register }
 import ./meaning { has_to_clamp, result_of }
 import ./trace { Trace }
+import ./wide
 
 // An operation that combines two parts of a total.
 internal type Merge = Operation where merge_of(it, true) == it
@@ -57,21 +58,31 @@ fn follow(trace: Trace, register: Register, start: Size) -> Total? {
 }
 
 // A signed sum that saturates depends on its order. An unsigned one clamps, in any order, exactly
-// when the whole sum is too large.
+// when the whole sum is too large. Signs make no difference to a sum that wraps, so it may mix
+// them.
 fn merge_of(operation: Operation, total_is_a: Bool) -> Operation? {
   match operation {
-    :add(_) | :add_words | :minimum(_) | :maximum(_) | :and_bits | :or_bits | :xor_bits => operation
+    :add(format) => :add(format.unsigned())
+    :add_words | :minimum(_) | :maximum(_) | :and_bits | :or_bits | :xor_bits => operation
     :add_saturating(format) if not format.is_signed => operation
-    :subtract(format) if total_is_a => :add(format)
+    :subtract(format) if total_is_a => :add(format.unsigned())
     :subtract_words if total_is_a => :add_words
     else => none
   }
 }
 
-// The same, for a total that's in the operation's third register.
+// The same, for a total that's in the operation's third register. No operation could merge the
+// parts of a 64-bit sum that saturates.
 fn merge_of_c(operation: Operation) -> Operation? {
   match operation {
     :sum_differences(_, _) => :add_words
+    :dot_product(format, _) => if wide.doubled(format) is some(lanes) {
+      :add(lanes.unsigned())
+    } else {
+      :add_words
+    }
+    :dot_product_saturating(format, _) if not format.is_signed =>
+      :add_saturating(try wide.doubled(format))
     else => none
   }
 }

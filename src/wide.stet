@@ -6,7 +6,7 @@ import ./masks { Saturated }
 import ./shift { ShiftCount, rounded }
 
 // The format whose lanes are the wide ones.
-table doubled(format: Format) -> Format? {
+internal table doubled(format: Format) -> Format? {
   :u8x8            => :u16x4
   :i8x8            => :i16x4
   :u16x4           => :u32x2
