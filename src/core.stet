@@ -16,6 +16,7 @@ import ./rearrange
 import ./resize
 import ./route
 import ./rows { group_size }
+import ./scale
 import ./shift
 import ./stretch { Workspace }
 import ./sums
@@ -282,9 +283,9 @@ inline fn Core.execute(edit self, instruction: Instruction, next: Size) -> Size 
     :shift_right_rounding(format, count) => shift.right_rounding(format, a, count)
     :multiply(format) => multiply.wrapping(format, a, b)
     :multiply_saturating(format) => @flags.record(multiply.saturating(format, a, b))
-    :multiply_scaled(format, count) => multiply.scaled(format, a, b, count)
+    :multiply_scaled(format, count) => scale.wrapping(format, a, b, count)
     :multiply_scaled_saturating(format, count) =>
-      @flags.record(multiply.scaled_saturating(format, a, b, count))
+      @flags.record(scale.saturating(format, a, b, count))
     :multiply_widening(format, half) => multiply.widening(format, half, a, b)
     :dot_product(format, total) => dot.wrapping(format, @get(total), a, b)
     :dot_product_saturating(format, total) =>

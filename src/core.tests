@@ -353,6 +353,15 @@ test "each operation gives the same words in a batch, wherever its operands come
   }
 }
 
+// There's a shortcut for a factor that's the same in every lane. The last of these just misses it.
+test "each operation gives the same words in a batch, with a fixed factor for its bytes" {
+  var rng = random.new(1)
+  fixed = each(u64(0x4d4d_4d4d_4d4d_4d4d), u64.max_value(), 0x4d4c_4d4d_4d4d_4d4d)
+  for operation in loops.operations(edit rng) {
+    expect_same_as_unplanned(loops.around(operation, fixed, edit rng), edit rng)
+  }
+}
+
 test "a sum gives the same words in a batch, wherever its total comes from" {
   var rng = random.new(1)
   (a, b) = (each(Source.all), each(Source.all))

@@ -7,6 +7,7 @@ import ./instruction { Operation }
 import ./multiply
 import ./rearrange
 import ./resize
+import ./scale
 import ./shift { rounded }
 import ./sums
 
@@ -32,9 +33,8 @@ internal spec fn result_of(operation: Operation, a: u64, b: u64, c: u64) -> u64 
     :shift_right_rounding(format, count) => shift.right_rounding(format, a, count)
     :multiply(format) => multiply.wrapping(format, a, b)
     :multiply_saturating(format) => multiply.saturating(format, a, b).word
-    :multiply_scaled(format, count) => multiply.scaled(format, a, b, count)
-    :multiply_scaled_saturating(format, count) =>
-      multiply.scaled_saturating(format, a, b, count).word
+    :multiply_scaled(format, count) => scale.wrapping(format, a, b, count)
+    :multiply_scaled_saturating(format, count) => scale.saturating(format, a, b, count).word
     :multiply_widening(format, half) => multiply.widening(format, half, a, b)
     :dot_product(format, _) => dot.wrapping(format, c, a, b)
     :dot_product_saturating(format, _) => dot.saturating(format, c, a, b).word
@@ -72,8 +72,7 @@ internal spec fn has_to_clamp(operation: Operation, a: u64, b: u64, c: u64) -> B
     :add_saturating(format) => arithmetic.add_saturating(format, a, b).was_clamped
     :subtract_saturating(format) => arithmetic.subtract_saturating(format, a, b).was_clamped
     :multiply_saturating(format) => multiply.saturating(format, a, b).was_clamped
-    :multiply_scaled_saturating(format, count) =>
-      multiply.scaled_saturating(format, a, b, count).was_clamped
+    :multiply_scaled_saturating(format, count) => scale.saturating(format, a, b, count).was_clamped
     :dot_product_saturating(format, _) => dot.saturating(format, c, a, b).was_clamped
     :shift_left_saturating(format, count) => shift.left_saturating(format, a, count).was_clamped
     :narrow_saturating(narrowing) => resize.narrow_saturating(narrowing, a, b).was_clamped
@@ -87,7 +86,7 @@ internal spec fn has_to_clamp(operation: Operation, a: u64, b: u64, c: u64) -> B
     :subtract_saturating(format) => format.overflows(i => format.lane(a, i) - format.lane(b, i))
     :multiply_saturating(format) => format.overflows(i => format.lane(a, i) * format.lane(b, i))
     :multiply_scaled_saturating(format, count) =>
-      format.overflows(i => multiply.scaled_product(format, a, b, count, i))
+      format.overflows(i => scale.exact(format, a, b, count, i))
     :dot_product_saturating(format, _) => format.overflows_wide(i => dot.exact(format, c, a, b, i))
     :shift_left_saturating(format, count) => format.overflows(i => format.lane(a, i) << count)
     :narrow_saturating(narrowing) => narrowing.to.overflows(i => narrowing.source(a, b, i))

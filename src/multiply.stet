@@ -4,7 +4,6 @@ import ./format { Format }
 import ./masks { Saturated }
 import ./rearrange { Half }
 import ./resize
-import ./shift { ShiftCount, rounded }
 
 // Multiplies the lanes in one half of a by those in the same half of b. Nothing can overflow.
 internal inline fn widening(format: Format, half: Half, a: u64, b: u64) -> u64 {
@@ -20,19 +19,6 @@ internal inline fn widening(format: Format, half: Half, a: u64, b: u64) -> u64 {
   products(format, half.of(a), half.of(b))
 }
 
-// Multiplies the even lanes of a by those of b. Each product fills the wide lane that they're in.
-internal inline fn even_lanes(format: Format, a: u64, b: u64) -> u64 {
-  claim format.holds_wide(result, i => format.lane(a, 2 * i) * format.lane(b, 2 * i))
-
-  widening(format, :low, resize.unzip(format, a), resize.unzip(format, b))
-}
-
-internal inline fn odd_lanes(format: Format, a: u64, b: u64) -> u64 {
-  claim format.holds_wide(result, i => format.lane(a, 2 * i + 1) * format.lane(b, 2 * i + 1))
-
-  widening(format, :high, resize.unzip(format, a), resize.unzip(format, b))
-}
-
 // Keeps the low half of each product.
 internal inline fn wrapping(format: Format, a: u64, b: u64) -> u64 {
   claim format.holds(result, i => format.wrapped(format.lane(a, i) * format.lane(b, i)))
@@ -45,26 +31,6 @@ internal inline fn saturating(format: Format, a: u64, b: u64) -> Saturated {
 
   (low, high) = (widening(format, :low, a, b), widening(format, :high, a, b))
   resize.narrow_saturating(resize.back_to(format), low, high)
-}
-
-// Divides each exact product by 2^count and rounds it, and only then keeps its low half.
-internal inline fn scaled(format: Format, a: u64, b: u64, count: ShiftCount) -> u64 {
-  claim format.holds(result, i => format.wrapped(scaled_product(format, a, b, count, i)))
-
-  (low, high) = (widening(format, :low, a, b), widening(format, :high, a, b))
-  resize.narrow_rounding(resize.back_to(format), low, high, count)
-}
-
-internal inline fn scaled_saturating(
-  format: Format,
-  a: u64,
-  b: u64,
-  count: ShiftCount,
-) -> Saturated {
-  claim result.is_clamp_of(format, i => scaled_product(format, a, b, count, i))
-
-  (low, high) = (widening(format, :low, a, b), widening(format, :high, a, b))
-  resize.narrow_rounding_saturating(resize.back_to(format), low, high, count)
 }
 
 // The same as wrapping, when every lane of b has the same number. One multiplication then does all
@@ -130,7 +96,7 @@ internal proof fn shortcuts_agree(format: Format, half: Half, a: u64, b: u64) {
   }
 }
 
-inline fn products(format: Format, x: u32, y: u32) -> u64 {
+internal inline fn products(format: Format, x: u32, y: u32) -> u64 {
   claim has_products(format, result, x, y)
 
   match format {
@@ -153,7 +119,7 @@ inline fn unsigned_bytes(x: u32, y: u32) -> u64 {
 // Gets two products from one multiplication, and returns them 32 bits apart. Bytes 0 and 2 of x,
 // times bytes 0 and 4 of y, make four products of 16 bits that don't overlap. The middle two pair
 // the wrong bytes, and are dropped.
-inline fn even_products(x: u32, y: u64) -> u64 {
+internal inline fn even_products(x: u32, y: u64) -> u64 {
   claim result
     == Int(x & 0xff) * Int(y & 0xff) + ((Int((x >> 16) & 0xff) * Int((y >> 32) & 0xff)) << 32)
 
@@ -190,7 +156,9 @@ inline fn subtract_from_high_bytes(word: u64, bytes: u32) -> u64 {
   arithmetic.subtract(:u8x8, word, rearrange.spread(:u8x8, bytes) <<% 8)
 }
 
-inline fn negative_bytes(word: u64) -> u64 { masks.fill(:i8x8, word & Format.i8x8.top_bits) }
+internal inline fn negative_bytes(word: u64) -> u64 {
+  masks.fill(:i8x8, word & Format.i8x8.top_bits)
+}
 
 // A word has no room for the unwanted products of 16-bit lanes, so each takes a multiplication.
 // Lanes that are in the top of 32 bits have their product in the top of the word.
@@ -226,10 +194,6 @@ inline fn signed_single(x: u32, y: u32) -> u64 {
   claim has_products(:i32x2, result, x, y)
 
   u64.wrap(Int(i32.wrap(x)) * Int(i32.wrap(y)))
-}
-
-internal spec fn scaled_product(format: Format, a: u64, b: u64, count: ShiftCount, i: Int) -> Int {
-  rounded(format.lane(a, i) * format.lane(b, i), count)
 }
 
 spec fn has_products(format: Format, word: u64, x: u32, y: u32) -> Bool {

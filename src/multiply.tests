@@ -48,15 +48,3 @@ test "products agree with the plain version" {
     }
   })
 }
-
-test "scaled products agree with the plain version, for every count" {
-  samples.each_pair((format, a, b) => {
-    shape = plain.shape(format)
-    products = shape.combine(a, b, (x, y) => x * y)
-    for count in 0..64 {
-      exact = products.map(product => plain.divide_rounding(product, count))
-      expect scaled(format, a, b, count) == shape.join(exact)
-      expect parts(scaled_saturating(format, a, b, count)) == shape.join_clamped(exact)
-    }
-  })
-}

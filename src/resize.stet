@@ -81,7 +81,39 @@ internal inline fn narrow_rounding_saturating(
 
   low = wide.shift_right_rounding(narrowing.from, a, count)
   high = wide.shift_right_rounding(narrowing.from, b, count)
-  narrow_saturating(narrowing, low, high)
+  zipped = zip_saturating(narrowing, low, high)
+  Saturated { ..zipped, word: unzip(narrowing.to, zipped.word) }
+}
+
+// Alternates a's wide lanes with b's, each clamped to a narrow lane.
+internal inline fn zip_saturating(narrowing: Narrowing, a: u64, b: u64) -> Saturated {
+  claim result.is_clamp_of(
+    narrowing.to,
+    i => narrowing.from.wide_lane(if i % 2 == 0 { a } else { b }, i / 2),
+  )
+
+  format = narrowing.to
+  if format.count == 2 {
+    (low, high) = (clamp_whole(narrowing, a), clamp_whole(narrowing, b))
+    word = (low.word & 0xffff_ffff) | (high.word <<% 32)
+    return Saturated { word, was_clamped: low.was_clamped | high.was_clamped }
+  }
+
+  evens = rearrange.spread(format, 0xffff_ffff)
+  lows = (a & evens) | ((b <<% format.bits) & ~evens)
+  highs = ((a >> format.bits) & evens) | (b & ~evens)
+  clamp_halves(narrowing, lows, highs)
+}
+
+// Clamps a wide lane that's the whole word. The result is in the low half.
+inline fn clamp_whole(narrowing: Narrowing, word: u64) -> Saturated {
+  lift = narrowing.to.sign_bits() & 0xffff_ffff
+  was_clamped = ((word +% lift) >> 32) != 0
+  is_negative = if narrowing.from.is_signed { word >> 63 } else { 0 }
+  Saturated {
+    word: if was_clamped { 0xffff_ffff -% lift +% is_negative } else { word },
+    was_clamped,
+  }
 }
 
 // A wide lane fits if its high half is what widening its low half would give.
@@ -100,12 +132,12 @@ inline fn clamp_halves(narrowing: Narrowing, lows: u64, highs: u64) -> Saturated
 }
 
 // Alternates the low halves of a's wide lanes with those of b's.
-inline fn zip_low_halves(format: Format, a: u64, b: u64) -> u64 {
+internal inline fn zip_low_halves(format: Format, a: u64, b: u64) -> u64 {
   masks.select(rearrange.spread(format, 0xffff_ffff), a, b <<% format.bits)
 }
 
 // Moves the even lanes to the low half of the word, and the odd ones to the high half.
-internal inline fn unzip(format: Format, zipped: u64) -> u64 {
+inline fn unzip(format: Format, zipped: u64) -> u64 {
   claim format.holds(result, i => format.lane(zipped, zipped_lane(format, i))) by bits
 
   var word = zipped

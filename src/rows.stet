@@ -1,6 +1,7 @@
 // Does one operation for many passes of a loop at once. A row holds the word that one value has in
 // each pass. The arithmetic is the same masked word arithmetic as for a single instruction, and the
 // compiler turns each loop over a group of words into vector instructions.
+import hint
 import ./arithmetic
 import ./compare
 import ./dot
@@ -9,8 +10,10 @@ import ./instruction { Operation, c_of, is_computation, reads_b }
 import ./masks { Saturated }
 import ./meaning { has_to_clamp, result_of }
 import ./multiply
+import ./products { Products }
 import ./rearrange { Half }
 import ./resize { Narrowing }
+import ./scale
 import ./shift
 import ./sums
 
@@ -49,6 +52,18 @@ inline fn Row.varies(self) -> Bool { @mask == max_width - 1 }
 
 inline fn Row.fixed_word(self, rows: Rows) -> u64? {
   if @varies() { none } else { rows[@place] }
+}
+
+// The same, but it looks at the whole group, so the flag needn't rest on its having been filled in.
+inline fn Row.checked_word(self, rows: Rows) -> u64? {
+  claim if result is some(word) {
+    every pass in 0..max_width { @word(rows, pass) == word }
+  }
+
+  word = try @fixed_word(rows)
+  var differences = group_at(rows, self, 0)
+  for k in 0..group_size { differences[k] ^= word }
+  if has_bits(differences) { none } else { word }
 }
 
 // The target is written a group at a time. This says whether each of the row's words is read before
@@ -120,9 +135,6 @@ internal inline fn compute(
     :compare_less(format) => each_pair_as(edit rows, on, width, format, compare.less)
     :multiply(format) =>
       with_format(format, known => multiply_wrapping(edit rows, on, width, known))
-    :multiply_scaled(format, count) => with_format(format, known => {
-      each_pair_hoisting(edit rows, on, width, (a, b) => multiply.scaled(known, a, b, count))
-    })
     :shuffle(format) => with_format(format, known => {
       each_pair_hoisting(edit rows, on, width, (a, b) => rearrange.shuffle(known, a, b))
     })
@@ -136,10 +148,6 @@ internal inline fn compute(
     })
     :multiply_saturating(format) => with_format(format, known => {
       was_clamped = each_clamped(edit rows, on, width, (a, b) => multiply.saturating(known, a, b))
-    })
-    :multiply_scaled_saturating(format, count) => with_format(format, known => {
-      was_clamped =
-        each_clamped(edit rows, on, width, (a, b) => multiply.scaled_saturating(known, a, b, count))
     })
     :shift_left_saturating(format, count) => with_format(format, known => {
       was_clamped = each_clamped(
@@ -175,14 +183,11 @@ internal inline fn compute(
       format,
       (known, a) => shift.right_rounding(known, a, count),
     )
-    :dot_product(format, _) => with_format(format, known => {
-      each_triple(edit rows, on, width, (a, b, total) => dot.wrapping(known, total, a, b))
-    })
-    :dot_product_saturating(format, _) => with_format(format, known => {
-      was_clamped = each_triple_clamped(edit rows, on, width, (a, b, total) => {
-        dot.saturating(known, total, a, b)
-      })
-    })
+    :multiply_scaled(_, _)
+      | :multiply_scaled_saturating(_, _)
+      | :dot_product(_, _)
+      | :dot_product_saturating(_, _) =>
+        was_clamped = compute_products(edit rows, operation, on, width)
     :sum_lanes(format) =>
       each_word_as(edit rows, on, width, format, (known, a) => u64.wrap(sums.of_lanes(known, a)))
     :sum_differences(format, _) => with_format(format, known => {
@@ -223,6 +228,52 @@ internal inline fn compute(
 
     // These compute nothing.
     :clear_saturation | :load(_, _) | :store(_, _) | :compare_words | :jump(_, _) => {}
+  }
+
+  was_clamped
+}
+
+// These operations have so much code that compute couldn't be inlined with them in it.
+simd fn compute_products(
+  edit rows: Rows,
+  operation: Operation,
+  on: Operands,
+  width: Width,
+) -> Bool {
+  proved require width % group_size == 0, on.suit(operation, width)
+  proved require operation is :multiply_scaled(_, _) | :multiply_scaled_saturating(_, _)
+    or operation is :dot_product(_, _) | :dot_product_saturating(_, _)
+  claim is_computed(old rows, rows, operation, on, width)
+  claim result == any_pass_clamps(old rows, operation, on, width)
+
+  hint.no_inline()
+  var was_clamped = false
+  match operation {
+    :multiply_scaled(format, count) => with_format(format, known => {
+      _ = each_product(edit rows, Operands { ..on, c: on.a }, width, known, (products, _) => {
+        Saturated { word: scale.wrap_products(known, products, count), was_clamped: false }
+      })
+    })
+    :multiply_scaled_saturating(format, count) => with_format(format, known => {
+      was_clamped = each_product(
+        edit rows,
+        Operands { ..on, c: on.a },
+        width,
+        known,
+        (products, _) => { scale.clamp_products(known, products, count) },
+      )
+    })
+    :dot_product(format, _) => with_format(format, known => {
+      _ = each_product(edit rows, on, width, known, (products, total) => {
+        Saturated { word: dot.wrap_products(known, total, products), was_clamped: false }
+      })
+    })
+    :dot_product_saturating(format, _) => with_format(format, known => {
+      was_clamped = each_product(edit rows, on, width, known, (products, total) => {
+        dot.clamp_products(known, total, products)
+      })
+    })
+    else => {}
   }
 
   was_clamped
@@ -287,6 +338,39 @@ inline fn multiply_widening(
     each_word(edit rows, on, width, a => multiply.widening_bytes_by(half, a, u8.wrap(b)))
   } else {
     each_pair_hoisting(edit rows, on, width, (a, b) => multiply.widening(format, half, a, b))
+  }
+}
+
+// Makes each pass's word from c's, and from the products of a's lanes with b's. If b is fixed, the
+// work that depends only on it is done once, outside the loop.
+inline fn each_product(
+  edit rows: Rows,
+  on: Operands,
+  width: Width,
+  format: Format,
+  finish: fn(Products, u64) -> Saturated,
+) -> Bool {
+  proved require on.a.outlasts(on.target, width), on.b.outlasts(on.target, width)
+  proved require on.c.outlasts(on.target, width)
+  claim are_three_combined(old rows, rows, on, width, (a, b, c) => {
+    finish(Products.of(format, a, b), c).word
+  })
+
+  claim result == any_triple(old rows, on, width, (a, b, c) => {
+    finish(Products.of(format, a, b), c).was_clamped
+  })
+
+  match on.b.checked_word(rows) {
+    some(b) if format == :u8x8 and rearrange.is_uniform(format, b) => each_triple_clamped(
+      edit rows,
+      on,
+      width,
+      (a, _, c) => finish(Products.of_bytes(a, u8.wrap(b)), c),
+    )
+    some(b) if format.count > 2 =>
+      each_triple_clamped(edit rows, on, width, (a, _, c) => finish(Products.of(format, a, b), c))
+    else =>
+      each_triple_clamped(edit rows, on, width, (a, b, c) => finish(Products.of(format, a, b), c))
   }
 }
 

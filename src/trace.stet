@@ -209,11 +209,18 @@ fn Trace.compute(edit self, operation: Operation, values: [Value]) -> Value {
   for value in values { inputs.push(@node_of(value)) }
 
   // A fixed factor is cheaper if it comes second.
-  is_product = operation is :multiply(_) | :multiply_widening(_, _)
-    or operation is :multiply_scaled(_, _) | :multiply_scaled_saturating(_, _)
-  if is_product and inputs.first() is some(a) and @is_fixed(a) { inputs.reverse() }
+  if is_product(operation) and inputs is [a, _, ..] and @is_fixed(a) { inputs.swap(0, 1) }
   is_fixed = inputs.all(input => @is_fixed(input))
   :node(@add(Node { work: :compute(operation), inputs, is_fixed }))
+}
+
+fn is_product(operation: Operation) -> Bool {
+  match operation {
+    :multiply(_) | :multiply_widening(_, _) => true
+    :multiply_scaled(_, _) | :multiply_scaled_saturating(_, _) => true
+    :dot_product(_, _) | :dot_product_saturating(_, _) => true
+    else => false
+  }
 }
 
 fn Trace.is_fixed(self, position: Size) -> Bool { @nodes.get(position)?.is_fixed == true }

@@ -14,12 +14,23 @@ internal table doubled(format: Format) -> Format? {
   :u32x2 or :i32x2 => none
 }
 
-internal inline fn add(format: Format, a: u64, b: u64) -> u64 {
+// The odd wide lanes are added again by themselves, since the even ones may have carried into them.
+// Taking that sum away undoes what the odd ones carried, if there's an even one above them.
+internal inline fn add(format: Format, a: u64, b: u64, c: u64) -> u64 {
   claim format.holds_wide(result, i => {
-    format.wide_wrapped(format.wide_lane(a, i) + format.wide_lane(b, i))
+    format.wide_wrapped(format.wide_lane(a, i) + format.wide_lane(b, i) + format.wide_lane(c, i))
   }) by bits
 
-  if doubled(format) is some(lanes) { arithmetic.add(lanes, a, b) } else { a +% b }
+  sums = a +% b +% c
+  odds = match format.bits {
+    8 => u64(0xffff_0000_ffff_0000)
+    16 => 0xffff_ffff_0000_0000
+    else => return sums
+  }
+
+  odd_sums = (a & odds) +% (b & odds) +% (c & odds)
+  even_sums = if format.bits == 8 { sums -% odd_sums } else { sums }
+  (odd_sums & odds) | (even_sums & ~odds)
 }
 
 internal inline fn negate(format: Format, word: u64) -> u64 {
@@ -28,20 +39,26 @@ internal inline fn negate(format: Format, word: u64) -> u64 {
   if doubled(format) is some(lanes) { arithmetic.subtract(lanes, 0, word) } else { 0 -% word }
 }
 
-// Dot products only need this for unsigned lanes, and the next for signed ones.
-internal inline fn add_saturating(format: Format, a: u64, b: u64) -> Saturated {
+// This is for unsigned lanes. No term is negative, so if either addition carries, the whole sum is
+// too large.
+internal inline fn add_saturating(format: Format, a: u64, b: u64, c: u64) -> Saturated {
   proved require not format.is_signed
-  claim result.is_wide_clamp_of(
-    format,
-    i => format.wide_lane(a, i) + format.wide_lane(b, i),
-  ) by bits
+  claim result.is_wide_clamp_of(format, i => {
+    format.wide_lane(a, i) + format.wide_lane(b, i) + format.wide_lane(c, i)
+  }) by bits
 
-  if doubled(format) is some(lanes) { return arithmetic.add_saturating(lanes, a, b) }
+  lanes = doubled(format) else {
+    was_clamped = (a +% b < a) | (a +% b +% c < c)
+    return Saturated { word: if was_clamped { u64.max_value() } else { a +% b +% c }, was_clamped }
+  }
 
-  was_clamped = a +% b < a
-  Saturated { word: if was_clamped { u64.max_value() } else { a +% b }, was_clamped }
+  pair = arithmetic.add(lanes, a, b)
+  sum = arithmetic.add(lanes, pair, c)
+  carries = ((a & b) | ((a | b) & ~pair) | (pair & c) | ((pair | c) & ~sum)) & lanes.top_bits
+  Saturated { word: sum | masks.fill(lanes, carries), was_clamped: carries != 0 }
 }
 
+// This is for signed lanes.
 internal inline fn subtract_saturating(format: Format, a: u64, b: u64) -> Saturated {
   proved require format.is_signed
   claim result.is_wide_clamp_of(
@@ -61,6 +78,8 @@ internal inline fn shift_right_rounding(format: Format, word: u64, count: ShiftC
 
   if doubled(format) is some(lanes) { return shift.right_rounding(lanes, word, count) }
 
-  below = if format.is_signed { u64.wrap(Int.wrap(word) >> count) } else { word >> count }
-  below +% (((word <<% 1) >> count) & 1)
+  // A number of halves, less the wholes in it, is those wholes rounded up.
+  lift = u64(format.is_signed) <<% 63
+  (halves, wholes) = ((word ^ lift) >> max(count - 1, 0), (word ^ lift) >> count)
+  halves -% (wholes & (0 -% u64(count > 0))) -% (lift >> count)
 }
