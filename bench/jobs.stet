@@ -235,3 +235,41 @@ fn nested_filter() -> Program {
 
   code.build()
 }
+
+// The same as routines.compare_blocks, with no instruction that sums across lanes.
+pub fn compare_blocks_by_hand() -> Program {
+  (first_row, second_row) = (Register.r5, Register.r6)
+  (first, second, gaps, sums) = (Register.r7, Register.r8, Register.r11, routines.difference)
+  (rows_done, row_count) = (Register.r9, Register.r10)
+  var code = Builder.new()
+  code.set(sums, 0)
+  code.set(rows_done, 0)
+  code.set(row_count, 16)
+  code.move(first_row, routines.first_block)
+  code.move(second_row, routines.second_block)
+  code.label("row")
+  for offset in [0, 8] {
+    code.load(first, first_row, offset)
+    code.load(second, second_row, offset)
+    code.maximum(:u8x8, gaps, first, second)
+    code.minimum(:u8x8, first, first, second)
+    code.subtract(:u8x8, gaps, gaps, first)
+    for half in Half.all {
+      code.widen(:u8x8, first, gaps, half)
+      code.add(:u16x4, sums, sums, first)
+    }
+  }
+
+  code.add_words(first_row, first_row, routines.first_row_length)
+  code.add_words(second_row, second_row, routines.second_row_length)
+  code.add_constant(rows_done, rows_done, 1)
+  code.compare_words(rows_done, row_count)
+  code.jump_if(:less, "row")
+  for format in [Format.u16x4, Format.u32x2] {
+    code.widen(format, first, sums, :low)
+    code.widen(format, second, sums, :high)
+    code.add_words(sums, first, second)
+  }
+
+  code.build()
+}

@@ -5,12 +5,16 @@ import random
 import ../demo/routines
 import ./jobs { Job }
 
-const frame_bytes = 3840 * 2160 * 4
+const frame_width = 3840
+const frame_height = 2160
+const frame_bytes = frame_width * frame_height * 4
 const sound_bytes = 180 * 48_000 * 4
 
 fn main() {
   for job in jobs.for_pictures(frame_bytes) { time_whole(job, 10) }
   for job in jobs.for_sounds(sound_bytes) { time_whole(job, 1) }
+  time_comparing("compare blocks", routines.compare_blocks())
+  time_comparing("compare by hand", jobs.compare_blocks_by_hand())
   time_blocks("blocks of 64", routines.amplify(400), 64)
   time_blocks("blocks of 4", routines.amplify(400), 4)
   for size in [10, 25, 100, 485] { time_planning(size) }
@@ -52,6 +56,29 @@ fn time_blocks(name: Str, program: Program, samples: Size) {
   })
 }
 
+// Makes one run for each 16x16 block of a gray 4K frame, to compare it with that of the next frame.
+fn time_comparing(name: Str, program: Program) {
+  if not is_wanted(name) { return }
+
+  var rng = random.new(1)
+  var core = Core.new(rng.bytes(2 * frame_width * frame_height))
+  core.set(routines.first_row_length, frame_width)
+  core.set(routines.second_row_length, frame_width)
+  time(name, max_cycles => {
+    var total: u64 = 0, cycles = 0
+    for y in 0..frame_height by 16 {
+      for x in 0..frame_width by 16 {
+        core.set(routines.first_block, u64(y * frame_width + x))
+        core.set(routines.second_block, u64((frame_height + y) * frame_width + x))
+        cycles = core.run(program, max_cycles).cycles
+        total += core.get(routines.difference)
+      }
+    }
+
+    "{cycles} cycles a block, and a difference of {total}"
+  })
+}
+
 // Builds a loop of that many instructions 1000 times, so the time in ms is that of one build in us.
 fn time_planning(size: Size) {
   if not is_wanted("planning") { return }
@@ -87,5 +114,5 @@ fn time(name: Str, work: fn(Size?) -> Text fails Fault) {
     round += 1
   }
 
-  Console.print("{name.pad_end(14)}{(seconds * 1e3).to_fixed(1).pad_start(8)} ms  {summary}")
+  Console.print("{name.pad_end(16)}{(seconds * 1e3).to_fixed(1).pad_start(8)} ms  {summary}")
 }

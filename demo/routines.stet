@@ -1,5 +1,5 @@
-// Three routines to start from. Each changes memory in place, from the address in the register
-// `cursor` up to the one in `end`.
+// Routines to start from. All but compare_blocks change memory in place, from the address in the
+// register `cursor` up to the one in `end`.
 import eightlanes { Access, Builder, Core, Half, Program, Register }
 
 pub const cursor = Register.r0
@@ -65,6 +65,40 @@ pub fn amplify(gain: i16) -> Program {
     body.narrow(:i32_to_i16, items, low, high, :saturate)
   })
 
+  code.build()
+}
+
+// These are compare_blocks's. A row length is the number of bytes from a pixel to the one below it.
+pub const first_block = Register.r0
+pub const second_block = Register.r1
+pub const first_row_length = Register.r2
+pub const second_row_length = Register.r3
+pub const difference = Register.r4
+
+// Adds up the absolute differences between two 16x16 blocks of 8-bit pixels. Give it the address of
+// each one's top left pixel, and its image's row length. It leaves those registers as they were.
+pub fn compare_blocks() -> Program {
+  (first_row, second_row) = (Register.r5, Register.r6)
+  (first_pixels, second_pixels) = (Register.r7, Register.r8)
+  (rows_done, row_count) = (Register.r9, Register.r10)
+  var code = Builder.new()
+  code.set(difference, 0)
+  code.set(rows_done, 0)
+  code.set(row_count, 16)
+  code.move(first_row, first_block)
+  code.move(second_row, second_block)
+  code.label("row")
+  for offset in [0, 8] {
+    code.load(first_pixels, first_row, offset)
+    code.load(second_pixels, second_row, offset)
+    code.sum_differences(:u8x8, difference, difference, first_pixels, second_pixels)
+  }
+
+  code.add_words(first_row, first_row, first_row_length)
+  code.add_words(second_row, second_row, second_row_length)
+  code.add_constant(rows_done, rows_done, 1)
+  code.compare_words(rows_done, row_count)
+  code.jump_if(:less, "row")
   code.build()
 }
 

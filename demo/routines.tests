@@ -1,3 +1,5 @@
+import random
+
 test "brighten" (pixels: List<u8>, amount: u8) {
   var core = core_for(pixels, pixels.size)
   report = core.run(brighten(amount))
@@ -28,4 +30,36 @@ fn bytes_of(samples: [Int]) -> List<u8> {
   var bytes = List<u8>()
   for sample in samples { bytes.put_le16(u16.wrap(sample)) }
   bytes
+}
+
+// Rows may overlap, or go up through memory. The blocks touch each end of it.
+test "compare_blocks" (first_length: i8, second_length: i8, seed: u64) {
+  var rng = random.new(seed)
+  lengths = [Int(first_length), Int(second_length)]
+  sizes = lengths.map(length => 15 * length.abs() + 16)
+  tops = [max(0, -15 * lengths[0]), sizes[0] + max(0, -15 * lengths[1])]
+  pixels = rng.bytes(sizes.sum())
+  var core = Core.new(pixels), expected = 0
+  for y in 0..16 {
+    for x in 0..16 {
+      (a, b) = (pixels[tops[0] + y * lengths[0] + x], pixels[tops[1] + y * lengths[1] + x])
+      expected += (Int(a) - b).abs()
+    }
+  }
+
+  core.set(first_block, u64(tops[0]))
+  core.set(second_block, u64(tops[1]))
+  core.set(first_row_length, u64.wrap(first_length))
+  core.set(second_row_length, u64.wrap(second_length))
+  for _ in 0..2 {
+    expect core.run(compare_blocks()).cycles == 277
+    expect core.get(difference) == expected and core.memory == pixels
+  }
+}
+
+test "black and white blocks are as different as can be" {
+  var core = Core.new(List.filled(16, u8(0)) + List.filled(16, u8(255)))
+  core.set(second_block, 16)
+  _ = core.run(compare_blocks())
+  expect core.get(difference) == 256 * 255
 }

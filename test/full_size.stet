@@ -1,5 +1,6 @@
 // Runs the demo's routines at full size, and checks every byte against ordinary arithmetic. The
 // sizes aren't whole words, so the leftovers are checked too.
+import eightlanes { Core }
 import random
 import ../demo/routines
 
@@ -14,6 +15,7 @@ fn main() {
   check_brighten(pixels[..pixel_bytes])
   check_crossfade(pixels)
   check_amplify(rng.bytes(2 * sample_count))
+  check_compare_blocks(pixels)
 }
 
 fn check_brighten(pixels: [u8]) {
@@ -41,6 +43,34 @@ fn check_amplify(sound: [u8]) {
   for index in 0..sample_count {
     expected = (sample_at(sound, index) * 400).floor_div(256).clamp(-32_768, 32_767)
     if sample_at(core.memory, index) != expected { fail Mismatch { routine: "amplify", index } }
+  }
+}
+
+// Compares each block of a gray 4K frame with one from an image whose rows are a little longer.
+fn check_compare_blocks(pixels: [u8]) {
+  (width, height, other_width) = (3840, 2160, 3851)
+  var core = Core.new(pixels)
+  program = routines.compare_blocks()
+  core.set(routines.first_row_length, u64(width))
+  core.set(routines.second_row_length, u64(other_width))
+  for index in 0..(width / 16) * (height / 16) {
+    (left, top) = (index % (width / 16) * 16, index / (width / 16) * 16)
+    (first, second) = (top * width + left, width * height + top * other_width + left + 3)
+    var expected = 0
+    for y in 0..16 {
+      for x in 0..16 {
+        expected += (
+          Int(pixels[first + y * width + x]) - pixels[second + y * other_width + x]
+        ).abs()
+      }
+    }
+
+    core.set(routines.first_block, u64(first))
+    core.set(routines.second_block, u64(second))
+    _ = core.run(program)
+    if core.get(routines.difference) != expected {
+      fail Mismatch { routine: "compare_blocks", index }
+    }
   }
 }
 
