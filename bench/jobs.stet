@@ -30,6 +30,20 @@ pub fn for_sounds(size: Size) -> List<Job> {
   ]
 }
 
+// The size is that of one track of 16-bit mono, in bytes.
+pub fn for_mono(size: Size) -> List<Job> {
+  memory_size = size + 30
+  [
+    Job { name: "mono filter", program: routines.filter(low_pass), size, memory_size },
+    Job { name: "large taps", program: routines.filter([-20_000; 16]), size, memory_size },
+    Job { name: "mono by hand", program: mono_filter_by_hand(), size, memory_size },
+  ]
+}
+
+pub const low_pass: [i16; 16] = [
+  -90, -210, -160, 480, 1850, 3620, 5100, 5794, 5794, 5100, 3620, 1850, 480, -160, -210, -90,
+]
+
 // Writes a loop that tests at its bottom.
 fn repeat(edit code: Builder, step: Int, write_body: fn(edit Builder)) {
   code.label("again")
@@ -176,8 +190,7 @@ fn peak() -> Program {
 // A 16-tap filter that works in place, a frame at a time. r8 to r15 each hold two taps.
 fn filter() -> Program {
   (sums, frames, products) = (Register.r2, Register.r3, Register.r4)
-  weights = [-90, -210, -160, 480, 1850, 3620, 5100, 5794]
-  taps = weights + weights.reversed()
+  taps = low_pass.map(tap => Int(tap))
   var code = Builder.new()
   for i, pair in Register.all[8..] {
     code.set(pair, Format.i16x4.pack([taps[2 * i], taps[2 * i], taps[2 * i + 1], taps[2 * i + 1]]))
@@ -231,6 +244,35 @@ fn nested_filter() -> Program {
     body.narrow(:i32_to_i16, frames, low, high, :saturate)
     body.add_words(output, taps_end, cursor)
     body.store(frames, output)
+  })
+
+  code.build()
+}
+
+// The same as routines.filter, with no instruction that sums across lanes or rounds.
+fn mono_filter_by_hand() -> Program {
+  (sums, samples, products, half_step) = (Register.r2, Register.r3, Register.r4, Register.r5)
+  var code = Builder.new()
+  code.set(half_step, 1 << 14)
+  for i, four in Register.all[8..12] {
+    code.set(four, Format.i16x4.pack(low_pass[4 * i..4 * i + 4].map(tap => Int(tap))))
+  }
+
+  repeat(edit code, 2, (edit body) => {
+    body.move(sums, half_step)
+    for i, four in Register.all[8..12] {
+      body.load(samples, cursor, 8 * i)
+      for half in Half.all {
+        body.multiply_widening(:i16x4, products, samples, four, half)
+        body.add(:i32x2, sums, sums, products)
+      }
+    }
+
+    body.shift_word_right(products, sums, 32)
+    body.add(:i32x2, sums, sums, products)
+    body.shift_right(:i32x2, sums, sums, 15)
+    body.narrow(:i32_to_i16, sums, sums, sums, :saturate)
+    body.store(sums, cursor, 0, :bytes2)
   })
 
   code.build()

@@ -13,6 +13,7 @@ const sound_bytes = 180 * 48_000 * 4
 fn main() {
   for job in jobs.for_pictures(frame_bytes) { time_whole(job, 10) }
   for job in jobs.for_sounds(sound_bytes) { time_whole(job, 1) }
+  for job in jobs.for_mono(sound_bytes / 2) { time_whole(job, 1) }
   time_comparing("compare blocks", routines.compare_blocks())
   time_comparing("compare by hand", jobs.compare_blocks_by_hand())
   time_blocks("blocks of 64", routines.amplify(400), 64)

@@ -1,6 +1,6 @@
 // Routines to start from. All but compare_blocks change memory in place, from the address in the
 // register `cursor` up to the one in `end`.
-import eightlanes { Access, Builder, Core, Half, Program, Register }
+import eightlanes { Access, Builder, Core, Format, Half, Program, Register }
 
 pub const cursor = Register.r0
 pub const end = Register.r1
@@ -65,6 +65,52 @@ pub fn amplify(gain: i16) -> Program {
     body.narrow(:i32_to_i16, items, low, high, :saturate)
   })
 
+  code.build()
+}
+
+// Replaces every 16-bit sample with the sum of taps[k] times the sample that's k after it, rounded
+// and clamped. So it also reads the 15 samples from `end` on. The saturation flag says if any
+// clipped. Taps are in 32768ths, so each is from -1 to just under 1, and there's no other limit.
+pub fn filter(taps: [i16; 16]) -> Program {
+  (sum, start, weights) = (Register.r6, Register.r7, Register.all[8..12])
+
+  // If the taps' sizes add up to less than 2, no 32-bit lane can overflow. Otherwise each two
+  // products go to a 64-bit sum at once. They fit their lane if it starts at -1, and not at 0.
+  is_gentle = taps.sum(tap => Int(tap).abs()) < 65_536
+  var code = Builder.new()
+  code.clear_saturation()
+  code.set(start, if is_gentle { 0 } else { Format.i32x2.pack([-1, -1]) })
+  for i, four in weights {
+    code.set(four, Format.i16x4.pack(taps[4 * i..4 * i + 4].map(tap => Int(tap))))
+  }
+
+  code.add_constant(last_start, end, -2)
+  code.jump("test")
+  code.label("sample")
+  if is_gentle {
+    for i, four in weights {
+      code.load(items, cursor, 8 * i)
+      code.dot_product(:i16x4, low, if i == 0 { start } else { low }, items, four)
+    }
+
+    code.sum_lanes(:i32x2, sum, low)
+  } else {
+    code.set(sum, 8)  // This makes up for the eight lanes that start at -1.
+    for i, four in weights {
+      code.load(items, cursor, 8 * i)
+      code.dot_product(:i16x4, low, start, items, four)
+      code.sum_lanes(:i32x2, low, low)
+      code.add_words(sum, sum, low)
+    }
+  }
+
+  code.narrow_rounding(:i64_to_i32, sum, sum, sum, 15)
+  code.narrow(:i32_to_i16, sum, sum, sum, :saturate)
+  code.store(sum, cursor, 0, :bytes2)
+  code.add_constant(cursor, cursor, 2)
+  code.label("test")
+  code.compare_words(cursor, last_start)
+  code.jump_if(:at_most, "sample")
   code.build()
 }
 

@@ -26,6 +26,45 @@ test "amplify" (samples: List<i16>, gain: i16) {
   expect report.flags.saturated == (clipped != exact)
 }
 
+fn expect_filtered(samples: [Int], taps: [i16; 16]) {
+  count = samples.size - 15
+  var core = core_for(bytes_of(samples), 2 * count)
+  report = core.run(filter(taps))
+  exact = List.filled_by(count, n => {
+    (List.filled_by(16, k => samples[n + k] * taps[k]).sum() + 16_384).floor_div(32_768)
+  })
+
+  clipped = exact.map(sample => sample.clamp(-32_768, 32_767))
+  expect core.memory == bytes_of(clipped + samples[count..])
+  expect report.flags.saturated == (clipped != exact)
+}
+
+test "filter" (count: u8, seed: u64) {
+  var rng = random.new(seed), taps = [i16(0); 16]
+  (tap_shift, sample_shift) = (rng.below(6), rng.below(4))
+  for edit tap in taps { tap = i16.wrap(rng.next()) >> tap_shift }
+  expect_filtered(
+    List.filled_by(Int(count) + 15, _ => Int(i16.wrap(rng.next()) >> sample_shift)),
+    taps,
+  )
+}
+
+test "the loudest samples can't overflow a filter's sums, whatever its taps" {
+  var rng = random.new(1), taps = [each(i16(0), -32_768, 32_767); 16]
+  (taps[0], taps[1]) = (each(i16(-32_768), 32_767), each(i16(-32_768), -32_767, 32_767))
+  noise = List.filled_by(400, _ => if rng.chance(0.5) { -32_768 } else { 32_767 })
+  expect_filtered(List.filled(16, -32_768) + List.filled(16, 32_767) + noise, taps)
+}
+
+test "a filter rounds a half up, and takes 29 cycles a sample, or 40 with large taps" {
+  var taps = [i16(0); 16]
+  (last, cycles) = each((i16(0), 29), (-32_768, 40))
+  (taps[0], taps[14], taps[15]) = (16_384, last, last)
+  var core = core_for(bytes_of([5, -5] + List.filled(15, 0)), 4)
+  expect core.run(filter(taps)).cycles == 10 + 2 * cycles
+  expect core.memory == bytes_of([3, -2] + List.filled(15, 0))
+}
+
 fn bytes_of(samples: [Int]) -> List<u8> {
   var bytes = List<u8>()
   for sample in samples { bytes.put_le16(u16.wrap(sample)) }

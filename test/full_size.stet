@@ -1,7 +1,9 @@
 // Runs the demo's routines at full size, and checks every byte against ordinary arithmetic. The
 // sizes aren't whole words, so the leftovers are checked too.
+import arrays
 import eightlanes { Core }
 import random
+import ../bench/jobs
 import ../demo/routines
 
 const pixel_bytes = 3840 * 2160 * 4 + 3
@@ -16,6 +18,9 @@ fn main() {
   check_crossfade(pixels)
   check_amplify(rng.bytes(2 * sample_count))
   check_compare_blocks(pixels)
+  for taps in [jobs.low_pass, arrays.map(jobs.low_pass, tap => -5 * tap)] {
+    check_filter(rng.bytes(2 * (sample_count + 15)), taps)
+  }
 }
 
 fn check_brighten(pixels: [u8]) {
@@ -43,6 +48,17 @@ fn check_amplify(sound: [u8]) {
   for index in 0..sample_count {
     expected = (sample_at(sound, index) * 400).floor_div(256).clamp(-32_768, 32_767)
     if sample_at(core.memory, index) != expected { fail Mismatch { routine: "amplify", index } }
+  }
+}
+
+fn check_filter(sound: [u8], taps: [i16; 16]) {
+  var core = routines.core_for(sound, 2 * sample_count)
+  _ = core.run(routines.filter(taps))
+  for index in 0..sample_count {
+    var sum = 16_384
+    for k, tap in taps { sum += sample_at(sound, index + k) * tap }
+    expected = sum.floor_div(32_768).clamp(-32_768, 32_767)
+    if sample_at(core.memory, index) != expected { fail Mismatch { routine: "filter", index } }
   }
 }
 
