@@ -202,11 +202,11 @@ spec fn has_products(format: Format, word: u64, x: u32, y: u32) -> Bool {
 
 spec fn byte(word: u32, i: Int) -> Int { Format.u8x8.lane(word, i) }
 
-spec fn excess(x: Int, y: Int) -> Int {
+internal spec fn excess(x: Int, y: Int) -> Int {
   ((if x >= 128 { y } else { 0 }) + (if y >= 128 { x } else { 0 })) & 0xff
 }
 
-proof fn excess_is_exact(x: u8, y: u8) {
+internal proof fn excess_is_exact(x: u8, y: u8) {
   claim Format.i8x8.wrapped(x) * Format.i8x8.wrapped(y)
     == Format.i16x4.wrapped(x * y - 256 * excess(x, y)) by bits
 }

@@ -2,7 +2,8 @@
 // came from, so no lane has to be moved to add up neighbors, or to pack the products again.
 import ./arithmetic
 import ./format { Format }
-import ./multiply { even_products, negative_bytes }
+import ./multiply { even_products, excess, negative_bytes }
+import ./rearrange
 
 // Wide lane i of evens has the product of lanes 2 * i, and that of odds has the next.
 internal data Products { evens: u64, odds: u64 }
@@ -18,7 +19,21 @@ internal inline fn Products.of(format: Format, a: u64, b: u64) -> Products {
 
 // The same for unsigned bytes that all have one factor, which takes just two multiplications.
 internal inline fn Products.of_bytes(a: u64, factor: u8) -> Products {
+  claim every i in 0..8 { result.lane(:u8x8, i) == Format.u8x8.lane(a, i) * factor } by bits
+
   Products { evens: (a & even_bytes) *% u64(factor), odds: ((a >> 8) & even_bytes) *% u64(factor) }
+}
+
+// The shortcut gives the very words that it stands in for.
+internal proof fn shortcut_agrees(a: u64, b: u64) {
+  require rearrange.is_uniform(:u8x8, b)
+  claim Products.of_bytes(a, u8.wrap(b)) == Products.of(:u8x8, a, b)
+
+  (short, long) = (Products.of_bytes(a, u8.wrap(b)), Products.of(:u8x8, a, b))
+  prove every i in 0..8 { Format.u8x8.lane(b, i) == u8.wrap(b) } by bits
+  prove every i in 0..8 { short.lane(:u8x8, i) == long.lane(:u8x8, i) }
+  Format.u8x8.wide_lanes_decide(short.evens, long.evens)
+  Format.u8x8.wide_lanes_decide(short.odds, long.odds)
 }
 
 inline fn of_even_lanes(format: Format, a: u64, b: u64) -> u64 {
@@ -38,13 +53,36 @@ inline fn unsigned_bytes(a: u64, b: u64) -> u64 {
   even_products(even_quarters(a), b) | (even_products(even_quarters(a >> 16), b >> 16) <<% 16)
 }
 
-// In an unsigned product, a negative byte counts as 256 too much. That adds the other byte to the
-// product's high byte.
 inline fn signed_bytes(a: u64, b: u64) -> u64 {
   claim has_even_products(:i8x8, result, a, b)
 
-  excess = (b & negative_bytes(a) & even_bytes) +% (a & negative_bytes(b) & even_bytes)
-  arithmetic.subtract(:u8x8, unsigned_bytes(a, b), (excess & even_bytes) <<% 8)
+  prove every i in 0..4 {
+    Format.i8x8.lane(a, 2 * i) * Format.i8x8.lane(b, 2 * i) == Format.i16x4.wrapped(
+      even_byte(a, i) * even_byte(b, i) - 256 * excess(even_byte(a, i), even_byte(b, i))
+    )
+  } by {
+    multiply.excess_is_exact(u8(even_byte(a, i)), u8(even_byte(b, i)))
+  }
+
+  subtract_from_high_bytes(unsigned_bytes(a, b), excess_bytes(a, b))
+}
+
+// In an unsigned product, a negative byte counts as 256 too much. That adds the other byte to the
+// product's high byte.
+inline fn excess_bytes(a: u64, b: u64) -> u64 {
+  claim every i in 0..4 {
+    even_byte(result, i) == excess(even_byte(a, i), even_byte(b, i))
+  } by bits
+
+  (b & negative_bytes(a) & even_bytes) +% (a & negative_bytes(b) & even_bytes)
+}
+
+inline fn subtract_from_high_bytes(word: u64, bytes: u64) -> u64 {
+  claim Format.i8x8.holds_wide(result, i => {
+    Format.i16x4.wrapped(Format.u8x8.wide_lane(word, i) - 256 * even_byte(bytes, i))
+  }) by bits
+
+  arithmetic.subtract(:u8x8, word, (bytes & even_bytes) <<% 8)
 }
 
 // Puts the first and third 16 bits of the word side by side.
@@ -52,11 +90,19 @@ inline fn even_quarters(word: u64) -> u32 {
   u32.wrap((word & 0xffff) | ((word >> 16) & 0xffff_0000))
 }
 
-internal spec fn Products.are_those_of(self, format: Format, a: u64, b: u64) -> Bool {
-  has_even_products(format, @evens, a, b)
-    and format.holds_wide(@odds, i => format.lane(a, 2 * i + 1) * format.lane(b, 2 * i + 1))
+// The product for lane i.
+internal spec fn Products.lane(self, format: Format, i: Int) -> Int {
+  format.wide_lane(if i % 2 == 0 { @evens } else { @odds }, i / 2)
+}
+
+spec fn Products.are_those_of(self, format: Format, a: u64, b: u64) -> Bool {
+  every i in 0..8 {
+    i >= format.count or @lane(format, i) == format.lane(a, i) * format.lane(b, i)
+  }
 }
 
 spec fn has_even_products(format: Format, word: u64, a: u64, b: u64) -> Bool {
   format.holds_wide(word, i => format.lane(a, 2 * i) * format.lane(b, 2 * i))
 }
+
+spec fn even_byte(word: u64, i: Int) -> Int { Format.u8x8.lane(word, 2 * i) }

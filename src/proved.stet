@@ -1,9 +1,13 @@
 // Laws that compare several calls. This file is only here for its proofs, and users can't import
 // it.
 import ./arithmetic
+import ./dot
 import ./format { Format }
 import ./memory { Access }
 import ./resize { Narrowing }
+import ./scale
+import ./shift { ShiftCount, rounded }
+import ./sums
 
 // No carry or borrow crosses into a lane: whatever the other lanes hold, its result is the same.
 pub proof fn neighbors_never_matter(format: Format, i: Int, a: u64, b: u64, c: u64, d: u64) {
@@ -25,6 +29,59 @@ pub proof fn neighbors_never_matter(format: Format, i: Int, a: u64, b: u64, c: u
   )
 }
 
+// The same goes for a lane that's rounded.
+pub proof fn neighbors_never_round(
+  format: Format,
+  i: Int,
+  count: ShiftCount,
+  a: u64,
+  b: u64,
+  c: u64,
+  d: u64,
+) {
+  require 0 <= i < format.count
+  require agree(format, i, a, c), agree(format, i, b, d)
+  claim agree(
+    format,
+    i,
+    shift.right_rounding(format, a, count),
+    shift.right_rounding(format, c, count),
+  )
+  claim agree(format, i, scale.wrapping(format, a, b, count), scale.wrapping(format, c, d, count))
+  claim agree(
+    format,
+    i,
+    scale.saturating(format, a, b, count).word,
+    scale.saturating(format, c, d, count).word,
+  )
+}
+
+// A wide lane of a dot product depends only on the bits that are in the same place in its inputs.
+pub proof fn other_pairs_never_matter(format: Format, i: Int, these: [u64; 3], those: [u64; 3]) {
+  require 0 <= 2 * i < format.count
+  require every k in 0..3 {
+    agree(format, 2 * i, these[k], those[k]) and agree(format, 2 * i + 1, these[k], those[k])
+  }
+
+  claim format.wide_lane(dot.wrapping(format, these[0], these[1], these[2]), i)
+    == format.wide_lane(dot.wrapping(format, those[0], those[1], those[2]), i)
+  claim format.wide_lane(dot.saturating(format, these[0], these[1], these[2]).word, i)
+    == format.wide_lane(dot.saturating(format, those[0], those[1], those[2]).word, i)
+}
+
+// Rounding is never off by more than a half, and a half goes up.
+pub proof fn rounding_is_to_the_nearest(n: i128, count: ShiftCount) {
+  claim -(1 << count) < 2 * ((rounded(n, count) << count) - n) <= 1 << count by { cases count }
+}
+
+// No difference can cancel another, or be left out.
+pub proof fn only_equal_words_have_no_difference(format: Format, a: u64, b: u64) {
+  claim sums.of_differences(format, a, b) >= 0
+  claim (sums.of_differences(format, a, b) == 0) == (a == b)
+
+  if sums.of_differences(format, a, b) == 0 { format.lanes_decide(a, b) }
+}
+
 spec fn agree(format: Format, i: Int, a: u64, b: u64) -> Bool {
   format.lane(a, i) == format.lane(b, i)
 }
@@ -41,7 +98,17 @@ pub proof fn formats_match_their_names(word: u64) {
   claim every i in 0..2 { Format.i32x2.lane(word, i) == i32.wrap(word >> (32 * i)) }
 }
 
-// The same goes for Narrowing's columns. Each reads the numbers that its name starts with, and
+// A wide lane wraps and clamps as the integer type of twice the width does.
+pub proof fn wide_lanes_are_twice_as_wide(n: i128) {
+  claim Format.u8x8.wide_wrapped(n) == u16.wrap(n), Format.i8x8.wide_wrapped(n) == i16.wrap(n)
+  claim Format.u16x4.wide_wrapped(n) == u32.wrap(n), Format.i16x4.wide_wrapped(n) == i32.wrap(n)
+  claim Format.u32x2.wide_wrapped(n) == u64.wrap(n), Format.i32x2.wide_wrapped(n) == Int.wrap(n)
+  claim every format: Format {
+    (format.wide_clamped(n) == n) == (format.wide_wrapped(n) == n)
+  }
+}
+
+// Narrowing's columns are tied down too. Each reads the numbers that its name starts with, and
 // makes those that it ends with.
 pub proof fn narrowings_match_their_names(word: u64) {
   claim narrows(:u16_to_u8, word, :u8x8, i => Format.u16x4.lane(word, i)) by bits

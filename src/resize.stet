@@ -82,15 +82,18 @@ internal inline fn narrow_rounding_saturating(
   low = wide.shift_right_rounding(narrowing.from, a, count)
   high = wide.shift_right_rounding(narrowing.from, b, count)
   zipped = zip_saturating(narrowing, low, high)
+  prove every i in 0..8 {
+    i >= narrowing.to.count
+      or rounded(narrowing.source(a, b, i), count)
+        == zipped_source(narrowing.from, low, high, zipped_lane(narrowing.to, i))
+  }
+
   Saturated { ..zipped, word: unzip(narrowing.to, zipped.word) }
 }
 
 // Alternates a's wide lanes with b's, each clamped to a narrow lane.
 internal inline fn zip_saturating(narrowing: Narrowing, a: u64, b: u64) -> Saturated {
-  claim result.is_clamp_of(
-    narrowing.to,
-    i => narrowing.from.wide_lane(if i % 2 == 0 { a } else { b }, i / 2),
-  )
+  claim result.is_clamp_of(narrowing.to, i => zipped_source(narrowing.from, a, b, i))
 
   format = narrowing.to
   if format.count == 2 {
@@ -102,6 +105,11 @@ internal inline fn zip_saturating(narrowing: Narrowing, a: u64, b: u64) -> Satur
   evens = rearrange.spread(format, 0xffff_ffff)
   lows = (a & evens) | ((b <<% format.bits) & ~evens)
   highs = ((a >> format.bits) & evens) | (b & ~evens)
+  prove every i in 0..8 {
+    i >= format.count
+      or zipped_source(narrowing.from, a, b, i) == joined(narrowing.from, lows, highs, i)
+  } by bits
+
   clamp_halves(narrowing, lows, highs)
 }
 
@@ -133,6 +141,8 @@ inline fn clamp_halves(narrowing: Narrowing, lows: u64, highs: u64) -> Saturated
 
 // Alternates the low halves of a's wide lanes with those of b's.
 internal inline fn zip_low_halves(format: Format, a: u64, b: u64) -> u64 {
+  claim format.holds(result, i => format.wrapped(zipped_source(format, a, b, i))) by bits
+
   masks.select(rearrange.spread(format, 0xffff_ffff), a, b <<% format.bits)
 }
 
@@ -156,6 +166,11 @@ inline fn swap_bits(word: u64, mask: u64, distance: Int) -> u64 {
 internal spec fn Narrowing.source(self, a: u64, b: u64, i: Int) -> Int {
   per_word = @from.count / 2
   if i < per_word { @from.wide_lane(a, i) } else { @from.wide_lane(b, i - per_word) }
+}
+
+// The wide lane that becomes lane i, when those of a and b alternate.
+internal spec fn zipped_source(format: Format, a: u64, b: u64, i: Int) -> Int {
+  format.wide_lane(if i % 2 == 0 { a } else { b }, i / 2)
 }
 
 // The wide number whose halves are lane i of lows and of highs.

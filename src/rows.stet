@@ -260,7 +260,7 @@ simd fn compute_products(
         Operands { ..on, c: on.a },
         width,
         known,
-        (products, _) => { scale.clamp_products(known, products, count) },
+        (products, _) => scale.clamp_products(known, products, count),
       )
     })
     :dot_product(format, _) => with_format(format, known => {
@@ -361,12 +361,17 @@ inline fn each_product(
   })
 
   match on.b.checked_word(rows) {
-    some(b) if format == :u8x8 and rearrange.is_uniform(format, b) => each_triple_clamped(
-      edit rows,
-      on,
-      width,
-      (a, _, c) => finish(Products.of_bytes(a, u8.wrap(b)), c),
-    )
+    some(b) if format == :u8x8 and rearrange.is_uniform(format, b) => {
+      prove every a: u64 {
+        Products.of_bytes(a, u8.wrap(b)) == Products.of(format, a, b)
+      } by {
+        products.shortcut_agrees(a, b)
+      }
+
+      each_triple_clamped(edit rows, on, width, (a, _, c) => {
+        finish(Products.of_bytes(a, u8.wrap(b)), c)
+      })
+    }
     some(b) if format.count > 2 =>
       each_triple_clamped(edit rows, on, width, (a, _, c) => finish(Products.of(format, a, b), c))
     else =>

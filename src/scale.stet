@@ -20,6 +20,8 @@ internal inline fn saturating(format: Format, a: u64, b: u64, count: ShiftCount)
 }
 
 internal inline fn wrap_products(format: Format, products: Products, count: ShiftCount) -> u64 {
+  claim format.holds(result, i => format.wrapped(rounded(products.lane(format, i), count)))
+
   evens = wide.shift_right_rounding(format, products.evens, count)
   odds = wide.shift_right_rounding(format, products.odds, count)
   resize.zip_low_halves(format, evens, odds)
@@ -30,6 +32,8 @@ internal inline fn clamp_products(
   products: Products,
   count: ShiftCount,
 ) -> Saturated {
+  claim result.is_clamp_of(format, i => rounded(products.lane(format, i), count))
+
   evens = wide.shift_right_rounding(format, products.evens, count)
   odds = wide.shift_right_rounding(format, products.odds, count)
   resize.zip_saturating(resize.back_to(format), evens, odds)

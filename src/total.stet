@@ -2,8 +2,10 @@
 // terms can be taken in any order, so each word of a row can keep its own, to be merged at the end.
 part proofs/total
 
+import ./dot
 import ./instruction { Operation, Register }
 import ./meaning { has_to_clamp, result_of }
+import ./products { Products }
 import ./trace { Trace }
 import ./wide
 
@@ -163,6 +165,12 @@ pub proof fn any_part_can_take_a_sum(
   require merge_of_c(operation) == merge
   claim joined(merge, rest, part).after(operation, a, b)
     == joined(merge, rest, part.after(operation, a, b))
+
+  // Each of these operations merges its total with a term.
+  term = Running { word: 0 }.after(operation, a, b)
+  term_is_merged(operation, merge, joined(merge, rest, part), a, b)
+  term_is_merged(operation, merge, part, a, b)
+  merges_associate(merge, rest, part, term)
 }
 
 // What the operation makes of a total that's in its third register.

@@ -74,12 +74,41 @@ internal inline fn subtract_saturating(format: Format, a: u64, b: u64) -> Satura
 }
 
 internal inline fn shift_right_rounding(format: Format, word: u64, count: ShiftCount) -> u64 {
-  claim format.holds_wide(result, i => rounded(format.wide_lane(word, i), count)) by bits
+  claim format.holds_wide(result, i => rounded(format.wide_lane(word, i), count))
 
-  if doubled(format) is some(lanes) { return shift.right_rounding(lanes, word, count) }
+  lanes = doubled(format) else return shift_whole_rounding(format, word, count)
+  shifted = shift.right_rounding(lanes, word, count)
+  proof doubled_has_the_wide_lanes(format, lanes, word)
+  proof doubled_has_the_wide_lanes(format, lanes, shifted)
+  shifted
+}
 
-  // A number of halves, less the wholes in it, is those wholes rounded up.
+// A number of halves, less the wholes in it, is those wholes rounded up.
+inline fn shift_whole_rounding(format: Format, word: u64, count: ShiftCount) -> u64 {
+  proved require format.count == 2
+  claim format.wide_lane(result, 0) == rounded(format.wide_lane(word, 0), count) by { cases count }
+
   lift = u64(format.is_signed) <<% 63
   (halves, wholes) = ((word ^ lift) >> max(count - 1, 0), (word ^ lift) >> count)
   halves -% (wholes & (0 -% u64(count > 0))) -% (lift >> count)
+}
+
+internal proof fn doubled_has_the_wide_lanes(format: Format, lanes: Format, word: u64) {
+  require doubled(format) == lanes
+  claim format.holds_wide(word, i => lanes.lane(word, i)) by bits
+}
+
+internal proof fn add_saturates_in_two_steps(
+  format: Format,
+  lanes: Format,
+  a: u64,
+  b: u64,
+  c: u64,
+) {
+  require not format.is_signed, doubled(format) == lanes
+
+  spec (whole, term) = (add_saturating(format, a, b, c), add_saturating(format, 0, b, c))
+  spec sum = arithmetic.add_saturating(lanes, a, term.word)
+  claim whole.word == sum.word by bits
+  claim whole.was_clamped == (term.was_clamped or sum.was_clamped) by bits
 }

@@ -128,3 +128,19 @@ internal proof fn merges_read_two_words(merge: Merge, first: u64) {
 
   claim every word: u64 { not has_to_clamp(merge, word, neutral_word(merge, first), 0) }
 }
+
+proof fn term_is_merged(operation: Operation, merge: Merge, total: Running, a: u64, b: u64) {
+  require merge_of_c(operation) == merge
+
+  spec term = Running { word: 0 }.after(operation, a, b)
+  spec (direct, merged) = (total.after(operation, a, b), joined(merge, total, term))
+  claim direct == merged
+
+  if operation is :dot_product(format, _) {
+    dot.wraps_in_two_steps(format, total.word, Products.of(format, a, b))
+  }
+
+  if operation is :dot_product_saturating(format, _) and wide.doubled(format) is some(lanes) {
+    dot.clamps_in_two_steps(format, lanes, total.word, Products.of(format, a, b))
+  }
+}
