@@ -71,7 +71,7 @@ pub proof fn other_pairs_never_matter(format: Format, i: Int, these: [u64; 3], t
 
 // Rounding is never off by more than a half, and a half goes up.
 pub proof fn rounding_is_to_the_nearest(n: i128, count: ShiftCount) {
-  claim -(1 << count) < 2 * ((rounded(n, count) << count) - n) <= 1 << count by { cases count }
+  claim -(1 << count) < 2 * ((rounded(n, count) << count) - n) <= 1 << count
 }
 
 // No difference can cancel another, or be left out.

@@ -86,7 +86,7 @@ internal inline fn shift_right_rounding(format: Format, word: u64, count: ShiftC
 // A number of halves, less the wholes in it, is those wholes rounded up.
 inline fn shift_whole_rounding(format: Format, word: u64, count: ShiftCount) -> u64 {
   proved require format.count == 2
-  claim format.wide_lane(result, 0) == rounded(format.wide_lane(word, 0), count) by { cases count }
+  claim format.wide_lane(result, 0) == rounded(format.wide_lane(word, 0), count)
 
   lift = u64(format.is_signed) <<% 63
   (halves, wholes) = ((word ^ lift) >> max(count - 1, 0), (word ^ lift) >> count)

@@ -4,7 +4,7 @@ part of dot
 // No signed product is larger than that of the two lowest numbers.
 proof fn products_are_small(format: Format, a: u64, b: u64, i: Int) {
   require format.is_signed
-  claim is_small(format, format.lane(a, i) * format.lane(b, i)) by { cases format }
+  claim is_small(format, format.lane(a, i) * format.lane(b, i))
 }
 
 spec fn is_small(format: Format, product: Int) -> Bool {
@@ -17,7 +17,7 @@ proof fn small_pairs_can_be_negated(format: Format, products: Products) {
     i >= format.count or is_small(format, products.lane(format, i))
   }
 
-  claim can_negate_pairs(format, products) by { cases format }
+  claim can_negate_pairs(format, products)
 }
 
 // These two say that the products may be added up first, and that sum added to the total.
@@ -46,6 +46,7 @@ internal proof fn clamps_in_two_steps(
   claim whole.word == sum.word
   claim whole.was_clamped == (term.was_clamped or sum.was_clamped)
 
+  // Unsigned products are clamped by one addition of three words.
   Products { evens, odds } = products
   prove whole == wide.add_saturating(format, total, evens, odds)
   prove term == wide.add_saturating(format, 0, evens, odds)
