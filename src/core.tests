@@ -300,6 +300,30 @@ test "each instruction agrees with the model" (lines: List<Line>, seed: u64) {
   expect_same_as_model(lines.map(line => List.filled(1, line)), seed)
 }
 
+test "an instruction that sums or rounds may write any register that it reads" {
+  registers = [Register.r1, Register.r2, Register.r3]
+  (total, a, b) = (each(registers), each(registers), each(registers))
+  var calls = List<Call>()
+  for format in Format.all {
+    calls.extend([
+      :sum_differences(format, total),
+      :sum_lanes(format),
+      :shift_right_rounding(format, 3),
+    ])
+    for overflow in Overflow.all {
+      calls.extend([
+        :dot_product(format, total, overflow),
+        :multiply_scaled(format, 7, overflow),
+        :narrow_rounding(resize.back_to(format), 5, overflow),
+      ])
+    }
+  }
+
+  for seed, call in calls {
+    expect_same_as_model([[Line { call, target: :r1, a, b }]], u64(seed))
+  }
+}
+
 test "whole programs agree with the model" (programs: List<List<Line>>, seed: u64) {
   expect_same_as_model(programs, seed)
 }
