@@ -20,10 +20,9 @@ None.
 - A load of under eight bytes sets the rest of the register to zero, and such a store writes the register's lowest bytes.
 - An address is a register plus an offset, modulo 2^64.
 - A shift by a lane's width or more shifts everything out. The count isn't reduced modulo the width.
-- Rounding goes to the nearest whole number, and a half goes up: 2.5 gives 3, and -2.5 gives -2.
 - A count that rounds may be a lane's width or more, and the same arithmetic then applies: an unsigned byte of 128, shifted by 8, gives 1. A count of 0 divides by one.
 - A sum of differences, a sum of lanes and a rounding shift never set the saturation flag.
-- The total of a dot product or a sum of differences is any register, and the register that's written may be any of those that are read.
+- The register that's written may be any of those that are read, including a total.
 - In a loop, a saturating total is clamped at each instruction, and the next goes on from the clamped number.
 - A loop that sums across lanes or rounds, even to keep a wrapping running total, takes no longer on the host than the same job written with the other instructions.
 - A shuffle takes each index modulo the number of lanes, so -1 picks the last.

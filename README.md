@@ -26,7 +26,12 @@ fn main() {
 7 cycles, saturated: true
 ```
 
-demo/routines.stet has whole routines to copy, with loops: brighten, crossfade and amplify. To see them work, and then to time them:
+demo/routines.stet has whole routines to copy, with loops:
+- `brighten`, `crossfade` and `amplify`.
+- `compare_blocks` adds up the differences between two 16x16 blocks of 8-bit pixels, in 277 cycles. Each image has its own row length, which may be any number.
+- `filter` is a 16-tap filter over 16-bit samples, rounded and clamped. Its taps are in 32768ths, from -32768 to 32767, and it's exact for any of those, whatever they add up to. An output takes 29 cycles if the taps' absolute values add up to less than 65536, and otherwise 40.
+
+To see the first three work, and then to time them all:
 
     stet build demo/main.stet -o tmp/demo && tmp/demo
     stet build bench/main.stet -o tmp/bench && tmp/bench
@@ -36,7 +41,9 @@ Each is a method of `Builder`, and src/builder.stet has their signatures. The fo
 
 A format says how this one instruction splits its registers, and whether the lanes are signed: `:u8x8`, `:i8x8`, `:u16x4`, `:i16x4`, `:u32x2` or `:i32x2`. Lane 0 is in the lowest bits, and comes first in memory. `Format.i16x4.pack([1, -2, 3, -4])` makes a word, and `unpack` takes one apart.
 
-Results wrap around within their lanes. If you pass `:saturate` to an instruction that's marked †, they're clamped instead.
+Results wrap around within their lanes. If you pass `:saturate` to an instruction that's marked †, they're clamped instead. Either way, the exact result is worked out first, so no product, partial sum or rounding overflows on the way.
+
+An instruction that rounds goes to the nearest whole number, and a half goes up: 2.5 gives 3, and -2.5 gives -2. One that adds to a total reads it from any register, which comes before the other two, as in `code.dot_product(:i16x4, target, total, a, b)`.
 
 | Packed | What it does | Cycles |
 |-|-|-|
@@ -90,10 +97,19 @@ These times are from bench/, on four cores of a shared Xeon with AVX-512.
 | | A 16-tap filter | 15 ms |
 | | Amplify, in a run for each 64 samples | 21 ms, or 80 ns a run |
 
+These were timed on a busier day, when the stereo filter above took 21 to 28 ms.
+
+| Work | Routine | Time | With no instruction that sums or rounds |
+|-|-|-|-|
+| Three minutes of mono | `filter` | 11 to 15 ms, or 13 to 16 with large taps | 14 to 17 ms, for small taps |
+| Each block of a gray 4K frame | `compare_blocks`, in a run for each | 11 to 19 ms, or 340 to 580 ns a run | 12 to 23 ms |
+
+bench/versus.stet times each instruction that sums or rounds against the same job written with the others. It takes from a quarter to 97% as long, in batches or not. In a loop of only 16 passes, a dot product with fixed weights takes about as long either way.
+
 A loop is usually run that way if:
 - It goes round at least 8 times, and a pass has at most 512 instructions and 128 loads and stores.
 - Its addresses and counters move by a steady step, and its jumps depend only on those. It may have a short loop inside it, each round of which counts toward those limits.
-- All else that a pass hands to the next is a running total: a wrapping sum, an unsigned saturating sum, a minimum, a maximum or a bit operation.
+- All else that a pass hands to the next is a running total: a wrapping sum, an unsigned saturating sum, a minimum, a maximum or a bit operation. `sum_differences` and a wrapping `dot_product` can keep one, and so can a saturating `dot_product` of `:u8x8` or `:u16x4`.
 - A pass doesn't load or store the bytes that one of the last few stored, as it would if it kept a scratch value at a fixed address.
 - It doesn't test or clear the saturation flag.
 
@@ -109,6 +125,7 @@ These hold for every format, and for any values in the registers and memory.
 **One instruction**
 - The word arithmetic for each packed instruction gives exactly what working each lane separately would give. Each format, narrowing, access and condition means what its name says.
 - A carry or a borrow never crosses into a neighboring lane.
+- An instruction that sums across lanes or rounds gives its exact result, wrapped or clamped once. Rounding is never off by more than a half, and a half goes up. A lane of a dot product depends only on its own lane of the total and its two pairs of factors.
 - Each call of the builder adds one instruction, with the operation and registers that it names. `build` keeps those, and sends each jump to its label. It fails exactly when a label is missing or repeated.
 - An instruction puts its result in its target register, loads or stores the right bytes, or jumps if its condition holds. It changes no other register, byte or flag.
 - It sets the saturation flag exactly when it saturates and some lane's exact result doesn't fit.
@@ -131,18 +148,18 @@ The planner turns a loop into steps, each of which works on rows that have a wor
 - A batch never reaches outside memory, so it can't fault. A thread stores only to its own part of memory, and has every byte that it loads.
 - A batch never does a load or a store ahead of one from an earlier pass that shares a byte with it, unless both are loads. That's proved of the passes that are allowed, for a batch that does its loads and stores in the plan's order, or does a load from a fixed address first.
 - A route is a real way round one of the program's loops. The passes that are run meet the plan's tests for keeping to it, and the run goes on from the loop's exit exactly if the last test says so.
-- A running total can be kept in parts: its terms may be taken in any order, with the same word and the same flag. Merging a row of parts gives what merging them in order would.
+- A running total can be kept in parts: its terms may be taken in any order, with the same word and the same flag. That includes a total of differences, and the totals of dot products that are listed above. Merging a row of parts gives what merging them in order would.
 
 These rest on a check that's made as each plan is built: that no step overwrites words that it still has to read, and that its loads and stores are the plan's. A loop that failed it would be run an instruction at a time.
 
 ## What's only tested
 **That a plan does what its loop does.** So it's not proved as a whole that batches and threads leave just what single instructions would. That covers which steps, addresses and tests the planner draws from a loop, that each batch does every step in the right order, which rows each step is given, which registers are totals, what each thread starts from, and what's left in the registers and the comparison flags. It's tested by:
-- Running generated loops both ways, for up to 60,000 passes, with a limit and without, and every operation with each kind of operand.
+- Running generated loops both ways, for up to 60,000 passes, with a limit and without, and every operation with each kind of operand and total.
 - Running generated loops on the core and on a plain model, for up to 20,000 cycles.
 - Stopping a run at a limit or a fault as it's being planned again, and afterward.
 - Moving a store across an address that every pass loads.
-- Checking the benchmark's routines at full size against recorded answers.
+- Checking the benchmark's picture and stereo routines at full size against recorded answers.
 
-That a run starts at the first instruction, and goes on from where each one leads, is tested against the model, as is the table of each instruction's cycles. How long planning takes is only measured. `pack`, `unpack` and the demo's routines are only tested too, the routines at full size.
+That a run starts at the first instruction, and goes on from where each one leads, is tested against the model, as is the table of each instruction's cycles. All times, including how long planning takes, are only measured. `pack`, `unpack` and the demo's routines are only tested too, the routines at full size.
 
-A shift count has to be from 0 to 63. That's checked where you call the builder, at run time if the compiler can't prove it, and any other count panics there.
+A count, for a shift or for an instruction that rounds, has to be from 0 to 63. That's checked where you call the builder, at run time if the compiler can't prove it, and any other count panics there.
