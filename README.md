@@ -97,7 +97,7 @@ These times are from bench/, on four cores of a shared Xeon with AVX-512.
 | | A 16-tap filter | 15 ms |
 | | Amplify, in a run for each 64 samples | 21 ms, or 80 ns a run |
 
-These were timed on a busier day, when the stereo filter above took 21 to 28 ms.
+The two routines below were timed on a busier day, when the stereo filter above took 21 to 28 ms.
 
 | Work | Routine | Time | With no instruction that sums or rounds |
 |-|-|-|-|

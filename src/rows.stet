@@ -1,7 +1,6 @@
 // Does one operation for many passes of a loop at once. A row holds the word that one value has in
 // each pass. The arithmetic is the same masked word arithmetic as for a single instruction, and the
 // compiler turns each loop over a group of words into vector instructions.
-import hint
 import ./arithmetic
 import ./compare
 import ./dot
@@ -246,7 +245,6 @@ simd fn compute_products(
   claim is_computed(old rows, rows, operation, on, width)
   claim result == any_pass_clamps(old rows, operation, on, width)
 
-  hint.no_inline()
   var was_clamped = false
   match operation {
     :multiply_scaled(format, count) => with_format(format, known => {
