@@ -104,7 +104,7 @@ The two routines below were timed on a busier day, when the stereo filter above 
 | Three minutes of mono | `filter` | 11 to 15 ms, or 13 to 16 with large taps | 14 to 17 ms, for small taps |
 | Each block of a gray 4K frame | `compare_blocks`, in a run for each | 11 to 19 ms, or 340 to 580 ns a run | 12 to 23 ms |
 
-bench/versus.stet times each instruction that sums or rounds against the same job written with the others. It takes from a quarter to 97% as long, in batches or not. In a loop of only 16 passes, a dot product with fixed weights takes about as long either way.
+bench/versus.stet times each instruction that sums or rounds against the same job written with the others. It takes from a quarter to about 95% as long, in batches or not. Two cases take about as long either way: a dot product with fixed weights in a loop of only 16 passes, and, without AVX-512, a saturating `multiply_scaled` of `:i32x2` by a fixed factor.
 
 A loop is usually run that way if:
 - It goes round at least 8 times, and a pass has at most 512 instructions and 128 loads and stores.

@@ -97,9 +97,8 @@ internal inline fn zip_saturating(narrowing: Narrowing, a: u64, b: u64) -> Satur
 
   format = narrowing.to
   if format.count == 2 {
-    (low, high) = (clamp_whole(narrowing, a), clamp_whole(narrowing, b))
-    word = (low.word & 0xffff_ffff) | (high.word <<% 32)
-    return Saturated { word, was_clamped: low.was_clamped | high.was_clamped }
+    word = (clamp_whole(narrowing, a) & 0xffff_ffff) | (clamp_whole(narrowing, b) <<% 32)
+    return Saturated { word, was_clamped: (spill(format, a) | spill(format, b)) != 0 }
   }
 
   evens = rearrange.spread(format, 0xffff_ffff)
@@ -114,14 +113,15 @@ internal inline fn zip_saturating(narrowing: Narrowing, a: u64, b: u64) -> Satur
 }
 
 // Clamps a wide lane that's the whole word. The result is in the low half.
-inline fn clamp_whole(narrowing: Narrowing, word: u64) -> Saturated {
-  lift = narrowing.to.sign_bits() & 0xffff_ffff
-  was_clamped = ((word +% lift) >> 32) != 0
+inline fn clamp_whole(narrowing: Narrowing, word: u64) -> u64 {
+  highest = ~narrowing.to.sign_bits() & 0xffff_ffff
   is_negative = if narrowing.from.is_signed { word >> 63 } else { 0 }
-  Saturated {
-    word: if was_clamped { 0xffff_ffff -% lift +% is_negative } else { word },
-    was_clamped,
-  }
+  if spill(narrowing.to, word) == 0 { word } else { highest +% is_negative }
+}
+
+// It's zero just when the whole word fits a 32-bit lane of the format.
+inline fn spill(format: Format, word: u64) -> u64 {
+  (word +% (format.sign_bits() & 0xffff_ffff)) >> 32
 }
 
 // A wide lane fits if its high half is what widening its low half would give.
