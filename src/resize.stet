@@ -57,6 +57,13 @@ internal inline fn narrow_saturating(narrowing: Narrowing, a: u64, b: u64) -> Sa
       or narrowing.source(a, b, i) == joined(narrowing.from, lows, highs, zipped_lane(format, i))
   } by bits
 
+  // Without this step, the proof takes a minute.
+  proof unzipping_keeps_clamps(
+    format,
+    zipped,
+    i => joined(narrowing.from, lows, highs, i),
+    i => narrowing.source(a, b, i),
+  )
   Saturated { ..zipped, word: unzip(format, zipped.word) }
 }
 
@@ -82,13 +89,20 @@ internal inline fn narrow_rounding_saturating(
   low = wide.shift_right_rounding(narrowing.from, a, count)
   high = wide.shift_right_rounding(narrowing.from, b, count)
   zipped = zip_saturating(narrowing, low, high)
-  prove every i in 0..8 {
-    i >= narrowing.to.count
-      or rounded(narrowing.source(a, b, i), count)
-        == zipped_source(narrowing.from, low, high, zipped_lane(narrowing.to, i))
-  }
-
+  proof unzipping_keeps_clamps(
+    narrowing.to,
+    zipped,
+    i => zipped_source(narrowing.from, low, high, i),
+    i => rounded(narrowing.source(a, b, i), count),
+  )
   Saturated { ..zipped, word: unzip(narrowing.to, zipped.word) }
+}
+
+// Alternates a's wide lanes with b's, each wrapped to a narrow lane.
+internal inline fn zip(format: Format, a: u64, b: u64) -> u64 {
+  claim format.holds(result, i => format.wrapped(zipped_source(format, a, b, i))) by bits
+
+  zip_low_halves(format, a, b)
 }
 
 // Alternates a's wide lanes with b's, each clamped to a narrow lane.
@@ -140,9 +154,7 @@ inline fn clamp_halves(narrowing: Narrowing, lows: u64, highs: u64) -> Saturated
 }
 
 // Alternates the low halves of a's wide lanes with those of b's.
-internal inline fn zip_low_halves(format: Format, a: u64, b: u64) -> u64 {
-  claim format.holds(result, i => format.wrapped(zipped_source(format, a, b, i))) by bits
-
+inline fn zip_low_halves(format: Format, a: u64, b: u64) -> u64 {
   masks.select(rearrange.spread(format, 0xffff_ffff), a, b <<% format.bits)
 }
 
@@ -181,4 +193,30 @@ spec fn joined(format: Format, lows: u64, highs: u64, i: Int) -> Int {
 // The lane that unzip moves to lane i.
 spec fn zipped_lane(format: Format, i: Int) -> Int {
   if 2 * i < format.count { 2 * i } else { 2 * i + 1 - format.count }
+}
+
+proof fn unzipping_keeps_clamps(
+  format: Format,
+  zipped: Saturated,
+  before: fn(Int) -> Int,
+  after: fn(Int) -> Int,
+) {
+  require zipped.is_clamp_of(format, before)
+  require every i in 0..8 {
+    i >= format.count or after(i) == before(zipped_lane(format, i))
+  }
+
+  spec word = unzip(format, zipped.word)
+  claim Saturated { ..zipped, word }.is_clamp_of(format, after)
+
+  // Every lane goes somewhere, so none that was clamped is lost.
+  prove every from in 0..8 {
+    to = from / 2 + (if from % 2 == 0 { 0 } else { format.count / 2 })
+    from >= format.count
+      or (to < format.count
+        and after(to) == before(from)
+        and format.lane(word, to) == format.lane(zipped.word, from))
+  } by {
+    cases format
+  }
 }

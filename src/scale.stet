@@ -24,7 +24,7 @@ internal inline fn wrap_products(format: Format, products: Products, count: Shif
 
   evens = wide.shift_right_rounding(format, products.evens, count)
   odds = wide.shift_right_rounding(format, products.odds, count)
-  resize.zip_low_halves(format, evens, odds)
+  resize.zip(format, evens, odds)
 }
 
 internal inline fn clamp_products(
