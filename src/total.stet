@@ -169,6 +169,8 @@ pub proof fn any_part_can_take_a_sum(
   // Each of these operations merges its total with a term.
   term = Running { word: 0 }.after(operation, a, b)
   term_is_merged(operation, merge, joined(merge, rest, part), a, b)
+
+  // The part gets the same term as the whole did.
   term_is_merged(operation, merge, part, a, b)
   merges_associate(merge, rest, part, term)
 }

@@ -46,8 +46,9 @@ internal proof fn clamps_in_two_steps(
   claim whole.word == sum.word
   claim whole.was_clamped == (term.was_clamped or sum.was_clamped)
 
-  // Unsigned products are clamped by one addition of three words.
   Products { evens, odds } = products
+
+  // Unsigned products are clamped by one addition of three words.
   prove whole == wide.add_saturating(format, total, evens, odds)
   prove term == wide.add_saturating(format, 0, evens, odds)
   wide.add_saturates_in_two_steps(format, lanes, total, evens, odds)
