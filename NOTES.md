@@ -1,24 +1,30 @@
 # Notes
 
 ## Open questions
-None.
+- Should a pair store write its first word if only that one fits in memory? It's said to write "just as two stores would", and they would, before the fault. Rule 5 says that a fault changes nothing, so for now it writes neither.
 
 ## Rules that must always hold
 1. A carry or a borrow never crosses into a neighboring lane.
 2. Every packed operation gives exactly what working each lane separately would give.
 3. The saturation flag is set when a lane was really clamped, and only then.
 4. The saturation flag stays set until my program clears it.
-5. A load or a store outside memory stops my program with a fault. It changes nothing, and never crashes the host.
+5. A load or a store outside memory stops my program with a fault. It changes nothing, and never crashes the host. That goes for the whole of a pair, if any of its sixteen bytes is outside.
 6. The cycle count is exactly the cost of the instructions that ran, and never passes the limit that I gave.
 7. Running a loop in batches, or on several threads, changes nothing but the time that it takes.
 8. An instruction that sums across lanes or rounds works out its exact result first, and wraps or clamps once, at the end. No product, partial sum or rounding overflows on the way.
 9. A lane of a result depends only on the lanes that it's said to use, and the saturation flag is set just when such a finished result was clamped.
+10. Storing a pair, and loading it back from the same address into two different registers, gives the same two words in the same order.
+11. A pair load changes only its two registers, and a pair store only its sixteen bytes. Neither touches a flag.
 
 ## Other rules
 - A result that lands exactly on a lane's limit wasn't clamped. A result that wraps never sets the flag.
 - A saturating instruction works on every lane, so a lane that the program isn't using can set the flag.
 - A load of under eight bytes sets the rest of the register to zero, and such a store writes the register's lowest bytes.
 - An address is a register plus an offset, modulo 2^64.
+- A pair may name any two registers, in any order, and either may be its base. Its address is worked out once, before any register is written.
+- If a pair load names one register twice, that register ends up with the second word.
+- A pair's fault gives the address of its first byte, even if only its second word is outside memory.
+- A loop that uses pairs takes no longer on the host than it does with single loads and stores.
 - A shift by a lane's width or more shifts everything out. The count isn't reduced modulo the width.
 - A count that rounds may be a lane's width or more, and the same arithmetic then applies: an unsigned byte of 128, shifted by 8, gives 1. A count of 0 divides by one.
 - A sum of differences, a sum of lanes and a rounding shift never set the saturation flag.
