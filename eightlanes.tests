@@ -323,3 +323,40 @@ test "a saturating total goes on from the clamped number" {
   expect Format.i32x2.unpack(cpu.get(:r4)) == [131_069, 131_069]
   expect report == Report { cycles: 1_600_008, instructions: 1_000_005, flags }
 }
+
+fn counting(size: Size) -> List<u8> { List.filled_by(size, i => u8(i % 256)) }
+
+// The word whose eight bytes count up from the first.
+fn word_from(first: Int) -> u64 { Format.u8x8.pack(List.filled_by(8, i => first + i)) }
+
+test "a pair load fills its first register, and then its second" {
+  var cpu = Core.new(counting(32))
+  cpu.set(:r1, 8)
+  report = cpu.run(program_of((edit code) => code.load_pair(:r9, :r2, :r1, -5)))
+  expect cpu.get(:r9) == word_from(3) and cpu.get(:r2) == word_from(11) and cpu.get(:r1) == 8
+  expect report == Report { cycles: 3, instructions: 1, flags: Flags {} }
+}
+
+test "a pair load may write its base, or one register twice" {
+  (first, in_r1) = each((Register.r1, word_from(8)), (Register.r2, u64(8)))
+  var cpu = Core.new(counting(32))
+  cpu.set(:r1, 8)
+  _ = cpu.run(program_of((edit code) => code.load_pair(first, :r2, :r1)))
+  expect cpu.get(:r1) == in_r1 and cpu.get(:r2) == word_from(16)
+}
+
+test "a pair changes nothing unless all sixteen of its bytes are in memory" {
+  program = program_of((edit code) => code.load_pair(:r1, :r2, :r0))
+  var cpu = Core.new(List.filled(24, u8(7)))
+  for address in [9, 16, 17, 24, Int.max_value() - 7, Int.min_value(), -16, -8, -1] {
+    cpu.set(:r0, u64.wrap(address))
+    report = Report { cycles: 0, instructions: 0, flags: Flags {} }
+    expect fault_of(edit cpu, program)
+      == Fault { reason: :bad_address(u64.wrap(address)), position: 0, report }
+    expect cpu.memory.all(byte => byte == 7) and cpu.get(:r1) == 0 and cpu.get(:r2) == 0
+  }
+
+  cpu.set(:r0, 8)
+  expect cpu.run(program, max_cycles: 2) fails Fault { reason: :out_of_cycles, position: 0, .. }
+  expect cpu.run(program, max_cycles: 3).cycles == 3
+}

@@ -543,6 +543,20 @@ pub fn Builder.store(
   @emit(:store(access, offset), a: base, b: source)
 }
 
+// Fills first from the eight bytes at the address, and then second from the eight that follow. They
+// may be the same register, and either may be the base.
+pub fn Builder.load_pair(
+  edit self,
+  first: Register,
+  second: Register,
+  base: Register,
+  offset: Int = 0,
+) {
+  claim @adds(old self, :load_pair(second, offset), first, [base])
+
+  @emit(:load_pair(second, offset), first, base)
+}
+
 // Jumps. A program ends when it passes its last instruction, or jumps to a label after that one.
 
 // Sets the equal and less flags by comparing a with b, as signed 64-bit numbers.

@@ -321,6 +321,13 @@ inline fn Core.execute(edit self, instruction: Instruction, next: Size) -> Size 
       if not memory.store(edit @memory, access, address, b) { fail :bad_address(address) }
       return next
     }
+    :load_pair(second, offset) => {
+      address = a +% u64.wrap(offset)
+      words = memory.load_pair(@memory, address) else fail :bad_address(address)
+      @set(instruction.target, words.0)
+      @set(second, words.1)
+      return next
+    }
     :compare_words => {
       (@flags.equal, @flags.less) = (a == b, Int.wrap(a) < Int.wrap(b))
       return next

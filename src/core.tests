@@ -51,6 +51,7 @@ type Call =
   | shift_word_right_signed(ShiftCount)
   | load(Access, Int)
   | store(Access, Int)
+  | load_pair(Register, Int)
   | compare_words
   | jump_if(Condition, u8)
 
@@ -106,6 +107,7 @@ fn program_of(lines: [Line]) -> Program {
       :shift_word_right_signed(count) => code.shift_word_right_signed(target, a, count)
       :load(access, offset) => code.load(target, a, offset, access)
       :store(access, offset) => code.store(b, a, offset, access)
+      :load_pair(second, offset) => code.load_pair(target, second, a, offset)
       :compare_words => code.compare_words(a, b)
       :jump_if(condition, pick) => code.jump_if(condition, "line {destination_of(pick, lines)}")
     }
@@ -143,6 +145,7 @@ fn Model.run(edit self, lines: [Line], max_cycles: Int) -> Ending {
 table cost_of(call: Call) -> Int {
   :multiply(_, _) or :multiply_widening(_, _) or :multiply_words => 3
   :multiply_scaled(_, _, _) or :dot_product(_, _, _) => 3
+  :load_pair(_, _)                           => 3
   :sum_lanes(_) or :sum_differences(_, _)    => 2
   :shuffle(_) or :load(_, _) or :store(_, _) => 2
   else                                       => 1
@@ -196,13 +199,15 @@ fn Model.step(edit self, line: Line) {
     :shift_word_left(count) => u64.wrap(signed(a) * (i128(1) << count))
     :shift_word_right(count) => a / (u64(1) << count)
     :shift_word_right_signed(count) => u64.wrap(plain.divide_down(signed(a), i128(1) << count))
-    :load(access, offset) => {
-      var loaded: u64 = 0
-      for at in reverse @addresses(access, a, offset) { loaded = loaded * 256 + u64(@memory[at]) }
-      loaded
-    }
+    :load(access, offset) => @read(@addresses(size_of(access), a, offset))
     :store(access, offset) => {
-      for i, at in @addresses(access, a, offset) { @memory[at] = u8.wrap(b >> (8 * i)) }
+      for i, at in @addresses(size_of(access), a, offset) { @memory[at] = u8.wrap(b >> (8 * i)) }
+      return
+    }
+    :load_pair(second, offset) => {
+      addresses = @addresses(16, a, offset)
+      @registers[line.target] = @read(addresses[..8])
+      @registers[second] = @read(addresses[8..])
       return
     }
     :compare_words => {
@@ -229,14 +234,20 @@ fn Model.true_conditions(self) -> List<Condition> {
   conditions
 }
 
-fn Model.addresses(self, access: Access, base: u64, offset: Int) -> List<Int> {
-  size = match access {
-    :bytes1 => 1
-    :bytes2 => 2
-    :bytes4 => 4
-    :bytes8 => 8
-  }
+table size_of(access: Access) -> Size {
+  :bytes1 => 1
+  :bytes2 => 2
+  :bytes4 => 4
+  :bytes8 => 8
+}
 
+fn Model.read(self, addresses: [Int]) -> u64 {
+  var word: u64 = 0
+  for at in reverse addresses { word = word * 256 + u64(@memory[at]) }
+  word
+}
+
+fn Model.addresses(self, size: Size, base: u64, offset: Int) -> List<Int> {
   start = u64.wrap(i128(base) + i128(offset))
   if i128(start) + i128(size) > i128(@memory.size) { fail FaultReason.bad_address(start) }
   List.filled_by(size, i => Int(start) + i)
@@ -321,6 +332,17 @@ test "an instruction that sums or rounds may write any register that it reads" {
 
   for seed, call in calls {
     expect_same_as_model([[Line { call, target: :r1, a, b }]], u64(seed))
+  }
+}
+
+// The model has 64 bytes, so these addresses are on both sides of each end of memory.
+test "a pair may name any registers, at any address" {
+  registers = [Register.r1, Register.r2, Register.r3]
+  (first, second, base) = (each(registers), each(registers), each(registers))
+  for offset in -20..50 {
+    set_base = Line { call: :set(19), target: base, a: base, b: base }
+    pair = Line { call: :load_pair(second, offset), target: first, a: base, b: first }
+    expect_same_as_model([[set_base, pair]], u64.wrap(offset))
   }
 }
 
@@ -501,6 +523,7 @@ fn line_of(instruction: Instruction) -> Line {
     :shift_word_right_signed(count) => :shift_word_right_signed(count)
     :load(access, offset) => :load(access, offset)
     :store(access, offset) => :store(access, offset)
+    :load_pair(second, offset) => :load_pair(second, offset)
     :compare_words => :compare_words
     :jump(condition, destination) => :jump_if(condition, u8(destination))
   }
@@ -721,6 +744,23 @@ test "a load from a fixed address sees each store to it" {
   doubled_loads = 160 - reached_in - Int(not stores_first)
   expect core.workspace is not none
   expect core.get(:r3) == 160 + doubled_loads
+}
+
+test "a pair load in a batch may name one register twice, or its base" {
+  registers = [Register.r3, Register.r4, Register.r5]
+  (first, second) = (each(registers), each(registers))
+  core = run_over(List.filled_by(161, pass => u64(pass)), each(8, 1000), (edit code) => {
+    code.set(:r1, 8 * 160)
+    code.move(:r3, :r0)
+    code.load_pair(first, second, :r3)
+    code.add_words(:r6, :r6, first)
+    code.add_words(:r7, :r7, second)
+  })
+
+  (last_first, last_second) = (if first == second { 160 } else { 159 }, 160)
+  expect core.workspace is not none
+  expect core.get(first) == last_first and core.get(second) == last_second
+  expect core.get(:r6) == last_first * (last_first + 1) / 2 and core.get(:r7) == 160 * 161 / 2
 }
 
 test "a jump that always leaves a loop ends it" {

@@ -81,6 +81,7 @@ internal type Operation =
   | shift_word_right_signed(ShiftCount)
   | load(Access, Int)
   | store(Access, Int)
+  | load_pair(Register, Int)  // This is the second register, and the target is the first.
   | compare_words
   | jump(Condition, Size)
 
@@ -91,6 +92,7 @@ internal table cycles_of(operation: Operation) -> Cost {
   :multiply(_) or :multiply_saturating(_) or :multiply_widening(_, _) or :multiply_words => 3
   :multiply_scaled(_, _) or :multiply_scaled_saturating(_, _) => 3
   :dot_product(_, _) or :dot_product_saturating(_, _) => 3
+  :load_pair(_, _)                           => 3
   :sum_lanes(_) or :sum_differences(_, _)    => 2
   :shuffle(_) or :load(_, _) or :store(_, _) => 2
   else                                       => 1
@@ -102,12 +104,17 @@ internal spec fn total_cycles(operations: [Operation]) -> Int {
 
 // Whether the operation's only job is to work out a word from the words of registers.
 internal fn is_computation(operation: Operation) -> Bool {
-  operation is not :clear_saturation | :load(_, _) | :store(_, _) | :compare_words | :jump(_, _)
+  match operation {
+    :clear_saturation | :compare_words | :jump(_, _) => false
+    :load(_, _) | :store(_, _) | :load_pair(_, _) => false
+    else => true
+  }
 }
 
 internal fn reads_b(operation: Operation) -> Bool {
   match operation {
-    :set(_) | :clear_saturation | :add_constant(_) | :load(_, _) | :jump(_, _) => false
+    :set(_) | :clear_saturation | :add_constant(_) | :jump(_, _) => false
+    :load(_, _) | :load_pair(_, _) => false
     :shift_left(_, _) | :shift_left_saturating(_, _) | :shift_right(_, _) => false
     :shift_word_left(_) | :shift_word_right(_) | :shift_word_right_signed(_) => false
     :shift_right_rounding(_, _) | :sum_lanes(_) | :widen(_, _) | :broadcast(_) => false

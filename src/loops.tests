@@ -252,7 +252,7 @@ fn Sample.write_part(edit self, stride: Int, edit ready: List<Register>, edit rn
   fitting = Access.all.first_where(access => access.size == stride) else :bytes8
   access = if rng.chance(0.7) { fitting } else { pick(edit rng, Access.all) }
   offset = pick(edit rng, [0, 0, 0, 4, 8, -8, rng.below(40) - 10])
-  match rng.below(14) {
+  match rng.below(15) {
     0..=1 => @emit(:load(access, offset), target, pointer)
     2 => {
       @emit(:shift_word_left(rng.below(3)), address, pick(edit rng, [pitch, pitch, counter]))
@@ -269,6 +269,11 @@ fn Sample.write_part(edit self, stride: Int, edit ready: List<Register>, edit rn
     }
     6..=7 => return @write_total(a, b, edit rng)
     8 => return @write_branch(a, edit rng)
+    9 => {
+      second = pick(edit rng, if rng.chance(0.05) { Register.all[..] } else { scratch[..] })
+      @emit(:load_pair(second, offset), target, pointer)
+      ready.push(second)
+    }
     else => @emit(pick(edit rng, operations(edit rng)), target, a, b)
   }
 

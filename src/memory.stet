@@ -13,7 +13,7 @@ internal inline fn load(bytes: [u8], access: Access, address: u64) -> u64? {
   claim (result is not none) == (address + access.size <= bytes.size)
   claim if result is some(word) { is_loaded(word, bytes, access, address) }
 
-  load_at(bytes, access, try locate(bytes.size, access, address))
+  load_at(bytes, access, try locate(bytes.size, access.size, address))
 }
 
 internal inline fn load_at(bytes: [u8], access: Access, at: Int) -> u64 {
@@ -37,7 +37,7 @@ internal inline fn store(edit bytes: [u8], access: Access, address: u64, word: u
 
   claim if result { is_stored(word, old bytes, bytes, access, address) }
 
-  at = locate(bytes.size, access, address) else return false
+  at = locate(bytes.size, access.size, address) else return false
   store_at(edit bytes, access, at, word)
   true
 }
@@ -54,9 +54,15 @@ internal inline fn store_at(edit bytes: [u8], access: Access, at: Int, word: u64
   }
 }
 
-inline fn locate(memory_size: Size, access: Access, address: u64) -> Int? {
+// Returns the word at the address and the one after it, or none if any byte is outside memory.
+internal inline fn load_pair(bytes: [u8], address: u64) -> (u64, u64)? {
+  at = try locate(bytes.size, 16, address)
+  (load_at(bytes, :bytes8, at), load_at(bytes, :bytes8, at + 8))
+}
+
+inline fn locate(memory_size: Size, size: Size, address: u64) -> Int? {
   at = try Int.of(address)
-  if at <= memory_size - access.size { at } else { none }
+  if at <= memory_size - size { at } else { none }
 }
 
 // Byte 0 is the word's lowest.

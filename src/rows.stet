@@ -226,7 +226,8 @@ internal inline fn compute(
       each_word(edit rows, on, width, a => u64.wrap(Int.wrap(a) >> count))
 
     // These compute nothing.
-    :clear_saturation | :load(_, _) | :store(_, _) | :compare_words | :jump(_, _) => {}
+    :clear_saturation | :compare_words | :jump(_, _) => {}
+    :load(_, _) | :store(_, _) | :load_pair(_, _) => {}
   }
 
   was_clamped

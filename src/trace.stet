@@ -132,14 +132,16 @@ fn Trace.follow(edit self, hop: Hop, strides: [Formula?; 16], is_last: Bool) {
 
       return
     }
-    :load(access, offset) => {
-      address = offset_by(a, offset)
-      is_fixed = address.stride.is_zero()
-      number = @add_transfer(Transfer { address, access, is_store: false })
-      :node(@add(Node { work: :load(number), is_fixed }))
-    }
+    :load(access, offset) => @load(offset_by(a, offset), access)
     :store(access, offset) => {
       @store(Transfer { address: offset_by(a, offset), access, is_store: true }, b)
+      return
+    }
+
+    // A pair is planned as two transfers. A batch can't fault, so it can't stop between them.
+    :load_pair(second, offset) => {
+      @values[Int(hop.instruction.target)] = @load(offset_by(a, offset), :bytes8)
+      @values[Int(second)] = @load(offset_by(a, offset +% 8), :bytes8)
       return
     }
     :set(word) => constant(word)
@@ -175,6 +177,11 @@ fn Trace.test_of(self, condition: Condition, jumps: Bool) -> Test? {
   (:series(left), :series(right)) = (try @compared) else return none
   orders = try route.orders_of(condition)
   Test { left, right, allowed: if jumps { orders } else { orders.others() } }
+}
+
+fn Trace.load(edit self, address: Series, access: Access) -> Value {
+  number = @add_transfer(Transfer { address, access, is_store: false })
+  :node(@add(Node { work: :load(number), is_fixed: address.stride.is_zero() }))
 }
 
 fn Trace.store(edit self, transfer: Transfer, value: Value) {
