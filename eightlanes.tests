@@ -345,8 +345,24 @@ test "a pair load may write its base, or one register twice" {
   expect cpu.get(:r1) == in_r1 and cpu.get(:r2) == word_from(16)
 }
 
+test "a pair store writes its first register, and then its second" {
+  (second, lowest) = each((Register.r2, 9), (Register.r5, 1))
+  var cpu = Core.new(List.filled(24, u8(0)))
+  cpu.set(:r1, 3)
+  cpu.set(:r5, word_from(1))
+  cpu.set(:r2, word_from(9))
+  report = cpu.run(program_of((edit code) => code.store_pair(:r5, second, :r1)))
+  expect cpu.memory
+    == concat([[0, 0, 0], counting(9)[1..], counting(lowest + 8)[lowest..], [0, 0, 0, 0, 0]])
+  expect report == Report { cycles: 3, instructions: 1, flags: Flags {} }
+}
+
 test "a pair changes nothing unless all sixteen of its bytes are in memory" {
-  program = program_of((edit code) => code.load_pair(:r1, :r2, :r0))
+  is_store = each(false, true)
+  program = program_of((edit code) => {
+    if is_store { code.store_pair(:r1, :r2, :r0) } else { code.load_pair(:r1, :r2, :r0) }
+  })
+
   var cpu = Core.new(List.filled(24, u8(7)))
   for address in [9, 16, 17, 24, Int.max_value() - 7, Int.min_value(), -16, -8, -1] {
     cpu.set(:r0, u64.wrap(address))
@@ -359,4 +375,28 @@ test "a pair changes nothing unless all sixteen of its bytes are in memory" {
   cpu.set(:r0, 8)
   expect cpu.run(program, max_cycles: 2) fails Fault { reason: :out_of_cycles, position: 0, .. }
   expect cpu.run(program, max_cycles: 3).cycles == 3
+}
+
+test "a loop widens each word into a pair" {
+  pixels = counting(800_000)
+  var cpu = Core.new(pixels + List.filled(1_600_008, u8(0)))
+  cpu.set(:r1, 800_000)
+  cpu.set(:r5, 800_000)
+  report = cpu.run(program_of((edit code) => {
+    code.label("again")
+    code.load(:r2, :r0)
+    code.widen(:u8x8, :r3, :r2, :low)
+    code.widen(:u8x8, :r4, :r2, :high)
+    code.store_pair(:r3, :r4, :r5)
+    code.add_constant(:r0, :r0, 8)
+    code.add_constant(:r5, :r5, 16)
+    code.compare_words(:r0, :r1)
+    code.jump_if(:less, "again")
+  }))
+
+  var expected = copy pixels
+  for pixel in pixels { expected.put_le16(pixel) }
+  expected.put_le64(0)
+  expect cpu.memory == expected
+  expect report == Report { cycles: 1_100_000, instructions: 800_000, flags: Flags { equal: true } }
 }

@@ -557,6 +557,20 @@ pub fn Builder.load_pair(
   @emit(:load_pair(second, offset), first, base)
 }
 
+// Writes first at the address, and second in the eight bytes that follow. If any of the sixteen is
+// outside memory, it writes none of them.
+pub fn Builder.store_pair(
+  edit self,
+  first: Register,
+  second: Register,
+  base: Register,
+  offset: Int = 0,
+) {
+  claim @adds(old self, :store_pair(second, offset), none, [base, first])
+
+  @emit(:store_pair(second, offset), a: base, b: first)
+}
+
 // Jumps. A program ends when it passes its last instruction, or jumps to a label after that one.
 
 // Sets the equal and less flags by comparing a with b, as signed 64-bit numbers.

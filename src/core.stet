@@ -328,6 +328,14 @@ inline fn Core.execute(edit self, instruction: Instruction, next: Size) -> Size 
       @set(second, words.1)
       return next
     }
+    :store_pair(second, offset) => {
+      address = a +% u64.wrap(offset)
+      if not memory.store_pair(edit @memory, address, b, @get(second)) {
+        fail :bad_address(address)
+      }
+
+      return next
+    }
     :compare_words => {
       (@flags.equal, @flags.less) = (a == b, Int.wrap(a) < Int.wrap(b))
       return next

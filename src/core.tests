@@ -52,6 +52,7 @@ type Call =
   | load(Access, Int)
   | store(Access, Int)
   | load_pair(Register, Int)
+  | store_pair(Register, Int)
   | compare_words
   | jump_if(Condition, u8)
 
@@ -108,6 +109,7 @@ fn program_of(lines: [Line]) -> Program {
       :load(access, offset) => code.load(target, a, offset, access)
       :store(access, offset) => code.store(b, a, offset, access)
       :load_pair(second, offset) => code.load_pair(target, second, a, offset)
+      :store_pair(second, offset) => code.store_pair(b, second, a, offset)
       :compare_words => code.compare_words(a, b)
       :jump_if(condition, pick) => code.jump_if(condition, "line {destination_of(pick, lines)}")
     }
@@ -145,7 +147,7 @@ fn Model.run(edit self, lines: [Line], max_cycles: Int) -> Ending {
 table cost_of(call: Call) -> Int {
   :multiply(_, _) or :multiply_widening(_, _) or :multiply_words => 3
   :multiply_scaled(_, _, _) or :dot_product(_, _, _) => 3
-  :load_pair(_, _)                           => 3
+  :load_pair(_, _) or :store_pair(_, _)      => 3
   :sum_lanes(_) or :sum_differences(_, _)    => 2
   :shuffle(_) or :load(_, _) or :store(_, _) => 2
   else                                       => 1
@@ -201,13 +203,19 @@ fn Model.step(edit self, line: Line) {
     :shift_word_right_signed(count) => u64.wrap(plain.divide_down(signed(a), i128(1) << count))
     :load(access, offset) => @read(@addresses(size_of(access), a, offset))
     :store(access, offset) => {
-      for i, at in @addresses(size_of(access), a, offset) { @memory[at] = u8.wrap(b >> (8 * i)) }
+      @write(@addresses(size_of(access), a, offset), b)
       return
     }
     :load_pair(second, offset) => {
       addresses = @addresses(16, a, offset)
       @registers[line.target] = @read(addresses[..8])
       @registers[second] = @read(addresses[8..])
+      return
+    }
+    :store_pair(second, offset) => {
+      addresses = @addresses(16, a, offset)
+      @write(addresses[..8], b)
+      @write(addresses[8..], @registers[second])
       return
     }
     :compare_words => {
@@ -245,6 +253,10 @@ fn Model.read(self, addresses: [Int]) -> u64 {
   var word: u64 = 0
   for at in reverse addresses { word = word * 256 + u64(@memory[at]) }
   word
+}
+
+fn Model.write(edit self, addresses: [Int], word: u64) {
+  for i, at in addresses { @memory[at] = u8.wrap(word >> (8 * i)) }
 }
 
 fn Model.addresses(self, size: Size, base: u64, offset: Int) -> List<Int> {
@@ -341,8 +353,10 @@ test "a pair may name any registers, at any address" {
   (first, second, base) = (each(registers), each(registers), each(registers))
   for offset in -20..50 {
     set_base = Line { call: :set(19), target: base, a: base, b: base }
-    pair = Line { call: :load_pair(second, offset), target: first, a: base, b: first }
-    expect_same_as_model([[set_base, pair]], u64.wrap(offset))
+    for call in [Call.load_pair(second, offset), Call.store_pair(second, offset)] {
+      pair = Line { call, target: first, a: base, b: first }
+      expect_same_as_model([[set_base, pair]], u64.wrap(offset))
+    }
   }
 }
 
@@ -524,6 +538,7 @@ fn line_of(instruction: Instruction) -> Line {
     :load(access, offset) => :load(access, offset)
     :store(access, offset) => :store(access, offset)
     :load_pair(second, offset) => :load_pair(second, offset)
+    :store_pair(second, offset) => :store_pair(second, offset)
     :compare_words => :compare_words
     :jump(condition, destination) => :jump_if(condition, u8(destination))
   }
@@ -535,6 +550,18 @@ test "many of the generated loops do run in batches" {
   var rng = random.new(1), batched = 0
   for _ in 0..1500 { batched += Int(is_batched(loops.any_loop(edit rng))) }
   expect batched > 300
+}
+
+test "a loop with pairs runs in batches just when it would with single loads and stores" {
+  var rng = random.new(1), batched_with_pairs = 0
+  for _ in 0..1500 {
+    sample = loops.any_loop(edit rng)
+    singles = sample.without_pairs() else continue
+    expect is_batched(sample) == is_batched(singles)
+    if singles.code.size > sample.code.size and is_batched(sample) { batched_with_pairs += 1 }
+  }
+
+  expect batched_with_pairs > 50
 }
 
 fn is_batched(sample: Sample) -> Bool {
@@ -761,6 +788,33 @@ test "a pair load in a batch may name one register twice, or its base" {
   expect core.workspace is not none
   expect core.get(first) == last_first and core.get(second) == last_second
   expect core.get(:r6) == last_first * (last_first + 1) / 2 and core.get(:r7) == 160 * 161 / 2
+}
+
+// The pairs may overlap or leave gaps. Some are stored over words that later passes load.
+test "a loop of pairs stops at the first that's partly outside memory, with none of it done" {
+  (stride, distance) = (each(16, 8, 24, 32, -16, 5), each(0, 8, -8, 15, 16, 3000, -3000))
+  (start, end) = (Line { call: :set(4000), target: :r0, a: :r0, b: :r0 }, u64(1 << 20))
+  lines = [
+    start,
+    Line { ..start, call: :set(end), target: :r1 },
+    Line { ..start, call: :load_pair(:r3, 0), target: :r2 },
+    Line { ..start, call: :store_pair(:r2, distance), b: :r3 },
+    Line { ..start, call: :add_constant(stride) },
+    Line { ..start, call: :compare_words, b: :r1 },
+    Line { ..start, call: :jump_if(:less, 2) },
+  ]
+
+  var rng = random.new(1), program = program_of(lines)
+  part_size = each(8, 1000)
+  for edit plan in program.plans { plan.shortest_part = part_size }
+  bytes = rng.bytes(8000 + each(0, 8, 15))
+  var core = Core.new(bytes), model = Model { memory: bytes, registers: Map() }
+  for register in Register.all { model.registers[register] = 0 }
+  ending = core.ending(program, 20_000)
+  expect ending is :faulted(Fault { reason: :bad_address(_), .. })
+  expect ending == model.run(lines, 20_000) and core.memory == model.memory
+  for register, word in model.registers { expect core.get(register) == word }
+  if stride.abs() >= 16 and distance == 0 { expect core.workspace is not none }
 }
 
 test "a jump that always leaves a loop ends it" {

@@ -81,7 +81,8 @@ internal type Operation =
   | shift_word_right_signed(ShiftCount)
   | load(Access, Int)
   | store(Access, Int)
-  | load_pair(Register, Int)  // This is the second register, and the target is the first.
+  | load_pair(Register, Int)   // This is the second register, and the target is the first.
+  | store_pair(Register, Int)  // The same, but b is the first.
   | compare_words
   | jump(Condition, Size)
 
@@ -92,7 +93,7 @@ internal table cycles_of(operation: Operation) -> Cost {
   :multiply(_) or :multiply_saturating(_) or :multiply_widening(_, _) or :multiply_words => 3
   :multiply_scaled(_, _) or :multiply_scaled_saturating(_, _) => 3
   :dot_product(_, _) or :dot_product_saturating(_, _) => 3
-  :load_pair(_, _)                           => 3
+  :load_pair(_, _) or :store_pair(_, _)      => 3
   :sum_lanes(_) or :sum_differences(_, _)    => 2
   :shuffle(_) or :load(_, _) or :store(_, _) => 2
   else                                       => 1
@@ -106,7 +107,7 @@ internal spec fn total_cycles(operations: [Operation]) -> Int {
 internal fn is_computation(operation: Operation) -> Bool {
   match operation {
     :clear_saturation | :compare_words | :jump(_, _) => false
-    :load(_, _) | :store(_, _) | :load_pair(_, _) => false
+    :load(_, _) | :store(_, _) | :load_pair(_, _) | :store_pair(_, _) => false
     else => true
   }
 }
@@ -122,7 +123,7 @@ internal fn reads_b(operation: Operation) -> Bool {
   }
 }
 
-// The third register that the operation reads, if there is one. It's a mask or a total.
+// The third register that a computation reads, if there is one. It's a mask or a total.
 internal fn c_of(operation: Operation) -> Register? {
   match operation {
     :select_bits(mask) => mask

@@ -170,6 +170,32 @@ pub fn loop_of(passes: Size, edit rng: Rng) -> Sample {
   sample
 }
 
+// The same loop, with two loads or stores for each pair. It's none if a pair load's first register
+// is its base, as the second load would then have another address.
+pub fn Sample.without_pairs(self) -> Sample? {
+  var singles = Sample { code: [], registers: @registers, memory: @memory }
+  for Instruction { operation, target, a, b, .. } in @code {
+    match operation {
+      :load_pair(second, offset) => {
+        if target == a { return none }
+        singles.emit(:load(:bytes8, offset), target, a)
+        singles.emit(:load(:bytes8, offset + 8), second, a)
+      }
+      :store_pair(second, offset) => {
+        singles.emit(:store(:bytes8, offset), a: a, b: b)
+        singles.emit(:store(:bytes8, offset + 8), a: a, b: second)
+      }
+      :jump(condition, to) => {
+        pairs = @code[..to].count(it => it.operation is :load_pair(_, _) | :store_pair(_, _))
+        singles.emit(:jump(condition, to + pairs))
+      }
+      else => singles.emit(operation, target, a, b)
+    }
+  }
+
+  singles
+}
+
 pub fn any_word(edit rng: Rng) -> u64 {
   format = pick(edit rng, Format.all)
   word = samples.edgy_word(format, edit rng)
@@ -252,7 +278,7 @@ fn Sample.write_part(edit self, stride: Int, edit ready: List<Register>, edit rn
   fitting = Access.all.first_where(access => access.size == stride) else :bytes8
   access = if rng.chance(0.7) { fitting } else { pick(edit rng, Access.all) }
   offset = pick(edit rng, [0, 0, 0, 4, 8, -8, rng.below(40) - 10])
-  match rng.below(15) {
+  match rng.below(16) {
     0..=1 => @emit(:load(access, offset), target, pointer)
     2 => {
       @emit(:shift_word_left(rng.below(3)), address, pick(edit rng, [pitch, pitch, counter]))
@@ -274,6 +300,9 @@ fn Sample.write_part(edit self, stride: Int, edit ready: List<Register>, edit rn
       @emit(:load_pair(second, offset), target, pointer)
       ready.push(second)
     }
+
+    // With a shorter stride, each pair overlaps the next, and the loop can't be run in batches.
+    10 if stride >= 16 or rng.chance(0.1) => return @emit(:store_pair(b, offset), a: pointer, b: a)
     else => @emit(pick(edit rng, operations(edit rng)), target, a, b)
   }
 

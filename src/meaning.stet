@@ -61,7 +61,7 @@ internal spec fn result_of(operation: Operation, a: u64, b: u64, c: u64) -> u64 
     :shift_word_right(count) => a >> count
     :shift_word_right_signed(count) => u64.wrap(Int.wrap(a) >> count)
     :clear_saturation | :compare_words | :jump(_, _) => 0
-    :load(_, _) | :store(_, _) | :load_pair(_, _) => 0
+    :load(_, _) | :store(_, _) | :load_pair(_, _) | :store_pair(_, _) => 0
   }
 }
 

@@ -60,6 +60,14 @@ internal inline fn load_pair(bytes: [u8], address: u64) -> (u64, u64)? {
   (load_at(bytes, :bytes8, at), load_at(bytes, :bytes8, at + 8))
 }
 
+// Returns false, and writes neither word, if any of the sixteen bytes is outside memory.
+internal inline fn store_pair(edit bytes: [u8], address: u64, first: u64, second: u64) -> Bool {
+  at = locate(bytes.size, 16, address) else return false
+  store_at(edit bytes, :bytes8, at, first)
+  store_at(edit bytes, :bytes8, at + 8, second)
+  true
+}
+
 inline fn locate(memory_size: Size, size: Size, address: u64) -> Int? {
   at = try Int.of(address)
   if at <= memory_size - size { at } else { none }

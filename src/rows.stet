@@ -227,7 +227,7 @@ internal inline fn compute(
 
     // These compute nothing.
     :clear_saturation | :compare_words | :jump(_, _) => {}
-    :load(_, _) | :store(_, _) | :load_pair(_, _) => {}
+    :load(_, _) | :store(_, _) | :load_pair(_, _) | :store_pair(_, _) => {}
   }
 
   was_clamped

@@ -144,6 +144,13 @@ fn Trace.follow(edit self, hop: Hop, strides: [Formula?; 16], is_last: Bool) {
       @values[Int(second)] = @load(offset_by(a, offset +% 8), :bytes8)
       return
     }
+    :store_pair(second, offset) => {
+      for (at, source) in [(offset, b), (offset +% 8, @values[Int(second)])] {
+        @store(Transfer { address: offset_by(a, at), access: :bytes8, is_store: true }, source)
+      }
+
+      return
+    }
     :set(word) => constant(word)
     :xor_bits | :subtract_words | :subtract(_) if a == b => constant(0)
     :and_bits | :or_bits if a == b => a
