@@ -112,6 +112,10 @@ internal fn is_computation(operation: Operation) -> Bool {
   }
 }
 
+internal fn is_pair(operation: Operation) -> Bool {
+  operation is :load_pair(_, _) | :store_pair(_, _)
+}
+
 internal fn reads_b(operation: Operation) -> Bool {
   match operation {
     :set(_) | :clear_saturation | :add_constant(_) | :jump(_, _) => false

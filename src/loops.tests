@@ -186,7 +186,7 @@ pub fn Sample.without_pairs(self) -> Sample? {
         singles.emit(:store(:bytes8, offset + 8), a: a, b: second)
       }
       :jump(condition, to) => {
-        pairs = @code[..to].count(it => it.operation is :load_pair(_, _) | :store_pair(_, _))
+        pairs = @code[..to].count(it => instruction.is_pair(it.operation))
         singles.emit(:jump(condition, to + pairs))
       }
       else => singles.emit(operation, target, a, b)

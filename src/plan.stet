@@ -3,7 +3,7 @@ part proofs/plan
 
 import ./batch { Action, Step }
 import ./formula { Formula }
-import ./instruction { Operation, Register, total_cycles }
+import ./instruction { Operation, Register, is_pair, total_cycles }
 import ./progression { Passes, Stream, never_clash, none_clash }
 import ./route { Route, max_hops }
 import ./rows { Operands, Place, Row, RowStart, Width, group_size }
@@ -28,7 +28,8 @@ spec fn PassCost.is_that_of(self, operations: [Operation]) -> Bool {
   @instructions == operations.size and @cycles == total_cycles(operations)
 }
 
-// It's only worth giving a thread a part of a loop that has about this many instructions.
+// It's only worth giving a thread a part of a loop that has about this many instructions. A pair
+// counts as two, since it takes a batch as long.
 const part_instructions = 1 << 17
 
 internal type PartSize = Passes where it >= group_size
@@ -70,6 +71,7 @@ internal fn Plan.of(route: Route) -> Plan? {
   var tests = trace.tests
   last_test = try tests.pop()
   cost = try cost_of(route)
+  pair_count = route.hops.count(hop => is_pair(hop.instruction.operation))
   var plan = Plan {
     start: try route.hops.first()?.position,
     exit: route.exit,
@@ -80,7 +82,7 @@ internal fn Plan.of(route: Route) -> Plan? {
     transfers: trace.transfers,
     hazards: try hazards_of(trace.transfers, layout.width),
     width: layout.width,
-    shortest_part: max(part_instructions / cost.instructions, group_size),
+    shortest_part: max(part_instructions / (cost.instructions + pair_count), group_size),
   }
 
   for position, node in trace.nodes {

@@ -1,5 +1,6 @@
 import random
-import ./loops
+import ./loops { Sample }
+import ./program { Program }
 
 // A step that failed its check would only make its loop slow, which no other test would notice.
 test "every step that's planned passes its check" (seed: u64) {
@@ -13,3 +14,24 @@ test "every step that's planned passes its check" (seed: u64) {
     }
   })
 }
+
+// So it takes no longer, and is shared among threads as soon.
+test "a loop with pairs has the plan that it would with single loads and stores" {
+  var rng = random.new(1), plans_with_pairs = 0
+  for _ in 0..1000 {
+    sample = loops.any_loop(edit rng)
+    singles = sample.without_pairs() else continue
+    (plans, expected) = (plans_of(sample), plans_of(singles))
+    expect plans.size == expected.size
+    for i, plan in plans {
+      expect plan.transfers == expected[i].transfers and plan.hazards == expected[i].hazards
+      expect plan.setup == expected[i].setup and plan.steps == expected[i].steps
+      expect plan.width == expected[i].width and plan.shortest_part == expected[i].shortest_part
+      plans_with_pairs += Int(plan.cost.instructions < expected[i].cost.instructions)
+    }
+  }
+
+  expect plans_with_pairs > 50
+}
+
+fn plans_of(sample: Sample) -> List<Plan> { Program.planned(sample.code, sample.registers).plans }
