@@ -122,10 +122,12 @@ pub const second_row_length = Register.r3
 pub const difference = Register.r4
 
 // Adds up the absolute differences between two 16x16 blocks of 8-bit pixels. Give it the address of
-// each one's top left pixel, and its image's row length. It leaves those registers as they were.
+// each one's top left pixel, and its image's row length. It leaves those registers as they were,
+// and overwrites r5 to r12.
 pub fn compare_blocks() -> Program {
   (first_row, second_row) = (Register.r5, Register.r6)
-  (first_pixels, second_pixels) = (Register.r7, Register.r8)
+  (first_left, first_right) = (Register.r7, Register.r11)
+  (second_left, second_right) = (Register.r8, Register.r12)
   (rows_done, row_count) = (Register.r9, Register.r10)
   var code = Builder.new()
   code.set(difference, 0)
@@ -134,12 +136,10 @@ pub fn compare_blocks() -> Program {
   code.move(first_row, first_block)
   code.move(second_row, second_block)
   code.label("row")
-  for offset in [0, 8] {
-    code.load(first_pixels, first_row, offset)
-    code.load(second_pixels, second_row, offset)
-    code.sum_differences(:u8x8, difference, difference, first_pixels, second_pixels)
-  }
-
+  code.load_pair(first_left, first_right, first_row)
+  code.load_pair(second_left, second_right, second_row)
+  code.sum_differences(:u8x8, difference, difference, first_left, second_left)
+  code.sum_differences(:u8x8, difference, difference, first_right, second_right)
   code.add_words(first_row, first_row, first_row_length)
   code.add_words(second_row, second_row, second_row_length)
   code.add_constant(rows_done, rows_done, 1)

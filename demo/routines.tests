@@ -91,7 +91,7 @@ test "compare_blocks" (first_length: i8, second_length: i8, seed: u64) {
   core.set(first_row_length, u64.wrap(first_length))
   core.set(second_row_length, u64.wrap(second_length))
   for _ in 0..2 {
-    expect core.run(compare_blocks()).cycles == 277
+    expect core.run(compare_blocks()).cycles == 245
     expect core.get(difference) == expected and core.memory == pixels
   }
 }
@@ -101,4 +101,12 @@ test "black and white blocks are as different as can be" {
   core.set(second_block, 16)
   _ = core.run(compare_blocks())
   expect core.get(difference) == 256 * 255
+}
+
+test "blocks from images with odd row lengths are compared in 245 cycles" {
+  var core = Core.new(List.filled(16 * 17, u8(0)) + List.filled(16 * 33, u8(255)))
+  core.set(second_block, 16 * 17)
+  core.set(first_row_length, 17)
+  core.set(second_row_length, 33)
+  expect core.run(compare_blocks()).cycles == 245 and core.get(difference) == 65_280
 }
