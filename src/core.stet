@@ -423,19 +423,27 @@ spec fn Core.would_clamp(self, instruction: Instruction) -> Bool {
 // The address of a load or a store.
 spec fn Core.address_of(self, instruction: Instruction) -> u64 {
   match instruction.operation {
-    :load(_, offset) | :store(_, offset) => u64.wrap(@get(instruction.a) + offset)
+    :load(_, offset) | :store(_, offset) | :load_pair(_, offset) | :store_pair(_, offset) =>
+      u64.wrap(@get(instruction.a) + offset)
     else => 0
   }
 }
 
 spec fn Core.reaches_outside(self, instruction: Instruction) -> Bool {
-  instruction.operation is :load(access, _) | :store(access, _)
-    and @address_of(instruction) + access.size > @memory.size
+  match instruction.operation {
+    :load(access, _) | :store(access, _) => @address_of(instruction) + access.size > @memory.size
+    :load_pair(_, _) | :store_pair(_, _) => @address_of(instruction) + 16 > @memory.size
+    else => false
+  }
 }
 
-// Only a computation or a load changes a register, and only its target.
+// Only a computation or a load changes a register, and only its target. A pair load has two.
 spec fn Core.has_registers_after(self, was: Core, instruction: Instruction) -> Bool {
   (operation, word) = (instruction.operation, @get(instruction.target))
+  if operation is :load_pair(second, _) {
+    return @has_loaded_pair(was, instruction.target, second, was.address_of(instruction))
+  }
+
   is_right = if operation is :load(access, _) {
     memory.is_loaded(word, was.memory, access, was.address_of(instruction))
   } else if is_computation(operation) {
@@ -450,6 +458,15 @@ spec fn Core.has_registers_after(self, was: Core, instruction: Instruction) -> B
   }
 }
 
+// A register that's named twice has the second word.
+spec fn Core.has_loaded_pair(self, was: Core, first: Register, second: Register, at: Int) -> Bool {
+  (first == second or memory.is_loaded(@get(first), was.memory, :bytes8, at))
+    and memory.is_loaded(@get(second), was.memory, :bytes8, at + 8)
+    and every i in 0..16 {
+      i == Int(first) or i == Int(second) or @registers[i] == was.registers[i]
+    }
+}
+
 spec fn Core.has_memory_after(self, was: Core, instruction: Instruction) -> Bool {
   if instruction.operation is :store(access, _) {
     memory.is_stored(
@@ -457,6 +474,14 @@ spec fn Core.has_memory_after(self, was: Core, instruction: Instruction) -> Bool
       was.memory,
       @memory,
       access,
+      was.address_of(instruction),
+    )
+  } else if instruction.operation is :store_pair(second, _) {
+    memory.is_pair_stored(
+      was.get(instruction.b),
+      was.get(second),
+      was.memory,
+      @memory,
       was.address_of(instruction),
     )
   } else {
@@ -475,6 +500,26 @@ spec fn Core.has_comparison_after(self, was: Core, instruction: Instruction) -> 
 
 spec fn Flags.position_after(self, operation: Operation, next: Int) -> Int {
   if operation is :jump(condition, destination) and @meet(condition) { destination } else { next }
+}
+
+// A pair that's stored, and loaded back into two different registers, has the same words in the
+// same order. This is only here for its claims.
+pub fn store_and_load_back(edit core: Core, store: Instruction, load: Instruction)
+    fails FaultReason {
+  spec was = old core
+  claim if store.operation is :store_pair(source, _)
+      and load.operation is :load_pair(second, _)
+      and load.target != second
+      and was.address_of(load) == was.address_of(store) {
+    if was.reaches_outside(store) {
+      fails
+    } else {
+      succeeds and core.get(load.target) == was.get(store.b) and core.get(second) == was.get(source)
+    }
+  }
+
+  _ = core.execute(store, 1)
+  _ = core.execute(load, 2)
 }
 
 // This ties each condition to its name.

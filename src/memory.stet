@@ -56,12 +56,24 @@ internal inline fn store_at(edit bytes: [u8], access: Access, at: Int, word: u64
 
 // Returns the word at the address and the one after it, or none if any byte is outside memory.
 internal inline fn load_pair(bytes: [u8], address: u64) -> (u64, u64)? {
+  claim (result is not none) == (address + 16 <= bytes.size)
+  claim if result is some((first, second)) {
+    is_loaded(first, bytes, :bytes8, address) and is_loaded(second, bytes, :bytes8, address + 8)
+  }
+
   at = try locate(bytes.size, 16, address)
   (load_at(bytes, :bytes8, at), load_at(bytes, :bytes8, at + 8))
 }
 
 // Returns false, and writes neither word, if any of the sixteen bytes is outside memory.
 internal inline fn store_pair(edit bytes: [u8], address: u64, first: u64, second: u64) -> Bool {
+  claim result == (address + 16 <= bytes.size)
+  claim if result {
+    is_pair_stored(first, second, old bytes, bytes, address)
+  } else {
+    bytes == old bytes
+  }
+
   at = locate(bytes.size, 16, address) else return false
   store_at(edit bytes, :bytes8, at, first)
   store_at(edit bytes, :bytes8, at + 8, second)
@@ -89,5 +101,19 @@ internal spec fn is_loaded(word: u64, bytes: [u8], access: Access, at: Int) -> B
 internal spec fn is_stored(word: u64, was: [u8], now: [u8], access: Access, at: Int) -> Bool {
   now.size == was.size and every i in 0..now.size {
     now[i] == if at <= i < at + access.size { byte_of(word, i - at) } else { was[i] }
+  }
+}
+
+// Whether the only change is that the two words are now in the sixteen bytes at the address.
+internal spec fn is_pair_stored(first: u64, second: u64, was: [u8], now: [u8], at: Int) -> Bool {
+  now.size == was.size and every i in 0..now.size {
+    now[i]
+      == if at <= i < at + 8 {
+        byte_of(first, i - at)
+      } else if at + 8 <= i < at + 16 {
+        byte_of(second, i - at - 8)
+      } else {
+        was[i]
+      }
   }
 }
