@@ -1,7 +1,7 @@
-// Runs the demo's routines at full size, and checks every byte against ordinary arithmetic. The
-// sizes aren't whole words, so the leftovers are checked too.
+// Runs the demo's routines and a loop of pairs at full size, and checks every byte against ordinary
+// arithmetic. The sizes aren't whole words, so the leftovers are checked too.
 import arrays
-import eightlanes { Core }
+import eightlanes { Builder, Core, Fault }
 import random
 import ../bench/jobs
 import ../demo/routines
@@ -18,6 +18,7 @@ fn main() {
   check_crossfade(pixels)
   check_amplify(rng.bytes(2 * sample_count))
   check_compare_blocks(pixels)
+  check_pairs(pixels[..pixel_bytes + 8])
   for taps in [jobs.low_pass, arrays.map(jobs.low_pass, tap => -5 * tap)] {
     check_filter(rng.bytes(2 * (sample_count + 15)), taps)
   }
@@ -88,6 +89,31 @@ fn check_compare_blocks(pixels: [u8]) {
       fail Mismatch { routine: "compare_blocks", index }
     }
   }
+}
+
+// Swaps each two words until it runs off the end of memory, where there's only room for one.
+fn check_pairs(bytes: [u8]) {
+  var code = Builder.new(), core = Core.new(bytes)
+  code.label("again")
+  code.load_pair(:r2, :r3, :r0)
+  code.store_pair(:r3, :r2, :r0)
+  code.add_constant(:r0, :r0, 16)
+  code.compare_words(:r0, :r1)
+  code.jump_if(:less, "again")
+  core.set(:r1, u64(bytes.size))
+
+  whole = bytes.size.round_down(16)
+  _ = core.run(code.build()) catch Fault(fault) {
+    if fault.reason != :bad_address(u64(whole)) { fail fault }
+  }
+
+  for index, byte in core.memory {
+    if byte != bytes[if index < whole { index ^ 8 } else { index }] {
+      fail Mismatch { routine: "pairs", index }
+    }
+  }
+
+  if core.get(:r0) != whole { fail Mismatch { routine: "pairs", index: whole } }
 }
 
 fn sample_at(sound: [u8], index: Int) -> Int { i16.wrap(sound.load_le16(2 * index)) }
