@@ -1,4 +1,5 @@
 import random
+import ./builder { Builder }
 import ./loops { Sample }
 import ./program { Program }
 
@@ -32,6 +33,22 @@ test "a loop with pairs has the plan that it would with single loads and stores"
   }
 
   expect plans_with_pairs > 50
+}
+
+test "a pair counts as two toward the most instructions and transfers that a plan can have" {
+  (pair_count, length, is_planned) =
+    each((60, max_hops, true), (60, max_hops + 1, false), (64, 200, true), (65, 200, false))
+  var code = Builder.new()
+  code.label("top")
+  for i in 0..pair_count { code.load_pair(:r2, :r3, :r0, i) }
+  for _ in 0..length - 2 * pair_count - 3 { code.add(:u8x8, :r2, :r2, :r3) }
+  code.add_constant(:r0, :r0, 8)
+  code.compare_words(:r0, :r1)
+  code.jump_if(:less, "top")
+
+  sample = Sample { code: code.build().instructions, memory: [] }
+  singles = sample.without_pairs() else panic("no pair writes its base")
+  expect plans_of(sample).size == Int(is_planned) and plans_of(singles).size == Int(is_planned)
 }
 
 fn plans_of(sample: Sample) -> List<Plan> { Program.planned(sample.code, sample.registers).plans }

@@ -1,11 +1,12 @@
 // Finds a program's loops, and guesses which way a pass of each will go at every jump. The guesses
 // are tested whenever they're used, so a wrong one only costs time.
 import ./formula { Formula }
-import ./instruction { Condition, Instruction, Operation }
+import ./instruction { Condition, Instruction, Operation, is_pair }
 import ./progression { Orders }
 
 // A route goes round its inner loops as often as a pass would. If that makes it longer than this,
-// those loops are long enough to be taken on their own.
+// those loops are long enough to be taken on their own. A pair counts as two, so that a loop is
+// planned just when it would be with single loads and stores.
 internal const max_hops = 512
 
 // There's room for that many hops at every instruction of any program.
@@ -121,12 +122,15 @@ fn walk(instructions: [Instruction], top: Size, bottom: Size, start: Guess) -> L
     Route { hops, exit: bottom + 1 }.is_loop_of(instructions) and keeps_to(hops, top, bottom + 1)
   }
 
-  var hops = List<Hop>(), guess = start, position = top
+  var hops = List<Hop>(), guess = start, position = top, length = 0
   for _ in 0..max_hops {
     invariant top <= position <= bottom and (hops.first()?.position else position) == top
     invariant is_path(hops, instructions, position) and keeps_to(hops, top, bottom + 1)
 
     instruction = try instructions.get(position)
+    length += if is_pair(instruction.operation) { 2 } else { 1 }
+    if length > max_hops { return none }
+
     guess.follow(instruction)
     var next = position + 1, jumps = false
     if instruction.operation is :jump(condition, destination) {
