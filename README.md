@@ -28,7 +28,7 @@ fn main() {
 
 demo/routines.stet has whole routines to copy, with loops:
 - `brighten`, `crossfade` and `amplify`.
-- `compare_blocks` adds up the differences between two 16x16 blocks of 8-bit pixels, in 277 cycles. Each image has its own row length, which may be any number.
+- `compare_blocks` adds up the differences between two 16x16 blocks of 8-bit pixels, in 245 cycles. Each image has its own row length, which may be any number.
 - `filter` is a 16-tap filter over 16-bit samples, rounded and clamped. Its taps are in 32768ths, from -32768 to 32767, and it's exact for any of those, whatever they add up to. An output takes 29 cycles if the taps' absolute values add up to less than 65536, and otherwise 40.
 
 To see the first three work, and then to time them all:
@@ -73,9 +73,12 @@ An instruction that rounds goes to the nearest whole number, and a half goes up:
 | `multiply_words` | The same | 3 |
 | `shift_word_left`, `shift_word_right`, `shift_word_right_signed` | Shifts all 64 bits | 1 |
 | `load`, `store` | Moves 1, 2, 4 or 8 little-endian bytes, at a register plus an offset, with any alignment | 2 |
+| `load_pair`, `store_pair` | Moves two registers, at such an address and in the eight bytes that follow | 3 |
 | `compare_words` | Sets the `equal` and `less` flags from two signed words | 1 |
 | `jump`, `jump_if` | Goes to a `label`, on a condition such as `:less`, `:not_equal` or `:saturated` | 1 |
 | `clear_saturation` | Clears the `saturated` flag, which any clamped lane sets | 1 |
+
+A pair names its first register, its second and then its base, as in `code.load_pair(:r2, :r3, :r0, offset)`. Any of them may be the same. The address is worked out before a register is written, and a register that's loaded twice ends up with the second word. If any of the sixteen bytes is outside memory, the pair faults and changes nothing.
 
 `build` fails with a `BuildError` if a label is missing or repeated.
 
@@ -106,8 +109,10 @@ The two routines below were timed on a busier day, when the stereo filter above 
 
 bench/versus.stet times each instruction that sums or rounds against the same job written with the others. It takes from a quarter to about 95% as long, in batches or not. Two cases take about as long either way: a dot product with fixed weights in a loop of only 16 passes, and, without AVX-512, a saturating `multiply_scaled` of `:i32x2` by a fixed factor.
 
+bench/pairs.stet times loops that use pairs against the same loops with single loads and stores. In batches they take as long, since they have the same plan. Otherwise they take 75 to 90% as long.
+
 A loop is usually run that way if:
-- It goes round at least 8 times, and a pass has at most 512 instructions and 128 loads and stores.
+- It goes round at least 8 times, and a pass has at most 512 instructions and 128 loads and stores. A pair counts as two of each.
 - Its addresses and counters move by a steady step, and its jumps depend only on those. It may have a short loop inside it, each round of which counts toward those limits.
 - All else that a pass hands to the next is a running total: a wrapping sum, an unsigned saturating sum, a minimum, a maximum or a bit operation. `sum_differences` and a wrapping `dot_product` can keep one, and so can a saturating `dot_product` of `:u8x8` or `:u16x4`.
 - A pass doesn't load or store the bytes that one of the last few stored, as it would if it kept a scratch value at a fixed address.
@@ -128,8 +133,9 @@ These hold for every format, and for any values in the registers and memory.
 - An instruction that sums across lanes or rounds gives its exact result, wrapped or clamped once. Rounding is never off by more than a half, and a half goes up. A lane of a dot product depends only on its own lane of the total and its two pairs of factors.
 - Each call of the builder adds one instruction, with the operation and registers that it names. `build` keeps those, and sends each jump to its label. It fails exactly when a label is missing or repeated.
 - An instruction puts its result in its target register, loads or stores the right bytes, or jumps if its condition holds. It changes no other register, byte or flag.
-- It sets the saturation flag exactly when it saturates and some lane's exact result doesn't fit.
-- A load or a store is refused exactly when one of its bytes is outside memory, and then changes nothing.
+- A pair load changes only its two registers, and a pair store only its sixteen bytes. Neither touches a flag. Storing a pair, and loading it back from the same address into two different registers, gives the same words in the same order.
+- An instruction sets the saturation flag exactly when it saturates and some lane's exact result doesn't fit.
+- A load, a store or a pair is refused exactly when one of its bytes is outside memory, and then changes nothing.
 
 **A run**
 - The saturation flag only becomes set if a lane was clamped. Only `clear_saturation` clears it. So after a program that has none, even one that faults, it's set exactly if it was already set or a lane was clamped. In a batch, that means a lane of one of the plan's steps. That those clamp just when the program's own instructions would is only tested.
@@ -153,11 +159,12 @@ The planner turns a loop into steps, each of which works on rows that have a wor
 These rest on a check that's made as each plan is built: that no step overwrites words that it still has to read, and that its loads and stores are the plan's. A loop that failed it would be run an instruction at a time.
 
 ## What's only tested
-**That a plan does what its loop does.** So it's not proved as a whole that batches and threads leave just what single instructions would. That covers which steps, addresses and tests the planner draws from a loop, that each batch does every step in the right order, which rows each step is given, which registers are totals, what each thread starts from, and what's left in the registers and the comparison flags. It's tested by:
+**That a plan does what its loop does.** So it's not proved as a whole that batches and threads leave just what single instructions would. That covers how a pair becomes two loads or stores, which steps, addresses and tests the planner draws from a loop, that each batch does every step in the right order, which rows each step is given, which registers are totals, what each thread starts from, and what's left in the registers and the comparison flags. It's tested by:
 - Running generated loops both ways, for up to 60,000 passes, with a limit and without, and every operation with each kind of operand and total.
 - Running generated loops on the core and on a plain model, for up to 20,000 cycles.
 - Stopping a run at a limit or a fault as it's being planned again, and afterward.
 - Moving a store across an address that every pass loads.
+- Comparing the plans of generated loops that use pairs with those of the same loops with single loads and stores, and running loops of pairs off each end of memory.
 - Checking the benchmark's picture and stereo routines at full size against recorded answers.
 
 That a run starts at the first instruction, and goes on from where each one leads, is tested against the model, as is the table of each instruction's cycles. All times, including how long planning takes, are only measured. `pack`, `unpack` and the demo's routines are only tested too, the routines at full size.
