@@ -125,41 +125,47 @@ Planning a loop takes 5 to 20 microseconds for up to 25 instructions, about 100 
 A core takes about 20 KB for its first batch, and keeps that for later runs.
 
 ## What's proved
-These hold for every format, and for any values in the registers and memory.
+These hold for every format, and for any values in the registers and memory. But the core runs most long loops in batches, and that a batch does just what its instructions would is only tested. So in such a loop, the rules for one instruction rest on tests too.
 
-**One instruction**
+**One instruction, run by itself**
 - The word arithmetic for each packed instruction gives exactly what working each lane separately would give. Each format, narrowing, access and condition means what its name says.
 - A carry or a borrow never crosses into a neighboring lane.
 - An instruction that sums across lanes or rounds gives its exact result, wrapped or clamped once. Rounding is never off by more than a half, and a half goes up. A lane of a dot product depends only on its own lane of the total and its two pairs of factors.
-- Each call of the builder adds one instruction, with the operation and registers that it names. `build` keeps those, and sends each jump to its label. It fails exactly when a label is missing or repeated.
+- The builder adds just the instruction that you call for, with the registers that you name. `build` keeps those, and sends each jump to its label. It fails exactly when a label is missing or repeated.
 - An instruction puts its result in its target register, loads or stores the right bytes, or jumps if its condition holds. It changes no other register, byte or flag.
 - A pair load changes only its two registers, and a pair store only its sixteen bytes. Neither touches a flag. Storing a pair, and loading it back from the same address into two different registers, gives the same words in the same order.
 - An instruction sets the saturation flag exactly when it saturates and some lane's exact result doesn't fit.
 - A load, a store or a pair is refused exactly when one of its bytes is outside memory, and then changes nothing.
 
 **A run**
-- The saturation flag only becomes set if a lane was clamped. Only `clear_saturation` clears it. So after a program that has none, even one that faults, it's set exactly if it was already set or a lane was clamped. In a batch, that means a lane of one of the plan's steps. That those clamp just when the program's own instructions would is only tested.
-- A report, or a fault's, has exactly the cycles and the count of the instructions that ran, and never more cycles than the limit. A pass in a batch counts as the instructions on its planned route.
+- The saturation flag only becomes set if a lane was clamped, by an instruction or in a batch. No batch clears it, and no instruction but `clear_saturation`.
+- If a program has no `clear_saturation`, the flag ends up set exactly if it was already set or a lane was clamped, even after a fault.
+- A report, even a fault's, has exactly the cycles and the count of the instructions that ran, and never more cycles than the limit. A pass in a batch counts as the instructions that were planned for it.
 - A run only succeeds once it has got past the last instruction.
 - A fault is real: its instruction would pass the limit, or else reaches outside memory at the address that's reported.
-- A run plans its program again at most once, and only after it has done work in proportion to the program's size. So a cycle limit bounds that too.
+- A run plans its program again at most once, and only after it has run as many instructions as its estimate of that work. The estimate is only tested, so it isn't proved that a cycle limit bounds the time spent planning.
 - No program can make the core panic.
 
 **Batches and threads**
 
-The planner turns a loop into steps, each of which works on rows that have a word for every pass.
-- A step gives each pass the word that a single instruction would give for that pass's operands. That assumes that a second operand which no pass changes has been filled in with one word throughout.
-- The flag is set exactly when a step, on any thread, has a lane that doesn't fit. A proof can't follow calls onto other threads, so this is proved in two halves: each part of a loop is run and reports its own clamps, and every report is used.
-- A load gives each pass the bytes at its address, and a store leaves what storing one pass at a time would. No byte changes unless one of the plan's stores reaches it in a pass that was run.
-- A batch never reaches outside memory, so it can't fault. A thread stores only to its own part of memory, and has every byte that it loads.
-- A batch never does a load or a store ahead of one from an earlier pass that shares a byte with it, unless both are loads. That's proved of the passes that are allowed, for a batch that does its loads and stores in the plan's order, or does a load from a fixed address first.
-- A route is a real way round one of the program's loops. The passes that are run meet the plan's tests for keeping to it, and the run goes on from the loop's exit exactly if the last test says so.
-- A running total can be kept in parts: its terms may be taken in any order, with the same word and the same flag. That includes a total of differences, and the totals of dot products that are listed above. Merging a row of parts gives what merging them in order would.
+A pass is one time round a loop. A loop's plan has a route, which is the way that a pass is expected to go at each jump, and steps, each of which does one operation for all the passes of a batch. These rules are about the plan's steps, addresses and conditions, which are only tested to be the loop's.
+- A step gives each pass the word that a single instruction would give for that pass's operands. If its second operand is the same in every pass, this assumes that the batch's copies of it are all equal.
+- A batch sets the saturation flag exactly when a step has a lane that doesn't fit. For threads this is proved in two halves, since a proof can't follow a call onto one: each share of the loop is run and reports its own clamps, and every report is used.
+- A step that loads gives each pass the bytes at its address, and one that stores leaves what storing one pass at a time would. No byte changes unless one of the plan's stores reaches it in a pass that was run.
+- A batch never reaches outside memory, so it can't fault. A thread stores only to its own part of memory, and can reach every byte that it loads.
+- Passes are only batched where that can't put a load or a store ahead of an earlier pass's to the same byte, unless both are loads. This assumes that a batch does them in the plan's order, except that a load from a fixed address may come first.
+- A route is a real way round one of the program's loops. A pass is only batched if it meets the plan's conditions for keeping to the route, and the run leaves the loop exactly when the last condition says so.
+- A running total can be kept in parts and merged, in any order, with the same word and the same flag. That goes for each kind of total that's listed under Speed.
 
 These rest on a check that's made as each plan is built: that no step overwrites words that it still has to read, and that its loads and stores are the plan's. A loop that failed it would be run an instruction at a time.
 
 ## What's only tested
-**That a plan does what its loop does.** So it's not proved as a whole that batches and threads leave just what single instructions would. That covers how a pair becomes two loads or stores, which steps, addresses and tests the planner draws from a loop, that each batch does every step in the right order, which rows each step is given, which registers are totals, what each thread starts from, and what's left in the registers and the comparison flags. It's tested by:
+**That a plan does what its loop does.** So it's not proved as a whole that batches and threads give the same memory, registers, flags and faults as single instructions would. That covers:
+- Which steps, addresses, conditions and totals the planner draws from a loop, and how a pair becomes two loads or stores.
+- That each batch does every step, in the right order, on the right words and passes.
+- What each thread starts from, and what's left in the registers and the comparison flags.
+
+It's tested by:
 - Running generated loops both ways, for up to 60,000 passes, with a limit and without, and every operation with each kind of operand and total.
 - Running generated loops on the core and on a plain model, for up to 20,000 cycles.
 - Stopping a run at a limit or a fault as it's being planned again, and afterward.
@@ -167,6 +173,6 @@ These rest on a check that's made as each plan is built: that no step overwrites
 - Comparing the plans of generated loops that use pairs with those of the same loops with single loads and stores, and running loops of pairs off each end of memory.
 - Checking the benchmark's picture and stereo routines at full size against recorded answers.
 
-That a run starts at the first instruction, and goes on from where each one leads, is tested against the model, as is the table of each instruction's cycles. All times, including how long planning takes, are only measured. `pack`, `unpack` and the demo's routines are only tested too, the routines at full size.
+That a run starts at the first instruction, goes on from where each one leads, and changes nothing in between, is tested against the model. So is the table of each instruction's cycles. All times, including how long planning takes, are only measured. `pack`, `unpack` and the demo's routines are only tested too, the routines at full size.
 
 A count, for a shift or for an instruction that rounds, has to be from 0 to 63. That's checked where you call the builder, at run time if the compiler can't prove it, and any other count panics there.
