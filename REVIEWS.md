@@ -17,3 +17,59 @@ All of it was through callers that aren't committed.
 3. **A pair store whose second word doesn't fit** writes nothing, as NOTES.md's open question says. In 15 bytes of memory, one at address 0 gives "reaches outside memory, at address 0", though that address is inside. No data is lost, but the message could puzzle someone.
 
 The gaps that the owner has already accepted are as README.md says: a count of 64 or a `max_cycles` of -1 panics in the caller, and an endless loop with no limit hangs its host.
+
+## 2027-01-08, at de28a69
+One bug, of speed. No wrong answer was found. The three questions above are still open.
+
+### The bug: routines that a run never reaches can make it ten times slower
+**Input.** A program has this loop, and then a jump to its end:
+```stet
+code.label("pixel")
+code.load(:r6, :r0, 0, :bytes1)
+code.set(:r2, 2)
+code.label("inner")
+code.add(:u8x8, :r7, :r7, :r6)
+code.add_constant(:r2, :r2, -1)
+code.compare_words(:r2, :r3)
+code.jump_if(:greater, "inner")
+code.average(:u8x8, :r5, :r5, :r6)
+code.store(:r5, :r0, 0, :bytes1)
+code.add_constant(:r0, :r0, 1)
+code.compare_words(:r0, :r1)
+code.jump_if(:less, "pixel")
+```
+That jump skips 20 copies of this unrolled routine, each with its own label:
+```stet
+code.label(name)
+for i in 0..64 {
+  code.load(:r8, :r0, 8 * i)
+  code.widen(:u8x8, :r9, :r8, :low)
+  code.widen(:u8x8, :r10, :r8, :high)
+  code.multiply_scaled(:u16x4, :r9, :r9, :r11, 8)
+  code.multiply_scaled(:u16x4, :r10, :r10, :r11, 8)
+  code.narrow(:u16_to_u8, :r8, :r9, :r10, :saturate)
+  code.store(:r8, :r0, 8 * i)
+}
+code.add_constant(:r0, :r0, 512)
+code.compare_words(:r0, :r1)
+code.jump_if(:less, name)
+```
+Build it once. Run it 3,600 times on 48,000 bytes, with r0 set to 0 and r1 to 48,000 each time. That's a minute of 240x200 video.
+
+**The right answer** is about 13 s, which the loop takes alone, or at most about twice that. README.md says that before a run plans again, it "waits until it has lost about as much time as that takes". And test/long_program.stet says that routines which a run never reaches mustn't slow it down.
+
+**What it did.** It took 141 s. At best, a run took 3 ms on 47,000 bytes, and 28 to 35 ms on 48,000 or 49,000. A like loop with no plan takes 2 ms, so the run had lost about 1 ms, where planning this program takes about 20.
+
+One unused routine is enough to take a run on 11,000 bytes from 0.6 ms to 2.3. With 200 of them, a run on 499,000 bytes went from 24 ms to 241. With 200 routines of 16 words each, one on 129,000 bytes went from 6.5 ms to 27.
+
+### What was tried
+All of it was in a copy of the project, or through callers that aren't committed.
+- Generated programs, each run with plans and without, on cores that were kept from one program to the next while their memory changed size. Memory, registers, flags, cycles and faults all matched.
+  - 16 million short ones, in which a few registers served as addresses, counters and totals at once. In a quarter of them, jumps went anywhere. A fifth ran in batches.
+  - 100,000 with passes of up to 500 instructions and many fixed values, of which three quarters ran in batches.
+  - 20,000 long enough for threads, with `STET_CORES` at 7, whose loads reached up to 3,000 bytes ahead of their stores.
+- Other builds. About 400,000 such programs gave the same answers with `--no-avx512` and with `--dev`. The package's tests pass as JavaScript and as Wasm.
+- A loop of pairs over 5 GiB, steps of 2^28 and over 2^30 bytes through 9 GiB, and 64 threaded runs started from the host's own threads.
+- Running a loop in slices by a cycle limit, and finishing it on a copy of the core that was made partway.
+- An empty program, empty and look-alike labels, and building again after a `BuildError`. Building 10,000 nested loops took 7 s, which fits README.md's times for planning.
+- bench/versus.stet, in which no instruction that sums or rounds was slower than the same job by hand.
