@@ -1,8 +1,5 @@
 # Notes
 
-## Open questions
-- Should a pair store write its first word if only that one fits in memory? It's said to write "just as two stores would", and they would, before the fault. Rule 5 says that a fault changes nothing, so for now it writes neither.
-
 ## Rules that must always hold
 1. A carry or a borrow never crosses into a neighboring lane.
 2. Every packed operation gives exactly what working each lane separately would give.
@@ -23,7 +20,7 @@
 - An address is a register plus an offset, modulo 2^64.
 - A pair may name any two registers, in any order, and either may be its base. Its address is worked out once, before any register is written.
 - If a pair load names one register twice, that register ends up with the second word.
-- A pair's fault gives the address of its first byte, even if only its second word is outside memory.
+- If only a pair's first word is inside memory, it moves neither word, and its fault gives the address of its first byte.
 - A loop that uses pairs takes no longer on the host than it does with single loads and stores.
 - A shift by a lane's width or more shifts everything out. The count isn't reduced modulo the width.
 - A count that rounds may be a lane's width or more, and the same arithmetic then applies: an unsigned byte of 128, shifted by 8, gives 1. A count of 0 divides by one.

@@ -377,6 +377,14 @@ test "a pair changes nothing unless all sixteen of its bytes are in memory" {
   expect cpu.run(program, max_cycles: 3).cycles == 3
 }
 
+test "a pair store writes neither word if only the first fits, and faults at its own address" {
+  var cpu = Core.new(List.filled(15, u8(0)))
+  cpu.set(:r1, 7)
+  cpu.set(:r2, 7)
+  fault = fault_of(edit cpu, program_of((edit code) => code.store_pair(:r1, :r2, :r0)))
+  expect fault?.reason == :bad_address(0) and cpu.memory == List.filled(15, u8(0))
+}
+
 test "a loop widens each word into a pair" {
   pixels = counting(800_000)
   var cpu = Core.new(pixels + List.filled(1_600_008, u8(0)))
