@@ -1,3 +1,4 @@
+import eightlanes { Report }
 import random
 
 test "brighten" (pixels: List<u8>, amount: u8) {
@@ -15,6 +16,27 @@ test "crossfade" (pairs: List<(u8, u8)>, weight: u8) {
     ((pixel, other)) => u8((Int(pixel) * (256 - Int(weight)) + Int(other) * weight) / 256)
   )
   expect core.memory == blended + others
+}
+
+fn fade(edit core: Core, from: Int, to: Int, distance: Int, weight: u8) -> Report {
+  core.set(cursor, u64.wrap(from))
+  core.set(end, u64.wrap(to))
+  core.run(crossfade(distance, weight))
+}
+
+test "a row is blended with itself, one pixel to the left" {
+  var core = Core.new(List.filled_by(12, i => u8(10 * i)))
+  _ = fade(edit core, 1, 12, -1, 128)
+  expect core.memory == [0, 5, 15, 25, 35, 45, 55, 65, 75, 85, 95, 105]
+  expect core.get(cursor) == 12 and core.get(end) == 12
+}
+
+test "stripes blend to gray, with the stripe before or the one after" {
+  distance = each(-4, 4)
+  var core = Core.new(List.filled_by(24, i => if i % 8 < 4 { u8(0) } else { 200 }))
+  report = fade(edit core, 4, 20, distance, 128)
+  expect core.memory == List.filled(4, u8(0)) + List.filled(16, u8(100)) + List.filled(4, u8(200))
+  if distance > 0 { expect report.cycles == 74 }
 }
 
 test "amplify" (samples: List<i16>, gain: i16) {

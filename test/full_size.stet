@@ -16,6 +16,7 @@ fn main() {
   pixels = rng.bytes(2 * pixel_bytes)
   check_brighten(pixels[..pixel_bytes])
   check_crossfade(pixels)
+  check_row_above()
   check_amplify(rng.bytes(2 * sample_count))
   check_compare_blocks(pixels)
   check_pairs(pixels[..pixel_bytes + 8])
@@ -40,6 +41,20 @@ fn check_crossfade(frames: [u8]) {
   for index in 0..pixel_bytes {
     expected = (Int(frames[index]) * (256 - 77) + Int(frames[pixel_bytes + index]) * 77) / 256
     if core.memory[index] != expected { fail Mismatch { routine: "crossfade", index } }
+  }
+}
+
+// Blends each row of a striped gray frame with the one above it.
+fn check_row_above() {
+  (width, height) = (3840, 2160)
+  stripes = List.filled_by(width * height, i => if i / width % 2 == 0 { u8(0) } else { 200 })
+  var core = routines.core_for(stripes, stripes.size)
+  core.set(routines.cursor, u64(width))
+  _ = core.run(routines.crossfade(-width, 64))
+  for index, pixel in core.memory {
+    row = index / width
+    expected = if row == 0 { 0 } else if row % 2 == 1 { 150 } else { 50 }
+    if pixel != expected { fail Mismatch { routine: "row above", index } }
   }
 }
 
