@@ -1,4 +1,4 @@
-import eightlanes { Report }
+import eightlanes { Fault, Flags, Report }
 import random
 
 test "brighten" (pixels: List<u8>, amount: u8) {
@@ -22,6 +22,31 @@ fn fade(edit core: Core, from: Int, to: Int, distance: Int, weight: u8) -> Repor
   core.set(cursor, u64.wrap(from))
   core.set(end, u64.wrap(to))
   core.run(crossfade(distance, weight))
+}
+
+// The two stretches may overlap either way, be empty, or run off either end of memory.
+test "each pixel is blended with the other as it was, at any distance" (seed: u64, weight: u8) {
+  var rng = random.new(seed)
+  for size in [rng.below(40), rng.below(300), rng.below(5000)] {
+    pixels = rng.bytes(size)
+    (from, to) = (rng.below(size / 2 + 2) - 1, size + 1 - rng.below(size * 2 / 3 + 2))
+    reach = if rng.chance(0.5) { 10 } else { size / 2 }
+    distance = rng.below(2 * reach + 1) - reach
+    var core = Core.new(pixels)
+    if from < to and (min(from, from + distance) < 0 or max(to, to + distance) > size) {
+      expect fade(edit core, from, to, distance, weight) fails Fault { reason: :bad_address(_), .. }
+      continue
+    }
+
+    report = fade(edit core, from, to, distance, weight)
+    expect core.memory == List.filled_by(size, i => {
+      if not from <= i < to { return pixels[i] }
+      u8((Int(pixels[i]) * (256 - Int(weight)) + Int(pixels[i + distance]) * weight) / 256)
+    })
+
+    expect core.get(cursor) == u64.wrap(max(from, to)) and core.get(end) == u64.wrap(to)
+    expect report.flags == Flags {} and Register.all[9..].all(register => core.get(register) == 0)
+  }
 }
 
 test "a row is blended with itself, one pixel to the left" {
