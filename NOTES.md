@@ -12,6 +12,7 @@
 9. A lane of a result depends only on the lanes that it's said to use, and the saturation flag is set just when such a finished result was clamped.
 10. Storing a pair, and loading it back from the same address into two different registers, gives the same two words in the same order.
 11. A pair load changes only its two registers, and a pair store only its sixteen bytes. Neither touches a flag.
+12. A crossfade gives each pixel the blend of two original pixels, whatever the distance.
 
 ## Other rules
 - A result that lands exactly on a lane's limit wasn't clamped. A result that wraps never sets the flag.
@@ -33,3 +34,4 @@
 - A jump costs the same whether or not it's taken, and a label costs nothing.
 - A fault doesn't undo the instructions before it, and the next run starts again at the first instruction.
 - If an instruction would both pass the cycle limit and reach outside memory, the fault is the limit's.
+- A crossfade with a negative distance works down from the end. If one of its pixels is outside memory, it faults before it has changed any.

@@ -23,31 +23,56 @@ pub fn brighten(amount: u8) -> Program {
   code.build()
 }
 
-// Blends every 8-bit pixel with the one that's distance bytes after it. The weight of that other
-// pixel is in 256ths.
+// Blends every 8-bit pixel with the one that's distance bytes after it, as that was before the run.
+// The distance may be negative. The weight of that other pixel is in 256ths.
 pub fn crossfade(distance: Int, weight: u8) -> Program {
-  (weights, others, step) = (Register.r6, Register.r7, Register.r8)
   var code = Builder.new()
-  code.set(weights, weight)
-  code.broadcast(:u8x8, weights, weights)
-  loop_over_items(edit code, :bytes1, (edit body, access) => {
-    body.load(others, cursor, distance, access)
+  code.set(weights_of_others, weight)
+  code.broadcast(:u8x8, weights_of_others, weights_of_others)
+  if distance >= 0 {
+    loop_over_items(edit code, :bytes1, (edit body, access) => {
+      blend(edit body, cursor, distance, access)
+    })
 
-    // This is (256 * pixel - weight * pixel + weight * other) / 256, in 16-bit lanes.
-    for (sum, half) in [(low, Half.low), (high, Half.high)] {
-      body.widen(:u8x8, sum, items, half)
-      body.shift_left(:u16x4, sum, sum, 8)
-      body.multiply_widening(:u8x8, step, items, weights, half)
-      body.subtract(:u16x4, sum, sum, step)
-      body.multiply_widening(:u8x8, step, others, weights, half)
-      body.add(:u16x4, sum, sum, step)
-      body.shift_right(:u16x4, sum, sum, 8)
-    }
+    return code.build()
+  }
 
-    body.narrow(:u16_to_u8, items, low, high)
-  })
+  // Each pixel has to be read before it's blended, so these loops go down from the end.
+  code.add_constant(last_start, end, -1)
+  code.compare_words(cursor, last_start)
+  code.jump_if(:greater, "done")
+  code.load(items, cursor, distance, :bytes1)  // If this is to fault, nothing has changed yet.
+  for (name, access, shift) in [("words", Access.bytes8, -7), ("leftovers", Access.bytes1, 7)] {
+    code.add_constant(last_start, last_start, shift)
+    write_loop(edit code, name, last_start, -access.size, access, (edit body, _) => {
+      blend(edit body, last_start, distance, access)
+    })
+  }
 
+  code.move(cursor, end)
+  code.label("done")
   code.build()
+}
+
+const weights_of_others = Register.r6
+
+// Blends the pixels in `items` with those that are distance bytes from the pointer.
+fn blend(edit code: Builder, pointer: Register, distance: Int, access: Access) {
+  (others, step) = (Register.r7, Register.r8)
+  code.load(others, pointer, distance, access)
+
+  // This is (256 * pixel - weight * pixel + weight * other) / 256, in 16-bit lanes.
+  for (sum, half) in [(low, Half.low), (high, Half.high)] {
+    code.widen(:u8x8, sum, items, half)
+    code.shift_left(:u16x4, sum, sum, 8)
+    code.multiply_widening(:u8x8, step, items, weights_of_others, half)
+    code.subtract(:u16x4, sum, sum, step)
+    code.multiply_widening(:u8x8, step, others, weights_of_others, half)
+    code.add(:u16x4, sum, sum, step)
+    code.shift_right(:u16x4, sum, sum, 8)
+  }
+
+  code.narrow(:u16_to_u8, items, low, high)
 }
 
 // Multiplies every 16-bit sample by a gain, in 256ths. The saturation flag says if any clipped.
@@ -153,16 +178,29 @@ pub fn compare_blocks() -> Program {
 fn loop_over_items(edit code: Builder, item: Access, change: fn(edit Builder, Access)) {
   for (name, access) in [("words", Access.bytes8), ("leftovers", item)] {
     code.add_constant(last_start, end, -access.size)
-    code.jump("test {name}")
-    code.label(name)
-    code.load(items, cursor, 0, access)
-    change(edit code, access)
-    code.store(items, cursor, 0, access)
-    code.add_constant(cursor, cursor, access.size)
-    code.label("test {name}")
-    code.compare_words(cursor, last_start)
-    code.jump_if(:at_most, name)
+    write_loop(edit code, name, cursor, access.size, access, change)
   }
+}
+
+// Writes a loop that changes the items at the pointer, and steps it, until `cursor` is past
+// `last_start`. The pointer is one of those two.
+fn write_loop(
+  edit code: Builder,
+  name: Str,
+  pointer: Register,
+  step: Int,
+  access: Access,
+  change: fn(edit Builder, Access),
+) {
+  code.jump("test {name}")
+  code.label(name)
+  code.load(items, pointer, 0, access)
+  change(edit code, access)
+  code.store(items, pointer, 0, access)
+  code.add_constant(pointer, pointer, step)
+  code.label("test {name}")
+  code.compare_words(cursor, last_start)
+  code.jump_if(:at_most, name)
 }
 
 // Makes a core that's ready to run a routine on the first size bytes of the memory.

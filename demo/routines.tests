@@ -35,6 +35,7 @@ test "each pixel is blended with the other as it was, at any distance" (seed: u6
     var core = Core.new(pixels)
     if from < to and (min(from, from + distance) < 0 or max(to, to + distance) > size) {
       expect fade(edit core, from, to, distance, weight) fails Fault { reason: :bad_address(_), .. }
+      if distance < 0 { expect core.memory == pixels }
       continue
     }
 
