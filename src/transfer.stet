@@ -1,6 +1,6 @@
 // Moves words between memory and rows, for a batch of passes that starts at the one called first.
 import ./memory { Access, byte_of }
-import ./progression { Passes, Stream }
+import ./progression { Passes, Stream, Stride }
 import ./rows { Group, Operands, Place, Row, Rows, Width, group_size, only_row_differs }
 import ./window { Surroundings }
 
@@ -8,7 +8,7 @@ import ./window { Surroundings }
 const line_size = 64
 const prefetch_distance = 2048
 
-type ShortStride = Int where 1 <= it <= 32
+type ShortStride = Int where -8 <= it <= 32
 
 internal inline fn load(
   edit words: Rows,
@@ -24,11 +24,13 @@ internal inline fn load(
   claim only_row_differs(old words, words, target, width)
   claim has_loaded(words, target, own, around, stream, first, width)
 
-  bytes = around.bytes_from(own, stream.addresses.at(first))
+  stride = stream.addresses.stride
+  bytes = around.bytes_from(own, stream.addresses.at(first) - drop_of(stride, width))
 
   // Each of the common shapes gets vector code of its own.
-  is_done = match (stream.access, stream.addresses.stride) {
+  is_done = match (stream.access, stride) {
     (:bytes8, 8) => load_groups(edit words, target, bytes, width, :bytes8, 8)
+    (:bytes8, -8) => load_groups(edit words, target, bytes, width, :bytes8, -8)
     (:bytes8, 4) => load_groups(edit words, target, bytes, width, :bytes8, 4)
     (:bytes8, 2) => load_groups(edit words, target, bytes, width, :bytes8, 2)
     (:bytes8, 16) => load_groups(edit words, target, bytes, width, :bytes8, 16)
@@ -45,7 +47,12 @@ internal inline fn load(
   }
 }
 
-// Returns false, and does nothing, if there are too few bytes.
+// How far the lowest address of a batch is below that of its first pass.
+inline fn drop_of(stride: Stride, width: Width) -> Int {
+  if stride < 0 { -stride * (width - 1) } else { 0 }
+}
+
+// The bytes start at the lowest address. It returns false, and does nothing, if there are too few.
 inline fn load_groups(
   edit words: Rows,
   target: Place,
@@ -58,23 +65,24 @@ inline fn load_groups(
   claim only_row_differs(old words, words, target, width)
   claim if result {
     every pass in 0..width {
-      memory.is_loaded(words[target + pass], bytes, access, stride * pass)
+      memory.is_loaded(words[target + pass], bytes, access, drop_of(stride, width) + stride * pass)
     }
   }
 
   groups = width / group_size
-  if stride * (groups * group_size - 1) + access.size > bytes.size { return false }
+  offset = drop_of(stride, groups * group_size)
+  if stride.abs() * (groups * group_size - 1) + access.size > bytes.size { return false }
 
   for number in 0..groups {
     invariant every done in 0..number * group_size {
-      memory.is_loaded(words[target + done], bytes, access, stride * done)
+      memory.is_loaded(words[target + done], bytes, access, offset + stride * done)
     }
 
     pass = number * group_size
-    prefetch_group(bytes, stride * pass, stride)
+    prefetch_group(bytes, offset + stride * pass, stride)
     var group: Group = [0; group_size]
     for k in 0..group_size {
-      group[k] = memory.load_at(bytes, access, stride * (pass + k))
+      group[k] = memory.load_at(bytes, access, offset + stride * (pass + k))
     }
 
     rows.set_group(edit words, target, pass, group)
@@ -96,10 +104,7 @@ fn load_singly(
   claim only_row_differs(old words, words, target, width)
   claim has_loaded(words, target, own, around, stream, first, width)
 
-  lowest = min(
-    stream.addresses.at(first),
-    stream.addresses.at(first) + stream.addresses.stride * (width - 1),
-  )
+  lowest = stream.addresses.at(first) - drop_of(stream.addresses.stride, width)
   bytes = around.bytes_from(own, lowest)
   for pass in 0..width {
     invariant only_row_differs(old words, words, target, width)
@@ -135,6 +140,7 @@ internal inline fn store(
   offset = stream.addresses.at(first) - own_start
   is_done = match (stream.access, stream.addresses.stride) {
     (:bytes8, 8) => store_groups(words, source, edit own, offset, width, :bytes8, 8)
+    (:bytes8, -8) => store_groups(words, source, edit own, offset, width, :bytes8, -8)
     (:bytes8, 16) => store_groups(words, source, edit own, offset, width, :bytes8, 16)
     (:bytes8, 32) => store_groups(words, source, edit own, offset, width, :bytes8, 32)
     (:bytes4, 4) => store_groups(words, source, edit own, offset, width, :bytes4, 4)
@@ -165,9 +171,8 @@ inline fn store_groups(
   claim layout.has_stored(words, source, if result { width } else { 0 }, old bytes, bytes)
 
   groups = width / group_size
-  if not 0 <= offset <= bytes.size - stride * (groups * group_size - 1) - access.size {
-    return false
-  }
+  last = offset + stride * (groups * group_size - 1)
+  if min(offset, last) < 0 or max(offset, last) > bytes.size - access.size { return false }
 
   for number in 0..groups {
     pass = number * group_size
@@ -235,7 +240,9 @@ internal inline fn store_pairs(
 }
 
 inline fn prefetch_group(bytes: [u8], at: Size, stride: ShortStride) {
-  for line in 0..stride * group_size by line_size { bytes.prefetch(at + line + prefetch_distance) }
+  for line in 0..stride.abs() * group_size by line_size {
+    bytes.prefetch(at + stride.sign() * (line + prefetch_distance))
+  }
 }
 
 // The claims on loads and stores are written in the terms below.
