@@ -817,6 +817,35 @@ test "a loop of pairs stops at the first that's partly outside memory, with none
   if stride.abs() >= 16 and distance == 0 { expect core.workspace is not none }
 }
 
+// The loads look ahead, into the next part, or behind, at what was just stored.
+test "a loop may be split into parts whichever way it goes through memory" {
+  (stride, distance) = (each(8, -8, -16, -11), each(0, 1, 7, 8, 9, 40, -1, -7, -8, -9, -40))
+  part_size = each(8, 24)
+  start = Line { call: :set(if stride < 0 { 2900 } else { 50 }), target: :r0, a: :r0, b: :r0 }
+  lines = [
+    start,
+    Line { ..start, call: :set(u64(each(163, 1000))), target: :r1 },  // 1000 passes leave memory.
+    Line { ..start, call: :load(:bytes8, 0), target: :r2 },
+    Line { ..start, call: :load(:bytes8, distance), target: :r3 },
+    Line { ..start, call: :add_words, target: :r2, a: :r2, b: :r3 },
+    Line { ..start, call: :add_words, target: :r4, a: :r4, b: :r3 },
+    Line { ..start, call: :store(:bytes8, 0), b: :r2 },
+    Line { ..start, call: :add_constant(stride) },
+    Line { ..start, call: :add_constant(-1), target: :r1, a: :r1 },
+    Line { ..start, call: :compare_words, a: :r1, b: :r5 },
+    Line { ..start, call: :jump_if(:greater, 2) },
+  ]
+
+  var rng = random.new(1), program = program_of(lines)
+  for edit plan in program.plans { plan.shortest_part = part_size }
+  bytes = rng.bytes(3000)
+  var core = Core.new(bytes), model = Model { memory: bytes, registers: Map() }
+  core.set(:r4, 5)
+  for register in Register.all { model.registers[register] = core.get(register) }
+  expect core.ending(program, 20_000) == model.run(lines, 20_000) and core.memory == model.memory
+  for register, word in model.registers { expect core.get(register) == word }
+}
+
 test "a jump that always leaves a loop ends it" {
   var code = Builder.new(), core = Core.new()
   code.label("top")

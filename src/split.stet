@@ -2,7 +2,7 @@
 import parallel
 import ./batch
 import ./plan { PartSize, Plan }
-import ./progression { Passes, Stream, only_stores_differ }
+import ./progression { Passes, Span, Stream, only_stores_differ }
 import ./rows { Rows, group_size }
 import ./total
 import ./window { Surroundings, Window }
@@ -52,7 +52,7 @@ internal inline fn run_part(
 internal const fewest_parts = 4
 const most_parts = 128
 
-// How a stretch is shared among threads.
+// How a stretch is shared among threads. The parts are numbered upward through memory.
 internal data Split { passes: Passes, part_size: PartSize, window: Window }
   where passes % group_size == 0
     and part_size % group_size == 0
@@ -109,7 +109,7 @@ internal fn Split.run(
     == (merge_totals returned true
       or any Split.run_parts(parts: done) returned _ { done.any(part => part.was_clamped) })
 
-  // Only the first part starts from the totals so far.
+  // Only one part starts from the totals so far.
   var parts = List<Part>()
   for number in 0..@passes.ceil_div(@part_size) {
     invariant parts.size == number
@@ -117,8 +117,8 @@ internal fn Split.run(
     // Each seam is copied before any thread has changed memory.
     invariant every i, part in parts { @is_seam(part.seam, i, memory[@window.start..@window.end]) }
 
-    seam = memory[@start_of(number + 1)..@window.end].first_items(@window.overhang)
-    parts.push(Part { registers, seam })
+    seam = @seam_of(number)
+    parts.push(Part { registers, seam: memory[seam.low..seam.high] })
     for kept in plan.totals {
       edit so_far = registers[Int(kept.register)]
       so_far = total.neutral_word(kept.merge, so_far)
@@ -135,7 +135,9 @@ internal fn Split.run(
     edit memory[start..end],
     memory[end..],
   )
-  if parts.last() is some(last) { registers = last.registers }
+  if parts.get(if @window.goes_down { 0 } else { parts.size - 1 }) is some(last) {
+    registers = last.registers
+  }
 
   merge_clamped = merge_totals(plan, edit words, edit registers, parts)
   merge_clamped or parts.any(part => part.was_clamped)
@@ -224,37 +226,52 @@ simd fn Split.run_numbered(
   claim only_stores_differ(old own, own, @start_of(number), streams, 0, @passes)
 
   var words = copy shared_words
-  around = Surroundings { ..outside, own_start: @start_of(number), seam: part.seam }
-  (first, end) = (@first_pass_of(number), @first_pass_of(number + 1))
+  around = Surroundings {
+    ..outside,
+    own_start: @start_of(number),
+    seam: part.seam,
+    seam_start: @seam_of(number).low,
+  }
+
+  (low, high) = (@passes_below(number), @passes_below(number + 1))
+  (first, end) = if @window.goes_down { (@passes - high, @passes - low) } else { (low, high) }
   part.was_clamped =
     run_part(plan, streams, edit words, edit part.registers, edit own, around, first, end)
   part.has_run = proof_only(true)
 }
 
-inline fn Split.first_pass_of(self, number: Int) -> Passes {
+// How many passes belong to the parts below that one.
+inline fn Split.passes_below(self, number: Int) -> Passes {
   if 0 <= number < most_parts { min(number * @part_size, @passes) } else { @passes }
 }
 
 // The address of a part's first byte.
 inline fn Split.start_of(self, number: Int) -> Size {
-  min(@window.start + @first_pass_of(number) * @window.stride, @window.end)
+  min(@window.start + @passes_below(number) * @window.stride, @window.end)
+}
+
+// The bytes of the window that a part may load, but that belong to later passes.
+inline fn Split.seam_of(self, number: Size) -> Span {
+  (start, end) = (@start_of(number), @start_of(number + 1))
+  if @window.goes_down {
+    Span { low: max(start - @window.overhang, @window.start), high: start }
+  } else {
+    Span { low: end, high: min(end + @window.overhang, @window.end) }
+  }
 }
 
 // Whether every stream stays inside memory, and keeps to the window.
 internal spec fn Split.suits(self, streams: [Stream], memory_size: Int) -> Bool {
   memory_size <= 1 << 56
-    and @window.end == min(@window.start_of(@passes), memory_size)
+    and @window.is_sized_for(@passes, memory_size)
     and every stream in streams {
       stream.stays_within(0, @passes, 0, memory_size) and @window.is_kept_by(stream, @passes)
     }
 }
 
-spec fn Split.seam_size(self, number: Int) -> Int {
-  min(@window.overhang, @window.end - @start_of(number + 1))
-}
+spec fn Split.seam_size(self, number: Size) -> Int { @seam_of(number).high - @seam_of(number).low }
 
-// Whether it's a copy of the bytes of the window that follow that part.
-spec fn Split.is_seam(self, seam: [u8], number: Int, inside: [u8]) -> Bool {
-  seam.size == @seam_size(number)
-    and appears_at(inside, seam, @start_of(number + 1) - @window.start)
+// Whether it's a copy of the bytes of that part's seam.
+spec fn Split.is_seam(self, seam: [u8], number: Size, inside: [u8]) -> Bool {
+  seam.size == @seam_size(number) and appears_at(inside, seam, @seam_of(number).low - @window.start)
 }

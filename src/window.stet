@@ -5,15 +5,20 @@ import ./progression { Passes, Span, Stream, Stride }
 
 type ForwardStride = Stride where it >= 0
 
-// Pass n stores only to the stride bytes at start + n * stride. It loads only from those, from the
-// overhang that follows them, and from outside the window.
-internal data Window { start: Size, end: Size, stride: ForwardStride, overhang: Size }
-  where start <= end
+// Each pass stores only to its own stride bytes, which follow those of the pass before it, upward
+// from the start or downward from the end. It loads only from those, from the overhang that follows
+// them in the same direction, and from outside the window.
+internal data Window {
+  start: Size,
+  end: Size,
+  stride: ForwardStride,
+  overhang: Size,
+  goes_down: Bool = false,
+} where start <= end
 
 // Returns none if the first count passes don't keep to any window. One with no stores is empty.
 internal fn Window.of(streams: [Stream], count: Passes, memory_size: Size) -> Window? {
-  claim if result is some(window) { window.end <= memory_size }
-  claim if result is some(window) { window.end == min(window.start_of(count), memory_size) }
+  claim if result is some(window) { window.is_sized_for(count, memory_size) }
   claim if result is some(window) {
     every stream in streams { window.is_kept_by(stream, count) }
   }
@@ -21,49 +26,67 @@ internal fn Window.of(streams: [Stream], count: Passes, memory_size: Size) -> Wi
   store = streams.first_where(stream => stream.is_store)
     else return Window { start: 0, end: 0, stride: 0, overhang: 0 }
 
-  stride = store.addresses.stride
-  if stride <= 0 { return none }
+  (stride, goes_down) = (store.addresses.stride.abs(), store.addresses.stride < 0)
+  if stride == 0 { return none }
 
-  var lowest = store.addresses.start
+  var first = store.span(1)
   for stream in streams {
     if stream.span(count).overlaps(store.span(count)) {
-      lowest = min(lowest, stream.addresses.start)
+      first = Span {
+        low: min(first.low, stream.span(1).low),
+        high: max(first.high, stream.span(1).high),
+      }
     }
   }
 
-  start = try Size.of(lowest)
+  // These are the first pass's own bytes.
+  low = if goes_down { first.high - stride } else { first.low }
+  start = try Size.of(if goes_down { first.high - count * stride } else { low })
   end = min(start + count * stride, memory_size)
+  if end < start or (goes_down and end < first.high) { return none }
+
   var overhang: Size = 0
   for stream in streams {
     if not stream.is_store and not stream.span(count).overlaps(Span { low: start, high: end }) {
       continue
     }
 
-    beyond = max(stream.span(1).high - start - stride, 0)
-    if stream.addresses.stride != stride or stream.addresses.start < start { return none }
-    if stream.is_store and beyond > 0 { return none }
-    overhang = max(overhang, try Size.of(beyond))
+    (under, over) = (low - stream.span(1).low, stream.span(1).high - low - stride)
+    (behind, ahead) = if goes_down { (over, under) } else { (under, over) }
+    if stream.addresses.stride != store.addresses.stride or behind > 0 { return none }
+    if stream.is_store and ahead > 0 { return none }
+    overhang = max(overhang, try Size.of(max(ahead, 0)))
   }
 
-  if start <= end { Window { start, end, stride, overhang } } else { none }
+  Window { start, end, stride, overhang, goes_down }
+}
+
+// Only the last pass of a window that goes up may have its bytes cut short by the end of memory.
+internal spec fn Window.is_sized_for(self, count: Int, memory_size: Int) -> Bool {
+  whole = @start + count * @stride
+  @end == min(whole, memory_size) and (not @goes_down or @end == whole)
 }
 
 // Where the bytes that belong to a pass start.
-internal spec fn Window.start_of(self, pass: Int) -> Int { @start + pass * @stride }
+spec fn Window.start_of(self, pass: Int) -> Int {
+  if @goes_down { @end - (pass + 1) * @stride } else { @start + pass * @stride }
+}
 
 internal spec fn Window.is_kept_by(self, stream: Stream, count: Int) -> Bool {
   reach = if stream.is_store { 0 } else { @overhang }
+  (under, over) = if @goes_down { (reach, 0) } else { (0, reach) }
   every pass in 0..count {
-    stream.is_within(pass, @start_of(pass), @start_of(pass) + @stride + reach)
+    stream.is_within(pass, @start_of(pass) - under, @start_of(pass) + @stride + over)
       or (not stream.is_store and (@start == @end or stream.avoids(pass, @start, @end)))
   }
 }
 
-// What a thread can read, besides its own part. The seam is a copy of the bytes that follow that
-// part, made before another thread could change them.
+// What a thread can read, besides its own part. The seam is a copy of the bytes next to that part,
+// made before another thread could change them.
 internal data Surroundings {
   own_start: Size = 0,
   seam: [u8] = [],
+  seam_start: Size = 0,
   below: [u8] = [],
   above: [u8] = [],
   above_start: Size = 0,
@@ -80,7 +103,7 @@ internal inline fn Surroundings.bytes_from(self, own: [u8], address: Int) -> [u8
   if 0 <= offset < own.size { return own[offset..] }
   if at < @below.size { return @below[at..] }
   if 0 <= at - @above_start < @above.size { return @above[at - @above_start..] }
-  if 0 <= offset - own.size < @seam.size { @seam[offset - own.size..] } else { [] }
+  if 0 <= at - @seam_start < @seam.size { @seam[at - @seam_start..] } else { [] }
 }
 
 // Loads a number whose bytes may be in different pieces.
@@ -107,15 +130,16 @@ internal fn Surroundings.load(self, own: [u8], access: Access, address: Int) -> 
 
 // Whether no two pieces have the same address.
 internal spec fn Surroundings.are_apart(self, own_size: Int) -> Bool {
-  @below.size <= @own_start
-    and (@above.is_empty() or @own_start + own_size + @seam.size <= @above_start)
+  (own_end, seam_end) = (@own_start + own_size, @seam_start + @seam.size)
+  @below.size <= min(@own_start, @seam_start)
+    and (seam_end <= @own_start or own_end <= @seam_start)
+    and (@above.is_empty() or max(own_end, seam_end) <= @above_start)
 }
 
 // The byte at the address, or 0 if no piece has it.
 internal spec fn Surroundings.byte(self, own: [u8], address: Int) -> u8 {
-  offset = address - @own_start
-  own.get(offset)
-    else @seam.get(offset - own.size)
+  own.get(address - @own_start)
+    else @seam.get(address - @seam_start)
     else @below.get(address)
     else @above.get(address - @above_start)
     else 0
@@ -135,7 +159,8 @@ internal spec fn Surroundings.hold(
 }
 
 spec fn Surroundings.has(self, own_size: Int, address: Int) -> Bool {
-  @own_start <= address < @own_start + own_size + @seam.size
+  @own_start <= address < @own_start + own_size
+    or @seam_start <= address < @seam_start + @seam.size
     or 0 <= address < @below.size
     or @above_start <= address < @above_start + @above.size
 }

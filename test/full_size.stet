@@ -15,7 +15,10 @@ fn main() {
   var rng = random.new(1)
   pixels = rng.bytes(2 * pixel_bytes)
   check_brighten(pixels[..pixel_bytes])
-  check_crossfade(pixels)
+  for distance in [pixel_bytes, -pixel_bytes, -1, -4, -4 * 3840, -300_001] {
+    check_crossfade(pixels[..pixel_bytes + distance.abs()], distance)
+  }
+
   check_row_above()
   check_amplify(rng.bytes(2 * sample_count))
   check_compare_blocks(pixels)
@@ -35,12 +38,19 @@ fn check_brighten(pixels: [u8]) {
   }
 }
 
-fn check_crossfade(frames: [u8]) {
-  var core = routines.core_for(frames, pixel_bytes)
-  _ = core.run(routines.crossfade(pixel_bytes, 77))
-  for index in 0..pixel_bytes {
-    expected = (Int(frames[index]) * (256 - 77) + Int(frames[pixel_bytes + index]) * 77) / 256
-    if core.memory[index] != expected { fail Mismatch { routine: "crossfade", index } }
+fn check_crossfade(pixels: [u8], distance: Int) {
+  first = max(-distance, 0)
+  var core = routines.core_for(pixels, first + pixel_bytes)
+  core.set(routines.cursor, u64(first))
+  _ = core.run(routines.crossfade(distance, 77))
+  for index, pixel in pixels {
+    expected = if first <= index < first + pixel_bytes {
+      (Int(pixel) * (256 - 77) + Int(pixels[index + distance]) * 77) / 256
+    } else {
+      Int(pixel)
+    }
+
+    if core.memory[index] != expected { fail Mismatch { routine: "crossfade {distance}", index } }
   }
 }
 
