@@ -1,55 +1,122 @@
-// Times a run in a program that has many other routines, which the run never reaches. Those were
-// planned when the program was built, and mustn't slow the run down.
-import eightlanes { Builder, Core, Program }
+// Times runs in programs that have many other routines, which the runs never reach. Those mustn't
+// slow them down.
+import eightlanes { Access, Builder, Core, Program, Register }
+import ./timing { Trial }
 
-const word_count = 20_000
-
-// The two times should be about equal. The margin is for a busy machine.
-const max_slowdown = 10
-
-data TooSlow { alone: Duration, among_others: Duration }
+data Mismatch { name: Text }
 
 fn main() {
-  (alone, among_others) = (best_time(one_routine_before(0)), best_time(one_routine_before(1000)))
-  if among_others > alone * max_slowdown { fail TooSlow { alone, among_others } }
-}
-
-fn best_time(program: Program) -> Duration {
-  var core = Core.new(List.filled(8 * word_count, u8(7))), best = 1h
-  for _ in 0..10 {
-    core.set(:r0, 0)
-    core.set(:r1, 8 * word_count)
-    start = Clock.monotonic()
-    _ = core.run(program)
-    best = min(best, Clock.monotonic() - start)
+  for (size, unused_count) in [(48_000, 20), (11_000, 1), (499_000, 200)] {
+    (alone, among) = (before(pixel_loop, 0), before(pixel_loop, unused_count))
+    check("pixels beside {unused_count}", alone, among, size, (15 * size + 1, 17 * size + 1))
   }
 
-  best
+  (alone, among) = (before(doubling_loop, 0), before(doubling_loop, 200))
+  check("doubling", alone, among, 8_000_000, (18_000_001, 20_000_001))
+  if not run_once(among, 8_000_000).0.memory.all(byte => byte == 56) {
+    fail Mismatch { name: "doubling" }
+  }
+
+  check("words", words_before(0), words_before(1000), 160_000, (300_001, 340_001))
 }
 
-fn one_routine_before(unused_count: Size) -> Program {
+// The cost is the run's instructions and its cycles.
+fn check(name: Str, alone: Program, among: Program, size: Size, cost: (Int, Int)) {
+  ((expected, expected_cost), (core, core_cost)) = (run_once(alone, size), run_once(among, size))
+  if expected_cost != cost
+      or core_cost != cost
+      or core.memory != expected.memory
+      or Register.all.any(register => core.get(register) != expected.get(register)) {
+    fail Mismatch { name }
+  }
+
+  registers = inputs_for(size)
+  timing.expect_about_as_fast(
+    name,
+    size,
+    Trial { program: alone, registers },
+    Trial { program: among, registers },
+  )
+}
+
+// r0 and r1 are the first address and the end, r3 is 0, and r4 is a count for inner loops.
+fn inputs_for(size: Size) -> List<Int> { [0, size, 0, 0, 3] }
+
+fn run_once(program: Program, size: Size) -> (Core, (Int, Int)) {
+  var core = Core.new(List.filled(size, u8(7)))
+  for number, word in inputs_for(size) { core.set(Register.all[number], u64(word)) }
+  report = core.run(program)
+  (core, (report.instructions, report.cycles))
+}
+
+fn before(write_used: fn(edit Builder, Str), unused_count: Size) -> Program {
   var code = Builder.new()
-  write_routine(edit code, "used", 2)
+  write_used(edit code, "used")
   code.jump("end")
-  for number in 0..unused_count { write_routine(edit code, "unused {number}", 60) }
+  for number in 0..unused_count { unrolled_loop(edit code, "unused {number}", 64) }
   code.label("end")
   code.build()
 }
 
-// Adds each word to r7 some number of times, in an inner loop, and then averages it with r5. Each
+fn words_before(unused_count: Size) -> Program {
+  var code = Builder.new()
+  averaging_loop(edit code, "used", :bytes8, 2)
+  code.jump("end")
+  for number in 0..unused_count { averaging_loop(edit code, "unused {number}", :bytes8, 60) }
+  code.label("end")
+  code.build()
+}
+
+fn pixel_loop(edit code: Builder, name: Str) { averaging_loop(edit code, name, :bytes1, 2) }
+
+// Adds each item to r7 some number of times, in an inner loop, and then averages it with r5. Each
 // pass needs the last one's r5, so no plan is of any use.
-fn write_routine(edit code: Builder, name: Str, rounds: u64) {
+fn averaging_loop(edit code: Builder, name: Str, item: Access, rounds: u64) {
+  code.label(name)
+  code.load(:r6, :r0, 0, item)
+  code.set(:r2, rounds)
+  add_in_rounds(edit code, name, :r7)
+  code.average(:u8x8, :r5, :r5, :r6)
+  code.store(:r5, :r0, 0, item)
+  go_round(edit code, name, item.size)
+}
+
+// Doubles each byte r4 times, so a plan is only of use once r4 is known.
+fn doubling_loop(edit code: Builder, name: Str) {
   code.label(name)
   code.load(:r6, :r0)
-  code.set(:r2, rounds)
+  code.move(:r2, :r4)
+  add_in_rounds(edit code, name, :r6)
+  code.store(:r6, :r0)
+  go_round(edit code, name, 8)
+}
+
+fn unrolled_loop(edit code: Builder, name: Str, word_count: Size) {
+  code.label(name)
+  for i in 0..word_count {
+    code.load(:r8, :r0, 8 * i)
+    code.widen(:u8x8, :r9, :r8, :low)
+    code.widen(:u8x8, :r10, :r8, :high)
+    code.multiply_scaled(:u16x4, :r9, :r9, :r11, 8)
+    code.multiply_scaled(:u16x4, :r10, :r10, :r11, 8)
+    code.narrow(:u16_to_u8, :r8, :r9, :r10, :saturate)
+    code.store(:r8, :r0, 8 * i)
+  }
+
+  go_round(edit code, name, 8 * word_count)
+}
+
+// Adds r6 to the sum, r2 times.
+fn add_in_rounds(edit code: Builder, name: Str, sum: Register) {
   code.label("{name}, inner")
-  code.add(:u8x8, :r7, :r7, :r6)
+  code.add(:u8x8, sum, sum, :r6)
   code.add_constant(:r2, :r2, -1)
   code.compare_words(:r2, :r3)
   code.jump_if(:greater, "{name}, inner")
-  code.average(:u8x8, :r5, :r5, :r6)
-  code.store(:r5, :r0)
-  code.add_constant(:r0, :r0, 8)
+}
+
+fn go_round(edit code: Builder, name: Str, step: Int) {
+  code.add_constant(:r0, :r0, step)
   code.compare_words(:r0, :r1)
   code.jump_if(:less, name)
 }
