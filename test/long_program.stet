@@ -1,11 +1,14 @@
 // Times runs in programs that have many other routines, which the runs never reach. Those mustn't
 // slow them down.
 import eightlanes { Access, Builder, Core, Program, Register }
+import random { Rng }
 import ./timing { Trial }
 
 data Mismatch { name: Text }
 
 fn main() {
+  for seed in 0..300 { check_drawn(u64(seed)) }
+
   for (size, unused_count) in [(48_000, 20), (11_000, 1), (499_000, 200)] {
     (alone, among) = (before(pixel_loop, 0), before(pixel_loop, unused_count))
     check("pixels beside {unused_count}", alone, among, size, (15 * size + 1, 17 * size + 1))
@@ -37,6 +40,79 @@ fn check(name: Str, alone: Program, among: Program, size: Size, cost: (Int, Int)
     Trial { program: alone, registers },
     Trial { program: among, registers },
   )
+}
+
+fn check_drawn(seed: u64) {
+  var rng = random.new(seed)
+  size = 64 << rng.below(13)
+  unused_count = 1 + rng.below(1 << rng.below(9))
+  registers = inputs_for(size)
+  timing.expect_about_as_fast(
+    "seed {seed}",
+    size,
+    Trial { program: drawn_program(rng, 0), registers },
+    Trial { program: drawn_program(rng, unused_count), registers },
+  )
+}
+
+// A few loops, with gaps before, in and after them. The run jumps over each gap, which has that
+// many routines in it. Nothing else about the program depends on their number.
+fn drawn_program(choices: Rng, unused_count: Size) -> Program {
+  var code = Builder.new(), rng = choices
+  code.label("start")
+  if rng.chance(0.5) { code.set(:r4, 2) }
+  for number in 0..1 + rng.below(3) {
+    name = "used {number}"
+    code.set(:r0, 0)
+    gap(edit code, "before {name}", "start", unused_count, edit rng)
+    code.label(name)
+    code.load(:r6, :r0)
+    gap(edit code, "in {name}", name, unused_count, edit rng)
+    if rng.chance(0.7) {
+      if rng.chance(0.5) { code.move(:r2, :r4) } else { code.set(:r2, 2 + u64(rng.below(20))) }
+      add_in_rounds(edit code, name, if rng.chance(0.5) { :r6 } else { :r7 })
+    }
+
+    if rng.chance(0.3) { code.average(:u8x8, :r5, :r5, :r6) }
+    code.store(:r6, :r0)
+    go_round(edit code, name, 8)
+    gap(edit code, "after {name}", name, unused_count, edit rng)
+  }
+
+  code.build()
+}
+
+// Half the time, this writes a jump over some routines. It may be one that the inputs decide. Some
+// of the routines change registers that the run uses, or go back to one of its labels.
+fn gap(edit code: Builder, name: Str, earlier: Str, unused_count: Size, edit choices: Rng) {
+  if choices.chance(0.5) { return }
+
+  match choices.below(4) {
+    0 => {
+      code.compare_words(:r3, :r1)
+      code.jump_if(:less, name)
+    }
+    1 => {
+      code.compare_words(:r3, :r1)
+      code.jump_if(:at_most, name)
+    }
+    else => code.jump(name)
+  }
+
+  var rng = random.new(choices.next())
+  for number in 0..unused_count {
+    routine = "{name}, unused {number}"
+    match rng.below(7) {
+      0 => unrolled_loop(edit code, routine, 1 + rng.below(32))
+      1 => averaging_loop(edit code, routine, :bytes8, 1 + u64(rng.below(100)))
+      2 => doubling_loop(edit code, routine)
+      3 => code.clear_saturation()
+      4 => go_round(edit code, earlier, 8)
+      else => code.set(Register.all[rng.below(5)], u64(rng.below(200)))
+    }
+  }
+
+  code.label(name)
 }
 
 // r0 and r1 are the first address and the end, r3 is 0, and r4 is a count for inner loops.
