@@ -57,22 +57,60 @@ internal table orders_of(condition: Condition) -> Orders? {
   :saturated or :not_saturated => none
 }
 
-// Visits the routes for each loop, best first. The registers are a guess at the program's inputs.
+// Visits the routes for each loop that a run could reach, best first. The registers are a guess at
+// the program's inputs.
 internal inline fn each_loop(
   instructions: [Instruction],
   registers: [u64; 16],
   visit: fn([Route]),
 ) {
-  var guess = Guess { registers }
-  for position, instruction in instructions {
-    if instruction.operation is :jump(_, top) and top <= position {
-      if walk(instructions, top, position, guess) is some(hops) {
-        visit(routes_of(hops, top, position + 1))
-      }
+  for (bottom, guess) in bottoms_of(instructions, registers) {
+    routes = routes_at(instructions, bottom, guess)
+    if not routes.is_empty() { visit(routes) }
+  }
+}
+
+// Finds each jump that closes a loop, with a guess at the registers there. A guess follows the
+// shortest way from the start, so that the routines which a run can jump over don't mislead it.
+fn bottoms_of(instructions: [Instruction], registers: [u64; 16]) -> List<(Size, [u64; 16])> {
+  var bottoms = List<(Size, [u64; 16])>(), is_seen = List.filled(instructions.size, false)
+  var ways = Deque<(Size, Guess)>()
+  ways.push_back((0, Guess { registers }))
+  while ways.pop_front() is some((position, before)) {
+    decreases ways.size + 2 * is_seen.count(seen => not seen)
+
+    instruction = instructions.get(position) else continue
+    if replace(edit is_seen[position], true) { continue }
+
+    var guess = before
+    guess.follow(instruction)
+    if instruction.operation is :jump(condition, destination) {
+      if destination <= position { bottoms.push((position, guess.registers)) }
+      ways.push_back((destination, guess))
+      if condition == :always { continue }
     }
 
-    guess.follow(instruction)
+    ways.push_back((position + 1, guess))
   }
+
+  bottoms.sorted_by(bottom => bottom.0)
+}
+
+// The routes for the loop that ends at the bottom, best first, if it goes round from those
+// registers. A first pass may be unlike the rest, so they're for the second.
+internal fn routes_at(
+  instructions: [Instruction],
+  bottom: Size,
+  registers: [u64; 16],
+) -> List<Route> {
+  claim every route in result { route.is_loop_of(instructions) }
+
+  some(:jump(_, top)) = instructions.get(bottom)?.operation else return []
+  if top > bottom { return [] }
+
+  var guess = Guess { registers }
+  first = walk(instructions, top, bottom, edit guess) else return []
+  routes_of(walk(instructions, top, bottom, edit guess) else first, top, bottom + 1)
 }
 
 // The most hops that the best routes of all the loops can have between them, for any registers. The
@@ -115,14 +153,14 @@ fn routes_of(hops: [Hop], top: Size, end: Size) -> List<Route> {
 }
 
 // Goes from the top of a loop to the jump at its bottom, without leaving it.
-fn walk(instructions: [Instruction], top: Size, bottom: Size, start: Guess) -> List<Hop>? {
+fn walk(instructions: [Instruction], top: Size, bottom: Size, edit guess: Guess) -> List<Hop>? {
   proved require top <= bottom,
     instructions.get(bottom)?.operation is some(:jump(_, to)) and to == top
   claim if result is some(hops) {
     Route { hops, exit: bottom + 1 }.is_loop_of(instructions) and keeps_to(hops, top, bottom + 1)
   }
 
-  var hops = List<Hop>(), guess = start, position = top, length = 0
+  var hops = List<Hop>(), position = top, length = 0
   for _ in 0..max_hops {
     invariant top <= position <= bottom and (hops.first()?.position else position) == top
     invariant is_path(hops, instructions, position) and keeps_to(hops, top, bottom + 1)

@@ -40,6 +40,43 @@ test "a route goes round a short inner loop, but not a long one" {
   expect if count == 2 { routes[1] == [0, 1, 2, 3, 1, 2, 3, 4, 5, 6] } else { routes.size == 1 }
 }
 
+test "code that a run can jump over doesn't change the guess for a later loop" {
+  var code = Builder.new()
+  code.set(:r4, 2)
+  code.jump_if(each(Condition.always, :less, :equal), "outer")
+  code.set(:r4, 9)
+  code.label("outer")
+  code.move(:r2, :r4)
+  code.label("inner")
+  code.add_constant(:r2, :r2, -1)
+  code.compare_words(:r2, :r3)
+  code.jump_if(:greater, "inner")
+  code.jump("outer")
+  expect positions_of(code)[1] == [3, 4, 5, 6, 4, 5, 6, 7, 8]
+}
+
+test "a route leaves out what only the first pass does" {
+  var code = Builder.new()
+  code.label("top")
+  code.compare_words(:r2, :r3)
+  code.jump_if(:not_equal, "started")
+  code.set(:r2, 1)
+  code.label("started")
+  code.compare_words(:r0, :r1)
+  code.jump_if(:less, "top")
+  expect positions_of(code) == [[0, 1, 3, 4, 5]]
+}
+
+test "a loop that no run can reach has no route" {
+  var code = Builder.new()
+  code.jump("end")
+  code.label("top")
+  code.compare_words(:r0, :r1)
+  code.jump_if(:less, "top")
+  code.label("end")
+  expect positions_of(code).is_empty()
+}
+
 type Piece = count_down | restart | jump(Condition, u8)
 
 test "no registers make a program's routes longer than most_hops says" (
