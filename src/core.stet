@@ -9,7 +9,7 @@ import ./masks { Saturated }
 import ./meaning { has_to_clamp, result_of }
 import ./memory
 import ./multiply
-import ./plan { Plan }
+import ./plan { Plan, level_count }
 import ./program { Program }
 import ./progression { Passes }
 import ./rearrange
@@ -138,10 +138,7 @@ simd fn Core.advance(edit self, program: Program, start: Progress, max_waits: Si
   limit = start.limit
   var position = start.position, cycles_left = start.cycles_left, instructions = start.instructions
   var waits_left = max_waits
-
-  // A plan that was of no use isn't tried again until only this many cycles are left, as each try
-  // takes time. Loops that nest have numbers that are close, so they seldom share an entry.
-  var paused_until = [limit; 4]
+  var pauses = [Pause {}; level_count]
   while position < program.instructions.size {
     invariant total_cycles(@ran) == limit - cycles_left and @ran.size == instructions
     invariant if max_waits is some(waits) {
@@ -154,8 +151,8 @@ simd fn Core.advance(edit self, program: Program, start: Progress, max_waits: Si
 
     instruction = program.instructions[position]
     if instruction.plan is some(number)
-        and cycles_left <= paused_until[number % 4]
-        and program.plans.get(number) is some(plan) {
+        and program.plans.get(number) is some(plan)
+        and not pauses[plan.level].holds(position, cycles_left) {
       match @run_stretch(plan, cycles_left) {
         :ran(passes, next) => {
           cycles_left -= passes * plan.cost.cycles
@@ -165,7 +162,10 @@ simd fn Core.advance(edit self, program: Program, start: Progress, max_waits: Si
         }
         :wait(passes) => {
           if waits_left is some(left) { waits_left = Size.of(left - 1) else break }
-          paused_until[number % 4] = cycles_left - passes * plan.cost.cycles
+          pauses[plan.level] = Pause {
+            start: position,
+            until: cycles_left - passes * plan.cost.cycles,
+          }
         }
       }
     }
@@ -183,6 +183,14 @@ simd fn Core.advance(edit self, program: Program, start: Progress, max_waits: Si
   }
 
   Progress { position, limit, cycles_left, instructions }
+}
+
+// A plan that was of no use isn't tried again until only so many cycles are left, as each try takes
+// time. A pause is only needed while its loop runs, so the loops of one level can share one.
+data Pause { start: Int = -1, until: Int = 0 }
+
+inline fn Pause.holds(self, position: Size, cycles_left: Int) -> Bool {
+  @start == position and cycles_left > @until
 }
 
 const longest_pause = 64

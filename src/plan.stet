@@ -34,6 +34,23 @@ const part_instructions = 1 << 17
 
 internal type PartSize = Passes where it >= group_size
 
+// A loop's level is its number of inner loops, so those that nest seldom have the same one.
+internal const level_count = 8
+
+type Level = u8 where it < level_count
+
+fn level_of(route: Route) -> Level {
+  bottoms = route.hops.filter_map(hop => {
+    if hop.instruction.operation is :jump(_, top) and top <= hop.position {
+      hop.position
+    } else {
+      none
+    }
+  })
+
+  u8(max(Set.of(bottoms).size - 1, 0) % level_count)
+}
+
 // The setup steps work out the fixed values, once. The others are run for each batch of up to width
 // passes. A pass that fails the last test is still a whole one, and leaves by the exit.
 internal type Plan {
@@ -41,6 +58,7 @@ internal type Plan {
   internal readonly exit: Size,
   internal readonly route: ProofOnly<Route>,
   internal readonly cost: PassCost,
+  internal level: Level,
   internal tests: List<Test>,
   internal last_test: Test,
   internal readonly transfers: List<Transfer>,
@@ -77,6 +95,7 @@ internal fn Plan.of(route: Route) -> Plan? {
     exit: route.exit,
     route: proof_only(route),
     cost,
+    level: level_of(route),
     tests,
     last_test,
     transfers: trace.transfers,
