@@ -7,12 +7,14 @@
 4. The saturation flag stays set until my program clears it.
 5. A load or a store outside memory stops my program with a fault. It changes nothing, and never crashes the host. That goes for the whole of a pair, if any of its sixteen bytes is outside.
 6. The cycle count is exactly the cost of the instructions that ran, and never passes the limit that I gave.
-7. Running a loop in batches, or on several threads, changes nothing but the time that it takes.
+7. Running a loop in batches or on several threads, or planning it again, changes nothing but the time that it takes.
 8. An instruction that sums across lanes or rounds works out its exact result first, and wraps or clamps once, at the end. No product, partial sum or rounding overflows on the way.
 9. A lane of a result depends only on the lanes that it's said to use, and the saturation flag is set just when such a finished result was clamped.
 10. Storing a pair, and loading it back from the same address into two different registers, gives the same two words in the same order.
 11. A pair load changes only its two registers, and a pair store only its sixteen bytes. Neither touches a flag.
 12. A crossfade gives each pixel the blend of two original pixels, whatever the distance.
+13. Code that a run never reaches doesn't make the run much slower.
+14. A cycle limit bounds the time that a run spends on planning again.
 
 ## Other rules
 - A result that lands exactly on a lane's limit wasn't clamped. A result that wraps never sets the flag.

@@ -13,6 +13,7 @@ import ./plan { Plan, level_count }
 import ./program { Program }
 import ./progression { Passes }
 import ./rearrange
+import ./replan { Replanner }
 import ./resize
 import ./route
 import ./rows { group_size }
@@ -71,7 +72,7 @@ pub inline fn Core.set(edit self, register: Register, word: u64) {
 
 // Runs a program from its first instruction. Give max_cycles for one that might never end. It then
 // stops before the first instruction that would take this run past that many cycles.
-pub fn Core.run(edit self, program: Program, max_cycles: Size? = none) -> Report fails Fault {
+pub simd fn Core.run(edit self, program: Program, max_cycles: Size? = none) -> Report fails Fault {
   claim if old @flags.saturated and not can_clear_saturation(program) { @flags.saturated }
   claim if @flags.saturated { old @flags.saturated or a_lane_was_clamped() }
   claim if a_lane_was_clamped() and not can_clear_saturation(program) { @flags.saturated }
@@ -79,111 +80,79 @@ pub fn Core.run(edit self, program: Program, max_cycles: Size? = none) -> Report
   claim if fails fault and max_cycles is some(most) { fault.report.cycles <= most }
   claim if succeeds { @is_reported_by(result) }
   claim if succeeds {
-    last Core.advance returned done and done.position >= program.instructions.size
+    program.instructions.is_empty() or has_gone_past(program.instructions.size)
   }
 
   claim if fails fault {
     @is_stopped_by(fault, program, max_cycles else Int.max_value())
   }
 
-  // Planning is only worth a share of the run's own work, so a cycle limit bounds both.
-  claim Program.planned.calls.size <= 1
-  claim before Program.planned(_, _) {
-    last Core.advance returned paused and paused.instructions >= program.most_hops
+  // Planning again is paid for by the run's own instructions, so a cycle limit bounds both.
+  claim Replanner.new.calls.size == 1 and Program.planned never called
+  claim every Replanner.plan(replanner, _) returned _ {
+    replanner.work_spent <= @ran.size and @ran.size <= (max_cycles else Int.max_value())
   }
 
   claim terminates
 
   limit: Int = max_cycles else Int.max_value()
   @ran = proof_only([])
-  max_waits = Size.of(max(waits_before_replanning, waits_per_hop * program.most_hops))
-  var progress = @advance(program, Progress { limit, cycles_left: limit }, max_waits)
-  if progress.position < program.instructions.size {
-    // The builder had to guess the registers, which may say how often an inner loop goes round.
-    progress = @advance(Program.planned(program.instructions, @registers), progress, none)
-  }
-
-  progress.report(@flags)
-}
-
-// Planning again covers the whole program, so a long one waits until it has lost about that much
-// time.
-const waits_before_replanning = 10_000
-const waits_per_hop = 5
-
-// How far a run has got.
-data Progress { position: Size = 0, limit: Int, cycles_left: Int, instructions: Int = 0 }
-  where 0 <= cycles_left <= limit and 0 <= instructions <= limit - cycles_left
-
-inline fn Progress.report(self, flags: Flags) -> Report {
-  Report { cycles: @limit - @cycles_left, instructions: @instructions, flags }
-}
-
-// Goes on to the end of the program, or until its plans have been of no use max_waits times.
-simd fn Core.advance(edit self, program: Program, start: Progress, max_waits: Size?) -> Progress
-    fails Fault {
-  proved require @is_reported_by(start.report(@flags))
-  claim if succeeds { @is_reported_by(result.report(@flags)) }
-  claim if fails fault { @is_stopped_by(fault, program, start.limit) }
-  claim if old @flags.saturated and not can_clear_saturation(program) { @flags.saturated }
-  claim if @flags.saturated { old @flags.saturated or a_lane_was_clamped() }
-  claim if a_lane_was_clamped() and not can_clear_saturation(program) { @flags.saturated }
-  claim if succeeds { result.limit == start.limit }
-  claim if succeeds and result.position < program.instructions.size {
-    max_waits is some(waits) and result.instructions >= start.instructions + waits
-  }
-
-  claim terminates
-
-  limit = start.limit
-  var position = start.position, cycles_left = start.cycles_left, instructions = start.instructions
-  var waits_left = max_waits
-  var pauses = [Pause {}; level_count]
+  var position: Size = 0, cycles_left = limit, instructions = 0
+  var pauses = [Pause {}; level_count], replanner = Replanner.new()
+  var work_saved = 0, passes_to_sample = replan.passes_to_next_sample(0)
+  var previous = -1  // The position of the instruction before this one, if that was run singly.
   while position < program.instructions.size {
     invariant total_cycles(@ran) == limit - cycles_left and @ran.size == instructions
-    invariant if max_waits is some(waits) {
-      waits_left is some(left) and instructions + left >= start.instructions + waits
-    } else {
-      waits_left is none
-    }
-
+    invariant every Replanner.plan(then, _) returned _ { then.work_spent <= instructions }
+    invariant 0 <= work_saved and replanner.work_spent <= instructions - work_saved
     decreases cycles_left
 
+    // A jump back means that a pass has just been run singly.
     instruction = program.instructions[position]
-    if instruction.plan is some(number)
-        and program.plans.get(number) is some(plan)
+    if instruction.may_start_plan and previous >= position {
+      passes_to_sample -= 1
+      if passes_to_sample == 0 {
+        passes_to_sample = replan.passes_to_next_sample(instructions)
+        replanner.sample(program, previous, @registers, instructions - work_saved)
+      }
+    }
+
+    if instruction.may_start_plan
+        and replanner.plan_at(program, position, instruction, @registers) is some(plan)
         and not pauses[plan.level].holds(position, cycles_left) {
       match @run_stretch(plan, cycles_left) {
         :ran(passes, next) => {
           cycles_left -= passes * plan.cost.cycles
           instructions += passes * plan.cost.instructions
-          position = next
+          work_saved += max(passes * plan.cost.instructions - stretch_work, 0)
+          (previous, position) = (-1, next)
           continue
         }
-        :wait(passes) => {
-          if waits_left is some(left) { waits_left = Size.of(left - 1) else break }
-          pauses[plan.level] = Pause {
-            start: position,
-            until: cycles_left - passes * plan.cost.cycles,
-          }
+        :wait(passes) => pauses[plan.level] = Pause {
+          start: position,
+          until: cycles_left - passes * plan.cost.cycles,
         }
       }
     }
 
-    position = {
+    next = {
       if instruction.cycles > cycles_left { fail FaultReason.out_of_cycles }
       @step(instruction, position + 1)
     } catch reason {
-      report = Progress { limit, cycles_left, instructions }.report(@flags)
+      report = Report { cycles: limit - cycles_left, instructions, flags: @flags }
       fail Fault { reason, position, report }
     }
 
     cycles_left -= instruction.cycles
     instructions += 1
+    (previous, position) = (position, next)
   }
 
-  Progress { position, limit, cycles_left, instructions }
+  Report { cycles: limit - cycles_left, instructions, flags: @flags }
 }
+
+// A short stretch takes about as long as this many instructions do singly.
+const stretch_work = 48
 
 // A plan that was of no use isn't tried again until only so many cycles are left, as each try takes
 // time. A pause is only needed while its loop runs, so the loops of one level can share one.
@@ -401,6 +370,11 @@ spec fn repeated(operations: [Operation], count: Int) -> [Operation] {
 }
 
 // These ask about the calls that have been made so far.
+
+spec fn has_gone_past(end: Size) -> Bool {
+  (any Core.step returned next { next >= end })
+    or any Core.run_stretch returned :ran(_, next) { next >= end }
+}
 
 spec fn a_lane_was_clamped() -> Bool { an_instruction_clamped() or a_batch_clamped() }
 

@@ -605,8 +605,15 @@ fn core_for_nested_loop(word_count: Size) -> Core {
   core
 }
 
+// It's run an instruction at a time, as there's nowhere that a plan may start.
+fn without_plans(program: Program) -> Program {
+  Program {
+    instructions: program.instructions.map(given => Instruction { ..given, may_start_plan: false }),
+  }
+}
+
 test "a long run is planned again, once it's known how long an inner loop is" {
-  passes = waits_before_replanning + 1000
+  passes = 11_000
   whole = passes * nested_pass_cycles
   max_cycles: Size? = each(none, whole, whole - 1, whole - 500 * nested_pass_cycles - 7)
   word_count = each(passes, passes - 300)
@@ -615,7 +622,7 @@ test "a long run is planned again, once it's known how long an inner loop is" {
   fast.set(:r1, u64(8 * passes))
   var slow = copy fast
   ending = fast.ending(nested_loop(), max_cycles)
-  expect ending == slow.ending(Program { instructions: nested_loop().instructions }, max_cycles)
+  expect ending == slow.ending(without_plans(nested_loop()), max_cycles)
   expect fast.registers == slow.registers and fast.memory == slow.memory
   expect fast.workspace is not none  // Only a batch needs one.
 
@@ -630,26 +637,89 @@ test "a long run is planned again, once it's known how long an inner loop is" {
   }
 }
 
-test "a long program is planned again too, but only in a longer run" {
-  program = nested_loop(padding: 10_000)
-  (passes, is_planned_again) = each((11_000, false), (60_000, true))
+test "a loop is planned again just as soon in a long program, but not in a short run" {
+  padding = each(0, 10_000)
+  (passes, is_planned_again) = each((200, false), (1000, true), (60_000, true))
   var core = core_for_nested_loop(passes)
-  expect core.run(program).cycles == passes * nested_pass_cycles + 10_000
+  expect core.run(nested_loop(padding)).cycles == passes * nested_pass_cycles + padding
   expect (core.workspace is not none) == is_planned_again
 }
 
 test "a limit stops a run on the exact cycle, even as it's being planned again" {
-  program = nested_loop()
-  start = core_for_nested_loop(waits_before_replanning + 1000)
-  var probe = copy start
-  unlimited = Progress { limit: 1 << 40, cycles_left: 1 << 40 }
-  paused = probe.advance(program, unlimited, waits_before_replanning)
-  expect paused.position < program.instructions.size
+  (program, start) = (nested_loop(), core_for_nested_loop(1000))
+  first_with_batch = List.filled_by(1000, passes => passes).partition_point(passes => {
+    var probe = copy start
+    _ = probe.ending(program, passes * nested_pass_cycles)
+    probe.workspace is none
+  })
 
-  max_cycles = paused.report(probe.flags).cycles + each(-1, 0, 1, 8 * nested_pass_cycles + 30)
-  var fast = copy start, slow = copy start
-  expect fast.ending(program, max_cycles)
-    == slow.ending(Program { instructions: program.instructions }, max_cycles)
+  expect 0 < first_with_batch < 1000
+  for beyond in -nested_pass_cycles - 1..=8 * nested_pass_cycles + 30 {
+    max_cycles = first_with_batch * nested_pass_cycles + beyond
+    var fast = copy start, slow = copy start
+    expect fast.ending(program, max_cycles) == slow.ending(without_plans(program), max_cycles)
+    expect fast.registers == slow.registers and fast.memory == slow.memory
+  }
+}
+
+// Where a loop tests whether to go round again.
+type Testing = at_bottom | at_top | before_load
+
+// Doubles each word up to the address in r1, as many times as r2 says.
+fn write_doubling(edit code: Builder, name: Str, testing: Testing, again: Condition) {
+  code.set(:r0, 0)
+  if testing == :before_load { code.load(:r4, :r0) }
+  code.label(name)
+  if testing == :at_top { write_exit(edit code, name) }
+  if testing != :before_load { code.load(:r4, :r0) }
+  code.move(:r3, :r2)
+  code.label("{name}, inner")
+  code.add(:u16x4, :r4, :r4, :r4, :saturate)
+  code.add_constant(:r3, :r3, -1)
+  code.compare_words(:r3, :r15)
+  code.jump_if(again, "{name}, inner")
+  code.store(:r4, :r0)
+  code.add_constant(:r0, :r0, 8)
+  if testing != :at_top { write_exit(edit code, name) }
+  if testing == :before_load { code.load(:r4, :r0) }
+  code.jump(name)
+  code.label("{name}, done")
+}
+
+fn write_exit(edit code: Builder, name: Str) {
+  code.compare_words(:r0, :r1)
+  code.jump_if(:at_least, "{name}, done")
+}
+
+// With :not_equal, the builder's guess goes round for ever, so there's no plan to find wanting.
+test "a loop of any shape is planned again" {
+  var code = Builder.new(), core = core_for_nested_loop(2000)
+  write_doubling(edit code, "loop", each(Testing.all), each(Condition.greater, :not_equal))
+  _ = core.run(code.build())
+  expect core.workspace is not none
+}
+
+// The inner count changes from one loop to the next, and again each time that they're all repeated.
+test "planning loops again changes nothing that a run leaves" (seed: u64) {
+  var rng = random.new(seed), code = Builder.new()
+  code.label("start")
+  for number in 0..1 + rng.below(3) {
+    again: Condition = if rng.chance(0.5) { :greater } else { :not_equal }
+    write_doubling(edit code, "loop {number}", Testing.all[rng.below(3)], again)
+    code.add_constant(:r2, :r2, rng.below(2))
+  }
+
+  code.add_constant(:r6, :r6, -1)
+  code.compare_words(:r6, :r15)
+  code.jump_if(:greater, "start")
+
+  (program, word_count) = (code.build(), 1 + rng.below(1500))
+  var fast = core_for_nested_loop(word_count)
+  fast.set(:r6, u64(1 + 1500 / word_count))
+  if rng.chance(0.2) { fast.set(:r1, u64(8 * word_count + 8)) }
+  var slow = copy fast
+  max_cycles = rng.below(200_000)
+  expect fast.ending(program, max_cycles) == slow.ending(without_plans(program), max_cycles)
   expect fast.registers == slow.registers and fast.memory == slow.memory
 }
 

@@ -139,12 +139,14 @@ internal fn c_of(operation: Operation) -> Register? {
 
 // An operation ignores the registers that it doesn't need. The cycles are stored so that the core
 // doesn't have to look them up. An instruction that starts a planned loop has that plan's number.
+// The core only looks for a plan, whether built or newer, where one may start.
 internal data Instruction {
   operation: Operation,
   target: Register,
   a: Register,
   b: Register,
   cycles: Cost,
+  may_start_plan: Bool = false,
   plan: u32? = none,
 } where cycles == cycles_of(operation)
 

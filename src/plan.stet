@@ -79,6 +79,19 @@ internal type Plan {
   claim every step in @setup { step.suits(group_size) and step.is_among(@transfers) }
   claim every step in @steps { step.suits(@width) and step.is_among(@transfers) }
 
+// Plans the first of a loop's routes that can be planned.
+internal fn Plan.best_of(routes: [Route]) -> Plan? {
+  claim if result is some(plan) {
+    any route in routes { plan.route == route }
+  }
+
+  for route in routes {
+    if Plan.of(route) is some(plan) { return plan }
+  }
+
+  none
+}
+
 // Returns none if the passes can't be run side by side.
 internal fn Plan.of(route: Route) -> Plan? {
   claim if result is some(plan) { plan.route == route }

@@ -7,7 +7,7 @@ import ./program { Program }
 test "every step that's planned passes its check" (seed: u64) {
   var rng = random.new(seed)
   sample = loops.any_loop(edit rng)
-  route.each_loop(sample.code, sample.registers, routes => {
+  route.each_loop(sample.code, sample.registers, (_, routes) => {
     for route in routes {
       trace = Trace.of(route) else continue
       totals = total.totals_of(trace) else continue

@@ -1,14 +1,14 @@
 // A finished program, with a plan for each loop whose passes can be run side by side.
 import ./instruction { Instruction }
 import ./plan { Plan }
-import ./route { HopCount }
+import ./route
 
 // A finished program, which can be run any number of times, on any core.
 pub type Program {
   internal instructions: List<Instruction>,
   internal plans: List<Plan> = [],
-  // A measure of the work that it would take to plan it again.
-  internal most_hops: HopCount = 0,
+  // The choices of the route that was guessed for each loop, listed by the jump that closes it.
+  internal choices: Map<Size, List<Bool>> = Map(),
 }
 
 // The registers are a guess at the program's inputs, which only affects its speed.
@@ -21,18 +21,29 @@ internal fn Program.planned(instructions: [Instruction], registers: [u64; 16]) -
   }
 
   var marked = instructions.map(instruction => Instruction { ..instruction, plan: none })
-  var plans = List<Plan>()
-  route.each_loop(instructions, registers, routes => {
-    for route in routes {
-      plan = Plan.of(route) else continue
-      if edit marked.get(plan.start) is some(first) and first.plan is none {
-        first.plan = u32.of(plans.size)
-        plans.push(plan)
-      }
+  for position, instruction in instructions {
+    // A route starts at the top of its loop, or else just after a jump that could leave it.
+    :jump(condition, destination) = instruction.operation else continue
+    if destination <= position { marked[destination].may_start_plan = true }
+    if condition != :always and edit marked.get(position + 1) is some(next) {
+      next.may_start_plan = true
+    }
+  }
 
-      break
+  var plans = List<Plan>(), choices = Map<Size, List<Bool>>()
+  route.each_loop(instructions, registers, (bottom, routes) => {
+    choices[bottom] = route.choices_of(routes)
+    if Plan.best_of(routes) is some(plan)
+        and edit marked.get(plan.start) is some(first)
+        and first.plan is none {
+      first.plan = u32.of(plans.size)
+      plans.push(plan)
     }
   })
 
-  Program { instructions: marked, plans, most_hops: route.most_hops(instructions) }
+  Program { instructions: marked, plans, choices }
+}
+
+internal inline fn Program.plan_at(self, first: Instruction) -> read Plan? {
+  @plans.get(try first.plan)
 }

@@ -9,13 +9,10 @@ import ./progression { Orders }
 // planned just when it would be with single loads and stores.
 internal const max_hops = 512
 
-// There's room for that many hops at every instruction of any program.
-internal type HopCount = i128 where 0 <= it <= (max_hops + 1) << 56
-
 internal data Hop { position: Size, instruction: Instruction, jumps: Bool }
 
 // One pass of a loop. Its last hop is a jump, which leads to the first hop or else to the exit.
-internal data Route { hops: List<Hop>, exit: Size }
+internal data Route { hops: List<Hop>, exit: Size } where hops.size <= max_hops
 
 internal spec fn Route.operations(self) -> [Operation] {
   @hops.map(hop => hop.instruction.operation)
@@ -57,16 +54,16 @@ internal table orders_of(condition: Condition) -> Orders? {
   :saturated or :not_saturated => none
 }
 
-// Visits the routes for each loop that a run could reach, best first. The registers are a guess at
-// the program's inputs.
+// Visits the bottom and the routes of each loop that a run could reach. The registers are a guess
+// at the program's inputs.
 internal inline fn each_loop(
   instructions: [Instruction],
   registers: [u64; 16],
-  visit: fn([Route]),
+  visit: fn(Size, [Route]),
 ) {
   for (bottom, guess) in bottoms_of(instructions, registers) {
     routes = routes_at(instructions, bottom, guess)
-    if not routes.is_empty() { visit(routes) }
+    if not routes.is_empty() { visit(bottom, routes) }
   }
 }
 
@@ -113,23 +110,15 @@ internal fn routes_at(
   routes_of(walk(instructions, top, bottom, edit guess) else first, top, bottom + 1)
 }
 
-// The most hops that the best routes of all the loops can have between them, for any registers. The
-// loops that have no other in them share no instruction, and are walked straight through.
-internal fn most_hops(instructions: [Instruction]) -> HopCount {
-  var outer_loops: Size = 0, latest_bottom = -1
-  for position, instruction in instructions {
-    if instruction.operation is :jump(_, top) and top <= position {
-      if top <= latest_bottom { outer_loops += 1 }
-      latest_bottom = position
-    }
-  }
-
-  i128(instructions.size) + i128(outer_loops) * max_hops
+// Which way the best of a loop's routes goes at each hop. That's enough to tell it from any other.
+internal fn choices_of(routes: [Route]) -> List<Bool> {
+  routes.first()?.hops.map(hop => hop.jumps) else []
 }
 
 // A loop that tests at its top is best cut after that test, since its last pass is then a whole
 // one.
 fn routes_of(hops: [Hop], top: Size, end: Size) -> List<Route> {
+  require hops.size <= max_hops
   claim every instructions: List<Instruction> {
     if Route { hops, exit: end }.is_loop_of(instructions) and keeps_to(hops, top, end) {
       every route in result { route.is_loop_of(instructions) }
@@ -157,7 +146,9 @@ fn walk(instructions: [Instruction], top: Size, bottom: Size, edit guess: Guess)
   proved require top <= bottom,
     instructions.get(bottom)?.operation is some(:jump(_, to)) and to == top
   claim if result is some(hops) {
-    Route { hops, exit: bottom + 1 }.is_loop_of(instructions) and keeps_to(hops, top, bottom + 1)
+    hops.size <= max_hops
+      and Route { hops, exit: bottom + 1 }.is_loop_of(instructions)
+      and keeps_to(hops, top, bottom + 1)
   }
 
   var hops = List<Hop>(), position = top, length = 0

@@ -3,7 +3,7 @@ import ./builder { Builder }
 // The positions on each route, and then its exit.
 fn positions_of(code: Builder) -> List<List<Size>> {
   var found = List<List<Size>>()
-  each_loop(code.build().instructions, [0; 16], routes => {
+  each_loop(code.build().instructions, [0; 16], (_, routes) => {
     for route in routes {
       found.push(route.hops.map(hop => hop.position) + [route.exit])
     }
@@ -75,30 +75,4 @@ test "a loop that no run can reach has no route" {
   code.jump_if(:less, "top")
   code.label("end")
   expect positions_of(code).is_empty()
-}
-
-type Piece = count_down | restart | jump(Condition, u8)
-
-test "no registers make a program's routes longer than most_hops says" (
-  pieces: List<Piece>,
-  rounds: u8,
-) {
-  var code = Builder.new()
-  for number, piece in pieces {
-    code.label("{number}")
-    match piece {
-      :count_down => code.add_constant(:r0, :r0, -1)
-      :restart => code.move(:r0, :r1)
-      :jump(condition, pick) => {
-        code.compare_words(:r0, :r2)
-        code.jump_if(condition, "{Int(pick) % pieces.size}")
-      }
-    }
-  }
-
-  var registers = [u64(0); 16], hops = 0
-  (registers[0], registers[1]) = (rounds, rounds)
-  program = code.build()
-  each_loop(program.instructions, registers, routes => { hops += routes[0].hops.size })
-  expect hops <= program.most_hops
 }

@@ -8,7 +8,10 @@ fn trace_of(write_body: fn(edit Builder)) -> Trace? {
   code.add_constant(:r0, :r0, 8)
   code.compare_words(:r0, :r1)
   code.jump_if(:less, "top")
-  route.each_loop(code.build().instructions, [0; 16], routes => { traced = Trace.of(routes[0]) })
+  route.each_loop(code.build().instructions, [0; 16], (_, routes) => {
+    traced = Trace.of(routes[0])
+  })
+
   traced
 }
 
