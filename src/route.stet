@@ -61,16 +61,21 @@ internal inline fn each_loop(
   registers: [u64; 16],
   visit: fn(Size, [Route]),
 ) {
-  for (bottom, guess) in bottoms_of(instructions, registers) {
-    routes = routes_at(instructions, bottom, guess)
+  found = loops_of(instructions, registers)
+  last_bottoms = Map.of(found, it => (it.top, it.bottom))
+  for Loop { top, bottom, guess } in found {
+    routes = routes_at(instructions, bottom, guess, yields_top: last_bottoms.get(top) != bottom)
     if not routes.is_empty() { visit(bottom, routes) }
   }
 }
 
-// Finds each jump that closes a loop, with a guess at the registers there. A guess follows the
+// The guess is of the registers at the bottom.
+data Loop { top: Size, bottom: Size, guess: [u64; 16] }
+
+// Lists the loops by their bottoms. A guess follows the
 // shortest way from the start, so that the routines which a run can jump over don't mislead it.
-fn bottoms_of(instructions: [Instruction], registers: [u64; 16]) -> List<(Size, [u64; 16])> {
-  var bottoms = List<(Size, [u64; 16])>(), is_seen = List.filled(instructions.size, false)
+fn loops_of(instructions: [Instruction], registers: [u64; 16]) -> List<Loop> {
+  var found = List<Loop>(), is_seen = List.filled(instructions.size, false)
   var ways = Deque<(Size, Guess)>()
   ways.push_back((0, Guess { registers }))
   while ways.pop_front() is some((position, before)) {
@@ -82,7 +87,10 @@ fn bottoms_of(instructions: [Instruction], registers: [u64; 16]) -> List<(Size, 
     var guess = before
     guess.follow(instruction)
     if instruction.operation is :jump(condition, destination) {
-      if destination <= position { bottoms.push((position, guess.registers)) }
+      if destination <= position {
+        found.push(Loop { top: destination, bottom: position, guess: guess.registers })
+      }
+
       ways.push_back((destination, guess))
       if condition == :always { continue }
     }
@@ -90,7 +98,7 @@ fn bottoms_of(instructions: [Instruction], registers: [u64; 16]) -> List<(Size, 
     ways.push_back((position + 1, guess))
   }
 
-  bottoms.sorted_by(bottom => bottom.0)
+  found.sorted_by(it => it.bottom)
 }
 
 // The routes for the loop that ends at the bottom, best first, if it goes round from those
@@ -99,6 +107,7 @@ internal fn routes_at(
   instructions: [Instruction],
   bottom: Size,
   registers: [u64; 16],
+  yields_top: Bool = false,
 ) -> List<Route> {
   claim every route in result { route.is_loop_of(instructions) }
 
@@ -107,7 +116,7 @@ internal fn routes_at(
 
   var guess = Guess { registers }
   first = walk(instructions, top, bottom, edit guess) else return []
-  routes_of(walk(instructions, top, bottom, edit guess) else first, top, bottom + 1)
+  routes_of(walk(instructions, top, bottom, edit guess) else first, top, bottom + 1, yields_top)
 }
 
 // Which way the best of a loop's routes goes at each hop. That's enough to tell it from any other.
@@ -116,8 +125,8 @@ internal fn choices_of(routes: [Route]) -> List<Bool> {
 }
 
 // A loop that tests at its top is best cut after that test, since its last pass is then a whole
-// one.
-fn routes_of(hops: [Hop], top: Size, end: Size) -> List<Route> {
+// one. So is a loop that should leave its top to a later one, which a run may take instead.
+fn routes_of(hops: [Hop], top: Size, end: Size, yields_top: Bool) -> List<Route> {
   require hops.size <= max_hops
   claim every instructions: List<Instruction> {
     if Route { hops, exit: end }.is_loop_of(instructions) and keeps_to(hops, top, end) {
@@ -130,7 +139,7 @@ fn routes_of(hops: [Hop], top: Size, end: Size) -> List<Route> {
     hop = hops[i]
     :jump(condition, destination) = hop.instruction.operation else continue
     if condition == :always { continue }
-    if hop.position == end - 1 { break }
+    if hop.position == end - 1 and not yields_top { break }
     if not top <= destination < end {
       var cut = Route { hops, exit: destination }
       cut.hops.rotate_left(i + 1)

@@ -67,6 +67,16 @@ test "a route leaves out what only the first pass does" {
   expect positions_of(code) == [[0, 1, 3, 4, 5]]
 }
 
+test "a loop that can be jumped over leaves its top to the later one that shares it" {
+  var code = Builder.new()
+  code.label("top")
+  code.jump_if(:equal, "other")
+  code.jump_if(:less, "top")
+  code.label("other")
+  code.jump_if(:less, "top")
+  expect positions_of(code) == [[1, 0, 2], [0, 1, 2], [0, 2, 3]]
+}
+
 test "a loop that no run can reach has no route" {
   var code = Builder.new()
   code.jump("end")
