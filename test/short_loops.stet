@@ -1,0 +1,80 @@
+// Times loops with many loads and stores against the same loops with a needless clearing of the
+// saturation flag, which keeps them out of batches.
+import eightlanes { Builder, Core, Program, Register }
+import ./timing { Trial }
+
+data Mismatch { name: Text }
+
+// An inner loop that's entered some number of times, for some passes at a time. Its transfers take
+// turns among some registers, which start a gap apart and each move by the stride in a pass.
+data Shape {
+  transfers: List<Transfer> = List.filled(64, :store_pair),
+  register_count: Int = 11,
+  gap: Int = 4096,
+  stride: Int = 128,
+  passes: Int = 8,
+  entries: Int = 2000,
+}
+
+type Transfer = store_pair | store
+
+fn main() {
+  check("64 pairs", Shape {}, 50_000)
+  check("128 stores", Shape { transfers: List.filled(128, :store) }, 50_000)
+  check("16 pairs", Shape { transfers: List.filled(16, :store_pair) }, 50_000)
+
+  var core = Core.new(List.filled(50_000, u8(0)))
+  report = core.run(Shape {}.program(clears_flag: false))
+  if report.instructions != 1_278_001 or report.cycles != 3_326_001 {
+    fail Mismatch { name: "the cost of 64 pairs" }
+  }
+}
+
+fn check(name: Str, shape: Shape, memory_size: Size) {
+  (cleared, plain) = (shape.program(clears_flag: true), shape.program(clears_flag: false))
+  if memory_after(cleared, memory_size) != memory_after(plain, memory_size) {
+    fail Mismatch { name }
+  }
+
+  timing.expect_about_as_fast(
+    name,
+    memory_size,
+    Trial { program: cleared, registers: [] },
+    Trial { program: plain, registers: [] },
+  )
+}
+
+fn memory_after(program: Program, size: Size) -> List<u8> {
+  var core = Core.new(List.filled(size, u8(0)))
+  core.set(:r14, 0x0102_0304_0506_0708)
+  core.set(:r11, 0x1112_1314_1516_1718)
+  _ = core.run(program)
+  core.memory
+}
+
+fn Shape.program(self, clears_flag: Bool) -> Program {
+  bases = Register.all[..@register_count]
+  var code = Builder.new()
+  code.set(:r13, u64(@entries))
+  code.label("outer")
+  code.set(:r12, u64(@passes))
+  for number, base in bases { code.set(base, u64(@gap * number)) }
+  code.label("inner")
+  if clears_flag { code.clear_saturation() }
+  for i, transfer in @transfers {
+    (base, turn) = (bases[i % bases.size], i / bases.size)
+    match transfer {
+      :store_pair => code.store_pair(:r14, :r11, base, 16 * turn)
+      :store => code.store(:r14, base, 8 * turn)
+    }
+  }
+
+  for base in bases { code.add_constant(base, base, @stride) }
+  for (counter, top) in [(Register.r12, "inner"), (Register.r13, "outer")] {
+    code.add_constant(counter, counter, -1)
+    code.compare_words(counter, :r15)
+    code.jump_if(:greater, top)
+  }
+
+  code.build()
+}
