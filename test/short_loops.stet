@@ -1,6 +1,7 @@
 // Times loops with many loads and stores against the same loops with a needless clearing of the
 // saturation flag, which keeps them out of batches.
 import eightlanes { Builder, Core, Program, Register }
+import random
 import ./timing { Trial }
 
 data Mismatch { name: Text }
@@ -16,9 +17,11 @@ data Shape {
   entries: Int = 2000,
 }
 
-type Transfer = store_pair | store
+type Transfer = store_pair | store | load_pair | load
 
 fn main() {
+  for seed in 0..300 { check_drawn(u64(seed)) }
+
   check("64 pairs", Shape {}, 50_000)
   check("128 stores", Shape { transfers: List.filled(128, :store) }, 50_000)
   check("16 pairs", Shape { transfers: List.filled(16, :store_pair) }, 50_000)
@@ -28,6 +31,24 @@ fn main() {
   if report.instructions != 1_278_001 or report.cycles != 3_326_001 {
     fail Mismatch { name: "the cost of 64 pairs" }
   }
+}
+
+// The registers may keep apart, take turns within a stride, or run into each other's bytes.
+fn check_drawn(seed: u64) {
+  var rng = random.new(seed)
+  kinds = Transfer.all[..1 + rng.below(4)]
+  transfers = List.filled_by(1 + rng.below(64), _ => kinds[rng.below(kinds.size)])
+  register_count = 1 + rng.below(11)
+  passes = 8 + rng.below(2 << rng.below(11))
+  size = 16 * transfers.size.ceil_div(register_count)
+  stride = [size, 2 * size, register_count * size, 1024, 2048, 3840, 4096][rng.below(7)]
+  gap = [stride * passes + 1088, stride * (8 + rng.below(passes)), size][rng.below(3)]
+  entries = 50_000.ceil_div(passes * transfers.size)
+  check(
+    "seed {seed}",
+    Shape { transfers, register_count, gap, stride, passes, entries },
+    gap * register_count + stride * passes + size,
+  )
 }
 
 fn check(name: Str, shape: Shape, memory_size: Size) {
@@ -54,6 +75,7 @@ fn memory_after(program: Program, size: Size) -> List<u8> {
 
 fn Shape.program(self, clears_flag: Bool) -> Program {
   bases = Register.all[..@register_count]
+  width = if @transfers.any(transfer => transfer is :store_pair | :load_pair) { 16 } else { 8 }
   var code = Builder.new()
   code.set(:r13, u64(@entries))
   code.label("outer")
@@ -64,8 +86,10 @@ fn Shape.program(self, clears_flag: Bool) -> Program {
   for i, transfer in @transfers {
     (base, turn) = (bases[i % bases.size], i / bases.size)
     match transfer {
-      :store_pair => code.store_pair(:r14, :r11, base, 16 * turn)
-      :store => code.store(:r14, base, 8 * turn)
+      :store_pair => code.store_pair(:r14, :r11, base, width * turn)
+      :store => code.store(:r14, base, width * turn)
+      :load_pair => code.load_pair(:r14, :r11, base, width * turn)
+      :load => code.load(:r14, base, width * turn)
     }
   }
 
