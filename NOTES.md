@@ -37,3 +37,4 @@
 - A fault doesn't undo the instructions before it, and the next run starts again at the first instruction.
 - If an instruction would both pass the cycle limit and reach outside memory, the fault is the limit's.
 - A crossfade with a negative distance works down from the end. If one of its pixels is outside memory, it faults before it has changed any.
+- However few passes it gets at a time, a loop takes at most about twice as long as it would if it were never batched.

@@ -16,7 +16,6 @@ import ./rearrange
 import ./replan { Replanner }
 import ./resize
 import ./route
-import ./rows { group_size }
 import ./scale
 import ./shift
 import ./stretch { Workspace }
@@ -162,7 +161,7 @@ inline fn Pause.holds(self, position: Size, cycles_left: Int) -> Bool {
   @start == position and cycles_left > @until
 }
 
-const longest_pause = 64
+const usual_pause = 64
 
 // Either some passes were run, and led to a position, or it's no use trying for some passes.
 type Attempt = ran(Passes, Size) | wait(Passes)
@@ -190,15 +189,18 @@ simd fn Core.run_stretch(edit self, plan: Plan, cycles_left: Int) -> Attempt {
         == if plan.last_test.is_passed(old @registers, passes) { plan.start } else { plan.exit }
   }
 
-  forecast = stretch.forecast(plan, @registers) else return :wait(longest_pause)
-  if forecast.whole < group_size { return :wait(forecast.whole) }
+  forecast = stretch.forecast(plan, @registers) else return :wait(usual_pause)
+  if forecast.whole < plan.shortest_stretch { return :wait(forecast.whole) }
 
   can_pay = forecast.whole * plan.cost.cycles <= cycles_left
   affordable = if can_pay { forecast.whole } else { cycles_left / plan.cost.cycles }
   if @workspace is none { @workspace = Workspace.new() }
   edit workspace = @workspace else never
   allowed = workspace.prepare(plan, @registers, @memory.size, affordable)
-  if allowed == 0 { return :wait(min(forecast.whole, longest_pause)) }
+  if allowed == 0 {
+    // Finding that out may have taken as long as the shortest stretch would singly.
+    return :wait(min(forecast.whole, max(usual_pause, 4 * plan.shortest_stretch)))
+  }
 
   outcome = workspace.run(plan, edit @registers, edit @memory, allowed)
   count = outcome.passes

@@ -8,6 +8,7 @@ import ./plain
 import ./plan { PartSize }
 import ./rearrange { Half }
 import ./resize { Narrowing }
+import ./rows { group_size }
 import ./samples
 import ./shift { ShiftCount }
 
@@ -378,8 +379,10 @@ fn expect_same_as_unplanned(sample: Sample, edit rng: Rng) {
   guess = if rng.chance(0.5) { sample.registers } else { [0; 16] }
   var planned = Program.planned(sample.code, guess)
   if rng.chance(0.5) {
-    // Even a short loop is then split into parts, as if for threads.
-    for edit plan in planned.plans { plan.shortest_part = group_size }
+    // Even a short loop is then batched, and split into parts as if for threads.
+    for edit plan in planned.plans {
+      (plan.shortest_stretch, plan.shortest_part) = (group_size, group_size)
+    }
   }
 
   unplanned = Program { instructions: sample.code }
@@ -552,6 +555,7 @@ test "many of the generated loops do run in batches" {
   expect batched > 300
 }
 
+// These have few transfers. With many, pairs are quick enough singly to need a longer stretch.
 test "a loop with pairs runs in batches just when it would with single loads and stores" {
   var rng = random.new(1), batched_with_pairs = 0
   for _ in 0..1500 {
@@ -742,6 +746,26 @@ test "a pause in one loop's plan doesn't hold back another's, however many lie b
   core.set(:r1, 7)  // That's too few passes for a batch.
   _ = core.run(code.build())
   expect core.workspace is not none
+}
+
+test "a loop with many stores is batched once it has the passes or the arithmetic to gain" {
+  (passes, products, gains) = each((8, 0, false), (32, 0, false), (200, 0, true), (8, 4, true))
+  var code = Builder.new(), core = Core.new(List.filled(11 * 16_000, u8(7)))
+  bases = Register.all[..11]
+  for number, base in bases { core.set(base, u64(16_000 * number)) }
+  code.label("top")
+  for i in 0..64 {
+    code.load(:r14, bases[i % 11], 8 * (i / 11))
+    for _ in 0..products { code.multiply_scaled(:i16x4, :r14, :r14, :r11, 3) }
+    code.store(:r14, bases[i % 11], 8 * (i / 11))
+  }
+
+  for base in bases { code.add_constant(base, base, 48) }
+  code.compare_words(:r0, :r12)
+  code.jump_if(:less, "top")
+  core.set(:r12, u64(48 * passes))
+  _ = core.run(code.build())
+  expect (core.workspace is not none) == gains
 }
 
 // Runs a loop that loads each word into r2, with its passes split into parts of some size.

@@ -4,6 +4,7 @@ part proofs/plan
 import ./batch { Action, Step }
 import ./formula { Formula }
 import ./instruction { Operation, Register, is_pair, total_cycles }
+import ./payoff
 import ./progression { Passes, Stream, never_clash, none_clash }
 import ./route { Route, max_hops }
 import ./rows { Operands, Place, Row, RowStart, Width, group_size }
@@ -64,6 +65,7 @@ internal type Plan {
   internal readonly transfers: List<Transfer>,
   internal readonly hazards: List<Hazard>,
   internal readonly width: Width,
+  internal shortest_stretch: PartSize,
   internal shortest_part: PartSize,
   internal givens: List<Given> = [],
   internal readonly setup: List<Step> = [],
@@ -103,6 +105,8 @@ internal fn Plan.of(route: Route) -> Plan? {
   last_test = try tests.pop()
   cost = try cost_of(route)
   pair_count = route.hops.count(hop => is_pair(hop.instruction.operation))
+  hazards = try hazards_of(trace.transfers, layout.width)
+  fewest = payoff.fewest_passes(route, trace.transfers.size, hazards.size)
   var plan = Plan {
     start: try route.hops.first()?.position,
     exit: route.exit,
@@ -112,8 +116,9 @@ internal fn Plan.of(route: Route) -> Plan? {
     tests,
     last_test,
     transfers: trace.transfers,
-    hazards: try hazards_of(trace.transfers, layout.width),
+    hazards,
     width: layout.width,
+    shortest_stretch: try PartSize.of(fewest),
     shortest_part: max(part_instructions / (cost.instructions + pair_count), group_size),
   }
 

@@ -56,7 +56,8 @@ spec fn Forecast.is_that_of(self, test: Test, registers: [u64; 16]) -> Bool {
         and not test.allowed.has(@left.at(@repeating), @right.at(@repeating))))
 }
 
-// Sets up the plan's streams, and returns how many of those passes can safely be run in batches.
+// Sets up the plan's streams, and returns how many of those passes can safely be run in batches. It
+// returns 0 as soon as they're too few to be worth it.
 internal inline fn Workspace.prepare(
   edit self,
   plan: Plan,
@@ -90,14 +91,13 @@ internal inline fn Workspace.prepare(
       )
     }
 
+    if count < plan.shortest_stretch { return 0 }
     count = independent_passes(streams[hazard.earlier], streams[hazard.later], count, plan.width)
-    if count == 0 { break }
   }
 
-  proof if count > 0 {
-    plan.hazards_suffice(streams[..plan.transfers.size], registers, count)
-  }
+  if count < plan.shortest_stretch { return 0 }
 
+  proof plan.hazards_suffice(streams[..plan.transfers.size], registers, count)
   count - count % group_size
 }
 
