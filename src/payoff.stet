@@ -1,6 +1,7 @@
 // Estimates whether a stretch of a loop is worth running in batches. A wrong estimate only costs
 // time. The unit of work is the host's time for one simple instruction, run singly.
 import ./instruction { Operation }
+import ./progression { Stream }
 import ./route { Route }
 import ./rows { group_size }
 
@@ -9,14 +10,28 @@ const transfer_work = 6
 const hazard_work = 2
 
 // The work of running one pass singly.
-internal fn pass_work(route: Route) -> Size {
+internal fn work_of_pass(route: Route) -> Size {
   route.hops.sum(hop => Int(work_of(hop.instruction.operation)))
 }
 
 // With fewer passes than this, getting a stretch ready would take longer than running it singly.
-internal fn fewest_passes(route: Route, transfer_count: Size, hazard_count: Size) -> Int {
+internal fn fewest_passes(pass_work: Size, transfer_count: Size, hazard_count: Size) -> Int {
   setup_work = transfer_work * transfer_count + hazard_work * hazard_count
-  max(setup_work.ceil_div(max(pass_work(route), 1)), group_size).round_up(group_size)
+  max(setup_work.ceil_div(max(pass_work, 1)), group_size).round_up(group_size)
+}
+
+// A batch's stores compete for a few lines of the host's cache if their stride is a multiple of a
+// large power of two. This is the work that a batch loses to that, in each pass.
+internal inline fn crowding_work(stream: Stream) -> u8 {
+  stride = stream.addresses.stride
+  if not stream.is_store or stride == 0 or stride % 1024 != 0 { return 0 }
+  if stride % 4096 == 0 { 6 } else if stride % 2048 == 0 { 2 } else { 1 }
+}
+
+// The most that a batch can lose that way, and still gain. A loop with no hazards keeps its stores
+// together, so they crowd each other less, and it can be shared among threads.
+internal fn most_crowding(pass_work: Size, hazard_count: Size) -> Int {
+  if hazard_count == 0 { 2 * pass_work } else { pass_work }
 }
 
 table work_of(operation: Operation) -> u8 {

@@ -65,6 +65,7 @@ internal type Plan {
   internal readonly transfers: List<Transfer>,
   internal readonly hazards: List<Hazard>,
   internal readonly width: Width,
+  internal most_crowding: Int,
   internal shortest_stretch: PartSize,
   internal shortest_part: PartSize,
   internal givens: List<Given> = [],
@@ -106,7 +107,8 @@ internal fn Plan.of(route: Route) -> Plan? {
   cost = try cost_of(route)
   pair_count = route.hops.count(hop => is_pair(hop.instruction.operation))
   hazards = try hazards_of(trace.transfers, layout.width)
-  fewest = payoff.fewest_passes(route, trace.transfers.size, hazards.size)
+  pass_work = payoff.work_of_pass(route)
+  fewest = payoff.fewest_passes(pass_work, trace.transfers.size, hazards.size)
   var plan = Plan {
     start: try route.hops.first()?.position,
     exit: route.exit,
@@ -118,6 +120,7 @@ internal fn Plan.of(route: Route) -> Plan? {
     transfers: trace.transfers,
     hazards,
     width: layout.width,
+    most_crowding: payoff.most_crowding(pass_work, hazards.size),
     shortest_stretch: try PartSize.of(fewest),
     shortest_part: max(part_instructions / (cost.instructions + pair_count), group_size),
   }

@@ -2,6 +2,7 @@
 // route, stay inside memory and the cycle limit, and not depend on each other. The core does the
 // rest an instruction at a time, so it's always the one to meet a fault.
 import ./batch
+import ./payoff
 import ./plan { Plan }
 import ./progression {
   Passes, Progression, Stream, max_passes, never_clash, none_clash, only_stores_differ,
@@ -57,7 +58,7 @@ spec fn Forecast.is_that_of(self, test: Test, registers: [u64; 16]) -> Bool {
 }
 
 // Sets up the plan's streams, and returns how many of those passes can safely be run in batches. It
-// returns 0 as soon as they're too few to be worth it.
+// returns 0 as soon as it's clear that they'd be quicker singly.
 internal inline fn Workspace.prepare(
   edit self,
   plan: Plan,
@@ -69,7 +70,7 @@ internal inline fn Workspace.prepare(
   claim if result > 0 { @is_ready(plan, registers, memory_size, result) }
 
   edit streams = @streams.value
-  var count = passes
+  var count = passes, crowding = 0
   for number, transfer in plan.transfers {
     invariant every i in 0..number {
       plan.transfers[i].stream(registers) == streams[i]
@@ -79,7 +80,10 @@ internal inline fn Workspace.prepare(
     stream = transfer.stream(registers) else return 0
     count = stream.passes_inside(memory_size, count)
     streams[number] = stream
+    crowding += payoff.crowding_work(stream)
   }
+
+  if crowding > plan.most_crowding { return 0 }
 
   for done, hazard in plan.hazards {
     invariant every i in 0..done {
