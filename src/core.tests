@@ -703,6 +703,18 @@ test "a loop of any shape is planned again" {
   expect core.workspace is not none
 }
 
+test "a loop is planned by its run if another loop's plan starts in the same place" {
+  var code = Builder.new(), core = Core.new()
+  code.label("top")
+  code.add_constant(:r0, :r0, 1)
+  code.compare_words(:r2, :r3)
+  code.jump_if(:less, "top")  // This is never taken.
+  code.compare_words(:r0, :r1)
+  code.jump_if(:less, "top")
+  core.set(:r1, 5000)
+  expect core.run(code.build()).cycles == 25_000 and core.workspace is not none
+}
+
 // The inner count changes from one loop to the next, and again each time that they're all repeated.
 test "planning loops again changes nothing that a run leaves" (seed: u64) {
   var rng = random.new(seed), code = Builder.new()

@@ -32,13 +32,15 @@ internal fn Program.planned(instructions: [Instruction], registers: [u64; 16]) -
 
   var plans = List<Plan>(), choices = Map<Size, List<Bool>>()
   route.each_loop(instructions, registers, (bottom, routes) => {
-    choices[bottom] = route.choices_of(routes)
-    if Plan.best_of(routes) is some(plan)
-        and edit marked.get(plan.start) is some(first)
-        and first.plan is none {
+    if Plan.best_of(routes) is some(plan) and edit marked.get(plan.start) is some(first) {
+      // If another loop has its place, this one is left for a run to plan.
+      if first.plan is not none { return }
+
       first.plan = u32.of(plans.size)
       plans.push(plan)
     }
+
+    choices[bottom] = route.choices_of(routes)
   })
 
   Program { instructions: marked, plans, choices }

@@ -72,8 +72,8 @@ internal inline fn each_loop(
 // The guess is of the registers at the bottom.
 data Loop { top: Size, bottom: Size, guess: [u64; 16] }
 
-// Lists the loops by their bottoms. A guess follows the
-// shortest way from the start, so that the routines which a run can jump over don't mislead it.
+// Lists the loops by their bottoms. A guess follows the shortest way from the start, so that the
+// routines which a run can jump over don't mislead it.
 fn loops_of(instructions: [Instruction], registers: [u64; 16]) -> List<Loop> {
   var found = List<Loop>(), is_seen = List.filled(instructions.size, false)
   var ways = Deque<(Size, Guess)>()
@@ -119,7 +119,7 @@ internal fn routes_at(
   routes_of(walk(instructions, top, bottom, edit guess) else first, top, bottom + 1, yields_top)
 }
 
-// Which way the best of a loop's routes goes at each hop. That's enough to tell it from any other.
+// Which way the best of a loop's routes goes at each hop, by which to recognize it later.
 internal fn choices_of(routes: [Route]) -> List<Bool> {
   routes.first()?.hops.map(hop => hop.jumps) else []
 }
