@@ -1,5 +1,8 @@
 # Notes
 
+## Open questions
+- May a short run fall short of rule 13 where its inputs choose between two ways to a loop? `build` guesses along the shorter way, which may be the one that's never taken, and may set another count for an inner loop. The run then loses about 500 passes, or about the time of planning that loop, before it has its own plan. It can't plan at once, because of rule 14, so for now that's allowed.
+
 ## Rules that must always hold
 1. A carry or a borrow never crosses into a neighboring lane.
 2. Every packed operation gives exactly what working each lane separately would give.

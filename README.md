@@ -27,7 +27,8 @@ fn main() {
 ```
 
 demo/routines.stet has whole routines to copy, with loops:
-- `brighten`, `crossfade` and `amplify`.
+- `brighten` and `amplify`.
+- `crossfade` blends each pixel with the one at some distance from it, as that was before the run. The distance may be negative, as for the row above. That takes 6 more cycles, and as long on the host.
 - `compare_blocks` adds up the differences between two 16x16 blocks of 8-bit pixels, in 245 cycles. Each image has its own row length, which may be any number.
 - `filter` is a 16-tap filter over 16-bit samples, rounded and clamped. Its taps are in 32768ths, from -32768 to 32767, and it's exact for any of those, whatever they add up to. An output takes 29 cycles if the taps' absolute values add up to less than 65536, and otherwise 40.
 
@@ -88,7 +89,7 @@ A pair names its first register, its second and then its base, as in `code.load_
 A run fails with a `Fault` if it reaches outside memory, or would pass `max_cycles`. The fault gives the instruction's position, and a report on those that ran before it. `max_cycles` has to be from 0 to 2^56, and any other number panics in the caller. Without it, an endless loop isn't stopped.
 
 ## Speed
-`build` plans each loop. Where a loop's passes don't depend on each other, the core does each instruction for up to 128 passes at a time, and shares a long loop among the machine's threads. It's still masked word arithmetic, on several words at once. Memory, registers, flags, cycles and faults are just what one instruction at a time would give. Set `STET_CORES=1` to keep to one thread.
+`build` plans each loop. Where a loop's passes don't depend on each other, the core does each instruction for up to 128 passes at a time, and shares a long loop among the machine's threads. It may go up or down through memory. It's still masked word arithmetic, on several words at once. Memory, registers, flags, cycles and faults are just what one instruction at a time would give. Set `STET_CORES=1` to keep to one thread.
 
 These times are from bench/, on four cores of a shared Xeon with AVX-512.
 
@@ -109,7 +110,7 @@ The two routines below were timed on a busier day, when the stereo filter above 
 
 bench/versus.stet times each instruction that sums or rounds against the same job written with the others. It takes from a quarter to about 95% as long, in batches or not. Two cases take about as long either way: a dot product with fixed weights in a loop of only 16 passes, and, without AVX-512, a saturating `multiply_scaled` of `:i32x2` by a fixed factor.
 
-bench/pairs.stet times loops that use pairs against the same loops with single loads and stores. In batches they take as long, since they have the same plan. Otherwise they take 75 to 90% as long.
+bench/pairs.stet times loops that use pairs against the same loops with single loads and stores. In batches they take as long, since they have the same steps. Otherwise they take 75 to 90% as long.
 
 A loop is usually run that way if:
 - It goes round at least 8 times, and a pass has at most 512 instructions and 128 loads and stores. A pair counts as two of each.
@@ -117,10 +118,16 @@ A loop is usually run that way if:
 - All else that a pass hands to the next is a running total: a wrapping sum, an unsigned saturating sum, a minimum, a maximum or a bit operation. `sum_differences` and a wrapping `dot_product` can keep one, and so can a saturating `dot_product` of `:u8x8` or `:u16x4`.
 - A pass doesn't load or store the bytes that one of the last few stored, as it would if it kept a scratch value at a fixed address.
 - It doesn't test or clear the saturation flag.
+- It has enough passes at a time to pay for checking its addresses against each other. For most loops 8 will do. With nothing but stores through 11 registers, 16 pairs need about 48, and 64 pairs about 200.
+- It doesn't mostly store with a step that's a multiple of 1,024 bytes, which would crowd the host's cache.
 
-Other code takes 2 to 3 ns an instruction. A loop with 30 or more loads and stores, through different registers, can take 7 to 22 ns if it only gets about 8 passes at a time, since its addresses are checked against each other each time.
+Other code takes 2 to 3 ns an instruction, and so does a loop with many loads and stores that gets too few passes at a time. On a shared EPYC, one of 64 pair stores through 11 registers takes 2 ns for 8 passes at a time. It's slowest where it's only just batched, at under twice that. The worst that's known is about three times as long as with no batch, for stores through ten or more registers whose steps and distances are all multiples of 1,024.
 
-Planning a loop takes 5 to 20 microseconds for up to 25 instructions, about 100 for 100, and 2,000 to 3,000 for 485, as it grows with the square of a pass's length. So build a program once and keep it. If a run keeps finding its plans of no use, as when a register says how often an inner loop goes round, it plans the program once more, for that run alone. It first waits until it has lost about as much time as that takes.
+Planning a loop takes 5 to 20 microseconds for up to 25 instructions, about 100 for 100, and 2,000 to 3,000 for 485, as it grows with the square of a pass's length. So build a program once and keep it.
+
+`build` has to guess which way each pass will go. If a run keeps going round a loop without batches, as when a register says how often an inner loop goes round, it plans that loop again, for that run alone. It first waits for about 500 passes, and until it has lost about as much time as planning takes. If that doesn't help, it waits twice as long before it looks again.
+
+Routines that a run never reaches play no part in that, however many there are, and one that's jumped over doesn't change the guess. There's one way in which they can cost time. If the inputs choose between two ways to a loop, `build` guesses its registers along the shorter one. If that gives an inner loop the wrong count, a run goes round the loop singly until it has planned it again.
 
 A core takes about 20 KB for its first batch, and keeps that for later runs.
 
@@ -143,7 +150,7 @@ These hold for every format, and for any values in the registers and memory. But
 - A report, even a fault's, has exactly the cycles and the count of the instructions that ran, and never more cycles than the limit. A pass in a batch counts as the instructions that were planned for it.
 - A run only succeeds once it has got past the last instruction.
 - A fault is real: its instruction would pass the limit, or else reaches outside memory at the address that's reported.
-- A run plans its program again at most once, and only after it has run as many instructions as its estimate of that work. The estimate is only tested, so it isn't proved that a cycle limit bounds the time spent planning.
+- A run never plans its whole program again. Its estimates of the work of planning single loops again add up to no more than its own count of instructions, and so no more than its cycle limit. The estimates are only measured, so it isn't proved that the limit bounds the time itself.
 - No program can make the core panic.
 
 **Batches and threads**
@@ -168,11 +175,12 @@ These rest on a check that's made as each plan is built: that no step overwrites
 It's tested by:
 - Running generated loops both ways, for up to 60,000 passes, with a limit and without, and every operation with each kind of operand and total.
 - Running generated loops on the core and on a plain model, for up to 20,000 cycles.
-- Stopping a run at a limit or a fault as it's being planned again, and afterward.
+- Stopping a run at a limit or a fault as it's being planned again, and afterward, and running generated programs whose inner counts change as they go.
+- Splitting loops that go up and down through memory, with loads on either side of their stores.
 - Moving a store across an address that every pass loads.
 - Comparing the plans of generated loops that use pairs with those of the same loops with single loads and stores, and running loops of pairs off each end of memory.
 - Checking the benchmark's picture and stereo routines at full size against recorded answers.
 
-That a run starts at the first instruction, goes on from where each one leads, and changes nothing in between, is tested against the model. So is the table of each instruction's cycles. All times, including how long planning takes, are only measured. `pack`, `unpack` and the demo's routines are only tested too, the routines at full size.
+That a run starts at the first instruction, goes on from where each one leads, and changes nothing in between, is tested against the model. So is the table of each instruction's cycles. All times, including how long planning takes, are only measured. The scripts in test/ time generated programs with and without code that's never reached, and generated loops with and without batches. `pack`, `unpack` and the demo's routines are only tested too, the routines at full size, and `crossfade` at generated distances of either sign.
 
 A count, for a shift or for an instruction that rounds, has to be from 0 to 63. That's checked where you call the builder, at run time if the compiler can't prove it, and any other count panics there.
