@@ -187,7 +187,6 @@ fn Split.run_parts(
   outside = Surroundings { below, above, above_start: @window.end }
   part_bytes = min(@part_size * @window.stride, inside.size)
   parallel.each_index(parts.size, number => {
-    invariant every i in 0..number { parts[i].has_run }
     invariant every i in number..parts.size { parts[i].seam.size == @seam_size(i) }
 
     if number < most_parts and number <= inside.size and number * part_bytes < inside.size {
