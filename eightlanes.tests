@@ -4,8 +4,8 @@ fn program_of(write: fn(edit Builder)) -> Program {
   code.build()
 }
 
-fn fault_of(edit cpu: Core, program: Program) -> Fault? {
-  _ = cpu.run(program) catch fault { return fault }
+fn fault_of(edit cpu: Core, program: Program, max_cycles: Size? = none) -> Fault? {
+  _ = cpu.run(program, max_cycles) catch fault { return fault }
   none
 }
 
@@ -407,4 +407,94 @@ test "a loop widens each word into a pair" {
   expected.put_le64(0)
   expect cpu.memory == expected
   expect report == Report { cycles: 1_100_000, instructions: 800_000, flags: Flags { equal: true } }
+}
+
+test "a fault names its instruction, and the next run starts again with what it left" {
+  var code = Builder.new(), cpu = Core.new(List.filled(8, u8(0)))
+  code.add_constant(:r1, :r1, 1)
+  code.label("load")
+  expect code.position() == 1
+  code.load(:r2, :r0, 1)
+
+  outside = fault_of(edit cpu, code.build()) else panic("the load's last byte is outside")
+  expect "{outside}" == "instruction 1 reaches outside memory, at address 1"
+  stopped = fault_of(edit cpu, code.build(), max_cycles: 2) else panic("it needs 3 cycles")
+  expect "{stopped}" == "the cycle limit was reached at instruction 1"
+  expect outside.report.cycles == 1 and stopped.report.cycles == 1 and cpu.get(:r1) == 2
+}
+
+test "a build error names its label" {
+  (placings, message) = each(
+    (0, "a jump goes to the label end, which isn't in the program"),
+    (2, "the label end is in the program more than once"),
+  )
+  var code = Builder.new()
+  code.jump("end")
+  for _ in 0..placings { code.label("end") }
+  outcome = {
+    _ = code.build()
+    "built"
+  } catch error {
+    "{error}"
+  }
+
+  expect outcome == message
+}
+
+test "a packing error says what was wrong with the numbers" {
+  cases: List<(List<Int>, Str)> = [
+    ([1, 2, 3], "got 3 numbers, which isn't one for each lane"),
+    ([0, -1], "-1 doesn't fit in a lane"),
+  ]
+
+  for (numbers, message) in cases {
+    outcome = ("packed as {Format.u32x2.pack(numbers)}") catch error { "{error}" }
+    expect outcome == message
+  }
+}
+
+test "a builder can go on after a build, without changing the program that it built" {
+  var code = Builder.new()
+  code.add_constant(:r1, :r1, 1)
+  first = code.build()
+  code.add_constant(:r1, :r1, 10)
+  second = code.build()
+
+  for (program, sum, cycles) in [(first, 1, 1), (second, 11, 2)] {
+    var cpu = Core.new()
+    expect cpu.run(program).cycles == cycles and cpu.get(:r1) == sum
+  }
+}
+
+test "an address wraps around" {
+  var cpu = Core.new([42])
+  cpu.set(:r0, u64.max_value())
+  report = cpu.run(program_of((edit code) => code.load(:r1, :r0, 1, :bytes1)))
+  expect cpu.get(:r1) == 42 and report.cycles == 2
+}
+
+test "each run of one program may have its own count for an inner loop" {
+  program = program_of((edit code) => {
+    code.label("word")
+    code.load(:r6, :r0)
+    code.move(:r2, :r4)
+    code.label("double")
+    code.add(:u8x8, :r6, :r6, :r6)
+    code.add_constant(:r2, :r2, -1)
+    code.compare_words(:r2, :r3)
+    code.jump_if(:greater, "double")
+    code.store(:r6, :r0)
+    code.add_constant(:r0, :r0, 8)
+    code.compare_words(:r0, :r1)
+    code.jump_if(:less, "word")
+  })
+
+  var cpu = Core.new(List.filled(80_000, u8(1)))
+  for (count, byte, cycles) in [(3, 8, 200_000), (2, 32, 160_000), (1, 64, 120_000)] {
+    cpu.set(:r0, 0)
+    cpu.set(:r1, 80_000)
+    cpu.set(:r4, u64(count))
+    expect cpu.run(program).cycles == cycles
+    expect cpu.memory == List.filled(80_000, u8(byte))
+  }
 }

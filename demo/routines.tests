@@ -58,11 +58,11 @@ test "a row is blended with itself, one pixel to the left" {
 }
 
 test "stripes blend to gray, with the stripe before or the one after" {
-  distance = each(-4, 4)
+  (distance, cycles) = each((-4, 80), (4, 74))
   var core = Core.new(List.filled_by(24, i => if i % 8 < 4 { u8(0) } else { 200 }))
   report = fade(edit core, 4, 20, distance, 128)
   expect core.memory == List.filled(4, u8(0)) + List.filled(16, u8(100)) + List.filled(4, u8(200))
-  if distance > 0 { expect report.cycles == 74 }
+  expect report.cycles == cycles
 }
 
 test "amplify" (samples: List<i16>, gain: i16) {
