@@ -9,6 +9,7 @@ import ./masks { Saturated }
 import ./meaning { has_to_clamp, result_of }
 import ./memory
 import ./multiply
+import ./payoff
 import ./plan { Plan, level_count }
 import ./program { Program }
 import ./progression { Passes }
@@ -123,7 +124,7 @@ pub simd fn Core.run(edit self, program: Program, max_cycles: Size? = none) -> R
         :ran(passes, next) => {
           cycles_left -= passes * plan.cost.cycles
           instructions += passes * plan.cost.instructions
-          work_saved += max(passes * plan.cost.instructions - stretch_work, 0)
+          work_saved += payoff.work_saved_by(passes * plan.cost.instructions)
           (previous, position) = (-1, next)
           continue
         }
@@ -149,9 +150,6 @@ pub simd fn Core.run(edit self, program: Program, max_cycles: Size? = none) -> R
 
   Report { cycles: limit - cycles_left, instructions, flags: @flags }
 }
-
-// A short stretch takes about as long as this many instructions do singly.
-const stretch_work = 48
 
 // A plan that was of no use isn't tried again until only so many cycles are left, as each try takes
 // time. A pause is only needed while its loop runs, so the loops of one level can share one.

@@ -1,9 +1,15 @@
-// Estimates whether a stretch of a loop is worth running in batches. A wrong estimate only costs
-// time. The unit of work is the host's time for one simple instruction, run singly.
+// Estimates the host's time, to say whether a loop is worth running in batches or planning again.
+// A wrong estimate only costs time. They were all measured on one machine, an AMD EPYC.
 import ./instruction { Operation }
 import ./progression { Stream }
 import ./route { Route }
 import ./rows { group_size }
+
+// An amount of the host's time. The unit is that of one simple instruction, run singly.
+internal type Work = Int where it >= 0
+
+// A short stretch takes about this long in batches.
+const stretch_work = 48
 
 // Before a stretch is batched, each of its loads and stores is set up, and each hazard is checked.
 const transfer_work = 6
@@ -32,6 +38,24 @@ internal inline fn crowding_work(stream: Stream) -> u8 {
 // together, so they crowd each other less, and it can be shared among threads.
 internal fn most_crowding(pass_work: Size, hazard_count: Size) -> Int {
   if hazard_count == 0 { 2 * pass_work } else { pass_work }
+}
+
+// The work that's saved by running a stretch of that many instructions in batches.
+internal inline fn work_saved_by(instructions: Int) -> Work {
+  max(instructions, stretch_work) - stretch_work
+}
+
+// About how much work it takes to plan a loop, as measured by bench/. It grows with the square of a
+// pass's steps. Its jumps and counters need none.
+internal fn planning_work(routes: [Route]) -> Size {
+  claim if routes.first() is some(best) { result >= 70 * best.hops.size }
+
+  best = routes.first() else return 0
+  steps = best.hops.count(
+    hop => hop.instruction.operation is not :jump(_, _) | :compare_words | :add_constant(_)
+  )
+
+  1500 + 70 * best.hops.size + 4 * steps * steps
 }
 
 table work_of(operation: Operation) -> u8 {

@@ -2,15 +2,13 @@
 // may say how often an inner loop goes round. Only a loop that the run keeps going round is looked
 // at, so none of this depends on the rest of the program.
 import ./instruction { Instruction }
+import ./payoff { Work, planning_work }
 import ./plan { Plan }
 import ./program { Program }
 import ./progression { Passes, max_passes }
 import ./route { Route }
 import ./rows { group_size }
 import ./stretch
-
-// An amount of time, as the number of instructions that could be run singly in it.
-type Work = Int where it >= 0
 
 // What one run has learned of its loops. The plans are listed by where they start, and the watches
 // by the jump that closes their loop.
@@ -78,7 +76,7 @@ internal fn Replanner.sample(
   // Planning a route that has been tried would only give the same result.
   routes = route.routes_at(program.instructions, bottom, registers)
   choices = route.choices_of(routes)
-  watch.price = if choices == watch.choices { 0 } else { price_of(routes) }
+  watch.price = if choices == watch.choices { 0 } else { planning_work(routes) }
   if watch.price > credit { return }
 
   (watch.samples_left, watch.wait) = (watch.wait, min(2 * watch.wait, max_passes))
@@ -89,22 +87,9 @@ internal fn Replanner.sample(
 }
 
 fn Replanner.plan(edit self, routes: [Route]) {
-  require price_of(routes) <= Int.max_value() - @work_spent
-  claim @work_spent == old @work_spent + price_of(routes)
+  require planning_work(routes) <= Int.max_value() - @work_spent
+  claim @work_spent == old @work_spent + planning_work(routes)
 
-  @work_spent += price_of(routes)
+  @work_spent += planning_work(routes)
   if Plan.best_of(routes) is some(plan) { @plans[plan.start] = plan }
-}
-
-// About how much work it takes to plan a loop, as measured by bench/. It grows with the square of a
-// pass's steps. Its jumps and counters need none.
-fn price_of(routes: [Route]) -> Size {
-  claim if routes.first() is some(best) { result >= 70 * best.hops.size }
-
-  best = routes.first() else return 0
-  steps = best.hops.count(
-    hop => hop.instruction.operation is not :jump(_, _) | :compare_words | :add_constant(_)
-  )
-
-  1500 + 70 * best.hops.size + 4 * steps * steps
 }
