@@ -9,8 +9,9 @@ import ./masks { Saturated }
 import ./meaning { has_to_clamp, result_of }
 import ./memory
 import ./multiply
+import ./pause { Pauses }
 import ./payoff
-import ./plan { Plan, level_count }
+import ./plan { Plan }
 import ./program { Program }
 import ./progression { Passes }
 import ./rearrange
@@ -98,7 +99,7 @@ pub simd fn Core.run(edit self, program: Program, max_cycles: Size? = none) -> R
   limit: Int = max_cycles else Int.max_value()
   @ran = proof_only([])
   var position: Size = 0, cycles_left = limit, instructions = 0
-  var pauses = [Pause {}; level_count], replanner = Replanner.new()
+  var pauses = Pauses.new(), replanner = Replanner.new()
   var work_saved = 0, passes_to_sample = replan.passes_to_next_sample(0)
   var previous = -1  // The position of the instruction before this one, if that was run singly.
   while position < program.instructions.size {
@@ -119,7 +120,7 @@ pub simd fn Core.run(edit self, program: Program, max_cycles: Size? = none) -> R
 
     if instruction.may_start_plan
         and replanner.plan_at(program, position, instruction, @registers) is some(plan)
-        and not pauses[plan.level].holds(position, cycles_left) {
+        and not pauses.hold_back(plan, cycles_left) {
       match @run_stretch(plan, cycles_left) {
         :ran(passes, next) => {
           cycles_left -= passes * plan.cost.cycles
@@ -128,10 +129,7 @@ pub simd fn Core.run(edit self, program: Program, max_cycles: Size? = none) -> R
           (previous, position) = (-1, next)
           continue
         }
-        :wait(passes) => pauses[plan.level] = Pause {
-          start: position,
-          until: cycles_left - passes * plan.cost.cycles,
-        }
+        :wait(passes) => pauses.begin(plan, passes, cycles_left)
       }
     }
 
@@ -150,16 +148,6 @@ pub simd fn Core.run(edit self, program: Program, max_cycles: Size? = none) -> R
 
   Report { cycles: limit - cycles_left, instructions, flags: @flags }
 }
-
-// A plan that was of no use isn't tried again until only so many cycles are left, as each try takes
-// time. A pause is only needed while its loop runs, so the loops of one level can share one.
-data Pause { start: Int = -1, until: Int = 0 }
-
-inline fn Pause.holds(self, position: Size, cycles_left: Int) -> Bool {
-  @start == position and cycles_left > @until
-}
-
-const usual_pause = 64
 
 // Either some passes were run, and led to a position, or it's no use trying for some passes.
 type Attempt = ran(Passes, Size) | wait(Passes)
@@ -187,18 +175,15 @@ simd fn Core.run_stretch(edit self, plan: Plan, cycles_left: Int) -> Attempt {
         == if plan.last_test.is_passed(old @registers, passes) { plan.start } else { plan.exit }
   }
 
-  forecast = stretch.forecast(plan, @registers) else return :wait(usual_pause)
-  if forecast.whole < plan.shortest_stretch { return :wait(forecast.whole) }
+  forecast = stretch.forecast(plan, @registers) else return :wait(pause.usual_length)
+  if forecast.whole < plan.shortest_stretch { return :wait(pause.length_for(plan, forecast.whole)) }
 
   can_pay = forecast.whole * plan.cost.cycles <= cycles_left
   affordable = if can_pay { forecast.whole } else { cycles_left / plan.cost.cycles }
   if @workspace is none { @workspace = Workspace.new() }
   edit workspace = @workspace else never
   allowed = workspace.prepare(plan, @registers, @memory.size, affordable)
-  if allowed == 0 {
-    // Finding that out may have taken as long as the shortest stretch would singly.
-    return :wait(min(forecast.whole, max(usual_pause, 4 * plan.shortest_stretch)))
-  }
+  if allowed == 0 { return :wait(pause.length_for(plan, forecast.whole)) }
 
   outcome = workspace.run(plan, edit @registers, edit @memory, allowed)
   count = outcome.passes

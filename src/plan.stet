@@ -4,6 +4,7 @@ part proofs/plan
 import ./batch { Action, Step }
 import ./formula { Formula }
 import ./instruction { Operation, Register, is_pair, total_cycles }
+import ./pause { Level }
 import ./payoff
 import ./progression { Passes, Stream, never_clash, none_clash }
 import ./route { Route, max_hops }
@@ -34,23 +35,6 @@ spec fn PassCost.is_that_of(self, operations: [Operation]) -> Bool {
 const part_instructions = 1 << 17
 
 internal type PartSize = Passes where it >= group_size
-
-// A loop's level is its number of inner loops, so those that nest seldom have the same one.
-internal const level_count = 8
-
-type Level = u8 where it < level_count
-
-fn level_of(route: Route) -> Level {
-  bottoms = route.hops.filter_map(hop => {
-    if hop.instruction.operation is :jump(_, top) and top <= hop.position {
-      hop.position
-    } else {
-      none
-    }
-  })
-
-  u8(max(Set.of(bottoms).size - 1, 0) % level_count)
-}
 
 // The setup steps work out the fixed values, once. The others are run for each batch of up to width
 // passes. A pass that fails the last test is still a whole one, and leaves by the exit.
@@ -114,7 +98,7 @@ internal fn Plan.of(route: Route) -> Plan? {
     exit: route.exit,
     route: proof_only(route),
     cost,
-    level: level_of(route),
+    level: pause.level_of(route),
     tests,
     last_test,
     transfers: trace.transfers,
