@@ -10,7 +10,6 @@ import ./meaning { has_to_clamp, result_of }
 import ./memory
 import ./multiply
 import ./pause { Pauses }
-import ./payoff
 import ./plan { Plan }
 import ./program { Program }
 import ./progression { Passes }
@@ -99,43 +98,33 @@ pub simd fn Core.run(edit self, program: Program, max_cycles: Size? = none) -> R
   limit: Int = max_cycles else Int.max_value()
   @ran = proof_only([])
   var position: Size = 0, cycles_left = limit, instructions = 0
-  var pauses = Pauses.new(), replanner = Replanner.new()
-  var work_saved = 0, passes_to_sample = replan.passes_to_next_sample(0)
-  var previous = -1  // The position of the instruction before this one, if that was run singly.
+  var following: Size = 0  // Where the run would be if its latest instruction hadn't jumped.
+  var replanner = Replanner.new(), pauses = Pauses.new()
   while position < program.instructions.size {
     invariant total_cycles(@ran) == limit - cycles_left and @ran.size == instructions
+    invariant replanner.is_paid_for_by(instructions)
     invariant every Replanner.plan(then, _) returned _ { then.work_spent <= instructions }
-    invariant 0 <= work_saved and replanner.work_spent <= instructions - work_saved
     decreases cycles_left
 
-    // A jump back means that a pass has just been run singly.
     instruction = program.instructions[position]
-    if instruction.may_start_plan and previous >= position {
-      passes_to_sample -= 1
-      if passes_to_sample == 0 {
-        passes_to_sample = replan.passes_to_next_sample(instructions)
-        replanner.sample(program, previous, @registers, instructions - work_saved)
+    if instruction.may_start_plan {
+      // A jump back has just ended a pass. Testing for that after every instruction is slower.
+      if position < following {
+        replanner.note_single_pass(program, following - 1, @registers, instructions)
+      }
+
+      if @try_plan(program, position, cycles_left, edit replanner, edit pauses) is some(done) {
+        cycles_left -= done.cycles
+        instructions += done.instructions
+        (position, following) = (done.next, done.next)
+        continue
       }
     }
 
-    if instruction.may_start_plan
-        and replanner.plan_at(program, position, instruction, @registers) is some(plan)
-        and not pauses.hold_back(plan, cycles_left) {
-      match @run_stretch(plan, cycles_left) {
-        :ran(passes, next) => {
-          cycles_left -= passes * plan.cost.cycles
-          instructions += passes * plan.cost.instructions
-          work_saved += payoff.work_saved_by(passes * plan.cost.instructions)
-          (previous, position) = (-1, next)
-          continue
-        }
-        :wait(passes) => pauses.begin(plan, passes, cycles_left)
-      }
-    }
-
-    next = {
+    following = position + 1
+    position = {
       if instruction.cycles > cycles_left { fail FaultReason.out_of_cycles }
-      @step(instruction, position + 1)
+      @step(instruction, following)
     } catch reason {
       report = Report { cycles: limit - cycles_left, instructions, flags: @flags }
       fail Fault { reason, position, report }
@@ -143,10 +132,37 @@ pub simd fn Core.run(edit self, program: Program, max_cycles: Size? = none) -> R
 
     cycles_left -= instruction.cycles
     instructions += 1
-    (previous, position) = (position, next)
   }
 
   Report { cycles: limit - cycles_left, instructions, flags: @flags }
+}
+
+// The cost of the passes that were run in batches, and the position that they led to.
+data Progress { cycles: Int, instructions: Int, next: Size }
+
+// Runs a stretch of the loop that starts at the position, if it has a plan that's of use just now.
+inline fn Core.try_plan(
+  edit self,
+  program: Program,
+  position: Size,
+  cycles_left: Int,
+  edit replanner: Replanner,
+  edit pauses: Pauses,
+) -> Progress? {
+  plan = try replanner.plan_at(program, position, @registers)
+  if pauses.hold_back(plan, cycles_left) { return none }
+
+  match @run_stretch(plan, cycles_left) {
+    :ran(passes, next) => {
+      (cycles, instructions) = (passes * plan.cost.cycles, passes * plan.cost.instructions)
+      replanner.note_stretch(instructions)
+      Progress { cycles, instructions, next }
+    }
+    :wait(passes) => {
+      pauses.begin(plan, passes, cycles_left)
+      none
+    }
+  }
 }
 
 // Either some passes were run, and led to a position, or it's no use trying for some passes.
