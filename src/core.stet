@@ -16,7 +16,6 @@ import ./progression { Passes }
 import ./rearrange
 import ./replan { Replanner }
 import ./resize
-import ./route
 import ./scale
 import ./shift
 import ./stretch { Workspace }
@@ -224,7 +223,8 @@ inline fn Core.step(edit self, instruction: Instruction, next: Size) -> Size fai
 }
 
 // Returns the position to go on from, which is next unless a jump is taken.
-inline fn Core.execute(edit self, instruction: Instruction, next: Size) -> Size fails FaultReason {
+internal inline fn Core.execute(edit self, instruction: Instruction, next: Size) -> Size
+    fails FaultReason {
   claim if fails { identical(self, old self) }
   claim fails == (old self).reaches_outside(instruction)
   claim if fails reason { reason == :bad_address((old self).address_of(instruction)) }
@@ -325,7 +325,7 @@ inline fn Core.execute(edit self, instruction: Instruction, next: Size) -> Size 
   next
 }
 
-inline fn Flags.meet(self, condition: Condition) -> Bool {
+internal inline fn Flags.meet(self, condition: Condition) -> Bool {
   match condition {
     :always => true
     :equal => @equal
@@ -404,7 +404,7 @@ spec fn Core.would_clamp(self, instruction: Instruction) -> Bool {
 }
 
 // The address of a load or a store.
-spec fn Core.address_of(self, instruction: Instruction) -> u64 {
+internal spec fn Core.address_of(self, instruction: Instruction) -> u64 {
   match instruction.operation {
     :load(_, offset) | :store(_, offset) | :load_pair(_, offset) | :store_pair(_, offset) =>
       u64.wrap(@get(instruction.a) + offset)
@@ -412,7 +412,7 @@ spec fn Core.address_of(self, instruction: Instruction) -> u64 {
   }
 }
 
-spec fn Core.reaches_outside(self, instruction: Instruction) -> Bool {
+internal spec fn Core.reaches_outside(self, instruction: Instruction) -> Bool {
   match instruction.operation {
     :load(access, _) | :store(access, _) => @address_of(instruction) + access.size > @memory.size
     :load_pair(_, _) | :store_pair(_, _) => @address_of(instruction) + 16 > @memory.size
@@ -483,41 +483,4 @@ spec fn Core.has_comparison_after(self, was: Core, instruction: Instruction) -> 
 
 spec fn Flags.position_after(self, operation: Operation, next: Int) -> Int {
   if operation is :jump(condition, destination) and @meet(condition) { destination } else { next }
-}
-
-// A pair that's stored, and loaded back into two different registers, has the same words in the
-// same order. This is only here for its claims.
-pub fn store_and_load_back(edit core: Core, store: Instruction, load: Instruction)
-    fails FaultReason {
-  spec was = old core
-  claim if store.operation is :store_pair(source, _)
-      and load.operation is :load_pair(second, _)
-      and load.target != second
-      and was.address_of(load) == was.address_of(store) {
-    if was.reaches_outside(store) {
-      fails
-    } else {
-      succeeds and core.get(load.target) == was.get(store.b) and core.get(second) == was.get(source)
-    }
-  }
-
-  _ = core.execute(store, 1)
-  _ = core.execute(load, 2)
-}
-
-// This ties each condition to its name.
-pub proof fn conditions_match_their_names(a: Int, b: Int, saturated: Bool) {
-  spec flags = Flags { saturated, equal: a == b, less: a < b }
-  claim flags.meet(:always)
-  claim flags.meet(:equal) == (a == b), flags.meet(:not_equal) == (a != b)
-  claim flags.meet(:less) == (a < b), flags.meet(:at_most) == (a <= b)
-  claim flags.meet(:greater) == (a > b), flags.meet(:at_least) == (a >= b)
-  claim flags.meet(:saturated) == saturated, flags.meet(:not_saturated) == not saturated
-}
-
-// A plan judges a jump just as the core does.
-pub proof fn plans_read_conditions_alike(condition: Condition, a: Int, b: Int, saturated: Bool) {
-  claim if route.orders_of(condition) is some(orders) {
-    orders.has(a, b) == Flags { saturated, equal: a == b, less: a < b }.meet(condition)
-  }
 }

@@ -1,10 +1,13 @@
 // Laws that compare several calls. This file is only here for its proofs, and users can't import
 // it.
 import ./arithmetic
+import ./core { Core, FaultReason, Flags }
 import ./dot
 import ./format { Format }
+import ./instruction { Condition, Instruction }
 import ./memory { Access }
 import ./resize { Narrowing }
+import ./route
 import ./scale
 import ./shift { ShiftCount, rounded }
 import ./sums
@@ -131,4 +134,41 @@ spec fn narrows(narrowing: Narrowing, word: u64, to: Format, numbers: fn(Int) ->
 pub proof fn accesses_match_their_names() {
   claim Access.bytes1.size == 1, Access.bytes2.size == 2
   claim Access.bytes4.size == 4, Access.bytes8.size == 8
+}
+
+// A pair that's stored, and loaded back into two different registers, has the same words in the
+// same order.
+pub fn store_and_load_back(edit core: Core, store: Instruction, load: Instruction)
+    fails FaultReason {
+  spec was = old core
+  claim if store.operation is :store_pair(source, _)
+      and load.operation is :load_pair(second, _)
+      and load.target != second
+      and was.address_of(load) == was.address_of(store) {
+    if was.reaches_outside(store) {
+      fails
+    } else {
+      succeeds and core.get(load.target) == was.get(store.b) and core.get(second) == was.get(source)
+    }
+  }
+
+  _ = core.execute(store, 1)
+  _ = core.execute(load, 2)
+}
+
+// This ties each condition to its name.
+pub proof fn conditions_match_their_names(a: Int, b: Int, saturated: Bool) {
+  spec flags = Flags { saturated, equal: a == b, less: a < b }
+  claim flags.meet(:always)
+  claim flags.meet(:equal) == (a == b), flags.meet(:not_equal) == (a != b)
+  claim flags.meet(:less) == (a < b), flags.meet(:at_most) == (a <= b)
+  claim flags.meet(:greater) == (a > b), flags.meet(:at_least) == (a >= b)
+  claim flags.meet(:saturated) == saturated, flags.meet(:not_saturated) == not saturated
+}
+
+// A plan judges a jump just as the core does.
+pub proof fn plans_read_conditions_alike(condition: Condition, a: Int, b: Int, saturated: Bool) {
+  claim if route.orders_of(condition) is some(orders) {
+    orders.has(a, b) == Flags { saturated, equal: a == b, less: a < b }.meet(condition)
+  }
 }
