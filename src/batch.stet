@@ -3,7 +3,7 @@ import ./instruction { Operation, is_computation }
 import ./progression { Passes, Stream, is_spared, only_stores_differ }
 import ./rows { Operands, Row, RowStart, Rows, Width, group_size }
 import ./total { Merge, Running, any_clamps, in_order }
-import ./trace { Transfer, TransferNumber, are_pair }
+import ./trace { Transfer, TransferNumber, are_gapless }
 import ./transfer
 import ./window { Surroundings }
 
@@ -12,7 +12,7 @@ internal type Action =
   | ramp
   | load(TransferNumber)
   | store(TransferNumber)
-  | store_pair(TransferNumber)
+  | store_gapless(TransferNumber)
 
 internal data Step { action: Action, on: Operands }
 
@@ -21,7 +21,7 @@ internal fn Step.suits(self, width: Width) -> Bool {
   match @action {
     :compute(operation) => is_computation(operation) and @on.suit(operation, width)
     :ramp => @on.a.outlasts(@on.target, width) and @on.b.outlasts(@on.target, width)
-    :load(_) | :store(_) | :store_pair(_) => true
+    :load(_) | :store(_) | :store_gapless(_) => true
   }
 }
 
@@ -31,11 +31,11 @@ internal fn Step.is_among(self, transfers: [Transfer]) -> Bool {
     :compute(_) | :ramp => true
     :load(number) => number < transfers.size
     :store(number) => number < transfers.size and transfers[number].is_store
-    :store_pair(number) => transfers.get(number) is some(first)
+    :store_gapless(number) => transfers.get(number) is some(first)
       and transfers.get(number + 1) is some(second)
       and first.is_store
       and second.is_store
-      and are_pair(first, second)
+      and are_gapless(first, second)
   }
 }
 
@@ -45,8 +45,8 @@ internal spec fn Step.has_streams(self, streams: [Stream]) -> Bool {
     :compute(_) | :ramp => true
     :load(number) => number < streams.size
     :store(number) => number < streams.size and streams[number].is_store
-    :store_pair(number) =>
-      number + 1 < streams.size and streams[number].pairs_with(streams[number + 1])
+    :store_gapless(number) =>
+      number + 1 < streams.size and streams[number].is_gapless_with(streams[number + 1])
   }
 }
 
@@ -100,17 +100,23 @@ internal simd fn run(
           transfer.load(edit words, step.on.target, own, around, streams[number], pass, width)
         :store(number) =>
           transfer.store(words, step.on.a, edit own, around.own_start, streams[number], pass, width)
-        :store_pair(number) => {
+        :store_gapless(number) => {
           (stream, start) = (streams[number], around.own_start)
           prove every at in 0..own.size {
             if is_spared(streams, first, end, start + at) {
               not stream.address(first) <= start + at < stream.address(end)
             }
           } by {
-            progression.pair_leaves_no_gaps(stream, streams[number + 1], first, end, start + at)
+            progression.gapless_streams_fill_their_bytes(
+              stream,
+              streams[number + 1],
+              first,
+              end,
+              start + at,
+            )
           }
 
-          transfer.store_pairs(words, step.on, edit own, start, stream, pass, width)
+          transfer.store_gapless(words, step.on, edit own, start, stream, pass, width)
         }
       }
     }

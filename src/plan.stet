@@ -115,7 +115,7 @@ internal fn Plan.of(route: Route) -> Plan? {
       :compute(operation) => :compute(operation)
       :load(number) => :load(number)
       :store(number) => :store(number)
-      :store_pair(number) => :store_pair(number)
+      :store_gapless(number) => :store_gapless(number)
       :ramp => :ramp
       :given(formula) => {
         plan.givens.push(Given { place: on.target, formula })

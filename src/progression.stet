@@ -161,7 +161,7 @@ internal spec fn is_spared(streams: [Stream], first: Int, end: Int, address: Int
 }
 
 // Whether the two store words by turns, with no gaps.
-internal spec fn Stream.pairs_with(self, next: Stream) -> Bool {
+internal spec fn Stream.is_gapless_with(self, next: Stream) -> Bool {
   @is_store
     and next.is_store
     and @access == :bytes8

@@ -42,7 +42,7 @@ internal type Work =
   | compute(Operation)
   | load(TransferNumber)
   | store(TransferNumber)
-  | store_pair(TransferNumber)  // That store and the next, which between them leave no gaps.
+  | store_gapless(TransferNumber)  // That store and the next, done together. See are_gapless.
   | nothing
   | ramp  // Its first input, plus the pass's number times its second.
   | given(Formula)
@@ -193,20 +193,22 @@ fn Trace.load(edit self, address: Series, access: Access) -> Value {
 
 fn Trace.store(edit self, transfer: Transfer, value: Value) {
   source = @node_of(value)
-  ends_pair = @transfers.last() is some(previous) and are_pair(previous, transfer)
+  fills_gaps = @transfers.last() is some(previous) and are_gapless(previous, transfer)
   number = @add_transfer(transfer)
   var node = Node { work: :store(number), inputs: [source] }
-  if ends_pair
+  if fills_gaps
       and number > 0
       and edit @nodes.first_where(other => other.work == :store(number - 1)) is some(first) {
-    node = Node { work: :store_pair(number - 1), inputs: first.inputs + [source] }
+    node = Node { work: :store_gapless(number - 1), inputs: first.inputs + [source] }
     first = Node { work: :nothing }
   }
 
   @nodes.push(node)
 }
 
-internal fn are_pair(first: Transfer, second: Transfer) -> Bool {
+// Whether two stores write words by turns, with no gaps from pass to pass. They needn't come from a
+// store_pair, and those of a store_pair only do so if its address goes up by 16.
+internal fn are_gapless(first: Transfer, second: Transfer) -> Bool {
   [first, second].all(
     transfer => transfer.access == :bytes8 and transfer.address.stride == Formula.of_word(16)
   ) and second.address.start == first.address.start.plus(Formula.of_word(8))

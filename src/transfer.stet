@@ -208,7 +208,7 @@ fn store_singly(
 }
 
 // Stores the words of two rows by turns, with no gaps. The stream is that of the first.
-internal inline fn store_pairs(
+internal inline fn store_gapless(
   words: Rows,
   on: Operands,
   edit own: [u8],
@@ -219,7 +219,7 @@ internal inline fn store_pairs(
 ) {
   require 0 <= stream.addresses.at(first) - own_start <= own.size - 16 * width
   proved require width % group_size == 0
-  claim has_stored_pairs(words, on, 2 * width, stream.address(first) - own_start, old own, own)
+  claim has_stored_gapless(words, on, 2 * width, stream.address(first) - own_start, old own, own)
 
   (offset, groups) = (stream.addresses.at(first) - own_start, width / group_size)
   for number in 0..groups {
@@ -232,7 +232,7 @@ internal inline fn store_pairs(
     }
 
     for k in 0..2 * group_size {
-      invariant has_stored_pairs(words, on, 2 * pass + k, offset, old own, own)
+      invariant has_stored_gapless(words, on, 2 * pass + k, offset, old own, own)
 
       memory.store_at(edit own, :bytes8, offset + 16 * pass + 8 * k, both[k])
     }
@@ -316,12 +316,12 @@ proof fn missed_bytes_stay(
 }
 
 // The words of rows a and b, by turns.
-spec fn paired_word(words: Rows, on: Operands, number: Int) -> u64 {
+spec fn alternating_word(words: Rows, on: Operands, number: Int) -> u64 {
   if number % 2 == 0 { on.a.word(words, number / 2) } else { on.b.word(words, number / 2) }
 }
 
 // Whether the only change is that the first count of those are now at the offset.
-spec fn has_stored_pairs(
+spec fn has_stored_gapless(
   words: Rows,
   on: Operands,
   count: Int,
@@ -332,6 +332,10 @@ spec fn has_stored_pairs(
   now.size == was.size and every at in 0..now.size {
     i = at - offset
     now[at]
-      == if 0 <= i < 8 * count { byte_of(paired_word(words, on, i / 8), i % 8) } else { was[at] }
+      == if 0 <= i < 8 * count {
+        byte_of(alternating_word(words, on, i / 8), i % 8)
+      } else {
+        was[at]
+      }
   }
 }

@@ -1,7 +1,7 @@
 // Lemmas about the bytes that streams touch.
 part of progression
 
-// If two streams with one stride don't clash in a batch, nor does any pair that's placed like them.
+// If two streams with one stride don't clash in a batch, nor do any two that are placed like them.
 internal proof fn only_distance_matters(
   first: Stream,
   second: Stream,
@@ -17,15 +17,15 @@ internal proof fn only_distance_matters(
   claim never_clash(a, b, count, width)
 }
 
-// A byte that both of a pair miss is outside the run of bytes that they fill.
-internal proof fn pair_leaves_no_gaps(
+// A byte that two gapless streams both miss is outside the run of bytes that they fill.
+internal proof fn gapless_streams_fill_their_bytes(
   stream: Stream,
   next: Stream,
   first: Int,
   end: Int,
   address: Int,
 ) {
-  require stream.pairs_with(next)
+  require stream.is_gapless_with(next)
   claim if stream.misses(first, end, address) and next.misses(first, end, address) {
     not stream.address(first) <= address < stream.address(end)
   }
