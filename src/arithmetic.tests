@@ -21,7 +21,7 @@ test "reaching a limit isn't clamping, but passing it is" {
 }
 
 test "sums and differences agree with the plain version" {
-  samples.each_pair((format, a, b) => {
+  samples.each_input((format, a, b) => {
     expect add(format, a, b) == plain.wrapping(format, a, b, (x, y) => x + y)
     expect subtract(format, a, b) == plain.wrapping(format, a, b, (x, y) => x - y)
     expect parts(add_saturating(format, a, b)) == plain.clamping(format, a, b, (x, y) => x + y)
@@ -32,7 +32,7 @@ test "sums and differences agree with the plain version" {
 test "an average rounds up, and doesn't overflow" {
   expect average(:u8x8, 0xff_01, 0xff_02) == 0xff_02
   expect average(:i8x8, 0x80_ff, 0x7f_fe) == 0x00_ff
-  samples.each_pair((format, a, b) => {
+  samples.each_input((format, a, b) => {
     expect average(format, a, b) == plain.average(format, a, b)
   })
 }

@@ -12,7 +12,7 @@ test "an equal lane doesn't make its neighbor look equal" {
 }
 
 test "comparisons agree with the plain version" {
-  samples.each_pair((format, a, b) => {
+  samples.each_input((format, a, b) => {
     expect equal(format, a, b) == plain.compare(format, a, b, (x, y) => x == y)
     expect less(format, a, b) == plain.compare(format, a, b, (x, y) => x < y)
     expect minimum(format, a, b) == plain.wrapping(format, a, b, (x, y) => min(x, y))

@@ -19,7 +19,8 @@ internal inline fn saturating(format: Format, total: u64, a: u64, b: u64) -> Sat
   products = Products.of(format, a, b)
   prove every i in 0..4 {
     2 * i >= format.count
-      or exact(format, total, a, b, i) == format.wide_lane(total, i) + pair(format, products, i)
+      or exact(format, total, a, b, i)
+        == format.wide_lane(total, i) + product_sum(format, products, i)
   }
 
   proof if format.is_signed {
@@ -29,7 +30,7 @@ internal inline fn saturating(format: Format, total: u64, a: u64, b: u64) -> Sat
       products_are_small(format, a, b, i)
     }
 
-    small_pairs_can_be_negated(format, products)
+    small_sums_can_be_negated(format, products)
   }
 
   clamp_products(format, total, products)
@@ -38,27 +39,30 @@ internal inline fn saturating(format: Format, total: u64, a: u64, b: u64) -> Sat
 internal inline fn wrap_products(format: Format, total: u64, products: Products) -> u64 {
   claim format.holds_wide(
     result,
-    i => format.wide_wrapped(format.wide_lane(total, i) + pair(format, products, i)),
+    i => format.wide_wrapped(format.wide_lane(total, i) + product_sum(format, products, i)),
   )
 
   wide.add(format, total, products.evens, products.odds)
 }
 
 internal inline fn clamp_products(format: Format, total: u64, products: Products) -> Saturated {
-  claim if can_negate_pairs(format, products) {
-    result.is_wide_clamp_of(format, i => format.wide_lane(total, i) + pair(format, products, i))
+  claim if can_negate_sums(format, products) {
+    result.is_wide_clamp_of(
+      format,
+      i => format.wide_lane(total, i) + product_sum(format, products, i),
+    )
   }
 
   if format.is_signed {
     // Two products can add up to one more than a wide lane holds, but their negation always fits.
-    wide.subtract_saturating(format, total, negated_pairs(format, products))
+    wide.subtract_saturating(format, total, negated_sums(format, products))
   } else {
     wide.add_saturating(format, total, products.evens, products.odds)
   }
 }
 
-inline fn negated_pairs(format: Format, products: Products) -> u64 {
-  claim format.holds_wide(result, i => format.wide_wrapped(-pair(format, products, i))) by {
+inline fn negated_sums(format: Format, products: Products) -> u64 {
+  claim format.holds_wide(result, i => format.wide_wrapped(-product_sum(format, products, i))) by {
     cases format
   }
 
@@ -72,13 +76,14 @@ internal spec fn exact(format: Format, total: u64, a: u64, b: u64, i: Int) -> In
     + format.lane(a, 2 * i + 1) * format.lane(b, 2 * i + 1)
 }
 
-spec fn pair(format: Format, products: Products, i: Int) -> Int {
+// The sum of the two products for wide lane i.
+spec fn product_sum(format: Format, products: Products, i: Int) -> Int {
   format.wide_lane(products.evens, i) + format.wide_lane(products.odds, i)
 }
 
-spec fn can_negate_pairs(format: Format, products: Products) -> Bool {
+spec fn can_negate_sums(format: Format, products: Products) -> Bool {
   not format.is_signed or every i in 0..4 {
     2 * i >= format.count
-      or format.wide_wrapped(-pair(format, products, i)) == -pair(format, products, i)
+      or format.wide_wrapped(-product_sum(format, products, i)) == -product_sum(format, products, i)
   }
 }

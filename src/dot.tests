@@ -4,7 +4,7 @@ import ./samples { parts }
 
 test "dot products agree with the plain version" {
   var rng = random.new(2)
-  samples.each_pair((format, a, b) => {
+  samples.each_input((format, a, b) => {
     shape = plain.shape(format).wide()
 
     // Most of these totals put each lane's exact sum at one of its limits, or just beside it.

@@ -14,7 +14,7 @@ test "numbers that don't fit are refused" {
 }
 
 test "unpack agrees with the plain version, and pack undoes it" {
-  samples.each_pair((format, word, _) => {
+  samples.each_input((format, word, _) => {
     numbers = format.unpack(word)
     expect numbers.map(number => i128(number)) == plain.shape(format).split(word)
     expect format.pack(numbers) == word

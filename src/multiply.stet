@@ -102,8 +102,8 @@ internal inline fn products(format: Format, x: u32, y: u32) -> u64 {
   match format {
     :u8x8 => unsigned_bytes(x, y)
     :i8x8 => signed_bytes(x, y)
-    :u16x4 => unsigned_pair(x, y)
-    :i16x4 => signed_pair(x, y)
+    :u16x4 => unsigned_quarters(x, y)
+    :i16x4 => signed_quarters(x, y)
     :u32x2 => u64(x) * u64(y)
     :i32x2 => signed_single(x, y)
   }
@@ -117,8 +117,8 @@ inline fn unsigned_bytes(x: u32, y: u32) -> u64 {
 }
 
 // Gets two products from one multiplication, and returns them 32 bits apart. Bytes 0 and 2 of x,
-// times bytes 0 and 4 of y, make four products of 16 bits that don't overlap. The middle two pair
-// the wrong bytes, and are dropped.
+// times bytes 0 and 4 of y, make four products of 16 bits that don't overlap. The middle two are
+// of the wrong bytes, and are dropped.
 internal inline fn even_products(x: u32, y: u64) -> u64 {
   claim result
     == Int(x & 0xff) * Int(y & 0xff) + ((Int((x >> 16) & 0xff) * Int((y >> 32) & 0xff)) << 32)
@@ -162,13 +162,13 @@ internal inline fn negative_bytes(word: u64) -> u64 {
 
 // A word has no room for the unwanted products of 16-bit lanes, so each takes a multiplication.
 // Lanes that are in the top of 32 bits have their product in the top of the word.
-inline fn unsigned_pair(x: u32, y: u32) -> u64 {
+inline fn unsigned_quarters(x: u32, y: u32) -> u64 {
   claim has_products(:u16x4, result, x, y)
 
   (u64(x & 0xffff) * u64(y & 0xffff)) | (u64(x & 0xffff_0000) * u64(y & 0xffff_0000))
 }
 
-inline fn signed_pair(x: u32, y: u32) -> u64 {
+inline fn signed_quarters(x: u32, y: u32) -> u64 {
   claim has_products(:i16x4, result, x, y)
 
   prove Format.i16x4.lane(x, 0) == i16.wrap(x) and Format.i16x4.lane(x, 1) == i16.wrap(x >> 16)

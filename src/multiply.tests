@@ -16,11 +16,11 @@ test "a product that keeps its lane's width wraps or clamps" {
   expect parts(saturating(:u8x8, 15, 17)) == (255, false)
 }
 
-test "every pair of bytes is multiplied exactly, in every lane" {
+test "every two bytes are multiplied exactly, in every lane" {
   format = each(Format.u8x8, Format.i8x8)
   for x in 0..256 {
     for y in 0..256 {
-      // The xors give each lane its pairs in a different order, so that neighbors differ.
+      // The xors give each lane its factors in a different order, so that neighbors differ.
       (a, b) = ((u64(x) * 0x0101_0101) ^ 0x35_ff_80_00, (u64(y) * 0x0101_0101) ^ 0xc9_5a_ff_00)
       expect widening(format, :low, a, b) == plain.multiply_widening(format, :low, a, b)
     }
@@ -28,7 +28,7 @@ test "every pair of bytes is multiplied exactly, in every lane" {
 }
 
 test "products by one number agree with the plain version" {
-  samples.each_pair((format, a, b) => {
+  samples.each_input((format, a, b) => {
     uniform = plain.shuffle(format, b, 0)
     expect wrapping_uniformly(format, a, uniform)
       == plain.wrapping(format, a, uniform, (x, y) => x * y)
@@ -40,7 +40,7 @@ test "products by one number agree with the plain version" {
 }
 
 test "products agree with the plain version" {
-  samples.each_pair((format, a, b) => {
+  samples.each_input((format, a, b) => {
     expect wrapping(format, a, b) == plain.wrapping(format, a, b, (x, y) => x * y)
     expect parts(saturating(format, a, b)) == plain.clamping(format, a, b, (x, y) => x * y)
     for half in Half.all {

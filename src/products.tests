@@ -8,7 +8,7 @@ fn plain_products(format: Format, a: u64, b: u64) -> Products {
 }
 
 test "products agree with the plain version" {
-  samples.each_pair((format, a, b) => {
+  samples.each_input((format, a, b) => {
     expect Products.of(format, a, b) == plain_products(format, a, b)
     expect Products.of_bytes(a, u8.wrap(b)) == plain_products(:u8x8, a, plain.shuffle(:u8x8, b, 0))
   })

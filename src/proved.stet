@@ -60,7 +60,7 @@ pub proof fn neighbors_never_round(
 }
 
 // A wide lane of a dot product depends only on the bits that are in the same place in its inputs.
-pub proof fn other_pairs_never_matter(format: Format, i: Int, these: [u64; 3], those: [u64; 3]) {
+pub proof fn other_factors_never_matter(format: Format, i: Int, these: [u64; 3], those: [u64; 3]) {
   require 0 <= 2 * i < format.count
   require every k in 0..3 {
     agree(format, 2 * i, these[k], those[k]) and agree(format, 2 * i + 1, these[k], those[k])

@@ -19,7 +19,7 @@ test "any lane can be shuffled to any other" {
 }
 
 test "rearranging agrees with the plain version" {
-  samples.each_pair((format, a, b) => {
+  samples.each_input((format, a, b) => {
     expect shuffle(format, a, b) == plain.shuffle(format, a, b)
     expect broadcast(format, a) == plain.shuffle(format, a, 0)
     for half in Half.all {

@@ -21,7 +21,7 @@ test "narrowing undoes widening, and clamps nothing" (narrowing: Narrowing, word
 }
 
 test "resizing agrees with the plain version" {
-  samples.each_pair((format, a, b) => {
+  samples.each_input((format, a, b) => {
     for half in Half.all {
       expect widen(format, half, a) == plain.widen(format, half, a)
     }

@@ -125,31 +125,36 @@ internal inline fn compute(
 
   var was_clamped = false
   match operation {
-    :add(format) => each_pair_as(edit rows, on, width, format, arithmetic.add)
-    :subtract(format) => each_pair_as(edit rows, on, width, format, arithmetic.subtract)
-    :average(format) => each_pair_as(edit rows, on, width, format, arithmetic.average)
-    :minimum(format) => each_pair_as(edit rows, on, width, format, compare.minimum)
-    :maximum(format) => each_pair_as(edit rows, on, width, format, compare.maximum)
-    :compare_equal(format) => each_pair_as(edit rows, on, width, format, compare.equal)
-    :compare_less(format) => each_pair_as(edit rows, on, width, format, compare.less)
+    :add(format) => each_two_as(edit rows, on, width, format, arithmetic.add)
+    :subtract(format) => each_two_as(edit rows, on, width, format, arithmetic.subtract)
+    :average(format) => each_two_as(edit rows, on, width, format, arithmetic.average)
+    :minimum(format) => each_two_as(edit rows, on, width, format, compare.minimum)
+    :maximum(format) => each_two_as(edit rows, on, width, format, compare.maximum)
+    :compare_equal(format) => each_two_as(edit rows, on, width, format, compare.equal)
+    :compare_less(format) => each_two_as(edit rows, on, width, format, compare.less)
     :multiply(format) =>
       with_format(format, known => multiply_wrapping(edit rows, on, width, known))
     :shuffle(format) => with_format(format, known => {
-      each_pair_hoisting(edit rows, on, width, (a, b) => rearrange.shuffle(known, a, b))
+      each_two_hoisting(edit rows, on, width, (a, b) => rearrange.shuffle(known, a, b))
     })
     :add_saturating(format) => with_format(format, known => {
       was_clamped =
-        each_clamped(edit rows, on, width, (a, b) => arithmetic.add_saturating(known, a, b))
+        each_two_clamped(edit rows, on, width, (a, b) => arithmetic.add_saturating(known, a, b))
     })
     :subtract_saturating(format) => with_format(format, known => {
-      was_clamped =
-        each_clamped(edit rows, on, width, (a, b) => arithmetic.subtract_saturating(known, a, b))
+      was_clamped = each_two_clamped(
+        edit rows,
+        on,
+        width,
+        (a, b) => arithmetic.subtract_saturating(known, a, b),
+      )
     })
     :multiply_saturating(format) => with_format(format, known => {
-      was_clamped = each_clamped(edit rows, on, width, (a, b) => multiply.saturating(known, a, b))
+      was_clamped =
+        each_two_clamped(edit rows, on, width, (a, b) => multiply.saturating(known, a, b))
     })
     :shift_left_saturating(format, count) => with_format(format, known => {
-      was_clamped = each_clamped(
+      was_clamped = each_two_clamped(
         edit rows,
         Operands { ..on, b: on.a },
         width,
@@ -158,18 +163,18 @@ internal inline fn compute(
     })
     :narrow_saturating(narrowing) => with_narrowing(narrowing, known => {
       was_clamped =
-        each_clamped(edit rows, on, width, (a, b) => resize.narrow_saturating(known, a, b))
+        each_two_clamped(edit rows, on, width, (a, b) => resize.narrow_saturating(known, a, b))
     })
     :narrow(narrowing) => with_narrowing(narrowing, known => {
-      each_pair(edit rows, on, width, (a, b) => resize.narrow(known, a, b))
+      each_two(edit rows, on, width, (a, b) => resize.narrow(known, a, b))
     })
     :narrow_rounding_saturating(narrowing, count) => with_narrowing(narrowing, known => {
-      was_clamped = each_clamped(edit rows, on, width, (a, b) => {
+      was_clamped = each_two_clamped(edit rows, on, width, (a, b) => {
         resize.narrow_rounding_saturating(known, a, b, count)
       })
     })
     :narrow_rounding(narrowing, count) => with_narrowing(narrowing, known => {
-      each_pair(edit rows, on, width, (a, b) => resize.narrow_rounding(known, a, b, count))
+      each_two(edit rows, on, width, (a, b) => resize.narrow_rounding(known, a, b, count))
     })
     :shift_left(format, count) =>
       each_word_as(edit rows, on, width, format, (known, a) => shift.left(known, a, count))
@@ -190,7 +195,7 @@ internal inline fn compute(
     :sum_lanes(format) =>
       each_word_as(edit rows, on, width, format, (known, a) => u64.wrap(sums.of_lanes(known, a)))
     :sum_differences(format, _) => with_format(format, known => {
-      each_triple(edit rows, on, width, (a, b, total) => {
+      each_three(edit rows, on, width, (a, b, total) => {
         total +% u64.wrap(sums.of_differences(known, a, b))
       })
     })
@@ -203,7 +208,7 @@ internal inline fn compute(
       each_word_as(edit rows, on, width, format, (known, a) => resize.widen(known, part, a))
     })
     :interleave(format, half) => with_half(half, part => {
-      each_pair_as(
+      each_two_as(
         edit rows,
         on,
         width,
@@ -212,14 +217,14 @@ internal inline fn compute(
       )
     })
     :set(word) => fill(edit rows, on.target, width, word)
-    :and_bits => each_pair(edit rows, on, width, (a, b) => a & b)
-    :or_bits => each_pair(edit rows, on, width, (a, b) => a | b)
-    :xor_bits => each_pair(edit rows, on, width, (a, b) => a ^ b)
-    :select_bits(_) => each_triple(edit rows, on, width, (a, b, mask) => masks.select(mask, a, b))
+    :and_bits => each_two(edit rows, on, width, (a, b) => a & b)
+    :or_bits => each_two(edit rows, on, width, (a, b) => a | b)
+    :xor_bits => each_two(edit rows, on, width, (a, b) => a ^ b)
+    :select_bits(_) => each_three(edit rows, on, width, (a, b, mask) => masks.select(mask, a, b))
     :add_constant(amount) => each_word(edit rows, on, width, a => a +% u64.wrap(amount))
-    :add_words => each_pair(edit rows, on, width, (a, b) => a +% b)
-    :subtract_words => each_pair(edit rows, on, width, (a, b) => a -% b)
-    :multiply_words => each_pair(edit rows, on, width, (a, b) => a *% b)
+    :add_words => each_two(edit rows, on, width, (a, b) => a +% b)
+    :subtract_words => each_two(edit rows, on, width, (a, b) => a -% b)
+    :multiply_words => each_two(edit rows, on, width, (a, b) => a *% b)
     :shift_word_left(count) => each_word(edit rows, on, width, a => a <<% count)
     :shift_word_right(count) => each_word(edit rows, on, width, a => a >> count)
     :shift_word_right_signed(count) =>
@@ -311,7 +316,7 @@ inline fn multiply_wrapping(edit rows: Rows, on: Operands, width: Width, format:
 
     each_word(edit rows, on, width, a => multiply.wrapping_uniformly(format, a, b))
   } else {
-    each_pair_hoisting(edit rows, on, width, (a, b) => multiply.wrapping(format, a, b))
+    each_two_hoisting(edit rows, on, width, (a, b) => multiply.wrapping(format, a, b))
   }
 }
 
@@ -336,7 +341,7 @@ inline fn multiply_widening(
 
     each_word(edit rows, on, width, a => multiply.widening_bytes_by(half, a, u8.wrap(b)))
   } else {
-    each_pair_hoisting(edit rows, on, width, (a, b) => multiply.widening(format, half, a, b))
+    each_two_hoisting(edit rows, on, width, (a, b) => multiply.widening(format, half, a, b))
   }
 }
 
@@ -355,7 +360,7 @@ inline fn each_product(
     finish(Products.of(format, a, b), c).word
   })
 
-  claim result == any_triple(old rows, on, width, (a, b, c) => {
+  claim result == any_three(old rows, on, width, (a, b, c) => {
     finish(Products.of(format, a, b), c).was_clamped
   })
 
@@ -367,14 +372,14 @@ inline fn each_product(
         products.shortcut_agrees(a, b)
       }
 
-      each_triple_clamped(edit rows, on, width, (a, _, c) => {
+      each_three_clamped(edit rows, on, width, (a, _, c) => {
         finish(Products.of_bytes(a, u8.wrap(b)), c)
       })
     }
     some(b) if format.count > 2 =>
-      each_triple_clamped(edit rows, on, width, (a, _, c) => finish(Products.of(format, a, b), c))
+      each_three_clamped(edit rows, on, width, (a, _, c) => finish(Products.of(format, a, b), c))
     else =>
-      each_triple_clamped(edit rows, on, width, (a, b, c) => finish(Products.of(format, a, b), c))
+      each_three_clamped(edit rows, on, width, (a, b, c) => finish(Products.of(format, a, b), c))
   }
 }
 
@@ -408,7 +413,8 @@ inline fn each_word_as(
   with_format(format, known => each_word(edit rows, on, width, a => change(known, a)))
 }
 
-inline fn each_pair(edit rows: Rows, on: Operands, width: Width, combine: fn(u64, u64) -> u64) {
+// Makes each pass's word from two others, its a and its b. each_three also reads its c.
+inline fn each_two(edit rows: Rows, on: Operands, width: Width, combine: fn(u64, u64) -> u64) {
   proved require on.a.outlasts(on.target, width), on.b.outlasts(on.target, width)
   claim is_combined(old rows, rows, on, width, combine)
 
@@ -424,7 +430,7 @@ inline fn each_pair(edit rows: Rows, on: Operands, width: Width, combine: fn(u64
 }
 
 // If b is fixed, the work that depends only on it is done once, outside the loop.
-inline fn each_pair_hoisting(
+inline fn each_two_hoisting(
   edit rows: Rows,
   on: Operands,
   width: Width,
@@ -437,11 +443,11 @@ inline fn each_pair_hoisting(
   if on.b.fixed_word(rows) is some(b) {
     each_word(edit rows, on, width, a => combine(a, b))
   } else {
-    each_pair(edit rows, on, width, combine)
+    each_two(edit rows, on, width, combine)
   }
 }
 
-inline fn each_pair_as(
+inline fn each_two_as(
   edit rows: Rows,
   on: Operands,
   width: Width,
@@ -451,10 +457,10 @@ inline fn each_pair_as(
   proved require on.a.outlasts(on.target, width), on.b.outlasts(on.target, width)
   claim is_combined(old rows, rows, on, width, (a, b) => combine(format, a, b))
 
-  with_format(format, known => each_pair(edit rows, on, width, (a, b) => combine(known, a, b)))
+  with_format(format, known => each_two(edit rows, on, width, (a, b) => combine(known, a, b)))
 }
 
-inline fn each_triple(
+inline fn each_three(
   edit rows: Rows,
   on: Operands,
   width: Width,
@@ -475,7 +481,7 @@ inline fn each_triple(
   }
 }
 
-inline fn each_clamped(
+inline fn each_two_clamped(
   edit rows: Rows,
   on: Operands,
   width: Width,
@@ -483,12 +489,12 @@ inline fn each_clamped(
 ) -> Bool {
   proved require on.a.outlasts(on.target, width), on.b.outlasts(on.target, width)
   claim is_combined(old rows, rows, on, width, (a, b) => combine(a, b).word)
-  claim result == any_triple(old rows, on, width, (a, b, _) => combine(a, b).was_clamped)
+  claim result == any_three(old rows, on, width, (a, b, _) => combine(a, b).was_clamped)
 
-  each_triple_clamped(edit rows, Operands { ..on, c: on.a }, width, (a, b, _) => combine(a, b))
+  each_three_clamped(edit rows, Operands { ..on, c: on.a }, width, (a, b, _) => combine(a, b))
 }
 
-inline fn each_triple_clamped(
+inline fn each_three_clamped(
   edit rows: Rows,
   on: Operands,
   width: Width,
@@ -497,7 +503,7 @@ inline fn each_triple_clamped(
   proved require on.a.outlasts(on.target, width), on.b.outlasts(on.target, width)
   proved require on.c.outlasts(on.target, width)
   claim are_three_combined(old rows, rows, on, width, (a, b, c) => combine(a, b, c).word)
-  claim result == any_triple(old rows, on, width, (a, b, c) => combine(a, b, c).was_clamped)
+  claim result == any_three(old rows, on, width, (a, b, c) => combine(a, b, c).was_clamped)
 
   var clamps: Group = [0; group_size]
   for number in 0..width / group_size {
@@ -506,7 +512,7 @@ inline fn each_triple_clamped(
     })
 
     invariant has_bits(clamps)
-      == any_triple(old rows, on, number * group_size, (a, b, c) => combine(a, b, c).was_clamped)
+      == any_three(old rows, on, number * group_size, (a, b, c) => combine(a, b, c).was_clamped)
 
     pass = number * group_size
     (a, b, c) = (group_at(rows, on.a, pass), group_at(rows, on.b, pass), group_at(rows, on.c, pass))
@@ -673,7 +679,7 @@ spec fn are_three_combined(
   })
 }
 
-spec fn any_triple(rows: Rows, on: Operands, count: Int, is_so: fn(u64, u64, u64) -> Bool) -> Bool {
+spec fn any_three(rows: Rows, on: Operands, count: Int, is_so: fn(u64, u64, u64) -> Bool) -> Bool {
   any pass in 0..count / group_size * group_size {
     is_so(on.a.word(rows, pass), on.b.word(rows, pass), on.c.word(rows, pass))
   }

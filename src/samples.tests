@@ -25,8 +25,8 @@ pub fn edgy_wide_word(format: Format, count: Int, edit rng: Rng) -> u64 {
   }))
 }
 
-// Visits many pairs of words in every format.
-pub fn each_pair(visit: fn(Format, u64, u64)) {
+// Visits many inputs, each of which is a format and two words.
+pub fn each_input(visit: fn(Format, u64, u64)) {
   var rng = random.new(1)
   for format in Format.all {
     for _ in 0..500 {

@@ -2,7 +2,7 @@ import ./plain
 import ./samples { parts }
 
 test "scaled products agree with the plain version, for every count" {
-  samples.each_pair((format, a, b) => {
+  samples.each_input((format, a, b) => {
     shape = plain.shape(format)
     products = shape.combine(a, b, (x, y) => x * y)
     for count in 0..64 {

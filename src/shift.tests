@@ -14,7 +14,7 @@ test "a shift that reaches the lowest number isn't clamped" {
 }
 
 test "every count agrees with the plain version" {
-  samples.each_pair((format, word, _) => {
+  samples.each_input((format, word, _) => {
     shape = plain.shape(format)
     for count in 0..64 {
       exact = plain.shifted_left(format, word, count)

@@ -38,18 +38,18 @@ inline fn of_unsigned_lanes(format: Format, word: u64) -> Int {
 }
 
 inline fn add_neighboring_bytes(word: u64) -> u64 {
-  claim Format.u16x4.holds(result, i => pair(:u8x8, word, i)) by bits
+  claim Format.u16x4.holds(result, i => neighbor_sum(:u8x8, word, i)) by bits
 
   (word & 0x00ff_00ff_00ff_00ff) +% ((word >> 8) & 0x00ff_00ff_00ff_00ff)
 }
 
 inline fn add_neighboring_quarters(word: u64) -> u64 {
-  claim Format.u32x2.holds(result, i => pair(:u16x4, word, i)) by bits
+  claim Format.u32x2.holds(result, i => neighbor_sum(:u16x4, word, i)) by bits
 
   (word & 0x0000_ffff_0000_ffff) +% ((word >> 16) & 0x0000_ffff_0000_ffff)
 }
 
-spec fn pair(format: Format, word: u64, i: Int) -> Int {
+spec fn neighbor_sum(format: Format, word: u64, i: Int) -> Int {
   format.lane(word, 2 * i) + format.lane(word, 2 * i + 1)
 }
 

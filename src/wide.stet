@@ -52,9 +52,10 @@ internal inline fn add_saturating(format: Format, a: u64, b: u64, c: u64) -> Sat
     return Saturated { word: if was_clamped { u64.max_value() } else { a +% b +% c }, was_clamped }
   }
 
-  pair = arithmetic.add(lanes, a, b)
-  sum = arithmetic.add(lanes, pair, c)
-  carries = ((a & b) | ((a | b) & ~pair) | (pair & c) | ((pair | c) & ~sum)) & lanes.top_bits
+  partial = arithmetic.add(lanes, a, b)
+  sum = arithmetic.add(lanes, partial, c)
+  carries =
+    ((a & b) | ((a | b) & ~partial) | (partial & c) | ((partial | c) & ~sum)) & lanes.top_bits
   Saturated { word: sum | masks.fill(lanes, carries), was_clamped: carries != 0 }
 }
 

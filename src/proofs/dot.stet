@@ -12,12 +12,12 @@ spec fn is_small(format: Format, product: Int) -> Bool {
   -largest < product <= largest
 }
 
-proof fn small_pairs_can_be_negated(format: Format, products: Products) {
+proof fn small_sums_can_be_negated(format: Format, products: Products) {
   require every i in 0..8 {
     i >= format.count or is_small(format, products.lane(format, i))
   }
 
-  claim can_negate_pairs(format, products)
+  claim can_negate_sums(format, products)
 }
 
 // These two say that the products may be added up first, and that sum added to the total.

@@ -46,7 +46,7 @@ internal proof fn folding_keeps_total(
     == in_order(merge, was, start, left + moved)
 
   runs_join(merge, was, start, left, moved)
-  pairs_merge(merge, was, now, start, left, moved)
+  runs_merge_word_by_word(merge, was, now, start, left, moved)
   if left > moved {
     runs_join(merge, was, start, moved, left - moved)
     runs_join(merge, now, start, moved, left - moved)
@@ -94,7 +94,14 @@ proof fn runs_join(merge: Merge, words: [u64], start: Int, first: Int, second: I
   }
 }
 
-proof fn pairs_merge(merge: Merge, was: [u64], now: [u64], start: Int, distance: Int, count: Int) {
+proof fn runs_merge_word_by_word(
+  merge: Merge,
+  was: [u64],
+  now: [u64],
+  start: Int,
+  distance: Int,
+  count: Int,
+) {
   require count > 0, are_merged(merge, was, now, start, distance, count)
   claim in_order(merge, now, start, count).flagged(any_clamps(merge, was, start, distance, count))
     == joined(
@@ -104,7 +111,7 @@ proof fn pairs_merge(merge: Merge, was: [u64], now: [u64], start: Int, distance:
     )
 
   if count > 1 {
-    pairs_merge(merge, was, now, start, distance, count - 1)
+    runs_merge_word_by_word(merge, was, now, start, distance, count - 1)
     a = in_order(merge, was, start, count - 1)
     b = in_order(merge, was, start + distance, count - 1)
     x = Running { word: was[start + count - 1] }
