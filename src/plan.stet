@@ -85,7 +85,7 @@ internal fn Plan.of(route: Route) -> Plan? {
 
   trace = try Trace.of(route)
   totals = try total.totals_of(trace)
-  layout = try Layout.of(trace, totals)
+  layout = try RowLayout.of(trace, totals)
   var tests = trace.tests
   last_test = try tests.pop()
   cost = try cost_of(route)
@@ -111,7 +111,7 @@ internal fn Plan.of(route: Route) -> Plan? {
 
   for position, node in trace.nodes {
     on = try layout.operands(position, node.inputs)
-    action: Action = match node.work {
+    action: Action = match node.kind {
       :compute(operation) => :compute(operation)
       :load(number) => :load(number)
       :store(number) => :store(number)
@@ -253,11 +253,11 @@ spec fn is_listed(hazards: [Hazard], earlier: Int, later: Int) -> Bool {
 }
 
 // There's a row for each node.
-data Layout { rows: List<Row>, width: Width }
+data RowLayout { rows: List<Row>, width: Width }
   where width >= 2 * group_size and width % group_size == 0
 
 // The fixed values come first. The space that's left is cut into slots, as wide as they can be.
-fn Layout.of(trace: Trace, totals: [Total]) -> Layout? {
+fn RowLayout.of(trace: Trace, totals: [Total]) -> RowLayout? {
   fixed_size = group_size * trace.nodes.count(node => node.is_fixed)
   (slots, slot_count) = slots_of(trace, totals)
   fitting = (rows.capacity - fixed_size) / max(slot_count, 1) / group_size * group_size
@@ -274,10 +274,10 @@ fn Layout.of(trace: Trace, totals: [Total]) -> Layout? {
     }
   }
 
-  Layout { rows: placed, width }
+  RowLayout { rows: placed, width }
 }
 
-fn Layout.operands(self, position: Size, inputs: [Size]) -> Operands? {
+fn RowLayout.operands(self, position: Size, inputs: [Size]) -> Operands? {
   var sources = [Row {}; 3]
   for i, edit row in sources {
     if inputs.get(i) is some(input) { row = try @rows.get(input) }

@@ -11,7 +11,7 @@ test "every step that's planned passes its check" (seed: u64) {
     for route in routes {
       trace = Trace.of(route) else continue
       totals = total.totals_of(trace) else continue
-      expect (Plan.of(route) is none) == (Layout.of(trace, totals) is none)
+      expect (Plan.of(route) is none) == (RowLayout.of(trace, totals) is none)
     }
   })
 }

@@ -24,7 +24,7 @@ internal inline fn neutral_word(merge: Merge, first: u64) -> u64 {
 internal fn totals_of(trace: Trace) -> List<Total>? {
   var totals = List<Total>()
   for position, node in trace.nodes {
-    if node.work is :carried(register) and trace.is_needed(position) {
+    if node.kind is :carried(register) and trace.is_needed(position) {
       totals.push(try follow(trace, register, position))
     }
   }
@@ -40,7 +40,7 @@ fn follow(trace: Trace, register: Register, start: Size) -> Total? {
     if not node.inputs.any(input => nodes.has(input)) { continue }
     if node.inputs.filter(input => nodes.has(input)) != [latest] { return none }
 
-    :compute(operation) = node.work else return none
+    :compute(operation) = node.kind else return none
     needed = try Merge.of(
       if node.inputs.get(2) == latest {
         try merge_of_c(operation)

@@ -38,7 +38,7 @@ internal const max_transfers = 128
 
 internal type TransferNumber = u8 where it < max_transfers
 
-internal type Work =
+internal type NodeKind =
   | compute(Operation)
   | load(TransferNumber)
   | store(TransferNumber)
@@ -49,7 +49,7 @@ internal type Work =
   | carried(Register)  // What the pass before left in the register.
 
 // Its inputs are the positions of earlier nodes. A fixed node has the same word in every pass.
-internal data Node { work: Work, inputs: List<Size> = [], is_fixed: Bool = false }
+internal data Node { kind: NodeKind, inputs: List<Size> = [], is_fixed: Bool = false }
 
 internal type Value = series(Series) | node(Size)
 
@@ -101,7 +101,7 @@ fn follow(route: Route, strides: [Formula?; 16]) -> Trace? {
     value: Value = if strides[Int(register)] is some(stride) {
       :series(Series { start: Formula.of_register(register), stride })
     } else {
-      :node(trace.add(Node { work: :carried(register) }))
+      :node(trace.add(Node { kind: :carried(register) }))
     }
 
     trace.values[Int(register)] = value
@@ -188,19 +188,19 @@ fn Trace.test_of(self, condition: Condition, jumps: Bool) -> Test? {
 
 fn Trace.load(edit self, address: Series, access: Access) -> Value {
   number = @add_transfer(Transfer { address, access, is_store: false })
-  :node(@add(Node { work: :load(number), is_fixed: address.stride.is_zero() }))
+  :node(@add(Node { kind: :load(number), is_fixed: address.stride.is_zero() }))
 }
 
 fn Trace.store(edit self, transfer: Transfer, value: Value) {
   source = @node_of(value)
   fills_gaps = @transfers.last() is some(previous) and are_gapless(previous, transfer)
   number = @add_transfer(transfer)
-  var node = Node { work: :store(number), inputs: [source] }
+  var node = Node { kind: :store(number), inputs: [source] }
   if fills_gaps
       and number > 0
-      and edit @nodes.first_where(other => other.work == :store(number - 1)) is some(first) {
-    node = Node { work: :store_gapless(number - 1), inputs: first.inputs + [source] }
-    first = Node { work: :nothing }
+      and edit @nodes.first_where(other => other.kind == :store(number - 1)) is some(first) {
+    node = Node { kind: :store_gapless(number - 1), inputs: first.inputs + [source] }
+    first = Node { kind: :nothing }
   }
 
   @nodes.push(node)
@@ -227,7 +227,7 @@ fn Trace.compute(edit self, operation: Operation, values: [Value]) -> Value {
   // A fixed factor is cheaper if it comes second.
   if is_product(operation) and inputs is [a, _, ..] and @is_fixed(a) { inputs.swap(0, 1) }
   is_fixed = inputs.all(input => @is_fixed(input))
-  :node(@add(Node { work: :compute(operation), inputs, is_fixed }))
+  :node(@add(Node { kind: :compute(operation), inputs, is_fixed }))
 }
 
 fn is_product(operation: Operation) -> Bool {
@@ -245,16 +245,16 @@ fn Trace.node_of(edit self, value: Value) -> Size {
   match value {
     :node(position) => position
     :series(series) => {
-      start = @add(Node { work: :given(series.start), is_fixed: true })
+      start = @add(Node { kind: :given(series.start), is_fixed: true })
       if series.stride.is_zero() { return start }
 
-      stride = @add(Node { work: :given(series.stride), is_fixed: true })
-      @add(Node { work: :ramp, inputs: [start, stride] })
+      stride = @add(Node { kind: :given(series.stride), is_fixed: true })
+      @add(Node { kind: :ramp, inputs: [start, stride] })
     }
   }
 }
 
-// Returns the node's position. Work that the pass has already done isn't added again.
+// Returns the node's position. One that the pass already has isn't added again.
 fn Trace.add(edit self, take node: Node) -> Size {
   if @nodes.find(node) is some(position) { return position }
 

@@ -35,7 +35,7 @@ test "what no pass changes is fixed" {
     code.add(:u8x8, :r4, :r3, :r0)
   }) else panic("the loop can be traced")
 
-  expect traced.nodes.filter(node => node.work is :compute(_)).map(node => node.is_fixed)
+  expect traced.nodes.filter(node => node.kind is :compute(_)).map(node => node.is_fixed)
     == [true, false]
 }
 

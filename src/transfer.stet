@@ -127,10 +127,10 @@ internal inline fn store(
   first: Passes,
   width: Width,
 ) {
-  spec layout = Layout.of(stream, first, own_start)
+  spec pattern = StorePattern.of(stream, first, own_start)
   proved require width % group_size == 0
   proved require stream.stays_within(first, first + width, own_start, own_start + own.size)
-  claim layout.has_stored(words, source, width, old own, own)
+  claim pattern.has_stored(words, source, width, old own, own)
   claim every at in 0..own.size {
     if stream.misses(first, first + width, own_start + at) { own[at] == (old own)[at] }
   } by {
@@ -166,9 +166,9 @@ inline fn store_groups(
   access: Access,
   stride: ShortStride,
 ) -> Bool {
-  spec layout = Layout { offset, stride, access }
+  spec pattern = StorePattern { offset, stride, access }
   proved require width % group_size == 0
-  claim layout.has_stored(words, source, if result { width } else { 0 }, old bytes, bytes)
+  claim pattern.has_stored(words, source, if result { width } else { 0 }, old bytes, bytes)
 
   groups = width / group_size
   last = offset + stride * (groups * group_size - 1)
@@ -179,7 +179,7 @@ inline fn store_groups(
     prefetch_group(bytes, offset + stride * pass, stride)
     group = rows.group_at(words, source, pass)
     for k in 0..group_size {
-      invariant layout.has_stored(words, source, pass + k, old bytes, bytes)
+      invariant pattern.has_stored(words, source, pass + k, old bytes, bytes)
 
       memory.store_at(edit bytes, access, offset + stride * (pass + k), group[k])
     }
@@ -197,9 +197,9 @@ fn store_singly(
   first: Passes,
   width: Width,
 ) {
-  spec layout = Layout.of(stream, first, own_start)
+  spec pattern = StorePattern.of(stream, first, own_start)
   proved require stream.stays_within(first, first + width, own_start, own_start + own.size)
-  claim layout.has_stored(words, source, width, old own, own)
+  claim pattern.has_stored(words, source, width, old own, own)
 
   for pass in 0..width {
     address = stream.addresses.at(first) + stream.addresses.stride * pass
@@ -263,10 +263,10 @@ spec fn has_loaded(
 }
 
 // Pass n of a batch stores to the bytes at offset + stride * n.
-spec data Layout { offset: Int, stride: Int, access: Access }
+spec data StorePattern { offset: Int, stride: Int, access: Access }
 
-spec fn Layout.of(stream: Stream, first: Int, own_start: Int) -> Layout {
-  Layout {
+spec fn StorePattern.of(stream: Stream, first: Int, own_start: Int) -> StorePattern {
+  StorePattern {
     offset: stream.address(first) - own_start,
     stride: stream.addresses.stride,
     access: stream.access,
@@ -274,7 +274,14 @@ spec fn Layout.of(stream: Stream, first: Int, own_start: Int) -> Layout {
 }
 
 // What a byte holds once each of count passes has stored its word, one after another.
-spec fn Layout.byte_after(self, words: Rows, source: Row, count: Int, at: Int, was: u8) -> u8 {
+spec fn StorePattern.byte_after(
+  self,
+  words: Rows,
+  source: Row,
+  count: Int,
+  at: Int,
+  was: u8,
+) -> u8 {
   if count <= 0 { return was }
   i = at - (@offset + @stride * (count - 1))
   if 0 <= i < @access.size {
@@ -284,7 +291,7 @@ spec fn Layout.byte_after(self, words: Rows, source: Row, count: Int, at: Int, w
   }
 }
 
-spec fn Layout.has_stored(
+spec fn StorePattern.has_stored(
   self,
   words: Rows,
   source: Row,
@@ -307,7 +314,7 @@ proof fn missed_bytes_stay(
   was: u8,
 ) {
   claim if stream.misses(first, first + count, own_start + at) {
-    Layout.of(stream, first, own_start).byte_after(words, source, count, at, was) == was
+    StorePattern.of(stream, first, own_start).byte_after(words, source, count, at, was) == was
   }
 
   if count > 0 {
