@@ -1,3 +1,5 @@
+import ./src/loops { for_each_word }
+
 fn program_of(write: fn(edit Builder)) -> Program {
   var code = Builder.new()
   write(edit code)
@@ -252,16 +254,6 @@ test "a sum of differences is added to a 64-bit total" {
 
     expect outcome == Outcome { word, cycles: 2 }
   }
-}
-
-// Writes a loop that takes r0 up to r1, a word at a time, and loads each word into r2.
-fn for_each_word(edit code: Builder, write_body: fn(edit Builder)) {
-  code.label("again")
-  code.load(:r2, :r0)
-  write_body(edit code)
-  code.add_constant(:r0, :r0, 8)
-  code.compare_words(:r0, :r1)
-  code.jump_if(:less, "again")
 }
 
 test "a loop keeps a running total of differences" {

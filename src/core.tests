@@ -120,7 +120,13 @@ fn program_of(lines: [Line]) -> Program {
   code.build()
 }
 
-data Model { memory: List<u8>, registers: Map<Register, u64>, flags: Flags = Flags {} }
+data Model { memory: List<u8>, registers: Map<Register, u64>, flags: Flags }
+
+// A model that starts with the same memory, registers and flags as the core.
+fn Model.of(core: Core) -> Model {
+  registers = Map.of(Register.all, register => (register, core.get(register)))
+  Model { memory: core.memory, registers, flags: core.flags }
+}
 
 type Ending = finished(Report) | faulted(Fault)
 
@@ -297,31 +303,73 @@ fn signed(word: u64) -> i128 {
   if word < 1 << 63 { i128(word) } else { i128(word) - (1 << 64) }
 }
 
+// Runs the lines on the core and on a model of it, and compares all that they leave. If there's a
+// part size, a loop is split into parts that short.
+fn expect_same_as_model(
+  edit core: Core,
+  lines: [Line],
+  max_cycles: Size,
+  part_size: PartSize? = none,
+) -> Ending {
+  var model = Model.of(core), program = program_of(lines)
+  if part_size is some(size) { program = with_parts_of(size, program) }
+  ending = ending_of(edit core, program, max_cycles)
+  expect ending == model.run(lines, max_cycles)
+  expect core.flags == model.flags and core.memory == model.memory
+  for register, word in model.registers { expect core.get(register) == word }
+  ending
+}
+
+// Runs the program on the core, and without its plans on a copy, and compares all that they leave.
+fn expect_same_as_unplanned(edit core: Core, program: Program, max_cycles: Size?) -> Ending {
+  var slow = copy core
+  ending = ending_of(edit core, program, max_cycles)
+  expect ending == ending_of(edit slow, without_plans(program), max_cycles)
+  expect core.flags == slow.flags and core.memory == slow.memory
+  for register in Register.all { expect core.get(register) == slow.get(register) }
+  ending
+}
+
+fn ending_of(edit core: Core, program: Program, max_cycles: Size?) -> Ending {
+  (Ending.finished(core.run(program, max_cycles))) catch fault { :faulted(fault) }
+}
+
+// It's run an instruction at a time, as there's nowhere that a plan may start.
+fn without_plans(program: Program) -> Program {
+  Program {
+    instructions: program.instructions.map(given => Instruction { ..given, may_start_plan: false }),
+  }
+}
+
+// Even a short loop can then be split into parts, as if for threads.
+fn with_parts_of(size: PartSize, take program: Program) -> Program {
+  for edit plan in program.plans { plan.shortest_part = size }
+  program
+}
+
+// Whether any of the core's runs has had a batch, since only a batch needs a workspace.
+fn has_run_a_batch(core: Core) -> Bool { core.workspace is not none }
+
 // Runs the programs one after another, starting from a state that the seed chooses.
-fn expect_same_as_model(programs: [List<Line>], seed: u64) {
+fn check_programs(programs: [List<Line>], seed: u64) {
   var rng = random.new(seed)
-  bytes = rng.bytes(64)
-  var core = Core.new(bytes), model = Model { memory: bytes, registers: Map() }
+  var core = Core.new(rng.bytes(64))
   for register in Register.all {
     format = Format.all[rng.below(6)]
     is_address = rng.chance(0.4)
     word = if is_address { u64(rng.below(70)) } else { samples.edgy_word(format, edit rng) }
     core.set(register, word)
-    model.registers[register] = word
   }
 
   for lines in programs {
-    program = program_of(lines)
     max_cycles = if rng.chance(0.2) { rng.below(10) } else { 200 }
-    expect core.ending(program, max_cycles) == model.run(lines, max_cycles)
-    expect core.flags == model.flags and core.memory == model.memory
-    for register, word in model.registers { expect core.get(register) == word }
+    _ = expect_same_as_model(edit core, lines, max_cycles)
   }
 }
 
 // Here no later instruction can hide a wrong result or a wrong flag.
 test "each instruction agrees with the model" (lines: List<Line>, seed: u64) {
-  expect_same_as_model(lines.map(line => List.filled(1, line)), seed)
+  check_programs(lines.map(line => List.filled(1, line)), seed)
 }
 
 test "an instruction that sums or rounds may write any register that it reads" {
@@ -344,7 +392,7 @@ test "an instruction that sums or rounds may write any register that it reads" {
   }
 
   for seed, call in calls {
-    expect_same_as_model([[Line { call, target: :r1, a, b }]], u64(seed))
+    check_programs([[Line { call, target: :r1, a, b }]], u64(seed))
   }
 }
 
@@ -356,41 +404,34 @@ test "a pair may name any registers, at any address" {
     set_base = Line { call: :set(19), target: base, a: base, b: base }
     for call in [Call.load_pair(second, offset), Call.store_pair(second, offset)] {
       pair = Line { call, target: first, a: base, b: first }
-      expect_same_as_model([[set_base, pair]], u64.wrap(offset))
+      check_programs([[set_base, pair]], u64.wrap(offset))
     }
   }
 }
 
 test "whole programs agree with the model" (programs: List<List<Line>>, seed: u64) {
-  expect_same_as_model(programs, seed)
+  check_programs(programs, seed)
 }
 
-fn Core.of_sample(sample: Sample) -> Core {
-  Core { memory: sample.memory, registers: sample.registers }
+fn core_of(sample: Sample) -> Core {
+  var core = Core.new(sample.memory)
+  for register in Register.all { core.set(register, sample.registers[Int(register)]) }
+  core
 }
 
-fn Core.ending(edit self, program: Program, max_cycles: Size?) -> Ending {
-  (Ending.finished(@run(program, max_cycles))) catch fault { :faulted(fault) }
-}
-
-// A program with no plans is run an instruction at a time, which the tests above compare with the
-// model. The second run starts from whatever the first one left.
-fn expect_same_as_unplanned(sample: Sample, edit rng: Rng) {
+// Runs the sample twice, with its plans and without. The second run starts from whatever the first
+// one left.
+fn check_sample(sample: Sample, edit rng: Rng) {
   guess = if rng.chance(0.5) { sample.registers } else { [0; 16] }
-  var planned = Program.planned(sample.code, guess)
+  var program = Program.planned(sample.code, guess), core = core_of(sample)
   if rng.chance(0.5) {
-    // Even a short loop is then batched, and split into parts as if for threads.
-    for edit plan in planned.plans {
-      (plan.shortest_stretch, plan.shortest_part) = (group_size, group_size)
-    }
+    // Even a short loop is then batched, and split into parts.
+    program = with_parts_of(group_size, program)
+    for edit plan in program.plans { plan.shortest_stretch = group_size }
   }
 
-  unplanned = Program { instructions: sample.code }
-  var fast = Core.of_sample(sample), slow = Core.of_sample(sample)
   for max_cycles in [if rng.chance(0.3) { rng.below(1500) } else { 20_000 }, 400] {
-    expect fast.ending(planned, max_cycles) == slow.ending(unplanned, max_cycles)
-    expect fast.registers == slow.registers and fast.flags == slow.flags
-    expect fast.memory == slow.memory
+    _ = expect_same_as_unplanned(edit core, program, max_cycles)
   }
 }
 
@@ -400,7 +441,7 @@ test "each operation gives the same words in a batch" {
     for fixed in [none, some(loops.any_word(edit rng))] {
       sample = loops.around(operation, fixed, edit rng)
       expect is_batched(sample)
-      expect_same_as_unplanned(sample, edit rng)
+      check_sample(sample, edit rng)
     }
   }
 }
@@ -412,7 +453,7 @@ test "each operation gives the same words in a batch, wherever its operands come
   for operation in loops.operations(edit rng) + selections {
     sample = loops.with_sources(operation, a, b, edit rng)
     expect is_batched(sample)
-    expect_same_as_unplanned(sample, edit rng)
+    check_sample(sample, edit rng)
   }
 }
 
@@ -421,7 +462,7 @@ test "each operation gives the same words in a batch, with a fixed factor for it
   var rng = random.new(1)
   fixed = each(u64(0x4d4d_4d4d_4d4d_4d4d), u64.max_value(), 0x4d4c_4d4d_4d4d_4d4d)
   for operation in loops.operations(edit rng) {
-    expect_same_as_unplanned(loops.around(operation, fixed, edit rng), edit rng)
+    check_sample(loops.around(operation, fixed, edit rng), edit rng)
   }
 }
 
@@ -434,7 +475,7 @@ test "a sum gives the same words in a batch, wherever its total comes from" {
     ) {
       sample = loops.with_sources(operation, a, b, edit rng)
       expect is_batched(sample)
-      expect_same_as_unplanned(sample, edit rng)
+      check_sample(sample, edit rng)
     }
   }
 }
@@ -446,13 +487,13 @@ test "a running total of sums is kept in batches, unless it saturates and is sig
     sample = loops.totaling(operation, a, b, edit rng)
     expect is_batched(sample)
       == (operation is not :dot_product_saturating(_, _) or format is :u8x8 | :u16x4)
-    expect_same_as_unplanned(sample, edit rng)
+    check_sample(sample, edit rng)
   }
 }
 
 test "batches change nothing that a loop leaves" (seed: u64) {
   var rng = random.new(seed)
-  for _ in 0..10 { expect_same_as_unplanned(loops.any_loop(edit rng), edit rng) }
+  for _ in 0..10 { check_sample(loops.any_loop(edit rng), edit rng) }
 }
 
 // These are long enough to be split into parts of their real size. One that's known to stop is also
@@ -462,15 +503,10 @@ test "batches change nothing that a long loop leaves" (seed: u64) {
   var rng = random.new(seed)
   sample = long_loop(edit rng)
   (planned, max_cycles) = (Program.planned(sample.code, [0; 16]), 500_000 + rng.below(2_000_000))
-  var slow = Core.of_sample(sample)
-  ending = slow.ending(Program { instructions: sample.code }, max_cycles)
-  var limits: List<Size?> = [max_cycles]
-  if ending is not :faulted(Fault { reason: :out_of_cycles, .. }) { limits.push(none) }
-  for limit in limits {
-    var fast = Core.of_sample(sample)
-    expect fast.ending(planned, limit) == ending
-    expect fast.registers == slow.registers and fast.flags == slow.flags
-    expect fast.memory == slow.memory
+  var limited = core_of(sample), unlimited = core_of(sample)
+  ending = expect_same_as_unplanned(edit limited, planned, max_cycles)
+  if ending is not :faulted(Fault { reason: :out_of_cycles, .. }) {
+    expect expect_same_as_unplanned(edit unlimited, planned, none) == ending
   }
 }
 
@@ -485,12 +521,8 @@ fn long_loop(edit rng: Rng) -> Sample {
 test "loops agree with the model, over thousands of cycles and bytes" (seed: u64) {
   var rng = random.new(seed)
   sample = loops.any_loop(edit rng)
-  lines = sample.code.map(line_of)
-  var core = Core.of_sample(sample), model = Model { memory: sample.memory, registers: Map() }
-  for register in Register.all { model.registers[register] = core.get(register) }
-  expect core.ending(program_of(lines), 20_000) == model.run(lines, 20_000)
-  expect core.flags == model.flags and core.memory == model.memory
-  for register, word in model.registers { expect core.get(register) == word }
+  var core = core_of(sample)
+  _ = expect_same_as_model(edit core, sample.code.map(line_of), 20_000)
 }
 
 fn line_of(instruction: Instruction) -> Line {
@@ -569,7 +601,7 @@ test "a loop with pairs runs in batches just when it would with single loads and
 }
 
 fn is_batched(sample: Sample) -> Bool {
-  var core = Core.of_sample(sample)
+  var core = core_of(sample)
   for plan in Program.planned(sample.code, sample.registers).plans {
     if core.run_stretch(plan, 20_000) is :ran(_, _) { return true }
   }
@@ -609,26 +641,16 @@ fn core_for_nested_loop(word_count: Size) -> Core {
   core
 }
 
-// It's run an instruction at a time, as there's nowhere that a plan may start.
-fn without_plans(program: Program) -> Program {
-  Program {
-    instructions: program.instructions.map(given => Instruction { ..given, may_start_plan: false }),
-  }
-}
-
 test "a long run is planned again, once it's known how long an inner loop is" {
   passes = 11_000
   whole = passes * nested_pass_cycles
   max_cycles: Size? = each(none, whole, whole - 1, whole - 500 * nested_pass_cycles - 7)
   word_count = each(passes, passes - 300)
 
-  var fast = core_for_nested_loop(word_count)
-  fast.set(:r1, u64(8 * passes))
-  var slow = copy fast
-  ending = fast.ending(nested_loop(), max_cycles)
-  expect ending == slow.ending(without_plans(nested_loop()), max_cycles)
-  expect fast.registers == slow.registers and fast.memory == slow.memory
-  expect fast.workspace is not none  // Only a batch needs one.
+  var core = core_for_nested_loop(word_count)
+  core.set(:r1, u64(8 * passes))
+  ending = expect_same_as_unplanned(edit core, nested_loop(), max_cycles)
+  expect has_run_a_batch(core)
 
   (limit, in_memory) = (max_cycles else whole, word_count * nested_pass_cycles)
   match ending {
@@ -646,23 +668,22 @@ test "a loop is planned again just as soon in a long program, but not in a short
   (passes, is_planned_again) = each((200, false), (1000, true), (60_000, true))
   var core = core_for_nested_loop(passes)
   expect core.run(nested_loop(padding)).cycles == passes * nested_pass_cycles + padding
-  expect (core.workspace is not none) == is_planned_again
+  expect has_run_a_batch(core) == is_planned_again
 }
 
 test "a limit stops a run on the exact cycle, even as it's being planned again" {
   (program, start) = (nested_loop(), core_for_nested_loop(1000))
   first_with_batch = List.filled_by(1000, passes => passes).partition_point(passes => {
     var probe = copy start
-    _ = probe.ending(program, passes * nested_pass_cycles)
-    probe.workspace is none
+    _ = ending_of(edit probe, program, passes * nested_pass_cycles)
+    not has_run_a_batch(probe)
   })
 
   expect 0 < first_with_batch < 1000
   for beyond in -nested_pass_cycles - 1..=8 * nested_pass_cycles + 30 {
     max_cycles = first_with_batch * nested_pass_cycles + beyond
-    var fast = copy start, slow = copy start
-    expect fast.ending(program, max_cycles) == slow.ending(without_plans(program), max_cycles)
-    expect fast.registers == slow.registers and fast.memory == slow.memory
+    var core = copy start
+    _ = expect_same_as_unplanned(edit core, program, max_cycles)
   }
 }
 
@@ -700,7 +721,7 @@ test "a loop of any shape is planned again" {
   var code = Builder.new(), core = core_for_nested_loop(2000)
   write_doubling(edit code, "loop", each(Testing.all), each(Condition.greater, :not_equal))
   _ = core.run(code.build())
-  expect core.workspace is not none
+  expect has_run_a_batch(core)
 }
 
 test "a loop is planned by its run if another loop's plan starts in the same place" {
@@ -712,7 +733,7 @@ test "a loop is planned by its run if another loop's plan starts in the same pla
   code.compare_words(:r0, :r1)
   code.jump_if(:less, "top")
   core.set(:r1, 5000)
-  expect core.run(code.build()).cycles == 25_000 and core.workspace is not none
+  expect core.run(code.build()).cycles == 25_000 and has_run_a_batch(core)
 }
 
 // The inner count changes from one loop to the next, and again each time that they're all repeated.
@@ -730,13 +751,10 @@ test "planning loops again changes nothing that a run leaves" (seed: u64) {
   code.jump_if(:greater, "start")
 
   (program, word_count) = (code.build(), 1 + rng.below(1500))
-  var fast = core_for_nested_loop(word_count)
-  fast.set(:r6, u64(1 + 1500 / word_count))
-  if rng.chance(0.2) { fast.set(:r1, u64(8 * word_count + 8)) }
-  var slow = copy fast
-  max_cycles = rng.below(200_000)
-  expect fast.ending(program, max_cycles) == slow.ending(without_plans(program), max_cycles)
-  expect fast.registers == slow.registers and fast.memory == slow.memory
+  var core = core_for_nested_loop(word_count)
+  core.set(:r6, u64(1 + 1500 / word_count))
+  if rng.chance(0.2) { core.set(:r1, u64(8 * word_count + 8)) }
+  _ = expect_same_as_unplanned(edit core, program, rng.below(200_000))
 }
 
 test "a pause in one loop's plan doesn't hold back another's, however many lie between them" {
@@ -757,7 +775,7 @@ test "a pause in one loop's plan doesn't hold back another's, however many lie b
   code.jump_if(:less, "outer")
   core.set(:r1, 7)  // That's too few passes for a batch.
   _ = core.run(code.build())
-  expect core.workspace is not none
+  expect has_run_a_batch(core)
 }
 
 test "a loop with many stores is batched once it has the passes or the arithmetic to gain" {
@@ -777,7 +795,7 @@ test "a loop with many stores is batched once it has the passes or the arithmeti
   code.jump_if(:less, "top")
   core.set(:r12, u64(48 * passes))
   _ = core.run(code.build())
-  expect (core.workspace is not none) == gains
+  expect has_run_a_batch(core) == gains
 }
 
 // Runs a loop that loads each word into r2, with its passes split into parts of some size.
@@ -785,16 +803,8 @@ fn run_over(words: [u64], part_size: PartSize, write_body: fn(edit Builder)) -> 
   var code = Builder.new(), core = Core.new()
   for word in words { core.memory.put_le64(word) }
   code.set(:r1, u64(core.memory.size))
-  code.label("top")
-  code.load(:r2, :r0)
-  write_body(edit code)
-  code.add_constant(:r0, :r0, 8)
-  code.compare_words(:r0, :r1)
-  code.jump_if(:less, "top")
-
-  var program = code.build()
-  for edit plan in program.plans { plan.shortest_part = part_size }
-  _ = core.run(program)
+  loops.for_each_word(edit code, write_body)
+  _ = core.run(with_parts_of(part_size, code.build()))
   core
 }
 
@@ -802,7 +812,7 @@ test "one clamp sets the flag, whichever pass it's in" {
   (clamped_pass, part_size) = (each(0..=160), each(8, 1000))
   words = List.filled_by(160, pass => if pass == clamped_pass { u64(128) } else { 127 })
   core = run_over(words, part_size, (edit code) => code.add(:u8x8, :r2, :r2, :r2, :saturate))
-  expect core.workspace is not none
+  expect has_run_a_batch(core)
   expect core.flags.saturated == (clamped_pass < words.size)
 }
 
@@ -811,7 +821,7 @@ test "a total that's kept in parts sets the flag only if the whole of it is clam
   var words = List.filled(160, u64(1))
   words[each(0, 13, 159)] += start
   core = run_over(words, part_size, (edit code) => code.add(:u8x8, :r3, :r3, :r2, :saturate))
-  expect core.workspace is not none
+  expect has_run_a_batch(core)
   expect core.get(:r3) == min(start + 160, 255)
   expect core.flags.saturated == (start + 160 > 255)
 }
@@ -829,7 +839,7 @@ test "a total of dot products sets the flag only if the whole of it is clamped" 
   })
 
   exact = 160 * (20 * 20 + 3 + 6) + 95 + extra
-  expect core.workspace is not none
+  expect has_run_a_batch(core)
   expect core.get(:r3) == min(exact, 65_535)
   expect core.flags.saturated == (exact > 65_535)
 }
@@ -841,7 +851,7 @@ test "a wrapping total may take signed and unsigned terms, from several instruct
     code.subtract(:i16x4, :r3, :r3, :r2)
   })
 
-  expect core.workspace is not none
+  expect has_run_a_batch(core)
   expect core.get(:r3) == 160 * (255 * 255 + 1 - 255) % 65_536
 }
 
@@ -879,7 +889,7 @@ test "a total has the terms of every part, however many there are" {
   count = each(1016, 1024, 1032, 2048)  // There are at most 128 parts.
   words = List.filled_by(count, pass => u64(pass + 1))
   core = run_over(words, 8, (edit code) => code.add_words(:r3, :r3, :r2))
-  expect core.workspace is not none
+  expect has_run_a_batch(core)
   expect core.get(:r3) == count * (count + 1) / 2
 }
 
@@ -896,7 +906,7 @@ test "a load from a fixed address sees each store to it" {
   })
 
   doubled_loads = 160 - reached_in - Int(not stores_first)
-  expect core.workspace is not none
+  expect has_run_a_batch(core)
   expect core.get(:r3) == 160 + doubled_loads
 }
 
@@ -912,7 +922,7 @@ test "a pair load in a batch may name one register twice, or its base" {
   })
 
   (last_first, last_second) = (if first == second { 160 } else { 159 }, 160)
-  expect core.workspace is not none
+  expect has_run_a_batch(core)
   expect core.get(first) == last_first and core.get(second) == last_second
   expect core.get(:r6) == last_first * (last_first + 1) / 2 and core.get(:r7) == 160 * 161 / 2
 }
@@ -931,17 +941,11 @@ test "a loop of pairs stops at the first that's partly outside memory, with none
     Line { ..start, call: :jump_if(:less, 2) },
   ]
 
-  var rng = random.new(1), program = program_of(lines)
-  part_size = each(8, 1000)
-  for edit plan in program.plans { plan.shortest_part = part_size }
-  bytes = rng.bytes(8000 + each(0, 8, 15))
-  var core = Core.new(bytes), model = Model { memory: bytes, registers: Map() }
-  for register in Register.all { model.registers[register] = 0 }
-  ending = core.ending(program, 20_000)
+  var rng = random.new(1)
+  var core = Core.new(rng.bytes(8000 + each(0, 8, 15)))
+  ending = expect_same_as_model(edit core, lines, 20_000, part_size: each(8, 1000))
   expect ending is :faulted(Fault { reason: :bad_address(_), .. })
-  expect ending == model.run(lines, 20_000) and core.memory == model.memory
-  for register, word in model.registers { expect core.get(register) == word }
-  if stride.abs() >= 16 and distance == 0 { expect core.workspace is not none }
+  if stride.abs() >= 16 and distance == 0 { expect has_run_a_batch(core) }
 }
 
 // The loads look ahead, into the next part, or behind, at what was just stored.
@@ -963,14 +967,10 @@ test "a loop may be split into parts whichever way it goes through memory" {
     Line { ..start, call: :jump_if(:greater, 2) },
   ]
 
-  var rng = random.new(1), program = program_of(lines)
-  for edit plan in program.plans { plan.shortest_part = part_size }
-  bytes = rng.bytes(3000)
-  var core = Core.new(bytes), model = Model { memory: bytes, registers: Map() }
+  var rng = random.new(1)
+  var core = Core.new(rng.bytes(3000))
   core.set(:r4, 5)
-  for register in Register.all { model.registers[register] = core.get(register) }
-  expect core.ending(program, 20_000) == model.run(lines, 20_000) and core.memory == model.memory
-  for register, word in model.registers { expect core.get(register) == word }
+  _ = expect_same_as_model(edit core, lines, 20_000, part_size)
 }
 
 test "a jump that always leaves a loop ends it" {

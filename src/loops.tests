@@ -1,11 +1,29 @@
-// Generates loops for the tests. Most can be run in batches, and the rest just miss.
+// Loops for the tests. Most of the generated ones can be run in batches, and the rest just miss.
 import random { Rng }
+import ./builder { Builder }
 import ./format { Format }
 import ./instruction { Condition, Instruction, Operation, Register }
 import ./memory { Access }
 import ./rearrange { Half }
 import ./resize { Narrowing }
 import ./samples
+
+// Writes a loop that takes r0 up to r1, 8 at a time.
+pub fn counted_loop(edit code: Builder, write_body: fn(edit Builder)) {
+  code.label("top")
+  write_body(edit code)
+  code.add_constant(:r0, :r0, 8)
+  code.compare_words(:r0, :r1)
+  code.jump_if(:less, "top")
+}
+
+// The same, but each pass starts by loading the word at r0 into r2.
+pub fn for_each_word(edit code: Builder, write_body: fn(edit Builder)) {
+  counted_loop(edit code, (edit body) => {
+    body.load(:r2, :r0)
+    write_body(edit body)
+  })
+}
 
 pub data Sample { code: List<Instruction> = [], registers: [u64; 16] = [0; 16], memory: List<u8> }
 

@@ -1,13 +1,10 @@
 import ./builder { Builder }
+import ./loops
 
 // Traces a loop in which r0 goes up by 8 until it reaches r1.
 fn trace_of(write_body: fn(edit Builder)) -> Trace? {
   var code = Builder.new(), traced: Trace? = none
-  code.label("top")
-  write_body(edit code)
-  code.add_constant(:r0, :r0, 8)
-  code.compare_words(:r0, :r1)
-  code.jump_if(:less, "top")
+  loops.counted_loop(edit code, write_body)
   route.each_loop(code.build().instructions, [0; 16], (_, routes) => {
     traced = Trace.of(routes[0])
   })
