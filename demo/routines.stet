@@ -5,10 +5,14 @@ import eightlanes { Access, Builder, Core, Format, Half, Program, Register }
 pub const cursor = Register.r0
 pub const end = Register.r1
 
+// A loop that goes up moves `cursor` as far as `last_start`. One that goes down moves `back_cursor`
+// as far as `cursor`. No routine does both, so those two can share a register.
 const last_start = Register.r2
+const back_cursor = Register.r2
 const items = Register.r3
 const low = Register.r4
 const high = Register.r5
+const weights_of_others = Register.r6
 
 // Adds an amount to every 8-bit pixel, stopping at white.
 pub fn brighten(amount: u8) -> Program {
@@ -16,7 +20,7 @@ pub fn brighten(amount: u8) -> Program {
   var code = Builder.new()
   code.set(amounts, amount)
   code.broadcast(:u8x8, amounts, amounts)
-  loop_over_items(edit code, :bytes1, (edit body, _) => {
+  loop_up(edit code, :bytes1, (edit body, _) => {
     body.add(:u8x8, items, items, amounts, :saturate)
   })
 
@@ -29,32 +33,18 @@ pub fn crossfade(distance: Int, weight: u8) -> Program {
   var code = Builder.new()
   code.set(weights_of_others, weight)
   code.broadcast(:u8x8, weights_of_others, weights_of_others)
+
+  // Each pixel has to be read before it's blended, so the loop goes toward the ones that it reads.
   if distance >= 0 {
-    loop_over_items(edit code, :bytes1, (edit body, access) => {
-      blend(edit body, cursor, distance, access)
-    })
-
-    return code.build()
-  }
-
-  // Each pixel has to be read before it's blended, so these loops go down from the end.
-  code.add_constant(last_start, end, -1)
-  code.compare_words(cursor, last_start)
-  code.jump_if(:greater, "done")
-  code.load(items, cursor, distance, :bytes1)  // If this is to fault, nothing has changed yet.
-  for (name, access, shift) in [("words", Access.bytes8, -7), ("leftovers", Access.bytes1, 7)] {
-    code.add_constant(last_start, last_start, shift)
-    write_loop(edit code, name, last_start, -access.size, access, (edit body, _) => {
-      blend(edit body, last_start, distance, access)
+    loop_up(edit code, :bytes1, (edit body, access) => blend(edit body, cursor, distance, access))
+  } else {
+    loop_down(edit code, :bytes1, distance, (edit body, access) => {
+      blend(edit body, back_cursor, distance, access)
     })
   }
 
-  code.move(cursor, end)
-  code.label("done")
   code.build()
 }
-
-const weights_of_others = Register.r6
 
 // Blends the pixels in `items` with those that are distance bytes from the pointer.
 fn blend(edit code: Builder, pointer: Register, distance: Int, access: Access) {
@@ -82,7 +72,7 @@ pub fn amplify(gain: i16) -> Program {
   code.clear_saturation()
   code.set(gains, u64.wrap(gain))
   code.broadcast(:i16x4, gains, gains)
-  loop_over_items(edit code, :bytes2, (edit body, _) => {
+  loop_up(edit code, :bytes2, (edit body, _) => {
     body.multiply_widening(:i16x4, low, items, gains, :low)
     body.multiply_widening(:i16x4, high, items, gains, :high)
     body.shift_right(:i32x2, low, low, 8)
@@ -175,31 +165,60 @@ pub fn compare_blocks() -> Program {
 
 // Writes a loop that takes a word at a time, and a second one for the items that are left over.
 // change writes the instructions that work on the register `items`.
-fn loop_over_items(edit code: Builder, item: Access, change: fn(edit Builder, Access)) {
+fn loop_up(edit code: Builder, item: Access, change: fn(edit Builder, Access)) {
   for (name, access) in [("words", Access.bytes8), ("leftovers", item)] {
     code.add_constant(last_start, end, -access.size)
-    write_loop(edit code, name, cursor, access.size, access, change)
+    write_loop(edit code, name, :up, access, change)
   }
 }
 
-// Writes a loop that changes the items at the pointer, and steps it, until `cursor` is past
-// `last_start`. The pointer is one of those two.
+// The same, but from the last item to the first. change may also load at an offset from each item,
+// down to lowest_offset. If any of that is outside memory, the loop faults before it has stored.
+fn loop_down(
+  edit code: Builder,
+  item: Access,
+  lowest_offset: Int,
+  change: fn(edit Builder, Access),
+) {
+  code.add_constant(back_cursor, end, -item.size)
+  code.compare_words(cursor, back_cursor)
+  code.jump_if(:greater, "done")
+  code.load(items, cursor, lowest_offset, item)  // The loops wouldn't get this low until their end.
+
+  // The word that ends with an item starts this many bytes before that item does.
+  lead = Access.bytes8.size - item.size
+  code.add_constant(back_cursor, back_cursor, -lead)
+  write_loop(edit code, "words", :down, :bytes8, change)
+  code.add_constant(back_cursor, back_cursor, lead)
+  write_loop(edit code, "leftovers", :down, item, change)
+
+  code.move(cursor, end)  // That's where loop_up leaves it.
+  code.label("done")
+}
+
+// A loop steps its pointer that way, for as long as `cursor` is at most the upper register.
+table Direction | sign: Int | pointer: Register | upper: Register {
+  up            | 1         | cursor            | last_start
+  down          | -1        | back_cursor       | back_cursor
+}
+
+// Writes a loop that loads the items at its pointer, changes them and stores them again.
 fn write_loop(
   edit code: Builder,
   name: Str,
-  pointer: Register,
-  step: Int,
+  direction: Direction,
   access: Access,
   change: fn(edit Builder, Access),
 ) {
+  pointer = direction.pointer
   code.jump("test {name}")
   code.label(name)
   code.load(items, pointer, 0, access)
   change(edit code, access)
   code.store(items, pointer, 0, access)
-  code.add_constant(pointer, pointer, step)
+  code.add_constant(pointer, pointer, direction.sign * access.size)
   code.label("test {name}")
-  code.compare_words(cursor, last_start)
+  code.compare_words(cursor, direction.upper)
   code.jump_if(:at_most, name)
 }
 
