@@ -43,12 +43,14 @@ internal inline fn narrow(narrowing: Narrowing, a: u64, b: u64) -> u64 {
   unzip(narrowing.to, zip_low_halves(narrowing.to, a, b))
 }
 
-// The low halves of both words go in one word and their high halves in another, so all the lanes
-// are clamped at once.
+// This is zip_saturating and then unzip, but it splits the halves with other instructions. With
+// zip_saturating's, some saturating multiplies took about 5% longer in a batch.
 internal inline fn narrow_saturating(narrowing: Narrowing, a: u64, b: u64) -> Saturated {
   claim result.is_clamp_of(narrowing.to, i => narrowing.source(a, b, i))
 
   format = narrowing.to
+  if format.count == 2 { return clamp_words(narrowing, a, b) }
+
   lows = zip_low_halves(format, a, b)
   highs = zip_low_halves(format, a >> format.bits, b >> format.bits)
   zipped = clamp_halves(narrowing, lows, highs)
@@ -105,15 +107,13 @@ internal inline fn zip(format: Format, a: u64, b: u64) -> u64 {
   zip_low_halves(format, a, b)
 }
 
-// Alternates a's wide lanes with b's, each clamped to a narrow lane.
+// Alternates a's wide lanes with b's, each clamped to a narrow lane. It doesn't split the halves
+// with zip_low_halves, as narrow_saturating does, since that made a rounding narrow 15% slower.
 internal inline fn zip_saturating(narrowing: Narrowing, a: u64, b: u64) -> Saturated {
   claim result.is_clamp_of(narrowing.to, i => zipped_source(narrowing.from, a, b, i))
 
   format = narrowing.to
-  if format.count == 2 {
-    word = (clamp_whole(narrowing, a) & 0xffff_ffff) | (clamp_whole(narrowing, b) <<% 32)
-    return Saturated { word, was_clamped: (spill(format, a) | spill(format, b)) != 0 }
-  }
+  if format.count == 2 { return clamp_words(narrowing, a, b) }
 
   evens = rearrange.spread(format, 0xffff_ffff)
   lows = (a & evens) | ((b <<% format.bits) & ~evens)
@@ -126,8 +126,18 @@ internal inline fn zip_saturating(narrowing: Narrowing, a: u64, b: u64) -> Satur
   clamp_halves(narrowing, lows, highs)
 }
 
-// Clamps a wide lane that's the whole word. The result is in the low half.
-inline fn clamp_whole(narrowing: Narrowing, word: u64) -> u64 {
+// With two lanes, a and b are each one number, so they can be clamped without being split into
+// halves. clamp_halves would give the same answer, but take from 20 to 90% longer.
+inline fn clamp_words(narrowing: Narrowing, a: u64, b: u64) -> Saturated {
+  proved require narrowing.to.count == 2
+  claim result.is_clamp_of(narrowing.to, i => zipped_source(narrowing.from, a, b, i)) by bits
+
+  word = (clamp_word(narrowing, a) & 0xffff_ffff) | (clamp_word(narrowing, b) <<% 32)
+  Saturated { word, was_clamped: (spill(narrowing.to, a) | spill(narrowing.to, b)) != 0 }
+}
+
+// The result is in the low half.
+inline fn clamp_word(narrowing: Narrowing, word: u64) -> u64 {
   highest = ~narrowing.to.sign_bits() & 0xffff_ffff
   is_negative = if narrowing.from.is_signed { word >> 63 } else { 0 }
   if spill(narrowing.to, word) == 0 { word } else { highest +% is_negative }
@@ -138,7 +148,8 @@ inline fn spill(format: Format, word: u64) -> u64 {
   (word +% (format.sign_bits() & 0xffff_ffff)) >> 32
 }
 
-// A wide lane fits if its high half is what widening its low half would give.
+// One word has the low half of every wide lane, and the other has the high halves, so all the lanes
+// are clamped at once. A wide lane fits if its high half is what widening its low half would give.
 inline fn clamp_halves(narrowing: Narrowing, lows: u64, highs: u64) -> Saturated {
   claim result.is_clamp_of(narrowing.to, i => joined(narrowing.from, lows, highs, i)) by bits
 
