@@ -5,6 +5,8 @@ import ./masks { Saturated }
 import ./rearrange { Half }
 import ./resize
 
+internal const even_bytes: u64 = 0x00ff_00ff_00ff_00ff
+
 // Multiplies the lanes in one half of a by those in the same half of b. Nothing can overflow.
 internal inline fn widening(format: Format, half: Half, a: u64, b: u64) -> u64 {
   spec start = half.start(format)
@@ -63,8 +65,7 @@ internal inline fn wrapping_uniformly(format: Format, a: u64, b: u64) -> u64 {
 inline fn bytes_times(a: u64, factor: u8) -> u64 {
   claim Format.u8x8.holds(result, i => Format.u8x8.wrapped(Format.u8x8.lane(a, i) * factor)) by bits
 
-  evens: u64 = 0x00ff_00ff_00ff_00ff
-  masks.select(evens, (a & evens) *% u64(factor), (a & ~evens) *% u64(factor))
+  masks.select(even_bytes, (a & even_bytes) *% u64(factor), (a & ~even_bytes) *% u64(factor))
 }
 
 inline fn quarters_times(a: u64, factor: u16) -> u64 {
@@ -100,8 +101,8 @@ internal inline fn products(format: Format, x: u32, y: u32) -> u64 {
   claim has_products(format, result, x, y)
 
   match format {
-    :u8x8 => unsigned_bytes(x, y)
-    :i8x8 => signed_bytes(x, y)
+    :u8x8 => unsigned_packed_bytes(x, y)
+    :i8x8 => signed_packed_bytes(x, y)
     :u16x4 => unsigned_quarters(x, y)
     :i16x4 => signed_quarters(x, y)
     :u32x2 => u64(x) * u64(y)
@@ -109,17 +110,19 @@ internal inline fn products(format: Format, x: u32, y: u32) -> u64 {
   }
 }
 
-inline fn unsigned_bytes(x: u32, y: u32) -> u64 {
+// The functions on packed bytes take four that are side by side. products.stet has the same for a
+// word's even bytes. Spreading these out to use those made a widening multiply up to 40% slower.
+inline fn unsigned_packed_bytes(x: u32, y: u32) -> u64 {
   claim has_products(:u8x8, result, x, y)
 
   spread_y = rearrange.spread(:u8x8, y)
-  even_products(x, spread_y) | (even_products(x >> 8, spread_y >> 16) <<% 16)
+  two_byte_products(x, spread_y) | (two_byte_products(x >> 8, spread_y >> 16) <<% 16)
 }
 
 // Gets two products from one multiplication, and returns them 32 bits apart. Bytes 0 and 2 of x,
 // times bytes 0 and 4 of y, make four products of 16 bits that don't overlap. The middle two are
 // of the wrong bytes, and are dropped.
-internal inline fn even_products(x: u32, y: u64) -> u64 {
+internal inline fn two_byte_products(x: u32, y: u64) -> u64 {
   claim result
     == Int(x & 0xff) * Int(y & 0xff) + ((Int((x >> 16) & 0xff) * Int((y >> 32) & 0xff)) << 32)
 
@@ -127,7 +130,7 @@ internal inline fn even_products(x: u32, y: u64) -> u64 {
   (products & 0xffff) | ((products >> 48) << 32)
 }
 
-inline fn signed_bytes(x: u32, y: u32) -> u64 {
+inline fn signed_packed_bytes(x: u32, y: u32) -> u64 {
   claim has_products(:i8x8, result, x, y)
 
   prove every i in 0..4 {
@@ -137,23 +140,25 @@ inline fn signed_bytes(x: u32, y: u32) -> u64 {
     excess_is_exact(u8(byte(x, i)), u8(byte(y, i)))
   }
 
-  subtract_from_high_bytes(unsigned_bytes(x, y), excess_bytes(x, y))
+  excesses = rearrange.spread(:u8x8, excess_of_packed_bytes(x, y))
+  prove every i in 0..4 { even_byte(excesses, i) == excess(byte(x, i), byte(y, i)) } by bits
+  subtract_from_high_bytes(unsigned_packed_bytes(x, y), excesses)
 }
 
-// In an unsigned product, a negative byte counts as 256 too much. That adds the other byte to the
-// product's high byte.
-inline fn excess_bytes(x: u32, y: u32) -> u32 {
+// What has to be taken from the high byte of each unsigned product, to make it the signed one.
+inline fn excess_of_packed_bytes(x: u32, y: u32) -> u32 {
   claim every i in 0..4 { byte(result, i) == excess(byte(x, i), byte(y, i)) } by bits
 
   u32.wrap(arithmetic.add(:u8x8, u64(y) & negative_bytes(x), u64(x) & negative_bytes(y)))
 }
 
-inline fn subtract_from_high_bytes(word: u64, bytes: u32) -> u64 {
+// Takes each even byte of bytes from the high byte of the wide lane that's in the same place.
+internal inline fn subtract_from_high_bytes(word: u64, bytes: u64) -> u64 {
   claim Format.i8x8.holds_wide(result, i => {
-    Format.i16x4.wrapped(Format.u8x8.wide_lane(word, i) - 256 * byte(bytes, i))
+    Format.i16x4.wrapped(Format.u8x8.wide_lane(word, i) - 256 * even_byte(bytes, i))
   }) by bits
 
-  arithmetic.subtract(:u8x8, word, rearrange.spread(:u8x8, bytes) <<% 8)
+  arithmetic.subtract(:u8x8, word, (bytes & even_bytes) <<% 8)
 }
 
 internal inline fn negative_bytes(word: u64) -> u64 {
@@ -202,6 +207,10 @@ spec fn has_products(format: Format, word: u64, x: u32, y: u32) -> Bool {
 
 spec fn byte(word: u32, i: Int) -> Int { Format.u8x8.lane(word, i) }
 
+internal spec fn even_byte(word: u64, i: Int) -> Int { Format.u8x8.lane(word, 2 * i) }
+
+// In an unsigned product, a negative byte counts as 256 too much. That adds the other byte to the
+// product's high byte, which is then too large by this much.
 internal spec fn excess(x: Int, y: Int) -> Int {
   ((if x >= 128 { y } else { 0 }) + (if y >= 128 { x } else { 0 })) & 0xff
 }

@@ -1,14 +1,13 @@
 // The exact products of all the lanes of two words. Each stays in the wide lane that its factors
 // came from, so no lane has to be moved to add up neighbors, or to pack the products again.
-import ./arithmetic
 import ./format { Format }
-import ./multiply { even_products, excess, negative_bytes }
+import ./multiply {
+  even_byte, even_bytes, excess, negative_bytes, subtract_from_high_bytes, two_byte_products,
+}
 import ./rearrange
 
 // Wide lane i of evens has the product of lanes 2 * i, and that of odds has the next.
 internal data Products { evens: u64, odds: u64 }
-
-const even_bytes: u64 = 0x00ff_00ff_00ff_00ff
 
 internal inline fn Products.of(format: Format, a: u64, b: u64) -> Products {
   claim result.are_those_of(format, a, b)
@@ -40,20 +39,23 @@ inline fn of_even_lanes(format: Format, a: u64, b: u64) -> u64 {
   claim has_even_products(format, result, a, b)
 
   match format {
-    :u8x8 => unsigned_bytes(a, b)
-    :i8x8 => signed_bytes(a, b)
+    :u8x8 => unsigned_even_bytes(a, b)
+    :i8x8 => signed_even_bytes(a, b)
     :u16x4 | :i16x4 => multiply.products(format, even_quarters(a), even_quarters(b))
     :u32x2 | :i32x2 => multiply.products(format, u32.wrap(a), u32.wrap(b))
   }
 }
 
-inline fn unsigned_bytes(a: u64, b: u64) -> u64 {
+// The functions on even bytes take bytes 0, 2, 4 and 6. multiply.stet has the same for four that
+// are side by side. Packing these to use those made a dot product up to twice as slow.
+inline fn unsigned_even_bytes(a: u64, b: u64) -> u64 {
   claim has_even_products(:u8x8, result, a, b)
 
-  even_products(even_quarters(a), b) | (even_products(even_quarters(a >> 16), b >> 16) <<% 16)
+  two_byte_products(even_quarters(a), b)
+    | (two_byte_products(even_quarters(a >> 16), b >> 16) <<% 16)
 }
 
-inline fn signed_bytes(a: u64, b: u64) -> u64 {
+inline fn signed_even_bytes(a: u64, b: u64) -> u64 {
   claim has_even_products(:i8x8, result, a, b)
 
   prove every i in 0..4 {
@@ -64,25 +66,16 @@ inline fn signed_bytes(a: u64, b: u64) -> u64 {
     multiply.excess_is_exact(u8(even_byte(a, i)), u8(even_byte(b, i)))
   }
 
-  subtract_from_high_bytes(unsigned_bytes(a, b), excess_bytes(a, b))
+  subtract_from_high_bytes(unsigned_even_bytes(a, b), excess_of_even_bytes(a, b))
 }
 
-// In an unsigned product, a negative byte counts as 256 too much. That adds the other byte to the
-// product's high byte.
-inline fn excess_bytes(a: u64, b: u64) -> u64 {
+// What has to be taken from the high byte of each unsigned product, to make it the signed one.
+inline fn excess_of_even_bytes(a: u64, b: u64) -> u64 {
   claim every i in 0..4 {
     even_byte(result, i) == excess(even_byte(a, i), even_byte(b, i))
   } by bits
 
   (b & negative_bytes(a) & even_bytes) +% (a & negative_bytes(b) & even_bytes)
-}
-
-inline fn subtract_from_high_bytes(word: u64, bytes: u64) -> u64 {
-  claim Format.i8x8.holds_wide(result, i => {
-    Format.i16x4.wrapped(Format.u8x8.wide_lane(word, i) - 256 * even_byte(bytes, i))
-  }) by bits
-
-  arithmetic.subtract(:u8x8, word, (bytes & even_bytes) <<% 8)
 }
 
 // Puts the first and third 16 bits of the word side by side.
@@ -104,5 +97,3 @@ spec fn Products.are_those_of(self, format: Format, a: u64, b: u64) -> Bool {
 spec fn has_even_products(format: Format, word: u64, a: u64, b: u64) -> Bool {
   format.holds_wide(word, i => format.lane(a, 2 * i) * format.lane(b, 2 * i))
 }
-
-spec fn even_byte(word: u64, i: Int) -> Int { Format.u8x8.lane(word, 2 * i) }
