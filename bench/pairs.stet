@@ -1,8 +1,9 @@
 // Times loops that use pairs, each against the same loop with single loads and stores. To time just
 // some of them, pass their names.
-import eightlanes { Builder, Core, Program, Register }
+import eightlanes { Builder, Program, Register }
 import random
 import ../demo/routines { cursor, end }
+import ./timing
 
 const output = Register.r2
 const total = Register.r3
@@ -20,9 +21,12 @@ fn main() {
     if not Env.args().is_empty() and not Env.args().any(arg => arg == job.name) { continue }
 
     for passes in pass_counts {
+      size = passes * step_of(job)
       shares = [true, false].map(can_plan => {
         (pairs, singles) = (loop_of(job, can_plan, true), loop_of(job, can_plan, false))
-        time_share(pairs, singles, passes * step_of(job)).to_fixed(2)
+        var rng = random.new(1)
+        var core = routines.core_for(rng.bytes(3 * size), size)
+        timing.time_share(singles, pairs, edit core, runs: 500_000.ceil_div(size)).to_fixed(2)
       })
 
       name = "{job.name}, {passes} passes"
@@ -77,27 +81,4 @@ fn store_both(edit code: Builder, is_pair: Bool, low: Register, high: Register, 
 
   code.store(low, base)
   code.store(high, base, 8)
-}
-
-// The two take turns, and each keeps its best time, since other programs can only slow one down.
-fn time_share(pairs: Program, singles: Program, size: Size) -> F64 {
-  var rng = random.new(1), best = [F64.infinity(); 2]
-  var core = routines.core_for(rng.bytes(3 * size), size)
-  runs = 500_000.ceil_div(size)
-  for _ in 0..40 {
-    best[0] = min(best[0], seconds_for(pairs, edit core, runs))
-    best[1] = min(best[1], seconds_for(singles, edit core, runs))
-  }
-
-  best[0] / best[1]
-}
-
-fn seconds_for(program: Program, edit core: Core, runs: Int) -> F64 {
-  start = Clock.monotonic()
-  for _ in 0..runs {
-    core.set(cursor, 0)
-    _ = core.run(program)
-  }
-
-  (Clock.monotonic() - start).float_seconds()
 }

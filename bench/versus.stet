@@ -4,6 +4,7 @@
 import eightlanes { Builder, Core, Format, Half, Narrowing, Overflow, Program, Register }
 import random
 import ../demo/routines { cursor, end }
+import ./timing
 
 // It's small enough to stay in the cache, and on one thread.
 const input_size = 32_768
@@ -43,7 +44,8 @@ fn main() {
     shares = [true, false].map(can_plan => {
       new = loop_of(can_plan, (edit code) => write_new(edit code, case))
       by_hand = loop_of(can_plan, (edit code) => write_by_hand(edit code, case))
-      time_share(new, by_hand, case.format).to_fixed(2)
+      var core = core_for(case.format)
+      timing.time_share(by_hand, new, edit core, runs: 20).to_fixed(2)
     })
 
     Console.print("{name.pad_end(46)}{shares.join("  ")}")
@@ -183,25 +185,9 @@ table back_to(format: Format) -> Narrowing {
   :i32x2 => :i64_to_i32
 }
 
-// The two take turns, and each keeps its best time, since other programs can only slow one down.
-fn time_share(new: Program, by_hand: Program, format: Format) -> F64 {
-  var rng = random.new(1), best = [F64.infinity(); 2]
+fn core_for(format: Format) -> Core {
+  var rng = random.new(1)
   var core = routines.core_for(rng.bytes(2 * input_size), input_size)
   core.set(fixed, format.pack(List.filled(format.count, 77)))
-  for _ in 0..40 {
-    best[0] = min(best[0], seconds_for(new, edit core))
-    best[1] = min(best[1], seconds_for(by_hand, edit core))
-  }
-
-  best[0] / best[1]
-}
-
-fn seconds_for(program: Program, edit core: Core) -> F64 {
-  start = Clock.monotonic()
-  for _ in 0..20 {
-    core.set(cursor, 0)
-    _ = core.run(program)
-  }
-
-  (Clock.monotonic() - start).float_seconds()
+  core
 }

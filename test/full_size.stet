@@ -5,11 +5,10 @@ import eightlanes { Builder, Core, Fault }
 import random
 import ../bench/jobs
 import ../demo/routines
+import ./checks { Mismatch }
 
 const pixel_bytes = 3840 * 2160 * 4 + 3
 const sample_count = 180 * 48_000 * 2 + 3
-
-data Mismatch { routine: Text, index: Int }
 
 fn main() {
   var rng = random.new(1)
@@ -33,7 +32,7 @@ fn check_brighten(pixels: [u8]) {
   _ = core.run(routines.brighten(40))
   for index, pixel in pixels {
     if core.memory[index] != min(Int(pixel) + 40, 255) {
-      fail Mismatch { routine: "brighten", index }
+      fail Mismatch { what: "brighten, at {index}" }
     }
   }
 }
@@ -50,7 +49,7 @@ fn check_crossfade(pixels: [u8], distance: Int) {
       Int(pixel)
     }
 
-    if core.memory[index] != expected { fail Mismatch { routine: "crossfade {distance}", index } }
+    if core.memory[index] != expected { fail Mismatch { what: "crossfade {distance}, at {index}" } }
   }
 }
 
@@ -64,7 +63,7 @@ fn check_row_above() {
   for index, pixel in core.memory {
     row = index / width
     expected = if row == 0 { 0 } else if row % 2 == 1 { 150 } else { 50 }
-    if pixel != expected { fail Mismatch { routine: "row above", index } }
+    if pixel != expected { fail Mismatch { what: "row above, at {index}" } }
   }
 }
 
@@ -73,7 +72,7 @@ fn check_amplify(sound: [u8]) {
   _ = core.run(routines.amplify(400))
   for index in 0..sample_count {
     expected = (sample_at(sound, index) * 400).floor_div(256).clamp(-32_768, 32_767)
-    if sample_at(core.memory, index) != expected { fail Mismatch { routine: "amplify", index } }
+    if sample_at(core.memory, index) != expected { fail Mismatch { what: "amplify, at {index}" } }
   }
 }
 
@@ -84,7 +83,7 @@ fn check_filter(sound: [u8], taps: [i16; 16]) {
     var sum = 16_384
     for k, tap in taps { sum += sample_at(sound, index + k) * tap }
     expected = sum.floor_div(32_768).clamp(-32_768, 32_767)
-    if sample_at(core.memory, index) != expected { fail Mismatch { routine: "filter", index } }
+    if sample_at(core.memory, index) != expected { fail Mismatch { what: "filter, at {index}" } }
   }
 }
 
@@ -111,7 +110,7 @@ fn check_compare_blocks(pixels: [u8]) {
     core.set(routines.second_block, u64(second))
     _ = core.run(program)
     if core.get(routines.difference) != expected {
-      fail Mismatch { routine: "compare_blocks", index }
+      fail Mismatch { what: "compare_blocks, at {index}" }
     }
   }
 }
@@ -134,11 +133,11 @@ fn check_pairs(bytes: [u8]) {
 
   for index, byte in core.memory {
     if byte != bytes[if index < whole { index ^ 8 } else { index }] {
-      fail Mismatch { routine: "pairs", index }
+      fail Mismatch { what: "pairs, at {index}" }
     }
   }
 
-  if core.get(:r0) != whole { fail Mismatch { routine: "pairs", index: whole } }
+  if core.get(:r0) != whole { fail Mismatch { what: "pairs, at {whole}" } }
 }
 
 fn sample_at(sound: [u8], index: Int) -> Int { i16.wrap(sound.load_le16(2 * index)) }

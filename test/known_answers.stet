@@ -5,18 +5,19 @@ import eightlanes { Register }
 import random
 import ../bench/jobs { Job }
 import ../demo/routines
+import ./checks { Mismatch }
 
 const checksums: List<u32> = [
   0xe3c5_772e, 0x1613_ef49, 0x2a16_a180, 0x584b_cf8b, 0x0a8e_45ba, 0x7604_d671, 0xf136_d502,
   0xa0cf_8967, 0x6be5_32fd, 0xc022_150d, 0x3fa3_2692, 0x36a2_b693,
 ]
 
-data Mismatch { routine: Text, checksum: u32 }
-
 fn main() {
   for index, job in jobs.for_pictures(3840 * 2160 * 4) + jobs.for_sounds(180 * 48_000 * 4) {
     checksum = checksum_of(job)
-    if checksum != checksums[index] { fail Mismatch { routine: job.name, checksum } }
+    if checksum != checksums[index] {
+      fail Mismatch { what: "{job.name}, with the checksum {checksum}" }
+    }
   }
 }
 

@@ -2,9 +2,8 @@
 // slow them down.
 import eightlanes { Access, Builder, Core, Program, Register }
 import random { Rng }
-import ./timing { Trial }
-
-data Mismatch { name: Text }
+import ../bench/timing { Trial }
+import ./checks { Mismatch }
 
 fn main() {
   for seed in 0..300 { check_drawn(u64(seed)) }
@@ -17,7 +16,7 @@ fn main() {
   (alone, among) = (before(doubling_loop, 0), before(doubling_loop, 200))
   check("doubling", alone, among, 8_000_000, (18_000_001, 20_000_001))
   if not run_once(among, 8_000_000).0.memory.all(byte => byte == 56) {
-    fail Mismatch { name: "doubling" }
+    fail Mismatch { what: "doubling" }
   }
 
   check("words", words_before(0), words_before(1000), 160_000, (300_001, 340_001))
@@ -30,11 +29,11 @@ fn check(name: Str, alone: Program, among: Program, size: Size, cost: (Int, Int)
       or core_cost != cost
       or core.memory != expected.memory
       or Register.all.any(register => core.get(register) != expected.get(register)) {
-    fail Mismatch { name }
+    fail Mismatch { what: name }
   }
 
   registers = inputs_for(size)
-  timing.expect_about_as_fast(
+  checks.expect_about_as_fast(
     name,
     size,
     Trial { program: alone, registers },
@@ -47,7 +46,7 @@ fn check_drawn(seed: u64) {
   size = 64 << rng.below(13)
   unused_count = 1 + rng.below(1 << rng.below(9))
   registers = inputs_for(size)
-  timing.expect_about_as_fast(
+  checks.expect_about_as_fast(
     "seed {seed}",
     size,
     Trial { program: drawn_program(rng, 0), registers },

@@ -2,9 +2,8 @@
 // saturation flag, which keeps them out of batches.
 import eightlanes { Builder, Core, Program, Register }
 import random
-import ./timing { Trial }
-
-data Mismatch { name: Text }
+import ../bench/timing { Trial }
+import ./checks { Mismatch }
 
 // An inner loop that's entered some number of times, for some passes at a time. Its transfers take
 // turns among some registers, which start a gap apart and each move by the stride in a pass.
@@ -29,7 +28,7 @@ fn main() {
   var core = Core.new(List.filled(50_000, u8(0)))
   report = core.run(Shape {}.program(clears_flag: false))
   if report.instructions != 1_278_001 or report.cycles != 3_326_001 {
-    fail Mismatch { name: "the cost of 64 pairs" }
+    fail Mismatch { what: "the cost of 64 pairs" }
   }
 }
 
@@ -54,10 +53,10 @@ fn check_drawn(seed: u64) {
 fn check(name: Str, shape: Shape, memory_size: Size) {
   (cleared, plain) = (shape.program(clears_flag: true), shape.program(clears_flag: false))
   if memory_after(cleared, memory_size) != memory_after(plain, memory_size) {
-    fail Mismatch { name }
+    fail Mismatch { what: name }
   }
 
-  timing.expect_about_as_fast(
+  checks.expect_about_as_fast(
     name,
     memory_size,
     Trial { program: cleared, registers: [] },
