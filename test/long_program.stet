@@ -9,17 +9,21 @@ fn main() {
   for seed in 0..300 { check_drawn(u64(seed)) }
 
   for (size, unused_count) in [(48_000, 20), (11_000, 1), (499_000, 200)] {
-    (alone, among) = (before(pixel_loop, 0), before(pixel_loop, unused_count))
+    alone = loop_and_unused(pixel_loop, long_unrolled_loop, 0)
+    among = loop_and_unused(pixel_loop, long_unrolled_loop, unused_count)
     check("pixels beside {unused_count}", alone, among, size, (15 * size + 1, 17 * size + 1))
   }
 
-  (alone, among) = (before(doubling_loop, 0), before(doubling_loop, 200))
+  alone = loop_and_unused(doubling_loop, long_unrolled_loop, 0)
+  among = loop_and_unused(doubling_loop, long_unrolled_loop, 200)
   check("doubling", alone, among, 8_000_000, (18_000_001, 20_000_001))
   if not run_once(among, 8_000_000).0.memory.all(byte => byte == 56) {
     fail Mismatch { what: "doubling" }
   }
 
-  check("words", words_before(0), words_before(1000), 160_000, (300_001, 340_001))
+  words_alone = loop_and_unused(word_loop, slow_word_loop, 0)
+  words_among = loop_and_unused(word_loop, slow_word_loop, 1000)
+  check("words", words_alone, words_among, 160_000, (300_001, 340_001))
 }
 
 // The cost is the run's instructions and its cycles.
@@ -124,25 +128,27 @@ fn run_once(program: Program, size: Size) -> (Core, (Int, Int)) {
   (core, (report.instructions, report.cycles))
 }
 
-fn before(write_used: fn(edit Builder, Str), unused_count: Size) -> Program {
+// A program whose run does one loop, and then jumps over that many copies of another.
+fn loop_and_unused(
+  write_used: fn(edit Builder, Str),
+  write_unused: fn(edit Builder, Str),
+  unused_count: Size,
+) -> Program {
   var code = Builder.new()
   write_used(edit code, "used")
   code.jump("end")
-  for number in 0..unused_count { unrolled_loop(edit code, "unused {number}", 64) }
-  code.label("end")
-  code.build()
-}
-
-fn words_before(unused_count: Size) -> Program {
-  var code = Builder.new()
-  averaging_loop(edit code, "used", :bytes8, 2)
-  code.jump("end")
-  for number in 0..unused_count { averaging_loop(edit code, "unused {number}", :bytes8, 60) }
+  for number in 0..unused_count { write_unused(edit code, "unused {number}") }
   code.label("end")
   code.build()
 }
 
 fn pixel_loop(edit code: Builder, name: Str) { averaging_loop(edit code, name, :bytes1, 2) }
+
+fn word_loop(edit code: Builder, name: Str) { averaging_loop(edit code, name, :bytes8, 2) }
+
+fn slow_word_loop(edit code: Builder, name: Str) { averaging_loop(edit code, name, :bytes8, 60) }
+
+fn long_unrolled_loop(edit code: Builder, name: Str) { unrolled_loop(edit code, name, 64) }
 
 // Adds each item to r7 some number of times, in an inner loop, and then averages it with r5. Each
 // pass needs the last one's r5, so no plan is of any use.
