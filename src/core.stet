@@ -148,6 +148,9 @@ inline fn Core.try_plan(
   edit replanner: Replanner,
   edit pauses: Pauses,
 ) -> Progress? {
+  proved require position < program.instructions.size and cycles_left >= 0
+  proved require replanner.is_paid_for_by(Int.max_value() - cycles_left)
+
   plan = try replanner.plan_at(program, position, @registers)
   if pauses.hold_back(plan, cycles_left) { return none }
 

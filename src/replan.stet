@@ -34,6 +34,8 @@ internal spec fn Replanner.is_paid_for_by(self, instructions_run: Int) -> Bool {
 
 // Notes that a stretch of that many instructions has been run in batches.
 internal inline fn Replanner.note_stretch(edit self, instructions: Int) {
+  proved require 0 <= instructions <= Int.max_value() - @work_saved
+
   @work_saved += payoff.work_saved_by(instructions)
 }
 
@@ -45,6 +47,10 @@ internal inline fn Replanner.note_single_pass(
   registers: [u64; 16],
   instructions_run: Int,
 ) {
+  proved require @is_paid_for_by(instructions_run)
+  claim @is_paid_for_by(instructions_run)
+  claim every Replanner.plan(then, _) returned _ { then.work_spent <= instructions_run }
+
   if @passes_to_sample > 1 {
     @passes_to_sample -= 1
   } else {
@@ -66,6 +72,8 @@ internal inline fn Replanner.plan_at(
   position: Size,
   registers: [u64; 16],
 ) -> read Plan? {
+  proved require position < program.instructions.size
+
   first = program.instructions[position]
   if not @plans.is_empty() and @plans.get(position) is some(newer) {
     built = program.plan_at(first) else return newer
