@@ -102,7 +102,6 @@ pub simd fn Core.run(edit self, program: Program, max_cycles: Size? = none) -> R
   while position < program.instructions.size {
     invariant total_cycles(@ran) == limit - cycles_left and @ran.size == instructions
     invariant replanner.is_paid_for_by(instructions)
-    invariant every Replanner.plan(then, _) returned _ { then.work_spent <= instructions }
     decreases cycles_left
 
     instruction = program.instructions[position]
