@@ -1,4 +1,13 @@
 // Turns the trace of a loop's pass into steps on rows.
+//
+// A pass is one time round a loop. Its route is the way that it's expected to go at each jump, and
+// its trace is what it would compute on that route. Each step of a plan does one operation for all
+// the passes of a batch. A stretch is as many passes as can be run in batches at one go, and a long
+// one is split into parts for threads.
+//
+// The claims on batches are about a plan's own steps, addresses and tests. That those are the
+// loop's is left to stretch.tests, and so is that each batch does every step in order, what each
+// thread starts from, and what's left in the registers and the comparison flags.
 part proofs/plan
 
 import ./batch { Action, Step }

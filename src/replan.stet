@@ -22,8 +22,8 @@ internal type Replanner {
   claim every start, plan in @plans { plan.start == start }
 
 // A loop is next looked at when it has no samples left to wait for, and the run can pay the price
-// of planning it. Each look doubles the wait. The choices are those of the last route that was
-// tried.
+// of planning it. The first wait is about 500 passes, and each look doubles it. The choices are
+// those of the last route that was tried.
 data Watch { choices: List<Bool>, wait: Passes = 4, samples_left: Passes = 4, price: Size = 0 }
 
 internal inline fn Replanner.new() -> Replanner { Replanner {} }
